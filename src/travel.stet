@@ -1,0 +1,97 @@
+// How long it takes to get to a shift, and home from it.
+import ./timeline { MinuteOfWeek, day_minutes, week_minutes }
+
+// A walk, a ride or a wait. A journey has at most four, so it's never longer than a day.
+pub type StageMinutes = Int where 0 <= it <= day_minutes / 4
+pub type JourneyMinutes = Int where 0 <= it <= day_minutes
+
+pub data Bus { departs: MinuteOfWeek, ride: StageMinutes }
+
+// A week's buses in one direction, in any order.
+pub data Timetable {
+  buses: List<Bus>,
+  walk_to_stop: StageMinutes = 0,
+  walk_from_stop: StageMinutes = 0,
+  // Without this, the first bus of the next morning would count as a way home.
+  longest_wait: StageMinutes,
+}
+
+pub type Leg = anytime(JourneyMinutes) | by_bus(Timetable)
+pub data Route { there: Leg, back: Leg }
+
+// A journey to work has to end by a given time, and one home can't begin before it.
+pub type Direction = to_work | home
+
+// How long before the shift this bus gets the seeker there, or how long they wait for it afterward.
+fn Timetable.wait(self, bus: Bus, direction: Direction, at: MinuteOfWeek) -> MinuteOfWeek {
+  spare = match direction {
+    :to_work => at - (bus.departs + bus.ride + @walk_from_stop)
+    :home => bus.departs - (at + @walk_to_stop)
+  }
+
+  spare.floor_mod(week_minutes)
+}
+
+// Someone who sets out at `leave` can catch a bus, and be at the other end `minutes` later without
+// having waited too long. On the way to work they wait at the end, and on the way home at the stop.
+pub spec fn Timetable.gets_through(self, direction: Direction, leave: Int, minutes: Int) -> Bool {
+  any bus in @buses {
+    wait = minutes - @walk_to_stop - bus.ride - @walk_from_stop
+    boards = leave + @walk_to_stop + if direction is :home { wait } else { 0 }
+    0 <= wait <= @longest_wait and boards.floor_mod(7 * 1440) == bus.departs
+  }
+}
+
+// The journey can be made in the `minutes` before a shift that starts `at`, or after one that ends
+// then.
+pub spec fn Leg.allows(self, direction: Direction, at: Int, minutes: Int) -> Bool {
+  match self {
+    :anytime(needed) => minutes == needed
+    :by_bus(timetable) =>
+      timetable.gets_through(direction, if direction is :home { at } else { at - minutes }, minutes)
+  }
+}
+
+// Returns the fewest minutes, waits included, between home and a shift that starts or ends `at`.
+pub fn Leg.quickest(self, direction: Direction, at: MinuteOfWeek) -> JourneyMinutes? {
+  claim never panics
+  claim if result is some(minutes) { @allows(direction, at, minutes) }
+  claim every other: Int {
+    if @allows(direction, at, other) { result is some(minutes) and minutes <= other }
+  }
+
+  match self {
+    :anytime(minutes) => minutes
+    :by_bus(timetable) => timetable.quickest(direction, at)
+  }
+}
+
+fn Timetable.quickest(self, direction: Direction, at: MinuteOfWeek) -> JourneyMinutes? {
+  var best: JourneyMinutes? = none
+  for bus in @buses {
+    wait = @wait(bus, direction, at)
+    if wait > @longest_wait { continue }
+    minutes = @walk_to_stop + wait + bus.ride + @walk_from_stop
+    best = min(minutes, best else minutes)
+  }
+
+  best
+}
+
+// The buses on either side of a shift's start or end, with the minutes by which each is no use.
+pub data NearestBuses { missed: Bus, missed_by: Int, next_best: Bus, wait: Int }
+
+// Returns none if the leg has no buses.
+pub fn Leg.nearest_buses(self, direction: Direction, at: MinuteOfWeek) -> NearestBuses? {
+  :by_bus(timetable) = self else return none
+
+  // A bus that's only just missed is the one with the longest wait, of nearly a week.
+  missed = try timetable.buses.max_by(bus => timetable.wait(bus, direction, at))
+  next_best = try timetable.buses.min_by(bus => timetable.wait(bus, direction, at))
+  NearestBuses {
+    missed,
+    missed_by: week_minutes - timetable.wait(missed, direction, at),
+    next_best,
+    wait: timetable.wait(next_best, direction, at),
+  }
+}
