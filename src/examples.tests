@@ -1,0 +1,30 @@
+// Short ways to describe a life and a job in a test. Days are counted from `monday`.
+import ./posting { Rota, RotaDay, Shift }
+import ./seeker { Commitment, Seeker }
+import ./timeline { CycleDays, Hours, Repeating, Span }
+import ./travel { JourneyMinutes, Route }
+
+// 2027-01-04
+pub const monday = 20_822
+
+pub fn hours(from: Int, to: Int) -> Hours { Hours.between(from * 60, to * 60) }
+
+pub fn span(day: Int, from: Int, to: Int) -> Span { hours(from, to).on(monday + day) }
+
+pub fn required(day: RotaDay, from: Int, to: Int) -> Shift { Shift { day, hours: hours(from, to) } }
+
+pub fn optional(day: RotaDay, from: Int, to: Int) -> Shift {
+  Shift { day, hours: hours(from, to), is_required: false }
+}
+
+pub fn busy(name: Str, first: Span, cycle_days: CycleDays) -> Commitment {
+  Commitment { name, times: Repeating { span: first, cycle_days } }
+}
+
+pub fn walk(minutes: JourneyMinutes) -> Route {
+  Route { there: :anytime(minutes), back: :anytime(minutes) }
+}
+
+pub fn seeker_with(commitments: [Commitment], route: Route = walk(0)) -> Seeker {
+  Seeker { commitments, routes: Map.of_pairs([("site", route)]) }
+}

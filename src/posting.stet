@@ -1,0 +1,45 @@
+// What a job board says about a job.
+import ./timeline { CycleDays, Date, Hours, Repeating, day_minutes, longest_cycle_days }
+
+// The first day of a rota is 0.
+pub type RotaDay = Int where 0 <= it < longest_cycle_days
+pub type UnpaidMinutes = Int where 0 <= it <= day_minutes
+
+pub data Shift {
+  day: RotaDay,
+  hours: Hours,
+  unpaid_minutes: UnpaidMinutes = 0,
+  is_required: Bool = true,
+} where unpaid_minutes <= hours.minutes
+
+pub fn Shift.paid_minutes(self) -> Int { @hours.minutes - @unpaid_minutes }
+
+// Optional shifts may overlap any others, as when there's a choice between an early and a long day.
+pub data Rota { cycle_days: CycleDays, shifts: List<Shift> }
+  where shifts.all(shift => shift.day < cycle_days) and not is_double_booked(cycle_days, shifts)
+
+// Returns true if two required shifts overlap, which nobody could work.
+pub fn is_double_booked(cycle_days: CycleDays, shifts: [Shift]) -> Bool {
+  for index, shift in shifts {
+    if not shift.is_required { continue }
+    times = Repeating { span: shift.hours.on(shift.day), cycle_days }
+    for other in shifts[..index] {
+      if other.is_required and times.first_overlap(other.hours.on(other.day)) is not none {
+        return true
+      }
+    }
+  }
+
+  false
+}
+
+// The rota's first day can fall on `earliest_start`, or any whole number of weeks later, up to
+// `latest_start` if there is one.
+pub data Posting {
+  id: Text,
+  title: Text,
+  site: Text,
+  rota: Rota,
+  earliest_start: Date,
+  latest_start: Date? = none,
+} where (latest_start else earliest_start).day_number() >= earliest_start.day_number()
