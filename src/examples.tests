@@ -1,6 +1,6 @@
 // Short ways to describe a life and a job in a test. Days are counted from `monday`.
 import ./posting { Rota, RotaDay, Shift }
-import ./seeker { Commitment, Seeker }
+import ./seeker { Commitment, Seeker, Sleep }
 import ./timeline { CycleDays, Hours, Repeating, Span }
 import ./travel { JourneyMinutes, Route }
 
@@ -25,6 +25,14 @@ pub fn walk(minutes: JourneyMinutes) -> Route {
   Route { there: :anytime(minutes), back: :anytime(minutes) }
 }
 
-pub fn seeker_with(commitments: [Commitment], route: Route = walk(0)) -> Seeker {
-  Seeker { commitments, routes: Map.of_pairs([("site", route)]) }
+pub fn sleeps(from: Int, to: Int, needed_hours: Int) -> Sleep {
+  Sleep { window: hours(from, to), minutes: needed_hours * 60 }
+}
+
+pub fn seeker_with(
+  commitments: [Commitment],
+  route: Route = walk(0),
+  sleep: Sleep = sleeps(20, 20, 7),
+) -> Seeker {
+  Seeker { sleep, commitments, routes: Map.of_pairs([("site", route)]) }
 }

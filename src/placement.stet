@@ -1,9 +1,13 @@
 // Lays a rota over a seeker's life from one starting day, and finds what clashes.
+import ./night { Night }
 import ./posting { Rota, Shift }
 import ./seeker { Seeker }
 import ./timeline { CycleDays, Span, minute_of_week }
 import ./travel { Direction, NearestBuses, Route }
-import ./workable { has_travel, is_due, keeps_commitments, leaves_home, gets_home, works_on }
+import ./workable {
+  has_travel, is_due, keeps_commitments, leaves_home, gets_home, works_on, shift_works,
+  spares_sleep, has_room_to_sleep, is_undisturbed, is_away_during,
+}
 
 // The rota's first day falls on the day `start`.
 pub data Placement { seeker: read Seeker, route: read Route, rota: read Rota, start: Int }
@@ -18,7 +22,10 @@ pub spec fn Trip.follows(self, route: Route) -> Bool {
   @away.start == leaves_home(route, @shift, @day) and @away.end == gets_home(route, @shift, @day)
 }
 
-pub type Obstacle = no_bus(Direction, NearestBuses?) | commitment(name: Text, time: Span)
+pub type Obstacle =
+  | no_bus(Direction, NearestBuses?)
+  | commitment(name: Text, time: Span)
+  | short_sleep(window: Span, minutes_left: Int)
 
 // A required shift that can't be worked, and why.
 pub data Clash { trip: Trip, obstacles: List<Obstacle> }
@@ -93,14 +100,71 @@ pub fn Placement.broken_commitments(self, trip: Trip) -> List<Obstacle> {
   broken
 }
 
+// Returns the night whose window opens on `day`.
+pub fn Placement.night(self, day: Int) -> Night {
+  claim result.window.start == @seeker.sleep.window.start_on(day)
+    and result.window.end == @seeker.sleep.window.end_on(day)
+  claim every from: Int {
+    every to: Int {
+      result.is_free(from, to) == is_undisturbed(@seeker, @route, @rota, @start, day, from, to)
+    }
+  }
+
+  nearby = @trips(day - 2, 5, is_required: true)
+  Night {
+    seeker: @seeker,
+    window: @seeker.sleep.window.on(day),
+    at_work: nearby.map(trip => trip.away),
+  }
+}
+
+fn Placement.short_sleep(self, day: Int) -> Obstacle? {
+  claim (result is none) == has_room_to_sleep(@seeker, @route, @rota, @start, day)
+
+  night = @night(day)
+  if night.first_free(night.window.start, @seeker.sleep.minutes) is not none { return none }
+  :short_sleep(night.window, night.longest_free_minutes())
+}
+
+fn Placement.short_sleeps(self, trip: Trip) -> List<Obstacle> {
+  proved require trip.follows(@route)
+  claim result.is_empty() == spares_sleep(@seeker, @route, @rota, @start, trip.shift, trip.day)
+
+  var short = List<Obstacle>()
+  for day in trip.day - 2..trip.day + 3 {
+    if @seeker.sleep.window.on(day).overlaps(trip.away) and @short_sleep(day) is some(obstacle) {
+      short.push(obstacle)
+    }
+  }
+
+  short
+}
+
+fn Placement.obstacles(self, trip: Trip) -> List<Obstacle> {
+  proved require trip.follows(@route)
+  claim result.is_empty() == @can_work(trip)
+
+  @missing_buses(trip) + @broken_commitments(trip) + @short_sleeps(trip)
+}
+
+pub spec fn Placement.can_work(self, trip: Trip) -> Bool {
+  shift_works(@seeker, @route, @rota, @start, trip.shift, trip.day)
+}
+
 // Lists the required shifts that can't be worked in the first `days` of the job.
 pub fn Placement.clashes(self, days: CycleDays) -> List<Clash> {
   claim result.is_empty()
     == every day in @start..@start + days { works_on(@seeker, @route, @rota, @start, day) }
+  claim every clash in result {
+    @has(clash.trip) and clash.trip.shift.is_required and not @can_work(clash.trip)
+  }
 
   var clashes = List<Clash>()
-  for trip in @trips(@start, days, is_required: true) {
-    obstacles = @missing_buses(trip) + @broken_commitments(trip)
+  trips = @trips(@start, days, is_required: true)
+  for index, trip in trips {
+    invariant clashes.is_empty() == every done in trips[..index] { @can_work(done) }
+
+    obstacles = @obstacles(trip)
     if not obstacles.is_empty() { clashes.push(Clash { trip, obstacles }) }
   }
 

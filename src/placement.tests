@@ -1,4 +1,4 @@
-import ./examples { busy, monday, optional, required, seeker_with, span, walk }
+import ./examples { busy, monday, optional, required, seeker_with, sleeps, span, walk }
 import ./travel { Bus, Timetable }
 
 // Gives the day and the obstacles of each clash in eight weeks.
@@ -44,4 +44,48 @@ test "a shift with no bus still shows its other clashes" {
   expect clashes_of(seeker_with([busy("lunch", span(0, 12, 13), 7)], route), 56, [
     required(0, 9, 17),
   ]) == [(0, [:no_bus(:home, nearest), :commitment("lunch", span(0, 12, 13))])]
+}
+
+test "fixed sleep is protected to the minute" {
+  early = [required(0, 8, 16)]
+  expect clashes_of(seeker_with([], walk(60), sleeps(23, 7, 8)), 56, early) == []
+  expect clashes_of(seeker_with([], walk(61), sleeps(23, 7, 8)), 56, early)
+    == [(0, [:short_sleep(span(-1, 23, 7), 479)])]
+}
+
+test "sleep moves to after a night shift, unless a commitment breaks it up" {
+  night_shift = [required(0, 22, 6)]
+  sleep = sleeps(21, 16, 7)
+  expect clashes_of(
+    seeker_with([busy("school run", span(0, 8, 9), 1)], sleep: sleep),
+    56,
+    night_shift,
+  ) == []
+  expect clashes_of(
+    seeker_with([busy("school run", span(0, 9, 10), 1)], sleep: sleep),
+    56,
+    night_shift,
+  ) == [(0, [:short_sleep(span(0, 21, 16), 6 * 60)])]
+}
+
+test "a late and then an early leave too little sleep, though each is fine alone" {
+  seeker = seeker_with([], walk(30), sleeps(21, 9, 7))
+  late = required(55, 15, 23)
+  early = required(0, 6, 14)
+  expect clashes_of(seeker, 56, [late]) == [] and clashes_of(seeker, 56, [early]) == []
+  expect clashes_of(seeker, 56, [late, early])
+    == [(0, [:short_sleep(span(-1, 21, 9), 6 * 60)]), (55, [:short_sleep(span(55, 21, 9), 6 * 60)])]
+}
+
+test "a night that's short already only counts against a job that reaches into it" {
+  seeker = seeker_with([busy("bar", span(0, 20, 3), 7)], sleep: sleeps(22, 9, 7))
+  expect clashes_of(seeker, 56, [required(1, 9, 17)]) == []
+  expect clashes_of(seeker, 56, [required(1, 8, 17)])
+    == [(1, [:short_sleep(span(0, 22, 9), 5 * 60)])]
+}
+
+test "being at home with the children overnight doesn't prevent sleep" {
+  var children = busy("children", span(0, 19, 7), 1)
+  children.allows_sleep = true
+  expect clashes_of(seeker_with([children], sleep: sleeps(22, 9, 7)), 7, [required(1, 8, 17)]) == []
 }

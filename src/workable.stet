@@ -1,17 +1,31 @@
 // What it means for a shift to work. The claims are stated in these terms, and none of this runs.
 import ./posting { Rota, Shift }
 import ./seeker { Seeker }
-import ./timeline { week_position }
+import ./timeline { Hours, week_position }
 import ./travel { Route }
 
 // Every required shift that begins on `day` works, if the rota's first day falls on `start`.
 pub spec fn works_on(seeker: Seeker, route: Route, rota: Rota, start: Int, day: Int) -> Bool {
   every shift in rota.shifts {
     if shift.is_required and is_due(rota, start, shift, day) {
-      has_travel(route, shift, day)
-        and keeps_commitments(seeker, leaves_home(route, shift, day), gets_home(route, shift, day))
+      shift_works(seeker, route, rota, start, shift, day)
     }
   }
+}
+
+pub spec fn shift_works(
+  seeker: Seeker,
+  route: Route,
+  rota: Rota,
+  start: Int,
+  shift: Shift,
+  day: Int,
+) -> Bool {
+  opaque
+
+  has_travel(route, shift, day)
+    and keeps_commitments(seeker, leaves_home(route, shift, day), gets_home(route, shift, day))
+    and spares_sleep(seeker, route, rota, start, shift, day)
 }
 
 pub spec fn is_due(rota: Rota, start: Int, shift: Shift, day: Int) -> Bool {
@@ -41,4 +55,82 @@ pub spec fn gets_home(route: Route, shift: Shift, day: Int) -> Int {
 
 pub spec fn keeps_commitments(seeker: Seeker, leave: Int, back: Int) -> Bool {
   every commitment in seeker.commitments { commitment.times.avoids(leave, back) }
+}
+
+pub spec fn is_away_during(route: Route, shift: Shift, day: Int, from: Int, to: Int) -> Bool {
+  leaves_home(route, shift, day) < to and from < gets_home(route, shift, day)
+}
+
+// Wherever the shift reaches into a sleep window, there's still room to sleep in that window. A
+// night is numbered by the day on which its window opens. `reaches_two_days` shows that it's
+// enough, here and below, to look two days each way.
+pub spec fn spares_sleep(
+  seeker: Seeker,
+  route: Route,
+  rota: Rota,
+  start: Int,
+  shift: Shift,
+  day: Int,
+) -> Bool {
+  window = seeker.sleep.window
+  every night in day - 2..=day + 2 {
+    if is_away_during(route, shift, day, window.start_on(night), window.end_on(night)) {
+      has_room_to_sleep(seeker, route, rota, start, night)
+    }
+  }
+}
+
+pub spec fn has_room_to_sleep(
+  seeker: Seeker,
+  route: Route,
+  rota: Rota,
+  start: Int,
+  night: Int,
+) -> Bool {
+  sleep = seeker.sleep
+  any bedtime in sleep.window.start_on(night)..=sleep.window.end_on(night) - sleep.minutes {
+    is_undisturbed(seeker, route, rota, start, night, bedtime, bedtime + sleep.minutes)
+  }
+}
+
+// No waking commitment or required shift takes any of this part of a night.
+pub spec fn is_undisturbed(
+  seeker: Seeker,
+  route: Route,
+  rota: Rota,
+  start: Int,
+  night: Int,
+  from: Int,
+  to: Int,
+) -> Bool {
+  commitments_allow_sleep(seeker, from, to) and is_off_work(route, rota, start, night, from, to)
+}
+
+pub spec fn commitments_allow_sleep(seeker: Seeker, from: Int, to: Int) -> Bool {
+  every commitment in seeker.commitments {
+    commitment.allows_sleep or commitment.times.avoids(from, to)
+  }
+}
+
+pub spec fn is_off_work(
+  route: Route,
+  rota: Rota,
+  start: Int,
+  night: Int,
+  from: Int,
+  to: Int,
+) -> Bool {
+  every day in night - 2..=night + 2 {
+    every shift in rota.shifts {
+      if shift.is_required and is_due(rota, start, shift, day) {
+        not is_away_during(route, shift, day, from, to)
+      }
+    }
+  }
+}
+
+pub proof fn reaches_two_days(route: Route, shift: Shift, day: Int, window: Hours, night: Int) {
+  require is_away_during(route, shift, day, window.start_on(night), window.end_on(night))
+
+  claim day - 2 <= night <= day + 2
 }

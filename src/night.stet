@@ -1,0 +1,73 @@
+// Finds room to sleep in one night's window.
+import ./seeker { Seeker }
+import ./timeline { Span, UpToADay }
+import ./workable { commitments_allow_sleep }
+
+// `at_work` has the times that required shifts keep the seeker from home, around this night.
+pub data Night { seeker: read Seeker, window: Span, at_work: List<Span> }
+
+pub spec fn Night.is_free(self, from: Int, to: Int) -> Bool {
+  commitments_allow_sleep(@seeker, from, to)
+    and every away in @at_work { away.end <= from or to <= away.start }
+}
+
+// Returns the first free stretch of the window that's this long, and begins at `from` or later.
+pub fn Night.first_free(self, from: Int, minutes: UpToADay) -> Span? {
+  spec earliest = max(from, @window.start)
+
+  claim if result is some(free) {
+    earliest <= free.start
+      and free.end <= @window.end
+      and free.end == free.start + minutes
+      and @is_free(free.start, free.end)
+  }
+
+  claim every start in earliest..=@window.end - minutes {
+    if @is_free(start, start + minutes) { result is some(free) and free.start <= start }
+  }
+
+  var start = max(from, @window.start)
+  while start + minutes <= @window.end {
+    invariant start >= earliest
+    invariant every tried in earliest..start { not @is_free(tried, tried + minutes) }
+
+    stretch = Span { start, end: start + minutes }
+    busy = @interruption(stretch) else return stretch
+    start = busy.end
+  }
+
+  none
+}
+
+fn Night.interruption(self, stretch: Span) -> Span? {
+  claim if result is none { @is_free(stretch.start, stretch.end) }
+  claim if result is some(busy) {
+    busy.overlaps(stretch) and every start in stretch.start..busy.end {
+      not @is_free(start, start + stretch.end - stretch.start)
+    }
+  }
+
+  for commitment in @seeker.commitments {
+    if not commitment.allows_sleep and commitment.times.first_overlap(stretch) is some(busy) {
+      prove every start in stretch.start..busy.end {
+        not commitment.times.avoids(start, start + stretch.end - stretch.start)
+      } by {
+        prove commitment.times.covers(max(start, busy.start))
+      }
+
+      return busy
+    }
+  }
+
+  @at_work.first_where(away => away.overlaps(stretch))
+}
+
+pub fn Night.longest_free_minutes(self) -> Int {
+  var found = 0, too_long = @window.minutes() + 1
+  while found + 1 < too_long {
+    middle = (found + too_long) / 2
+    if @first_free(@window.start, middle) is none { too_long = middle } else { found = middle }
+  }
+
+  found
+}
