@@ -1,5 +1,6 @@
 // What a job has to fit around.
-import ./timeline { Hours, Repeating, UpToADay }
+import ./proofs/multiples
+import ./timeline { CycleDays, Hours, Repeating, UpToADay, combine_cycles }
 import ./travel { Route }
 
 // Childcare, another job or the like. `times` includes any travel to it and home again.
@@ -19,4 +20,30 @@ pub data Seeker {
   commitments: List<Commitment>,
   // From home to each site, by the site's name.
   routes: Map<Text, Route>,
+}
+
+// Timetables repeat every week, and sleep every day.
+pub spec fn Seeker.repeats_after(self, days: Int) -> Bool {
+  days % 7 == 0 and every commitment in @commitments { days % commitment.times.cycle_days == 0 }
+}
+
+// Returns the days after which the seeker's life repeats, or none if that's over a thousand years.
+pub fn Seeker.cycle_days(self) -> CycleDays? {
+  claim if result is some(days) { @repeats_after(days) }
+
+  var days: CycleDays = 7
+  for index, commitment in @commitments {
+    invariant days % 7 == 0
+    invariant every done in @commitments[..index] { days % done.times.cycle_days == 0 }
+
+    combined = try combine_cycles(days, commitment.times.cycle_days)
+    proof multiples.of_a_multiple(combined, days, 7)
+    prove every done in @commitments[..index] { combined % done.times.cycle_days == 0 } by {
+      multiples.of_a_multiple(combined, days, done.times.cycle_days)
+    }
+
+    days = combined
+  }
+
+  days
 }

@@ -1,8 +1,18 @@
 // What it means for a shift to work. The claims are stated in these terms, and none of this runs.
+part proofs/repeats
+
+import ./proofs/multiples
 import ./posting { Rota, Shift }
 import ./seeker { Seeker }
-import ./timeline { Hours, week_position }
+import ./timeline { Hours, Repeating, week_position }
 import ./travel { Route }
+
+// Any day at all, where an Int would stop at 64 bits.
+pub spec data AnyDay { number: Int }
+
+pub spec fn always_works(seeker: Seeker, route: Route, rota: Rota, start: Int) -> Bool {
+  every day: AnyDay { works_on(seeker, route, rota, start, day.number) }
+}
 
 // Every required shift that begins on `day` works, if the rota's first day falls on `start`.
 pub spec fn works_on(seeker: Seeker, route: Route, rota: Rota, start: Int, day: Int) -> Bool {
