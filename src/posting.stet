@@ -21,16 +21,17 @@ pub data Rota { cycle_days: CycleDays, shifts: List<Shift> }
 // Returns true if two required shifts overlap, which nobody could work.
 pub fn is_double_booked(cycle_days: CycleDays, shifts: [Shift]) -> Bool {
   for index, shift in shifts {
-    if not shift.is_required { continue }
-    times = Repeating { span: shift.hours.on(shift.day), cycle_days }
-    for other in shifts[..index] {
-      if other.is_required and times.first_overlap(other.hours.on(other.day)) is not none {
-        return true
-      }
-    }
+    if shift.is_required and shift.overlaps_required(shifts[..index], cycle_days) { return true }
   }
 
   false
+}
+
+pub fn Shift.overlaps_required(self, others: [Shift], cycle_days: CycleDays) -> Bool {
+  times = Repeating { span: @hours.on(@day), cycle_days }
+  others.any(
+    other => other.is_required and times.first_overlap(other.hours.on(other.day)) is not none
+  )
 }
 
 // The rota's first day can fall on `earliest_start`, or any whole number of weeks later, up to

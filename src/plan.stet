@@ -1,0 +1,137 @@
+// Decides which shifts count for a job that fits, and which hours are kept for sleep.
+import ./best_paid { Waking }
+import ./placement { Placement, Trip }
+import ./timeline { CycleDays, Span, day_minutes }
+import ./workable { always_works, commitments_allow_sleep, has_travel, is_due, keeps_commitments }
+
+// One combined cycle of a job, which then repeats.
+pub data Plan {
+  start: Int,
+  days: CycleDays,
+  // The shifts that count, in order.
+  trips: List<Trip>,
+  // The protected sleep of every night that those could reach, from two before `start` to two after
+  // the last day.
+  sleeps: List<Span>,
+}
+
+pub fn Plan.paid_minutes(self) -> Int { best_paid.paid_minutes(@trips) }
+
+pub fn Plan.optional_minutes(self) -> Int {
+  best_paid.paid_minutes(@trips.filter(trip => not trip.shift.is_required))
+}
+
+pub spec fn Plan.is_safe(self, placement: Placement) -> Bool {
+  @start == placement.start
+    and @sleeps.size == @days + 4
+    and (every index, sleep in @sleeps { is_enough_sleep(placement, @start - 2 + index, sleep) })
+    and every trip in @trips { is_available(placement, trip) and keeps_clear(trip, @sleeps) }
+}
+
+// The trip is on the rota, has travel both ways, and takes no minute from a commitment.
+pub spec fn is_available(placement: Placement, trip: Trip) -> Bool {
+  placement.has(trip)
+    and has_travel(placement.route, trip.shift, trip.day)
+    and keeps_commitments(placement.seeker, trip.away.start, trip.away.end)
+}
+
+pub spec fn keeps_clear(trip: Trip, sleeps: [Span]) -> Bool {
+  every sleep in sleeps { sleep.end <= trip.away.start or trip.away.end <= sleep.start }
+}
+
+// It's all that's needed with no commitment to break it, or else it's the whole window.
+pub spec fn is_enough_sleep(placement: Placement, night: Int, sleep: Span) -> Bool {
+  need = placement.seeker.sleep
+  opens = need.window.start_on(night)
+  closes = need.window.end_on(night)
+  if sleep.start == opens and sleep.end == closes { return true }
+  opens <= sleep.start
+    and sleep.end <= closes
+    and sleep.end - sleep.start == need.minutes
+    and commitments_allow_sleep(placement.seeker, sleep.start, sleep.end)
+}
+
+// Counts the required shifts, and the best-paid choice of optional ones. `days` has to be a
+// combined cycle, and one without clashes.
+pub fn best_plan(placement: Placement, days: CycleDays) -> Plan {
+  claim result.start == placement.start and result.days == days
+  claim if always_works(placement.seeker, placement.route, placement.rota, placement.start) {
+    result.is_safe(placement)
+  }
+
+  claim every day in result.start..result.start + days {
+    every shift in placement.rota.shifts {
+      if shift.is_required and is_due(placement.rota, result.start, shift, day) {
+        any trip in result.trips { trip.shift == shift and trip.day == day }
+      }
+    }
+  }
+
+  start = placement.start
+  sleeps = best_sleeps(placement, days)
+  offered = optional_trips(placement, start, days).filter(trip => {
+    sleeps[trip.day - start..trip.day - start + 5].all(sleep => not sleep.overlaps(trip.away))
+  })
+
+  // The cycle's last shift may overlap its first, so it's cut open at a sleep, which none crosses.
+  chosen = best_paid.choose_trips(
+    offered,
+    trip => (trip.hours().start - sleeps[0].end).floor_mod(days * day_minutes),
+  )
+  var trips = placement.trips(start, days, is_required: true) + chosen
+  trips.sort_by(trip => trip.hours().start)
+  Plan { start, days, trips, sleeps }
+}
+
+// Lists the optional shifts on these days that only sleep, or each other, could rule out.
+fn optional_trips(placement: Placement, first_day: Int, days: Int) -> List<Trip> {
+  claim every trip in result {
+    is_available(placement, trip) and first_day <= trip.day < first_day + days
+  }
+
+  rota = placement.rota
+  placement.trips(first_day, days, is_required: false).filter(trip => {
+    placement.broken_commitments(trip).is_empty()
+      and placement.missing_buses(trip).is_empty()
+      and not trip.shift.overlaps_required(rota.shifts, rota.cycle_days)
+  })
+}
+
+fn best_sleeps(placement: Placement, days: CycleDays) -> List<Span> {
+  claim result.size == days + 4
+  claim every index, sleep in result {
+    is_sleep_choice(placement, placement.start - 2 + index, sleep)
+  }
+
+  nights = List.filled_by(days + 4, index => waking_before(placement, placement.start - 2 + index))
+  chosen = best_paid.choose_sleeps(nights[..days])
+  List.filled_by(days + 4, index => nights[index].sleeps[chosen[index % days]])
+}
+
+// Sleeping later than need be only helps if it makes room for a shift beforehand. So the times
+// worth trying are the earliest, and the earliest after each optional shift.
+fn waking_before(placement: Placement, day: Int) -> Waking {
+  claim every sleep in result.sleeps { is_sleep_choice(placement, day, sleep) }
+
+  trips = optional_trips(placement, day - 1, 3)
+  night = placement.night(day)
+  needed = placement.seeker.sleep.minutes
+
+  // If the seeker's own commitments leave too little, the job may take none of what's left.
+  earliest = night.first_free(night.window.start, needed)
+    else return Waking { trips, sleeps: [night.window] }
+  var sleeps: List<Span> = [earliest]
+  for trip in trips {
+    if night.first_free(trip.away.end, needed) is some(sleep) { sleeps.push_unique(sleep) }
+  }
+
+  Waking { trips, sleeps }
+}
+
+spec fn is_sleep_choice(placement: Placement, night: Int, sleep: Span) -> Bool {
+  Placement { seeker, route, rota, start } = placement
+  is_enough_sleep(placement, night, sleep)
+    and if workable.has_room_to_sleep(seeker, route, rota, start, night) {
+      workable.is_off_work(route, rota, start, night, sleep.start, sleep.end)
+    }
+}
