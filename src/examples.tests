@@ -1,7 +1,8 @@
 // Short ways to describe a life and a job in a test. Days are counted from `monday`.
-import ./posting { Rota, RotaDay, Shift }
+import time
+import ./posting { Posting, Rota, RotaDay, Shift }
 import ./seeker { Commitment, Seeker, Sleep }
-import ./timeline { CycleDays, Hours, Repeating, Span }
+import ./timeline { CycleDays, Date, Hours, Repeating, Span }
 import ./travel { JourneyMinutes, Route }
 
 // 2027-01-04
@@ -35,4 +36,16 @@ pub fn seeker_with(
   sleep: Sleep = sleeps(20, 20, 7),
 ) -> Seeker {
   Seeker { sleep, commitments, routes: Map.of_pairs([("site", route)]) }
+}
+
+pub fn date(day: Int) -> Date { time.Date.from_day_number(monday + day) }
+
+pub fn job(cycle_days: CycleDays, shifts: [Shift], id: Str = "job") -> Posting {
+  Posting {
+    id,
+    title: id,
+    site: "site",
+    rota: Rota { cycle_days, shifts },
+    earliest_start: date(0),
+  }
 }

@@ -44,3 +44,10 @@ pub data Posting {
   earliest_start: Date,
   latest_start: Date? = none,
 } where (latest_start else earliest_start).day_number() >= earliest_start.day_number()
+
+pub spec fn Posting.may_start_on(self, day: Int) -> Bool {
+  first = @earliest_start.day_number()
+  first <= day
+    and (day - first) % 7 == 0
+    and if @latest_start is some(last) { day <= last.day_number() }
+}

@@ -1,10 +1,10 @@
 // What it means for a shift to work. The claims are stated in these terms, and none of this runs.
-part proofs/repeats
+part proofs/repeats, proofs/starts
 
 import ./proofs/multiples
 import ./posting { Rota, Shift }
 import ./seeker { Seeker }
-import ./timeline { Hours, Repeating, week_position }
+import ./timeline { CycleDays, Hours, Repeating, week_position }
 import ./travel { Route }
 
 // Any day at all, where an Int would stop at 64 bits.

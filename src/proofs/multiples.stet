@@ -19,3 +19,41 @@ pub proof fn keep_the_remainder(number: Int, multiple: Int, size: Int) {
 
   claim (number + multiple).floor_mod(size) == number.floor_mod(size)
 }
+
+pub proof fn scaled(multiple: Int, times: Int, size: Int) {
+  require size > 0, multiple % size == 0
+
+  claim (times * multiple) % size == 0
+
+  of_a_product(times * (multiple / size), size)
+}
+
+pub spec data Bezout { divisor: Int, of_first: Int, of_second: Int }
+
+// This is Euclid's extended algorithm, which writes a common divisor as a sum of multiples.
+pub spec fn bezout(a: Int, b: Int) -> Bezout {
+  decreases max(b, 0)
+
+  if a < 0 or b <= 0 { return Bezout { divisor: a, of_first: 1, of_second: 0 } }
+  inner = bezout(b, a % b)
+  Bezout {
+    divisor: inner.divisor,
+    of_first: inner.of_second,
+    of_second: inner.of_first - (a / b) * inner.of_second,
+  }
+}
+
+pub proof fn bezout_holds(a: Int, b: Int) {
+  spec found = bezout(a, b)
+
+  require a > 0, b >= 0
+  decreases b
+
+  claim found.divisor > 0 and a % found.divisor == 0 and b % found.divisor == 0
+  claim found.divisor == found.of_first * a + found.of_second * b
+
+  if b > 0 {
+    bezout_holds(b, a % b)
+    of_a_product((a / b) * (b / found.divisor) + (a % b) / found.divisor, found.divisor)
+  }
+}

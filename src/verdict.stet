@@ -1,0 +1,160 @@
+// Tries each starting week of one job, and says whether it fits.
+import ./best_paid
+import ./placement { Clash, Placement }
+import ./plan { Plan, best_plan }
+import ./posting { Posting }
+import ./seeker { Seeker }
+import ./timeline { CycleDays, combine_cycles, longest_cycle_days }
+import ./travel { Route }
+import ./workable { always_works }
+
+pub type Verdict = fit(Fit) | miss(Miss) | unchecked(Unchecked)
+
+pub data Fit {
+  // This has the start that pays best, or the earliest of those that tie.
+  plan: Plan,
+  // Those of the starts that were tried on which every required shift works.
+  starts: List<Int>,
+  // Later weeks are either past the latest start, or line up just as one of these does.
+  weeks_tried: Int,
+}
+
+// The start with the fewest clashes, or the earliest of those that tie, over one combined cycle.
+pub data Miss {
+  start: Int,
+  days: CycleDays,
+  clashes: List<Clash>,
+  required_shifts: Int,
+  // What the required shifts that don't clash would pay.
+  workable_minutes: Int,
+}
+
+pub type Unchecked = no_route | cycle_longer_than(CycleDays)
+
+// Time and memory grow with the combined cycle, so a caller can lower `max_cycle_days` to bound
+// them.
+pub fn assess(
+  seeker: Seeker,
+  posting: Posting,
+  max_cycle_days: CycleDays = longest_cycle_days,
+) -> Verdict {
+  claim (result is :unchecked(:no_route)) == not seeker.routes.has(posting.site)
+  claim if seeker.routes.get(posting.site) is some(known) {
+    result.is_right(seeker, known, posting)
+  }
+
+  route = seeker.routes.get(posting.site) else return :unchecked(:no_route)
+  if line_up(seeker, posting) is some(cycles) and cycles.days <= max_cycle_days {
+    try_each_week(seeker, route, posting, cycles)
+  } else {
+    :unchecked(:cycle_longer_than(max_cycle_days))
+  }
+}
+
+// A fit works on every day that there will ever be, and a miss has no start that would.
+pub spec fn Verdict.is_right(self, seeker: Seeker, route: Route, posting: Posting) -> Bool {
+  rota = posting.rota
+  match self {
+    :fit(fit) => {
+      start = fit.plan.start
+      posting.may_start_on(start)
+        and always_works(seeker, route, rota, start)
+        and fit.plan.is_safe(Placement { seeker, route, rota, start })
+    }
+    :miss(_) => every start: Int {
+      if posting.may_start_on(start) { not always_works(seeker, route, rota, start) }
+    }
+    :unchecked(_) => true
+  }
+}
+
+// A seeker's life and a rota repeat together after `days`. They can line up in `weeks` different
+// ways, since starting that many weeks later only puts off the same clashes.
+data Cycles { days: CycleDays, weeks: Int } where weeks >= 1
+
+spec fn Cycles.suit(self, seeker: Seeker, posting: Posting) -> Bool {
+  seeker.repeats_after(@days)
+    and @days % posting.rota.cycle_days == 0
+    and workable.is_harmless_delay(seeker, posting.rota, 7 * @weeks)
+}
+
+fn line_up(seeker: Seeker, posting: Posting) -> Cycles? {
+  claim if result is some(cycles) { cycles.suit(seeker, posting) }
+
+  own_days = try seeker.cycle_days()
+  common = own_days.gcd(posting.rota.cycle_days)
+  weeks = if common % 7 == 0 { common / 7 } else { common }
+  proof workable.common_divisor_is_harmless(seeker, posting.rota, own_days, 7 * weeks)
+  Cycles { days: try combine_cycles(own_days, posting.rota.cycle_days), weeks }
+}
+
+fn starts_to_try(posting: Posting, weeks: Int) -> List<Int> {
+  spec first = posting.earliest_start.day_number()
+  require weeks >= 1
+
+  claim result.size > 0 and every start in result { posting.may_start_on(start) }
+  claim every week in 0..weeks {
+    if posting.may_start_on(first + 7 * week) {
+      week < result.size and result[week] == first + 7 * week
+    }
+  }
+
+  earliest = posting.earliest_start.day_number()
+  allowed = posting.latest_start.map(latest => (latest.day_number() - earliest) / 7 + 1)
+  List.filled_by(min(weeks, allowed else weeks), week => earliest + 7 * week)
+}
+
+fn try_each_week(seeker: Seeker, route: Route, posting: Posting, cycles: Cycles) -> Verdict {
+  proved require cycles.suit(seeker, posting)
+  claim result.is_right(seeker, route, posting) and result is not :unchecked(_)
+
+  rota = posting.rota
+  starts = starts_to_try(posting, cycles.weeks)
+  var fit: Fit? = none, nearest: Miss? = none
+  for index, start in starts {
+    invariant if fit is some(best) { Verdict.fit(best).is_right(seeker, route, posting) }
+    invariant if fit is none {
+      every tried in 0..index { not always_works(seeker, route, rota, starts[tried]) }
+    }
+
+    placement = Placement { seeker, route, rota, start }
+    clashes = placement.clashes(cycles.days)
+    proof workable.one_cycle_is_enough(seeker, route, rota, start, cycles.days)
+    if clashes.is_empty() {
+      fit = add_start(fit, best_plan(placement, cycles.days), starts.size)
+    } else if nearest is not some(miss) or clashes.size < miss.clashes.size {
+      nearest = Miss.new(placement, cycles.days, clashes)
+    }
+  }
+
+  if take fit is some(best) { return :fit(best) }
+  spec first = posting.earliest_start.day_number()
+  prove every start: Int {
+    if posting.may_start_on(start) { not always_works(seeker, route, rota, start) }
+  } by {
+    week = (start - first) / 7
+    workable.weeks_repeat(seeker, route, rota, first, week, cycles.weeks)
+    prove starts[week % cycles.weeks] == first + 7 * (week % cycles.weeks)
+  }
+
+  :miss(nearest else panic("at least one start was tried"))
+}
+
+fn add_start(take fit: Fit?, take plan: Plan, weeks_tried: Int) -> Fit {
+  var best = fit else return Fit { starts: [plan.start], plan, weeks_tried }
+  best.starts.push(plan.start)
+  if plan.paid_minutes() > best.plan.paid_minutes() { best.plan = plan }
+  best
+}
+
+fn Miss.new(placement: Placement, days: CycleDays, take clashes: List<Clash>) -> Miss {
+  required = placement.trips(placement.start, days, is_required: true)
+  lost_minutes = clashes.sum(clash => clash.trip.shift.paid_minutes())
+  Miss {
+    start: placement.start,
+    days,
+    clashes,
+    required_shifts: required.size,
+    workable_minutes: best_paid.paid_minutes(required) - lost_minutes,
+  }
+}
