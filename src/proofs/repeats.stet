@@ -23,7 +23,7 @@ pub proof fn one_cycle_is_enough(seeker: Seeker, route: Route, rota: Rota, start
   }
 }
 
-proof fn works_on_any(seeker: Seeker, route: Route, rota: Rota, start: Int, day: AnyDay) {
+pub proof fn works_on_any(seeker: Seeker, route: Route, rota: Rota, start: Int, day: AnyDay) {
   require always_works(seeker, route, rota, start)
 
   claim works_on(seeker, route, rota, start, day.number)

@@ -1,0 +1,111 @@
+// Freeing up time never turns a fit into a clash.
+import ./posting { Posting, Rota, Shift }
+import ./seeker { Seeker, Sleep }
+import ./timeline { CycleDays, MinuteOfWeek }
+import ./travel { Direction, Leg, Route, Timetable }
+import ./verdict { assess }
+import ./workable {
+  AnyDay, always_works, commitments_allow_sleep, gets_home, has_room_to_sleep, has_travel,
+  is_away_during, is_due, is_undisturbed, keeps_commitments, leaves_home, shift_works, spares_sleep,
+  works_on,
+}
+
+part proofs/freeing
+
+pub proof fn a_fit_never_becomes_a_miss(
+  before: Seeker,
+  after: Seeker,
+  posting: Posting,
+  max_cycle_days: CycleDays,
+) {
+  require is_as_free(after, before)
+
+  claim if assess(before, posting, max_cycle_days) returns :fit(_) {
+    if assess(after, posting, max_cycle_days) returns verdict {
+      verdict is :fit(_) | :unchecked(:cycle_longer_than(_))
+    }
+  }
+
+  if before.routes.get(posting.site) is some(old_route)
+      and after.routes.get(posting.site) is some(new_route) {
+    prove every start: Int {
+      if always_works(before, old_route, posting.rota, start) {
+        always_works(after, new_route, posting.rota, start)
+      }
+    } by {
+      start_still_works(Change { before, after, old_route, new_route }, posting.rota, start)
+    }
+  }
+}
+
+pub proof fn dropping_commitments_frees_time(before: Seeker, after: Seeker) {
+  require after.sleep == before.sleep, identical(after.routes, before.routes)
+  require every commitment in after.commitments { before.commitments.has(commitment) }
+
+  claim is_as_free(after, before)
+}
+
+pub proof fn more_buses_are_no_slower(before: Timetable, after: Timetable, direction: Direction) {
+  require after.walk_to_stop == before.walk_to_stop, after.walk_from_stop == before.walk_from_stop
+  require after.longest_wait >= before.longest_wait
+  require every bus in before.buses { after.buses.has(bus) }
+
+  claim is_no_slower_leg(:by_bus(after), :by_bus(before), direction)
+
+  prove every at: MinuteOfWeek {
+    if Leg.by_bus(before).quickest(direction, at) is some(took) {
+      Leg.by_bus(after).allows(direction, at, took)
+    }
+  }
+}
+
+pub spec fn is_as_free(after: Seeker, before: Seeker) -> Bool {
+  is_no_busier(after, before)
+    and needs_no_more_sleep(after.sleep, before.sleep)
+    and every site, route in before.routes {
+      after.routes.get(site) is some(new_route) and is_no_slower(new_route, route)
+    }
+}
+
+pub spec data AnyMinute { number: Int }
+
+// Commitments may be dropped, shortened, split or made rarer, so long as they take no new minute.
+pub spec fn is_no_busier(after: Seeker, before: Seeker) -> Bool {
+  every minute: AnyMinute { is_no_busier_at(after, before, minute.number) }
+}
+
+pub spec fn is_no_busier_at(after: Seeker, before: Seeker, minute: Int) -> Bool {
+  every kept in after.commitments {
+    if kept.times.covers(minute) {
+      any had in before.commitments {
+        had.times.covers(minute) and (kept.allows_sleep or not had.allows_sleep)
+      }
+    }
+  }
+}
+
+// Either no more is needed in the same window, or fixed hours are trimmed at either end. Trimming
+// may move their start past midnight, and so onto the next day.
+pub spec fn needs_no_more_sleep(after: Sleep, before: Sleep) -> Bool {
+  if after.window == before.window { return after.minutes <= before.minutes }
+  before.minutes == before.window.minutes
+    and (is_inside(after, 0, before) or is_inside(after, 1, before))
+}
+
+pub spec fn is_inside(after: Sleep, day: Int, before: Sleep) -> Bool {
+  before.window.start_on(0) <= after.window.start_on(day)
+    and after.window.end_on(day) <= before.window.end_on(0)
+}
+
+pub spec fn is_no_slower(after: Route, before: Route) -> Bool {
+  is_no_slower_leg(after.there, before.there, :to_work)
+    and is_no_slower_leg(after.back, before.back, :home)
+}
+
+pub spec fn is_no_slower_leg(after: Leg, before: Leg, direction: Direction) -> Bool {
+  every at: MinuteOfWeek {
+    if before.quickest(direction, at) is some(took) {
+      after.quickest(direction, at) is some(takes) and takes <= took
+    }
+  }
+}
