@@ -1,6 +1,6 @@
 // Chooses optional shifts, and the times to sleep between them, for the most paid minutes.
 import ./placement { Trip }
-import ./timeline { Span }
+import ./timeline { Span, day_minutes }
 
 pub fn paid_minutes(trips: [Trip]) -> Int { trips.sum(trip => trip.shift.paid_minutes()) }
 
@@ -52,8 +52,11 @@ pub fn choose_sleeps(cycle: [Waking]) -> List<Int> {
   require cycle.size > 0
 
   last = cycle.size - 1
+  period = cycle.size * day_minutes
+  before_first =
+    cycle[last].sleeps.map(sleep => Span { start: sleep.start - period, end: sleep.end - period })
   pay = List.filled_by(cycle.size, night => {
-    pay_table(cycle[(night + last) % cycle.size].sleeps, cycle[night])
+    pay_table(if night == 0 { before_first } else { cycle[night - 1].sleeps }, cycle[night])
   })
 
   totals =

@@ -191,12 +191,13 @@ fn Dice.seeker(edit self) -> Seeker {
   }
 }
 
-// The shifts are bunched around the end of the cycle, so that they often compete.
+// The shifts are bunched on two days, so that they often compete.
 fn Dice.posting(edit self) -> Posting {
   days = @one_of([4, 7, 8, 14, 14, 21, 28, 28])
+  first_day = if @below(4) == 0 { days - 1 } else { @below(days) }
   var shifts = List<Shift>(), required = List.filled(days * 1440 / cell, false)
   for _ in 0..=@below(if days % 14 == 0 { 5 } else if days % 7 == 0 { 2 } else { 1 }) {
-    day = (days - 1 + @below(2)) % days
+    day = (first_day + @below(2)) % days
     hours = @hours(@one_of([480, 480, 1440]))
     start = day * 1440 + hours.start
     is_required = @below(3) == 0 and is_blank(required, start, start + hours.minutes)
@@ -239,6 +240,6 @@ test "verdicts, starts and paid hours are the model's" (seed: u32) {
 
 test "the model's cases have plenty of both fits and misses" {
   set_time_limit(120s)
-  fits = List.filled_by(1000, seed => check_against_model(seed)).count(is_fit => is_fit)
-  expect 200 <= fits <= 800
+  fits = List.filled_by(5000, seed => check_against_model(seed)).count(is_fit => is_fit)
+  expect 1000 <= fits <= 4000
 }

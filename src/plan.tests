@@ -38,7 +38,7 @@ test "the last shift of a cycle competes with the first" {
 
 test "of a late and an early that would squeeze sleep between them, the longer counts" {
   seeker = seeker_with([], sleep: sleeps(21, 9, 8))
-  day = each(2, 6)
+  day = each(0..7)
   next = (day + 1) % 7
   expect hours_of(seeker, [optional(day, 15, 23), optional(next, 6, 12)]) == [span(day, 15, 23)]
   expect hours_of(seeker, [optional(day, 19, 23), optional(next, 6, 12)]) == [span(next, 6, 12)]
