@@ -1,0 +1,110 @@
+// Reads a seeker's sleep, commitments and travel. README.md describes the format.
+import json { Json }
+import ./seeker { Commitment, Seeker, Sleep }
+import ./timeline {
+  CycleDays, Date, Hours, Repeating, Span, UpToADay, day_minutes, longest_cycle_days,
+}
+import ./travel { Bus, JourneyMinutes, Leg, Route, StageMinutes, Timetable }
+import ./written_time { ClockTime, Weekday }
+
+// 1970-01-05
+const a_monday = 4
+
+// An unknown field is refused, or a misspelled `commitments` would leave the whole week free.
+pub fn read_seeker(source: [u8]) -> Seeker {
+  entry = json.decode_strict<SeekerEntry>(source)
+  Seeker {
+    sleep: entry.sleep.sleep(),
+    commitments: entry.commitments.flat_map(commitment => commitment.each_day()),
+    routes: Map.of_pairs(entry.travel.map((site, route) => (site, route.route()))),
+  }
+}
+
+data SeekerEntry is Json {
+  sleep: SleepEntry,
+  commitments: List<CommitmentEntry> = [],
+  travel: Map<Text, RouteEntry>,
+}
+
+data SleepEntry { from: ClockTime, to: ClockTime, unbroken_minutes: UpToADay? }
+  where (unbroken_minutes else 1) <= Hours.between(from.minute, to.minute).minutes,
+    "unbroken_minutes is longer than the time between from and to"
+
+fn SleepEntry.sleep(self) -> Sleep {
+  window = Hours.between(@from.minute, @to.minute)
+  Sleep { window, minutes: @unbroken_minutes else window.minutes }
+}
+
+type ExtraDays = Int where 0 <= it <= longest_cycle_days
+
+data CommitmentEntry {
+  name: Text,
+  weekdays: List<Weekday>?,
+  cycle: CycleEntry?,
+  from: ClockTime,
+  to: ClockTime,
+  extra_days: ExtraDays = 0,
+  travel_minutes: JourneyMinutes = 0,
+  allows_sleep: Bool = false,
+} where (weekdays is none) != (cycle is none), "needs either weekdays or cycle"
+
+// Day 1 falls on `starts`.
+data CycleEntry { length: CycleDays, starts: Date, days: List<CycleDays> }
+  where days.all(day => day <= length), "a day is past the cycle's length"
+
+fn CommitmentEntry.each_day(self) -> List<Commitment> {
+  if @cycle is some(cycle) {
+    return cycle.days.map(day => @on(cycle.starts.day_number() + day - 1, cycle.length))
+  }
+
+  weekdays = @weekdays else panic("a commitment with no cycle has weekdays")
+  weekdays.map(weekday => @on(a_monday + Int(weekday), 7))
+}
+
+fn CommitmentEntry.on(self, day: Int, cycle_days: CycleDays) -> Commitment {
+  hours = Hours.between(@from.minute, @to.minute).on(day)
+  span = Span {
+    start: hours.start - @travel_minutes,
+    end: hours.end + @extra_days * day_minutes + @travel_minutes,
+  }
+
+  Commitment { name: @name, times: Repeating { span, cycle_days }, allows_sleep: @allows_sleep }
+}
+
+data RouteEntry { there: LegEntry, back: LegEntry }
+
+fn RouteEntry.route(self) -> Route { Route { there: @there.leg(), back: @back.leg() } }
+
+type LegEntry = minutes(JourneyMinutes) | bus(TimetableEntry)
+
+data TimetableEntry {
+  walk_to_stop: StageMinutes = 0,
+  walk_from_stop: StageMinutes = 0,
+  longest_wait: StageMinutes = 60,
+  services: List<ServiceEntry>,
+}
+
+data ServiceEntry {
+  weekdays: List<Weekday>,
+  ride_minutes: StageMinutes,
+  departures: List<ClockTime>,
+}
+
+fn LegEntry.leg(self) -> Leg {
+  match self {
+    :minutes(minutes) => :anytime(minutes)
+    :bus(entry) => :by_bus(Timetable {
+      buses: entry.services.flat_map(service => service.buses()),
+      walk_to_stop: entry.walk_to_stop,
+      walk_from_stop: entry.walk_from_stop,
+      longest_wait: entry.longest_wait,
+    })
+  }
+}
+
+fn ServiceEntry.buses(self) -> List<Bus> {
+  @weekdays.flat_map(weekday => @departures.map(departure => Bus {
+    departs: Int(weekday) * day_minutes + departure.minute,
+    ride: @ride_minutes,
+  }))
+}

@@ -1,0 +1,50 @@
+import ./examples { sleeps, span }
+
+const source =
+  `{"sleep": {"from": "22:00", "to": "08:00", "unbroken_minutes": 420}, "commitments": [`
+    + `{"name": "cafe", "weekdays": ["sun"], "from": "09:00", "to": "13:00", "travel_minutes": 60}, `
+    + `{"name": "children", "cycle": {"length": 14, "starts": "2027-01-11", "days": [5]}, `
+    + `"from": "17:00", "to": "18:00", "extra_days": 2, "allows_sleep": true}], `
+    + `"travel": {"depot": {"there": {"minutes": 25}, "back": {"bus": {"walk_to_stop": 5, "walk_from_stop": 9, `
+    + `"services": [{"weekdays": ["mon", "tue"], "ride_minutes": 30, "departures": ["22:10"]}]}}}}}`
+
+test "sleep is fixed unless a length is given" {
+  expect read_seeker(source).sleep == sleeps(22, 8, 7)
+  expect read_seeker(source.replace(`, "unbroken_minutes": 420`, "")).sleep == sleeps(22, 8, 10)
+}
+
+test "commitments fall on the right dates, with their travel and their extra days" {
+  [cafe, children] = read_seeker(source).commitments else panic("there are two")
+  expect cafe.times.first_overlap(span(6, 0, 0)) == span(6, 8, 14)
+  expect cafe.times.cycle_days == 7 and not cafe.allows_sleep
+  weekend = Span { start: span(11, 17, 18).start, end: span(13, 17, 18).end }
+  expect children == Commitment {
+    name: "children",
+    times: Repeating { span: weekend, cycle_days: 14 },
+    allows_sleep: true,
+  }
+}
+
+test "each way has its own travel" {
+  buses = [Bus { departs: 1330, ride: 30 }, Bus { departs: 1440 + 1330, ride: 30 }]
+  back = Timetable { buses, walk_to_stop: 5, walk_from_stop: 9, longest_wait: 60 }
+  expect read_seeker(source).routes.get("depot")
+    == Route { there: :anytime(25), back: :by_bus(back) }
+}
+
+test "a seeker that makes no sense is refused, with the reason" {
+  (right, wrong, reason) = each(
+    ("420", "601", "unbroken_minutes is longer"),
+    (`"weekdays": ["sun"], `, "", "either weekdays or cycle"),
+    (`"cycle"`, `"weekdays": [], "cycle"`, "either weekdays or cycle"),
+    ("[5]", "[15]", "past the cycle's length"),
+    ("25", "-1", "must be 0 to 1440"),
+    ("commitments", "comitments", "comitments"),
+  )
+  _ = read_seeker(source.replace(right, wrong)) catch e {
+    expect "{e}".contains(reason)
+    return
+  }
+
+  panic("it was accepted")
+}
