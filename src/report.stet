@@ -1,0 +1,175 @@
+// Words the verdicts for the seeker.
+import printf
+import ./placement { Obstacle, Trip }
+import ./plan { Plan }
+import ./ranking { Ranked }
+import ./timeline { Hours, Span, day_minutes }
+import ./travel { Direction, NearestBuses }
+import ./verdict { Fit, Miss, Verdict }
+import ./written_time { clock, date, duration, span, weekly }
+
+// Gives a few lines to each job, with the first of each kind of clash. The jobs are in rank order.
+pub fn summarize(jobs: [Ranked]) -> Text {
+  if jobs.is_empty() { return "There are no postings.\n" }
+  var lines = List<Text>()
+  for index, job in jobs {
+    if index == 0 or section(job.verdict) != section(jobs[index - 1].verdict) {
+      if index > 0 { lines.push("") }
+      lines.push(section(job.verdict))
+    }
+
+    lines.push("{index + 1}. {headline(job)}")
+    details: List<Text> = match job.verdict {
+      :fit(fit) => [best_start(fit)]
+      :miss(miss) => [nearest_start(miss)] + kinds_of_clash(miss)
+      :unchecked(_) => []
+    }
+
+    for detail in details { lines.push("   {detail}") }
+  }
+
+  page(lines)
+}
+
+// Lists every counted shift and sleep of a fit, or every clash of a miss.
+pub fn explain(job: Ranked) -> Text {
+  var lines: List<Text> = [headline(job)]
+  match job.verdict {
+    :fit(fit) => {
+      lines.push(best_start(fit))
+      others = fit.starts.filter(start => start != fit.plan.start).map(date).join(", ")
+      if not others.is_empty() { lines.push("It also fits from {others}.") }
+      lines.push("This repeats every {fit.plan.days} days:")
+      lines += diary(fit.plan)
+    }
+    :miss(miss) => {
+      lines.push(nearest_start(miss))
+      for clash in miss.clashes {
+        for obstacle in clash.obstacles { lines.push(clash_line(clash.trip, obstacle)) }
+      }
+    }
+    :unchecked(_) => {}
+  }
+
+  page(lines)
+}
+
+// Titles come from strangers, and mustn't be able to add lines or to control the terminal.
+fn page(lines: [Text]) -> Text {
+  lines.map(line => printf.replace_control_chars(line) + "\n").join("")
+}
+
+table section(verdict: Verdict) -> Str {
+  :fit(_)       => "FITS"
+  :miss(_)      => "MISSES, NEAREST FIRST"
+  :unchecked(_) => "NOT CHECKED"
+}
+
+fn headline(job: Ranked) -> Text {
+  outcome = match job.verdict {
+    :fit(fit) => pay(fit.plan)
+    :miss(miss) => "clashes on {miss.clashes.size} of {miss.required_shifts.with_noun("required shift", "required shifts")}"
+    :unchecked(:no_route) => "no travel is given for the site {job.posting.site}"
+    :unchecked(:cycle_longer_than(days)) =>
+      "the cycles take over {days.with_commas()} days to line up"
+  }
+
+  "{job.posting.title} ({job.posting.id}): {outcome}"
+}
+
+fn pay(plan: Plan) -> Text {
+  total = "{hours_a_week(plan.paid_minutes(), plan.days)} paid hours a week"
+  optional = plan.optional_minutes()
+  if optional == 0 {
+    total
+  } else {
+    "{total}, {hours_a_week(optional, plan.days)} of them optional"
+  }
+}
+
+fn hours_a_week(minutes: Int, days: Int) -> Text { (F64(minutes * 7) / F64(days * 60)).to_fixed(2) }
+
+fn best_start(fit: Fit) -> Text {
+  start = "Start on {date(fit.plan.start)}."
+  if fit.weeks_tried == 1 { return start }
+  "{start} It fits from {fit.starts.size} of {fit.weeks_tried} starting weeks."
+}
+
+fn nearest_start(miss: Miss) -> Text {
+  "In the {miss.days} days from its best start, {date(miss.start)}:"
+}
+
+// Clashes are of one kind if the shifts have the same hours, and the same thing is in their way.
+fn kinds_of_clash(miss: Miss) -> List<Text> {
+  var kinds = Map<(Hours, Text), KindOfClash>()
+  for clash in miss.clashes {
+    for obstacle in clash.obstacles {
+      key = (clash.trip.shift.hours, cause(obstacle))
+      kinds.get_or_insert_by(key, () => KindOfClash {
+        first: clash_line(clash.trip, obstacle),
+      }).count += 1
+    }
+  }
+
+  kinds.map((_, kind) => if kind.count == 1 {
+    kind.first
+  } else {
+    "{kind.first} (+{kind.count - 1} more)"
+  })
+}
+
+data KindOfClash { first: Text, count: Int = 0 }
+
+fn cause(obstacle: Obstacle) -> Text {
+  match obstacle {
+    :no_bus(:to_work, _) => "no bus there"
+    :no_bus(:home, _) => "no bus home"
+    :commitment(name, _) => "overlaps {name}"
+    :short_sleep(_, _) => "too little sleep"
+  }
+}
+
+fn clash_line(trip: Trip, obstacle: Obstacle) -> Text {
+  detail = match obstacle {
+    :no_bus(_, none) => "the timetable is empty"
+    :no_bus(direction, some(nearest)) => buses(direction, nearest)
+    :commitment(_, time) =>
+      "you'd be away for {duration(time.shared_minutes(trip.away))} of {span(time)}"
+    :short_sleep(window, left) => "at most {duration(left)} unbroken in {span(window)}"
+  }
+
+  "{dated(trip.hours())}  {cause(obstacle)}: {detail}"
+}
+
+fn buses(direction: Direction, nearest: NearestBuses) -> Text {
+  missed = weekly(nearest.missed.departs)
+  other = weekly(nearest.next_best.departs)
+  margin = duration(nearest.missed_by)
+  wait = duration(nearest.wait)
+  match direction {
+    :to_work => "you'd be {margin} late by the {missed}, or {wait} early by the {other}"
+    :home => "you'd miss the {missed} by {margin}, and wait {wait} for the {other}"
+  }
+}
+
+fn diary(plan: Plan) -> List<Text> {
+  var entries = plan.trips.map(trip => {
+    kind = if trip.shift.is_required { "required" } else { "optional" }
+    (
+      trip.hours(),
+      "{kind} shift, leaving at {clock(trip.away.start)} and home at {clock(trip.away.end)}",
+    )
+  })
+
+  for sleep in plan.sleeps {
+    day = sleep.start.floor_div(day_minutes)
+    if plan.start <= day < plan.start + plan.days { entries.push((sleep, "kept for sleep")) }
+  }
+
+  entries.sort_by(((times, _)) => times.start)
+  entries.map(((times, what)) => "{dated(times)}  {what}")
+}
+
+fn dated(times: Span) -> Text {
+  "{date(times.start.floor_div(day_minutes))} {clock(times.start)}-{clock(times.end)}"
+}

@@ -1,0 +1,51 @@
+import ./examples { busy, job, optional, required, seeker_with, sleeps, walk }
+import ./ranking { rank }
+import ./travel { Bus, Leg, Route, Timetable }
+
+expect summarize([]) == "There are no postings.\n"
+
+test "a miss names each kind of obstacle, and by how much it's in the way" {
+  leg = Leg.by_bus(Timetable { buses: [Bus { departs: 6 * 60, ride: 20 }], longest_wait: 60 })
+  seeker = seeker_with(
+    [busy("school", examples.span(0, 8, 9), 7)],
+    Route { there: leg, back: leg },
+    sleeps(23, 7, 8),
+  )
+  postings = [job(7, [required(0, 6, 14)])]
+  expect explain(rank(seeker, postings)[0]).lines() == [
+    "job (job): clashes on 1 of 1 required shift",
+    "In the 7 days from its best start, Mon 2027-01-04:",
+    "Mon 2027-01-04 06:00-14:00  no bus there: you'd be 20 min late by the Mon 06:00, or 167 h 40 min early by the Mon 06:00",
+    "Mon 2027-01-04 06:00-14:00  no bus home: you'd miss the Mon 06:00 by 8 h, and wait 160 h for the Mon 06:00",
+    "Mon 2027-01-04 06:00-14:00  overlaps school: you'd be away for 1 h of Mon 08:00-09:00",
+    "Mon 2027-01-04 06:00-14:00  too little sleep: at most 7 h unbroken in Sun 23:00-Mon 07:00",
+  ]
+}
+
+test "a summary counts the clashes of one kind" {
+  seeker = seeker_with([busy("school", examples.span(0, 8, 9), 1)])
+  postings = [job(1, [required(0, 6, 14)])]
+  expect summarize(rank(seeker, postings)).lines()[3..] == [
+    "   Mon 2027-01-04 06:00-14:00  overlaps school: you'd be away for 1 h of Mon 08:00-09:00 (+6 more)",
+  ]
+}
+
+test "a fit is explained by a diary" {
+  seeker = seeker_with([], walk(15), sleeps(23, 7, 8))
+  postings = [job(7, [required(0, 9, 17), optional(1, 9, 12)])]
+  lines = explain(rank(seeker, postings)[0]).lines()
+  expect lines.size == 3 + 2 + 7
+  expect lines[..6] == [
+    "job (job): 11.00 paid hours a week, 3.00 of them optional",
+    "Start on Mon 2027-01-04.",
+    "This repeats every 7 days:",
+    "Mon 2027-01-04 09:00-17:00  required shift, leaving at 08:45 and home at 17:15",
+    "Mon 2027-01-04 23:00-07:00  kept for sleep",
+    "Tue 2027-01-05 09:00-12:00  optional shift, leaving at 08:45 and home at 12:15",
+  ]
+}
+
+test "a title can't add a line of its own" {
+  postings = [job(7, [], "a\nFITS")]
+  expect summarize(rank(seeker_with([]), postings)).lines().size == 3
+}
