@@ -1,0 +1,54 @@
+#!/usr/bin/env python3
+"""Runs the built program on a large job board, and on the longest combined cycle."""
+import json
+import os
+import subprocess
+import time
+
+WEEK = ["mon", "tue", "wed", "thu", "fri", "sat", "sun"]
+EVERY_TEN_MINUTES = [f"{hour:02}:{minute:02}" for hour in range(5, 24) for minute in range(0, 60, 10)]
+BUS = {"bus": {"services": [{"weekdays": WEEK, "ride_minutes": 20, "departures": EVERY_TEN_MINUTES}]}}
+
+
+def seeker(cycle_days, leg):
+    cycle = {"length": cycle_days, "starts": "2027-01-04", "days": [6]}
+    return {
+        "sleep": {"from": "21:00", "to": "15:00", "unbroken_minutes": 420},
+        "commitments": [{"name": "children", "cycle": cycle, "from": "08:00", "to": "20:00"}],
+        "travel": {"site": {"there": leg, "back": leg}},
+    }
+
+
+def posting(number, cycle_days, is_optional=False, start="2027-01-04"):
+    days = list(range(1, cycle_days + 1))
+    return {
+        "id": str(number), "title": "Job", "site": "site",
+        "cycle_days": cycle_days, "earliest_start": start,
+        "shifts": [
+            {"days": days[::2], "from": "09:00", "to": "17:00", "optional": is_optional},
+            {"days": days, "from": "14:00", "to": "22:00", "optional": True},
+        ],
+    }
+
+
+def run(command, person, postings, *more):
+    with open("seeker", "w") as file:
+        json.dump(person, file)
+    with open("postings", "w") as file:
+        json.dump({"postings": postings}, file)
+    began = time.monotonic()
+    output = subprocess.check_output([os.environ["PROGRAM"], command, "seeker", "postings", *more], text=True)
+    print(f"{command} of {len(postings)} took {time.monotonic() - began:.1f} s")
+    return output
+
+
+# Only the 21-day rotas meet the seeker's Saturday whichever week they start.
+board = [posting(number, [7, 8, 14, 21, 28][number % 5]) for number in range(10_000)]
+ranking = run("rank", seeker(14, BUS), board)
+assert ranking.count("paid hours a week") == 8000 and ranking.count("clashes on") == 2000
+
+# These line up after 365,246 days, which is the most whole weeks in a thousand years.
+walker = seeker(182_623, {"minutes": 20})
+longest = [posting(0, 2, is_optional=True, start="6999-12-31"), posting(1, 2, start="6999-12-31")]
+assert "This repeats every 365246 days" in run("explain", walker, longest, "0")
+assert "clashes on 1 of 182,623 required shifts" in run("rank", walker, longest)
