@@ -25,7 +25,11 @@ pub spec fn Plan.is_safe(self, placement: Placement) -> Bool {
   @start == placement.start
     and @sleeps.size == @days + 4
     and (every index, sleep in @sleeps { is_enough_sleep(placement, @start - 2 + index, sleep) })
-    and every trip in @trips { is_available(placement, trip) and keeps_clear(trip, @sleeps) }
+    and every trip in @trips {
+      @start <= trip.day < @start + @days
+        and is_available(placement, trip)
+        and keeps_clear(trip, @sleeps)
+    }
 }
 
 // The trip is on the rota, has travel both ways, and takes no minute from a commitment.

@@ -60,6 +60,9 @@ pub spec fn Verdict.is_right(self, seeker: Seeker, route: Route, posting: Postin
       posting.may_start_on(start)
         and always_works(seeker, route, rota, start)
         and fit.plan.is_safe(Placement { seeker, route, rota, start })
+        and every other in fit.starts {
+          posting.may_start_on(other) and always_works(seeker, route, rota, other)
+        }
     }
     :miss(_) => every start: Int {
       if posting.may_start_on(start) { not always_works(seeker, route, rota, start) }
