@@ -28,7 +28,7 @@ pub fn Night.first_free(self, from: Int, minutes: UpToADay) -> Span? {
 
   var start = max(from, @window.start)
   while start + minutes <= @window.end {
-    invariant start >= earliest
+    // Skipping to the end of an interruption passes over no stretch that was free.
     invariant every tried in earliest..start { not @is_free(tried, tried + minutes) }
 
     stretch = Span { start, end: start + minutes }

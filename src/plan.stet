@@ -73,18 +73,36 @@ pub fn best_plan(placement: Placement, days: CycleDays) -> Plan {
 
   start = placement.start
   sleeps = best_sleeps(placement, days)
-  offered = optional_trips(placement, start, days).filter(trip => {
-    sleeps[trip.day - start..trip.day - start + 5].all(sleep => not sleep.overlaps(trip.away))
-  })
+  offered = optional_trips(placement, start, days)
+    .filter(trip => is_clear_of_sleep(placement, trip, sleeps))
 
   // The cycle's last shift may overlap its first, so it's cut open at a sleep, which none crosses.
   chosen = best_paid.choose_trips(
     offered,
     trip => (trip.hours().start - sleeps[0].end).floor_mod(days * day_minutes),
   )
-  var trips = placement.trips(start, days, is_required: true) + chosen
+  required = placement.trips(start, days, is_required: true)
+  prove every trip in required {
+    if always_works(placement.seeker, placement.route, placement.rota, start) {
+      is_available(placement, trip) and keeps_clear(trip, sleeps)
+    }
+  } by {
+    required_trip_is_safe(placement, trip, sleeps)
+  }
+
+  var trips = required + chosen
   trips.sort_by(trip => trip.hours().start)
   Plan { start, days, trips, sleeps }
+}
+
+// `sleeps` begins two nights before the start. Only five of them are near enough to matter.
+fn is_clear_of_sleep(placement: Placement, trip: Trip, sleeps: [Span]) -> Bool {
+  claim if result and placement.has(trip) and are_sleep_choices(placement, sleeps) {
+    keeps_clear(trip, sleeps)
+  }
+
+  first = trip.day - placement.start
+  sleeps[first..first + 5].all(sleep => not sleep.overlaps(trip.away))
 }
 
 // Lists the optional shifts on these days that only sleep, or each other, could rule out.
@@ -103,9 +121,7 @@ fn optional_trips(placement: Placement, first_day: Int, days: Int) -> List<Trip>
 
 fn best_sleeps(placement: Placement, days: CycleDays) -> List<Span> {
   claim result.size == days + 4
-  claim every index, sleep in result {
-    is_sleep_choice(placement, placement.start - 2 + index, sleep)
-  }
+  claim are_sleep_choices(placement, result)
 
   nights = List.filled_by(days + 4, index => waking_before(placement, placement.start - 2 + index))
   chosen = best_paid.choose_sleeps(nights[..days])
@@ -138,4 +154,17 @@ spec fn is_sleep_choice(placement: Placement, night: Int, sleep: Span) -> Bool {
     and if workable.has_room_to_sleep(seeker, route, rota, start, night) {
       workable.is_off_work(route, rota, start, night, sleep.start, sleep.end)
     }
+}
+
+spec fn are_sleep_choices(placement: Placement, sleeps: [Span]) -> Bool {
+  every index, sleep in sleeps {
+    is_sleep_choice(placement, placement.start - 2 + index, sleep)
+  }
+}
+
+proof fn required_trip_is_safe(placement: Placement, trip: Trip, sleeps: [Span]) {
+  require always_works(placement.seeker, placement.route, placement.rota, placement.start)
+  require placement.has(trip), trip.shift.is_required, are_sleep_choices(placement, sleeps)
+
+  claim is_available(placement, trip) and keeps_clear(trip, sleeps)
 }

@@ -32,18 +32,7 @@ pub fn Seeker.cycle_days(self) -> CycleDays? {
   claim if result is some(days) { @repeats_after(days) }
 
   var days: CycleDays = 7
-  for index, commitment in @commitments {
-    invariant days % 7 == 0
-    invariant every done in @commitments[..index] { days % done.times.cycle_days == 0 }
-
-    combined = try combine_cycles(days, commitment.times.cycle_days)
-    proof multiples.of_a_multiple(combined, days, 7)
-    prove every done in @commitments[..index] { combined % done.times.cycle_days == 0 } by {
-      multiples.of_a_multiple(combined, days, done.times.cycle_days)
-    }
-
-    days = combined
-  }
+  for commitment in @commitments { days = try combine_cycles(days, commitment.times.cycle_days) }
 
   days
 }

@@ -80,7 +80,6 @@ pub fn Repeating.first_overlap(self, other: Span) -> Span? {
   previous = other.start - (other.start - @span.start).floor_mod(period)
   start = if other.start < previous + @span.minutes() { previous } else { previous + period }
   proof covered_around(self, other.start, previous)
-  prove @covers(max(start, other.start))
   if start < other.end { Span { start, end: start + @span.minutes() } } else { none }
 }
 

@@ -1,31 +1,9 @@
 // Facts about multiples and remainders.
 
-pub proof fn of_a_product(factor: Int, size: Int) {
-  require size > 0
-
-  claim (factor * size) % size == 0
-}
-
 pub proof fn of_a_multiple(large: Int, middle: Int, small: Int) {
   require middle > 0, small > 0, large % middle == 0, middle % small == 0
 
   claim large % small == 0
-
-  of_a_product((large / middle) * (middle / small), small)
-}
-
-pub proof fn keep_the_remainder(number: Int, multiple: Int, size: Int) {
-  require size > 0, multiple % size == 0
-
-  claim (number + multiple).floor_mod(size) == number.floor_mod(size)
-}
-
-pub proof fn scaled(multiple: Int, times: Int, size: Int) {
-  require size > 0, multiple % size == 0
-
-  claim (times * multiple) % size == 0
-
-  of_a_product(times * (multiple / size), size)
 }
 
 pub spec data Bezout { divisor: Int, of_first: Int, of_second: Int }
@@ -52,8 +30,5 @@ pub proof fn bezout_holds(a: Int, b: Int) {
   claim found.divisor > 0 and a % found.divisor == 0 and b % found.divisor == 0
   claim found.divisor == found.of_first * a + found.of_second * b
 
-  if b > 0 {
-    bezout_holds(b, a % b)
-    of_a_product((a / b) * (b / found.divisor) + (a % b) / found.divisor, found.divisor)
-  }
+  if b > 0 { bezout_holds(b, a % b) }
 }

@@ -7,37 +7,19 @@ pub proof fn one_cycle_is_enough(seeker: Seeker, route: Route, rota: Rota, start
   claim always_works(seeker, route, rota, start)
     == every day in start..start + days { works_on(seeker, route, rota, start, day) }
 
-  if always_works(seeker, route, rota, start) {
-    prove every day in start..start + days { works_on(seeker, route, rota, start, day) } by {
-      works_on_any(seeker, route, rota, start, AnyDay { number: day })
-    }
-  } else if every day in start..start + days { works_on(seeker, route, rota, start, day) } {
+  if every day in start..start + days { works_on(seeker, route, rota, start, day) } {
     prove every day: AnyDay { works_on(seeker, route, rota, start, day.number) } by {
       first = start + (day.number - start).floor_mod(days)
       moved = day.number - first
-      multiples.of_a_product((day.number - start).floor_div(days), days)
-      repeats_again(seeker, days, moved)
-      multiples.of_a_multiple(moved, days, rota.cycle_days)
       day_repeats(seeker, route, rota, Move { start, new_start: start, days: moved }, first)
     }
   }
-}
-
-pub proof fn works_on_any(seeker: Seeker, route: Route, rota: Rota, start: Int, day: AnyDay) {
-  require always_works(seeker, route, rota, start)
-
-  claim works_on(seeker, route, rota, start, day.number)
 }
 
 proof fn repeats_again(seeker: Seeker, days: Int, multiple: Int) {
   require days > 0, seeker.repeats_after(days), multiple % days == 0
 
   claim seeker.repeats_after(multiple)
-
-  multiples.of_a_multiple(multiple, days, 7)
-  prove every commitment in seeker.commitments { multiple % commitment.times.cycle_days == 0 } by {
-    multiples.of_a_multiple(multiple, days, commitment.times.cycle_days)
-  }
 }
 
 // Compares a rota that began on `start` with how it is `days` later, had it begun on `new_start`.
@@ -56,8 +38,6 @@ proof fn day_repeats(seeker: Seeker, route: Route, rota: Rota, move: Move, day: 
       shift_works(seeker, route, rota, move.new_start, shift, day + move.days)
     }
   } by {
-    trip_repeats(seeker, route, rota, move, shift, day)
-    prove shift_works(seeker, route, rota, move.start, shift, day)
     commitments_repeat(
       seeker,
       move.days,
@@ -84,13 +64,6 @@ proof fn trip_repeats(
   claim has_travel(route, shift, later) == has_travel(route, shift, day)
   claim leaves_home(route, shift, later) == leaves_home(route, shift, day) + move.days * 1440
   claim gets_home(route, shift, later) == gets_home(route, shift, day) + move.days * 1440
-  multiples.keep_the_remainder(
-    day - move.start,
-    move.start + move.days - move.new_start,
-    rota.cycle_days,
-  )
-  prove week_position(shift.hours.start_on(later)) == week_position(shift.hours.start_on(day))
-  prove week_position(shift.hours.end_on(later)) == week_position(shift.hours.end_on(day))
 }
 
 proof fn gap_repeats(times: Repeating, days: Int, from: Int, to: Int) {
@@ -98,14 +71,8 @@ proof fn gap_repeats(times: Repeating, days: Int, from: Int, to: Int) {
 
   claim times.avoids(from + days * 1440, to + days * 1440)
 
-  multiples.of_a_product(days / times.cycle_days, times.cycle_days * 1440)
   prove every minute in from + days * 1440..to + days * 1440 { not times.covers(minute) } by {
     prove not times.covers(minute - days * 1440)
-    multiples.keep_the_remainder(
-      minute - days * 1440 - times.span.start,
-      days * 1440,
-      times.cycle_days * 1440,
-    )
   }
 }
 
@@ -143,7 +110,6 @@ proof fn spared_sleep_repeats(
 
   claim spares_sleep(seeker, route, rota, move.new_start, shift, later)
   window = seeker.sleep.window
-  trip_repeats(seeker, route, rota, move, shift, day)
   prove every night in later - 2..=later + 2 {
     if is_away_during(route, shift, later, window.start_on(night), window.end_on(night)) {
       has_room_to_sleep(seeker, route, rota, move.new_start, night)

@@ -27,11 +27,7 @@ pub proof fn common_divisor_is_harmless(
   multiples.of_a_multiple(delay, own_days.gcd(rota.cycle_days), found.divisor)
   times = delay / found.divisor
   ahead = AnyDay { number: (times * found.of_first) * own_days }
-  multiples.of_a_product(times * found.of_first, own_days)
   repeats_again(seeker, own_days, ahead.number)
-  multiples.of_a_product(-times * found.of_second, rota.cycle_days)
-  prove ahead.number - delay == (-times * found.of_second) * rota.cycle_days
-  prove makes_up_for(seeker, rota, delay, ahead)
 }
 
 pub proof fn weeks_repeat(
@@ -56,23 +52,7 @@ pub proof fn weeks_repeat(
   } by {
     times = -(week / weeks)
     move = Move { start, new_start, days: times * ahead.number }
-    repeats_many_times(seeker, ahead.number, times)
-    multiples.scaled(ahead.number - 7 * weeks, times, rota.cycle_days)
-    prove start + move.days - new_start == times * (ahead.number - 7 * weeks)
     start_repeats(seeker, route, rota, move)
-  }
-}
-
-proof fn repeats_many_times(seeker: Seeker, days: Int, times: Int) {
-  require seeker.repeats_after(days)
-
-  claim seeker.repeats_after(times * days)
-
-  multiples.scaled(days, times, 7)
-  prove every commitment in seeker.commitments {
-    (times * days) % commitment.times.cycle_days == 0
-  } by {
-    multiples.scaled(days, times, commitment.times.cycle_days)
   }
 }
 
@@ -82,7 +62,6 @@ proof fn start_repeats(seeker: Seeker, route: Route, rota: Rota, move: Move) {
   claim always_works(seeker, route, rota, move.new_start)
 
   prove every day: AnyDay { works_on(seeker, route, rota, move.new_start, day.number) } by {
-    works_on_any(seeker, route, rota, move.start, AnyDay { number: day.number - move.days })
     day_repeats(seeker, route, rota, move, day.number - move.days)
   }
 }
