@@ -6,6 +6,9 @@
   giving the same date as its latest start.
 - **Is protected sleep fixed hours, or an amount?** We allow both, since fixed hours alone would rule
   out every rota that mixes days and nights.
+- **What if the seeker's own commitments already leave too little sleep on some night?** We protect that
+  night's whole window, and don't rule out every job. So widening a sleep window isn't always freeing
+  up time: on a night that's still too short, it protects more, and can turn a fit into a clash.
 - **Do clock changes count?** We take it that they don't. Cycles repeat by the wall clock and every
   day has 24 hours, so on the night that the clocks go forward, sleep or a journey can be an hour short.
 - **How near is a near miss?** We set no threshold. Every job that clashes is shown, nearest first.
@@ -17,3 +20,19 @@
 4. Freeing up time never turns a fit into a clash.
 5. I'm not told that a job clashes if some starting week would work.
 6. The hours that a job is ranked by are hours that I could work all together, and be paid for.
+
+## Other rules
+- One thing may begin on the minute that another ends.
+- Every journey is from or to home, so the seeker never goes straight from a commitment to a shift.
+- Two shifts may be too close to go home between them, but each still needs its own way there and back.
+- Cycles run both before and after their given dates, so a commitment has no first or last time.
+- A posting whose required shifts overlap each other is refused, as are two with one id. One bad
+  posting refuses the whole file.
+- A job with no required shifts always fits, even if none of its hours can be worked.
+- Fits with equal hours are ranked by their required hours. Misses are ranked by the share of required
+  shifts that clash, and then by what the others would pay. Remaining ties keep the board's order.
+- A fit is shown from its best-paid start, and a miss from the start with the fewest clashing shifts. A
+  tie goes to the earlier week. Today's date plays no part.
+- A night with too little sleep counts against every required shift that reaches into its window.
+- A shift or a journey lasts at most 24 hours, and one walk, ride or wait at most 6. Dates are in the
+  years 1000 to 6999.
