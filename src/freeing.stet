@@ -6,8 +6,8 @@ import ./travel { Direction, Leg, Route, Timetable }
 import ./verdict { assess }
 import ./workable {
   AnyDay, always_works, commitments_allow_sleep, gets_home, has_room_to_sleep, has_travel,
-  is_away_during, is_due, is_undisturbed, keeps_commitments, leaves_home, shift_works, spares_sleep,
-  works_on,
+  is_away_during, is_due, is_undisturbed, keeps_commitments, leaves_home, line_up_within,
+  shift_works, spares_sleep, works_on,
 }
 
 part proofs/freeing
@@ -22,7 +22,11 @@ pub proof fn a_fit_never_becomes_a_miss(
 
   claim if assess(before, posting, max_cycle_days) returns :fit(_) {
     if assess(after, posting, max_cycle_days) returns verdict {
-      verdict is :fit(_) | :unchecked(:cycle_longer_than(_))
+      // A commitment that's made rarer can make the combined cycle too long to check.
+      verdict is :fit(_)
+        or (verdict is :unchecked(:cycle_longer_than(_))
+          and not line_up_within(after, posting.rota, max_cycle_days)
+          and not adds_no_cycle(after, before))
     }
   }
 
@@ -42,7 +46,7 @@ pub proof fn dropping_commitments_frees_time(before: Seeker, after: Seeker) {
   require after.sleep == before.sleep, identical(after.routes, before.routes)
   require every commitment in after.commitments { before.commitments.has(commitment) }
 
-  claim is_as_free(after, before)
+  claim is_as_free(after, before) and adds_no_cycle(after, before)
 }
 
 pub proof fn more_buses_are_no_slower(before: Timetable, after: Timetable, direction: Direction) {
@@ -65,6 +69,12 @@ pub spec fn is_as_free(after: Seeker, before: Seeker) -> Bool {
     and every site, route in before.routes {
       after.routes.get(site) is some(new_route) and is_no_slower(new_route, route)
     }
+}
+
+pub spec fn adds_no_cycle(after: Seeker, before: Seeker) -> Bool {
+  every kept in after.commitments {
+    any had in before.commitments { had.times.cycle_days == kept.times.cycle_days }
+  }
 }
 
 pub spec data AnyMinute { number: Int }

@@ -15,11 +15,7 @@ pub fn rank(
   max_cycle_days: CycleDays = longest_cycle_days,
 ) -> List<Ranked> {
   claim result.size == postings.size
-  claim every job in result {
-    if seeker.routes.get(job.posting.site) is some(route) {
-      job.verdict.is_right(seeker, route, job.posting)
-    }
-  }
+  claim every job in result { job.verdict.is_right(seeker, job.posting, max_cycle_days) }
 
   var ranked = List<Ranked>()
   for posting in postings {

@@ -1,6 +1,6 @@
 // What a job has to fit around.
 import ./proofs/multiples
-import ./timeline { CycleDays, Hours, Repeating, UpToADay, combine_cycles }
+import ./timeline { CycleDays, Hours, Repeating, UpToADay, combine_cycles, longest_cycle_days }
 import ./travel { Route }
 
 // Childcare, another job or the like. `times` includes any travel to it and home again.
@@ -30,6 +30,9 @@ pub spec fn Seeker.repeats_after(self, days: Int) -> Bool {
 // Returns the days after which the seeker's life repeats, or none if that's over a thousand years.
 pub fn Seeker.cycle_days(self) -> CycleDays? {
   claim if result is some(days) { @repeats_after(days) }
+  claim every other in 1..=longest_cycle_days {
+    if @repeats_after(other) { result is some(days) and other % days == 0 }
+  }
 
   var days: CycleDays = 7
   for commitment in @commitments { days = try combine_cycles(days, commitment.times.cycle_days) }

@@ -3,6 +3,7 @@
 // A day is a count of days since 1970-01-01, and a minute is a count of minutes since that day
 // began.
 import time
+import ./proofs/multiples
 
 part proofs/timeline
 
@@ -86,6 +87,11 @@ pub fn Repeating.first_overlap(self, other: Span) -> Span? {
 // Returns the days after which two cycles line up again, or none if that's over a thousand years.
 pub fn combine_cycles(a: CycleDays, b: CycleDays) -> CycleDays? {
   claim if result is some(days) { days % a == 0 and days % b == 0 }
+  claim every other in 1..=longest_cycle_days {
+    if other % a == 0 and other % b == 0 { result is some(days) and other % days == 0 }
+  } by {
+    multiples.of_the_least_common(a, b, other)
+  }
 
   CycleDays.of(a / a.gcd(b) * b)
 }

@@ -6,7 +6,7 @@ import ./posting { Posting }
 import ./seeker { Seeker }
 import ./timeline { CycleDays, combine_cycles, longest_cycle_days }
 import ./travel { Route }
-import ./workable { always_works }
+import ./workable { always_works, is_combined_cycle, line_up_within }
 
 pub type Verdict = fit(Fit) | miss(Miss) | unchecked(Unchecked)
 
@@ -38,10 +38,7 @@ pub fn assess(
   posting: Posting,
   max_cycle_days: CycleDays = longest_cycle_days,
 ) -> Verdict {
-  claim (result is :unchecked(:no_route)) == not seeker.routes.has(posting.site)
-  claim if seeker.routes.get(posting.site) is some(known) {
-    result.is_right(seeker, known, posting)
-  }
+  claim result.is_right(seeker, posting, max_cycle_days)
 
   route = seeker.routes.get(posting.site) else return :unchecked(:no_route)
   if line_up(seeker, posting) is some(cycles) and cycles.days <= max_cycle_days {
@@ -51,23 +48,41 @@ pub fn assess(
   }
 }
 
-// A fit works on every day that there will ever be, and a miss has no start that would.
-pub spec fn Verdict.is_right(self, seeker: Seeker, route: Route, posting: Posting) -> Bool {
-  rota = posting.rota
+// A job gets a fit or a miss just when there's a route to it, and the cycles line up in time.
+pub spec fn Verdict.is_right(self, seeker: Seeker, posting: Posting, max_cycle_days: Int) -> Bool {
+  route = seeker.routes.get(posting.site) else return self is :unchecked(:no_route)
+  if line_up_within(seeker, posting.rota, max_cycle_days) {
+    @is_right_answer(seeker, route, posting)
+  } else {
+    self is :unchecked(:cycle_longer_than(limit)) and limit == max_cycle_days
+  }
+}
+
+pub spec fn Verdict.is_right_answer(self, seeker: Seeker, route: Route, posting: Posting) -> Bool {
   match self {
-    :fit(fit) => {
-      start = fit.plan.start
-      posting.may_start_on(start)
-        and always_works(seeker, route, rota, start)
-        and fit.plan.is_safe(Placement { seeker, route, rota, start })
-        and every other in fit.starts {
-          posting.may_start_on(other) and always_works(seeker, route, rota, other)
-        }
+    :fit(fit) => fit.is_right(seeker, route, posting)
+    :miss(miss) => miss.is_right(seeker, route, posting)
+    :unchecked(_) => false
+  }
+}
+
+// A fit works on every day that there will ever be.
+pub spec fn Fit.is_right(self, seeker: Seeker, route: Route, posting: Posting) -> Bool {
+  rota = posting.rota
+  start = @plan.start
+  posting.may_start_on(start)
+    and always_works(seeker, route, rota, start)
+    and is_combined_cycle(seeker, rota, @plan.days)
+    and @plan.is_safe(Placement { seeker, route, rota, start })
+    and every other in @starts {
+      posting.may_start_on(other) and always_works(seeker, route, rota, other)
     }
-    :miss(_) => every start: Int {
-      if posting.may_start_on(start) { not always_works(seeker, route, rota, start) }
-    }
-    :unchecked(_) => true
+}
+
+// A miss has no start that would work.
+pub spec fn Miss.is_right(self, seeker: Seeker, route: Route, posting: Posting) -> Bool {
+  every start: Int {
+    if posting.may_start_on(start) { not always_works(seeker, route, posting.rota, start) }
   }
 }
 
@@ -76,13 +91,13 @@ pub spec fn Verdict.is_right(self, seeker: Seeker, route: Route, posting: Postin
 data Cycles { days: CycleDays, weeks: Int } where weeks >= 1
 
 spec fn Cycles.suit(self, seeker: Seeker, posting: Posting) -> Bool {
-  seeker.repeats_after(@days)
-    and @days % posting.rota.cycle_days == 0
+  is_combined_cycle(seeker, posting.rota, @days)
     and workable.is_harmless_delay(seeker, posting.rota, 7 * @weeks)
 }
 
 fn line_up(seeker: Seeker, posting: Posting) -> Cycles? {
   claim if result is some(cycles) { cycles.suit(seeker, posting) }
+  claim if result is none { not line_up_within(seeker, posting.rota, longest_cycle_days) }
 
   own_days = try seeker.cycle_days()
   common = own_days.gcd(posting.rota.cycle_days)
@@ -109,13 +124,13 @@ fn starts_to_try(posting: Posting, weeks: Int) -> List<Int> {
 
 fn try_each_week(seeker: Seeker, route: Route, posting: Posting, cycles: Cycles) -> Verdict {
   proved require cycles.suit(seeker, posting)
-  claim result.is_right(seeker, route, posting) and result is not :unchecked(_)
+  claim result.is_right_answer(seeker, route, posting)
 
   rota = posting.rota
   starts = starts_to_try(posting, cycles.weeks)
   var fit: Fit? = none, nearest: Miss? = none
   for index, start in starts {
-    invariant if fit is some(best) { Verdict.fit(best).is_right(seeker, route, posting) }
+    invariant if fit is some(best) { best.is_right(seeker, route, posting) }
     invariant if fit is none {
       every tried in 0..index { not always_works(seeker, route, rota, starts[tried]) }
     }

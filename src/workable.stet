@@ -10,6 +10,19 @@ import ./travel { Route }
 // Any day at all, where an Int would stop at 64 bits.
 pub spec data AnyDay { number: Int }
 
+pub spec fn repeat_together(seeker: Seeker, rota: Rota, days: Int) -> Bool {
+  seeker.repeats_after(days) and days % rota.cycle_days == 0
+}
+
+pub spec fn line_up_within(seeker: Seeker, rota: Rota, limit: Int) -> Bool {
+  any days in 1..=limit { repeat_together(seeker, rota, days) }
+}
+
+// The combined cycle is the shortest time after which the seeker's life and the rota both repeat.
+pub spec fn is_combined_cycle(seeker: Seeker, rota: Rota, days: Int) -> Bool {
+  repeat_together(seeker, rota, days) and not line_up_within(seeker, rota, days - 1)
+}
+
 pub spec fn always_works(seeker: Seeker, route: Route, rota: Rota, start: Int) -> Bool {
   every day: AnyDay { works_on(seeker, route, rota, start, day.number) }
 }

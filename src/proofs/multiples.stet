@@ -1,4 +1,5 @@
 // Facts about multiples and remainders.
+import ../timeline { CycleDays }
 
 pub proof fn of_a_multiple(large: Int, middle: Int, small: Int) {
   require middle > 0, small > 0, large % middle == 0, middle % small == 0
@@ -31,4 +32,20 @@ pub proof fn bezout_holds(a: Int, b: Int) {
   claim found.divisor == found.of_first * a + found.of_second * b
 
   if b > 0 { bezout_holds(b, a % b) }
+}
+
+pub proof fn of_the_least_common(a: CycleDays, b: CycleDays, other: Int) {
+  require other % a == 0, other % b == 0
+
+  claim other % (a / a.gcd(b) * b) == 0
+
+  found = bezout(a, b)
+  bezout_holds(a, b)
+  divisor = a.gcd(b)
+  times = divisor / found.divisor
+  x = times * found.of_first
+  y = times * found.of_second
+  prove divisor == x * a + y * b
+  least = a / divisor * b
+  prove other == (x * (other / b) + y * (other / a)) * least
 }
