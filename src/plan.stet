@@ -2,7 +2,11 @@
 import ./best_paid { Waking }
 import ./placement { Placement, Trip }
 import ./timeline { CycleDays, Span, day_minutes }
-import ./workable { always_works, commitments_allow_sleep, has_travel, is_due, keeps_commitments }
+import ./workable {
+  always_works, commitments_allow_sleep, has_travel, is_due, keeps_commitments, repeat_together,
+}
+
+part proofs/plan
 
 // One combined cycle of a job, which then repeats.
 pub data Plan {
@@ -24,12 +28,32 @@ pub fn Plan.optional_minutes(self) -> Int {
 pub spec fn Plan.is_safe(self, placement: Placement) -> Bool {
   @start == placement.start
     and @sleeps.size == @days + 4
+    and sleeps_repeat(@sleeps, @days)
     and (every index, sleep in @sleeps { is_enough_sleep(placement, @start - 2 + index, sleep) })
     and every trip in @trips {
       @start <= trip.day < @start + @days
         and is_available(placement, trip)
         and keeps_clear(trip, @sleeps)
     }
+}
+
+// No required shift of the cycle is left out.
+pub spec fn Plan.is_complete(self, placement: Placement) -> Bool {
+  every day in @start..@start + @days {
+    every shift in placement.rota.shifts {
+      if shift.is_required and is_due(placement.rota, @start, shift, day) {
+        any trip in @trips { trip.shift == shift and trip.day == day }
+      }
+    }
+  }
+}
+
+// The nights past the end of the cycle are slept just as its first ones are.
+pub spec fn sleeps_repeat(sleeps: [Span], days: Int) -> Bool {
+  every index in max(days, 0)..sleeps.size {
+    sleeps[index].start == sleeps[index - max(days, 0)].start + days * 1440
+      and sleeps[index].end == sleeps[index - max(days, 0)].end + days * 1440
+  }
 }
 
 // The trip is on the rota, has travel both ways, and takes no minute from a commitment.
@@ -55,21 +79,17 @@ pub spec fn is_enough_sleep(placement: Placement, night: Int, sleep: Span) -> Bo
     and commitments_allow_sleep(placement.seeker, sleep.start, sleep.end)
 }
 
-// Counts the required shifts, and the best-paid choice of optional ones. `days` has to be a
-// combined cycle, and one without clashes.
+// Counts the required shifts, and the best-paid choice of optional ones. The plan is only safe
+// if the placement has no clashes.
 pub fn best_plan(placement: Placement, days: CycleDays) -> Plan {
+  proved require repeat_together(placement.seeker, placement.rota, days)
+
   claim result.start == placement.start and result.days == days
   claim if always_works(placement.seeker, placement.route, placement.rota, placement.start) {
     result.is_safe(placement)
   }
 
-  claim every day in result.start..result.start + days {
-    every shift in placement.rota.shifts {
-      if shift.is_required and is_due(placement.rota, result.start, shift, day) {
-        any trip in result.trips { trip.shift == shift and trip.day == day }
-      }
-    }
-  }
+  claim result.is_complete(placement)
 
   start = placement.start
   sleeps = best_sleeps(placement, days)
@@ -120,12 +140,22 @@ fn optional_trips(placement: Placement, first_day: Int, days: Int) -> List<Trip>
 }
 
 fn best_sleeps(placement: Placement, days: CycleDays) -> List<Span> {
-  claim result.size == days + 4
+  proved require repeat_together(placement.seeker, placement.rota, days)
+
+  claim result.size == days + 4 and sleeps_repeat(result, days)
   claim are_sleep_choices(placement, result)
 
-  nights = List.filled_by(days + 4, index => waking_before(placement, placement.start - 2 + index))
-  chosen = best_paid.choose_sleeps(nights[..days])
-  List.filled_by(days + 4, index => nights[index].sleeps[chosen[index % days]])
+  nights = List.filled_by(days, index => waking_before(placement, placement.start - 2 + index))
+  chosen = best_paid.choose_sleeps(nights)
+  cycle = List.filled_by(days, index => nights[index].sleeps[chosen[index]])
+  next = List.filled_by(4, index => cycle[index].days_later(days))
+  prove every index, sleep in next {
+    is_sleep_choice(placement, placement.start - 2 + days + index, sleep)
+  } by {
+    sleep_choice_repeats(placement, days, placement.start - 2 + index, cycle[index], sleep)
+  }
+
+  cycle + next
 }
 
 // Sleeping later than need be only helps if it makes room for a shift beforehand. So the times
@@ -160,11 +190,4 @@ spec fn are_sleep_choices(placement: Placement, sleeps: [Span]) -> Bool {
   every index, sleep in sleeps {
     is_sleep_choice(placement, placement.start - 2 + index, sleep)
   }
-}
-
-proof fn required_trip_is_safe(placement: Placement, trip: Trip, sleeps: [Span]) {
-  require always_works(placement.seeker, placement.route, placement.rota, placement.start)
-  require placement.has(trip), trip.shift.is_required, are_sleep_choices(placement, sleeps)
-
-  claim is_available(placement, trip) and keeps_clear(trip, sleeps)
 }

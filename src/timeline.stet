@@ -35,6 +35,10 @@ pub data Span { start: Int, end: Int } where start < end
 
 pub fn Span.minutes(self) -> Int { @end - @start }
 
+pub fn Span.days_later(self, days: Int) -> Span {
+  Span { start: @start + days * day_minutes, end: @end + days * day_minutes }
+}
+
 pub fn Span.overlaps(self, other: Span) -> Bool { @start < other.end and other.start < @end }
 
 pub fn Span.shared_minutes(self, other: Span) -> Int {

@@ -66,14 +66,16 @@ pub spec fn Verdict.is_right_answer(self, seeker: Seeker, route: Route, posting:
   }
 }
 
-// A fit works on every day that there will ever be.
+// A fit works on every day that there will ever be, and its plan has every required shift.
 pub spec fn Fit.is_right(self, seeker: Seeker, route: Route, posting: Posting) -> Bool {
   rota = posting.rota
   start = @plan.start
+  placement = Placement { seeker, route, rota, start }
   posting.may_start_on(start)
     and always_works(seeker, route, rota, start)
     and is_combined_cycle(seeker, rota, @plan.days)
-    and @plan.is_safe(Placement { seeker, route, rota, start })
+    and @plan.is_safe(placement)
+    and @plan.is_complete(placement)
     and every other in @starts {
       posting.may_start_on(other) and always_works(seeker, route, rota, other)
     }

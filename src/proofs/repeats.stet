@@ -151,6 +151,24 @@ proof fn sleep_repeats(
 
   claim is_undisturbed(seeker, route, rota, move.new_start, later, from + minutes, to + minutes)
   commitments_repeat(seeker, move.days, from, to)
+  time_off_repeats(seeker, route, rota, move, night, from, to)
+}
+
+proof fn time_off_repeats(
+  seeker: Seeker,
+  route: Route,
+  rota: Rota,
+  move: Move,
+  night: Int,
+  from: Int,
+  to: Int,
+) {
+  spec later = night + move.days
+  spec minutes = move.days * 1440
+
+  require move.lines_up(seeker, rota), is_off_work(route, rota, move.start, night, from, to)
+
+  claim is_off_work(route, rota, move.new_start, later, from + minutes, to + minutes)
   prove every day in later - 2..=later + 2 {
     every shift in rota.shifts {
       if shift.is_required and is_due(rota, move.new_start, shift, day) {
@@ -159,5 +177,42 @@ proof fn sleep_repeats(
     }
   } by {
     trip_repeats(seeker, route, rota, move, shift, day - move.days)
+  }
+}
+
+pub proof fn night_repeats(
+  seeker: Seeker,
+  route: Route,
+  rota: Rota,
+  start: Int,
+  days: Int,
+  night: Int,
+  from: Int,
+  to: Int,
+) {
+  spec minutes = days * 1440
+
+  require repeat_together(seeker, rota, days)
+
+  claim if commitments_allow_sleep(seeker, from, to) {
+    commitments_allow_sleep(seeker, from + minutes, to + minutes)
+  }
+
+  claim if is_off_work(route, rota, start, night, from, to) {
+    is_off_work(route, rota, start, night + days, from + minutes, to + minutes)
+  }
+
+  claim if has_room_to_sleep(seeker, route, rota, start, night + days) {
+    has_room_to_sleep(seeker, route, rota, start, night)
+  }
+
+  move = Move { start, new_start: start, days }
+  commitments_repeat(seeker, days, from, to)
+  if is_off_work(route, rota, start, night, from, to) {
+    time_off_repeats(seeker, route, rota, move, night, from, to)
+  }
+
+  if has_room_to_sleep(seeker, route, rota, start, night + days) {
+    room_repeats(seeker, route, rota, Move { ..move, days: -days }, night + days)
   }
 }
