@@ -4,10 +4,15 @@ import ./timeline { Span, day_minutes }
 
 pub fn paid_minutes(trips: [Trip]) -> Int { trips.sum(trip => trip.shift.paid_minutes()) }
 
-// Returns the best-paid trips whose hours don't overlap. Their travel may, since the seeker can
-// stay on site between two shifts. `start_of` says when a trip's hours begin.
+// Returns the best-paid trips whose hours don't overlap, latest first. Their travel may, since the
+// seeker can stay on site between two shifts. `start_of` says when a trip's hours begin.
 pub fn choose_trips(trips: [Trip], start_of: pure fn(Trip) -> Int) -> List<Trip> {
   claim every trip in result { trips.has(trip) }
+  claim every earlier, trip in result {
+    every later in 0..earlier {
+      start_of(trip) + trip.shift.hours.minutes <= start_of(result[later])
+    }
+  }
 
   offers = List.filled_by(trips.size, index => {
     trip = trips[index]
@@ -15,24 +20,33 @@ pub fn choose_trips(trips: [Trip], start_of: pure fn(Trip) -> Int) -> List<Trip>
     Offer { index, start, end: start + trip.shift.hours.minutes, paid: trip.shift.paid_minutes() }
   })
 
-  best_offers(offers).map(index => trips[index])
+  best_offers(offers).map(offer => trips[offer.index])
 }
 
-data Offer { index: Int, start: Int, end: Int, paid: Int }
+data Offer { index: Int, start: Int, end: Int, paid: Int } where start < end
 
 // This is weighted interval scheduling: `best[n]` is the most that the first n offers can pay.
-fn best_offers(take offers: List<Offer>) -> List<Int> {
+fn best_offers(take offers: List<Offer>) -> List<Offer> {
+  claim every offer in result { (old offers).has(offer) }
+  claim every earlier, offer in result {
+    every later in 0..earlier { offer.end <= result[later].start }
+  }
+
   offers.sort_by(offer => offer.end)
   over_before = offers.map(offer => offers.partition_point(other => other.end <= offer.start))
   var best: List<Int> = [0]
   for at, offer in offers { best.push(max(best[at], best[over_before[at]] + offer.paid)) }
 
-  var chosen = List<Int>(), left = offers.size
+  var chosen = List<Offer>(), left = offers.size
   while left > 0 {
+    invariant every taken in chosen {
+      every at in 0..left { offers[at].end <= taken.start }
+    }
+
     if best[left] == best[left - 1] {
       left -= 1
     } else {
-      chosen.push(offers[left - 1].index)
+      chosen.push(offers[left - 1])
       left = over_before[left - 1]
     }
   }

@@ -22,6 +22,25 @@ pub spec fn Trip.follows(self, route: Route) -> Bool {
   @away.start == leaves_home(route, @shift, @day) and @away.end == gets_home(route, @shift, @day)
 }
 
+// The two shifts don't share a minute, even if each is worked again every `days`.
+pub spec fn Trip.is_apart_from(self, other: Trip, days: CycleDays) -> Bool {
+  @shift.is_apart_from(@day, other.shift, other.day, days)
+}
+
+pub spec fn are_apart(trips: [Trip], days: CycleDays) -> Bool {
+  every index, trip in trips {
+    every at, other in trips { at == index or trip.is_apart_from(other, days) }
+  }
+}
+
+pub spec fn has_no_repeats(trips: [Trip]) -> Bool {
+  every index, trip in trips {
+    every at, other in trips {
+      at == index or other.day != trip.day or other.shift != trip.shift
+    }
+  }
+}
+
 pub type Obstacle =
   | no_bus(Direction, NearestBuses?)
   | commitment(name: Text, time: Span)
@@ -55,11 +74,24 @@ pub fn Placement.trips(self, first_day: Int, days: Int, is_required: Bool) -> Li
     }
   }
 
+  // An optional shift may be on the rota twice, but a required one can't.
+  claim if is_required { has_no_repeats(result) }
+
   var trips = List<Trip>()
   for day in first_day..first_day + days {
+    invariant every trip in trips { trip.day < day }
+    invariant if is_required { has_no_repeats(trips) }
+
     rota_day = (day - @start).floor_mod(@rota.cycle_days)
-    for shift in @rota.shifts {
+    for at, shift in @rota.shifts {
+      invariant every trip in trips {
+        trip.day < day or (trip.day == day and @rota.shifts[..at].has(trip.shift))
+      }
+
+      invariant if is_required { has_no_repeats(trips) }
+
       if shift.day == rota_day and shift.is_required == is_required {
+        proof posting.required_shift_is_new(@rota, at)
         trips.push(plan_trip(@route, shift, day))
       }
     }

@@ -1,6 +1,8 @@
 // Decides which shifts count for a job that fits, and which hours are kept for sleep.
 import ./best_paid { Waking }
-import ./placement { Placement, Trip }
+import ./placement { Placement, Trip, are_apart, has_no_repeats }
+import ./posting
+import ./proofs/multiples
 import ./timeline { CycleDays, Span, day_minutes }
 import ./workable {
   always_works, commitments_allow_sleep, has_travel, is_due, keeps_commitments, repeat_together,
@@ -90,6 +92,7 @@ pub fn best_plan(placement: Placement, days: CycleDays) -> Plan {
   }
 
   claim result.is_complete(placement)
+  claim are_apart(result.trips, days)
 
   start = placement.start
   sleeps = best_sleeps(placement, days)
@@ -110,7 +113,25 @@ pub fn best_plan(placement: Placement, days: CycleDays) -> Plan {
     required_trip_is_safe(placement, trip, sleeps)
   }
 
+  prove are_apart(required, days) by { required_trips_are_apart(placement, required, days) }
+  prove every trip in chosen {
+    every other in required {
+      trip.is_apart_from(other, days) and other.is_apart_from(trip, days)
+    }
+  } by {
+    rota_keeps_apart(placement, trip, other, days)
+  }
+
+  prove every index, trip in chosen {
+    every before in 0..index {
+      trip.is_apart_from(chosen[before], days) and chosen[before].is_apart_from(trip, days)
+    }
+  } by {
+    cut_keeps_apart(placement, sleeps, trip, chosen[before], days)
+  }
+
   var trips = required + chosen
+  prove are_apart(trips, days)
   trips.sort_by(trip => trip.hours().start)
   Plan { start, days, trips, sleeps }
 }
@@ -128,7 +149,9 @@ fn is_clear_of_sleep(placement: Placement, trip: Trip, sleeps: [Span]) -> Bool {
 // Lists the optional shifts on these days that only sleep, or each other, could rule out.
 fn optional_trips(placement: Placement, first_day: Int, days: Int) -> List<Trip> {
   claim every trip in result {
-    is_available(placement, trip) and first_day <= trip.day < first_day + days
+    is_available(placement, trip)
+      and first_day <= trip.day < first_day + days
+      and trip.shift.avoids_required(placement.rota.shifts, placement.rota.cycle_days)
   }
 
   rota = placement.rota

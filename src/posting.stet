@@ -1,6 +1,8 @@
 // What a job board says about a job.
 import ./timeline { CycleDays, Date, Hours, Repeating, day_minutes, longest_cycle_days }
 
+part proofs/posting
+
 // The first day of a rota is 0.
 pub type RotaDay = Int where 0 <= it < longest_cycle_days
 pub type UnpaidMinutes = Int where 0 <= it <= day_minutes
@@ -14,12 +16,28 @@ pub data Shift {
 
 pub fn Shift.paid_minutes(self) -> Int { @hours.minutes - @unpaid_minutes }
 
+// This shift on `day` and the other on `other_day` never overlap, if both come round every `days`.
+pub spec fn Shift.is_apart_from(
+  self,
+  day: Int,
+  other: Shift,
+  other_day: Int,
+  days: CycleDays,
+) -> Bool {
+  gap = (other.hours.start_on(other_day) - @hours.start_on(day)).floor_mod(days * 1440)
+  @hours.minutes <= gap and gap + other.hours.minutes <= days * 1440
+}
+
 // Optional shifts may overlap any others, as when there's a choice between an early and a long day.
 pub data Rota { cycle_days: CycleDays, shifts: List<Shift> }
   where shifts.all(shift => shift.day < cycle_days) and not is_double_booked(cycle_days, shifts)
 
 // Returns true if two required shifts overlap, which nobody could work.
 pub fn is_double_booked(cycle_days: CycleDays, shifts: [Shift]) -> Bool {
+  claim result == any index, shift in shifts {
+    shift.is_required and not shift.avoids_required(shifts[..index], cycle_days)
+  }
+
   for index, shift in shifts {
     if shift.is_required and shift.overlaps_required(shifts[..index], cycle_days) { return true }
   }
@@ -27,7 +45,15 @@ pub fn is_double_booked(cycle_days: CycleDays, shifts: [Shift]) -> Bool {
   false
 }
 
+pub spec fn Shift.avoids_required(self, others: [Shift], cycle_days: CycleDays) -> Bool {
+  every other in others {
+    if other.is_required { @is_apart_from(@day, other, other.day, cycle_days) }
+  }
+}
+
 pub fn Shift.overlaps_required(self, others: [Shift], cycle_days: CycleDays) -> Bool {
+  claim result == not @avoids_required(others, cycle_days)
+
   times = Repeating { span: @hours.on(@day), cycle_days }
   others.any(
     other => other.is_required and times.first_overlap(other.hours.on(other.day)) is not none

@@ -1,6 +1,6 @@
 // Tries each starting week of one job, and says whether it fits.
 import ./best_paid
-import ./placement { Clash, Placement }
+import ./placement { Clash, Placement, are_apart }
 import ./plan { Plan, best_plan }
 import ./posting { Posting }
 import ./seeker { Seeker }
@@ -66,7 +66,8 @@ pub spec fn Verdict.is_right_answer(self, seeker: Seeker, route: Route, posting:
   }
 }
 
-// A fit works on every day that there will ever be, and its plan has every required shift.
+// A fit works on every day that there will ever be, and its plan has every required shift,
+// and no minute that's counted twice.
 pub spec fn Fit.is_right(self, seeker: Seeker, route: Route, posting: Posting) -> Bool {
   rota = posting.rota
   start = @plan.start
@@ -76,6 +77,7 @@ pub spec fn Fit.is_right(self, seeker: Seeker, route: Route, posting: Posting) -
     and is_combined_cycle(seeker, rota, @plan.days)
     and @plan.is_safe(placement)
     and @plan.is_complete(placement)
+    and are_apart(@plan.trips, @plan.days)
     and every other in @starts {
       posting.may_start_on(other) and always_works(seeker, route, rota, other)
     }

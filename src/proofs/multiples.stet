@@ -49,3 +49,13 @@ pub proof fn of_the_least_common(a: CycleDays, b: CycleDays, other: Int) {
   least = a / divisor * b
   prove other == (x * (other / b) + y * (other / a)) * least
 }
+
+// A point that keeps its distance from the ends of a short period does from those of a long one.
+pub proof fn keeps_margins(value: Int, short: Int, long: Int, after: Int, before: Int) {
+  require short > 0, long > 0, long % short == 0
+  require after <= value.floor_mod(short) <= short - before
+
+  claim after <= value.floor_mod(long) <= long - before
+
+  prove value.floor_mod(long).floor_mod(short) == value.floor_mod(short)
+}
