@@ -216,3 +216,42 @@ pub proof fn night_repeats(
     room_repeats(seeker, route, rota, Move { ..move, days: -days }, night + days)
   }
 }
+
+pub proof fn shift_repeats(
+  seeker: Seeker,
+  route: Route,
+  rota: Rota,
+  start: Int,
+  days: Int,
+  turns: Int,
+  shift: Shift,
+  day: Int,
+) {
+  spec later = day + turns * days
+
+  require days > 0, repeat_together(seeker, rota, days)
+
+  claim is_due(rota, start, shift, later) == is_due(rota, start, shift, day)
+  claim has_travel(route, shift, later) == has_travel(route, shift, day)
+  claim leaves_home(route, shift, later) == leaves_home(route, shift, day) + turns * days * 1440
+  claim gets_home(route, shift, later) == gets_home(route, shift, day) + turns * days * 1440
+  claim if keeps_commitments(seeker, leaves_home(route, shift, day), gets_home(route, shift, day)) {
+    keeps_commitments(seeker, leaves_home(route, shift, later), gets_home(route, shift, later))
+  }
+
+  repeats_again(seeker, days, turns * days)
+  trip_repeats(
+    seeker,
+    route,
+    rota,
+    Move { start, new_start: start, days: turns * days },
+    shift,
+    day,
+  )
+  commitments_repeat(
+    seeker,
+    turns * days,
+    leaves_home(route, shift, day),
+    gets_home(route, shift, day),
+  )
+}

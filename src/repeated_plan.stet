@@ -1,0 +1,72 @@
+// A plan describes one cycle. This proves that someone who follows it again and again, for any
+// number of turns, comes to no harm.
+import ./placement { Placement, Trip, are_apart }
+import ./plan { Plan }
+import ./workable { gets_home, has_travel, is_due, keeps_commitments, leaves_home, repeat_together }
+
+pub proof fn no_two_shifts_ever_overlap(
+  plan: Plan,
+  first: Int,
+  first_turn: Int,
+  second: Int,
+  second_turn: Int,
+) {
+  require are_apart(plan.trips, plan.days)
+  require 0 <= first < plan.trips.size, 0 <= second < plan.trips.size
+  require first != second or first_turn != second_turn
+
+  claim ends_before(plan, plan.trips[first], first_turn, plan.trips[second], second_turn)
+    or ends_before(plan, plan.trips[second], second_turn, plan.trips[first], first_turn)
+}
+
+pub spec fn ends_before(plan: Plan, trip: Trip, turn: Int, other: Trip, other_turn: Int) -> Bool {
+  trip.shift.hours.end_on(trip.day + turn * plan.days)
+    <= other.shift.hours.start_on(other.day + other_turn * plan.days)
+}
+
+pub proof fn every_shift_can_be_worked_again(
+  plan: Plan,
+  placement: Placement,
+  trip: Trip,
+  turn: Int,
+) {
+  spec day = trip.day + turn * plan.days
+  spec route = placement.route
+
+  require plan.is_safe(placement), repeat_together(placement.seeker, placement.rota, plan.days)
+  require plan.trips.has(trip)
+
+  claim is_due(placement.rota, plan.start, trip.shift, day) and has_travel(route, trip.shift, day)
+  claim leaves_home(route, trip.shift, day) == trip.away.start + turn * plan.days * 1440
+  claim gets_home(route, trip.shift, day) == trip.away.end + turn * plan.days * 1440
+  claim keeps_commitments(
+    placement.seeker,
+    leaves_home(route, trip.shift, day),
+    gets_home(route, trip.shift, day),
+  )
+
+  workable.shift_repeats(
+    placement.seeker, route, placement.rota, plan.start, plan.days, turn, trip.shift, trip.day,
+  )
+}
+
+// The sleep is that of any night of the cycle, `turns` cycles after the trip's own, or before it.
+pub proof fn no_shift_ever_takes_sleep(
+  plan: Plan,
+  placement: Placement,
+  trip: Trip,
+  night: Int,
+  turns: Int,
+) {
+  spec later = turns * plan.days * 1440
+
+  require plan.is_safe(placement), repeat_together(placement.seeker, placement.rota, plan.days)
+  require plan.trips.has(trip), 0 <= night < plan.days
+
+  claim plan.sleeps[night].end + later <= trip.away.start
+    or trip.away.end <= plan.sleeps[night].start + later
+
+  prove if night < 4 {
+    plan.sleeps[night + plan.days].start == plan.sleeps[night].start + plan.days * 1440
+  }
+}
