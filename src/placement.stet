@@ -6,7 +6,7 @@ import ./timeline { CycleDays, Span, minute_of_week }
 import ./travel { Direction, NearestBuses, Route }
 import ./workable {
   has_travel, is_due, keeps_commitments, leaves_home, gets_home, works_on, shift_works,
-  spares_sleep, has_room_to_sleep, is_undisturbed, is_away_during,
+  spares_sleep, has_room_to_sleep, is_undisturbed, is_away_during, minutes_there, minutes_back,
 }
 
 // The rota's first day falls on the day `start`.
@@ -108,6 +108,7 @@ pub spec fn Placement.has(self, trip: Trip) -> Bool {
 
 pub fn Placement.missing_buses(self, trip: Trip) -> List<Obstacle> {
   claim result.is_empty() == has_travel(@route, trip.shift, trip.day)
+  claim @are_real(result, trip)
 
   hours = trip.hours()
   missing_bus(@route.there, :to_work, hours.start) + missing_bus(@route.back, :home, hours.end)
@@ -121,9 +122,12 @@ fn missing_bus(leg: travel.Leg, direction: Direction, minute: Int) -> List<Obsta
 
 pub fn Placement.broken_commitments(self, trip: Trip) -> List<Obstacle> {
   claim result.is_empty() == keeps_commitments(@seeker, trip.away.start, trip.away.end)
+  claim @are_real(result, trip)
 
   var broken = List<Obstacle>()
   for commitment in @seeker.commitments {
+    invariant @are_real(broken, trip)
+
     if commitment.times.first_overlap(trip.away) is some(time) {
       broken.push(:commitment(commitment.name, time))
     }
@@ -152,6 +156,11 @@ pub fn Placement.night(self, day: Int) -> Night {
 
 fn Placement.short_sleep(self, day: Int) -> Obstacle? {
   claim (result is none) == has_room_to_sleep(@seeker, @route, @rota, @start, day)
+  claim if result is some(obstacle) {
+    obstacle is :short_sleep(window, _)
+      and window.start == @seeker.sleep.window.start_on(day)
+      and window.end == @seeker.sleep.window.end_on(day)
+  }
 
   night = @night(day)
   if night.first_free(night.window.start, @seeker.sleep.minutes) is not none { return none }
@@ -161,9 +170,12 @@ fn Placement.short_sleep(self, day: Int) -> Obstacle? {
 fn Placement.short_sleeps(self, trip: Trip) -> List<Obstacle> {
   proved require trip.follows(@route)
   claim result.is_empty() == spares_sleep(@seeker, @route, @rota, @start, trip.shift, trip.day)
+  claim @are_real(result, trip)
 
   var short = List<Obstacle>()
   for day in trip.day - 2..trip.day + 3 {
+    invariant @are_real(short, trip)
+
     if @seeker.sleep.window.on(day).overlaps(trip.away) and @short_sleep(day) is some(obstacle) {
       short.push(obstacle)
     }
@@ -175,6 +187,7 @@ fn Placement.short_sleeps(self, trip: Trip) -> List<Obstacle> {
 fn Placement.obstacles(self, trip: Trip) -> List<Obstacle> {
   proved require trip.follows(@route)
   claim result.is_empty() == @can_work(trip)
+  claim @are_real(result, trip)
 
   @missing_buses(trip) + @broken_commitments(trip) + @short_sleeps(trip)
 }
@@ -183,18 +196,70 @@ pub spec fn Placement.can_work(self, trip: Trip) -> Bool {
   shift_works(@seeker, @route, @rota, @start, trip.shift, trip.day)
 }
 
+pub spec fn Placement.are_real(self, obstacles: [Obstacle], trip: Trip) -> Bool {
+  every obstacle in obstacles { @is_real(obstacle, trip) }
+}
+
+// The obstacle is in the trip's way. This doesn't cover the nearest buses or the sleep that's left.
+pub spec fn Placement.is_real(self, obstacle: Obstacle, trip: Trip) -> Bool {
+  match obstacle {
+    :no_bus(:to_work, _) => minutes_there(@route, trip.shift, trip.day) is none
+    :no_bus(:home, _) => minutes_back(@route, trip.shift, trip.day) is none
+    :commitment(name, time) => time.overlaps(trip.away) and any commitment in @seeker.commitments {
+      commitment.name == name
+        and every minute in time.start..time.end { commitment.times.covers(minute) }
+    }
+    :short_sleep(window, _) => {
+      night = window.start.floor_div(1440)
+      window.overlaps(trip.away)
+        and window.start == @seeker.sleep.window.start_on(night)
+        and window.end == @seeker.sleep.window.end_on(night)
+        and not has_room_to_sleep(@seeker, @route, @rota, @start, night)
+    }
+  }
+}
+
+// These are just the required shifts that can't be worked in the first `days`, each once, with
+// reasons.
+pub spec fn Placement.has_clashes(self, clashes: [Clash], days: Int) -> Bool {
+  (every clash in clashes {
+    @is_clash(clash) and @start <= clash.trip.day < @start + days
+  })
+    and has_no_repeats(clashes.map(clash => clash.trip))
+    and every day in @start..@start + days {
+      every shift in @rota.shifts {
+        if shift.is_required and is_due(@rota, @start, shift, day) {
+          shift_works(@seeker, @route, @rota, @start, shift, day)
+            or any clash in clashes { clash.trip.shift == shift and clash.trip.day == day }
+        }
+      }
+    }
+}
+
+pub spec fn Placement.is_clash(self, clash: Clash) -> Bool {
+  @has(clash.trip)
+    and clash.trip.shift.is_required
+    and not @can_work(clash.trip)
+    and clash.obstacles.size > 0
+    and @are_real(clash.obstacles, clash.trip)
+}
+
 // Lists the required shifts that can't be worked in the first `days` of the job.
 pub fn Placement.clashes(self, days: CycleDays) -> List<Clash> {
   claim result.is_empty()
     == every day in @start..@start + days { works_on(@seeker, @route, @rota, @start, day) }
-  claim every clash in result {
-    @has(clash.trip) and clash.trip.shift.is_required and not @can_work(clash.trip)
-  }
+  claim @has_clashes(result, days)
 
   var clashes = List<Clash>()
   trips = @trips(@start, days, is_required: true)
   for index, trip in trips {
     invariant clashes.is_empty() == every done in trips[..index] { @can_work(done) }
+    invariant every clash in clashes { @is_clash(clash) and trips[..index].has(clash.trip) }
+    invariant every done in trips[..index] {
+      @can_work(done) or any clash in clashes { clash.trip == done }
+    }
+
+    invariant has_no_repeats(clashes.map(clash => clash.trip))
 
     obstacles = @obstacles(trip)
     if not obstacles.is_empty() { clashes.push(Clash { trip, obstacles }) }

@@ -83,11 +83,20 @@ pub spec fn Fit.is_right(self, seeker: Seeker, route: Route, posting: Posting) -
     }
 }
 
-// A miss has no start that would work.
+// A miss has no start that would work. It shows one that's allowed, with all of that one's clashes.
 pub spec fn Miss.is_right(self, seeker: Seeker, route: Route, posting: Posting) -> Bool {
-  every start: Int {
+  @shows_its_clashes(seeker, route, posting) and every start: Int {
     if posting.may_start_on(start) { not always_works(seeker, route, posting.rota, start) }
   }
+}
+
+pub spec fn Miss.shows_its_clashes(self, seeker: Seeker, route: Route, posting: Posting) -> Bool {
+  placement = Placement { seeker, route, rota: posting.rota, start: @start }
+  posting.may_start_on(@start)
+    and is_combined_cycle(seeker, posting.rota, @days)
+    and @clashes.size > 0
+    and placement.has_clashes(@clashes, @days)
+    and @required_shifts > 0
 }
 
 // A seeker's life and a rota repeat together after `days`. They can line up in `weeks` different
@@ -135,6 +144,7 @@ fn try_each_week(seeker: Seeker, route: Route, posting: Posting, cycles: Cycles)
   var fit: Fit? = none, nearest: Miss? = none
   for index, start in starts {
     invariant if fit is some(best) { best.is_right(seeker, route, posting) }
+    invariant if nearest is some(miss) { miss.shows_its_clashes(seeker, route, posting) }
     invariant if fit is none {
       every tried in 0..index { not always_works(seeker, route, rota, starts[tried]) }
     }
