@@ -1,8 +1,11 @@
 // Puts a job board's postings in order for one seeker. This is where a caller starts.
+import ./plan { Plan }
 import ./posting { Posting }
 import ./seeker { Seeker }
 import ./timeline { CycleDays, longest_cycle_days }
 import ./verdict { Verdict, assess }
+
+part proofs/ranking
 
 pub data Ranked { posting: read Posting, verdict: Verdict }
 
@@ -14,30 +17,127 @@ pub fn rank(
   postings: [Posting],
   max_cycle_days: CycleDays = longest_cycle_days,
 ) -> List<Ranked> {
-  claim result.size == postings.size
+  // Each posting appears once, with the verdict that it would get alone.
+  claim is_permutation(result.map(job => job.posting), postings)
   claim every job in result { job.verdict.is_right(seeker, job.posting, max_cycle_days) }
-
-  var ranked = List<Ranked>()
-  for posting in postings {
-    ranked.push(Ranked { posting, verdict: assess(seeker, posting, max_cycle_days) })
+  claim every job in result {
+    identical(job.verdict, assess(seeker, job.posting, max_cycle_days))
   }
 
-  ranked.sort_by(job => standing(job.verdict))
+  claim is_best_first(result)
+
+  // Of two jobs that tie, the one that came in first is above.
+  claim every index, job in result {
+    every above in result[..index] {
+      outranks(above.verdict, job.verdict) or appears_before(postings, above.posting, job.posting)
+    }
+  }
+
+  var jobs = List<Ranked>()
+  for index, posting in postings {
+    invariant identical(jobs.map(job => job.posting), postings[..index])
+
+    jobs.push(Ranked { posting, verdict: assess(seeker, posting, max_cycle_days) })
+  }
+
+  best_first(jobs)
+}
+
+fn best_first(take jobs: List<Ranked>) -> List<Ranked> {
+  claim is_permutation(result, old jobs)
+    and is_best_first(result)
+    and ties_keep_order(result, old jobs)
+
+  var entries = List<Entry>()
+  for index, job in take jobs {
+    invariant identical(entries.map(entry => entry.job), (old jobs)[..index])
+
+    entries.push(Entry { standing: standing(job.verdict), job })
+  }
+
+  spec unsorted = entries
+  proof entries_can_be_sorted(entries)
+  entries.sort_with((a, b) => a.standing.is_above(b.standing))
+  spec sorted = entries
+  proof sorting_entries_sorts_jobs(sorted, unsorted)
+  var ranked = List<Ranked>()
+  for index, entry in take entries {
+    invariant identical(ranked, sorted[..index].map(done => done.job))
+
+    ranked.push(entry.job)
+  }
+
   ranked
 }
 
-fn standing(verdict: Verdict) -> (Int, F64, F64) {
-  match verdict {
-    :fit(fit) => (
-      0,
-      -ratio(fit.plan.paid_minutes(), fit.plan.days),
-      ratio(fit.plan.optional_minutes(), fit.plan.days),
-    )
-    :miss(miss) =>
-      (1, ratio(miss.clashes.size, miss.required_shifts), -ratio(miss.workable_minutes, miss.days))
-    :unchecked(_) => (2, 0.0, 0.0)
+pub spec fn is_best_first(jobs: [Ranked]) -> Bool {
+  every index, job in jobs {
+    every at in 0..index { not outranks(job.verdict, jobs[at].verdict) }
   }
 }
 
-// There's only one rounding, so ratios that are equal still tie.
-fn ratio(part: Int, whole: Int) -> F64 { F64(part) / F64(whole) }
+// The cycles differ in length, so each side of a comparison is scaled by the other's.
+pub spec fn outranks(verdict: Verdict, other: Verdict) -> Bool {
+  match (verdict, other) {
+    (:fit(a), :fit(b)) => {
+      lead = all_pay(a.plan) * b.plan.days - all_pay(b.plan) * a.plan.days
+      lead > 0
+        or (lead == 0 and required_pay(a.plan) * b.plan.days > required_pay(b.plan) * a.plan.days)
+    }
+    (:miss(a), :miss(b)) => {
+      lead = b.clashes.size * a.required_shifts - a.clashes.size * b.required_shifts
+      lead > 0 or (lead == 0 and a.workable_minutes * b.days > b.workable_minutes * a.days)
+    }
+    (:fit(_), _) | (:miss(_), :unchecked(_)) => true
+    else => false
+  }
+}
+
+pub spec fn all_pay(plan: Plan) -> Int {
+  plan.trips.sum(trip => trip.shift.hours.minutes - trip.shift.unpaid_minutes)
+}
+
+pub spec fn required_pay(plan: Plan) -> Int {
+  plan.trips
+    .filter(trip => trip.shift.is_required)
+    .sum(trip => trip.shift.hours.minutes - trip.shift.unpaid_minutes)
+}
+
+// A standing is worked out once, since that adds up a whole cycle's shifts.
+type Entry { standing: Standing, job: Ranked }
+  claim @standing.is_of(@job.verdict)
+
+// Each field breaks ties in the one before it, and higher is better.
+data Standing { tier: Int, score: Ratio, tiebreak: Ratio }
+
+fn standing(verdict: Verdict) -> Standing {
+  claim result.is_of(verdict)
+
+  match verdict {
+    :fit(fit) => Standing {
+      tier: 2,
+      score: Ratio { part: fit.plan.paid_minutes(), whole: fit.plan.days },
+      tiebreak: Ratio { part: -fit.plan.optional_minutes(), whole: fit.plan.days },
+    }
+    :miss(miss) => Standing {
+      tier: 1,
+      score: Ratio { part: -miss.clashes.size, whole: miss.required_shifts },
+      tiebreak: Ratio { part: miss.workable_minutes, whole: miss.days },
+    }
+    :unchecked(_) => Standing { tier: 0, score: zero, tiebreak: zero }
+  }
+}
+
+fn Standing.is_above(self, other: Standing) -> Bool {
+  if @tier != other.tier { return @tier > other.tier }
+  @score.exceeds(other.score)
+    or (not other.score.exceeds(@score) and @tiebreak.exceeds(other.tiebreak))
+}
+
+data Ratio { part: Int, whole: Int } where whole > 0
+
+const zero = Ratio { part: 0, whole: 1 }
+
+fn Ratio.exceeds(self, other: Ratio) -> Bool {
+  i128(@part) * i128(other.whole) > i128(other.part) * i128(@whole)
+}

@@ -1,0 +1,92 @@
+part of ranking
+
+spec fn Standing.is_of(self, verdict: Verdict) -> Bool {
+  match verdict {
+    :fit(fit) => @tier == 2
+      and @score.equals(all_pay(fit.plan), fit.plan.days)
+      and @tiebreak.equals(required_pay(fit.plan) - all_pay(fit.plan), fit.plan.days)
+    :miss(miss) => @tier == 1
+      and @score.equals(-miss.clashes.size, miss.required_shifts)
+      and @tiebreak.equals(miss.workable_minutes, miss.days)
+    :unchecked(_) => @tier == 0 and @score == zero and @tiebreak == zero
+  }
+}
+
+spec fn Ratio.equals(self, part: Int, whole: Int) -> Bool { @part == part and @whole == whole }
+
+proof fn standings_agree(a: Entry, b: Entry) {
+  claim a.standing.is_above(b.standing) == outranks(a.job.verdict, b.job.verdict)
+}
+
+proof fn entries_can_be_sorted(entries: [Entry]) {
+  claim is_strict_weak_order(entries, (a, b) => a.standing.is_above(b.standing))
+
+  prove every a in entries {
+    every b in entries {
+      every c in entries {
+        not a.standing.is_above(c.standing)
+          or a.standing.is_above(b.standing)
+          or b.standing.is_above(c.standing)
+      }
+    }
+  } by {
+    standings_are_ordered(a.standing, b.standing, c.standing)
+  }
+}
+
+proof fn sorting_entries_sorts_jobs(sorted: [Entry], unsorted: [Entry]) {
+  spec jobs = sorted.map(entry => entry.job)
+  spec given = unsorted.map(entry => entry.job)
+
+  require sorted.sorted((a, b) => a.standing.is_above(b.standing))
+  require keeps_ties(sorted, unsorted, (a, b) => a.standing.is_above(b.standing))
+
+  claim is_permutation(jobs, given) and is_best_first(jobs) and ties_keep_order(jobs, given)
+
+  permutation_map(sorted, unsorted, entry => entry.job)
+  prove every j in 0..jobs.size {
+    every i in 0..j { not outranks(jobs[j].verdict, jobs[i].verdict) }
+  } by {
+    standings_agree(sorted[j], sorted[i])
+  }
+
+  prove every j in 0..jobs.size {
+    every i in 0..j {
+      outranks(jobs[i].verdict, jobs[j].verdict) or appears_before(given, jobs[i], jobs[j])
+    }
+  } by {
+    standings_agree(sorted[i], sorted[j])
+    tied_items_kept_order(sorted, unsorted, i, j, (a, b) => a.standing.is_above(b.standing))
+    jobs_keep_places(unsorted, sorted[i], sorted[j])
+  }
+}
+
+proof fn jobs_keep_places(entries: [Entry], a: Entry, b: Entry) {
+  claim if appears_before(entries, a, b) {
+    appears_before(entries.map(entry => entry.job), a.job, b.job)
+  }
+
+  map_is(entries, entry => entry.job)
+}
+
+spec fn ties_keep_order(jobs: [Ranked], given: [Ranked]) -> Bool {
+  every index, job in jobs {
+    every at in 0..index {
+      outranks(jobs[at].verdict, job.verdict) or appears_before(given, jobs[at], job)
+    }
+  }
+}
+
+proof fn standings_are_ordered(a: Standing, b: Standing, c: Standing) {
+  claim not a.is_above(c) or a.is_above(b) or b.is_above(c)
+
+  ratios_are_ordered(a.score, b.score, c.score)
+  ratios_are_ordered(b.score, c.score, a.score)
+  ratios_are_ordered(c.score, a.score, b.score)
+  ratios_are_ordered(c.score, b.score, a.score)
+  ratios_are_ordered(a.tiebreak, b.tiebreak, c.tiebreak)
+}
+
+proof fn ratios_are_ordered(a: Ratio, b: Ratio, c: Ratio) {
+  claim not a.exceeds(c) or a.exceeds(b) or b.exceeds(c)
+}
