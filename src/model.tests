@@ -1,14 +1,13 @@
-// Compares `assess` with a slow model, which paints half hours on a calendar that wraps around, and
-// tries every starting week and every set of optional shifts. It calls none of the library's logic.
+// Compares `assess` with a slow model, which paints each minute on a calendar that wraps around,
+// and tries every starting week and every set of optional shifts. It calls none of the library's
+// logic.
 import random
-import ./examples { job, monday }
+import ./examples { date, job, monday }
 import ./posting { Posting, Shift }
 import ./seeker { Commitment, Seeker, Sleep }
 import ./timeline { Hours, Repeating, Span }
 import ./travel { Bus, Leg, Route, Timetable }
-import ./verdict { assess }
-
-const cell = 30
+import ./verdict { Verdict, assess }
 
 data Worked { start: Int, end: Int, leave: Int, back: Int, paid: Int }
 
@@ -25,20 +24,24 @@ fn Model.new(seeker: Seeker, posting: Posting) -> Model {
   Model { seeker, route: seeker.routes.values()[0], posting, days }
 }
 
-fn paint(edit calendar: List<Bool>, from: Int, to: Int) {
-  for at in from / cell..to / cell { calendar[at % calendar.size] = true }
+fn paint(edit calendar: List<u8>, from: Int, to: Int) {
+  for at in from..to { calendar[at.floor_mod(calendar.size)] += 1 }
 }
 
-fn is_blank(calendar: [Bool], from: Int, to: Int) -> Bool {
-  for at in from / cell..to / cell {
-    if calendar[at % calendar.size] { return false }
+fn erase(edit calendar: List<u8>, from: Int, to: Int) {
+  for at in from..to { calendar[at.floor_mod(calendar.size)] -= 1 }
+}
+
+fn is_blank(calendar: [u8], from: Int, to: Int) -> Bool {
+  for at in from..to {
+    if calendar[at.floor_mod(calendar.size)] > 0 { return false }
   }
 
   true
 }
 
-fn Model.calendar(self, includes: fn(Commitment) -> Bool) -> List<Bool> {
-  var calendar = List.filled(@days * 1440 / cell, false)
+fn Model.calendar(self, includes: fn(Commitment) -> Bool) -> List<u8> {
+  var calendar = List.filled(@days * 1440, u8(0))
   for commitment in @seeker.commitments {
     if not includes(commitment) { continue }
     first = commitment.times.span
@@ -53,7 +56,7 @@ fn Model.calendar(self, includes: fn(Commitment) -> Bool) -> List<Bool> {
 // Lists when each bus journey of the weeks around `near` leaves one door and reaches the other.
 fn journeys(timetable: Timetable, near: Int) -> List<Span> {
   var all = List<Span>()
-  this_week = (near / 1440 - monday) / 7
+  this_week = (near - monday * 1440).floor_div(7 * 1440)
   for week in this_week - 1..=this_week + 1 {
     for bus in timetable.buses {
       departs = (monday + 7 * week) * 1440 + bus.departs
@@ -89,35 +92,105 @@ fn Model.work(self, shift: Shift, day: Int) -> Worked? {
   Worked { start, end, leave, back, paid: end - start - shift.unpaid_minutes }
 }
 
-fn Model.can_work_all(self, shifts: [Worked]) -> Bool {
-  committed = @calendar(_ => true)
-  var awake = @calendar(one => not one.allows_sleep)
-  var working = @calendar(_ => false), away = @calendar(_ => false)
-  for shift in shifts {
-    if not is_blank(committed, shift.leave, shift.back) { return false }
-    if not is_blank(working, shift.start, shift.end) { return false }
-    paint(edit working, shift.start, shift.end)
-    paint(edit away, shift.leave, shift.back)
-    paint(edit awake, shift.leave, shift.back)
+// Each calendar counts the things that take each minute, so that a shift can be taken off again.
+data Diary { sleep: Sleep, committed: List<u8>, awake: List<u8>, working: List<u8>, away: List<u8> }
+
+fn Model.diary(self) -> Diary {
+  Diary {
+    sleep: @seeker.sleep,
+    committed: @calendar(_ => true),
+    awake: @calendar(one => not one.allows_sleep),
+    working: @calendar(_ => false),
+    away: @calendar(_ => false),
+  }
+}
+
+fn Diary.add(edit self, shift: Worked) {
+  paint(edit @working, shift.start, shift.end)
+  paint(edit @away, shift.leave, shift.back)
+}
+
+fn Diary.remove(edit self, shift: Worked) {
+  erase(edit @working, shift.start, shift.end)
+  erase(edit @away, shift.leave, shift.back)
+}
+
+// Lists the sleep windows that the shift takes a minute of.
+fn Diary.windows_reached(self, shift: Worked) -> List<Span> {
+  var windows = List<Span>()
+  for day in shift.leave.floor_div(1440) - 2..=shift.back.floor_div(1440) + 1 {
+    opens = day * 1440 + @sleep.window.start
+    closes = opens + @sleep.window.minutes
+    if max(opens, shift.leave) < min(closes, shift.back) {
+      windows.push(Span { start: opens, end: closes })
+    }
   }
 
-  for day in 0..@days {
-    opens = day * 1440 + @seeker.sleep.window.start
-    closes = opens + @seeker.sleep.window.minutes
-    var run = 0, longest = 0
-    for at in opens..closes by cell {
-      run = if is_blank(awake, at, at + cell) { run + cell } else { 0 }
-      longest = max(longest, run)
+  windows
+}
+
+fn Diary.longest_sleep(self, window: Span) -> Int {
+  var run = 0, longest = 0
+  for minute in window.start..window.end {
+    at = minute.floor_mod(@away.size)
+    run = if @awake[at] == 0 and @away[at] == 0 { run + 1 } else { 0 }
+    longest = max(longest, run)
+  }
+
+  longest
+}
+
+// Adds the shift if it can be worked along with those that are there already.
+fn Diary.try_add(edit self, shift: Worked) -> Bool {
+  if not is_blank(@committed, shift.leave, shift.back) { return false }
+  if not is_blank(@working, shift.start, shift.end) { return false }
+  @add(shift)
+  if @windows_reached(shift).all(window => @longest_sleep(window) >= @sleep.minutes) { return true }
+  @remove(shift)
+  false
+}
+
+// Returns the most that's paid for all of `required` and any of `optional`, or none if the required
+// shifts can't be worked together. It leaves the diary as it was.
+fn Diary.most_paid(edit self, required: [Worked], optional: [Worked]) -> Int? {
+  if required.first() is some(shift) {
+    if not @try_add(shift) { return none }
+    rest = @most_paid(required[1..], optional)
+    @remove(shift)
+    return shift.paid + try rest
+  }
+
+  var most = 0
+  for index, extra in optional {
+    if @most_paid([extra], optional[index + 1..]) is some(paid) { most = max(most, paid) }
+  }
+
+  most
+}
+
+// Lists the starts that the posting allows in eight weeks, which is longer than any rota drawn.
+fn Model.starts(self) -> List<Int> {
+  List
+    .filled_by(8, week => @posting.earliest_start.day_number() + 7 * week)
+    .filter(start => @posting.latest_start is not some(latest) or start <= latest.day_number())
+}
+
+// Counts the weeks until the rota meets the seeker's own cycle in a way that it has before.
+fn Model.distinct_weeks(self) -> Int {
+  var weeks = 1
+  loop {
+    for day in 7 * weeks..7 * weeks + @days by @posting.rota.cycle_days {
+      if day % 7 == 0 and @seeker.commitments.all(one => day % one.times.cycle_days == 0) {
+        return weeks
+      }
     }
 
-    if longest < @seeker.sleep.minutes and not is_blank(away, opens, closes) { return false }
+    weeks += 1
   }
-
-  true
 }
 
 // Returns the most paid minutes in a combined cycle, or none if a required shift can't be worked.
-fn Model.most_paid(self, start: Int) -> Int? {
+fn Model.most_paid(self, edit diary: Diary, start: Int) -> Int? {
   var required = List<Worked>(), optional = List<Worked>()
   for turn in start..start + @days by @posting.rota.cycle_days {
     for shift in @posting.rota.shifts {
@@ -130,39 +203,51 @@ fn Model.most_paid(self, start: Int) -> Int? {
     }
   }
 
-  @most_paid_with(required, optional)
+  diary.most_paid(required, optional)
 }
 
-fn Model.most_paid_with(self, taken: [Worked], offered: [Worked]) -> Int? {
-  if not @can_work_all(taken) { return none }
-  var most = taken.sum(shift => shift.paid)
-  for index, extra in offered {
-    if @most_paid_with(taken + [extra], offered[index + 1..]) is some(paid) {
-      most = max(most, paid)
-    }
-  }
-
-  most
+// Times on a coarse grid often meet exactly, and a nudge of a minute then tries each side of the
+// edge.
+table Grain       | step: Int | is_nudged: Bool {
+  half_hours      | 30        | false
+  near_half_hours | 30        | true
+  near_hours      | 60        | true
+  minutes         | 1         | false
 }
 
-type Dice { rng: random.Rng }
+type Dice { rng: random.Rng, grain: Grain }
+
+fn Dice.new(seed: Int) -> Dice { Dice { rng: random.new(seed), grain: Grain.all[seed % 4] } }
 
 fn Dice.below(edit self, limit: Int) -> Int { @rng.below(limit) }
 fn Dice.one_of(edit self, choices: [Int]) -> Int { choices[@below(choices.size)] }
 
 fn Dice.minutes(edit self, least: Int, most: Int) -> Int {
-  least + cell * @below((most - least) / cell + 1)
+  step = @grain.step
+  @nudge(step * (least / step + @below(most / step - least / step + 1))).clamp(least, most)
+}
+
+fn Dice.nudge(edit self, minutes: Int) -> Int {
+  if @grain.is_nudged { minutes + @one_of([-1, 0, 0, 1]) } else { minutes }
 }
 
 fn Dice.hours(edit self, longest: Int) -> Hours {
-  Hours { start: @minutes(0, 1410), minutes: @minutes(cell, longest) }
+  Hours { start: @minutes(0, 1439), minutes: @length(longest) }
+}
+
+fn Dice.length(edit self, longest: Int) -> Int {
+  @minutes(if @grain is :half_hours { 30 } else { 1 }, longest)
+}
+
+fn Dice.travel_minutes(edit self) -> Int {
+  @nudge(@one_of([0, 0, 30, 30, 60, 90, 1440])).clamp(0, 1440)
 }
 
 fn Dice.leg(edit self) -> Leg {
-  if @below(2) == 0 { return :anytime(@one_of([0, 0, 30, 30, 60, 90, 1440])) }
+  if @below(2) == 0 { return :anytime(@travel_minutes()) }
   var buses = List<Bus>()
   for _ in 0..150 {
-    buses.push(Bus { departs: @minutes(0, 7 * 1440 - cell), ride: @minutes(30, 90) })
+    buses.push(Bus { departs: @minutes(0, 7 * 1440 - 1), ride: @minutes(30, 90) })
   }
 
   :by_bus(Timetable {
@@ -177,7 +262,7 @@ fn Dice.seeker(edit self) -> Seeker {
   var commitments = List<Commitment>()
   for _ in 0..@below(5) {
     start = monday * 1440 + @minutes(0, 28 * 1440)
-    span = Span { start, end: start + @one_of([30, 120, 480, 3000]) }
+    span = Span { start, end: start + @nudge(@one_of([30, 120, 480, 3000])) }
     times = Repeating { span, cycle_days: @one_of([2, 4, 7, 14, 14, 28]) }
     commitments.push(Commitment { name: "busy", times, allows_sleep: @below(4) == 0 })
   }
@@ -185,7 +270,7 @@ fn Dice.seeker(edit self) -> Seeker {
   window = @hours(1440)
   route = Route { there: @leg(), back: @leg() }
   Seeker {
-    sleep: Sleep { window, minutes: @minutes(cell, window.minutes) },
+    sleep: Sleep { window, minutes: @length(window.minutes) },
     commitments,
     routes: Map.of_pairs([("site", route)]),
   }
@@ -195,42 +280,66 @@ fn Dice.seeker(edit self) -> Seeker {
 fn Dice.posting(edit self) -> Posting {
   days = @one_of([4, 7, 8, 14, 14, 21, 28, 28])
   first_day = if @below(4) == 0 { days - 1 } else { @below(days) }
-  var shifts = List<Shift>(), required = List.filled(days * 1440 / cell, false)
+  var shifts = List<Shift>(), required = List.filled(days * 1440, u8(0))
   for _ in 0..=@below(if days % 14 == 0 { 5 } else if days % 7 == 0 { 2 } else { 1 }) {
     day = (first_day + @below(2)) % days
     hours = @hours(@one_of([480, 480, 1440]))
     start = day * 1440 + hours.start
     is_required = @below(3) == 0 and is_blank(required, start, start + hours.minutes)
     if is_required { paint(edit required, start, start + hours.minutes) }
-    shifts.push(Shift { day, hours, unpaid_minutes: @minutes(0, 30), is_required })
+    shifts.push(Shift {
+      day,
+      hours,
+      unpaid_minutes: @minutes(0, min(30, hours.minutes)),
+      is_required,
+    })
   }
 
-  job(days, shifts)
+  earliest = @below(14)
+  latest_start = if @below(3) == 0 {
+    some(date(earliest + @one_of([0, 6, 7, 8, 13, 14, 20, 21])))
+  } else {
+    none
+  }
+
+  Posting { ..job(days, shifts), earliest_start: date(earliest), latest_start }
+}
+
+// Expects the verdict to be the model's.
+fn Model.check(self, verdict: Verdict) {
+  var diary = @diary()
+  starts = @starts()
+  paid = starts.map(start => @most_paid(edit diary, start))
+  most = paid.filter_map(minutes => minutes).max() else {
+    expect verdict is :miss(_)
+    return
+  }
+
+  :fit(fit) = verdict else panic("the model finds a fit")
+  expect fit.plan.days == @days
+  expect fit.plan.paid_minutes() == most
+  expect paid.find(most).map(week => starts[week]) == fit.plan.start
+  expect fit.weeks_tried == min(@distinct_weeks(), starts.size)
+  expect fit.starts
+    == starts[..fit.weeks_tried].filter(start => paid[(start - starts[0]) / 7] is not none)
+  for week, minutes in paid {
+    expect fit.starts.has(starts[week % fit.weeks_tried]) == (minutes is not none)
+  }
+
+  for trip in fit.plan.trips {
+    shift = @work(trip.shift, trip.day) else panic("no bus")
+    expect trip.away == Span { start: shift.leave, end: shift.back }
+    expect diary.try_add(shift)
+  }
 }
 
 // Returns true if the job fits.
 fn check_against_model(seed: Int) -> Bool {
-  var dice = Dice { rng: random.new(seed) }
+  var dice = Dice.new(seed)
   model = Model.new(dice.seeker(), dice.posting())
-  paid = List.filled_by(8, week => model.most_paid(monday + 7 * week))
   verdict = assess(model.seeker, model.posting)
-  most = paid.filter_map(minutes => minutes).max() else {
-    expect verdict is :miss(_)
-    return false
-  }
-
-  :fit(fit) = verdict else panic("the model finds a fit")
-  expect fit.plan.days == model.days
-  expect fit.plan.paid_minutes() == most
-  expect paid.find(most) == (fit.plan.start - monday) / 7
-  expect model.can_work_all(
-    fit.plan.trips.map(trip => model.work(trip.shift, trip.day) else panic("no bus"))
-  )
-  for week, minutes in paid {
-    expect fit.starts.has(monday + 7 * (week % fit.weeks_tried)) == (minutes is not none)
-  }
-
-  true
+  model.check(verdict)
+  verdict is :fit(_)
 }
 
 test "verdicts, starts and paid hours are the model's" (seed: u32) {
