@@ -3,13 +3,14 @@
 // logic.
 import random
 import ./examples { date, job, monday }
+import ./placement { Obstacle }
 import ./posting { Posting, Shift }
 import ./seeker { Commitment, Seeker, Sleep }
 import ./timeline { Hours, Repeating, Span }
-import ./travel { Bus, Leg, Route, Timetable }
-import ./verdict { Verdict, assess }
+import ./travel { Bus, Direction, Leg, NearestBuses, Route, Timetable }
+import ./verdict { Miss, Verdict, assess }
 
-data Worked { start: Int, end: Int, leave: Int, back: Int, paid: Int }
+data Worked { start: Int, end: Int, leave: Int, back: Int, has_travel: Bool, paid: Int }
 
 // `days` is a number of days after which everything repeats.
 data Model { seeker: Seeker, route: Route, posting: Posting, days: Int }
@@ -53,14 +54,18 @@ fn Model.calendar(self, includes: fn(Commitment) -> Bool) -> List<u8> {
   calendar
 }
 
-// Lists when each bus journey of the weeks around `near` leaves one door and reaches the other.
-fn journeys(timetable: Timetable, near: Int) -> List<Span> {
-  var all = List<Span>()
+// One bus on one date, from leaving one door to reaching the other.
+data Journey { bus: Bus, start: Int, end: Int }
+
+// Lists each bus journey of the weeks around `near`.
+fn journeys(timetable: Timetable, near: Int) -> List<Journey> {
+  var all = List<Journey>()
   this_week = (near - monday * 1440).floor_div(7 * 1440)
-  for week in this_week - 1..=this_week + 1 {
+  for week in this_week - 2..=this_week + 2 {
     for bus in timetable.buses {
       departs = (monday + 7 * week) * 1440 + bus.departs
-      all.push(Span {
+      all.push(Journey {
+        bus,
         start: departs - timetable.walk_to_stop,
         end: departs + bus.ride + timetable.walk_from_stop,
       })
@@ -70,26 +75,52 @@ fn journeys(timetable: Timetable, near: Int) -> List<Span> {
   all
 }
 
-fn Model.work(self, shift: Shift, day: Int) -> Worked? {
-  start = day * 1440 + shift.hours.start
-  end = start + shift.hours.minutes
-  leave = match @route.there {
+fn Model.leave_for(self, start: Int) -> Int? {
+  match @route.there {
     :anytime(minutes) => start - minutes
-    :by_bus(buses) => try journeys(buses, start)
+    :by_bus(buses) => journeys(buses, start)
       .filter(one => start - buses.longest_wait <= one.end <= start)
       .map(one => one.start)
       .max()
   }
+}
 
-  back = match @route.back {
+fn Model.back_from(self, end: Int) -> Int? {
+  match @route.back {
     :anytime(minutes) => end + minutes
-    :by_bus(buses) => try journeys(buses, end)
+    :by_bus(buses) => journeys(buses, end)
       .filter(one => end <= one.start <= end + buses.longest_wait)
       .map(one => one.end)
       .min()
   }
+}
 
-  Worked { start, end, leave, back, paid: end - start - shift.unpaid_minutes }
+// A journey that has no bus is left out.
+fn Model.work(self, shift: Shift, day: Int) -> Worked {
+  start = day * 1440 + shift.hours.start
+  end = start + shift.hours.minutes
+  leave = @leave_for(start)
+  back = @back_from(end)
+  Worked {
+    start,
+    end,
+    leave: leave else start,
+    back: back else end,
+    has_travel: leave is not none and back is not none,
+    paid: end - start - shift.unpaid_minutes,
+  }
+}
+
+// Lists the required shifts of a combined cycle, or else the optional ones.
+fn Model.shifts(self, start: Int, is_required: Bool) -> List<Worked> {
+  var all = List<Worked>()
+  for turn in start..start + @days by @posting.rota.cycle_days {
+    for shift in @posting.rota.shifts {
+      if shift.is_required == is_required { all.push(@work(shift, turn + shift.day)) }
+    }
+  }
+
+  all
 }
 
 // Each calendar counts the things that take each minute, so that a shift can be taken off again.
@@ -142,7 +173,7 @@ fn Diary.longest_sleep(self, window: Span) -> Int {
 
 // Adds the shift if it can be worked along with those that are there already.
 fn Diary.try_add(edit self, shift: Worked) -> Bool {
-  if not is_blank(@committed, shift.leave, shift.back) { return false }
+  if not shift.has_travel or not is_blank(@committed, shift.leave, shift.back) { return false }
   if not is_blank(@working, shift.start, shift.end) { return false }
   @add(shift)
   if @windows_reached(shift).all(window => @longest_sleep(window) >= @sleep.minutes) { return true }
@@ -189,23 +220,6 @@ fn Model.distinct_weeks(self) -> Int {
   }
 }
 
-// Returns the most paid minutes in a combined cycle, or none if a required shift can't be worked.
-fn Model.most_paid(self, edit diary: Diary, start: Int) -> Int? {
-  var required = List<Worked>(), optional = List<Worked>()
-  for turn in start..start + @days by @posting.rota.cycle_days {
-    for shift in @posting.rota.shifts {
-      worked = @work(shift, turn + shift.day)
-      if shift.is_required {
-        required.push(try worked)
-      } else if worked is some(extra) {
-        optional.push(extra)
-      }
-    }
-  }
-
-  diary.most_paid(required, optional)
-}
-
 // Times on a coarse grid often meet exactly, and a nudge of a minute then tries each side of the
 // edge.
 table Grain       | step: Int | is_nudged: Bool {
@@ -246,7 +260,7 @@ fn Dice.travel_minutes(edit self) -> Int {
 fn Dice.leg(edit self) -> Leg {
   if @below(2) == 0 { return :anytime(@travel_minutes()) }
   var buses = List<Bus>()
-  for _ in 0..150 {
+  for _ in 0..@one_of([0, 1, 20, 150, 150, 150, 150, 150, 150, 150]) {
     buses.push(Bus { departs: @minutes(0, 7 * 1440 - 1), ride: @minutes(30, 90) })
   }
 
@@ -260,11 +274,11 @@ fn Dice.leg(edit self) -> Leg {
 
 fn Dice.seeker(edit self) -> Seeker {
   var commitments = List<Commitment>()
-  for _ in 0..@below(5) {
+  for number in 0..@below(5) {
     start = monday * 1440 + @minutes(0, 28 * 1440)
     span = Span { start, end: start + @nudge(@one_of([30, 120, 480, 3000])) }
     times = Repeating { span, cycle_days: @one_of([2, 4, 7, 14, 14, 28]) }
-    commitments.push(Commitment { name: "busy", times, allows_sleep: @below(4) == 0 })
+    commitments.push(Commitment { name: "busy {number}", times, allows_sleep: @below(4) == 0 })
   }
 
   window = @hours(1440)
@@ -305,13 +319,95 @@ fn Dice.posting(edit self) -> Posting {
   Posting { ..job(days, shifts), earliest_start: date(earliest), latest_start }
 }
 
+// Lists each required shift that can't be worked, with what's in its way. Those of one day stay in
+// the posting's order.
+fn Model.clashes(self, edit diary: Diary, start: Int) -> List<(Worked, List<Obstacle>)> {
+  required = @shifts(start, is_required: true).sorted_by(shift => shift.start.floor_div(1440))
+  for shift in required { diary.add(shift) }
+  clashes = required.map(shift => (shift, @obstacles(diary, shift)))
+  for shift in required { diary.remove(shift) }
+  clashes.filter(((_, obstacles)) => not obstacles.is_empty())
+}
+
+fn Model.obstacles(self, diary: Diary, shift: Worked) -> List<Obstacle> {
+  var found = List<Obstacle>()
+  if @route.there is :by_bus(buses) and @leave_for(shift.start) is none {
+    found.push(:no_bus(:to_work, nearest(buses, shift.start, one => shift.start - one.end)))
+  }
+
+  if @route.back is :by_bus(buses) and @back_from(shift.end) is none {
+    found.push(:no_bus(:home, nearest(buses, shift.end, one => one.start - shift.end)))
+  }
+
+  for commitment in @seeker.commitments {
+    if first_repeat_met(commitment.times, shift) is some(time) {
+      found.push(:commitment(commitment.name, time))
+    }
+  }
+
+  for window in diary.windows_reached(shift) {
+    left = diary.longest_sleep(window)
+    if left < @seeker.sleep.minutes { found.push(:short_sleep(window, left)) }
+  }
+
+  found
+}
+
+// `spare` is negative for a bus that's missed. Of two that tie, the first in the timetable is
+// named.
+fn nearest(timetable: Timetable, near: Int, spare: fn(Journey) -> Int) -> NearestBuses? {
+  all = journeys(timetable, near)
+  missed_by = try all.map(one => -spare(one)).filter(minutes => minutes > 0).min()
+  wait = try all.map(one => spare(one)).filter(minutes => minutes >= 0).min()
+  first_with = [-missed_by, wait].map(minutes => {
+    tied = all.filter(one => spare(one) == minutes).map(one => one.bus)
+    timetable.buses.first_where(bus => tied.has(bus)) else panic("some bus has that margin")
+  })
+
+  NearestBuses { missed: first_with[0], missed_by, next_best: first_with[1], wait }
+}
+
+// A commitment that's longer than its cycle overlaps itself, and then the latest to begin is named.
+fn first_repeat_met(times: Repeating, shift: Worked) -> Span? {
+  period = times.cycle_days * 1440
+  near = (shift.leave - times.span.start) / period
+  met = List
+    .filled_by(9, index => {
+      later = (near - 4 + index) * period
+      Span { start: times.span.start + later, end: times.span.end + later }
+    })
+    .filter(one => max(one.start, shift.leave) < min(one.end, shift.back))
+  met.last_where(one => one.start <= shift.leave) else met.first()
+}
+
+fn Model.check_miss(self, edit diary: Diary, miss: Miss) {
+  starts = @starts()
+  counts = starts.map(start => @clashes(edit diary, start).size)
+  expect counts.min().map(fewest => starts[counts.find(fewest) else 0]) == miss.start
+  expect miss.days == @days
+
+  clashes = @clashes(edit diary, miss.start)
+  shown = miss.clashes.map(clash => (@work(clash.trip.shift, clash.trip.day), clash.obstacles))
+  expect shown == clashes
+  expect miss.clashes.map(clash => clash.trip.away)
+    == clashes.map(((shift, _)) => Span { start: shift.leave, end: shift.back })
+
+  required = @shifts(miss.start, is_required: true)
+  workable = required.filter(shift => clashes.all(((clashing, _)) => clashing != shift))
+  expect miss.required_shifts == required.size
+  expect miss.workable_minutes == workable.sum(shift => shift.paid)
+}
+
 // Expects the verdict to be the model's.
 fn Model.check(self, verdict: Verdict) {
   var diary = @diary()
   starts = @starts()
-  paid = starts.map(start => @most_paid(edit diary, start))
+  paid = starts.map(
+    start => diary.most_paid(@shifts(start, is_required: true), @shifts(start, is_required: false))
+  )
   most = paid.filter_map(minutes => minutes).max() else {
-    expect verdict is :miss(_)
+    :miss(miss) = verdict else panic("the model finds a miss")
+    @check_miss(edit diary, miss)
     return
   }
 
@@ -327,7 +423,7 @@ fn Model.check(self, verdict: Verdict) {
   }
 
   for trip in fit.plan.trips {
-    shift = @work(trip.shift, trip.day) else panic("no bus")
+    shift = @work(trip.shift, trip.day)
     expect trip.away == Span { start: shift.leave, end: shift.back }
     expect diary.try_add(shift)
   }
@@ -342,13 +438,13 @@ fn check_against_model(seed: Int) -> Bool {
   verdict is :fit(_)
 }
 
-test "verdicts, starts and paid hours are the model's" (seed: u32) {
+test "verdicts, starts, paid hours and clashes are the model's" (seed: u32) {
   set_time_limit(120s)
   _ = check_against_model(seed)
 }
 
 test "the model's cases have plenty of both fits and misses" {
   set_time_limit(120s)
-  fits = List.filled_by(5000, seed => check_against_model(seed)).count(is_fit => is_fit)
-  expect 1000 <= fits <= 4000
+  fits = List.filled_by(6000, seed => check_against_model(seed)).count(is_fit => is_fit)
+  expect 1200 <= fits <= 4800
 }
