@@ -1,28 +1,29 @@
 // Compares `assess` with a slow model, which paints each minute on a calendar that wraps around,
 // and tries every starting week and every set of optional shifts. It calls none of the library's
 // logic.
-import random
+import ./dice { Dice }
 import ./examples { date, job, monday }
 import ./placement { Obstacle }
 import ./posting { Posting, Shift }
 import ./seeker { Commitment, Seeker, Sleep }
-import ./timeline { Hours, Repeating, Span }
+import ./timeline { Repeating, Span }
 import ./travel { Bus, Direction, Leg, NearestBuses, Route, Timetable }
 import ./verdict { Miss, Verdict, assess }
 
 data Worked { start: Int, end: Int, leave: Int, back: Int, has_travel: Bool, paid: Int }
 
 // `days` is a number of days after which everything repeats.
-data Model { seeker: Seeker, route: Route, posting: Posting, days: Int }
+pub data Model { seeker: Seeker, route: Route, posting: Posting, days: Int }
 
-fn Model.new(seeker: Seeker, posting: Posting) -> Model {
+pub fn Model.new(seeker: Seeker, posting: Posting) -> Model {
   var days = 7
   while days % posting.rota.cycle_days != 0
       or seeker.commitments.any(one => days % one.times.cycle_days != 0) {
     days += 7
   }
 
-  Model { seeker, route: seeker.routes.values()[0], posting, days }
+  route = seeker.routes.get(posting.site) else panic("the model needs a route")
+  Model { seeker, route, posting, days }
 }
 
 fn paint(edit calendar: List<u8>, from: Int, to: Int) {
@@ -220,43 +221,6 @@ fn Model.distinct_weeks(self) -> Int {
   }
 }
 
-// Times on a coarse grid often meet exactly, and a nudge of a minute then tries each side of the
-// edge.
-table Grain       | step: Int | is_nudged: Bool {
-  half_hours      | 30        | false
-  near_half_hours | 30        | true
-  near_hours      | 60        | true
-  minutes         | 1         | false
-}
-
-type Dice { rng: random.Rng, grain: Grain }
-
-fn Dice.new(seed: Int) -> Dice { Dice { rng: random.new(seed), grain: Grain.all[seed % 4] } }
-
-fn Dice.below(edit self, limit: Int) -> Int { @rng.below(limit) }
-fn Dice.one_of(edit self, choices: [Int]) -> Int { choices[@below(choices.size)] }
-
-fn Dice.minutes(edit self, least: Int, most: Int) -> Int {
-  step = @grain.step
-  @nudge(step * (least / step + @below(most / step - least / step + 1))).clamp(least, most)
-}
-
-fn Dice.nudge(edit self, minutes: Int) -> Int {
-  if @grain.is_nudged { minutes + @one_of([-1, 0, 0, 1]) } else { minutes }
-}
-
-fn Dice.hours(edit self, longest: Int) -> Hours {
-  Hours { start: @minutes(0, 1439), minutes: @length(longest) }
-}
-
-fn Dice.length(edit self, longest: Int) -> Int {
-  @minutes(if @grain is :half_hours { 30 } else { 1 }, longest)
-}
-
-fn Dice.travel_minutes(edit self) -> Int {
-  @nudge(@one_of([0, 0, 30, 30, 60, 90, 1440])).clamp(0, 1440)
-}
-
 fn Dice.leg(edit self) -> Leg {
   if @below(2) == 0 { return :anytime(@travel_minutes()) }
   var buses = List<Bus>()
@@ -399,7 +363,7 @@ fn Model.check_miss(self, edit diary: Diary, miss: Miss) {
 }
 
 // Expects the verdict to be the model's.
-fn Model.check(self, verdict: Verdict) {
+pub fn Model.check(self, verdict: Verdict) {
   var diary = @diary()
   starts = @starts()
   paid = starts.map(
