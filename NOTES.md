@@ -33,6 +33,7 @@
   shifts that clash, and then by what the others would pay. Remaining ties keep the board's order.
 - A fit is shown from its best-paid start, and a miss from the start with the fewest clashing shifts. A
   tie goes to the earlier week. Today's date plays no part.
+- Hours a week are printed to the nearest hundredth, and a half goes up. Jobs are ranked by exact hours.
 - A night with too little sleep counts against every required shift that reaches into its window.
 - A shift or a journey lasts at most 24 hours, and one walk, ride or wait at most 6. Dates are in the
   years 1000 to 6999.

@@ -1,11 +1,15 @@
-// Follows generated cases from their JSON to their verdicts. The model is given what the JSON was
-// meant to say, and never what was read from it.
+// Follows generated cases from their JSON to the printed report. The model checks each verdict,
+// and is given what the JSON was meant to say, never what was read from it.
 import ./model { Model }
 import ./postings_json { read_postings }
 import ./ranking { rank }
+import ./report
 import ./seeker_json { read_seeker }
 import ./verdict { Verdict }
+import ./wording
 import ./written_case { draw_case }
+
+fn page(lines: [Text]) -> Text { lines.join("\n") + "\n" }
 
 fn check_case(seed: Int) -> List<Verdict> {
   case = draw_case(seed)
@@ -19,12 +23,15 @@ fn check_case(seed: Int) -> List<Verdict> {
     } else {
       expect job.verdict == :unchecked(:no_route)
     }
+
+    expect report.explain(job) == page(wording.explanation(job))
   }
 
+  expect report.summarize(jobs) == page(wording.summary(jobs))
   jobs.map(job => job.verdict)
 }
 
-test "what's written in the JSON gets the model's verdicts" (seed: u32) {
+test "what's written in the JSON gets the model's verdicts, and they're printed truly" (seed: u32) {
   set_time_limit(120s)
   _ = check_case(seed)
 }

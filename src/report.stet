@@ -87,7 +87,11 @@ fn pay(plan: Plan) -> Text {
   }
 }
 
-fn hours_a_week(minutes: Int, days: Int) -> Text { (F64(minutes * 7) / F64(days * 60)).to_fixed(2) }
+// A half rounds up. A float would send it either way.
+fn hours_a_week(minutes: Int, days: Int) -> Text {
+  hundredths = (minutes * 7 * 100 + days * 30) / (days * 60)
+  "{hundredths / 100}.{(hundredths % 100).zero_pad(2)}"
+}
 
 fn best_start(fit: Fit) -> Text {
   start = "Start on {date(fit.plan.start)}."

@@ -45,6 +45,13 @@ test "a fit is explained by a diary" {
   ]
 }
 
+test hours_a_week {
+  438, 28 => "1.83"
+  437, 28 => "1.82"
+  30, 28  => "0.13"
+  0, 7    => "0.00"
+}
+
 test "a title can't add a line of its own" {
   postings = [job(7, [], "a\nFITS")]
   expect summarize(rank(seeker_with([]), postings)).lines().size == 3

@@ -1,0 +1,176 @@
+// Words a verdict a second time, with none of the library's arithmetic or calendar, so that a test
+// can check every date, time and number that's printed.
+import ./almanac { clock, weekday }
+import ./examples { monday }
+import ./placement { Obstacle, Trip }
+import ./ranking { Ranked }
+import ./timeline { Span }
+import ./verdict { Fit, Miss }
+
+fn date(day: Int) -> Text { "{weekday(day)} {almanac.date(day)}" }
+fn moment(minute: Int) -> Text { "{weekday(minute.floor_div(1440))} {clock(minute)}" }
+
+fn dated(start: Int, end: Int) -> Text {
+  "{date(start.floor_div(1440))} {clock(start)}-{clock(end)}"
+}
+
+fn begins(trip: Trip) -> Int { trip.day * 1440 + trip.shift.hours.start }
+fn shift_time(trip: Trip) -> Text { dated(begins(trip), begins(trip) + trip.shift.hours.minutes) }
+
+fn stretch(time: Span) -> Text {
+  ends_that_day = time.start.floor_mod(1440) + time.end - time.start < 1440
+  "{moment(time.start)}-{if ends_that_day { clock(time.end) } else { moment(time.end) }}"
+}
+
+fn length(minutes: Int) -> Text {
+  "{minutes / 60} h {minutes % 60} min".trim_prefix("0 h ").trim_suffix(" 0 min")
+}
+
+// It's to the nearest hundredth, and a half goes up.
+fn weekly_hours(trips: [Trip], days: Int) -> Text {
+  minutes = trips.sum(trip => trip.shift.hours.minutes - trip.shift.unpaid_minutes)
+  hundredths = (minutes * 1000 / 60 / (days / 7) + 5) / 10
+  "{hundredths / 100}.{(hundredths % 100).zero_pad(2)}"
+}
+
+fn headline(job: Ranked) -> Text {
+  outcome = match job.verdict {
+    :fit(fit) => {
+      extra = fit.plan.trips.filter(
+        trip => not trip.shift.is_required and trip.shift.unpaid_minutes < trip.shift.hours.minutes
+      )
+      total = "{weekly_hours(fit.plan.trips, fit.plan.days)} paid hours a week"
+      if extra.is_empty() {
+        total
+      } else {
+        "{total}, {weekly_hours(extra, fit.plan.days)} of them optional"
+      }
+    }
+    :miss(miss) => {
+      noun = if miss.required_shifts == 1 { "shift" } else { "shifts" }
+      "clashes on {miss.clashes.size} of {miss.required_shifts} required {noun}"
+    }
+    :unchecked(_) => "no travel is given for the site {job.posting.site}"
+  }
+
+  "{job.posting.title} ({job.posting.id}): {outcome}"
+}
+
+fn fit_start(fit: Fit) -> Text {
+  weeks = " It fits from {fit.starts.size} of {fit.weeks_tried} starting weeks."
+  "Start on {date(fit.plan.start)}.{if fit.weeks_tried > 1 { weeks } else { "" }}"
+}
+
+fn miss_start(miss: Miss) -> Text {
+  "In the {miss.days} days from its best start, {date(miss.start)}:"
+}
+
+// Lists each day's shifts and sleeps in turn. There's one sleep for each day of the cycle.
+fn diary(fit: Fit) -> List<Text> {
+  var lines = List<Text>()
+  for day in fit.plan.start..fit.plan.start + fit.plan.days {
+    var today = List<(Int, Text)>()
+    for trip in fit.plan.trips.filter(one => one.day == day) {
+      kind = if trip.shift.is_required { "required" } else { "optional" }
+      travel = "leaving at {clock(trip.away.start)} and home at {clock(trip.away.end)}"
+      today.push((begins(trip), "{shift_time(trip)}  {kind} shift, {travel}"))
+    }
+
+    for sleep in fit.plan.sleeps.filter(one => day * 1440 <= one.start < (day + 1) * 1440) {
+      today.push((sleep.start, "{dated(sleep.start, sleep.end)}  kept for sleep"))
+    }
+
+    lines += today.sorted().map(((_, line)) => line)
+  }
+
+  expect lines.size == fit.plan.trips.size + fit.plan.days
+  lines
+}
+
+fn reason(trip: Trip, obstacle: Obstacle) -> Text {
+  match obstacle {
+    :no_bus(:to_work, none) => "no bus there: the timetable is empty"
+    :no_bus(:home, none) => "no bus home: the timetable is empty"
+    :no_bus(direction, some(buses)) => {
+      missed = moment(monday * 1440 + buses.missed.departs)
+      other = moment(monday * 1440 + buses.next_best.departs)
+      if direction is :home {
+        "no bus home: you'd miss the {missed} by {length(buses.missed_by)}, and wait {length(buses.wait)} for the {other}"
+      } else {
+        "no bus there: you'd be {length(buses.missed_by)} late by the {missed}, or {length(buses.wait)} early by the {other}"
+      }
+    }
+    :commitment(name, time) => {
+      var lost = 0
+      for minute in time.start..time.end {
+        if trip.away.start <= minute < trip.away.end { lost += 1 }
+      }
+
+      "overlaps {name}: you'd be away for {length(lost)} of {stretch(time)}"
+    }
+    :short_sleep(window, left) =>
+      "too little sleep: at most {length(left)} unbroken in {stretch(window)}"
+  }
+}
+
+// `kind` is the shift's hours and the cause, as in "09:00-17:00  no bus home".
+data ClashLine { text: Text, kind: Text }
+
+fn clash_lines(miss: Miss) -> List<ClashLine> {
+  miss.clashes.flat_map(clash => clash.obstacles.map(obstacle => {
+    text = "{shift_time(clash.trip)}  {reason(clash.trip, obstacle)}"
+    ClashLine { text, kind: text.cut_text(": ").0["Mon 2027-01-04 ".size..] }
+  }))
+}
+
+pub fn explanation(job: Ranked) -> List<Text> {
+  var lines: List<Text> = [headline(job)]
+  match job.verdict {
+    :fit(fit) => {
+      lines.push(fit_start(fit))
+      others = fit.starts.filter(start => start != fit.plan.start)
+      if others.size > 0 {
+        lines.push("It also fits from {others.map(date).join(", ")}.")
+      }
+
+      lines.push("This repeats every {fit.plan.days} days:")
+      lines += diary(fit)
+    }
+    :miss(miss) => lines += [miss_start(miss)] + clash_lines(miss).map(line => line.text)
+    :unchecked(_) => {}
+  }
+
+  lines
+}
+
+fn first_of_each_kind(all: [ClashLine]) -> List<Text> {
+  var lines = List<Text>()
+  for index, line in all {
+    if all[..index].any(one => one.kind == line.kind) { continue }
+    more = all[index + 1..].count(one => one.kind == line.kind)
+    lines.push(if more > 0 { "{line.text} (+{more} more)" } else { line.text })
+  }
+
+  lines
+}
+
+pub fn summary(jobs: [Ranked]) -> List<Text> {
+  var fits = List<Text>(), misses = List<Text>(), others = List<Text>()
+  for index, job in jobs {
+    first = "{index + 1}. {headline(job)}"
+    match job.verdict {
+      :fit(fit) => fits += [first, "   {fit_start(fit)}"]
+      :miss(miss) => {
+        misses += [first, "   {miss_start(miss)}"]
+        misses += first_of_each_kind(clash_lines(miss)).map(line => "   {line}")
+      }
+      :unchecked(_) => others.push(first)
+    }
+  }
+
+  var lines = List<Text>()
+  if fits.size > 0 { lines += ["", "FITS"] + fits }
+  if misses.size > 0 { lines += ["", "MISSES, NEAREST FIRST"] + misses }
+  if others.size > 0 { lines += ["", "NOT CHECKED"] + others }
+  lines[1..]
+}
