@@ -18,7 +18,7 @@ pub fn rank(
   max_cycle_days: CycleDays = longest_cycle_days,
 ) -> List<Ranked> {
   // Each posting appears once, with the verdict that it would get alone.
-  claim is_permutation(result.map(job => job.posting), postings)
+  claim is_permutation(postings_of(result), postings)
   claim every job in result { job.verdict.is_right(seeker, job.posting, max_cycle_days) }
   claim every job in result {
     identical(job.verdict, assess(seeker, job.posting, max_cycle_days))
@@ -35,7 +35,7 @@ pub fn rank(
 
   var jobs = List<Ranked>()
   for index, posting in postings {
-    invariant identical(jobs.map(job => job.posting), postings[..index])
+    invariant identical(postings_of(jobs), postings[..index])
 
     jobs.push(Ranked { posting, verdict: assess(seeker, posting, max_cycle_days) })
   }
@@ -69,6 +69,8 @@ fn best_first(take jobs: List<Ranked>) -> List<Ranked> {
 
   ranked
 }
+
+pub spec fn postings_of(jobs: [Ranked]) -> [Posting] { jobs.map(job => copy job.posting) }
 
 pub spec fn is_best_first(jobs: [Ranked]) -> Bool {
   every index, job in jobs {
