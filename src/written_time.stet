@@ -42,11 +42,12 @@ pub fn date(day: Int) -> Text {
   "{Weekday.all[found.weekday() - 1].title} {found}"
 }
 
-// "Mon 09:00-17:00", or "Mon 22:00-Tue 06:00"
+// "Mon 09:00-17:00", "Mon 22:00-Tue 06:00" or "Mon 09:00-Tue 17:00, 8 days later"
 pub fn span(times: Span) -> Text {
-  is_one_day = times.start.floor_div(day_minutes) == times.end.floor_div(day_minutes)
-  end = if is_one_day { clock(times.end) } else { weekly(minute_of_week(times.end)) }
-  "{weekly(minute_of_week(times.start))}-{end}"
+  days = times.end.floor_div(day_minutes) - times.start.floor_div(day_minutes)
+  end = if days == 0 { clock(times.end) } else { weekly(minute_of_week(times.end)) }
+  later = if days >= 7 { ", {days} days later" } else { "" }
+  "{weekly(minute_of_week(times.start))}-{end}{later}"
 }
 
 // "45 min", "7 h" or "7 h 30 min"
