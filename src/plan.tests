@@ -43,3 +43,10 @@ test "of a late and an early that would squeeze sleep between them, the longer c
   expect hours_of(seeker, [optional(day, 15, 23), optional(next, 6, 12)]) == [span(day, 15, 23)]
   expect hours_of(seeker, [optional(day, 19, 23), optional(next, 6, 12)]) == [span(next, 6, 12)]
 }
+
+test "a shift can begin on the minute that the earliest sleep ends, on any day of the cycle" {
+  seeker = seeker_with([], sleep: sleeps(21, 9, 8))
+  day = each(0..7)
+  next = (day + 1) % 7
+  expect hours_of(seeker, [optional(day, 15, 23), optional(next, 5, 14)]) == [span(next, 5, 14)]
+}

@@ -56,3 +56,9 @@ test "a title can't add a line of its own" {
   postings = [job(7, [], "a\nFITS")]
   expect summarize(rank(seeker_with([]), postings)).lines().size == 3
 }
+
+test "a job whose cycles take too long to line up says what the limit was" {
+  postings = [job(365, [required(0, 9, 17)])]
+  expect summarize(rank(seeker_with([]), postings, max_cycle_days: 2554)).lines()
+    == ["NOT CHECKED", "1. job (job): the cycles take over 2,554 days to line up"]
+}

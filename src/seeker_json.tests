@@ -25,6 +25,17 @@ test "commitments fall on the right dates, with their travel and their extra day
   }
 }
 
+test "a commitment that allows sleep allows it on the way there and back too" {
+  sleep_in = source.replace(`"extra_days": 2`, `"travel_minutes": 60`)
+  expect read_seeker(sleep_in).commitments[1..] == [
+    Commitment {
+      name: "children",
+      times: Repeating { span: span(11, 16, 19), cycle_days: 14 },
+      allows_sleep: true,
+    },
+  ]
+}
+
 test "each way has its own travel" {
   buses = [Bus { departs: 1330, ride: 30 }, Bus { departs: 1440 + 1330, ride: 30 }]
   back = Timetable { buses, walk_to_stop: 5, walk_from_stop: 9, longest_wait: 60 }
@@ -40,6 +51,7 @@ test "a seeker that makes no sense is refused, with the reason" {
     ("[5]", "[15]", "past the cycle's length"),
     ("25", "-1", "must be 0 to 1440"),
     ("commitments", "comitments", "comitments"),
+    (`"travel":`, `"commitments": [], "travel":`, "appears twice"),
   )
   _ = read_seeker(source.replace(right, wrong)) catch e {
     expect "{e}".contains(reason)

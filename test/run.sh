@@ -32,5 +32,12 @@ sed 's/commitments/comitments/' "$seeker" > misspelled
 expect_exit 2 "$PROGRAM" rank misspelled "$postings"
 expect_text err comitments
 
+if [ -w /dev/full ]; then
+  expect_exit 3 sh -c '"$@" > /dev/full' sh "$PROGRAM" rank "$seeker" "$postings"
+  expect_text err "the output is incomplete"
+fi
+
+expect_exit 2 "$PROGRAM" rank "$seeker"
+
 expect_exit 0 "$PROGRAM" --help
 expect_text out usage
