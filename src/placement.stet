@@ -79,16 +79,11 @@ pub fn Placement.trips(self, first_day: Int, days: Int, is_required: Bool) -> Li
 
   var trips = List<Trip>()
   for day in first_day..first_day + days {
-    invariant every trip in trips { trip.day < day }
-    invariant if is_required { has_no_repeats(trips) }
-
     rota_day = (day - @start).floor_mod(@rota.cycle_days)
     for at, shift in @rota.shifts {
       invariant every trip in trips {
         trip.day < day or (trip.day == day and @rota.shifts[..at].has(trip.shift))
       }
-
-      invariant if is_required { has_no_repeats(trips) }
 
       if shift.day == rota_day and shift.is_required == is_required {
         proof posting.required_shift_is_new(@rota, at)
@@ -126,8 +121,6 @@ pub fn Placement.broken_commitments(self, trip: Trip) -> List<Obstacle> {
 
   var broken = List<Obstacle>()
   for commitment in @seeker.commitments {
-    invariant @are_real(broken, trip)
-
     if commitment.times.first_overlap(trip.away) is some(time) {
       broken.push(:commitment(commitment.name, time))
     }
@@ -174,8 +167,6 @@ fn Placement.short_sleeps(self, trip: Trip) -> List<Obstacle> {
 
   var short = List<Obstacle>()
   for day in trip.day - 2..trip.day + 3 {
-    invariant @are_real(short, trip)
-
     if @seeker.sleep.window.on(day).overlaps(trip.away) and @short_sleep(day) is some(obstacle) {
       short.push(obstacle)
     }
@@ -253,7 +244,6 @@ pub fn Placement.clashes(self, days: CycleDays) -> List<Clash> {
   var clashes = List<Clash>()
   trips = @trips(@start, days, is_required: true)
   for index, trip in trips {
-    invariant clashes.is_empty() == every done in trips[..index] { @can_work(done) }
     invariant every clash in clashes { @is_clash(clash) and trips[..index].has(clash.trip) }
     invariant every done in trips[..index] {
       @can_work(done) or any clash in clashes { clash.trip == done }

@@ -65,8 +65,4 @@ pub proof fn no_shift_ever_takes_sleep(
 
   claim plan.sleeps[night].end + later <= trip.away.start
     or trip.away.end <= plan.sleeps[night].start + later
-
-  prove if night < 4 {
-    plan.sleeps[night + plan.days].start == plan.sleeps[night].start + plan.days * 1440
-  }
 }

@@ -46,8 +46,9 @@ pub proof fn of_the_least_common(a: CycleDays, b: CycleDays, other: Int) {
   x = times * found.of_first
   y = times * found.of_second
   prove divisor == x * a + y * b
-  least = a / divisor * b
-  prove other == (x * (other / b) + y * (other / a)) * least
+
+  // Multiplying that by `other`, and dividing by the divisor, shows which multiple it is.
+  prove other == (x * (other / b) + y * (other / a)) * (a / divisor * b)
 }
 
 // A point that keeps its distance from the ends of a short period does from those of a long one.

@@ -35,9 +35,6 @@ proof fn rota_keeps_apart(placement: Placement, trip: Trip, other: Trip, days: C
 
   gap = other.shift.hours.start_on(other.day) - trip.shift.hours.start_on(trip.day)
   on_rota = other.shift.hours.start_on(other.shift.day) - trip.shift.hours.start_on(trip.shift.day)
-  turns = (other.day - placement.start).floor_div(cycle_days)
-    - (trip.day - placement.start).floor_div(cycle_days)
-  prove gap == on_rota + turns * (cycle_days * 1440)
   prove gap.floor_mod(cycle_days * 1440) == on_rota.floor_mod(cycle_days * 1440)
   multiples.keeps_margins(
     gap,
@@ -67,6 +64,7 @@ proof fn required_trips_are_apart(placement: Placement, trips: [Trip], days: Cyc
     }
   } by {
     if trip.shift != other.shift {
+      // No rota can be double-booked.
       posting.required_shifts_are_apart(placement.rota, trip.shift, other.shift)
       rota_keeps_apart(placement, trip, other, days)
     }

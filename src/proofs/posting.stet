@@ -16,9 +16,4 @@ pub proof fn required_shifts_are_apart(rota: Rota, a: Shift, b: Shift) {
   claim a.is_apart_from(a.day, b, b.day, rota.cycle_days)
 
   apart_both_ways(a, a.day, b, b.day, rota.cycle_days)
-  if rota.shifts.find(a) is some(i) and rota.shifts.find(b) is some(j) {
-    last = max(i, j)
-    prove rota.shifts[last].avoids_required(rota.shifts[..last], rota.cycle_days)
-    prove rota.shifts[..last][min(i, j)] == rota.shifts[min(i, j)]
-  }
 }

@@ -20,18 +20,6 @@ proof fn standings_agree(a: Entry, b: Entry) {
 
 proof fn entries_can_be_sorted(entries: [Entry]) {
   claim is_strict_weak_order(entries, (a, b) => a.standing.is_above(b.standing))
-
-  prove every a in entries {
-    every b in entries {
-      every c in entries {
-        not a.standing.is_above(c.standing)
-          or a.standing.is_above(b.standing)
-          or b.standing.is_above(c.standing)
-      }
-    }
-  } by {
-    standings_are_ordered(a.standing, b.standing, c.standing)
-  }
 }
 
 proof fn sorting_entries_sorts_jobs(sorted: [Entry], unsorted: [Entry]) {
@@ -43,7 +31,6 @@ proof fn sorting_entries_sorts_jobs(sorted: [Entry], unsorted: [Entry]) {
 
   claim is_permutation(jobs, given) and is_best_first(jobs) and ties_keep_order(jobs, given)
 
-  permutation_map(sorted, unsorted, entry => entry.job)
   prove every j in 0..jobs.size {
     every i in 0..j { not outranks(jobs[j].verdict, jobs[i].verdict) }
   } by {
@@ -57,16 +44,7 @@ proof fn sorting_entries_sorts_jobs(sorted: [Entry], unsorted: [Entry]) {
   } by {
     standings_agree(sorted[i], sorted[j])
     tied_items_kept_order(sorted, unsorted, i, j, (a, b) => a.standing.is_above(b.standing))
-    jobs_keep_places(unsorted, sorted[i], sorted[j])
   }
-}
-
-proof fn jobs_keep_places(entries: [Entry], a: Entry, b: Entry) {
-  claim if appears_before(entries, a, b) {
-    appears_before(entries.map(entry => entry.job), a.job, b.job)
-  }
-
-  map_is(entries, entry => entry.job)
 }
 
 spec fn ties_keep_order(jobs: [Ranked], given: [Ranked]) -> Bool {
@@ -75,18 +53,4 @@ spec fn ties_keep_order(jobs: [Ranked], given: [Ranked]) -> Bool {
       outranks(jobs[at].verdict, job.verdict) or appears_before(given, jobs[at], job)
     }
   }
-}
-
-proof fn standings_are_ordered(a: Standing, b: Standing, c: Standing) {
-  claim not a.is_above(c) or a.is_above(b) or b.is_above(c)
-
-  ratios_are_ordered(a.score, b.score, c.score)
-  ratios_are_ordered(b.score, c.score, a.score)
-  ratios_are_ordered(c.score, a.score, b.score)
-  ratios_are_ordered(c.score, b.score, a.score)
-  ratios_are_ordered(a.tiebreak, b.tiebreak, c.tiebreak)
-}
-
-proof fn ratios_are_ordered(a: Ratio, b: Ratio, c: Ratio) {
-  claim not a.exceeds(c) or a.exceeds(b) or b.exceeds(c)
 }

@@ -239,15 +239,6 @@ pub proof fn shift_repeats(
     keeps_commitments(seeker, leaves_home(route, shift, later), gets_home(route, shift, later))
   }
 
-  repeats_again(seeker, days, turns * days)
-  trip_repeats(
-    seeker,
-    route,
-    rota,
-    Move { start, new_start: start, days: turns * days },
-    shift,
-    day,
-  )
   commitments_repeat(
     seeker,
     turns * days,
