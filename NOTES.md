@@ -38,6 +38,8 @@
 - A fit is shown from its best-paid start, and a miss from the start with the fewest clashing shifts. A
   tie goes to the earlier week. Today's date plays no part.
 - Hours a week are printed to the nearest hundredth, and a half goes up. Jobs are ranked by exact hours.
+- A miss's clashes are listed by day, and within a day in the posting's order.
+- Where a shift has no bus, its other clashes are found as if that journey took no time.
 - A night with too little sleep counts against every required shift that reaches into its window.
 - A shift or a journey lasts at most 24 hours, and one walk, ride or wait at most 6. Dates are in the
   years 1000 to 6999.

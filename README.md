@@ -59,7 +59,7 @@ the next day. Weekdays are `mon` to `sun`, and a cycle's days count from 1. Unkn
 | … `weekdays`, or `cycle`: `length`, `starts`, `days` | Its days. A cycle's day 1 falls on the date `starts` |
 | … `extra_days` (0) | It ends this many days later still |
 | … `travel_minutes` (0) | Time between it and home, each way |
-| … `allows_sleep` (false) | The seeker can sleep at any time during it |
+| … `allows_sleep` (false) | The seeker can sleep at any time during it, or its travel |
 | `travel`: a site's `there` and `back` | Either `{"minutes": 20}` at any hour, or `{"bus": …}` |
 | `bus`: `services`: `weekdays`, `departures`, `ride_minutes` | When buses leave. One after midnight is listed under the new day |
 | … `walk_to_stop` (0), `walk_from_stop` (0) | Minutes on foot |
@@ -74,24 +74,42 @@ the next day. Weekdays are `mon` to `sun`, and a cycle's days count from 1. Unkn
 | … `unpaid_minutes` (0), `optional` (false) | Its unpaid break, and whether it can be turned down |
 
 ## What's proved, and what's tested
-These are proved of the library's verdicts, for any seeker and posting, in every call that returns.
-src/workable.stet defines what it is for a shift to work.
+These are proved of `assess` and `rank`, for any seeker and postings, in every call that returns.
+src/workable.stet defines what it is for a shift to work. The proofs begin at a `Seeker` and a
+`Posting` and end at a `Verdict`, so they cover neither the JSON nor the printed report.
+- Every job is called a fit or a miss, unless there's no route to its site or its cycles really don't
+  line up within the limit. The combined cycle that's given is the shortest.
 - If a job is called a fit, then from each start that's listed, every required shift works in the
   combined cycle and in every later one. It has travel both ways, takes no minute from a commitment,
   and leaves enough unbroken sleep in any night's window that it reaches into.
+- A fit's plan counts every required shift. No two counted shifts share a minute, so none is counted
+  twice. Their journeys may overlap (see NOTES.md).
 - Every counted shift, required or optional, is on the rota and has travel both ways. With that travel,
   it overlaps no commitment and none of the plan's sleep. That sleep is each night's full need, or else
-  its whole window.
+  its whole window. All of this still holds when the plan is repeated, cycle after cycle.
 - A journey is the quickest that the timetable and the longest wait allow.
-- If a job is called a miss, no starting week that the posting allows would work.
+- If a job is called a miss, no starting week that the posting allows would work. The start that's shown
+  is an allowed one, and its clashes are just the required shifts that can't be worked, each listed once.
+  Each has a reason, and each reason is true: that way has no bus, the shift or its travel meets that
+  commitment, or it reaches into that night and the night is too short.
+- `rank` lists each posting once, with the verdict that it would get alone. Fits come first, by the
+  exact paid hours a week of their counted shifts, then misses, then unchecked jobs. Ties are broken as
+  NOTES.md says. Misses are in order by their own figures, of which the number of required shifts and
+  the pay of those that don't clash are only tested.
 - Freeing up time never turns a fit into a miss. That covers dropping or shortening commitments,
-  needing less sleep in the same window, trimming fixed sleep hours, quicker travel and more buses. It
-  doesn't cover widening a sleep window (see NOTES.md).
+  needing less sleep in the same window, trimming fixed sleep hours, quicker travel and more buses. The
+  job stays a fit, unless a commitment is given a new cycle length that takes the combined cycle past
+  the limit. It doesn't cover widening a sleep window (see NOTES.md).
 
-These are only tested:
-- Against a brute-force model: that counted shifts don't overlap each other, that they pay the most
-  possible, and that the best-paid start is chosen.
-- By examples: the ranking, the details of each clash, when a cycle is too long to check, reading the
-  JSON, and the printed report.
+These are only tested, on several thousand generated cases with cycles of up to four weeks:
+- Against a brute-force model that works minute by minute (src/model.tests): that a plan's optional
+  shifts pay the most possible, that a fit is shown from its best-paid start and lists all the others
+  that were tried and work, and that a miss is shown from the start with the fewest clashes. Also that
+  no reason for a clash is left out, and its details: the nearest buses, which repeat of a commitment
+  it is, and the sleep that's left.
+- From JSON to the printed report (src/end_to_end.tests): that the files are read as they're described
+  above, and that every printed date, time and number agrees with the verdict, by a separate calendar.
 
-Arithmetic and indexes are checked at run time.
+Examples test that bad input is refused, the exit codes, a board of 10,000 and the longest cycle.
+Arithmetic, indexes and the rules on a type, such as that a rota's required shifts don't overlap, are
+checked at run time. It isn't proved that a call never panics.
