@@ -1,4 +1,5 @@
-import ./examples { sleeps, span }
+import ./examples { job, required, sleeps, span }
+import ./verdict { assess }
 
 const source =
   `{"sleep": {"from": "22:00", "to": "08:00", "unbroken_minutes": 420}, "commitments": [`
@@ -34,6 +35,20 @@ test "a commitment that allows sleep allows it on the way there and back too" {
       allows_sleep: true,
     },
   ]
+}
+
+test "a job can't count on sleep during the journey to a sleep-in shift" {
+  carer = read_seeker(
+    `{"sleep": {"from": "22:00", "to": "14:00", "unbroken_minutes": 420}, "commitments": [`
+      + `{"name": "sleep-in", "weekdays": ["mon"], "from": "23:00", "to": "05:00", `
+      + `"travel_minutes": 45, "allows_sleep": true}], `
+      + `"travel": {"site": {"there": {"minutes": 20}, "back": {"minutes": 20}}}}`
+  )
+  :miss(miss) = assess(carer, job(7, [required(1, 8, 14)])) else panic("it clashes")
+  expect miss.clashes[0].obstacles == [:short_sleep(span(0, 22, 14), 6 * 60)]
+
+  // There's time to sleep at home before this one.
+  expect assess(carer, job(7, [required(1, 14, 20)])) is :fit(_)
 }
 
 test "each way has its own travel" {
