@@ -54,21 +54,46 @@ data CycleEntry { length: CycleDays, starts: Date, days: List<CycleDays> }
 
 fn CommitmentEntry.each_day(self) -> List<Commitment> {
   if @cycle is some(cycle) {
-    return cycle.days.map(day => @on(cycle.starts.day_number() + day - 1, cycle.length))
+    return cycle.days.flat_map(day => @on(cycle.starts.day_number() + day - 1, cycle.length))
   }
 
   weekdays = @weekdays else panic("a commitment with no cycle has weekdays")
-  weekdays.map(weekday => @on(a_monday + Int(weekday), 7))
+  weekdays.flat_map(weekday => @on(a_monday + Int(weekday), 7))
 }
 
-fn CommitmentEntry.on(self, day: Int, cycle_days: CycleDays) -> Commitment {
+fn CommitmentEntry.on(self, day: Int, cycle_days: CycleDays) -> List<Commitment> {
+  spec begins = day * 1440 + @from.minute
+  spec ends =
+    (day + @extra_days + if @to.minute > @from.minute { 0 } else { 1 }) * 1440 + @to.minute
+
+  // It takes every minute from leaving home to getting back, and nobody sleeps on the way.
+  claim every piece in result { piece.times.cycle_days == cycle_days }
+  claim every minute: Int {
+    is_taken(result, minute) == (begins - @travel_minutes <= minute < ends + @travel_minutes)
+  }
+
+  claim every minute: Int {
+    is_waking(result, minute)
+      == (is_taken(result, minute) and not (@allows_sleep and begins <= minute < ends))
+  }
+
   hours = Hours.between(@from.minute, @to.minute).on(day)
   span = Span {
     start: hours.start - @travel_minutes,
     end: hours.end + @extra_days * day_minutes + @travel_minutes,
   }
 
-  Commitment { name: @name, times: Repeating { span, cycle_days }, allows_sleep: @allows_sleep }
+  [Commitment { name: @name, times: Repeating { span, cycle_days }, allows_sleep: @allows_sleep }]
+}
+
+spec fn is_taken(pieces: [Commitment], minute: Int) -> Bool {
+  any piece in pieces { piece.times.span.start <= minute < piece.times.span.end }
+}
+
+spec fn is_waking(pieces: [Commitment], minute: Int) -> Bool {
+  any piece in pieces {
+    not piece.allows_sleep and piece.times.span.start <= minute < piece.times.span.end
+  }
 }
 
 data RouteEntry { there: LegEntry, back: LegEntry }
