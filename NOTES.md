@@ -9,10 +9,10 @@
 - **What if the seeker's own commitments already leave too little sleep on some night?** We protect that
   night's whole window, and don't rule out every job. So widening a sleep window isn't always freeing
   up time: on a night that's still too short, it protects more, and can turn a fit into a clash.
-- **Can the seeker sleep on the way to a commitment that allows sleep?** We take it that they can: its
-  `travel_minutes` are part of it. That's too hopeful for someone who drives to a sleep-in shift, who
-  should give the journeys as commitments of their own. But otherwise, shortening such a commitment
-  could move a journey into the night, and turn a fit into a clash.
+- **Is shortening a sleep-in shift always freeing up time?** We take it that it isn't, if it has
+  `travel_minutes`. Nobody sleeps on the way, so ending one at 03:00 and not at 07:00 moves a journey
+  into the night, and a job that needed that night's sleep then clashes. The alternative is to count
+  journeys as sleep, and call jobs a fit that leave too little.
 - **Do clock changes count?** We take it that they don't. Cycles repeat by the wall clock and every
   day has 24 hours, so on the night that the clocks go forward, sleep or a journey can be an hour short.
 - **How near is a near miss?** We set no threshold. Every job that clashes is shown, nearest first.

@@ -59,7 +59,7 @@ the next day. Weekdays are `mon` to `sun`, and a cycle's days count from 1. Unkn
 | … `weekdays`, or `cycle`: `length`, `starts`, `days` | Its days. A cycle's day 1 falls on the date `starts` |
 | … `extra_days` (0) | It ends this many days later still |
 | … `travel_minutes` (0) | Time between it and home, each way |
-| … `allows_sleep` (false) | The seeker can sleep at any time during it, or its travel |
+| … `allows_sleep` (false) | The seeker can sleep at any time during it, but not during its travel |
 | `travel`: a site's `there` and `back` | Either `{"minutes": 20}` at any hour, or `{"bus": …}` |
 | `bus`: `services`: `weekdays`, `departures`, `ride_minutes` | When buses leave. One after midnight is listed under the new day |
 | … `walk_to_stop` (0), `walk_from_stop` (0) | Minutes on foot |

@@ -8,6 +8,8 @@ pub data Commitment {
   name: Text,
   times: Repeating,
   // True if the seeker can sleep meanwhile, as when they're at home with the children overnight.
+  // That's at any minute of `times`, so each journey to or from it has to be a commitment of its
+  // own.
   allows_sleep: Bool = false,
 }
 

@@ -78,12 +78,25 @@ fn CommitmentEntry.on(self, day: Int, cycle_days: CycleDays) -> List<Commitment>
   }
 
   hours = Hours.between(@from.minute, @to.minute).on(day)
-  span = Span {
-    start: hours.start - @travel_minutes,
-    end: hours.end + @extra_days * day_minutes + @travel_minutes,
+  stay = Span { start: hours.start, end: hours.end + @extra_days * day_minutes }
+  away = Span { start: stay.start - @travel_minutes, end: stay.end + @travel_minutes }
+  if not @allows_sleep or @travel_minutes == 0 {
+    return [
+      Commitment {
+        name: @name,
+        times: Repeating { span: away, cycle_days },
+        allows_sleep: @allows_sleep,
+      },
+    ]
   }
 
-  [Commitment { name: @name, times: Repeating { span, cycle_days }, allows_sleep: @allows_sleep }]
+  there = Span { start: away.start, end: stay.start }
+  back = Span { start: stay.end, end: away.end }
+  [
+    Commitment { name: "the journey to {@name}", times: Repeating { span: there, cycle_days } },
+    Commitment { name: @name, times: Repeating { span: stay, cycle_days }, allows_sleep: true },
+    Commitment { name: "the journey from {@name}", times: Repeating { span: back, cycle_days } },
+  ]
 }
 
 spec fn is_taken(pieces: [Commitment], minute: Int) -> Bool {

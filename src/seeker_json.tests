@@ -1,4 +1,4 @@
-import ./examples { job, required, sleeps, span }
+import ./examples { busy, job, required, sleeps, span }
 import ./verdict { assess }
 
 const source =
@@ -26,14 +26,12 @@ test "commitments fall on the right dates, with their travel and their extra day
   }
 }
 
-test "a commitment that allows sleep allows it on the way there and back too" {
+test "a commitment that allows sleep has a waking journey on each side" {
   sleep_in = source.replace(`"extra_days": 2`, `"travel_minutes": 60`)
   expect read_seeker(sleep_in).commitments[1..] == [
-    Commitment {
-      name: "children",
-      times: Repeating { span: span(11, 16, 19), cycle_days: 14 },
-      allows_sleep: true,
-    },
+    busy("the journey to children", span(11, 16, 17), 14),
+    Commitment { ..busy("children", span(11, 17, 18), 14), allows_sleep: true },
+    busy("the journey from children", span(11, 18, 19), 14),
   ]
 }
 

@@ -83,6 +83,10 @@ fn Dice.seeker(edit self, today: Int) -> Written<Seeker> {
   }
 }
 
+fn piece(name: Str, start: Int, end: Int, cycle_days: Int, allows_sleep: Bool) -> Commitment {
+  Commitment { name, times: Repeating { span: Span { start, end }, cycle_days }, allows_sleep }
+}
+
 fn Dice.commitment(edit self, name: Str, today: Int) -> Written<List<Commitment>> {
   cycle_days = @one_of([4, 7, 7, 7, 14, 28])
   first_day = today - 40 + @below(80)
@@ -91,10 +95,18 @@ fn Dice.commitment(edit self, name: Str, today: Int) -> Written<List<Commitment>
   minutes = @nudge(@one_of([60, 120, 480, 480, 1440, 2880, 3000]))
   travel = @travel_minutes()
   allows_sleep = @below(4) == 0
-  value = days.map(day => {
+  value = days.flat_map(day => {
     begins = (first_day + day) * 1440 + start
-    span = Span { start: begins - travel, end: begins + minutes + travel }
-    Commitment { name, times: Repeating { span, cycle_days }, allows_sleep }
+    ends = begins + minutes
+    if allows_sleep and travel > 0 {
+      return [
+        piece("the journey to {name}", begins - travel, begins, cycle_days, false),
+        piece(name, begins, ends, cycle_days, true),
+        piece("the journey from {name}", ends, ends + travel, cycle_days, false),
+      ]
+    }
+
+    [piece(name, begins - travel, ends + travel, cycle_days, allows_sleep)]
   })
 
   when = if cycle_days == 7 and @below(3) > 0 {
