@@ -49,18 +49,30 @@ pub proof fn dropping_commitments_frees_time(before: Seeker, after: Seeker) {
   claim is_as_free(after, before) and adds_no_cycle(after, before)
 }
 
-pub proof fn more_buses_are_no_slower(before: Timetable, after: Timetable, direction: Direction) {
-  require after.walk_to_stop == before.walk_to_stop, after.walk_from_stop == before.walk_from_stop
-  require after.longest_wait >= before.longest_wait
-  require every bus in before.buses { after.buses.has(bus) }
+// `is_no_slower` goes by the journeys that the program finds. This ties it to what the seeker
+// gives.
+pub proof fn quicker_travel_is_no_slower(before: Leg, after: Leg, direction: Direction) {
+  require is_as_quick(after, before)
 
-  claim is_no_slower_leg(:by_bus(after), :by_bus(before), direction)
+  claim is_no_slower_leg(after, before, direction)
+}
 
-  prove every at: MinuteOfWeek {
-    if Leg.by_bus(before).quickest(direction, at) is some(took) {
-      Leg.by_bus(after).allows(direction, at, took)
-    }
+pub spec fn is_as_quick(after: Leg, before: Leg) -> Bool {
+  match (after, before) {
+    (:anytime(takes), :anytime(took)) => takes <= took
+    (:by_bus(now), :by_bus(then)) => is_as_good(now, then)
+    else => false
   }
+}
+
+// Every bus still leaves when it did, and there may be more. No walk or ride is any longer.
+pub spec fn is_as_good(after: Timetable, before: Timetable) -> Bool {
+  after.walk_to_stop <= before.walk_to_stop
+    and after.walk_from_stop <= before.walk_from_stop
+    and after.longest_wait >= before.longest_wait
+    and every had in before.buses {
+      any bus in after.buses { bus.departs == had.departs and bus.ride <= had.ride }
+    }
 }
 
 pub spec fn is_as_free(after: Seeker, before: Seeker) -> Bool {
