@@ -13,6 +13,9 @@
   `travel_minutes`. Nobody sleeps on the way, so ending one at 03:00 and not at 07:00 moves a journey
   into the night, and a job that needed that night's sleep then clashes. The alternative is to count
   journeys as sleep, and call jobs a fit that leave too little.
+- **How long a wait for a bus is too long?** We limit the whole journey from door to door, to two hours
+  unless the seeker says otherwise. So a short ride may come with a long wait. A limit on the wait
+  alone would break rule 4, since a shorter walk or ride makes the wait longer.
 - **Do clock changes count?** We take it that they don't. Cycles repeat by the wall clock and every
   day has 24 hours, so on the night that the clocks go forward, sleep or a journey can be an hour short.
 - **How near is a near miss?** We set no threshold. Every job that clashes is shown, nearest first.
@@ -41,5 +44,5 @@
 - A miss's clashes are listed by day, and within a day in the posting's order.
 - Where a shift has no bus, its other clashes are found as if that journey took no time.
 - A night with too little sleep counts against every required shift that reaches into its window.
-- A shift or a journey lasts at most 24 hours, and one walk, ride or wait at most 6. Dates are in the
+- A shift or a journey lasts at most 24 hours, and one walk or ride at most 6. Dates are in the
   years 1000 to 6999.

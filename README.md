@@ -20,7 +20,7 @@ clashes that rule out the rest.
     MISSES, NEAREST FIRST
     3. Store assistant (store): clashes on 2 of 10 required shifts
        In the 14 days from its best start, Mon 2027-01-18:
-       Thu 2027-01-21 14:00-22:00  no bus home: you'd miss the Thu 21:50 by 15 min, and wait 9 h 45 min for the Fri 07:50 (+1 more)
+       Thu 2027-01-21 14:00-22:00  no bus home: you'd miss the Thu 21:50 by 15 min, and wait 9 h 45 min for the Fri 07:50, too long a journey at 10 h 20 min (+1 more)
 
 The command exits with 0 whatever the verdicts are, with 2 for bad input, and with 3 if output was lost.
 
@@ -63,7 +63,7 @@ the next day. Weekdays are `mon` to `sun`, and a cycle's days count from 1. Unkn
 | `travel`: a site's `there` and `back` | Either `{"minutes": 20}` at any hour, or `{"bus": …}` |
 | `bus`: `services`: `weekdays`, `departures`, `ride_minutes` | When buses leave. One after midnight is listed under the new day |
 | … `walk_to_stop` (0), `walk_from_stop` (0) | Minutes on foot |
-| … `longest_wait` (60) | Minutes that the seeker will arrive early, or wait for a bus home |
+| … `longest_journey` (120) | The most minutes from door to door, counting a wait for the bus home or for the shift to begin |
 
 | In each of `postings` | Means |
 |-|-|
@@ -87,7 +87,7 @@ src/workable.stet defines what it is for a shift to work. The proofs begin at a 
 - Every counted shift, required or optional, is on the rota and has travel both ways. With that travel,
   it overlaps no commitment and none of the plan's sleep. That sleep is each night's full need, or else
   its whole window. All of this still holds when the plan is repeated, cycle after cycle.
-- A journey is the quickest that the timetable and the longest wait allow.
+- A journey is the quickest that the timetable and the longest journey allow.
 - If a job is called a miss, no starting week that the posting allows would work. The start that's shown
   is an allowed one, and its clashes are just the required shifts that can't be worked, each listed once.
   Each has a reason, and each reason is true: that way has no bus, the shift or its travel meets that
@@ -97,9 +97,10 @@ src/workable.stet defines what it is for a shift to work. The proofs begin at a 
   NOTES.md says. Misses are in order by their own figures, of which the number of required shifts and
   the pay of those that don't clash are only tested.
 - Freeing up time never turns a fit into a miss. That covers dropping or shortening commitments,
-  needing less sleep in the same window, trimming fixed sleep hours, quicker travel and more buses. The
-  job stays a fit, unless a commitment is given a new cycle length that takes the combined cycle past
-  the limit. It doesn't cover widening a sleep window (see NOTES.md).
+  needing less sleep in the same window, trimming fixed sleep hours, shorter travel times, walks or
+  rides, more buses, and accepting a longer journey. The job stays a fit, unless a commitment is given
+  a new cycle length that takes the combined cycle past the limit. It doesn't cover widening a sleep
+  window, or moving the journey to or from a commitment that allows sleep (see NOTES.md).
 
 These are only tested, on several thousand generated cases with cycles of up to four weeks:
 - Against a brute-force model that works minute by minute (src/model.tests): that a plan's optional

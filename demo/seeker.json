@@ -21,7 +21,7 @@
         {"weekdays": ["mon", "tue", "wed", "thu", "fri", "sat"], "ride_minutes": 25,
          "departures": ["07:20", "08:20", "13:20", "16:20"]}
       ]}},
-      "back": {"bus": {"walk_to_stop": 5, "walk_from_stop": 5, "longest_wait": 45, "services": [
+      "back": {"bus": {"walk_to_stop": 5, "walk_from_stop": 5, "longest_journey": 80, "services": [
         {"weekdays": ["mon", "tue", "wed", "thu", "fri", "sat"], "ride_minutes": 25,
          "departures": ["07:50", "14:20", "17:20", "21:50"]},
         {"weekdays": ["fri"], "ride_minutes": 20, "departures": ["22:30"]}

@@ -55,6 +55,18 @@ pub proof fn quicker_travel_is_no_slower(before: Leg, after: Leg, direction: Dir
   require is_as_quick(after, before)
 
   claim is_no_slower_leg(after, before, direction)
+
+  if before is :by_bus(then) and after is :by_bus(now) {
+    prove every at: MinuteOfWeek {
+      if before.quickest(direction, at) is some(took) {
+        after.quickest(direction, at) is some(takes) and takes <= took
+      }
+    } by {
+      if before.quickest(direction, at) is some(took) {
+        same_bus_still_serves(then, now, direction, at, took)
+      }
+    }
+  }
 }
 
 pub spec fn is_as_quick(after: Leg, before: Leg) -> Bool {
@@ -69,7 +81,7 @@ pub spec fn is_as_quick(after: Leg, before: Leg) -> Bool {
 pub spec fn is_as_good(after: Timetable, before: Timetable) -> Bool {
   after.walk_to_stop <= before.walk_to_stop
     and after.walk_from_stop <= before.walk_from_stop
-    and after.longest_wait >= before.longest_wait
+    and after.longest_journey >= before.longest_journey
     and every had in before.buses {
       any bus in after.buses { bus.departs == had.departs and bus.ride <= had.ride }
     }

@@ -80,7 +80,7 @@ fn Model.leave_for(self, start: Int) -> Int? {
   match @route.there {
     :anytime(minutes) => start - minutes
     :by_bus(buses) => journeys(buses, start)
-      .filter(one => start - buses.longest_wait <= one.end <= start)
+      .filter(one => start - buses.longest_journey <= one.start and one.end <= start)
       .map(one => one.start)
       .max()
   }
@@ -90,7 +90,7 @@ fn Model.back_from(self, end: Int) -> Int? {
   match @route.back {
     :anytime(minutes) => end + minutes
     :by_bus(buses) => journeys(buses, end)
-      .filter(one => end <= one.start <= end + buses.longest_wait)
+      .filter(one => end <= one.start and one.end <= end + buses.longest_journey)
       .map(one => one.end)
       .min()
   }
@@ -232,7 +232,7 @@ fn Dice.leg(edit self) -> Leg {
     buses,
     walk_to_stop: @minutes(0, 30),
     walk_from_stop: @minutes(0, 30),
-    longest_wait: @minutes(60, 240),
+    longest_journey: @minutes(90, 390),
   })
 }
 
@@ -322,13 +322,23 @@ fn Model.obstacles(self, diary: Diary, shift: Worked) -> List<Obstacle> {
 fn nearest(timetable: Timetable, near: Int, spare: fn(Journey) -> Int) -> NearestBuses? {
   all = journeys(timetable, near)
   missed_by = try all.map(one => -spare(one)).filter(minutes => minutes > 0).min()
-  wait = try all.map(one => spare(one)).filter(minutes => minutes >= 0).min()
-  first_with = [-missed_by, wait].map(minutes => {
-    tied = all.filter(one => spare(one) == minutes).map(one => one.bus)
-    timetable.buses.first_where(bus => tied.has(bus)) else panic("some bus has that margin")
-  })
+  in_time = all.filter(one => spare(one) >= 0)
+  journey = try in_time.map(one => spare(one) + one.end - one.start).min()
+  missed = first_listed(timetable, all.filter(one => spare(one) == -missed_by))
+  next_best =
+    first_listed(timetable, in_time.filter(one => spare(one) + one.end - one.start == journey))
+  NearestBuses {
+    missed: missed.bus,
+    missed_by,
+    next_best: next_best.bus,
+    wait: spare(next_best),
+    journey,
+  }
+}
 
-  NearestBuses { missed: first_with[0], missed_by, next_best: first_with[1], wait }
+fn first_listed(timetable: Timetable, tied: [Journey]) -> Journey {
+  tied.min_by(one => timetable.buses.find(one.bus) else panic("it's from this timetable"))
+    else panic("some bus has that margin")
 }
 
 // A commitment that's longer than its cycle overlaps itself, and then the latest to begin is named.

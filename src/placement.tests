@@ -39,8 +39,15 @@ test "an optional shift never clashes" {
 
 test "a shift with no bus still shows its other clashes" {
   bus = Bus { departs: 16 * 60, ride: 20 }
-  route = Route { ..walk(0), back: :by_bus(Timetable { buses: [bus], longest_wait: 60 }) }
-  nearest = NearestBuses { missed: bus, missed_by: 60, next_best: bus, wait: 167 * 60 }
+  route = Route { ..walk(0), back: :by_bus(Timetable { buses: [bus], longest_journey: 80 }) }
+  nearest = NearestBuses {
+    missed: bus,
+    missed_by: 60,
+    next_best: bus,
+    wait: 167 * 60,
+    journey: 167 * 60 + 20,
+  }
+
   expect clashes_of(seeker_with([busy("lunch", span(0, 12, 13), 7)], route), 56, [
     required(0, 9, 17),
   ]) == [(0, [:no_bus(:home, nearest), :commitment("lunch", span(0, 12, 13))])]

@@ -150,10 +150,12 @@ fn buses(direction: Direction, nearest: NearestBuses) -> Text {
   other = weekly(nearest.next_best.departs)
   margin = duration(nearest.missed_by)
   wait = duration(nearest.wait)
-  match direction {
+  choice = match direction {
     :to_work => "you'd be {margin} late by the {missed}, or {wait} early by the {other}"
     :home => "you'd miss the {missed} by {margin}, and wait {wait} for the {other}"
   }
+
+  "{choice}, too long a journey at {duration(nearest.journey)}"
 }
 
 fn diary(plan: Plan) -> List<Text> {

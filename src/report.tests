@@ -5,7 +5,7 @@ import ./travel { Bus, Leg, Route, Timetable }
 expect summarize([]) == "There are no postings.\n"
 
 test "a miss names each kind of obstacle, and by how much it's in the way" {
-  leg = Leg.by_bus(Timetable { buses: [Bus { departs: 6 * 60, ride: 20 }], longest_wait: 60 })
+  leg = Leg.by_bus(Timetable { buses: [Bus { departs: 6 * 60, ride: 20 }], longest_journey: 80 })
   seeker = seeker_with(
     [busy("school", examples.span(0, 8, 9), 7)],
     Route { there: leg, back: leg },
@@ -15,8 +15,8 @@ test "a miss names each kind of obstacle, and by how much it's in the way" {
   expect explain(rank(seeker, postings)[0]).lines() == [
     "job (job): clashes on 1 of 1 required shift",
     "In the 7 days from its best start, Mon 2027-01-04:",
-    "Mon 2027-01-04 06:00-14:00  no bus there: you'd be 20 min late by the Mon 06:00, or 167 h 40 min early by the Mon 06:00",
-    "Mon 2027-01-04 06:00-14:00  no bus home: you'd miss the Mon 06:00 by 8 h, and wait 160 h for the Mon 06:00",
+    "Mon 2027-01-04 06:00-14:00  no bus there: you'd be 20 min late by the Mon 06:00, or 167 h 40 min early by the Mon 06:00, too long a journey at 168 h",
+    "Mon 2027-01-04 06:00-14:00  no bus home: you'd miss the Mon 06:00 by 8 h, and wait 160 h for the Mon 06:00, too long a journey at 160 h 20 min",
     "Mon 2027-01-04 06:00-14:00  overlaps school: you'd be away for 1 h of Mon 08:00-09:00",
     "Mon 2027-01-04 06:00-14:00  too little sleep: at most 7 h unbroken in Sun 23:00-Mon 07:00",
   ]

@@ -118,7 +118,7 @@ type LegEntry = minutes(JourneyMinutes) | bus(TimetableEntry)
 data TimetableEntry {
   walk_to_stop: StageMinutes = 0,
   walk_from_stop: StageMinutes = 0,
-  longest_wait: StageMinutes = 60,
+  longest_journey: JourneyMinutes = 120,
   services: List<ServiceEntry>,
 }
 
@@ -135,7 +135,7 @@ fn LegEntry.leg(self) -> Leg {
       buses: entry.services.flat_map(service => service.buses()),
       walk_to_stop: entry.walk_to_stop,
       walk_from_stop: entry.walk_from_stop,
-      longest_wait: entry.longest_wait,
+      longest_journey: entry.longest_journey,
     })
   }
 }

@@ -51,7 +51,7 @@ test "a job can't count on sleep during the journey to a sleep-in shift" {
 
 test "each way has its own travel" {
   buses = [Bus { departs: 1330, ride: 30 }, Bus { departs: 1440 + 1330, ride: 30 }]
-  back = Timetable { buses, walk_to_stop: 5, walk_from_stop: 9, longest_wait: 60 }
+  back = Timetable { buses, walk_to_stop: 5, walk_from_stop: 9, longest_journey: 120 }
   expect read_seeker(source).routes.get("depot")
     == Route { there: :anytime(25), back: :by_bus(back) }
 }
@@ -63,6 +63,7 @@ test "a seeker that makes no sense is refused, with the reason" {
     (`"cycle"`, `"weekdays": [], "cycle"`, "either weekdays or cycle"),
     ("[5]", "[15]", "past the cycle's length"),
     ("25", "-1", "must be 0 to 1440"),
+    ("walk_to_stop", "longest_wait", "Did you mean longest_journey?"),
     ("commitments", "comitments", "comitments"),
     (`"travel":`, `"commitments": [], "travel":`, "appears twice"),
   )

@@ -1,7 +1,7 @@
 // How long it takes to get to a shift, and home from it.
 import ./timeline { MinuteOfWeek, day_minutes, week_minutes }
 
-// A walk, a ride or a wait. A journey has at most four, so it's never longer than a day.
+// A walk or a ride.
 pub type StageMinutes = Int where 0 <= it <= day_minutes / 4
 pub type JourneyMinutes = Int where 0 <= it <= day_minutes
 
@@ -12,8 +12,10 @@ pub data Timetable {
   buses: List<Bus>,
   walk_to_stop: StageMinutes = 0,
   walk_from_stop: StageMinutes = 0,
-  // Without this, the first bus of the next morning would count as a way home.
-  longest_wait: StageMinutes,
+  // From door to door, with any wait. Without this, the first bus of the next morning would count
+  // as a way home. A limit on the wait alone would rule a bus out when a walk or a ride got
+  // shorter.
+  longest_journey: JourneyMinutes,
 }
 
 pub type Leg = anytime(JourneyMinutes) | by_bus(Timetable)
@@ -32,14 +34,27 @@ fn Timetable.wait(self, bus: Bus, direction: Direction, at: MinuteOfWeek) -> Min
   spare.floor_mod(week_minutes)
 }
 
-// Someone who sets out at `leave` can catch a bus, and be at the other end `minutes` later without
-// having waited too long. On the way to work they wait at the end, and on the way home at the stop.
+fn Timetable.journey(self, bus: Bus, direction: Direction, at: MinuteOfWeek) -> Int {
+  @walk_to_stop + @wait(bus, direction, at) + bus.ride + @walk_from_stop
+}
+
+// Someone who sets out at `leave` can catch a bus, and be at the other end `minutes` later, which
+// isn't too long. On the way to work they wait at the end, and on the way home at the stop.
 pub spec fn Timetable.gets_through(self, direction: Direction, leave: Int, minutes: Int) -> Bool {
-  any bus in @buses {
-    wait = minutes - @walk_to_stop - bus.ride - @walk_from_stop
-    boards = leave + @walk_to_stop + if direction is :home { wait } else { 0 }
-    0 <= wait <= @longest_wait and boards.floor_mod(7 * 1440) == bus.departs
-  }
+  minutes <= @longest_journey
+    and any bus in @buses { @gets_through_on(bus, direction, leave, minutes) }
+}
+
+pub spec fn Timetable.gets_through_on(
+  self,
+  bus: Bus,
+  direction: Direction,
+  leave: Int,
+  minutes: Int,
+) -> Bool {
+  wait = minutes - @walk_to_stop - bus.ride - @walk_from_stop
+  boards = leave + @walk_to_stop + if direction is :home { wait } else { 0 }
+  wait >= 0 and boards.floor_mod(7 * 1440) == bus.departs
 }
 
 // The journey can be made in the `minutes` before a shift that starts `at`, or after one that ends
@@ -67,19 +82,14 @@ pub fn Leg.quickest(self, direction: Direction, at: MinuteOfWeek) -> JourneyMinu
 }
 
 fn Timetable.quickest(self, direction: Direction, at: MinuteOfWeek) -> JourneyMinutes? {
-  var best: JourneyMinutes? = none
-  for bus in @buses {
-    wait = @wait(bus, direction, at)
-    if wait > @longest_wait { continue }
-    minutes = @walk_to_stop + wait + bus.ride + @walk_from_stop
-    best = min(minutes, best else minutes)
-  }
-
-  best
+  var best = Int.max_value()
+  for bus in @buses { best = min(best, @journey(bus, direction, at)) }
+  if best <= @longest_journey { best } else { none }
 }
 
-// The buses on either side of a shift's start or end, with the minutes by which each is no use.
-pub data NearestBuses { missed: Bus, missed_by: Int, next_best: Bus, wait: Int }
+// The bus that's most nearly in time for a shift's start or end, and the quickest of those that
+// are. `wait` and `journey` are the minutes that the second would take, waiting and in all.
+pub data NearestBuses { missed: Bus, missed_by: Int, next_best: Bus, wait: Int, journey: Int }
 
 // Returns none if the leg has no buses.
 pub fn Leg.nearest_buses(self, direction: Direction, at: MinuteOfWeek) -> NearestBuses? {
@@ -87,11 +97,12 @@ pub fn Leg.nearest_buses(self, direction: Direction, at: MinuteOfWeek) -> Neares
 
   // A bus that's only just missed is the one with the longest wait, of nearly a week.
   missed = try timetable.buses.max_by(bus => timetable.wait(bus, direction, at))
-  next_best = try timetable.buses.min_by(bus => timetable.wait(bus, direction, at))
+  next_best = try timetable.buses.min_by(bus => timetable.journey(bus, direction, at))
   NearestBuses {
     missed,
     missed_by: week_minutes - timetable.wait(missed, direction, at),
     next_best,
     wait: timetable.wait(next_best, direction, at),
+    journey: timetable.journey(next_best, direction, at),
   }
 }

@@ -3,7 +3,7 @@ fn by_bus(buses: [(MinuteOfWeek, StageMinutes)]) -> Leg {
     buses: buses.map(((departs, ride)) => Bus { departs, ride }),
     walk_to_stop: 5,
     walk_from_stop: 10,
-    longest_wait: 60,
+    longest_journey: 105,
   })
 }
 
@@ -18,6 +18,7 @@ test "the last bus home is caught to the minute, and not a minute later" {
     missed_by: 1,
     next_best: Bus { departs: 30 * 60, ride: 30 },
     wait: 7 * 60 + 54,
+    journey: 8 * 60 + 39,
   }
 }
 
@@ -27,6 +28,14 @@ test "a bus to work has to arrive on time, and not too early" {
   expect leg.quickest(:to_work, 8 * 60 + 40) == 45
   expect leg.quickest(:to_work, 9 * 60 + 40) == 105
   expect leg.quickest(:to_work, 9 * 60 + 41) is none
+}
+
+test "a bus that's in time is no use if the ride makes the journey too long" {
+  leg = by_bus([(605, 100), (610, 86)])
+  expect leg.quickest(:home, 601) == 105
+  expect leg.quickest(:home, 600) is none
+  expect leg.nearest_buses(:home, 600).map(buses => (buses.next_best.departs, buses.journey))
+    == (610, 106)
 }
 
 test "a later express can get home first" {

@@ -94,10 +94,11 @@ fn reason(trip: Trip, obstacle: Obstacle) -> Text {
     :no_bus(direction, some(buses)) => {
       missed = moment(monday * 1440 + buses.missed.departs)
       other = moment(monday * 1440 + buses.next_best.departs)
+      too_long = "too long a journey at {length(buses.journey)}"
       if direction is :home {
-        "no bus home: you'd miss the {missed} by {length(buses.missed_by)}, and wait {length(buses.wait)} for the {other}"
+        "no bus home: you'd miss the {missed} by {length(buses.missed_by)}, and wait {length(buses.wait)} for the {other}, {too_long}"
       } else {
-        "no bus there: you'd be {length(buses.missed_by)} late by the {missed}, or {length(buses.wait)} early by the {other}"
+        "no bus there: you'd be {length(buses.missed_by)} late by the {missed}, or {length(buses.wait)} early by the {other}, {too_long}"
       }
     }
     :commitment(name, time) => {

@@ -154,13 +154,13 @@ fn Dice.leg(edit self) -> Written<Leg> {
     buses,
     walk_to_stop: @minutes(0, 30),
     walk_from_stop: @minutes(0, 30),
-    longest_wait: @nudge(@one_of([60, 60, 120, 240])),
+    longest_journey: @nudge(@one_of([120, 120, 210, 330])),
   }
 
   json = object([
     @defaulted("walk_to_stop", "{timetable.walk_to_stop}", "0"),
     @defaulted("walk_from_stop", "{timetable.walk_from_stop}", "0"),
-    @defaulted("longest_wait", "{timetable.longest_wait}", "60"),
+    @defaulted("longest_journey", "{timetable.longest_journey}", "120"),
     field("services", array(services)),
   ])
   Written { value: :by_bus(timetable), json: object([field("bus", json)]) }

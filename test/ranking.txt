@@ -7,7 +7,7 @@ FITS
 MISSES, NEAREST FIRST
 3. Store assistant (store): clashes on 2 of 10 required shifts
    In the 14 days from its best start, Mon 2027-01-18:
-   Thu 2027-01-21 14:00-22:00  no bus home: you'd miss the Thu 21:50 by 15 min, and wait 9 h 45 min for the Fri 07:50 (+1 more)
+   Thu 2027-01-21 14:00-22:00  no bus home: you'd miss the Thu 21:50 by 15 min, and wait 9 h 45 min for the Fri 07:50, too long a journey at 10 h 20 min (+1 more)
 4. Night guard, four on and four off (guard): clashes on 8 of 28 required shifts
    In the 56 days from its best start, Mon 2027-01-18:
    Wed 2027-01-20 21:30-06:30  overlaps the cafe: you'd be away for 10 min of Wed 16:40-21:20 (+3 more)

@@ -74,3 +74,37 @@ proof fn room_stays(change: Change, rota: Rota, start: Int, night: Int) {
     }
   }
 }
+
+proof fn same_bus_still_serves(
+  before: Timetable,
+  after: Timetable,
+  direction: Direction,
+  at: MinuteOfWeek,
+  took: Int,
+) {
+  require is_as_good(after, before), Leg.by_bus(before).allows(direction, at, took)
+
+  claim Leg.by_bus(after).quickest(direction, at) is some(takes) and takes <= took
+
+  prove every had in before.buses {
+    every bus in after.buses {
+      if bus.departs == had.departs
+          and bus.ride <= had.ride
+          and before.gets_through_on(
+            had,
+            direction,
+            if direction is :home { at } else { at - took },
+            took,
+          ) {
+        Leg.by_bus(after).quickest(direction, at) is some(takes) and takes <= took
+      }
+    }
+  } by {
+    saved = match direction {
+      :to_work => before.walk_to_stop - after.walk_to_stop
+      :home => had.ride - bus.ride + before.walk_from_stop - after.walk_from_stop
+    }
+
+    prove Leg.by_bus(after).allows(direction, at, took - saved)
+  }
+}
