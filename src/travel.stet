@@ -31,7 +31,14 @@ fn Timetable.wait(self, bus: Bus, direction: Direction, at: MinuteOfWeek) -> Min
     :home => bus.departs - (at + @walk_to_stop)
   }
 
-  spare.floor_mod(week_minutes)
+  // `spare` is never a fortnight short, and this is quicker than `floor_mod`.
+  if spare >= 0 {
+    spare
+  } else if spare >= -week_minutes {
+    spare + week_minutes
+  } else {
+    spare + 2 * week_minutes
+  }
 }
 
 fn Timetable.journey(self, bus: Bus, direction: Direction, at: MinuteOfWeek) -> Int {
