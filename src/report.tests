@@ -1,4 +1,5 @@
 import ./examples { busy, job, optional, required, seeker_with, sleeps, walk }
+import ./posting { Shift }
 import ./ranking { rank }
 import ./travel { Bus, Leg, Route, Timetable }
 
@@ -42,6 +43,27 @@ test "a fit is explained by a diary" {
     "Mon 2027-01-04 09:00-17:00  required shift, leaving at 08:45 and home at 17:15",
     "Mon 2027-01-04 23:00-07:00  kept for sleep",
     "Tue 2027-01-05 09:00-12:00  optional shift, leaving at 08:45 and home at 12:15",
+  ]
+}
+
+fn shifts_in_diary(shifts: [Shift]) -> List<Text> {
+  postings = [job(7, shifts)]
+  page = explain(rank(seeker_with([], walk(45), sleeps(12, 22, 3)), postings)[0])
+  page.lines().filter(line => line.contains(" shift, ")).map(line => "{line}")
+}
+
+test "the diary doesn't send the seeker home between shifts that are too close for it" {
+  expect shifts_in_diary([required(0, 5, 8), required(0, 9, 11), optional(0, 11, 12)]) == [
+    "Mon 2027-01-04 05:00-08:00  required shift, leaving at 04:15 and staying on site",
+    "Mon 2027-01-04 09:00-11:00  required shift, already on site and staying on site",
+    "Mon 2027-01-04 11:00-12:00  optional shift, already on site and home at 12:45",
+  ]
+}
+
+test "the seeker can stay on site from one cycle into the next, but has to get there the first time" {
+  expect shifts_in_diary([required(0, 1, 5), required(6, 20, 0)]) == [
+    "Mon 2027-01-04 01:00-05:00  required shift, already on site (the first time, leaving at 00:15) and home at 05:45",
+    "Sun 2027-01-10 20:00-00:00  required shift, leaving at 19:15 and staying on site",
   ]
 }
 
