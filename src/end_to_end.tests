@@ -1,6 +1,7 @@
 // Follows generated cases from their JSON to the printed report. The model checks each verdict,
 // and is given what the JSON was meant to say, never what was read from it.
 import ./model { Model }
+import ./plan { Plan }
 import ./postings_json { read_postings }
 import ./ranking { rank }
 import ./report
@@ -10,6 +11,21 @@ import ./wording
 import ./written_case { draw_case }
 
 fn page(lines: [Text]) -> Text { lines.join("\n") + "\n" }
+
+// Does as the diary says for two cycles. The seeker has to be home in time to leave again, and only
+// stays on site if they couldn't be.
+fn follow_diary(plan: Plan, diary: Str) {
+  lines = diary.lines().filter(line => line.contains(" shift, "))
+  expect lines.size == plan.trips.size
+  for step in 1..2 * lines.size {
+    last = (step - 1) % lines.size
+    next = step % lines.size
+    home = plan.trips[last].away.end + (step - 1) / lines.size * plan.days * 1440
+    leave = plan.trips[next].away.start + step / lines.size * plan.days * 1440
+    expect lines[last].contains("home at") == (home <= leave)
+    expect lines[next].contains("shift, leaving at") == (home <= leave)
+  }
+}
 
 fn check_case(seed: Int) -> List<Verdict> {
   case = draw_case(seed)
@@ -24,6 +40,7 @@ fn check_case(seed: Int) -> List<Verdict> {
       expect job.verdict == :unchecked(:no_route)
     }
 
+    if job.verdict is :fit(fit) { follow_diary(fit.plan, report.explain(job)) }
     expect report.explain(job) == page(wording.explanation(job))
   }
 
