@@ -16,6 +16,10 @@
 - **How long a wait for a bus is too long?** We limit the whole journey from door to door, to two hours
   unless the seeker says otherwise. So a short ride may come with a long wait. A limit on the wait
   alone would break rule 4, since a shorter walk or ride makes the wait longer.
+- **Does each half of a split or double shift need its own bus there and back?** We take it that it
+  does, as the spec has every shift work "including travel both ways". So 09:00-13:00 and 13:00-17:00
+  clash if there's no bus at midday, though the seeker would stay on site, and 09:00-17:00 fits. The
+  alternative needs a limit on how long a seeker will stay there between shifts.
 - **Do clock changes count?** We take it that they don't. Cycles repeat by the wall clock and every
   day has 24 hours, so on the night that the clocks go forward, sleep or a journey can be an hour short.
 - **How near is a near miss?** We set no threshold. Every job that clashes is shown, nearest first.
@@ -31,7 +35,7 @@
 ## Other rules
 - One thing may begin on the minute that another ends.
 - Every journey is from or to home, so the seeker never goes straight from a commitment to a shift.
-- Two shifts may be too close to go home between them, but each still needs its own way there and back.
+- If two shifts are too close to go home between them, the seeker stays on site, and `explain` says so.
 - Cycles run both before and after their given dates, so a commitment has no first or last time.
 - A posting whose required shifts overlap each other is refused, as are two with one id. One bad
   posting refuses the whole file.

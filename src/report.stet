@@ -159,14 +159,8 @@ fn buses(direction: Direction, nearest: NearestBuses) -> Text {
 }
 
 fn diary(plan: Plan) -> List<Text> {
-  var entries = plan.trips.map(trip => {
-    kind = if trip.shift.is_required { "required" } else { "optional" }
-    (
-      trip.hours(),
-      "{kind} shift, leaving at {clock(trip.away.start)} and home at {clock(trip.away.end)}",
-    )
-  })
-
+  var entries =
+    List.filled_by(plan.trips.size, index => (plan.trips[index].hours(), shift_entry(plan, index)))
   for sleep in plan.sleeps {
     day = sleep.start.floor_div(day_minutes)
     if plan.start <= day < plan.start + plan.days { entries.push((sleep, "kept for sleep")) }
@@ -174,6 +168,39 @@ fn diary(plan: Plan) -> List<Text> {
 
   entries.sort_by(((times, _)) => times.start)
   entries.map(((times, what)) => "{dated(times)}  {what}")
+}
+
+fn shift_entry(plan: Plan, index: Int) -> Text {
+  trip = plan.trips[index]
+  kind = if trip.shift.is_required { "required" } else { "optional" }
+  leaving = "leaving at {clock(trip.away.start)}"
+  there = if not stays_on_site(plan, (index - 1).floor_mod(plan.trips.size)) {
+    leaving
+  } else if index == 0 {
+    "already on site (the first time, {leaving})"
+  } else {
+    "already on site"
+  }
+
+  back = if stays_on_site(plan, index) {
+    "staying on site"
+  } else {
+    "home at {clock(trip.away.end)}"
+  }
+
+  "{kind} shift, {there} and {back}"
+}
+
+// Returns true if there isn't time to go home before the next shift, which may be in the next
+// cycle.
+fn stays_on_site(plan: Plan, index: Int) -> Bool {
+  next = if index + 1 < plan.trips.size {
+    plan.trips[index + 1].away
+  } else {
+    plan.trips[0].away.days_later(plan.days)
+  }
+
+  next.start < plan.trips[index].away.end
 }
 
 fn dated(times: Span) -> Text {

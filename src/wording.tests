@@ -3,6 +3,7 @@
 import ./almanac { clock, weekday }
 import ./examples { monday }
 import ./placement { Obstacle, Trip }
+import ./plan { Plan }
 import ./ranking { Ranked }
 import ./timeline { Span }
 import ./verdict { Fit, Miss }
@@ -65,6 +66,33 @@ fn miss_start(miss: Miss) -> Text {
   "In the {miss.days} days from its best start, {date(miss.start)}:"
 }
 
+// The seeker is on site for a journey that would meet some other shift's, in this cycle or the
+// next.
+fn travel(plan: Plan, trip: Trip) -> Text {
+  var comes_from_home = true, goes_home = true
+  for other in plan.trips {
+    for later in [-plan.days * 1440, 0, plan.days * 1440] {
+      if begins(other) + later < begins(trip) and other.away.end + later > trip.away.start {
+        comes_from_home = false
+      }
+
+      if begins(other) + later > begins(trip) and other.away.start + later < trip.away.end {
+        goes_home = false
+      }
+    }
+  }
+
+  leaving = "leaving at {clock(trip.away.start)}"
+  first_time = if plan.trips.all(other => begins(other) >= begins(trip)) {
+    " (the first time, {leaving})"
+  } else {
+    ""
+  }
+
+  there = if comes_from_home { leaving } else { "already on site{first_time}" }
+  "{there} and {if goes_home { "home at {clock(trip.away.end)}" } else { "staying on site" }}"
+}
+
 // Lists each day's shifts and sleeps in turn. There's one sleep for each day of the cycle.
 fn diary(fit: Fit) -> List<Text> {
   var lines = List<Text>()
@@ -72,8 +100,7 @@ fn diary(fit: Fit) -> List<Text> {
     var today = List<(Int, Text)>()
     for trip in fit.plan.trips.filter(one => one.day == day) {
       kind = if trip.shift.is_required { "required" } else { "optional" }
-      travel = "leaving at {clock(trip.away.start)} and home at {clock(trip.away.end)}"
-      today.push((begins(trip), "{shift_time(trip)}  {kind} shift, {travel}"))
+      today.push((begins(trip), "{shift_time(trip)}  {kind} shift, {travel(fit.plan, trip)}"))
     }
 
     for sleep in fit.plan.sleeps.filter(one => day * 1440 <= one.start < (day + 1) * 1440) {
