@@ -49,6 +49,14 @@ test "a job can't count on sleep during the journey to a sleep-in shift" {
   expect assess(carer, job(7, [required(1, 14, 20)])) is :fit(_)
 }
 
+test "a day or a commitment that's written twice counts once" {
+  cafe =
+    `{"name": "cafe", "weekdays": ["sun"], "from": "09:00", "to": "13:00", "travel_minutes": 60}`
+  (once, twice) = each((`["sun"]`, `["sun", "sun"]`), ("[5]", "[5, 5]"), (cafe, "{cafe}, {cafe}"))
+  expect source.contains(once)
+  expect read_seeker(source.replace(once, twice)).commitments == read_seeker(source).commitments
+}
+
 test "each way has its own travel" {
   buses = [Bus { departs: 1330, ride: 30 }, Bus { departs: 1440 + 1330, ride: 30 }]
   back = Timetable { buses, walk_to_stop: 5, walk_from_stop: 9, longest_journey: 120 }
