@@ -15,7 +15,7 @@ pub fn read_seeker(source: [u8]) -> Seeker {
   entry = json.decode_strict<SeekerEntry>(source)
   Seeker {
     sleep: entry.sleep.sleep(),
-    commitments: entry.commitments.flat_map(commitment => commitment.each_day()),
+    commitments: Set.of(entry.commitments.flat_map(commitment => commitment.each_day())).keys(),
     routes: Map.of_pairs(entry.travel.map((site, route) => (site, route.route()))),
   }
 }
