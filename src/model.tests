@@ -2,11 +2,11 @@
 // and tries every starting week and every set of optional shifts. It calls none of the library's
 // logic.
 import ./dice { Dice }
-import ./examples { date, job, monday }
+import ./examples { date, job, monday, seeker_with, walk }
 import ./placement { Obstacle }
 import ./posting { Posting, Shift }
 import ./seeker { Commitment, Seeker, Sleep }
-import ./timeline { Repeating, Span }
+import ./timeline { Hours, Repeating, Span }
 import ./travel { Bus, Direction, Leg, NearestBuses, Route, Timetable }
 import ./verdict { Miss, Verdict, assess }
 
@@ -421,4 +421,26 @@ test "the model's cases have plenty of both fits and misses" {
   set_time_limit(120s)
   fits = List.filled_by(6000, seed => check_against_model(seed)).count(is_fit => is_fit)
   expect 1200 <= fits <= 4800
+}
+
+// Each shift here can move a sleep that then squeezes the next, so one choice runs through many
+// nights.
+fn check_crowded_week(seed: Int) {
+  var dice = Dice.new(seed)
+  window = Hours { start: dice.minutes(0, 1439), minutes: dice.minutes(900, 1440) }
+  sleep = Sleep { window, minutes: dice.minutes(420, 660) }
+  shifts = List.filled_by(10, index => Shift {
+    day: index % 7,
+    hours: Hours { start: dice.minutes(0, 1439), minutes: dice.minutes(360, 780) },
+    is_required: index == 0,
+  })
+
+  seeker = seeker_with([], walk(dice.minutes(0, 90)), sleep)
+  posting = Posting { ..job(7, shifts), latest_start: date(0) }
+  Model.new(seeker, posting).check(assess(seeker, posting))
+}
+
+test "a week that's full of optional shifts pays what the model finds" {
+  set_time_limit(120s)
+  for seed in 0..1000 { check_crowded_week(seed) }
 }
