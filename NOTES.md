@@ -9,6 +9,7 @@
 - **What if the seeker's own commitments already leave too little sleep on some night?** We protect that
   night's whole window, and don't rule out every job. So widening a sleep window isn't always freeing
   up time: on a night that's still too short, it protects more, and can turn a fit into a clash.
+  Nor does a fit warn of such a night: `explain` shows its whole window as kept for sleep.
 - **Is shortening a sleep-in shift always freeing up time?** We take it that it isn't, if it has
   `travel_minutes`. Nobody sleeps on the way, so ending one at 03:00 and not at 07:00 moves a journey
   into the night, and a job that needed that night's sleep then clashes. The alternative is to count
@@ -46,6 +47,8 @@
   tie goes to the earlier week. Today's date plays no part.
 - Hours a week are printed to the nearest hundredth, and a half goes up. Jobs are ranked by exact hours.
 - A miss's clashes are listed by day, and within a day in the posting's order.
+- A commitment that's written twice counts once. If a shift meets one day of a commitment's cycle in
+  two turns of that cycle, only the first is shown.
 - Where a shift has no bus, its other clashes are found as if that journey took no time.
 - A night with too little sleep counts against every required shift that reaches into its window.
 - A shift or a journey lasts at most 24 hours, and one walk or ride at most 6. Dates are in the

@@ -44,8 +44,10 @@ verdict is a fit with its plan, a miss with its clashes, or unchecked. A job is 
 has no route to its site, or if the cycles take over a thousand years to line up.
 
 10,000 postings with cycles of up to four weeks take about 10 seconds against a bus every ten
-minutes. Time grows with the combined cycle, the starting weeks and the shifts, so one 365-day rota
-against a 365-day commitment takes half a minute. Pass `max_cycle_days` to leave long cycles unchecked.
+minutes. Time grows with the combined cycle, the starting weeks, the shifts and the buses. With a
+364-day commitment, such as school terms, such a board takes several minutes, and one 365-day rota
+against a 365-day commitment takes nearly a minute. A caller of the library can pass `max_cycle_days`
+to leave long cycles unchecked.
 
 ## The input
 demo/ has an example of each file. Times are HH:MM, and a `to` that isn't later than its `from` is on
@@ -79,9 +81,10 @@ src/workable.stet defines what it is for a shift to work. The proofs begin at a 
 `Posting` and end at a `Verdict`, so they cover neither the JSON nor the printed report.
 - Every job is called a fit or a miss, unless there's no route to its site or its cycles really don't
   line up within the limit. The combined cycle that's given is the shortest.
-- If a job is called a fit, then from each start that's listed, every required shift works in the
-  combined cycle and in every later one. It has travel both ways, takes no minute from a commitment,
-  and leaves enough unbroken sleep in any night's window that it reaches into.
+- If a job is called a fit, then from its start and each other that's listed, every required shift
+  works in the combined cycle and in every later one. It has travel both ways, takes no minute from a
+  commitment, and leaves enough unbroken sleep in any night's window that it reaches into. A night
+  that the seeker's own commitments cut short stays short, and the job just keeps out of its window.
 - A fit's plan counts every required shift. No two counted shifts share a minute, so none is counted
   twice. Their journeys may overlap (see NOTES.md).
 - Every counted shift, required or optional, is on the rota and has travel both ways. With that travel,
@@ -102,6 +105,10 @@ src/workable.stet defines what it is for a shift to work. The proofs begin at a 
   a new cycle length that takes the combined cycle past the limit. It doesn't cover widening a sleep
   window, or moving the journey to or from a commitment that allows sleep (see NOTES.md).
 
+One part of reading the JSON is proved too. On each of its days, a commitment takes just the minutes
+from leaving home to getting back, and none of its travel counts as sleep. Finding its days is only
+tested.
+
 These are only tested, on several thousand generated cases with cycles of up to four weeks:
 - Against a brute-force model that works minute by minute (src/model.tests): that a plan's optional
   shifts pay the most possible, that a fit is shown from its best-paid start and lists all the others
@@ -110,6 +117,7 @@ These are only tested, on several thousand generated cases with cycles of up to 
   it is, and the sleep that's left.
 - From JSON to the printed report (src/end_to_end.tests): that the files are read as they're described
   above, and that every printed date, time and number agrees with the verdict, by a separate calendar.
+  Also that `explain` sends the seeker home between two shifts just when there's time.
 
 Examples test that bad input is refused, the exit codes, a board of 10,000 and the longest cycle.
 Arithmetic, indexes and the rules on a type, such as that a rota's required shifts don't overlap, are
