@@ -14,6 +14,4 @@ pub proof fn required_shifts_are_apart(rota: Rota, a: Shift, b: Shift) {
   require rota.shifts.has(a), rota.shifts.has(b), a.is_required, b.is_required, a != b
 
   claim a.is_apart_from(a.day, b, b.day, rota.cycle_days)
-
-  apart_both_ways(a, a.day, b, b.day, rota.cycle_days)
 }
