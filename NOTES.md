@@ -1,29 +1,12 @@
 # Notes
 
 ## Open questions about the spec
-- **What does a starting week choose?** We take it that day 1 of the rota falls on the posting's
-  earliest start, or a whole number of weeks later. A rota that's tied to the calendar says so by
-  giving the same date as its latest start.
-- **Is protected sleep fixed hours, or an amount?** We allow both, since fixed hours alone would rule
-  out every rota that mixes days and nights.
-- **What if the seeker's own commitments already leave too little sleep on some night?** We protect that
-  night's whole window, and don't rule out every job. So widening a sleep window isn't always freeing
-  up time: on a night that's still too short, it protects more, and can turn a fit into a clash.
-  Nor does a fit warn of such a night: `explain` shows its whole window as kept for sleep.
-- **Is shortening a sleep-in shift always freeing up time?** We take it that it isn't, if it has
-  `travel_minutes`. Nobody sleeps on the way, so ending one at 03:00 and not at 07:00 moves a journey
-  into the night, and a job that needed that night's sleep then clashes. The alternative is to count
-  journeys as sleep, and call jobs a fit that leave too little.
-- **How long a wait for a bus is too long?** We limit the whole journey from door to door, to two hours
-  unless the seeker says otherwise. So a short ride may come with a long wait. A limit on the wait
-  alone would break rule 4, since a shorter walk or ride makes the wait longer.
 - **Does each half of a split or double shift need its own bus there and back?** We take it that it
   does, as the spec has every shift work "including travel both ways". So 09:00-13:00 and 13:00-17:00
   clash if there's no bus at midday, though the seeker would stay on site, and 09:00-17:00 fits. The
   alternative needs a limit on how long a seeker will stay there between shifts.
-- **Do clock changes count?** We take it that they don't. Cycles repeat by the wall clock and every
-  day has 24 hours, so on the night that the clocks go forward, sleep or a journey can be an hour short.
-- **How near is a near miss?** We set no threshold. Every job that clashes is shown, nearest first.
+- **Should a fit warn of a night that the seeker's own commitments cut short?** It doesn't, and
+  `explain` shows that night's whole window as kept for sleep.
 
 ## Rules that must always hold
 1. If a job is called a fit, I can work every required shift, however the cycles line up later on.
@@ -34,6 +17,21 @@
 6. The hours that a job is ranked by are hours that I could work all together, and be paid for.
 
 ## Other rules
+The owner has settled these readings of the spec:
+- A starting week puts day 1 of the rota on the posting's earliest start, or a whole number of weeks
+  later. A rota that's tied to the calendar gives the same date as its latest start.
+- Protected sleep may be fixed hours, or an amount within a window.
+- If the seeker's own commitments leave too little sleep on a night, its whole window is protected, and
+  a job that keeps out of it can still fit.
+- Widening a sleep window protects more hours, so it isn't freeing up time.
+- Nobody sleeps on the way to or from a sleep-in shift. Moving that journey into the night takes new
+  waking minutes, so it isn't freeing up time, even if the sleep-in gets shorter.
+- `longest_journey` limits a bus journey from door to door, so a short ride may come with a long wait.
+- Clock changes are ignored. Every day has 24 hours, so on the night that the clocks go forward, sleep
+  or a journey can be an hour short.
+- A near miss has no threshold. Every job that clashes is shown, nearest first.
+
+The rest are the program's own:
 - One thing may begin on the minute that another ends.
 - Every journey is from or to home, so the seeker never goes straight from a commitment to a shift.
 - If two shifts are too close to go home between them, the seeker stays on site, and `explain` says so.
