@@ -1,18 +1,16 @@
 # Notes
 
 ## Open questions about the spec
-- **Does each half of a split or double shift need its own bus there and back?** We take it that it
-  does, as the spec has every shift work "including travel both ways". So 09:00-13:00 and 13:00-17:00
-  clash if there's no bus at midday, though the seeker would stay on site, and 09:00-17:00 fits. The
-  alternative needs a limit on how long a seeker will stay there between shifts.
 - **Should a fit warn of a night that the seeker's own commitments cut short?** It doesn't, and
   `explain` shows that night's whole window as kept for sleep.
 
 ## Rules that must always hold
 1. If a job is called a fit, I can work every required shift, however the cycles line up later on.
 2. I can get to every counted shift on time, and I can get home from it.
-3. No counted shift, with its travel, takes one minute from a commitment or from protected sleep.
-4. Freeing up time never turns a fit into a clash.
+3. No counted shift, with its travel and any stay on site, takes one minute from a commitment or from
+   protected sleep.
+4. Freeing up time never turns a fit into a clash. Nor do more buses, quicker travel or accepting a
+   longer stay.
 5. I'm not told that a job clashes if some starting week would work.
 6. The hours that a job is ranked by are hours that I could work all together, and be paid for.
 
@@ -34,7 +32,8 @@ The owner has settled these readings of the spec:
 The rest are the program's own:
 - One thing may begin on the minute that another ends.
 - Every journey is from or to home, so the seeker never goes straight from a commitment to a shift.
-- If two shifts are too close to go home between them, the seeker stays on site, and `explain` says so.
+- `explain` keeps the seeker on site for the whole of a stay, even if an optional shift within it has
+  journeys of its own.
 - Cycles run both before and after their given dates, so a commitment has no first or last time.
 - A posting whose required shifts overlap each other is refused, as are two with one id. One bad
   posting refuses the whole file.
@@ -47,7 +46,8 @@ The rest are the program's own:
 - A miss's clashes are listed by day, and within a day in the posting's order.
 - A commitment that's written twice counts once. If a shift meets one day of a commitment's cycle in
   two turns of that cycle, only the first is shown.
-- Where a shift has no bus, its other clashes are found as if that journey took no time.
+- Where a shift has no bus, and no stay in its place, its other clashes are found as if that journey
+  took no time.
 - A night with too little sleep counts against every required shift that reaches into its window.
 - A shift or a journey lasts at most 24 hours, and one walk or ride at most 6. Dates are in the
   years 1000 to 6999.

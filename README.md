@@ -66,6 +66,7 @@ the next day. Weekdays are `mon` to `sun`, and a cycle's days count from 1. Unkn
 | `bus`: `services`: `weekdays`, `departures`, `ride_minutes` | When buses leave. One after midnight is listed under the new day |
 | … `walk_to_stop` (0), `walk_from_stop` (0) | Minutes on foot |
 | … `longest_journey` (120) | The most minutes from door to door, counting a wait for the bus home or for the shift to begin |
+| `longest_stay` (120) | The most minutes, from 0 to 1440, that the seeker will wait on site in place of a journey |
 
 | In each of `postings` | Means |
 |-|-|
@@ -74,6 +75,18 @@ the next day. Weekdays are `mon` to `sun`, and a cycle's days count from 1. Unkn
 | `earliest_start`, `latest_start` (optional) | Day 1 can fall on the first date, or whole weeks later up to the second |
 | `shifts`: `days`, `from`, `to` | The rota days on which these hours begin |
 | … `unpaid_minutes` (0), `optional` (false) | Its unpaid break, and whether it can be turned down |
+
+## Staying on site
+If a required shift begins at most `longest_stay` after a shift ends, the seeker stays on site until the
+first such shift, in place of a journey home that has no bus or takes longer than that gap. Likewise,
+they stay on from the last required shift that ends at most `longest_stay` before a shift begins, in
+place of such a journey there. The gap is unpaid, and is time away from home just as the journey would
+be, so it can clash with a commitment or with sleep. There are two limits:
+- Both shifts must be in the same turn of the rota, since the job's very first shift has none before it.
+- An optional shift never saves another shift a journey, though its own can be replaced.
+
+Where both journeys exist but leave no time to get home, the seeker stays whatever `longest_stay` is.
+Either way, `explain` says "staying on site" and "already on site".
 
 ## What's proved, and what's tested
 These are proved of `assess` and `rank`, for any seeker and postings, in every call that returns.

@@ -38,3 +38,7 @@ pub fn Dice.length(edit self, longest: Int) -> Int {
 pub fn Dice.travel_minutes(edit self) -> Int {
   @nudge(@one_of([0, 0, 30, 30, 60, 90, 1440])).clamp(0, 1440)
 }
+
+pub fn Dice.stay_minutes(edit self) -> Int {
+  @nudge(@one_of([0, 60, 120, 120, 480, 1440])).clamp(0, 1440)
+}

@@ -13,7 +13,7 @@ import ./written_case { draw_case }
 fn page(lines: [Text]) -> Text { lines.join("\n") + "\n" }
 
 // Does as the diary says for two cycles. The seeker has to be home in time to leave again, and only
-// stays on site if they couldn't be.
+// stays on site if they couldn't be, or if that's in place of a journey.
 fn follow_diary(plan: Plan, diary: Str) {
   lines = diary.lines().filter(line => line.contains(" shift, "))
   expect lines.size == plan.trips.size
@@ -22,9 +22,22 @@ fn follow_diary(plan: Plan, diary: Str) {
     next = step % lines.size
     home = plan.trips[last].away.end + (step - 1) / lines.size * plan.days * 1440
     leave = plan.trips[next].away.start + step / lines.size * plan.days * 1440
-    expect lines[last].contains("home at") == (home <= leave)
-    expect lines[next].contains("shift, leaving at") == (home <= leave)
+    goes_home = home <= leave and not is_within_a_stay(plan, plan.trips[last].hours().end)
+    expect lines[last].contains("home at") == goes_home
+    expect lines[next].contains("shift, leaving at") == goes_home
   }
+
+  for index, line in lines {
+    if line.contains("leaving at") { expect plan.trips[index].there is :journey(_) }
+    if line.contains("home at") { expect plan.trips[index].back is :journey(_) }
+  }
+}
+
+fn is_within_a_stay(plan: Plan, minute: Int) -> Bool {
+  plan.trips.any(trip => {
+    (trip.there is :stay(_) and trip.away.start <= minute <= trip.hours().start)
+      or (trip.back is :stay(_) and trip.hours().end <= minute <= trip.away.end)
+  })
 }
 
 fn check_case(seed: Int) -> List<Verdict> {

@@ -43,7 +43,8 @@ pub proof fn a_fit_never_becomes_a_miss(
 }
 
 pub proof fn dropping_commitments_frees_time(before: Seeker, after: Seeker) {
-  require after.sleep == before.sleep, identical(after.routes, before.routes)
+  require after.sleep == before.sleep, after.longest_stay == before.longest_stay
+  require identical(after.routes, before.routes)
   require every commitment in after.commitments { before.commitments.has(commitment) }
 
   claim is_as_free(after, before) and adds_no_cycle(after, before)
@@ -90,6 +91,7 @@ pub spec fn is_as_good(after: Timetable, before: Timetable) -> Bool {
 pub spec fn is_as_free(after: Seeker, before: Seeker) -> Bool {
   is_no_busier(after, before)
     and needs_no_more_sleep(after.sleep, before.sleep)
+    and after.longest_stay >= before.longest_stay
     and every site, route in before.routes {
       after.routes.get(site) is some(new_route) and is_no_slower(new_route, route)
     }

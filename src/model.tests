@@ -10,7 +10,16 @@ import ./timeline { Hours, Repeating, Span }
 import ./travel { Bus, Direction, Leg, NearestBuses, Route, Timetable }
 import ./verdict { Miss, Verdict, assess }
 
-data Worked { start: Int, end: Int, leave: Int, back: Int, has_travel: Bool, paid: Int }
+data Worked {
+  start: Int,
+  end: Int,
+  leave: Int,
+  back: Int,
+  stays_before: Bool,
+  stays_after: Bool,
+  has_travel: Bool,
+  paid: Int,
+}
 
 // `days` is a number of days after which everything repeats.
 pub data Model { seeker: Seeker, route: Route, posting: Posting, days: Int }
@@ -96,21 +105,47 @@ fn Model.back_from(self, end: Int) -> Int? {
   }
 }
 
-// A journey that has no bus is left out.
+// Watches the clock for as long as the seeker will stay, and returns the minutes until a required
+// shift of this turn of the rota `is_met`.
+fn Model.wait_for(self, is_met: fn(Shift, Int) -> Bool) -> Int? {
+  for minutes in 0..=@seeker.longest_stay {
+    if @posting.rota.shifts.any(one => one.is_required and is_met(one, minutes)) { return minutes }
+  }
+
+  none
+}
+
+// A journey that has no bus, and no stay in its place, is left out.
 fn Model.work(self, shift: Shift, day: Int) -> Worked {
   start = day * 1440 + shift.hours.start
   end = start + shift.hours.minutes
-  leave = @leave_for(start)
-  back = @back_from(end)
+  turn = day - shift.day
+  var leave = @leave_for(start), back = @back_from(end), stays_before = false, stays_after = false
+  since = @wait_for((one, minutes) => begins(one, turn) + one.hours.minutes == start - minutes)
+  if since is some(gap) and (leave is not some(minute) or start - minute > gap) {
+    leave = start - gap
+    stays_before = true
+  }
+
+  until = @wait_for((one, minutes) => begins(one, turn) == end + minutes)
+  if until is some(gap) and (back is not some(minute) or minute - end > gap) {
+    back = end + gap
+    stays_after = true
+  }
+
   Worked {
     start,
     end,
     leave: leave else start,
     back: back else end,
+    stays_before,
+    stays_after,
     has_travel: leave is not none and back is not none,
     paid: end - start - shift.unpaid_minutes,
   }
 }
+
+fn begins(shift: Shift, turn: Int) -> Int { (turn + shift.day) * 1440 + shift.hours.start }
 
 // Lists the required shifts of a combined cycle, or else the optional ones.
 fn Model.shifts(self, start: Int, is_required: Bool) -> List<Worked> {
@@ -251,6 +286,7 @@ fn Dice.seeker(edit self) -> Seeker {
     sleep: Sleep { window, minutes: @length(window.minutes) },
     commitments,
     routes: Map.of_pairs([("site", route)]),
+    longest_stay: @stay_minutes(),
   }
 }
 
@@ -295,11 +331,11 @@ fn Model.clashes(self, edit diary: Diary, start: Int) -> List<(Worked, List<Obst
 
 fn Model.obstacles(self, diary: Diary, shift: Worked) -> List<Obstacle> {
   var found = List<Obstacle>()
-  if @route.there is :by_bus(buses) and @leave_for(shift.start) is none {
+  if @route.there is :by_bus(buses) and @leave_for(shift.start) is none and not shift.stays_before {
     found.push(:no_bus(:to_work, nearest(buses, shift.start, one => shift.start - one.end)))
   }
 
-  if @route.back is :by_bus(buses) and @back_from(shift.end) is none {
+  if @route.back is :by_bus(buses) and @back_from(shift.end) is none and not shift.stays_after {
     found.push(:no_bus(:home, nearest(buses, shift.end, one => one.start - shift.end)))
   }
 
@@ -399,6 +435,8 @@ pub fn Model.check(self, verdict: Verdict) {
   for trip in fit.plan.trips {
     shift = @work(trip.shift, trip.day)
     expect trip.away == Span { start: shift.leave, end: shift.back }
+    expect (trip.there is :stay(_), trip.back is :stay(_))
+      == (shift.stays_before, shift.stays_after)
     expect diary.try_add(shift)
   }
 }

@@ -2,25 +2,21 @@
 import ./night { Night }
 import ./posting { Rota, Shift }
 import ./seeker { Seeker }
+import ./stay { Passage, stays_around }
 import ./timeline { CycleDays, Span, minute_of_week }
 import ./travel { Direction, NearestBuses, Route }
 import ./workable {
   has_travel, is_due, keeps_commitments, leaves_home, gets_home, works_on, shift_works,
-  spares_sleep, has_room_to_sleep, is_undisturbed, is_away_during, minutes_there, minutes_back,
+  spares_sleep, has_room_to_sleep, is_undisturbed, is_away_during, way_there, way_back,
 }
 
 // The rota's first day falls on the day `start`.
 pub data Placement { seeker: read Seeker, route: read Route, rota: read Rota, start: Int }
 
-// One shift on one date. `away` runs from leaving home to getting back. Where there's no bus, it
-// leaves that journey out, so that whatever else is wrong with the shift can still be found.
-pub data Trip { shift: Shift, day: Int, away: Span }
+// One shift on one date. `away` is its hours, with the journey or the stay on each side.
+pub data Trip { shift: Shift, day: Int, there: Passage, back: Passage, away: Span }
 
 pub fn Trip.hours(self) -> Span { @shift.hours.on(@day) }
-
-pub spec fn Trip.follows(self, route: Route) -> Bool {
-  @away.start == leaves_home(route, @shift, @day) and @away.end == gets_home(route, @shift, @day)
-}
 
 // The two shifts don't share a minute, even if each is worked again every `days`.
 pub spec fn Trip.is_apart_from(self, other: Trip, days: CycleDays) -> Bool {
@@ -49,13 +45,22 @@ pub type Obstacle =
 // A required shift that can't be worked, and why.
 pub data Clash { trip: Trip, obstacles: List<Obstacle> }
 
-fn plan_trip(route: Route, shift: Shift, day: Int) -> Trip {
-  claim result.shift == shift and result.day == day and result.follows(route)
+pub spec fn Placement.is_timed_right(self, trip: Trip) -> Bool {
+  trip.there == way_there(@seeker, @route, @rota, trip.shift, trip.day)
+    and trip.back == way_back(@seeker, @route, @rota, trip.shift, trip.day)
+    and trip.away.start == leaves_home(@seeker, @route, @rota, trip.shift, trip.day)
+    and trip.away.end == gets_home(@seeker, @route, @rota, trip.shift, trip.day)
+}
+
+fn Placement.plan_trip(self, shift: Shift, day: Int) -> Trip {
+  claim result.shift == shift and result.day == day and @is_timed_right(result)
 
   hours = shift.hours.on(day)
-  there = route.there.quickest(:to_work, minute_of_week(hours.start)) else 0
-  back = route.back.quickest(:home, minute_of_week(hours.end)) else 0
-  Trip { shift, day, away: Span { start: hours.start - there, end: hours.end + back } }
+  stays = stays_around(shift, @rota, @seeker.longest_stay)
+  there = Passage(@route.there.quickest(:to_work, minute_of_week(hours.start)), stays.before)
+  back = Passage(@route.back.quickest(:home, minute_of_week(hours.end)), stays.after)
+  away = Span { start: hours.start - there.minutes(), end: hours.end + back.minutes() }
+  Trip { shift, day, there, back, away }
 }
 
 // Lists the required shifts, or else the optional ones, that begin on these days.
@@ -87,7 +92,7 @@ pub fn Placement.trips(self, first_day: Int, days: Int, is_required: Bool) -> Li
 
       if shift.day == rota_day and shift.is_required == is_required {
         proof posting.required_shift_is_new(@rota, at)
-        trips.push(plan_trip(@route, shift, day))
+        trips.push(@plan_trip(shift, day))
       }
     }
   }
@@ -98,21 +103,22 @@ pub fn Placement.trips(self, first_day: Int, days: Int, is_required: Bool) -> Li
 pub spec fn Placement.has(self, trip: Trip) -> Bool {
   @rota.shifts.has(trip.shift)
     and is_due(@rota, @start, trip.shift, trip.day)
-    and trip.follows(@route)
+    and @is_timed_right(trip)
 }
 
 pub fn Placement.missing_buses(self, trip: Trip) -> List<Obstacle> {
-  claim result.is_empty() == has_travel(@route, trip.shift, trip.day)
+  proved require @is_timed_right(trip)
+  claim result.is_empty() == has_travel(@seeker, @route, @rota, trip.shift, trip.day)
   claim @are_real(result, trip)
 
   hours = trip.hours()
-  missing_bus(@route.there, :to_work, hours.start) + missing_bus(@route.back, :home, hours.end)
+  missing_bus(trip.there, @route.there, :to_work, hours.start)
+    + missing_bus(trip.back, @route.back, :home, hours.end)
 }
 
-fn missing_bus(leg: travel.Leg, direction: Direction, minute: Int) -> List<Obstacle> {
-  at = minute_of_week(minute)
-  if leg.quickest(direction, at) is not none { return [] }
-  [:no_bus(direction, leg.nearest_buses(direction, at))]
+fn missing_bus(way: Passage, leg: travel.Leg, direction: Direction, minute: Int) -> List<Obstacle> {
+  if way is not :no_bus { return [] }
+  [:no_bus(direction, leg.nearest_buses(direction, minute_of_week(minute)))]
 }
 
 pub fn Placement.broken_commitments(self, trip: Trip) -> List<Obstacle> {
@@ -161,7 +167,7 @@ fn Placement.short_sleep(self, day: Int) -> Obstacle? {
 }
 
 fn Placement.short_sleeps(self, trip: Trip) -> List<Obstacle> {
-  proved require trip.follows(@route)
+  proved require @is_timed_right(trip)
   claim result.is_empty() == spares_sleep(@seeker, @route, @rota, @start, trip.shift, trip.day)
   claim @are_real(result, trip)
 
@@ -176,7 +182,7 @@ fn Placement.short_sleeps(self, trip: Trip) -> List<Obstacle> {
 }
 
 fn Placement.obstacles(self, trip: Trip) -> List<Obstacle> {
-  proved require trip.follows(@route)
+  proved require @is_timed_right(trip)
   claim result.is_empty() == @can_work(trip)
   claim @are_real(result, trip)
 
@@ -194,8 +200,8 @@ pub spec fn Placement.are_real(self, obstacles: [Obstacle], trip: Trip) -> Bool 
 // The obstacle is in the trip's way. This doesn't cover the nearest buses or the sleep that's left.
 pub spec fn Placement.is_real(self, obstacle: Obstacle, trip: Trip) -> Bool {
   match obstacle {
-    :no_bus(:to_work, _) => minutes_there(@route, trip.shift, trip.day) is none
-    :no_bus(:home, _) => minutes_back(@route, trip.shift, trip.day) is none
+    :no_bus(:to_work, _) => way_there(@seeker, @route, @rota, trip.shift, trip.day) is :no_bus
+    :no_bus(:home, _) => way_back(@seeker, @route, @rota, trip.shift, trip.day) is :no_bus
     :commitment(name, time) => time.overlaps(trip.away) and any commitment in @seeker.commitments {
       commitment.name == name
         and every minute in time.start..time.end { commitment.times.covers(minute) }

@@ -61,7 +61,7 @@ pub spec fn sleeps_repeat(sleeps: [Span], days: Int) -> Bool {
 // The trip is on the rota, has travel both ways, and takes no minute from a commitment.
 pub spec fn is_available(placement: Placement, trip: Trip) -> Bool {
   placement.has(trip)
-    and has_travel(placement.route, trip.shift, trip.day)
+    and has_travel(placement.seeker, placement.route, placement.rota, trip.shift, trip.day)
     and keeps_commitments(placement.seeker, trip.away.start, trip.away.end)
 }
 
@@ -205,7 +205,7 @@ spec fn is_sleep_choice(placement: Placement, night: Int, sleep: Span) -> Bool {
   Placement { seeker, route, rota, start } = placement
   is_enough_sleep(placement, night, sleep)
     and if workable.has_room_to_sleep(seeker, route, rota, start, night) {
-      workable.is_off_work(route, rota, start, night, sleep.start, sleep.end)
+      workable.is_off_work(seeker, route, rota, start, night, sleep.start, sleep.end)
     }
 }
 

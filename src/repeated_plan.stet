@@ -31,23 +31,25 @@ pub proof fn every_shift_can_be_worked_again(
   turn: Int,
 ) {
   spec day = trip.day + turn * plan.days
+  spec seeker = placement.seeker
   spec route = placement.route
+  spec rota = placement.rota
 
-  require plan.is_safe(placement), repeat_together(placement.seeker, placement.rota, plan.days)
+  require plan.is_safe(placement), repeat_together(seeker, rota, plan.days)
   require plan.trips.has(trip)
 
-  claim is_due(placement.rota, plan.start, trip.shift, day) and has_travel(route, trip.shift, day)
-  claim leaves_home(route, trip.shift, day) == trip.away.start + turn * plan.days * 1440
-  claim gets_home(route, trip.shift, day) == trip.away.end + turn * plan.days * 1440
+  claim is_due(rota, plan.start, trip.shift, day)
+    and has_travel(seeker, route, rota, trip.shift, day)
+  claim leaves_home(seeker, route, rota, trip.shift, day)
+    == trip.away.start + turn * plan.days * 1440
+  claim gets_home(seeker, route, rota, trip.shift, day) == trip.away.end + turn * plan.days * 1440
   claim keeps_commitments(
-    placement.seeker,
-    leaves_home(route, trip.shift, day),
-    gets_home(route, trip.shift, day),
+    seeker,
+    leaves_home(seeker, route, rota, trip.shift, day),
+    gets_home(seeker, route, rota, trip.shift, day),
   )
 
-  workable.shift_repeats(
-    placement.seeker, route, placement.rota, plan.start, plan.days, turn, trip.shift, trip.day,
-  )
+  workable.shift_repeats(seeker, route, rota, plan.start, plan.days, turn, trip.shift, trip.day)
 }
 
 // The sleep is that of any night of the cycle, `turns` cycles after the trip's own, or before it.

@@ -159,8 +159,11 @@ fn buses(direction: Direction, nearest: NearestBuses) -> Text {
 }
 
 fn diary(plan: Plan) -> List<Text> {
-  var entries =
-    List.filled_by(plan.trips.size, index => (plan.trips[index].hours(), shift_entry(plan, index)))
+  stays = stays_on_site(plan)
+  var entries = List.filled_by(plan.trips.size, index => {
+    (plan.trips[index].hours(), shift_entry(plan, stays, index))
+  })
+
   for sleep in plan.sleeps {
     day = sleep.start.floor_div(day_minutes)
     if plan.start <= day < plan.start + plan.days { entries.push((sleep, "kept for sleep")) }
@@ -170,11 +173,11 @@ fn diary(plan: Plan) -> List<Text> {
   entries.map(((times, what)) => "{dated(times)}  {what}")
 }
 
-fn shift_entry(plan: Plan, index: Int) -> Text {
+fn shift_entry(plan: Plan, stays: [Bool], index: Int) -> Text {
   trip = plan.trips[index]
   kind = if trip.shift.is_required { "required" } else { "optional" }
   leaving = "leaving at {clock(trip.away.start)}"
-  there = if not stays_on_site(plan, (index - 1).floor_mod(plan.trips.size)) {
+  there = if not stays[(index - 1).floor_mod(stays.size)] {
     leaving
   } else if index == 0 {
     "already on site (the first time, {leaving})"
@@ -182,18 +185,32 @@ fn shift_entry(plan: Plan, index: Int) -> Text {
     "already on site"
   }
 
-  back = if stays_on_site(plan, index) {
-    "staying on site"
-  } else {
-    "home at {clock(trip.away.end)}"
+  back = if stays[index] { "staying on site" } else { "home at {clock(trip.away.end)}" }
+  "{kind} shift, {there} and {back}"
+}
+
+// Says of each shift whether the seeker stays on site until the next. A stay that replaces a
+// journey reaches to the nearest required shift, past any optional ones.
+fn stays_on_site(plan: Plan) -> List<Bool> {
+  var stays = List.filled_by(plan.trips.size, index => is_too_close_to_next(plan, index))
+  var is_staying = false
+  for index, trip in plan.trips {
+    is_staying = trip.back is :stay(_) or (is_staying and not trip.shift.is_required)
+    if is_staying { stays[index] = true }
   }
 
-  "{kind} shift, {there} and {back}"
+  var has_stayed = false
+  for index, trip in reverse plan.trips {
+    has_stayed = trip.there is :stay(_) or (has_stayed and not trip.shift.is_required)
+    if has_stayed { stays[index - 1] = true }
+  }
+
+  stays
 }
 
 // Returns true if there isn't time to go home before the next shift, which may be in the next
 // cycle.
-fn stays_on_site(plan: Plan, index: Int) -> Bool {
+fn is_too_close_to_next(plan: Plan, index: Int) -> Bool {
   next = if index + 1 < plan.trips.size {
     plan.trips[index + 1].away
   } else {

@@ -1,6 +1,8 @@
 // What a job has to fit around.
 import ./proofs/multiples
-import ./timeline { CycleDays, Hours, Repeating, UpToADay, combine_cycles, longest_cycle_days }
+import ./timeline {
+  CycleDays, Hours, Repeating, UpToADay, combine_cycles, day_minutes, longest_cycle_days,
+}
 import ./travel { Route }
 
 // Childcare, another job or the like. `times` includes any travel to it and home again.
@@ -17,11 +19,17 @@ pub data Commitment {
 // the two are the same length.
 pub data Sleep { window: Hours, minutes: UpToADay } where minutes <= window.minutes
 
+pub type StayMinutes = Int where 0 <= it <= day_minutes
+
+pub const default_longest_stay = 120
+
 pub data Seeker {
   sleep: Sleep,
   commitments: List<Commitment>,
   // From home to each site, by the site's name.
   routes: Map<Text, Route>,
+  // The most that the seeker will wait on site between two shifts, in place of a journey.
+  longest_stay: StayMinutes = default_longest_stay,
 }
 
 // Timetables repeat every week, and sleep every day.

@@ -1,6 +1,6 @@
 // Reads a seeker's sleep, commitments and travel. README.md describes the format.
 import json { Json }
-import ./seeker { Commitment, Seeker, Sleep }
+import ./seeker { Commitment, Seeker, Sleep, StayMinutes, default_longest_stay }
 import ./timeline {
   CycleDays, Date, Hours, Repeating, Span, UpToADay, day_minutes, longest_cycle_days,
 }
@@ -17,6 +17,7 @@ pub fn read_seeker(source: [u8]) -> Seeker {
     sleep: entry.sleep.sleep(),
     commitments: Set.of(entry.commitments.flat_map(commitment => commitment.each_day())).keys(),
     routes: Map.of_pairs(entry.travel.map((site, route) => (site, route.route()))),
+    longest_stay: entry.longest_stay,
   }
 }
 
@@ -24,6 +25,7 @@ data SeekerEntry is Json {
   sleep: SleepEntry,
   commitments: List<CommitmentEntry> = [],
   travel: Map<Text, RouteEntry>,
+  longest_stay: StayMinutes = default_longest_stay,
 }
 
 data SleepEntry { from: ClockTime, to: ClockTime, unbroken_minutes: UpToADay? }

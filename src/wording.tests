@@ -16,7 +16,8 @@ fn dated(start: Int, end: Int) -> Text {
 }
 
 fn begins(trip: Trip) -> Int { trip.day * 1440 + trip.shift.hours.start }
-fn shift_time(trip: Trip) -> Text { dated(begins(trip), begins(trip) + trip.shift.hours.minutes) }
+fn ends(trip: Trip) -> Int { begins(trip) + trip.shift.hours.minutes }
+fn shift_time(trip: Trip) -> Text { dated(begins(trip), ends(trip)) }
 
 fn stretch(time: Span) -> Text {
   ends_that_day = time.start.floor_mod(1440) + time.end - time.start < 1440
@@ -66,11 +67,23 @@ fn miss_start(miss: Miss) -> Text {
   "In the {miss.days} days from its best start, {date(miss.start)}:"
 }
 
+fn stays(trip: Trip) -> List<(Int, Int)> {
+  var found = List<(Int, Int)>()
+  if trip.there is :stay(minutes) { found.push((begins(trip) - minutes, begins(trip))) }
+  if trip.back is :stay(minutes) { found.push((ends(trip), ends(trip) + minutes)) }
+  found
+}
+
 // The seeker is on site for a journey that would meet some other shift's, in this cycle or the
-// next.
+// next, and on each side of a shift that some stay reaches.
 fn travel(plan: Plan, trip: Trip) -> Text {
   var comes_from_home = true, goes_home = true
   for other in plan.trips {
+    for (from, to) in stays(other) {
+      if from <= begins(trip) <= to { comes_from_home = false }
+      if from <= ends(trip) <= to { goes_home = false }
+    }
+
     for later in [-plan.days * 1440, 0, plan.days * 1440] {
       if begins(other) + later < begins(trip) and other.away.end + later > trip.away.start {
         comes_from_home = false

@@ -4,8 +4,9 @@ part proofs/repeats, proofs/starts
 import ./proofs/multiples
 import ./posting { Rota, Shift }
 import ./seeker { Seeker }
+import ./stay { Passage, stays_around }
 import ./timeline { CycleDays, Hours, Repeating, week_position }
-import ./travel { Route }
+import ./travel { JourneyMinutes, Route }
 
 // Any day at all, where an Int would stop at 64 bits.
 pub spec data AnyDay { number: Int }
@@ -46,8 +47,12 @@ pub spec fn shift_works(
 ) -> Bool {
   opaque
 
-  has_travel(route, shift, day)
-    and keeps_commitments(seeker, leaves_home(route, shift, day), gets_home(route, shift, day))
+  has_travel(seeker, route, rota, shift, day)
+    and keeps_commitments(
+      seeker,
+      leaves_home(seeker, route, rota, shift, day),
+      gets_home(seeker, route, rota, shift, day),
+    )
     and spares_sleep(seeker, route, rota, start, shift, day)
 }
 
@@ -56,32 +61,53 @@ pub spec fn is_due(rota: Rota, start: Int, shift: Shift, day: Int) -> Bool {
 }
 
 // `Leg.quickest` has claims of its own, which tie it to the timetable.
-pub spec fn minutes_there(route: Route, shift: Shift, day: Int) -> Int? {
+pub spec fn minutes_there(route: Route, shift: Shift, day: Int) -> JourneyMinutes? {
   route.there.quickest(:to_work, week_position(shift.hours.start_on(day)))
 }
 
-pub spec fn minutes_back(route: Route, shift: Shift, day: Int) -> Int? {
+pub spec fn minutes_back(route: Route, shift: Shift, day: Int) -> JourneyMinutes? {
   route.back.quickest(:home, week_position(shift.hours.end_on(day)))
 }
 
-pub spec fn has_travel(route: Route, shift: Shift, day: Int) -> Bool {
-  minutes_there(route, shift, day) is not none and minutes_back(route, shift, day) is not none
+// `stays_around` has claims of its own too, which tie it to the rota.
+pub spec fn way_there(seeker: Seeker, route: Route, rota: Rota, shift: Shift, day: Int) -> Passage {
+  Passage(minutes_there(route, shift, day), stays_around(shift, rota, seeker.longest_stay).before)
 }
 
-pub spec fn leaves_home(route: Route, shift: Shift, day: Int) -> Int {
-  shift.hours.start_on(day) - (minutes_there(route, shift, day) else 0)
+pub spec fn way_back(seeker: Seeker, route: Route, rota: Rota, shift: Shift, day: Int) -> Passage {
+  Passage(minutes_back(route, shift, day), stays_around(shift, rota, seeker.longest_stay).after)
 }
 
-pub spec fn gets_home(route: Route, shift: Shift, day: Int) -> Int {
-  shift.hours.end_on(day) + (minutes_back(route, shift, day) else 0)
+// On each side of the shift there's a journey, or a stay in place of one.
+pub spec fn has_travel(seeker: Seeker, route: Route, rota: Rota, shift: Shift, day: Int) -> Bool {
+  way_there(seeker, route, rota, shift, day) is not :no_bus
+    and way_back(seeker, route, rota, shift, day) is not :no_bus
+}
+
+// A shift's time away from home begins and ends at these two. It counts a stay just as a journey.
+pub spec fn leaves_home(seeker: Seeker, route: Route, rota: Rota, shift: Shift, day: Int) -> Int {
+  shift.hours.start_on(day) - way_there(seeker, route, rota, shift, day).minutes()
+}
+
+pub spec fn gets_home(seeker: Seeker, route: Route, rota: Rota, shift: Shift, day: Int) -> Int {
+  shift.hours.end_on(day) + way_back(seeker, route, rota, shift, day).minutes()
 }
 
 pub spec fn keeps_commitments(seeker: Seeker, leave: Int, back: Int) -> Bool {
   every commitment in seeker.commitments { commitment.times.avoids(leave, back) }
 }
 
-pub spec fn is_away_during(route: Route, shift: Shift, day: Int, from: Int, to: Int) -> Bool {
-  leaves_home(route, shift, day) < to and from < gets_home(route, shift, day)
+pub spec fn is_away_during(
+  seeker: Seeker,
+  route: Route,
+  rota: Rota,
+  shift: Shift,
+  day: Int,
+  from: Int,
+  to: Int,
+) -> Bool {
+  leaves_home(seeker, route, rota, shift, day) < to
+    and from < gets_home(seeker, route, rota, shift, day)
 }
 
 // Wherever the shift reaches into a sleep window, there's still room to sleep in that window. A
@@ -97,7 +123,15 @@ pub spec fn spares_sleep(
 ) -> Bool {
   window = seeker.sleep.window
   every night in day - 2..=day + 2 {
-    if is_away_during(route, shift, day, window.start_on(night), window.end_on(night)) {
+    if is_away_during(
+      seeker,
+      route,
+      rota,
+      shift,
+      day,
+      window.start_on(night),
+      window.end_on(night),
+    ) {
       has_room_to_sleep(seeker, route, rota, start, night)
     }
   }
@@ -126,7 +160,8 @@ pub spec fn is_undisturbed(
   from: Int,
   to: Int,
 ) -> Bool {
-  commitments_allow_sleep(seeker, from, to) and is_off_work(route, rota, start, night, from, to)
+  commitments_allow_sleep(seeker, from, to)
+    and is_off_work(seeker, route, rota, start, night, from, to)
 }
 
 pub spec fn commitments_allow_sleep(seeker: Seeker, from: Int, to: Int) -> Bool {
@@ -136,6 +171,7 @@ pub spec fn commitments_allow_sleep(seeker: Seeker, from: Int, to: Int) -> Bool 
 }
 
 pub spec fn is_off_work(
+  seeker: Seeker,
   route: Route,
   rota: Rota,
   start: Int,
@@ -146,14 +182,30 @@ pub spec fn is_off_work(
   every day in night - 2..=night + 2 {
     every shift in rota.shifts {
       if shift.is_required and is_due(rota, start, shift, day) {
-        not is_away_during(route, shift, day, from, to)
+        not is_away_during(seeker, route, rota, shift, day, from, to)
       }
     }
   }
 }
 
-pub proof fn reaches_two_days(route: Route, shift: Shift, day: Int, window: Hours, night: Int) {
-  require is_away_during(route, shift, day, window.start_on(night), window.end_on(night))
+pub proof fn reaches_two_days(
+  seeker: Seeker,
+  route: Route,
+  rota: Rota,
+  shift: Shift,
+  day: Int,
+  window: Hours,
+  night: Int,
+) {
+  require is_away_during(
+    seeker,
+    route,
+    rota,
+    shift,
+    day,
+    window.start_on(night),
+    window.end_on(night),
+  )
 
   claim day - 2 <= night <= day + 2
 }

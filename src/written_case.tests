@@ -73,12 +73,19 @@ fn Dice.seeker(edit self, today: Int) -> Written<Seeker> {
     sites.push(field(site, object([field("there", there.json), field("back", back.json)])))
   }
 
+  longest_stay = @stay_minutes()
   Written {
-    value: Seeker { sleep, commitments: commitments.flat_map(one => one.value), routes },
+    value: Seeker {
+      sleep,
+      commitments: commitments.flat_map(one => one.value),
+      routes,
+      longest_stay,
+    },
     json: object([
       field("sleep", object([from_and_to(window.start, window.minutes), unbroken])),
       @defaulted("commitments", array(commitments.map(one => one.json)), "[]"),
       field("travel", object(sites)),
+      @defaulted("longest_stay", "{longest_stay}", "120"),
     ]),
   }
 }

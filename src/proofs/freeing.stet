@@ -5,6 +5,7 @@ spec data Change { before: Seeker, after: Seeker, old_route: Route, new_route: R
 spec fn Change.frees_time(self) -> Bool {
   is_no_busier(@after, @before)
     and needs_no_more_sleep(@after.sleep, @before.sleep)
+    and @after.longest_stay >= @before.longest_stay
     and is_no_slower(@new_route, @old_route)
 }
 
@@ -45,7 +46,15 @@ proof fn sleep_is_still_spared(change: Change, rota: Rota, start: Int, shift: Sh
   Change { before, after, old_route, new_route } = change
   window = after.sleep.window
   prove every night in day - 2..=day + 2 {
-    if is_away_during(new_route, shift, day, window.start_on(night), window.end_on(night)) {
+    if is_away_during(
+      after,
+      new_route,
+      rota,
+      shift,
+      day,
+      window.start_on(night),
+      window.end_on(night),
+    ) {
       has_room_to_sleep(after, new_route, rota, start, night)
     }
   } by {
@@ -54,7 +63,7 @@ proof fn sleep_is_still_spared(change: Change, rota: Rota, start: Int, shift: Sh
     } else {
       // The shift kept out of the old fixed hours, so it can't reach into the trimmed ones.
       old_night = if is_inside(after.sleep, 0, before.sleep) { night } else { night - 1 }
-      workable.reaches_two_days(old_route, shift, day, before.sleep.window, old_night)
+      workable.reaches_two_days(before, old_route, rota, shift, day, before.sleep.window, old_night)
     }
   }
 }

@@ -41,8 +41,8 @@ proof fn day_repeats(seeker: Seeker, route: Route, rota: Rota, move: Move, day: 
     commitments_repeat(
       seeker,
       move.days,
-      leaves_home(route, shift, day),
-      gets_home(route, shift, day),
+      leaves_home(seeker, route, rota, shift, day),
+      gets_home(seeker, route, rota, shift, day),
     )
     spared_sleep_repeats(seeker, route, rota, move, shift, day)
   }
@@ -61,9 +61,11 @@ proof fn trip_repeats(
   require move.lines_up(seeker, rota)
 
   claim is_due(rota, move.new_start, shift, later) == is_due(rota, move.start, shift, day)
-  claim has_travel(route, shift, later) == has_travel(route, shift, day)
-  claim leaves_home(route, shift, later) == leaves_home(route, shift, day) + move.days * 1440
-  claim gets_home(route, shift, later) == gets_home(route, shift, day) + move.days * 1440
+  claim has_travel(seeker, route, rota, shift, later) == has_travel(seeker, route, rota, shift, day)
+  claim leaves_home(seeker, route, rota, shift, later)
+    == leaves_home(seeker, route, rota, shift, day) + move.days * 1440
+  claim gets_home(seeker, route, rota, shift, later)
+    == gets_home(seeker, route, rota, shift, day) + move.days * 1440
 }
 
 proof fn gap_repeats(times: Repeating, days: Int, from: Int, to: Int) {
@@ -111,7 +113,15 @@ proof fn spared_sleep_repeats(
   claim spares_sleep(seeker, route, rota, move.new_start, shift, later)
   window = seeker.sleep.window
   prove every night in later - 2..=later + 2 {
-    if is_away_during(route, shift, later, window.start_on(night), window.end_on(night)) {
+    if is_away_during(
+      seeker,
+      route,
+      rota,
+      shift,
+      later,
+      window.start_on(night),
+      window.end_on(night),
+    ) {
       has_room_to_sleep(seeker, route, rota, move.new_start, night)
     }
   } by {
@@ -166,13 +176,13 @@ proof fn time_off_repeats(
   spec later = night + move.days
   spec minutes = move.days * 1440
 
-  require move.lines_up(seeker, rota), is_off_work(route, rota, move.start, night, from, to)
+  require move.lines_up(seeker, rota), is_off_work(seeker, route, rota, move.start, night, from, to)
 
-  claim is_off_work(route, rota, move.new_start, later, from + minutes, to + minutes)
+  claim is_off_work(seeker, route, rota, move.new_start, later, from + minutes, to + minutes)
   prove every day in later - 2..=later + 2 {
     every shift in rota.shifts {
       if shift.is_required and is_due(rota, move.new_start, shift, day) {
-        not is_away_during(route, shift, day, from + minutes, to + minutes)
+        not is_away_during(seeker, route, rota, shift, day, from + minutes, to + minutes)
       }
     }
   } by {
@@ -198,8 +208,8 @@ pub proof fn night_repeats(
     commitments_allow_sleep(seeker, from + minutes, to + minutes)
   }
 
-  claim if is_off_work(route, rota, start, night, from, to) {
-    is_off_work(route, rota, start, night + days, from + minutes, to + minutes)
+  claim if is_off_work(seeker, route, rota, start, night, from, to) {
+    is_off_work(seeker, route, rota, start, night + days, from + minutes, to + minutes)
   }
 
   claim if has_room_to_sleep(seeker, route, rota, start, night + days) {
@@ -208,7 +218,7 @@ pub proof fn night_repeats(
 
   move = Move { start, new_start: start, days }
   commitments_repeat(seeker, days, from, to)
-  if is_off_work(route, rota, start, night, from, to) {
+  if is_off_work(seeker, route, rota, start, night, from, to) {
     time_off_repeats(seeker, route, rota, move, night, from, to)
   }
 
@@ -232,17 +242,27 @@ pub proof fn shift_repeats(
   require days > 0, repeat_together(seeker, rota, days)
 
   claim is_due(rota, start, shift, later) == is_due(rota, start, shift, day)
-  claim has_travel(route, shift, later) == has_travel(route, shift, day)
-  claim leaves_home(route, shift, later) == leaves_home(route, shift, day) + turns * days * 1440
-  claim gets_home(route, shift, later) == gets_home(route, shift, day) + turns * days * 1440
-  claim if keeps_commitments(seeker, leaves_home(route, shift, day), gets_home(route, shift, day)) {
-    keeps_commitments(seeker, leaves_home(route, shift, later), gets_home(route, shift, later))
+  claim has_travel(seeker, route, rota, shift, later) == has_travel(seeker, route, rota, shift, day)
+  claim leaves_home(seeker, route, rota, shift, later)
+    == leaves_home(seeker, route, rota, shift, day) + turns * days * 1440
+  claim gets_home(seeker, route, rota, shift, later)
+    == gets_home(seeker, route, rota, shift, day) + turns * days * 1440
+  claim if keeps_commitments(
+    seeker,
+    leaves_home(seeker, route, rota, shift, day),
+    gets_home(seeker, route, rota, shift, day),
+  ) {
+    keeps_commitments(
+      seeker,
+      leaves_home(seeker, route, rota, shift, later),
+      gets_home(seeker, route, rota, shift, later),
+    )
   }
 
   commitments_repeat(
     seeker,
     turns * days,
-    leaves_home(route, shift, day),
-    gets_home(route, shift, day),
+    leaves_home(seeker, route, rota, shift, day),
+    gets_home(seeker, route, rota, shift, day),
   )
 }

@@ -1,0 +1,78 @@
+// When a seeker can wait on site between two shifts, in place of a journey.
+import ./posting { Rota, Shift }
+import ./seeker { StayMinutes }
+import ./travel { JourneyMinutes }
+
+// The waits that the seeker would accept: since the last required shift before some shift, and
+// until the first one after it. Only shifts in the same turn of the rota count.
+pub data Stays { before: StayMinutes?, after: StayMinutes? }
+
+pub fn stays_around(shift: Shift, rota: Rota, longest_stay: StayMinutes) -> Stays {
+  claim never panics
+
+  // Each is the gap to a required shift, and is short enough.
+  claim if result.before is some(minutes) {
+    minutes <= longest_stay
+      and any other in rota.shifts { other.is_required and gap(other, shift) == minutes }
+  }
+
+  claim if result.after is some(minutes) {
+    minutes <= longest_stay
+      and any other in rota.shifts { other.is_required and gap(shift, other) == minutes }
+  }
+
+  // No such gap is overlooked, and the shortest is given.
+  claim every other in rota.shifts {
+    if other.is_required and 0 <= gap(other, shift) <= longest_stay {
+      result.before is some(minutes) and minutes <= gap(other, shift)
+    }
+  }
+
+  claim every other in rota.shifts {
+    if other.is_required and 0 <= gap(shift, other) <= longest_stay {
+      result.after is some(minutes) and minutes <= gap(shift, other)
+    }
+  }
+
+  var before = Int.max_value(), after = Int.max_value()
+  for other in rota.shifts {
+    if not other.is_required { continue }
+    if gap(other, shift) >= 0 { before = min(before, gap(other, shift)) }
+    if gap(shift, other) >= 0 { after = min(after, gap(shift, other)) }
+  }
+
+  Stays {
+    before: if before <= longest_stay { before } else { none },
+    after: if after <= longest_stay { after } else { none },
+  }
+}
+
+// The minutes from the end of one shift to the start of another, in one turn of the rota.
+pub fn gap(first: Shift, second: Shift) -> Int {
+  claim never panics
+  claim result == second.hours.start_on(second.day) - first.hours.end_on(first.day)
+
+  second.hours.on(second.day).start - first.hours.on(first.day).end
+}
+
+// How the seeker comes to a shift, or goes from it.
+pub type Passage = journey(JourneyMinutes) | stay(StayMinutes) | no_bus
+
+// A stay takes the place of a journey that has no bus, or that would take longer.
+pub fn Passage.new(journey: JourneyMinutes?, stay: StayMinutes?) -> Passage {
+  match (journey, stay) {
+    (some(minutes), some(wait)) if minutes > wait => :stay(wait)
+    (some(minutes), _) => :journey(minutes)
+    (none, some(wait)) => :stay(wait)
+    (none, none) => :no_bus
+  }
+}
+
+// A missing bus takes no time, so that whatever else is wrong with a shift can still be found.
+pub fn Passage.minutes(self) -> JourneyMinutes {
+  match self {
+    :journey(minutes) => minutes
+    :stay(minutes) => minutes
+    :no_bus => 0
+  }
+}
