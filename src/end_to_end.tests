@@ -1,12 +1,12 @@
 // Follows generated cases from their JSON to the printed report. The model checks each verdict,
 // and is given what the JSON was meant to say, never what was read from it.
-import ./model { Model }
+import ./model { Model, draw_split_shifts }
 import ./plan { Plan }
 import ./postings_json { read_postings }
-import ./ranking { rank }
+import ./ranking { Ranked, rank }
 import ./report
 import ./seeker_json { read_seeker }
-import ./verdict { Verdict }
+import ./verdict { Verdict, assess }
 import ./wording
 import ./written_case { draw_case }
 
@@ -92,4 +92,20 @@ fn kinds_in(verdict: Verdict) -> List<Text> {
     })
     :unchecked(_) => ["unchecked"]
   }
+}
+
+test "days of split shifts get the model's verdicts, and a diary that can be followed" {
+  set_time_limit(120s)
+  var fits_with_stays = 0
+  for seed in 0..2000 {
+    model = draw_split_shifts(seed)
+    job = Ranked { posting: model.posting, verdict: assess(model.seeker, model.posting) }
+    model.check(job.verdict)
+    expect report.explain(job) == page(wording.explanation(job))
+    :fit(fit) = job.verdict else continue
+    follow_diary(fit.plan, report.explain(job))
+    if fit.plan.trips.any(trip => trip.back is :stay(_)) { fits_with_stays += 1 }
+  }
+
+  expect fits_with_stays >= 100
 }

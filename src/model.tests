@@ -482,3 +482,20 @@ test "a week that's full of optional shifts pays what the model finds" {
   set_time_limit(120s)
   for seed in 0..1000 { check_crowded_week(seed) }
 }
+
+// Draws a run of shifts with short gaps between them, which often crosses the end of the rota.
+pub fn draw_split_shifts(seed: Int) -> Model {
+  var dice = Dice.new(seed), shifts = List<Shift>()
+  var start = dice.minutes(5 * 1440, 7 * 1440)
+  for _ in 0..2 + dice.below(4) {
+    hours = Hours { start: start % 1440, minutes: dice.length(180) }
+    shift = Shift { day: start / 1440 % 7, hours, is_required: dice.below(2) == 0 }
+    shifts.insert(dice.below(shifts.size + 1), shift)
+    start += hours.minutes + dice.minutes(0, 150)
+  }
+
+  // The model tries every set of optional shifts, so the combined cycle is kept to a week.
+  var seeker = dice.seeker()
+  seeker.commitments.retain(one => one.times.cycle_days == 7)
+  Model.new(seeker, Posting { ..job(7, shifts), latest_start: date(0) })
+}

@@ -25,6 +25,11 @@ fn daily_buses(departures: [Text]) -> Text {
     + `"]}]}}`
 }
 
+pub fn on_foot(minutes: Int) -> Text {
+  leg = `{"minutes": ` + "{minutes}}"
+  `{"there": ` + leg + `, "back": ` + leg + "}"
+}
+
 pub fn shift(from: Str, to: Str, day: Int = 1, is_optional: Bool = false) -> Text {
   "\{\"days\": [{day}], \"from\": \"{from}\", \"to\": \"{to}\", \"optional\": {is_optional}}"
 }

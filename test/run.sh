@@ -32,6 +32,12 @@ sed 's/commitments/comitments/' "$seeker" > misspelled
 expect_exit 2 "$PROGRAM" rank misspelled "$postings"
 expect_text err comitments
 
+for stay in -1 1441 1.5 null '"60"'; do
+  sed "s/\"travel\":/\"longest_stay\": $stay, &/" "$seeker" > staying
+  expect_exit 2 "$PROGRAM" rank staying "$postings"
+  expect_text err longest_stay
+done
+
 if [ -w /dev/full ]; then
   expect_exit 3 sh -c '"$@" > /dev/full' sh "$PROGRAM" rank "$seeker" "$postings"
   expect_text err "the output is incomplete"
