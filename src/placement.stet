@@ -2,7 +2,7 @@
 import ./night { Night }
 import ./posting { Rota, Shift }
 import ./seeker { Seeker }
-import ./stay { Passage, stays_around }
+import ./stay { Passage, Stays, stays_around }
 import ./timeline { CycleDays, Span, minute_of_week }
 import ./travel { Direction, NearestBuses, Route }
 import ./workable {
@@ -11,7 +11,22 @@ import ./workable {
 }
 
 // The rota's first day falls on the day `start`.
-pub data Placement { seeker: read Seeker, route: read Route, rota: read Rota, start: Int }
+pub type Placement {
+  pub readonly seeker: read Seeker,
+  pub readonly route: read Route,
+  pub readonly rota: read Rota,
+  pub readonly start: Int,
+  // Each shift's stays are worked out once, since that looks through the whole rota.
+  stays: List<Stays>,
+}
+  claim @stays.size == @rota.shifts.size and every at, shift in @rota.shifts {
+    @stays[at] == stays_around(shift, @rota, @seeker.longest_stay)
+  }
+
+pub fn Placement.new(seeker: Seeker, route: Route, rota: Rota, start: Int) -> Placement {
+  stays = rota.shifts.map(shift => stays_around(shift, rota, seeker.longest_stay))
+  Placement { seeker, route, rota, start, stays }
+}
 
 // One shift on one date. `away` is its hours, with the journey or the stay on each side.
 pub data Trip { shift: Shift, day: Int, there: Passage, back: Passage, away: Span }
@@ -52,11 +67,11 @@ pub spec fn Placement.is_timed_right(self, trip: Trip) -> Bool {
     and trip.away.end == gets_home(@seeker, @route, @rota, trip.shift, trip.day)
 }
 
-fn Placement.plan_trip(self, shift: Shift, day: Int) -> Trip {
+fn Placement.plan_trip(self, shift: Shift, stays: Stays, day: Int) -> Trip {
+  proved require stays == stays_around(shift, @rota, @seeker.longest_stay)
   claim result.shift == shift and result.day == day and @is_timed_right(result)
 
   hours = shift.hours.on(day)
-  stays = stays_around(shift, @rota, @seeker.longest_stay)
   there = Passage(@route.there.quickest(:to_work, minute_of_week(hours.start)), stays.before)
   back = Passage(@route.back.quickest(:home, minute_of_week(hours.end)), stays.after)
   away = Span { start: hours.start - there.minutes(), end: hours.end + back.minutes() }
@@ -92,7 +107,7 @@ pub fn Placement.trips(self, first_day: Int, days: Int, is_required: Bool) -> Li
 
       if shift.day == rota_day and shift.is_required == is_required {
         proof posting.required_shift_is_new(@rota, at)
-        trips.push(@plan_trip(shift, day))
+        trips.push(@plan_trip(shift, @stays[at], day))
       }
     }
   }

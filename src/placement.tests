@@ -9,7 +9,7 @@ fn clashes_of(
 ) -> List<(Int, List<Obstacle>)> {
   rota = Rota { cycle_days, shifts }
   route = seeker.routes.get("site") else panic("each example has a route")
-  placement = Placement { seeker, route, rota, start: monday }
+  placement = Placement(seeker, route, rota, monday)
   placement.clashes(56).map(clash => (clash.trip.day - monday, clash.obstacles))
 }
 

@@ -202,7 +202,7 @@ fn waking_before(placement: Placement, day: Int) -> Waking {
 }
 
 spec fn is_sleep_choice(placement: Placement, night: Int, sleep: Span) -> Bool {
-  Placement { seeker, route, rota, start } = placement
+  Placement { seeker, route, rota, start, .. } = placement
   is_enough_sleep(placement, night, sleep)
     and if workable.has_room_to_sleep(seeker, route, rota, start, night) {
       workable.is_off_work(seeker, route, rota, start, night, sleep.start, sleep.end)

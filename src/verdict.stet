@@ -71,7 +71,7 @@ pub spec fn Verdict.is_right_answer(self, seeker: Seeker, route: Route, posting:
 pub spec fn Fit.is_right(self, seeker: Seeker, route: Route, posting: Posting) -> Bool {
   rota = posting.rota
   start = @plan.start
-  placement = Placement { seeker, route, rota, start }
+  placement = Placement(seeker, route, rota, start)
   posting.may_start_on(start)
     and always_works(seeker, route, rota, start)
     and is_combined_cycle(seeker, rota, @plan.days)
@@ -91,7 +91,7 @@ pub spec fn Miss.is_right(self, seeker: Seeker, route: Route, posting: Posting) 
 }
 
 pub spec fn Miss.shows_its_clashes(self, seeker: Seeker, route: Route, posting: Posting) -> Bool {
-  placement = Placement { seeker, route, rota: posting.rota, start: @start }
+  placement = Placement(seeker, route, posting.rota, @start)
   posting.may_start_on(@start)
     and is_combined_cycle(seeker, posting.rota, @days)
     and @clashes.size > 0
@@ -149,7 +149,7 @@ fn try_each_week(seeker: Seeker, route: Route, posting: Posting, cycles: Cycles)
       every tried in 0..index { not always_works(seeker, route, rota, starts[tried]) }
     }
 
-    placement = Placement { seeker, route, rota, start }
+    placement = Placement(seeker, route, rota, start)
     clashes = placement.clashes(cycles.days)
     proof workable.one_cycle_is_enough(seeker, route, rota, start, cycles.days)
     if clashes.is_empty() {

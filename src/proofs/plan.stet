@@ -20,7 +20,7 @@ proof fn sleep_choice_repeats(
 
   claim is_sleep_choice(placement, night + days, later)
 
-  Placement { seeker, route, rota, start } = placement
+  Placement { seeker, route, rota, start, .. } = placement
   workable.night_repeats(seeker, route, rota, start, days, night, sleep.start, sleep.end)
 }
 
