@@ -2,6 +2,7 @@
 // number of turns, comes to no harm.
 import ./placement { Placement, Trip, are_apart }
 import ./plan { Plan }
+import ./timeline { week_position }
 import ./workable { gets_home, has_travel, is_due, keeps_commitments, leaves_home, repeat_together }
 
 pub proof fn no_two_shifts_ever_overlap(
@@ -22,6 +23,38 @@ pub proof fn no_two_shifts_ever_overlap(
 pub spec fn ends_before(plan: Plan, trip: Trip, turn: Int, other: Trip, other_turn: Int) -> Bool {
   trip.shift.hours.end_on(trip.day + turn * plan.days)
     <= other.shift.hours.start_on(other.day + other_turn * plan.days)
+}
+
+// A shift's time away begins with a real journey, or else as an earlier required shift of the same
+// cycle ends. So a run of stays always goes back to a journey, even the first time. Going home is
+// the same.
+pub proof fn nobody_is_stranded(plan: Plan, placement: Placement, trip: Trip) {
+  spec begins = trip.shift.hours.start_on(trip.day)
+  spec ends = trip.shift.hours.end_on(trip.day)
+
+  require plan.is_safe(placement), plan.is_complete(placement), plan.trips.has(trip)
+  require repeat_together(placement.seeker, placement.rota, plan.days)
+
+  claim trip.away.start <= begins and ends <= trip.away.end
+  claim placement.route.there.allows(:to_work, week_position(begins), begins - trip.away.start)
+    or any other in plan.trips {
+      other.shift.is_required and other.shift.hours.end_on(other.day) == trip.away.start
+    }
+
+  claim placement.route.back.allows(:home, week_position(ends), trip.away.end - ends)
+    or any other in plan.trips {
+      other.shift.is_required and other.shift.hours.start_on(other.day) == trip.away.end
+    }
+
+  turn = trip.day - trip.shift.day
+  prove every shift in placement.rota.shifts {
+    if shift.is_required {
+      any other in plan.trips { other.shift == shift and other.day == turn + shift.day }
+    }
+  } by {
+    prove is_due(placement.rota, plan.start, shift, turn + shift.day)
+    prove plan.start <= turn + shift.day < plan.start + plan.days
+  }
 }
 
 pub proof fn every_shift_can_be_worked_again(

@@ -60,6 +60,15 @@ pub type Passage = journey(JourneyMinutes) | stay(StayMinutes) | no_bus
 
 // A stay takes the place of a journey that has no bus, or that would take longer.
 pub fn Passage.new(journey: JourneyMinutes?, stay: StayMinutes?) -> Passage {
+  claim (result is :no_bus) == (journey is none and stay is none)
+  claim if result is :journey(minutes) {
+    journey == minutes and if stay is some(wait) { minutes <= wait }
+  }
+
+  claim if result is :stay(wait) {
+    stay == wait and if journey is some(minutes) { wait < minutes }
+  }
+
   match (journey, stay) {
     (some(minutes), some(wait)) if minutes > wait => :stay(wait)
     (some(minutes), _) => :journey(minutes)
