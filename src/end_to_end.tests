@@ -1,11 +1,13 @@
 // Follows generated cases from their JSON to the printed report. The model checks each verdict,
 // and is given what the JSON was meant to say, never what was read from it.
+import time
 import ./model { Model, draw_split_shifts }
 import ./plan { Plan }
 import ./postings_json { read_postings }
 import ./ranking { Ranked, rank }
 import ./report
 import ./seeker_json { read_seeker }
+import ./timeline { Hours, Span }
 import ./verdict { Verdict, assess }
 import ./wording
 import ./written_case { draw_case }
@@ -40,6 +42,25 @@ fn is_within_a_stay(plan: Plan, minute: Int) -> Bool {
   })
 }
 
+// Reads back the hours of each line that says they're kept for sleep.
+fn kept_for_sleep(diary: Str) -> List<Span> {
+  diary.lines().filter(line => line.ends_with("kept for sleep")).map(line => {
+    numbers =
+      line[4..26].replace(":", " ").replace("-", " ").words().filter_map(word => word.to_int())
+    [year, month, day, hour, minute, end_hour, end_minute] =
+      numbers else panic("it has a date and hours")
+    date = time.Date { year, month, day }
+    Hours.between(hour * 60 + minute, end_hour * 60 + end_minute).on(date.day_number())
+  })
+}
+
+fn check_diary(model: Model, job: Ranked) {
+  :fit(fit) = job.verdict else return
+  diary = report.explain(job)
+  follow_diary(fit.plan, diary)
+  model.check_sleeps(fit.plan, kept_for_sleep(diary))
+}
+
 fn check_case(seed: Int) -> List<Verdict> {
   case = draw_case(seed)
   postings = read_postings(case.board.json)
@@ -48,12 +69,13 @@ fn check_case(seed: Int) -> List<Verdict> {
   jobs = rank(read_seeker(case.seeker.json), postings)
   for job in jobs {
     if case.seeker.value.routes.has(job.posting.site) {
-      Model.new(case.seeker.value, job.posting).check(job.verdict)
+      model = Model.new(case.seeker.value, job.posting)
+      model.check(job.verdict)
+      check_diary(model, job)
     } else {
       expect job.verdict == :unchecked(:no_route)
     }
 
-    if job.verdict is :fit(fit) { follow_diary(fit.plan, report.explain(job)) }
     expect report.explain(job) == page(wording.explanation(job))
   }
 
@@ -102,8 +124,8 @@ test "days of split shifts get the model's verdicts, and a diary that can be fol
     job = Ranked { posting: model.posting, verdict: assess(model.seeker, model.posting) }
     model.check(job.verdict)
     expect report.explain(job) == page(wording.explanation(job))
+    check_diary(model, job)
     :fit(fit) = job.verdict else continue
-    follow_diary(fit.plan, report.explain(job))
     if fit.plan.trips.any(trip => trip.back is :stay(_)) { fits_with_stays += 1 }
   }
 

@@ -4,6 +4,7 @@
 import ./dice { Dice }
 import ./examples { date, job, monday, seeker_with, walk }
 import ./placement { Obstacle }
+import ./plan { Plan }
 import ./posting { Posting, Shift }
 import ./seeker { Commitment, Seeker, Sleep }
 import ./timeline { Hours, Repeating, Span }
@@ -438,6 +439,17 @@ pub fn Model.check(self, verdict: Verdict) {
     expect (trip.there is :stay(_), trip.back is :stay(_))
       == (shift.stays_before, shift.stays_after)
     expect diary.try_add(shift)
+  }
+}
+
+// Expects each stretch to be a full sleep, with no minute of a waking commitment or of the job.
+pub fn Model.check_sleeps(self, plan: Plan, stretches: [Span]) {
+  var diary = @diary()
+  for trip in plan.trips { diary.add(@work(trip.shift, trip.day)) }
+  for sleep in stretches {
+    expect is_blank(diary.awake, sleep.start, sleep.end)
+    expect is_blank(diary.away, sleep.start, sleep.end)
+    expect sleep.end - sleep.start == @seeker.sleep.minutes
   }
 }
 
