@@ -1,8 +1,7 @@
 # Notes
 
 ## Open questions about the spec
-- **Should a fit warn of a night that the seeker's own commitments cut short?** It doesn't, and
-  `explain` shows that night's whole window as kept for sleep.
+None.
 
 ## Rules that must always hold
 1. If a job is called a fit, I can work every required shift, however the cycles line up later on.
@@ -13,6 +12,7 @@
    longer stay.
 5. I'm not told that a job clashes if some starting week would work.
 6. The hours that a job is ranked by are hours that I could work all together, and be paid for.
+7. Hours that I'm told are kept for sleep are hours in which I can sleep.
 
 ## Other rules
 The owner has settled these readings of the spec:

@@ -22,6 +22,10 @@ clashes that rule out the rest.
        In the 14 days from its best start, Mon 2027-01-18:
        Thu 2027-01-21 14:00-22:00  no bus home: you'd miss the Thu 21:50 by 15 min, and wait 9 h 45 min for the Fri 07:50, too long a journey at 10 h 20 min (+1 more)
 
+If the seeker's own commitments leave too little sleep on some nights, a job that keeps out of those
+nights' windows can still fit. Both commands then count such nights under "Start on", and `explain`
+marks each as "too little sleep even without this job", with the longest stretch that's left.
+
 The command exits with 0 whatever the verdicts are, with 2 for bad input, and with 3 if output was lost.
 
 ## The library
@@ -40,8 +44,9 @@ fn fitting_ids(seeker_json: [u8], postings_json: [u8]) -> List<Text> {
 ```
 
 You can also build a `Seeker` and a `Posting` directly, and check one job with `verdict.assess`. A
-verdict is a fit with its plan, a miss with its clashes, or unchecked. A job is unchecked if the seeker
-has no route to its site, or if the cycles take over a thousand years to line up.
+verdict is a fit with its `plan` and its `short_nights`, a miss with its `clashes`, or unchecked. A job
+is unchecked if the seeker has no route to its site, or if the cycles take over a thousand years to
+line up.
 
 10,000 postings with cycles of up to four weeks take about 10 seconds against a bus every ten
 minutes. Time grows with the combined cycle, the starting weeks, the shifts and the buses. With a

@@ -3,6 +3,7 @@
 // logic.
 import ./dice { Dice }
 import ./examples { date, job, monday, seeker_with, walk }
+import ./night { ShortNight }
 import ./placement { Obstacle }
 import ./plan { Plan }
 import ./posting { Posting, Shift }
@@ -206,6 +207,18 @@ fn Diary.longest_sleep(self, window: Span) -> Int {
   }
 
   longest
+}
+
+fn Diary.short_nights(self, start: Int, days: Int) -> List<ShortNight> {
+  var short = List<ShortNight>()
+  for day in start..start + days {
+    opens = day * 1440 + @sleep.window.start
+    window = Span { start: opens, end: opens + @sleep.window.minutes }
+    minutes_left = @longest_sleep(window)
+    if minutes_left < @sleep.minutes { short.push(ShortNight { day, window, minutes_left }) }
+  }
+
+  short
 }
 
 // Adds the shift if it can be worked along with those that are there already.
@@ -424,6 +437,7 @@ pub fn Model.check(self, verdict: Verdict) {
 
   :fit(fit) = verdict else panic("the model finds a fit")
   expect fit.plan.days == @days
+  expect fit.short_nights == diary.short_nights(fit.plan.start, @days)
   expect fit.plan.paid_minutes() == most
   expect paid.find(most).map(week => starts[week]) == fit.plan.start
   expect fit.weeks_tried == min(@distinct_weeks(), starts.size)

@@ -1,7 +1,7 @@
 // Finds room to sleep in one night's window.
 import ./seeker { Seeker }
-import ./timeline { Span, UpToADay }
-import ./workable { commitments_allow_sleep }
+import ./timeline { CycleDays, Span, UpToADay }
+import ./workable { commitments_allow_sleep, is_cut_short }
 
 // `at_work` has the times that required shifts keep the seeker from home, around this night.
 pub data Night { seeker: read Seeker, window: Span, at_work: List<Span> }
@@ -70,4 +70,46 @@ pub fn Night.longest_free_minutes(self) -> Int {
   }
 
   found
+}
+
+// A night on which the seeker's own commitments leave too little sleep. Its window opens on `day`,
+// and `minutes_left` is the longest unbroken stretch in it.
+pub data ShortNight { day: Int, window: Span, minutes_left: Int }
+
+// These are just the nights of those days that are cut short, each once and in order.
+pub spec fn are_short_nights(
+  nights: [ShortNight],
+  seeker: Seeker,
+  first_day: Int,
+  days: Int,
+) -> Bool {
+  (every index, night in nights {
+    first_day <= night.day < first_day + days
+      and is_cut_short(seeker, night.day)
+      and night.window.start == seeker.sleep.window.start_on(night.day)
+      and night.window.end == seeker.sleep.window.end_on(night.day)
+      and every before in 0..index { nights[before].day < night.day }
+  })
+    and every day in first_day..first_day + days {
+      if is_cut_short(seeker, day) {
+        any night in nights { night.day == day }
+      }
+    }
+}
+
+pub fn find_short_nights(seeker: Seeker, first_day: Int, days: CycleDays) -> List<ShortNight> {
+  claim are_short_nights(result, seeker, first_day, days)
+
+  var short = List<ShortNight>()
+  for day in first_day..first_day + days {
+    invariant are_short_nights(short, seeker, first_day, day - first_day)
+
+    window = seeker.sleep.window.on(day)
+    night = Night { seeker, window, at_work: [] }
+    if night.first_free(window.start, seeker.sleep.minutes) is none {
+      short.push(ShortNight { day, window, minutes_left: night.longest_free_minutes() })
+    }
+  }
+
+  short
 }

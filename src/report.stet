@@ -20,7 +20,7 @@ pub fn summarize(jobs: [Ranked]) -> Text {
 
     lines.push("{index + 1}. {headline(job)}")
     details: List<Text> = match job.verdict {
-      :fit(fit) => [best_start(fit)]
+      :fit(fit) => [best_start(fit)] + sleep_warning(fit)
       :miss(miss) => [nearest_start(miss)] + kinds_of_clash(miss)
       :unchecked(_) => []
     }
@@ -37,10 +37,11 @@ pub fn explain(job: Ranked) -> Text {
   match job.verdict {
     :fit(fit) => {
       lines.push(best_start(fit))
+      lines += sleep_warning(fit)
       others = fit.starts.filter(start => start != fit.plan.start).map(date).join(", ")
       if not others.is_empty() { lines.push("It also fits from {others}.") }
       lines.push("This repeats every {fit.plan.days} days:")
-      lines += diary(fit.plan)
+      lines += diary(fit)
     }
     :miss(miss) => {
       lines.push(nearest_start(miss))
@@ -97,6 +98,12 @@ fn best_start(fit: Fit) -> Text {
   start = "Start on {date(fit.plan.start)}."
   if fit.weeks_tried == 1 { return start }
   "{start} It fits from {fit.starts.size} of {fit.weeks_tried} starting weeks."
+}
+
+fn sleep_warning(fit: Fit) -> List<Text> {
+  if fit.short_nights.is_empty() { return [] }
+  nights = fit.short_nights.size.with_noun("night", "nights")
+  ["Your own commitments leave too little sleep on {nights} in {fit.plan.days}."]
 }
 
 fn nearest_start(miss: Miss) -> Text {
@@ -158,19 +165,29 @@ fn buses(direction: Direction, nearest: NearestBuses) -> Text {
   "{choice}, too long a journey at {duration(nearest.journey)}"
 }
 
-fn diary(plan: Plan) -> List<Text> {
+fn diary(fit: Fit) -> List<Text> {
+  plan = fit.plan
   stays = stays_on_site(plan)
   var entries = List.filled_by(plan.trips.size, index => {
     (plan.trips[index].hours(), shift_entry(plan, stays, index))
   })
 
+  minutes_left = Map.of(fit.short_nights, night => (night.window, night.minutes_left))
   for sleep in plan.sleeps {
     day = sleep.start.floor_div(day_minutes)
-    if plan.start <= day < plan.start + plan.days { entries.push((sleep, "kept for sleep")) }
+    if plan.start <= day < plan.start + plan.days {
+      entries.push((sleep, sleep_entry(minutes_left.get(sleep))))
+    }
   }
 
   entries.sort_by(((times, _)) => times.start)
   entries.map(((times, what)) => "{dated(times)}  {what}")
+}
+
+// `minutes_left` is none unless the night is too short.
+fn sleep_entry(minutes_left: Int?) -> Text {
+  left = minutes_left else return "kept for sleep"
+  "too little sleep even without this job: at most {duration(left)} unbroken"
 }
 
 fn shift_entry(plan: Plan, stays: [Bool], index: Int) -> Text {

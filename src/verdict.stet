@@ -1,5 +1,6 @@
 // Tries each starting week of one job, and says whether it fits.
 import ./best_paid
+import ./night { ShortNight, are_short_nights, find_short_nights }
 import ./placement { Clash, Placement, are_apart }
 import ./plan { Plan, best_plan }
 import ./posting { Posting }
@@ -17,6 +18,8 @@ pub data Fit {
   starts: List<Int>,
   // Later weeks are either past the latest start, or line up just as one of these does.
   weeks_tried: Int,
+  // The nights of the plan's cycle that would be too short even without the job.
+  short_nights: List<ShortNight>,
 }
 
 // The start with the fewest clashes, or the earliest of those that tie, over one combined cycle.
@@ -66,21 +69,25 @@ pub spec fn Verdict.is_right_answer(self, seeker: Seeker, route: Route, posting:
   }
 }
 
-// A fit works on every day that there will ever be, and its plan has every required shift,
-// and no minute that's counted twice.
 pub spec fn Fit.is_right(self, seeker: Seeker, route: Route, posting: Posting) -> Bool {
-  rota = posting.rota
-  start = @plan.start
-  placement = Placement(seeker, route, rota, start)
-  posting.may_start_on(start)
-    and always_works(seeker, route, rota, start)
-    and is_combined_cycle(seeker, rota, @plan.days)
-    and @plan.is_safe(placement)
-    and @plan.is_complete(placement)
-    and are_apart(@plan.trips, @plan.days)
+  is_right_plan(@plan, seeker, route, posting)
+    and are_short_nights(@short_nights, seeker, @plan.start, @plan.days)
     and every other in @starts {
-      posting.may_start_on(other) and always_works(seeker, route, rota, other)
+      posting.may_start_on(other) and always_works(seeker, route, posting.rota, other)
     }
+}
+
+// The job works on every day that there will ever be, and the plan has every required shift,
+// and no minute that's counted twice.
+pub spec fn is_right_plan(plan: Plan, seeker: Seeker, route: Route, posting: Posting) -> Bool {
+  rota = posting.rota
+  placement = Placement(seeker, route, rota, plan.start)
+  posting.may_start_on(plan.start)
+    and always_works(seeker, route, rota, plan.start)
+    and is_combined_cycle(seeker, rota, plan.days)
+    and plan.is_safe(placement)
+    and plan.is_complete(placement)
+    and are_apart(plan.trips, plan.days)
 }
 
 // A miss has no start that would work. It shows one that's allowed, with all of that one's clashes.
@@ -141,11 +148,15 @@ fn try_each_week(seeker: Seeker, route: Route, posting: Posting, cycles: Cycles)
 
   rota = posting.rota
   starts = starts_to_try(posting, cycles.weeks)
-  var fit: Fit? = none, nearest: Miss? = none
+  var best: Plan? = none, fitting = List<Int>(), nearest: Miss? = none
   for index, start in starts {
-    invariant if fit is some(best) { best.is_right(seeker, route, posting) }
+    invariant if best is some(plan) { is_right_plan(plan, seeker, route, posting) }
+    invariant every other in fitting {
+      posting.may_start_on(other) and always_works(seeker, route, rota, other)
+    }
+
     invariant if nearest is some(miss) { miss.shows_its_clashes(seeker, route, posting) }
-    invariant if fit is none {
+    invariant if best is none {
       every tried in 0..index { not always_works(seeker, route, rota, starts[tried]) }
     }
 
@@ -153,13 +164,19 @@ fn try_each_week(seeker: Seeker, route: Route, posting: Posting, cycles: Cycles)
     clashes = placement.clashes(cycles.days)
     proof workable.one_cycle_is_enough(seeker, route, rota, start, cycles.days)
     if clashes.is_empty() {
-      fit = add_start(fit, best_plan(placement, cycles.days), starts.size)
+      fitting.push(start)
+      plan = best_plan(placement, cycles.days)
+      if best is not some(other) or plan.paid_minutes() > other.paid_minutes() { best = plan }
     } else if nearest is not some(miss) or clashes.size < miss.clashes.size {
       nearest = Miss.new(placement, cycles.days, clashes)
     }
   }
 
-  if take fit is some(best) { return :fit(best) }
+  if take best is some(plan) {
+    short_nights = find_short_nights(seeker, plan.start, plan.days)
+    return :fit(Fit { plan, starts: fitting, weeks_tried: starts.size, short_nights })
+  }
+
   spec first = posting.earliest_start.day_number()
   prove every start: Int {
     if posting.may_start_on(start) { not always_works(seeker, route, rota, start) }
@@ -170,13 +187,6 @@ fn try_each_week(seeker: Seeker, route: Route, posting: Posting, cycles: Cycles)
   }
 
   :miss(nearest else panic("at least one start was tried"))
-}
-
-fn add_start(take fit: Fit?, take plan: Plan, weeks_tried: Int) -> Fit {
-  var best = fit else return Fit { starts: [plan.start], plan, weeks_tried }
-  best.starts.push(plan.start)
-  if plan.paid_minutes() > best.plan.paid_minutes() { best.plan = plan }
-  best
 }
 
 fn Miss.new(placement: Placement, days: CycleDays, take clashes: List<Clash>) -> Miss {

@@ -58,9 +58,15 @@ fn headline(job: Ranked) -> Text {
   "{job.posting.title} ({job.posting.id}): {outcome}"
 }
 
-fn fit_start(fit: Fit) -> Text {
+fn fit_start(fit: Fit) -> List<Text> {
   weeks = " It fits from {fit.starts.size} of {fit.weeks_tried} starting weeks."
-  "Start on {date(fit.plan.start)}.{if fit.weeks_tried > 1 { weeks } else { "" }}"
+  start = "Start on {date(fit.plan.start)}.{if fit.weeks_tried > 1 { weeks } else { "" }}"
+  warning = "Your own commitments leave too little sleep on"
+  match fit.short_nights.size {
+    0 => [start]
+    1 => [start, "{warning} 1 night in {fit.plan.days}."]
+    count => [start, "{warning} {count} nights in {fit.plan.days}."]
+  }
 }
 
 fn miss_start(miss: Miss) -> Text {
@@ -117,7 +123,13 @@ fn diary(fit: Fit) -> List<Text> {
     }
 
     for sleep in fit.plan.sleeps.filter(one => day * 1440 <= one.start < (day + 1) * 1440) {
-      today.push((sleep.start, "{dated(sleep.start, sleep.end)}  kept for sleep"))
+      what = match fit.short_nights.first_where(night => night.window.start == sleep.start) {
+        some(night) =>
+          "too little sleep even without this job: at most {length(night.minutes_left)} unbroken"
+        none => "kept for sleep"
+      }
+
+      today.push((sleep.start, "{dated(sleep.start, sleep.end)}  {what}"))
     }
 
     lines += today.sorted().map(((_, line)) => line)
@@ -168,7 +180,7 @@ pub fn explanation(job: Ranked) -> List<Text> {
   var lines: List<Text> = [headline(job)]
   match job.verdict {
     :fit(fit) => {
-      lines.push(fit_start(fit))
+      lines += fit_start(fit)
       others = fit.starts.filter(start => start != fit.plan.start)
       if others.size > 0 {
         lines.push("It also fits from {others.map(date).join(", ")}.")
@@ -200,7 +212,7 @@ pub fn summary(jobs: [Ranked]) -> List<Text> {
   for index, job in jobs {
     first = "{index + 1}. {headline(job)}"
     match job.verdict {
-      :fit(fit) => fits += [first, "   {fit_start(fit)}"]
+      :fit(fit) => fits += [first] + fit_start(fit).map(line => "   {line}")
       :miss(miss) => {
         misses += [first, "   {miss_start(miss)}"]
         misses += first_of_each_kind(clash_lines(miss)).map(line => "   {line}")

@@ -150,6 +150,14 @@ pub spec fn has_room_to_sleep(
   }
 }
 
+// The seeker's own commitments leave too little sleep, even without a job.
+pub spec fn is_cut_short(seeker: Seeker, night: Int) -> Bool {
+  sleep = seeker.sleep
+  every bedtime in sleep.window.start_on(night)..=sleep.window.end_on(night) - sleep.minutes {
+    not commitments_allow_sleep(seeker, bedtime, bedtime + sleep.minutes)
+  }
+}
+
 // No waking commitment or required shift takes any of this part of a night.
 pub spec fn is_undisturbed(
   seeker: Seeker,

@@ -44,3 +44,8 @@ pub fn explained(seeker_json: Str, board_json: Str) -> List<Text> {
   postings = read_postings(board_json)
   report.explain(rank(read_seeker(seeker_json), postings)[0]).lines().map(line => "{line}")
 }
+
+pub fn ranked(seeker_json: Str, board_json: Str) -> List<Text> {
+  postings = read_postings(board_json)
+  report.summarize(rank(read_seeker(seeker_json), postings)).lines().map(line => "{line}")
+}
