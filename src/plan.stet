@@ -3,9 +3,11 @@ import ./best_paid { Waking }
 import ./placement { Placement, Trip, are_apart, has_no_repeats }
 import ./posting
 import ./proofs/multiples
+import ./seeker { Seeker }
 import ./timeline { CycleDays, Span, day_minutes }
 import ./workable {
-  always_works, commitments_allow_sleep, has_travel, is_due, keeps_commitments, repeat_together,
+  always_works, commitments_allow_sleep, has_travel, is_cut_short, is_due, keeps_commitments,
+  repeat_together,
 }
 
 part proofs/plan
@@ -17,7 +19,7 @@ pub data Plan {
   // The shifts that count, in order.
   trips: List<Trip>,
   // The protected sleep of every night that those could reach, from two before `start` to two after
-  // the last day.
+  // the last day. On a night that's too short without the job, it's the whole window.
   sleeps: List<Span>,
 }
 
@@ -31,7 +33,9 @@ pub spec fn Plan.is_safe(self, placement: Placement) -> Bool {
   @start == placement.start
     and @sleeps.size == @days + 4
     and sleeps_repeat(@sleeps, @days)
-    and (every index, sleep in @sleeps { is_enough_sleep(placement, @start - 2 + index, sleep) })
+    and (every index, sleep in @sleeps {
+      is_protected_sleep(placement.seeker, @start - 2 + index, sleep)
+    })
     and every trip in @trips {
       @start <= trip.day < @start + @days
         and is_available(placement, trip)
@@ -69,16 +73,27 @@ pub spec fn keeps_clear(trip: Trip, sleeps: [Span]) -> Bool {
   every sleep in sleeps { sleep.end <= trip.away.start or trip.away.end <= sleep.start }
 }
 
-// It's all that's needed with no commitment to break it, or else it's the whole window.
-pub spec fn is_enough_sleep(placement: Placement, night: Int, sleep: Span) -> Bool {
-  need = placement.seeker.sleep
-  opens = need.window.start_on(night)
-  closes = need.window.end_on(night)
-  if sleep.start == opens and sleep.end == closes { return true }
-  opens <= sleep.start
-    and sleep.end <= closes
+// A night that's cut short keeps its whole window. Every other has a sleep that can be slept.
+pub spec fn is_protected_sleep(seeker: Seeker, night: Int, sleep: Span) -> Bool {
+  if is_cut_short(seeker, night) {
+    is_whole_window(seeker, night, sleep)
+  } else {
+    is_full_sleep(seeker, night, sleep)
+  }
+}
+
+pub spec fn is_whole_window(seeker: Seeker, night: Int, sleep: Span) -> Bool {
+  window = seeker.sleep.window
+  sleep.start == window.start_on(night) and sleep.end == window.end_on(night)
+}
+
+// It's all that's needed, with no commitment to break it.
+pub spec fn is_full_sleep(seeker: Seeker, night: Int, sleep: Span) -> Bool {
+  need = seeker.sleep
+  need.window.start_on(night) <= sleep.start
+    and sleep.end <= need.window.end_on(night)
     and sleep.end - sleep.start == need.minutes
-    and commitments_allow_sleep(placement.seeker, sleep.start, sleep.end)
+    and commitments_allow_sleep(seeker, sleep.start, sleep.end)
 }
 
 // Counts the required shifts, and the best-paid choice of optional ones. The plan is only safe
@@ -96,6 +111,15 @@ pub fn best_plan(placement: Placement, days: CycleDays) -> Plan {
 
   start = placement.start
   sleeps = best_sleeps(placement, days)
+  prove every night in start - 2..start + days + 2 {
+    if always_works(placement.seeker, placement.route, placement.rota, start) {
+      workable.has_room_to_sleep(placement.seeker, placement.route, placement.rota, start, night)
+        == not is_cut_short(placement.seeker, night)
+    }
+  } by {
+    job_cuts_no_night_short(placement, night)
+  }
+
   offered = optional_trips(placement, start, days)
     .filter(trip => is_clear_of_sleep(placement, trip, sleeps))
 
@@ -203,10 +227,12 @@ fn waking_before(placement: Placement, day: Int) -> Waking {
 
 spec fn is_sleep_choice(placement: Placement, night: Int, sleep: Span) -> Bool {
   Placement { seeker, route, rota, start, .. } = placement
-  is_enough_sleep(placement, night, sleep)
-    and if workable.has_room_to_sleep(seeker, route, rota, start, night) {
-      workable.is_off_work(seeker, route, rota, start, night, sleep.start, sleep.end)
-    }
+  if workable.has_room_to_sleep(seeker, route, rota, start, night) {
+    is_full_sleep(seeker, night, sleep)
+      and workable.is_off_work(seeker, route, rota, start, night, sleep.start, sleep.end)
+  } else {
+    is_whole_window(seeker, night, sleep)
+  }
 }
 
 spec fn are_sleep_choices(placement: Placement, sleeps: [Span]) -> Bool {

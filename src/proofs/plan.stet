@@ -7,6 +7,19 @@ proof fn required_trip_is_safe(placement: Placement, trip: Trip, sleeps: [Span])
   claim is_available(placement, trip) and keeps_clear(trip, sleeps)
 }
 
+proof fn job_cuts_no_night_short(placement: Placement, night: Int) {
+  spec seeker = placement.seeker
+
+  require always_works(seeker, placement.route, placement.rota, placement.start)
+
+  claim workable.has_room_to_sleep(seeker, placement.route, placement.rota, placement.start, night)
+    == not is_cut_short(seeker, night)
+
+  prove every day in night - 2..=night + 2 {
+    workable.works_on(seeker, placement.route, placement.rota, placement.start, day)
+  }
+}
+
 proof fn sleep_choice_repeats(
   placement: Placement,
   days: Int,

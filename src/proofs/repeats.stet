@@ -212,14 +212,17 @@ pub proof fn night_repeats(
     is_off_work(seeker, route, rota, start, night + days, from + minutes, to + minutes)
   }
 
-  claim if has_room_to_sleep(seeker, route, rota, start, night + days) {
-    has_room_to_sleep(seeker, route, rota, start, night)
-  }
+  claim has_room_to_sleep(seeker, route, rota, start, night + days)
+    == has_room_to_sleep(seeker, route, rota, start, night)
 
   move = Move { start, new_start: start, days }
   commitments_repeat(seeker, days, from, to)
   if is_off_work(seeker, route, rota, start, night, from, to) {
     time_off_repeats(seeker, route, rota, move, night, from, to)
+  }
+
+  if has_room_to_sleep(seeker, route, rota, start, night) {
+    room_repeats(seeker, route, rota, move, night)
   }
 
   if has_room_to_sleep(seeker, route, rota, start, night + days) {
