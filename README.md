@@ -100,28 +100,33 @@ src/workable.stet defines what it is for a shift to work. The proofs begin at a 
 - Every job is called a fit or a miss, unless there's no route to its site or its cycles really don't
   line up within the limit. The combined cycle that's given is the shortest.
 - If a job is called a fit, then from its start and each other that's listed, every required shift
-  works in the combined cycle and in every later one. It has travel both ways, takes no minute from a
-  commitment, and leaves enough unbroken sleep in any night's window that it reaches into. A night
-  that the seeker's own commitments cut short stays short, and the job just keeps out of its window.
+  works in the combined cycle and in every later one. It has a journey or a stay on each side, takes no
+  minute from a commitment, and leaves enough unbroken sleep in any night's window that it reaches into.
 - A fit's plan counts every required shift. No two counted shifts share a minute, so none is counted
-  twice. Their journeys may overlap (see NOTES.md).
-- Every counted shift, required or optional, is on the rota and has travel both ways. With that travel,
-  it overlaps no commitment and none of the plan's sleep. That sleep is each night's full need, or else
-  its whole window. All of this still holds when the plan is repeated, cycle after cycle.
-- A journey is the quickest that the timetable and the longest journey allow.
+  twice. Their journeys and stays may overlap (see "Staying on site").
+- Every counted shift, required or optional, is on the rota. The seeker comes to it by a real journey,
+  or stays on from an earlier required shift of the plan, and leaves by one, or stays for a later one.
+  So a run of stays always begins and ends with a journey, even the first time.
+- With its journeys and stays, no counted shift overlaps a commitment or any of the plan's sleep. This
+  and the last two points still hold when the plan is repeated, cycle after cycle.
+- A fit's `short_nights` are just the nights of its cycle that the seeker's own commitments cut short,
+  each listed once. The plan keeps out of their whole windows. On every other night its sleep is the
+  full need, with no waking commitment in it.
+- A journey is the quickest that the timetable and the longest journey allow. A stay replaces it just
+  when "Staying on site" says so.
 - If a job is called a miss, no starting week that the posting allows would work. The start that's shown
   is an allowed one, and its clashes are just the required shifts that can't be worked, each listed once.
-  Each has a reason, and each reason is true: that way has no bus, the shift or its travel meets that
-  commitment, or it reaches into that night and the night is too short.
+  Each has a reason, and each reason is true: that way has neither a bus nor a stay, the shift's time
+  away meets that commitment, or it reaches into that night and the night is too short.
 - `rank` lists each posting once, with the verdict that it would get alone. Fits come first, by the
   exact paid hours a week of their counted shifts, then misses, then unchecked jobs. Ties are broken as
   NOTES.md says. Misses are in order by their own figures, of which the number of required shifts and
   the pay of those that don't clash are only tested.
 - Freeing up time never turns a fit into a miss. That covers dropping or shortening commitments,
   needing less sleep in the same window, trimming fixed sleep hours, shorter travel times, walks or
-  rides, more buses, and accepting a longer journey. The job stays a fit, unless a commitment is given
-  a new cycle length that takes the combined cycle past the limit. It doesn't cover widening a sleep
-  window, or moving the journey to or from a commitment that allows sleep (see NOTES.md).
+  rides, more buses, and accepting a longer journey or stay. The job stays a fit, unless a commitment is
+  given a new cycle length that takes the combined cycle past the limit. It doesn't cover widening a
+  sleep window, or moving the journey to or from a commitment that allows sleep (see NOTES.md).
 
 One part of reading the JSON is proved too. On each of its days, a commitment takes just the minutes
 from leaving home to getting back, and none of its travel counts as sleep. Finding its days is only
@@ -132,10 +137,13 @@ These are only tested, on several thousand generated cases with cycles of up to 
   shifts pay the most possible, that a fit is shown from its best-paid start and lists all the others
   that were tried and work, and that a miss is shown from the start with the fewest clashes. Also that
   no reason for a clash is left out, and its details: the nearest buses, which repeat of a commitment
-  it is, and the sleep that's left.
+  it is, and the sleep that's left, there and on a fit's short nights.
 - From JSON to the printed report (src/end_to_end.tests): that the files are read as they're described
   above, and that every printed date, time and number agrees with the verdict, by a separate calendar.
-  Also that `explain` sends the seeker home between two shifts just when there's time.
+  Also that `explain` sends the seeker home between two shifts just when there's time and no stay, and
+  that the seeker can sleep in all the hours that it calls kept for sleep.
+- That required hours fit and pay the same when each shift is posted as two in one turn of the rota
+  (src/split_shifts.tests).
 
 Examples test that bad input is refused, the exit codes, a board of 10,000 and the longest cycle.
 Arithmetic, indexes and the rules on a type, such as that a rota's required shifts don't overlap, are

@@ -62,7 +62,8 @@ pub spec fn sleeps_repeat(sleeps: [Span], days: Int) -> Bool {
   }
 }
 
-// The trip is on the rota, has travel both ways, and takes no minute from a commitment.
+// The trip is on the rota, has a journey or a stay on each side, and takes no minute from a
+// commitment.
 pub spec fn is_available(placement: Placement, trip: Trip) -> Bool {
   placement.has(trip)
     and has_travel(placement.seeker, placement.route, placement.rota, trip.shift, trip.day)
