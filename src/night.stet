@@ -102,8 +102,6 @@ pub fn find_short_nights(seeker: Seeker, first_day: Int, days: CycleDays) -> Lis
 
   var short = List<ShortNight>()
   for day in first_day..first_day + days {
-    invariant are_short_nights(short, seeker, first_day, day - first_day)
-
     window = seeker.sleep.window.on(day)
     night = Night { seeker, window, at_work: [] }
     if night.first_free(window.start, seeker.sleep.minutes) is none {

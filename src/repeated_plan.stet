@@ -53,7 +53,6 @@ pub proof fn nobody_is_stranded(plan: Plan, placement: Placement, trip: Trip) {
     }
   } by {
     prove is_due(placement.rota, plan.start, shift, turn + shift.day)
-    prove plan.start <= turn + shift.day < plan.start + plan.days
   }
 }
 

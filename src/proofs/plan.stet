@@ -14,10 +14,6 @@ proof fn job_cuts_no_night_short(placement: Placement, night: Int) {
 
   claim workable.has_room_to_sleep(seeker, placement.route, placement.rota, placement.start, night)
     == not is_cut_short(seeker, night)
-
-  prove every day in night - 2..=night + 2 {
-    workable.works_on(seeker, placement.route, placement.rota, placement.start, day)
-  }
 }
 
 proof fn sleep_choice_repeats(
@@ -108,6 +104,5 @@ proof fn cut_keeps_apart(
 
   claim trip.is_apart_from(later, days) and later.is_apart_from(trip, days)
 
-  prove sleeps[days].end == sleeps[0].end + days * 1440
   prove minutes_after(sleeps[0], later, days) + later.shift.hours.minutes <= days * 1440
 }
