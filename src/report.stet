@@ -101,9 +101,10 @@ fn best_start(fit: Fit) -> Text {
 }
 
 fn sleep_warning(fit: Fit) -> List<Text> {
-  if fit.short_nights.is_empty() { return [] }
-  nights = fit.short_nights.size.with_noun("night", "nights")
-  ["Your own commitments leave too little sleep on {nights} in {fit.plan.days}."]
+  count = fit.short_nights.size
+  if count == 0 { return [] }
+  nights = if count == 1 { "night" } else { "nights" }
+  ["Your own commitments leave too little sleep on {count} {nights} in {fit.plan.days}."]
 }
 
 fn nearest_start(miss: Miss) -> Text {

@@ -52,3 +52,10 @@ walker = seeker(182_623, {"minutes": 20})
 longest = [posting(0, 2, is_optional=True, start="6999-12-31"), posting(1, 2, start="6999-12-31")]
 assert "This repeats every 365246 days" in run("explain", walker, longest, "0")
 assert "clashes on 1 of 182,623 required shifts" in run("rank", walker, longest)
+
+# Every day of that cycle has a stay, and every night is cut short.
+walker["commitments"].append({"name": "nights", "weekdays": WEEK, "from": "23:00", "to": "10:00"})
+halves = [{"days": [1, 2], "from": "20:20", "to": "20:30"}, {"days": [1, 2], "from": "20:30", "to": "20:40"}]
+diary = run("explain", walker, [{**longest[0], "shifts": halves}], "0")
+assert "too little sleep on 365246 nights in 365246." in diary and "kept for sleep" not in diary
+assert diary.count("staying on site") == diary.count("even without this job") == 365_246
