@@ -107,8 +107,8 @@ src/workable.stet defines what it is for a shift to work. The proofs begin at a 
 - Every counted shift, required or optional, is on the rota. The seeker comes to it by a real journey,
   or stays on from an earlier required shift of the plan, and leaves by one, or stays for a later one.
   So a run of stays always begins and ends with a journey, even the first time.
-- With its journeys and stays, no counted shift overlaps a commitment or any of the plan's sleep. This
-  and the last two points still hold when the plan is repeated, cycle after cycle.
+- With its journeys and stays, no counted shift overlaps a commitment or any of the plan's sleep. All
+  that's said here of a plan still holds when it's repeated, cycle after cycle.
 - A fit's `short_nights` are just the nights of its cycle that the seeker's own commitments cut short,
   each listed once. The plan keeps out of their whole windows. On every other night its sleep is the
   full need, with no waking commitment in it.
