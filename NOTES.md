@@ -8,11 +8,13 @@ None.
 2. I can get to every counted shift on time, and I can get home from it.
 3. No counted shift, with its travel and any stay on site, takes one minute from a commitment or from
    protected sleep.
-4. Freeing up time never turns a fit into a clash. Nor do more buses, quicker travel or accepting a
-   longer stay.
-5. I'm not told that a job clashes if some starting week would work.
+4. Freeing up time never turns a fit into a clash. Nor do more buses, quicker travel, accepting a
+   longer stay, raising or dropping a limit, needing less rest, or no longer calling a commitment work.
+5. I'm not told that a job clashes if some starting week would keep within my limits and work.
 6. The hours that a job is ranked by are hours that I could work all together, and be paid for.
 7. Hours that I'm told are kept for sleep are hours in which I can sleep.
+8. The shifts that are counted for me never take a week or a working day past my limits, with my other
+   work included, however the cycles line up later on.
 
 ## Other rules
 The owner has settled these readings of the spec:
@@ -49,5 +51,13 @@ The rest are the program's own:
 - Where a shift has no bus, and no stay in its place, its other clashes are found as if that journey
   took no time.
 - A night with too little sleep counts against every required shift that reaches into its window.
+- A shift that overlaps other work adds all of its paid minutes to the week, on top of that work.
+- A shift that's over the limit in two weeks gets a line for each. One that's wholly unpaid adds nothing
+  to a week, but is part of a working day.
+- A shift in a gap of a working day adds to that day, even if it makes it no longer.
+- A week that the job starts in the middle of counts the rota's earlier days too, so a clash may name a
+  week that begins before the start.
+- Turning a commitment's travel into work adds work, so it isn't freeing up time.
+- A limit of `null` is bad input. To have no limit, leave it out.
 - A shift or a journey lasts at most 24 hours, and one walk or ride at most 6. Dates are in the
   years 1000 to 6999.
