@@ -111,6 +111,7 @@ fn kinds_in(verdict: Verdict) -> List<Text> {
       :commitment(_, _) => "commitment"
       :short_sleep(_, 0) => "no sleep"
       :short_sleep(_, _) => "some sleep"
+      :long_week(_) => "long week"
     })
     :unchecked(_) => ["unchecked"]
   }

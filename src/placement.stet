@@ -8,7 +8,9 @@ import ./travel { Direction, NearestBuses, Route }
 import ./workable {
   has_travel, is_due, keeps_commitments, leaves_home, gets_home, works_on, shift_works,
   spares_sleep, has_room_to_sleep, is_undisturbed, is_away_during, way_there, way_back,
+  required_work,
 }
+import ./workload { LongWeek, Workload }
 
 // The rota's first day falls on the day `start`.
 pub type Placement {
@@ -56,6 +58,7 @@ pub type Obstacle =
   | no_bus(Direction, NearestBuses?)
   | commitment(name: Text, time: Span)
   | short_sleep(window: Span, minutes_left: Int)
+  | long_week(LongWeek)
 
 // A required shift that can't be worked, and why.
 pub data Clash { trip: Trip, obstacles: List<Obstacle> }
@@ -196,12 +199,31 @@ fn Placement.short_sleeps(self, trip: Trip) -> List<Obstacle> {
   short
 }
 
-fn Placement.obstacles(self, trip: Trip) -> List<Obstacle> {
+// The seeker's other work, and the required shifts.
+pub fn Placement.workload(self) -> Workload {
+  claim identical(result.work(), required_work(@seeker, @rota, @start))
+
+  Workload(@seeker, @rota.shifts, @rota.cycle_days, @start)
+}
+
+fn Placement.broken_limits(self, trip: Trip, workload: Workload) -> List<Obstacle> {
+  proved require identical(workload.work(), required_work(@seeker, @rota, @start))
+  claim result.is_empty() == workload.work().keeps_limits(trip.shift, trip.day)
+  claim @are_real(result, trip)
+
+  workload.long_weeks(trip.shift, trip.day).map(week => Obstacle.long_week(week))
+}
+
+fn Placement.obstacles(self, trip: Trip, workload: Workload) -> List<Obstacle> {
   proved require @is_timed_right(trip)
+  proved require identical(workload.work(), required_work(@seeker, @rota, @start))
   claim result.is_empty() == @can_work(trip)
   claim @are_real(result, trip)
 
-  @missing_buses(trip) + @broken_commitments(trip) + @short_sleeps(trip)
+  @missing_buses(trip)
+    + @broken_commitments(trip)
+    + @short_sleeps(trip)
+    + @broken_limits(trip, workload)
 }
 
 pub spec fn Placement.can_work(self, trip: Trip) -> Bool {
@@ -228,6 +250,7 @@ pub spec fn Placement.is_real(self, obstacle: Obstacle, trip: Trip) -> Bool {
         and window.end == @seeker.sleep.window.end_on(night)
         and not has_room_to_sleep(@seeker, @route, @rota, @start, night)
     }
+    :long_week(_) => not required_work(@seeker, @rota, @start).keeps_week(trip.shift, trip.day)
   }
 }
 
@@ -264,6 +287,7 @@ pub fn Placement.clashes(self, days: CycleDays) -> List<Clash> {
 
   var clashes = List<Clash>()
   trips = @trips(@start, days, is_required: true)
+  workload = @workload()
   for index, trip in trips {
     invariant every clash in clashes { @is_clash(clash) and trips[..index].has(clash.trip) }
     invariant every done in trips[..index] {
@@ -272,7 +296,7 @@ pub fn Placement.clashes(self, days: CycleDays) -> List<Clash> {
 
     invariant has_no_repeats(clashes.map(clash => clash.trip))
 
-    obstacles = @obstacles(trip)
+    obstacles = @obstacles(trip, workload)
     if not obstacles.is_empty() { clashes.push(Clash { trip, obstacles }) }
   }
 

@@ -1,5 +1,5 @@
 // What a job board says about a job.
-import ./timeline { CycleDays, Date, Hours, Repeating, day_minutes, longest_cycle_days }
+import ./timeline { CycleDays, Date, Hours, Repeating, Span, day_minutes, longest_cycle_days }
 
 part proofs/posting
 
@@ -15,6 +15,13 @@ pub data Shift {
 } where unpaid_minutes <= hours.minutes
 
 pub fn Shift.paid_minutes(self) -> Int { @hours.minutes - @unpaid_minutes }
+
+// The unpaid break is taken to be the shift's first minutes. Returns none if that's all of them.
+pub fn Shift.paid_hours(self, day: Int) -> Span? {
+  if @paid_minutes() == 0 { return none }
+  hours = @hours.on(day)
+  Span { start: hours.start + @unpaid_minutes, end: hours.end }
+}
 
 // This shift on `day` and the other on `other_day` never overlap, if both come round every `days`.
 pub spec fn Shift.is_apart_from(

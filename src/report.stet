@@ -138,6 +138,7 @@ fn cause(obstacle: Obstacle) -> Text {
     :no_bus(:home, _) => "no bus home"
     :commitment(name, _) => "overlaps {name}"
     :short_sleep(_, _) => "too little sleep"
+    :long_week(_) => "too many hours"
   }
 }
 
@@ -148,6 +149,10 @@ fn clash_line(trip: Trip, obstacle: Obstacle) -> Text {
     :commitment(_, time) =>
       "you'd be away for {duration(time.shared_minutes(trip.away))} of {span(time)}"
     :short_sleep(window, left) => "at most {duration(left)} unbroken in {span(window)}"
+    :long_week(long) => {
+      monday = date(long.week.start.floor_div(day_minutes))
+      "{duration(long.minutes)} of work in the week of {monday}, {duration(long.over)} over your limit"
+    }
   }
 
   "{dated(trip.hours())}  {cause(obstacle)}: {detail}"

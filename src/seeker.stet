@@ -1,7 +1,8 @@
 // What a job has to fit around.
 import ./proofs/multiples
 import ./timeline {
-  CycleDays, Hours, Repeating, UpToADay, combine_cycles, day_minutes, longest_cycle_days,
+  CycleDays, Hours, Repeating, Span, UpToADay, combine_cycles, day_minutes, longest_cycle_days,
+  week_minutes,
 }
 import ./travel { Route }
 
@@ -13,6 +14,12 @@ pub data Commitment {
   // That's at any minute of `times`, so each journey to or from it has to be a commitment of its
   // own.
   allows_sleep: Bool = false,
+  // If it's work, the part of `times.span` that counts towards the limits, which leaves out travel.
+  work: Span? = none,
+} where work is not some(hours) or (times.span.start <= hours.start and hours.end <= times.span.end)
+
+pub fn Commitment.work_times(self) -> Repeating? {
+  Repeating { span: try @work, cycle_days: @times.cycle_days }
 }
 
 // The seeker needs `minutes` of unbroken sleep somewhere in each day's `window`. For fixed hours,
@@ -23,6 +30,8 @@ pub type StayMinutes = Int where 0 <= it <= day_minutes
 
 pub const default_longest_stay = 120
 
+pub type UpToAWeek = Int where 0 <= it <= week_minutes
+
 pub data Seeker {
   sleep: Sleep,
   commitments: List<Commitment>,
@@ -30,6 +39,8 @@ pub data Seeker {
   routes: Map<Text, Route>,
   // The most that the seeker will wait on site between two shifts, in place of a journey.
   longest_stay: StayMinutes = default_longest_stay,
+  // The most that other work and the job's paid minutes may add up to, from Monday to Sunday.
+  longest_week: UpToAWeek? = none,
 }
 
 // Timetables repeat every week, and sleep every day.

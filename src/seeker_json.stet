@@ -1,6 +1,6 @@
 // Reads a seeker's sleep, commitments and travel. README.md describes the format.
 import json { Json }
-import ./seeker { Commitment, Seeker, Sleep, StayMinutes, default_longest_stay }
+import ./seeker { Commitment, Seeker, Sleep, StayMinutes, UpToAWeek, default_longest_stay }
 import ./timeline {
   CycleDays, Date, Hours, Repeating, Span, UpToADay, day_minutes, longest_cycle_days,
 }
@@ -18,15 +18,19 @@ pub fn read_seeker(source: [u8]) -> Seeker {
     commitments: Set.of(entry.commitments.flat_map(commitment => commitment.each_day())).keys(),
     routes: Map.of_pairs(entry.travel.map((site, route) => (site, route.route()))),
     longest_stay: entry.longest_stay,
+    longest_week: entry.longest_week,
   }
 }
 
-data SeekerEntry is Json {
+data SeekerEntry {
   sleep: SleepEntry,
   commitments: List<CommitmentEntry> = [],
   travel: Map<Text, RouteEntry>,
   longest_stay: StayMinutes = default_longest_stay,
+  longest_week: UpToAWeek?,
 }
+
+SeekerEntry is Json { null_is_none = false }
 
 data SleepEntry { from: ClockTime, to: ClockTime, unbroken_minutes: UpToADay? }
   where (unbroken_minutes else 1) <= Hours.between(from.minute, to.minute).minutes,
@@ -48,6 +52,7 @@ data CommitmentEntry {
   extra_days: ExtraDays = 0,
   travel_minutes: JourneyMinutes = 0,
   allows_sleep: Bool = false,
+  is_work: Bool = false,
 } where (weekdays is none) != (cycle is none), "needs either weekdays or cycle"
 
 // Day 1 falls on `starts`.
@@ -79,15 +84,22 @@ fn CommitmentEntry.on(self, day: Int, cycle_days: CycleDays) -> List<Commitment>
       == (is_taken(result, minute) and not (@allows_sleep and begins <= minute < ends))
   }
 
+  // Its own hours are work if it says so, and its travel never is.
+  claim every minute: Int {
+    is_worked(result, minute) == (@is_work and begins <= minute < ends)
+  }
+
   hours = Hours.between(@from.minute, @to.minute).on(day)
   stay = Span { start: hours.start, end: hours.end + @extra_days * day_minutes }
   away = Span { start: stay.start - @travel_minutes, end: stay.end + @travel_minutes }
+  work = if @is_work { some(stay) } else { none }
   if not @allows_sleep or @travel_minutes == 0 {
     return [
       Commitment {
         name: @name,
         times: Repeating { span: away, cycle_days },
         allows_sleep: @allows_sleep,
+        work,
       },
     ]
   }
@@ -96,7 +108,12 @@ fn CommitmentEntry.on(self, day: Int, cycle_days: CycleDays) -> List<Commitment>
   back = Span { start: stay.end, end: away.end }
   [
     Commitment { name: "the journey to {@name}", times: Repeating { span: there, cycle_days } },
-    Commitment { name: @name, times: Repeating { span: stay, cycle_days }, allows_sleep: true },
+    Commitment {
+      name: @name,
+      times: Repeating { span: stay, cycle_days },
+      allows_sleep: true,
+      work,
+    },
     Commitment { name: "the journey from {@name}", times: Repeating { span: back, cycle_days } },
   ]
 }
@@ -108,6 +125,12 @@ spec fn is_taken(pieces: [Commitment], minute: Int) -> Bool {
 spec fn is_waking(pieces: [Commitment], minute: Int) -> Bool {
   any piece in pieces {
     not piece.allows_sleep and piece.times.span.start <= minute < piece.times.span.end
+  }
+}
+
+spec fn is_worked(pieces: [Commitment], minute: Int) -> Bool {
+  any piece in pieces {
+    piece.work is some(hours) and hours.start <= minute < hours.end
   }
 }
 

@@ -82,3 +82,9 @@ test "a seeker that makes no sense is refused, with the reason" {
 
   panic("it was accepted")
 }
+
+test "only a limit can't be null" {
+  fixed = read_seeker(source.replace("420", "null"))
+  expect fixed.sleep == sleeps(22, 8, 10)
+  expect read_seeker(source.replace(`"cycle"`, `"weekdays": null, "cycle"`)) == read_seeker(source)
+}

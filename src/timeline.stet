@@ -45,6 +45,12 @@ pub fn Span.shared_minutes(self, other: Span) -> Int {
   max(min(@end, other.end) - max(@start, other.start), 0)
 }
 
+// A week runs from Monday 00:00.
+pub fn week_around(minute: Int) -> Span {
+  start = minute - minute_of_week(minute)
+  Span { start, end: start + week_minutes }
+}
+
 // Hours on the clock, such as 22:00 to 06:00. They may run into the next day.
 pub data Hours { start: MinuteOfDay, minutes: UpToADay }
 

@@ -163,6 +163,7 @@ fn reason(trip: Trip, obstacle: Obstacle) -> Text {
     }
     :short_sleep(window, left) =>
       "too little sleep: at most {length(left)} unbroken in {stretch(window)}"
+    :long_week(long) => "too many hours: {length(long.minutes)} of work in the week of {date(long.week.start / 1440)}, {length(long.over)} over your limit"
   }
 }
 

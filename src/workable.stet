@@ -7,6 +7,7 @@ import ./seeker { Seeker }
 import ./stay { Passage, stays_around }
 import ./timeline { CycleDays, Hours, Repeating, week_position }
 import ./travel { JourneyMinutes, Route }
+import ./work { Work }
 
 // Any day at all, where an Int would stop at 64 bits.
 pub spec data AnyDay { number: Int }
@@ -54,6 +55,11 @@ pub spec fn shift_works(
       gets_home(seeker, route, rota, shift, day),
     )
     and spares_sleep(seeker, route, rota, start, shift, day)
+    and required_work(seeker, rota, start).keeps_limits(shift, day)
+}
+
+pub spec fn required_work(seeker: Seeker, rota: Rota, start: Int) -> Work {
+  Work { seeker, shifts: rota.shifts, cycle_days: rota.cycle_days, start }
 }
 
 pub spec fn is_due(rota: Rota, start: Int, shift: Shift, day: Int) -> Bool {

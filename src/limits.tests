@@ -1,0 +1,136 @@
+// Tests of the limits on a week and on a working day, from JSON to the printed report.
+import ./seeker_json { read_seeker }
+import ./written_examples { board, explained, on_foot, ranked, seeker, shift }
+
+fn person(fields: [Text]) -> Text {
+  seeker(on_foot(15), fields, `{"from": "22:00", "to": "07:00", "unbroken_minutes": 420}`)
+}
+
+fn week(minutes: Int) -> Text { "\"longest_week\": {minutes}" }
+fn commitments(entries: [Text]) -> Text { "\"commitments\": [{entries.join(", ")}]" }
+
+fn on_days(days: [Int], from: Str, to: Str, is_optional: Bool = false) -> List<Text> {
+  days.map(day => shift(from, to, day, is_optional))
+}
+
+fn with_break(entry: Str, minutes: Int) -> Text {
+  entry.replace(`"optional"`, "\"unpaid_minutes\": {minutes}, \"optional\"")
+}
+
+// Gives the headline of `explain` without the job's name, and then any clashes.
+fn outcome(seeker_json: Str, board_json: Str) -> List<Text> {
+  lines = explained(seeker_json, board_json)
+  headline: Text = lines[0].trim_prefix("Job (job): ")
+  if headline.starts_with("clashes") { [headline] + lines[2..] } else { [headline] }
+}
+
+fn three_days() -> List<Text> { on_days([1, 3, 5], "09:00", "16:00") }
+
+test "the shift that takes a week over its limit clashes, and breaks don't count" {
+  expect outcome(person([week(1200)]), board(three_days())) == [
+    "clashes on 1 of 3 required shifts",
+    "Fri 2027-01-15 09:00-16:00  too many hours: 21 h of work in the week of Mon 2027-01-11, 1 h over your limit",
+  ]
+  expect outcome(person([week(1200)]), board(three_days().map(entry => with_break(entry, 20))))
+    == ["20.00 paid hours a week"]
+}
+
+test "with a limit of nothing every shift clashes, and the ranking groups them" {
+  reason = "too many hours: 21 h of work in the week of Mon 2027-01-11, 21 h over your limit"
+  expect outcome(person([week(0)]), board(three_days())) == [
+    "clashes on 3 of 3 required shifts",
+    "Mon 2027-01-11 09:00-16:00  {reason}",
+    "Wed 2027-01-13 09:00-16:00  {reason}",
+    "Fri 2027-01-15 09:00-16:00  {reason}",
+  ]
+  expect ranked(person([week(0)]), board(three_days()))[3..]
+    == ["   Mon 2027-01-11 09:00-16:00  {reason} (+2 more)"]
+}
+
+fn every_other_saturday(name: Str, from: Str, to: Str) -> Text {
+  "\{\"name\": \"{name}\", \"from\": \"{from}\", \"to\": \"{to}\", \"is_work\": true, "
+    + `"travel_minutes": 20, "cycle": {"length": 14, "starts": "2027-01-11", "days": [6]}}`
+}
+
+test "other work counts first, each minute once and without its travel, from every starting week" {
+  cafe = every_other_saturday("the cafe", "10:00", "16:00")
+  rota = board(on_days([1, 2, 3, 8], "09:00", "14:00"), 14)
+  expect explained(person([week(1200), commitments([cafe])]), rota)[..2] == [
+    "Job (job): 10.00 paid hours a week",
+    "Start on Mon 2027-01-18. It fits from 1 of 2 starting weeks.",
+  ]
+
+  tied = rota.replace(`"cycle_days"`, `"latest_start": "2027-01-11", "cycle_days"`)
+  expect outcome(person([week(1200), commitments([cafe])]), tied) == [
+    "clashes on 1 of 4 required shifts",
+    "Wed 2027-01-13 09:00-14:00  too many hours: 21 h of work in the week of Mon 2027-01-11, 1 h over your limit",
+  ]
+
+  both =
+    person([week(1200), commitments([cafe, every_other_saturday("the bar", "12:00", "17:00")])])
+  expect outcome(both, tied) == [
+    "clashes on 1 of 4 required shifts",
+    "Wed 2027-01-13 09:00-14:00  too many hours: 22 h of work in the week of Mon 2027-01-11, 2 h over your limit",
+  ]
+  expect outcome(both.replace(`"is_work": true, `, each("", `"is_work": false, `)), tied)
+    == ["10.00 paid hours a week"]
+}
+
+fn day_sleeper(fields: [Text]) -> Text {
+  seeker(on_foot(15), fields, `{"from": "09:00", "to": "16:00"}`)
+}
+
+test "each minute counts in the week in which it falls, and a break is a shift's first minutes" {
+  rota = board([with_break(shift("22:00", "06:00", 7), 60), shift("22:00", "06:00", 9)], 14)
+  expect outcome(day_sleeper([week(840)]), rota) == ["7.50 paid hours a week"]
+  expect outcome(day_sleeper([week(839)]), rota) == [
+    "clashes on 1 of 2 required shifts",
+    "Tue 2027-01-19 22:00-06:00  too many hours: 14 h of work in the week of Mon 2027-01-18, 1 min over your limit",
+  ]
+}
+
+test "a shift can be over the limit in two weeks" {
+  expect outcome(day_sleeper([week(60)]), board([shift("22:00", "06:00", 7)], 14))[1..] == [
+    "Sun 2027-01-17 22:00-06:00  too many hours: 2 h of work in the week of Mon 2027-01-11, 1 h over your limit",
+    "Sun 2027-01-17 22:00-06:00  too many hours: 6 h of work in the week of Mon 2027-01-18, 5 h over your limit",
+  ]
+}
+
+test "a week runs from Monday, and has the rota's shifts from before its start" {
+  from_thursday = board(three_days()).replace("2027-01-11", "2027-01-14")
+  expect outcome(person([week(1200)]), from_thursday)[1..] == [
+    "Sat 2027-01-16 09:00-16:00  too many hours: 21 h of work in the week of Mon 2027-01-11, 1 h over your limit",
+  ]
+}
+
+test "a sleep-in is work, and a job fits if it adds nothing to the week that this overfills" {
+  sleep_in = every_other_saturday("sleep-in", "20:00", "08:00")
+    .replace(`"is_work"`, `"allows_sleep": true, "is_work"`)
+  carer = person([week(600), commitments([sleep_in])])
+  expect explained(carer, board([shift("09:00", "17:00")], 14))[1]
+    == "Start on Mon 2027-01-18. It fits from 1 of 2 starting weeks."
+  expect outcome(carer, board([shift("09:00", "10:00")]))[1..] == [
+    "Mon 2027-01-11 09:00-10:00  too many hours: 13 h of work in the week of Mon 2027-01-11, 3 h over your limit",
+  ]
+  expect outcome(carer, board([with_break(shift("09:00", "10:00"), 60)]))
+    == ["0.00 paid hours a week"]
+}
+
+test "a limit that makes no sense is refused, by name" {
+  (field, name) = each(
+    (week(-1), "longest_week"),
+    (week(10081), "longest_week"),
+    (`"longest_week": 1.5`, "longest_week"),
+    (`"longest_week": null`, "longest_week"),
+    (
+      commitments([every_other_saturday("a", "10:00", "16:00").replace("true", `"yes"`)]),
+      "is_work",
+    ),
+  )
+  _ = read_seeker(person([field])) catch e {
+    expect "{e}".contains(name)
+    return
+  }
+
+  panic("it was accepted")
+}

@@ -1,0 +1,67 @@
+// What it means to keep within a seeker's limits. The claims are stated in these terms, and none of
+// the spec functions run.
+import ./posting { Shift }
+import ./seeker { Seeker }
+import ./timeline { CycleDays, week_position }
+
+// Which minutes to count: the seeker's other work, or those that the job pays for.
+pub type Kind = other | paid
+
+// A seeker's other work, and the required ones of `shifts`. Those come round every `cycle_days`,
+// both before and after their first day falls on `start`.
+pub spec data Work { seeker: Seeker, shifts: List<Shift>, cycle_days: CycleDays, start: Int }
+
+pub spec fn Work.has(self, kind: Kind, minute: Int) -> Bool {
+  (kind is :other and is_other_work(@seeker, minute))
+    or (kind is :paid and @is_on_shift(kind, minute))
+}
+
+pub spec fn is_other_work(seeker: Seeker, minute: Int) -> Bool {
+  any commitment in seeker.commitments {
+    commitment.work_times() is some(times) and times.covers(minute)
+  }
+}
+
+// A shift lasts a day at most, so it began on the minute's own day or the one before.
+pub spec fn Work.is_on_shift(self, kind: Kind, minute: Int) -> Bool {
+  any day in minute.floor_div(1440) - 1..=minute.floor_div(1440) {
+    any shift in @shifts {
+      @is_due(shift, day) and counts_from(kind, shift, day) <= minute < shift.hours.end_on(day)
+    }
+  }
+}
+
+pub spec fn Work.is_due(self, shift: Shift, day: Int) -> Bool {
+  shift.is_required and (day - @start).floor_mod(@cycle_days) == shift.day
+}
+
+// A shift's unpaid break is its first minutes.
+pub spec fn counts_from(kind: Kind, shift: Shift, day: Int) -> Int {
+  shift.hours.start_on(day) + if kind is :paid { shift.unpaid_minutes } else { 0 }
+}
+
+pub spec fn Work.minutes(self, kind: Kind, from: Int, to: Int) -> Int {
+  decreases max(to - from, 0)
+
+  if to <= from { return 0 }
+  @minutes(kind, from, to - 1) + if @has(kind, to - 1) { 1 } else { 0 }
+}
+
+// All the other work of the week that begins at the minute `week`, and the job's up to `until`.
+pub spec fn Work.total(self, week: Int, until: Int) -> Int {
+  @minutes(:other, week, week + 7 * 1440) + @minutes(:paid, week, until)
+}
+
+// No paid minute of the shift is over the limit of the week in which it falls.
+pub spec fn Work.keeps_week(self, shift: Shift, day: Int) -> Bool {
+  limit = @seeker.longest_week else return true
+  every minute in counts_from(:paid, shift, day)..shift.hours.end_on(day) {
+    @total(minute - week_position(minute), minute + 1) <= limit
+  }
+}
+
+pub spec fn Work.keeps_limits(self, shift: Shift, day: Int) -> Bool {
+  opaque
+
+  @keeps_week(shift, day)
+}

@@ -1,0 +1,128 @@
+// Measures a job's shifts, along with the seeker's other work, against the seeker's limits.
+import ./posting { Shift }
+import ./seeker { Seeker }
+import ./timeline { CycleDays, Span, day_minutes, week_around }
+import ./work { Kind, Work }
+
+// The required ones of `shifts` come round every `cycle_days`, and their first day falls on
+// `start`.
+pub type Workload {
+  pub readonly seeker: read Seeker,
+  pub readonly shifts: [Shift],
+  pub readonly cycle_days: CycleDays,
+  pub readonly start: Int,
+  // The required shifts of each day of the cycle, so that a long cycle is no slower to look
+  // through.
+  by_day: List<List<Shift>>,
+}
+  claim is_by_day(@by_day, @shifts, @cycle_days)
+
+spec fn is_by_day(by_day: [List<Shift>], shifts: [Shift], cycle_days: Int) -> Bool {
+  by_day.size == cycle_days
+    and (every day, listed in by_day {
+      every shift in listed { shifts.has(shift) and shift.is_required and shift.day == day }
+    })
+    and every shift in shifts {
+      if shift.is_required and shift.day < cycle_days { by_day[shift.day].has(shift) }
+    }
+}
+
+pub fn Workload.new(
+  seeker: Seeker,
+  shifts: [Shift],
+  cycle_days: CycleDays,
+  start: Int,
+) -> Workload {
+  var by_day = List.filled(cycle_days, List<Shift>())
+  for shift in shifts {
+    if shift.is_required { by_day[shift.day].push(shift) }
+  }
+
+  Workload { seeker, shifts, cycle_days, start, by_day }
+}
+
+pub spec fn Workload.work(self) -> Work {
+  Work { seeker: @seeker, shifts: @shifts, cycle_days: @cycle_days, start: @start }
+}
+
+// Returns the work that takes the earliest minute of `within`, if any takes one.
+fn Workload.first(self, kind: Kind, within: Span) -> Span? {
+  claim every minute in within.start..within.end {
+    if @work().has(kind, minute) { result is some(found) and found.start <= minute }
+  }
+
+  claim if result is some(found) {
+    found.overlaps(within) and every minute in found.start..found.end { @work().has(kind, minute) }
+  }
+
+  match kind {
+    :other => @first_other_work(within)
+    :paid => @first_shift(within)
+  }
+}
+
+fn Workload.first_other_work(self, within: Span) -> Span? {
+  var first: Span? = none
+  for commitment in @seeker.commitments {
+    times = commitment.work_times() else continue
+    first = earlier(first, times.first_overlap(within))
+  }
+
+  first
+}
+
+fn Workload.first_shift(self, within: Span) -> Span? {
+  var first: Span? = none
+  for day in within.start.floor_div(day_minutes) - 1..within.end.floor_div(day_minutes) + 1 {
+    for shift in @by_day[(day - @start).floor_mod(@cycle_days)] {
+      hours = shift.paid_hours(day) else continue
+      if hours.overlaps(within) { first = earlier(first, hours) }
+    }
+  }
+
+  first
+}
+
+fn earlier(one: Span?, other: Span?) -> Span? {
+  if one is some(a) and other is some(b) and b.start < a.start { other } else { one else other }
+}
+
+fn Workload.minutes(self, kind: Kind, within: Span) -> Int {
+  claim result == @work().minutes(kind, within.start, within.end)
+
+  var minutes = 0, from = within.start
+  while from < within.end {
+    left = Span { start: from, end: within.end }
+    found = @first(kind, left) else break
+    minutes += found.shared_minutes(left)
+    from = min(found.end, within.end)
+  }
+
+  minutes
+}
+
+// All the other work of `week`, and the job's paid minutes in it up to `until`.
+pub fn Workload.total(self, week: Span, until: Int) -> Int {
+  @minutes(:other, week) + @minutes(:paid, Span { start: week.start, end: until })
+}
+
+// A week with `minutes` of required and other work, of which `over` are past the limit.
+pub data LongWeek { week: Span, minutes: Int, over: Int }
+
+// Lists the weeks in which the shift adds a minute that's over the limit.
+pub fn Workload.long_weeks(self, shift: Shift, day: Int) -> List<LongWeek> {
+  claim result.is_empty() == @work().keeps_week(shift, day)
+
+  limit = @seeker.longest_week else return []
+  paid = shift.paid_hours(day) else return []
+  first = week_around(paid.start)
+  var long = List<LongWeek>()
+  for week in [first, first.days_later(7)] {
+    if week.overlaps(paid) and @total(week, min(paid.end, week.end)) > limit {
+      minutes = @total(week, week.end)
+      long.push(LongWeek { week, minutes, over: minutes - limit })
+    }
+  }
+
+  long
+}
