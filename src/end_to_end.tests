@@ -112,6 +112,7 @@ fn kinds_in(verdict: Verdict) -> List<Text> {
       :short_sleep(_, 0) => "no sleep"
       :short_sleep(_, _) => "some sleep"
       :long_week(_) => "long week"
+      :long_day(_) => "long day"
     })
     :unchecked(_) => ["unchecked"]
   }

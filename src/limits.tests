@@ -7,10 +7,12 @@ fn person(fields: [Text]) -> Text {
 }
 
 fn week(minutes: Int) -> Text { "\"longest_week\": {minutes}" }
+fn day(minutes: Int) -> Text { "\"longest_day\": {minutes}" }
+fn rest(minutes: Int) -> Text { "\"shortest_rest\": {minutes}" }
 fn commitments(entries: [Text]) -> Text { "\"commitments\": [{entries.join(", ")}]" }
 
 fn on_days(days: [Int], from: Str, to: Str, is_optional: Bool = false) -> List<Text> {
-  days.map(day => shift(from, to, day, is_optional))
+  days.map(number => shift(from, to, number, is_optional))
 }
 
 fn with_break(entry: Str, minutes: Int) -> Text {
@@ -116,12 +118,87 @@ test "a sleep-in is work, and a job fits if it adds nothing to the week that thi
     == ["0.00 paid hours a week"]
 }
 
+test "a close and the next open are one working day, unless there's a rest between them" {
+  rota = board([shift("14:00", "22:00", 1), shift("06:00", "14:00", 2)])
+  expect outcome(person([day(780)]), rota) == [
+    "clashes on 2 of 2 required shifts",
+    "Mon 2027-01-11 14:00-22:00  too long a day: 24 h, Mon 14:00-Tue 14:00, with no rest of 11 h",
+    "Tue 2027-01-12 06:00-14:00  too long a day: 24 h, Mon 14:00-Tue 14:00, with no rest of 11 h",
+  ]
+  expect outcome(person([day(780), rest(480)]), rota) == ["16.00 paid hours a week"]
+  expect outcome(person([day(780), rest(481)]), rota)[0] == "clashes on 2 of 2 required shifts"
+}
+
+test "a working day runs across turns of the rota" {
+  rota = board([shift("14:00", "22:00", 7), shift("06:00", "14:00", 1)])
+  expect outcome(person([day(780)]), rota) == [
+    "clashes on 2 of 2 required shifts",
+    "Mon 2027-01-11 06:00-14:00  too long a day: 24 h, Sun 14:00-Mon 14:00, with no rest of 11 h",
+    "Sun 2027-01-17 14:00-22:00  too long a day: 24 h, Sun 14:00-Mon 14:00, with no rest of 11 h",
+  ]
+}
+
+test "a working day includes its gaps" {
+  expect outcome(person([day(780)]), board([shift("07:00", "10:00"), shift("16:00", "20:00")]))
+    == ["7.00 paid hours a week"]
+  expect outcome(person([day(780)]), board([shift("07:00", "10:00"), shift("16:00", "20:01")])) == [
+    "clashes on 2 of 2 required shifts",
+    "Mon 2027-01-11 07:00-10:00  too long a day: 13 h 1 min, Mon 07:00-20:01, with no rest of 11 h",
+    "Mon 2027-01-11 16:00-20:01  too long a day: 13 h 1 min, Mon 07:00-20:01, with no rest of 11 h",
+  ]
+}
+
+fn the_pub(from: Str) -> Text {
+  commitments([
+    `{"name": "the pub", "weekdays": ["mon"], "is_work": true, "to": "22:00", "from": "`
+      + from
+      + `"}`,
+  ])
+}
+
+test "other work is part of a working day, but one that's too long alone rules nothing out" {
+  expect outcome(person([day(720), the_pub("18:00")]), board([shift("09:00", "13:00")])) == [
+    "clashes on 1 of 1 required shift",
+    "Mon 2027-01-11 09:00-13:00  too long a day: 13 h, Mon 09:00-22:00, with no rest of 11 h",
+  ]
+  pub_hours = the_pub(each("18:00", "08:00"))
+  expect outcome(person([day(720), pub_hours]), board([shift("09:00", "13:00", 2)]))
+    == ["4.00 paid hours a week"]
+}
+
+test "a working day may never end, or last for over a week" {
+  every_day = on_days([1, 2, 3, 4, 5, 6, 7], "07:30", "21:30")
+  lines = outcome(person([day(1440)]), board(every_day))
+  expect lines[0] == "clashes on 7 of 7 required shifts" and lines.size == 8
+  expect lines[1..].all(line => line.ends_with("  too long a day: there's never a rest of 11 h"))
+  expect ranked(person([day(1440)]), board(every_day))[3..]
+    == ["   Mon 2027-01-11 07:30-21:30  too long a day: there's never a rest of 11 h (+6 more)"]
+
+  expect outcome(person([day(1440)]), board(every_day + [shift("07:30", "21:30", 8)], 14))[8]
+    == "Mon 2027-01-18 07:30-21:30  too long a day: 182 h, Mon 07:30-Mon 21:30, 7 days later, with no rest of 11 h"
+}
+
+test "a shift that clashes for another reason still counts, and the limits come last" {
+  rota = board([shift("17:00", "19:00"), shift("09:00", "10:00")])
+  expect outcome(person([week(360), day(720), the_pub("18:00")]), rota)[1..] == [
+    "Mon 2027-01-11 17:00-19:00  overlaps the pub: you'd be away for 1 h 15 min of Mon 18:00-22:00",
+    "Mon 2027-01-11 17:00-19:00  too many hours: 7 h of work in the week of Mon 2027-01-11, 1 h over your limit",
+    "Mon 2027-01-11 17:00-19:00  too long a day: 13 h, Mon 09:00-22:00, with no rest of 11 h",
+    "Mon 2027-01-11 09:00-10:00  too long a day: 13 h, Mon 09:00-22:00, with no rest of 11 h",
+  ]
+}
+
 test "a limit that makes no sense is refused, by name" {
   (field, name) = each(
     (week(-1), "longest_week"),
     (week(10081), "longest_week"),
     (`"longest_week": 1.5`, "longest_week"),
     (`"longest_week": null`, "longest_week"),
+    (day(0), "longest_day"),
+    (day(1441), "longest_day"),
+    ("{day(780)}, {rest(0)}", "shortest_rest"),
+    ("{day(780)}, {rest(1441)}", "shortest_rest"),
+    (rest(660), "shortest_rest"),
     (
       commitments([every_other_saturday("a", "10:00", "16:00").replace("true", `"yes"`)]),
       "is_work",

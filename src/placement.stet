@@ -10,7 +10,7 @@ import ./workable {
   spares_sleep, has_room_to_sleep, is_undisturbed, is_away_during, way_there, way_back,
   required_work,
 }
-import ./workload { LongWeek, Workload }
+import ./workload { LongDay, LongWeek, Workload }
 
 // The rota's first day falls on the day `start`.
 pub type Placement {
@@ -59,6 +59,7 @@ pub type Obstacle =
   | commitment(name: Text, time: Span)
   | short_sleep(window: Span, minutes_left: Int)
   | long_week(LongWeek)
+  | long_day(LongDay)
 
 // A required shift that can't be worked, and why.
 pub data Clash { trip: Trip, obstacles: List<Obstacle> }
@@ -206,24 +207,34 @@ pub fn Placement.workload(self) -> Workload {
   Workload(@seeker, @rota.shifts, @rota.cycle_days, @start)
 }
 
-fn Placement.broken_limits(self, trip: Trip, workload: Workload) -> List<Obstacle> {
+// `long_day` is the trip's working day, if that's too long.
+fn Placement.broken_limits(
+  self,
+  trip: Trip,
+  workload: Workload,
+  long_day: LongDay?,
+) -> List<Obstacle> {
   proved require identical(workload.work(), required_work(@seeker, @rota, @start))
+  proved require (long_day is none) == workload.work().keeps_day(trip.shift, trip.day)
   claim result.is_empty() == workload.work().keeps_limits(trip.shift, trip.day)
   claim @are_real(result, trip)
 
-  workload.long_weeks(trip.shift, trip.day).map(week => Obstacle.long_week(week))
+  var broken = workload.long_weeks(trip.shift, trip.day).map(week => Obstacle.long_week(week))
+  if long_day is some(day) { broken.push(:long_day(day)) }
+  broken
 }
 
-fn Placement.obstacles(self, trip: Trip, workload: Workload) -> List<Obstacle> {
+fn Placement.obstacles(self, trip: Trip, workload: Workload, long_day: LongDay?) -> List<Obstacle> {
   proved require @is_timed_right(trip)
   proved require identical(workload.work(), required_work(@seeker, @rota, @start))
+  proved require (long_day is none) == workload.work().keeps_day(trip.shift, trip.day)
   claim result.is_empty() == @can_work(trip)
   claim @are_real(result, trip)
 
   @missing_buses(trip)
     + @broken_commitments(trip)
     + @short_sleeps(trip)
-    + @broken_limits(trip, workload)
+    + @broken_limits(trip, workload, long_day)
 }
 
 pub spec fn Placement.can_work(self, trip: Trip) -> Bool {
@@ -234,7 +245,8 @@ pub spec fn Placement.are_real(self, obstacles: [Obstacle], trip: Trip) -> Bool 
   every obstacle in obstacles { @is_real(obstacle, trip) }
 }
 
-// The obstacle is in the trip's way. This doesn't cover the nearest buses or the sleep that's left.
+// The obstacle is in the trip's way. This doesn't cover the nearest buses, the sleep that's left,
+// or the figures of a week or a day.
 pub spec fn Placement.is_real(self, obstacle: Obstacle, trip: Trip) -> Bool {
   match obstacle {
     :no_bus(:to_work, _) => way_there(@seeker, @route, @rota, trip.shift, trip.day) is :no_bus
@@ -251,6 +263,7 @@ pub spec fn Placement.is_real(self, obstacle: Obstacle, trip: Trip) -> Bool {
         and not has_room_to_sleep(@seeker, @route, @rota, @start, night)
     }
     :long_week(_) => not required_work(@seeker, @rota, @start).keeps_week(trip.shift, trip.day)
+    :long_day(_) => not required_work(@seeker, @rota, @start).keeps_day(trip.shift, trip.day)
   }
 }
 
@@ -288,6 +301,7 @@ pub fn Placement.clashes(self, days: CycleDays) -> List<Clash> {
   var clashes = List<Clash>()
   trips = @trips(@start, days, is_required: true)
   workload = @workload()
+  var last_long_day: LongDay? = none
   for index, trip in trips {
     invariant every clash in clashes { @is_clash(clash) and trips[..index].has(clash.trip) }
     invariant every done in trips[..index] {
@@ -296,7 +310,8 @@ pub fn Placement.clashes(self, days: CycleDays) -> List<Clash> {
 
     invariant has_no_repeats(clashes.map(clash => clash.trip))
 
-    obstacles = @obstacles(trip, workload)
+    long_day = workload.long_day(trip.shift, trip.day, days, edit last_long_day)
+    obstacles = @obstacles(trip, workload, long_day)
     if not obstacles.is_empty() { clashes.push(Clash { trip, obstacles }) }
   }
 

@@ -139,6 +139,7 @@ fn cause(obstacle: Obstacle) -> Text {
     :commitment(name, _) => "overlaps {name}"
     :short_sleep(_, _) => "too little sleep"
     :long_week(_) => "too many hours"
+    :long_day(_) => "too long a day"
   }
 }
 
@@ -152,6 +153,11 @@ fn clash_line(trip: Trip, obstacle: Obstacle) -> Text {
     :long_week(long) => {
       monday = date(long.week.start.floor_div(day_minutes))
       "{duration(long.minutes)} of work in the week of {monday}, {duration(long.over)} over your limit"
+    }
+    :long_day(long) => match long.hours {
+      some(hours) =>
+        "{duration(hours.minutes())}, {span(hours)}, with no rest of {duration(long.rest)}"
+      none => "there's never a rest of {duration(long.rest)}"
     }
   }
 

@@ -32,6 +32,11 @@ pub const default_longest_stay = 120
 
 pub type UpToAWeek = Int where 0 <= it <= week_minutes
 
+pub const default_shortest_rest = 660
+
+// Work with less than `shortest_rest` between is one working day, which may last `minutes` at most.
+pub data DayLimit { minutes: UpToADay, shortest_rest: UpToADay = default_shortest_rest }
+
 pub data Seeker {
   sleep: Sleep,
   commitments: List<Commitment>,
@@ -41,6 +46,7 @@ pub data Seeker {
   longest_stay: StayMinutes = default_longest_stay,
   // The most that other work and the job's paid minutes may add up to, from Monday to Sunday.
   longest_week: UpToAWeek? = none,
+  longest_day: DayLimit? = none,
 }
 
 // Timetables repeat every week, and sleep every day.

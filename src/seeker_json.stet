@@ -1,6 +1,9 @@
 // Reads a seeker's sleep, commitments and travel. README.md describes the format.
 import json { Json }
-import ./seeker { Commitment, Seeker, Sleep, StayMinutes, UpToAWeek, default_longest_stay }
+import ./seeker {
+  Commitment, DayLimit, Seeker, Sleep, StayMinutes, UpToAWeek, default_longest_stay,
+  default_shortest_rest,
+}
 import ./timeline {
   CycleDays, Date, Hours, Repeating, Span, UpToADay, day_minutes, longest_cycle_days,
 }
@@ -19,6 +22,10 @@ pub fn read_seeker(source: [u8]) -> Seeker {
     routes: Map.of_pairs(entry.travel.map((site, route) => (site, route.route()))),
     longest_stay: entry.longest_stay,
     longest_week: entry.longest_week,
+    longest_day: entry.longest_day.map(minutes => DayLimit {
+      minutes,
+      shortest_rest: entry.shortest_rest else default_shortest_rest,
+    }),
   }
 }
 
@@ -28,7 +35,9 @@ data SeekerEntry {
   travel: Map<Text, RouteEntry>,
   longest_stay: StayMinutes = default_longest_stay,
   longest_week: UpToAWeek?,
-}
+  longest_day: UpToADay?,
+  shortest_rest: UpToADay?,
+} where shortest_rest is none or longest_day is not none, "shortest_rest needs a longest_day"
 
 SeekerEntry is Json { null_is_none = false }
 

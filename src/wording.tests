@@ -164,6 +164,10 @@ fn reason(trip: Trip, obstacle: Obstacle) -> Text {
     :short_sleep(window, left) =>
       "too little sleep: at most {length(left)} unbroken in {stretch(window)}"
     :long_week(long) => "too many hours: {length(long.minutes)} of work in the week of {date(long.week.start / 1440)}, {length(long.over)} over your limit"
+    :long_day(long) => {
+      hours = long.hours else return "too long a day: there's never a rest of {length(long.rest)}"
+      "too long a day: {length(hours.end - hours.start)}, {stretch(hours)}, with no rest of {length(long.rest)}"
+    }
   }
 }
 

@@ -4,16 +4,17 @@ import ./posting { Shift }
 import ./seeker { Seeker }
 import ./timeline { CycleDays, week_position }
 
-// Which minutes to count: the seeker's other work, or those that the job pays for.
-pub type Kind = other | paid
+// Which minutes to count: the seeker's other work, those that the job pays for, or all of both
+// with the unpaid breaks.
+pub type Kind = other | paid | all
 
 // A seeker's other work, and the required ones of `shifts`. Those come round every `cycle_days`,
 // both before and after their first day falls on `start`.
 pub spec data Work { seeker: Seeker, shifts: List<Shift>, cycle_days: CycleDays, start: Int }
 
 pub spec fn Work.has(self, kind: Kind, minute: Int) -> Bool {
-  (kind is :other and is_other_work(@seeker, minute))
-    or (kind is :paid and @is_on_shift(kind, minute))
+  (kind is not :paid and is_other_work(@seeker, minute))
+    or (kind is not :other and @is_on_shift(kind, minute))
 }
 
 pub spec fn is_other_work(seeker: Seeker, minute: Int) -> Bool {
@@ -60,8 +61,27 @@ pub spec fn Work.keeps_week(self, shift: Shift, day: Int) -> Bool {
   }
 }
 
+pub spec fn Work.is_rest(self, from: Int, to: Int) -> Bool {
+  every minute in from..to { not @has(:all, minute) }
+}
+
+// One rest ends by `from`, another begins at `to` or later, and they're at most `longest` apart.
+pub spec fn Work.has_rests_around(self, from: Int, to: Int, rest: Int, longest: Int) -> Bool {
+  any first in to - longest..=from {
+    @is_rest(first - rest, first)
+      and any last in to..=first + longest { @is_rest(last, last + rest) }
+  }
+}
+
+// The working day that the shift is part of isn't too long.
+pub spec fn Work.keeps_day(self, shift: Shift, day: Int) -> Bool {
+  limit = @seeker.longest_day else return true
+  hours = shift.hours
+  @has_rests_around(hours.start_on(day), hours.end_on(day), limit.shortest_rest, limit.minutes)
+}
+
 pub spec fn Work.keeps_limits(self, shift: Shift, day: Int) -> Bool {
   opaque
 
-  @keeps_week(shift, day)
+  @keeps_week(shift, day) and @keeps_day(shift, day)
 }

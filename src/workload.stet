@@ -1,7 +1,7 @@
 // Measures a job's shifts, along with the seeker's other work, against the seeker's limits.
 import ./posting { Shift }
 import ./seeker { Seeker }
-import ./timeline { CycleDays, Span, day_minutes, week_around }
+import ./timeline { CycleDays, Span, UpToADay, day_minutes, week_around }
 import ./work { Kind, Work }
 
 // The required ones of `shifts` come round every `cycle_days`, and their first day falls on
@@ -57,7 +57,8 @@ fn Workload.first(self, kind: Kind, within: Span) -> Span? {
 
   match kind {
     :other => @first_other_work(within)
-    :paid => @first_shift(within)
+    :paid => @first_shift(kind, within)
+    :all => earlier(@first_other_work(within), @first_shift(kind, within))
   }
 }
 
@@ -71,12 +72,12 @@ fn Workload.first_other_work(self, within: Span) -> Span? {
   first
 }
 
-fn Workload.first_shift(self, within: Span) -> Span? {
+fn Workload.first_shift(self, kind: Kind, within: Span) -> Span? {
   var first: Span? = none
   for day in within.start.floor_div(day_minutes) - 1..within.end.floor_div(day_minutes) + 1 {
     for shift in @by_day[(day - @start).floor_mod(@cycle_days)] {
-      hours = shift.paid_hours(day) else continue
-      if hours.overlaps(within) { first = earlier(first, hours) }
+      counted = if kind is :paid { shift.paid_hours(day) } else { shift.hours.on(day) }
+      if counted is some(hours) and hours.overlaps(within) { first = earlier(first, hours) }
     }
   }
 
@@ -125,4 +126,49 @@ pub fn Workload.long_weeks(self, shift: Shift, day: Int) -> List<LongWeek> {
   }
 
   long
+}
+
+// Returns the working day that `hours` are part of, or would be if they were worked. Returns none
+// if that's longer than `longest`.
+pub fn Workload.working_day(self, hours: Span, rest: UpToADay, longest: Int) -> Span? {
+  claim (result is not none) == @work().has_rests_around(hours.start, hours.end, rest, longest)
+
+  var start = hours.start, end = hours.end
+  while end - start <= longest {
+    if @first(:all, Span { start: start - rest, end: start }) is some(before) {
+      start = before.start
+    } else if @first(:all, Span { start: end, end: end + rest }) is some(after) {
+      end = after.end
+    } else {
+      return Span { start, end }
+    }
+  }
+
+  none
+}
+
+// A working day that's too long. `hours` is none if it never ends.
+pub data LongDay { hours: Span?, rest: UpToADay }
+
+// Returns the shift's working day if that's too long. All the work repeats after `days`. A working
+// day may take years of shifts, so `known` keeps the last that was measured.
+pub fn Workload.long_day(
+  self,
+  shift: Shift,
+  day: Int,
+  days: CycleDays,
+  edit known: LongDay?,
+) -> LongDay? {
+  claim (result is none) == @work().keeps_day(shift, day)
+
+  limit = try @seeker.longest_day
+  hours = shift.hours.on(day)
+  rest = limit.shortest_rest
+  if @working_day(hours, rest, limit.minutes) is not none { return none }
+  if known is some(long) and (long.hours is not some(times) or times.overlaps(hours)) {
+    return long
+  }
+
+  known = LongDay { hours: @working_day(hours, rest, days * day_minutes), rest }
+  known
 }
