@@ -55,6 +55,7 @@ fn best_offers(take offers: List<Offer>) -> List<Offer> {
 }
 
 // The optional trips that might be made before one night's sleep, and the times that it could take.
+// The first of those is the earliest.
 pub data Waking { trips: List<Trip>, sleeps: List<Span> } where sleeps.size > 0
 
 // The most that can be earned up to some sleep, and which of the last night's sleeps that takes.

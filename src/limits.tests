@@ -188,6 +188,54 @@ test "a shift that clashes for another reason still counts, and the limits come 
   ]
 }
 
+test "the optional shifts that fill a week best are counted, and not the longest" {
+  rota = board(on_days([1], "08:00", "20:00", true) + on_days([2, 3], "09:00", "19:00", true))
+  expect outcome(person([week(1200)]), rota) == ["20.00 paid hours a week, 20.00 of them optional"]
+}
+
+test "an optional shift counts only if its working day stays short enough" {
+  rota = board([
+    shift("06:00", "14:00", 2),
+    shift("14:00", "22:00", 1, true),
+    shift("14:00", "19:00", 2, true),
+    shift("14:00", "20:00", 2, true),
+  ])
+  expect outcome(person([day(780)]), rota) == ["13.00 paid hours a week, 5.00 of them optional"]
+}
+
+fn bank() -> Text {
+  all = [1, 2, 3, 4, 5, 6, 7]
+  board(on_days(all, "07:00", "14:30", true) + on_days(all, "14:30", "22:00", true))
+}
+
+test "a bank of optional shifts pays only what the limits allow" {
+  expect outcome(person([]), bank()) == ["105.00 paid hours a week, 105.00 of them optional"]
+  expect outcome(person([day(780)]), bank()) == ["52.50 paid hours a week, 52.50 of them optional"]
+  expect outcome(each(person([week(2400)]), person([week(2400), day(780)])), bank())
+    == ["37.50 paid hours a week, 37.50 of them optional"]
+}
+
+test "a bank ranks below a job that fills the week better" {
+  office = board(on_days([1, 2, 3, 4, 5], "09:00", "17:00")).trim_prefix(`{"postings": [`)
+  both = bank().replace(`"job"`, `"bank"`).trim_suffix("]}") + ", " + office
+  expect ranked(person([week(2400)]), both).filter(line => line.contains("paid")) == [
+    "1. Job (job): 40.00 paid hours a week",
+    "2. Job (bank): 37.50 paid hours a week, 37.50 of them optional",
+  ]
+}
+
+test "the last optional shift of a cycle shares a working day, and a week, with the first" {
+  close_and_open = board([shift("14:00", "22:00", 7, true), shift("06:00", "13:00", 1, true)])
+  expect outcome(person([day(780)]), close_and_open)
+    == ["8.00 paid hours a week, 8.00 of them optional"]
+
+  nights = board([shift("22:00", "06:00", 14, true), shift("22:00", "05:00", 2, true)], 14)
+  expect outcome(day_sleeper([week(780)]), nights)
+    == ["7.50 paid hours a week, 7.50 of them optional"]
+  expect outcome(day_sleeper([week(779)]), nights)
+    == ["4.00 paid hours a week, 4.00 of them optional"]
+}
+
 test "a limit that makes no sense is refused, by name" {
   (field, name) = each(
     (week(-1), "longest_week"),

@@ -4,6 +4,7 @@ import ./placement { Placement, Trip, are_apart, has_no_repeats }
 import ./posting
 import ./proofs/multiples
 import ./seeker { Seeker }
+import ./shortlist { Shortlist }
 import ./timeline { CycleDays, Span, day_minutes }
 import ./workable {
   always_works, commitments_allow_sleep, has_travel, is_cut_short, is_due, keeps_commitments,
@@ -111,7 +112,7 @@ pub fn best_plan(placement: Placement, days: CycleDays) -> Plan {
   claim are_apart(result.trips, days)
 
   start = placement.start
-  sleeps = best_sleeps(placement, days)
+  (sleeps, shortlist) = best_sleeps(placement, days)
   prove every night in start - 2..start + days + 2 {
     if always_works(placement.seeker, placement.route, placement.rota, start) {
       workable.has_room_to_sleep(placement.seeker, placement.route, placement.rota, start, night)
@@ -121,8 +122,10 @@ pub fn best_plan(placement: Placement, days: CycleDays) -> Plan {
     job_cuts_no_night_short(placement, night)
   }
 
-  offered = optional_trips(placement, start, days)
-    .filter(trip => is_clear_of_sleep(placement, trip, sleeps))
+  offered = optional_trips(placement, start, days).filter(
+    trip => is_clear_of_sleep(placement, trip, sleeps)
+      and (shortlist is not some(list) or list.has(trip))
+  )
 
   // The cycle's last shift may overlap its first, so it's cut open at a sleep, which none crosses.
   chosen = best_paid.choose_trips(
@@ -187,14 +190,21 @@ fn optional_trips(placement: Placement, first_day: Int, days: Int) -> List<Trip>
   })
 }
 
-fn best_sleeps(placement: Placement, days: CycleDays) -> List<Span> {
+// If the seeker has limits, the sleeps come with the only optional shifts that may be counted.
+fn best_sleeps(placement: Placement, days: CycleDays) -> (List<Span>, Shortlist?) {
   proved require repeat_together(placement.seeker, placement.rota, days)
 
-  claim result.size == days + 4 and sleeps_repeat(result, days)
-  claim are_sleep_choices(placement, result)
+  claim result.0.size == days + 4 and sleeps_repeat(result.0, days)
+  claim are_sleep_choices(placement, result.0)
 
   nights = List.filled_by(days, index => waking_before(placement, placement.start - 2 + index))
-  chosen = best_paid.choose_sleeps(nights)
+  shortlist = if placement.seeker.has_limits() {
+    some(Shortlist(placement.workload(), nights, placement.start - 2))
+  } else {
+    none
+  }
+
+  chosen = shortlist?.sleeps else best_paid.choose_sleeps(nights)
   cycle = List.filled_by(days, index => nights[index].sleeps[chosen[index]])
   next = List.filled_by(4, index => cycle[index].days_later(days))
   prove every index, sleep in next {
@@ -203,7 +213,7 @@ fn best_sleeps(placement: Placement, days: CycleDays) -> List<Span> {
     sleep_choice_repeats(placement, days, placement.start - 2 + index, cycle[index], sleep)
   }
 
-  cycle + next
+  (cycle + next, shortlist)
 }
 
 // Sleeping later than need be only helps if it makes room for a shift beforehand. So the times

@@ -49,6 +49,8 @@ pub data Seeker {
   longest_day: DayLimit? = none,
 }
 
+pub fn Seeker.has_limits(self) -> Bool { @longest_week is not none or @longest_day is not none }
+
 // Timetables repeat every week, and sleep every day.
 pub spec fn Seeker.repeats_after(self, days: Int) -> Bool {
   days % 7 == 0 and every commitment in @commitments { days % commitment.times.cycle_days == 0 }
