@@ -7,10 +7,11 @@ import ./night { ShortNight }
 import ./placement { Obstacle }
 import ./plan { Plan }
 import ./posting { Posting, Shift }
-import ./seeker { Commitment, Seeker, Sleep }
+import ./seeker { Commitment, DayLimit, Seeker, Sleep }
 import ./timeline { Hours, Repeating, Span }
 import ./travel { Bus, Direction, Leg, NearestBuses, Route, Timetable }
 import ./verdict { Miss, Verdict, assess }
+import ./workload { LongDay, LongWeek }
 
 data Worked {
   start: Int,
@@ -53,11 +54,10 @@ fn is_blank(calendar: [u8], from: Int, to: Int) -> Bool {
   true
 }
 
-fn Model.calendar(self, includes: fn(Commitment) -> Bool) -> List<u8> {
+fn Model.calendar(self, times_of: fn(Commitment) -> Span?) -> List<u8> {
   var calendar = List.filled(@days * 1440, u8(0))
   for commitment in @seeker.commitments {
-    if not includes(commitment) { continue }
-    first = commitment.times.span
+    first = times_of(commitment) else continue
     for day in 0..@days by commitment.times.cycle_days {
       paint(edit calendar, first.start + day * 1440, first.end + day * 1440)
     }
@@ -162,26 +162,102 @@ fn Model.shifts(self, start: Int, is_required: Bool) -> List<Worked> {
 }
 
 // Each calendar counts the things that take each minute, so that a shift can be taken off again.
-data Diary { sleep: Sleep, committed: List<u8>, awake: List<u8>, working: List<u8>, away: List<u8> }
+data Diary {
+  sleep: Sleep,
+  longest_week: Int?,
+  longest_day: DayLimit?,
+  committed: List<u8>,
+  awake: List<u8>,
+  working: List<u8>,
+  away: List<u8>,
+  other_work: List<u8>,
+  // The minutes of other work, and of the job's pay, in each week from `monday`.
+  weeks: List<Int>,
+}
 
 fn Model.diary(self) -> Diary {
+  other_work = @calendar(one => one.work)
+  var weeks = List.filled(@days / 7, 0)
+  if @seeker.longest_week is not none {
+    for minute, count in other_work {
+      if count > 0 { weeks[week_of(minute).floor_mod(weeks.size)] += 1 }
+    }
+  }
+
   Diary {
     sleep: @seeker.sleep,
-    committed: @calendar(_ => true),
-    awake: @calendar(one => not one.allows_sleep),
-    working: @calendar(_ => false),
-    away: @calendar(_ => false),
+    longest_week: @seeker.longest_week,
+    longest_day: @seeker.longest_day,
+    committed: @calendar(one => some(one.times.span)),
+    awake: @calendar(one => if one.allows_sleep { none } else { some(one.times.span) }),
+    working: @calendar(_ => none),
+    away: @calendar(_ => none),
+    other_work,
+    weeks,
   }
 }
+
+fn week_of(minute: Int) -> Int { (minute - monday * 1440).floor_div(7 * 1440) }
 
 fn Diary.add(edit self, shift: Worked) {
   paint(edit @working, shift.start, shift.end)
   paint(edit @away, shift.leave, shift.back)
+  @count_pay(shift, 1)
 }
 
 fn Diary.remove(edit self, shift: Worked) {
   erase(edit @working, shift.start, shift.end)
   erase(edit @away, shift.leave, shift.back)
+  @count_pay(shift, -1)
+}
+
+fn Diary.count_pay(edit self, shift: Worked, change: Int) {
+  if @longest_week is none { return }
+  for minute in shift.end - shift.paid..shift.end {
+    @weeks[week_of(minute).floor_mod(@weeks.size)] += change
+  }
+}
+
+// Lists the weeks that the shift is paid in, and that have too much work in all.
+fn Diary.full_weeks(self, shift: Worked) -> List<LongWeek> {
+  limit = @longest_week else return []
+  if shift.paid == 0 { return [] }
+  var full = List<LongWeek>()
+  for week in week_of(shift.end - shift.paid)..=week_of(shift.end - 1) {
+    start = (monday + 7 * week) * 1440
+    minutes = @weeks[week.floor_mod(@weeks.size)]
+    if minutes > limit {
+      full.push(LongWeek {
+        week: Span { start, end: start + 7 * 1440 },
+        minutes,
+        over: minutes - limit,
+      })
+    }
+  }
+
+  full
+}
+
+// Watches the clock from a minute of work, forwards or backwards, and returns the last one before a
+// rest. Returns none if it goes all round the calendar.
+fn Diary.last_before_rest(self, from: Int, step: Int, rest: Int) -> Int? {
+  var last = from, minute = from
+  while (minute - last).abs() < rest {
+    minute += step
+    at = minute.floor_mod(@working.size)
+    if @working[at] > 0 or @other_work[at] > 0 { last = minute }
+    if (last - from).abs() > @working.size { return none }
+  }
+
+  last
+}
+
+fn Diary.long_day(self, shift: Worked) -> LongDay? {
+  DayLimit { minutes, shortest_rest: rest } = try @longest_day
+  first = @last_before_rest(shift.start, -1, rest) else return LongDay { hours: none, rest }
+  last = @last_before_rest(shift.start, 1, rest) else panic("a rest comes round again")
+  if last + 1 - first <= minutes { return none }
+  LongDay { hours: Span { start: first, end: last + 1 }, rest }
 }
 
 // Lists the sleep windows that the shift takes a minute of.
@@ -226,7 +302,12 @@ fn Diary.try_add(edit self, shift: Worked) -> Bool {
   if not shift.has_travel or not is_blank(@committed, shift.leave, shift.back) { return false }
   if not is_blank(@working, shift.start, shift.end) { return false }
   @add(shift)
-  if @windows_reached(shift).all(window => @longest_sleep(window) >= @sleep.minutes) { return true }
+  if @windows_reached(shift).all(window => @longest_sleep(window) >= @sleep.minutes)
+      and @full_weeks(shift).is_empty()
+      and @long_day(shift) is none {
+    return true
+  }
+
   @remove(shift)
   false
 }
@@ -338,12 +419,12 @@ fn Dice.posting(edit self) -> Posting {
 fn Model.clashes(self, edit diary: Diary, start: Int) -> List<(Worked, List<Obstacle>)> {
   required = @shifts(start, is_required: true).sorted_by(shift => shift.start.floor_div(1440))
   for shift in required { diary.add(shift) }
-  clashes = required.map(shift => (shift, @obstacles(diary, shift)))
+  clashes = required.map(shift => (shift, @obstacles(diary, start, shift)))
   for shift in required { diary.remove(shift) }
   clashes.filter(((_, obstacles)) => not obstacles.is_empty())
 }
 
-fn Model.obstacles(self, diary: Diary, shift: Worked) -> List<Obstacle> {
+fn Model.obstacles(self, diary: Diary, start: Int, shift: Worked) -> List<Obstacle> {
   var found = List<Obstacle>()
   if @route.there is :by_bus(buses) and @leave_for(shift.start) is none and not shift.stays_before {
     found.push(:no_bus(:to_work, nearest(buses, shift.start, one => shift.start - one.end)))
@@ -364,7 +445,26 @@ fn Model.obstacles(self, diary: Diary, shift: Worked) -> List<Obstacle> {
     if left < @seeker.sleep.minutes { found.push(:short_sleep(window, left)) }
   }
 
+  // The shift added a minute over the limit if the week would still be over without the later ones.
+  for full in diary.full_weeks(shift) {
+    if full.over > @paid_between(start, shift.end, full.week.end) { found.push(:long_week(full)) }
+  }
+
+  if diary.long_day(shift) is some(long) { found.push(:long_day(long)) }
   found
+}
+
+// Adds up the required shifts' pay, in this combined cycle and those on either side.
+fn Model.paid_between(self, start: Int, from: Int, to: Int) -> Int {
+  var paid = 0
+  for turn in start - @days..start + 3 * @days by @posting.rota.cycle_days {
+    for shift in @posting.rota.shifts.filter(one => one.is_required) {
+      first = begins(shift, turn)
+      paid += max(min(first + shift.hours.minutes, to) - max(first + shift.unpaid_minutes, from), 0)
+    }
+  }
+
+  paid
 }
 
 // `spare` is negative for a bus that's missed. Of two that tie, the first in the timetable is
@@ -467,10 +567,14 @@ pub fn Model.check_sleeps(self, plan: Plan, stretches: [Span]) {
   }
 }
 
+pub fn draw_model(seed: Int) -> Model {
+  var dice = Dice.new(seed)
+  Model.new(dice.seeker(), dice.posting())
+}
+
 // Returns true if the job fits.
 fn check_against_model(seed: Int) -> Bool {
-  var dice = Dice.new(seed)
-  model = Model.new(dice.seeker(), dice.posting())
+  model = draw_model(seed)
   verdict = assess(model.seeker, model.posting)
   model.check(verdict)
   verdict is :fit(_)
@@ -489,7 +593,7 @@ test "the model's cases have plenty of both fits and misses" {
 
 // Each shift here can move a sleep that then squeezes the next, so one choice runs through many
 // nights.
-fn check_crowded_week(seed: Int) {
+pub fn draw_crowded_week(seed: Int) -> Model {
   var dice = Dice.new(seed)
   window = Hours { start: dice.minutes(0, 1439), minutes: dice.minutes(900, 1440) }
   sleep = Sleep { window, minutes: dice.minutes(420, 660) }
@@ -501,12 +605,15 @@ fn check_crowded_week(seed: Int) {
 
   seeker = seeker_with([], walk(dice.minutes(0, 90)), sleep)
   posting = Posting { ..job(7, shifts), latest_start: date(0) }
-  Model.new(seeker, posting).check(assess(seeker, posting))
+  Model.new(seeker, posting)
 }
 
 test "a week that's full of optional shifts pays what the model finds" {
   set_time_limit(120s)
-  for seed in 0..1000 { check_crowded_week(seed) }
+  for seed in 0..1000 {
+    model = draw_crowded_week(seed)
+    model.check(assess(model.seeker, model.posting))
+  }
 }
 
 // Draws a run of shifts with short gaps between them, which often crosses the end of the rota.
