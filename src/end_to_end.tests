@@ -61,8 +61,8 @@ fn check_diary(model: Model, job: Ranked) {
   model.check_sleeps(fit.plan, kept_for_sleep(diary))
 }
 
-fn check_case(seed: Int) -> List<Verdict> {
-  case = draw_case(seed)
+fn check_case(seed: Int, has_limits: Bool = false) -> List<Verdict> {
+  case = draw_case(seed, has_limits)
   postings = read_postings(case.board.json)
   expect postings == case.board.value
 
@@ -86,6 +86,7 @@ fn check_case(seed: Int) -> List<Verdict> {
 test "what's written in the JSON gets the model's verdicts, and they're printed truly" (seed: u32) {
   set_time_limit(120s)
   _ = check_case(seed)
+  _ = check_case(seed, has_limits: true)
 }
 
 test "the written cases have plenty of each kind of verdict and obstacle" {
@@ -98,6 +99,18 @@ test "the written cases have plenty of each kind of verdict and obstacle" {
   }
 
   expect seen.size == 9 and seen.all((_, count) => count >= 100)
+}
+
+test "the written cases with limits have plenty of weeks and days that are too long" {
+  set_time_limit(120s)
+  var seen = Map<Text, Int>()
+  for seed in 0..1000 {
+    for verdict in check_case(seed, has_limits: true) {
+      for kind in kinds_in(verdict) { seen.increment(kind) }
+    }
+  }
+
+  expect seen["long week"] >= 100 and seen["long day"] >= 100 and seen["optional hours"] >= 50
 }
 
 fn kinds_in(verdict: Verdict) -> List<Text> {

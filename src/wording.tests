@@ -21,7 +21,9 @@ fn shift_time(trip: Trip) -> Text { dated(begins(trip), ends(trip)) }
 
 fn stretch(time: Span) -> Text {
   ends_that_day = time.start.floor_mod(1440) + time.end - time.start < 1440
-  "{moment(time.start)}-{if ends_that_day { clock(time.end) } else { moment(time.end) }}"
+  midnights = (time.start.floor_mod(1440) + time.end - time.start) / 1440
+  later = if midnights > 6 { ", {midnights} days later" } else { "" }
+  "{moment(time.start)}-{if ends_that_day { clock(time.end) } else { moment(time.end) }}{later}"
 }
 
 fn length(minutes: Int) -> Text {

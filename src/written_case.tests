@@ -5,7 +5,7 @@ import ./almanac { clock, new_year }
 import ./dice { Dice }
 import ./examples { monday }
 import ./posting { Posting, Rota, Shift, is_double_booked }
-import ./seeker { Commitment, Seeker, Sleep }
+import ./seeker { Commitment, DayLimit, Seeker, Sleep }
 import ./timeline { Repeating, Span }
 import ./travel { Bus, Leg, Route, Timetable }
 
@@ -13,11 +13,11 @@ pub data Written<T> { value: T, json: Text }
 pub data Case { seeker: Written<Seeker>, board: Written<List<Posting>> }
 
 // The cases lie around a new year or the end of February, in years that a calendar could get wrong.
-pub fn draw_case(seed: Int) -> Case {
+pub fn draw_case(seed: Int, has_limits: Bool = false) -> Case {
   var dice = Dice.new(seed)
   year = dice.one_of([1001, 1970, 2000, 2027, 2027, 2028, 2100, 6999])
   today = new_year(year) + dice.one_of([-10, 50])
-  seeker = dice.seeker(today)
+  seeker = dice.seeker(today, has_limits)
   var postings = List<Written<Posting>>()
   for number in 0..=dice.below(3) { postings.push(dice.posting(number, today)) }
   json = object([field("postings", array(postings.map(one => one.json)))])
@@ -54,7 +54,7 @@ fn Dice.days(edit self, cycle_days: Int, most: Int) -> List<Int> {
   days
 }
 
-fn Dice.seeker(edit self, today: Int) -> Written<Seeker> {
+fn Dice.seeker(edit self, today: Int, has_limits: Bool) -> Written<Seeker> {
   window = @hours(1440)
   sleep = Sleep {
     window,
@@ -63,7 +63,9 @@ fn Dice.seeker(edit self, today: Int) -> Written<Seeker> {
 
   unbroken = @defaulted("unbroken_minutes", "{sleep.minutes}", "{window.minutes}")
   var commitments = List<Written<List<Commitment>>>()
-  for number in 0..@below(3) { commitments.push(@commitment("duty {number}", today)) }
+  for number in 0..@below(3) {
+    commitments.push(@commitment("duty {number}", today, has_limits))
+  }
 
   var routes = Map<Text, Route>(), sites = List<Text>()
   for site in ["north", "south"] {
@@ -74,19 +76,37 @@ fn Dice.seeker(edit self, today: Int) -> Written<Seeker> {
   }
 
   longest_stay = @stay_minutes()
+  longest_week = if has_limits and @below(3) > 0 { some(@minutes(0, 1500)) } else { none }
+  longest_day = if has_limits and @below(3) > 0 { some(@day_limit()) } else { none }
   Written {
     value: Seeker {
       sleep,
       commitments: commitments.flat_map(one => one.value),
       routes,
       longest_stay,
+      longest_week,
+      longest_day,
     },
     json: object([
       field("sleep", object([from_and_to(window.start, window.minutes), unbroken])),
       @defaulted("commitments", array(commitments.map(one => one.json)), "[]"),
       field("travel", object(sites)),
       @defaulted("longest_stay", "{longest_stay}", "120"),
+      longest_week.map(minutes => field("longest_week", "{minutes}")) else "",
+      longest_day.map(limit => field("longest_day", "{limit.minutes}")) else "",
+      if longest_day is some(limit) {
+        @defaulted("shortest_rest", "{limit.shortest_rest}", "660")
+      } else {
+        ""
+      },
     ]),
+  }
+}
+
+fn Dice.day_limit(edit self) -> DayLimit {
+  DayLimit {
+    minutes: @length(1440),
+    shortest_rest: if @below(2) == 0 { 660 } else { @length(1440) },
   }
 }
 
@@ -94,7 +114,12 @@ fn piece(name: Str, start: Int, end: Int, cycle_days: Int, allows_sleep: Bool) -
   Commitment { name, times: Repeating { span: Span { start, end }, cycle_days }, allows_sleep }
 }
 
-fn Dice.commitment(edit self, name: Str, today: Int) -> Written<List<Commitment>> {
+fn Dice.commitment(
+  edit self,
+  name: Str,
+  today: Int,
+  may_be_work: Bool,
+) -> Written<List<Commitment>> {
   cycle_days = @one_of([4, 7, 7, 7, 14, 28])
   first_day = today - 40 + @below(80)
   days = @days(cycle_days, 3)
@@ -102,18 +127,20 @@ fn Dice.commitment(edit self, name: Str, today: Int) -> Written<List<Commitment>
   minutes = @nudge(@one_of([60, 120, 480, 480, 1440, 2880, 3000]))
   travel = @travel_minutes()
   allows_sleep = @below(4) == 0
+  is_work = may_be_work and @below(3) > 0
   value = days.flat_map(day => {
     begins = (first_day + day) * 1440 + start
     ends = begins + minutes
+    work = if is_work { some(Span { start: begins, end: ends }) } else { none }
     if allows_sleep and travel > 0 {
       return [
         piece("the journey to {name}", begins - travel, begins, cycle_days, false),
-        piece(name, begins, ends, cycle_days, true),
+        Commitment { ..piece(name, begins, ends, cycle_days, true), work },
         piece("the journey from {name}", ends, ends + travel, cycle_days, false),
       ]
     }
 
-    [piece(name, begins - travel, ends + travel, cycle_days, allows_sleep)]
+    [Commitment { ..piece(name, begins - travel, ends + travel, cycle_days, allows_sleep), work }]
   })
 
   when = if cycle_days == 7 and @below(3) > 0 {
@@ -130,6 +157,7 @@ fn Dice.commitment(edit self, name: Str, today: Int) -> Written<List<Commitment>
     @defaulted("extra_days", "{(minutes - 1) / 1440}", "0"),
     @defaulted("travel_minutes", "{travel}", "0"),
     @defaulted("allows_sleep", "{allows_sleep}", "false"),
+    if may_be_work { @defaulted("is_work", "{is_work}", "false") } else { "" },
   ])
   Written { value, json }
 }

@@ -38,6 +38,17 @@ for stay in -1 1441 1.5 null '"60"'; do
   expect_text err longest_stay
 done
 
+for limit in '"longest_week": -1' '"longest_week": 10081' '"longest_day": 0' '"longest_day": 1441' \
+    '"shortest_rest": 0, "longest_day": 780' '"shortest_rest": 660'; do
+  sed "s/\"travel\":/$limit, &/" "$seeker" > limited
+  expect_exit 2 "$PROGRAM" rank limited "$postings"
+  expect_text err "$(echo "$limit" | cut -d '"' -f 2)"
+done
+
+sed 's/"name": "the cafe"/&, "is_work": "yes"/' "$seeker" > working
+expect_exit 2 "$PROGRAM" rank working "$postings"
+expect_text err is_work
+
 if [ -w /dev/full ]; then
   expect_exit 3 sh -c '"$@" > /dev/full' sh "$PROGRAM" rank "$seeker" "$postings"
   expect_text err "the output is incomplete"
