@@ -35,6 +35,13 @@ pub data Trip { shift: Shift, day: Int, there: Passage, back: Passage, away: Spa
 
 pub fn Trip.hours(self) -> Span { @shift.hours.on(@day) }
 
+// The trip as a required shift of a rota that lasts `days`, and began on day 0.
+pub fn Trip.as_required(self, days: CycleDays) -> Shift {
+  claim never panics
+
+  Shift { ..@shift, day: @day.floor_mod(days), is_required: true }
+}
+
 // The two shifts don't share a minute, even if each is worked again every `days`.
 pub spec fn Trip.is_apart_from(self, other: Trip, days: CycleDays) -> Bool {
   @shift.is_apart_from(@day, other.shift, other.day, days)
@@ -207,34 +214,46 @@ pub fn Placement.workload(self) -> Workload {
   Workload(@seeker, @rota.shifts, @rota.cycle_days, @start)
 }
 
-// `long_day` is the trip's working day, if that's too long.
-fn Placement.broken_limits(
-  self,
-  trip: Trip,
-  workload: Workload,
-  long_day: LongDay?,
-) -> List<Obstacle> {
-  proved require identical(workload.work(), required_work(@seeker, @rota, @start))
-  proved require (long_day is none) == workload.work().keeps_day(trip.shift, trip.day)
-  claim result.is_empty() == workload.work().keeps_limits(trip.shift, trip.day)
+// What's kept from one shift to the next while they're measured against the seeker's limits. All
+// the work repeats after `days`.
+type Gauge { workload: Workload, days: CycleDays, last_long_day: LongDay? = none }
+
+// A seeker with no limits needs no gauge.
+spec fn Placement.is_gauged_by(self, gauge: Gauge?) -> Bool {
+  if gauge is some(held) {
+    identical(held.workload.work(), required_work(@seeker, @rota, @start))
+  } else {
+    not @seeker.has_limits()
+  }
+}
+
+fn Placement.broken_limits(self, trip: Trip, edit gauge: Gauge?) -> List<Obstacle> {
+  proved require @is_gauged_by(gauge)
+  claim @is_gauged_by(gauge)
+  claim result.is_empty()
+    == required_work(@seeker, @rota, @start).keeps_limits(trip.shift, trip.day)
   claim @are_real(result, trip)
 
-  var broken = workload.long_weeks(trip.shift, trip.day).map(week => Obstacle.long_week(week))
-  if long_day is some(day) { broken.push(:long_day(day)) }
+  var broken = List<Obstacle>()
+  if edit gauge is some(held) {
+    for week in held.workload.long_weeks(trip.shift, trip.day) { broken.push(:long_week(week)) }
+    long_day = held.workload.long_day(trip.shift, trip.day, held.days, edit held.last_long_day)
+    if long_day is some(day) { broken.push(:long_day(day)) }
+  }
+
   broken
 }
 
-fn Placement.obstacles(self, trip: Trip, workload: Workload, long_day: LongDay?) -> List<Obstacle> {
-  proved require @is_timed_right(trip)
-  proved require identical(workload.work(), required_work(@seeker, @rota, @start))
-  proved require (long_day is none) == workload.work().keeps_day(trip.shift, trip.day)
+fn Placement.obstacles(self, trip: Trip, edit gauge: Gauge?) -> List<Obstacle> {
+  proved require @is_timed_right(trip), @is_gauged_by(gauge)
+  claim @is_gauged_by(gauge)
   claim result.is_empty() == @can_work(trip)
   claim @are_real(result, trip)
 
   @missing_buses(trip)
     + @broken_commitments(trip)
     + @short_sleeps(trip)
-    + @broken_limits(trip, workload, long_day)
+    + @broken_limits(trip, edit gauge)
 }
 
 pub spec fn Placement.can_work(self, trip: Trip) -> Bool {
@@ -300,8 +319,7 @@ pub fn Placement.clashes(self, days: CycleDays) -> List<Clash> {
 
   var clashes = List<Clash>()
   trips = @trips(@start, days, is_required: true)
-  workload = @workload()
-  var last_long_day: LongDay? = none
+  var gauge = if @seeker.has_limits() { some(Gauge { workload: @workload(), days }) } else { none }
   for index, trip in trips {
     invariant every clash in clashes { @is_clash(clash) and trips[..index].has(clash.trip) }
     invariant every done in trips[..index] {
@@ -309,9 +327,9 @@ pub fn Placement.clashes(self, days: CycleDays) -> List<Clash> {
     }
 
     invariant has_no_repeats(clashes.map(clash => clash.trip))
+    invariant @is_gauged_by(gauge)
 
-    long_day = workload.long_day(trip.shift, trip.day, days, edit last_long_day)
-    obstacles = @obstacles(trip, workload, long_day)
+    obstacles = @obstacles(trip, edit gauge)
     if not obstacles.is_empty() { clashes.push(Clash { trip, obstacles }) }
   }
 

@@ -10,6 +10,8 @@ import ./workable {
   always_works, commitments_allow_sleep, has_travel, is_cut_short, is_due, keeps_commitments,
   repeat_together,
 }
+import ./work { Work }
+import ./workload { Workload }
 
 part proofs/plan
 
@@ -42,6 +44,25 @@ pub spec fn Plan.is_safe(self, placement: Placement) -> Bool {
         and is_available(placement, trip)
         and keeps_clear(trip, @sleeps)
     }
+}
+
+// The seeker's other work, and every counted shift, cycle after cycle.
+pub spec fn Plan.work(self, seeker: Seeker) -> Work {
+  Work { seeker, shifts: @trips.map(trip => trip.as_required(@days)), cycle_days: @days, start: 0 }
+}
+
+pub spec fn Plan.keeps_limits(self, seeker: Seeker) -> Bool {
+  every trip in @trips { @work(seeker).keeps_limits(trip.shift, trip.day) }
+}
+
+// The search for optional shifts isn't proved, so this measures its answer afresh.
+pub fn Plan.is_within_limits(self, seeker: Seeker) -> Bool {
+  claim result == @keeps_limits(seeker)
+
+  if not seeker.has_limits() { return true }
+  shifts = @trips.map(trip => trip.as_required(@days))
+  workload = Workload(seeker, shifts, @days, 0)
+  @trips.all(trip => workload.keeps_limits(trip.shift, trip.day))
 }
 
 // No required shift of the cycle is left out.

@@ -1,6 +1,6 @@
 import ./examples { busy, monday, optional, required, seeker_with, sleeps, span, walk }
 import ./posting { Rota, Shift }
-import ./seeker { Seeker }
+import ./seeker { DayLimit, Seeker }
 
 fn plan_of(seeker: Seeker, cycle_days: CycleDays, shifts: [Shift]) -> Plan {
   rota = Rota { cycle_days, shifts }
@@ -49,4 +49,17 @@ test "a shift can begin on the minute that the earliest sleep ends, on any day o
   day = each(0..7)
   next = (day + 1) % 7
   expect hours_of(seeker, [optional(day, 15, 23), optional(next, 5, 14)]) == [span(next, 5, 14)]
+}
+
+test "the check of a plan counts its optional shifts, across the end of its cycle" {
+  seeker = seeker_with([], sleep: sleeps(23, 6, 7))
+  plan = plan_of(seeker, 7, [required(0, 6, 14), optional(6, 14, 22)])
+  expect plan.is_within_limits(Seeker {
+    ..seeker,
+    longest_week: 960,
+    longest_day: DayLimit { minutes: 1440 },
+  })
+
+  expect not plan.is_within_limits(Seeker { ..seeker, longest_week: 959 })
+  expect not plan.is_within_limits(Seeker { ..seeker, longest_day: DayLimit { minutes: 1439 } })
 }

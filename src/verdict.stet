@@ -71,6 +71,7 @@ pub spec fn Verdict.is_right_answer(self, seeker: Seeker, route: Route, posting:
 
 pub spec fn Fit.is_right(self, seeker: Seeker, route: Route, posting: Posting) -> Bool {
   is_right_plan(@plan, seeker, route, posting)
+    and @plan.keeps_limits(seeker)
     and are_short_nights(@short_nights, seeker, @plan.start, @plan.days)
     and every other in @starts {
       posting.may_start_on(other) and always_works(seeker, route, posting.rota, other)
@@ -173,6 +174,7 @@ fn try_each_week(seeker: Seeker, route: Route, posting: Posting, cycles: Cycles)
   }
 
   if take best is some(plan) {
+    if not plan.is_within_limits(seeker) { panic("the counted shifts keep within the limits") }
     short_nights = find_short_nights(seeker, plan.start, plan.days)
     return :fit(Fit { plan, starts: fitting, weeks_tried: starts.size, short_nights })
   }

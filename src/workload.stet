@@ -147,6 +147,13 @@ pub fn Workload.working_day(self, hours: Span, rest: UpToADay, longest: Int) -> 
   none
 }
 
+fn Workload.keeps_day(self, shift: Shift, day: Int) -> Bool {
+  claim result == @work().keeps_day(shift, day)
+
+  limit = @seeker.longest_day else return true
+  @working_day(shift.hours.on(day), limit.shortest_rest, limit.minutes) is not none
+}
+
 // A working day that's too long. `hours` is none if it never ends.
 pub data LongDay { hours: Span?, rest: UpToADay }
 
@@ -161,14 +168,19 @@ pub fn Workload.long_day(
 ) -> LongDay? {
   claim (result is none) == @work().keeps_day(shift, day)
 
-  limit = try @seeker.longest_day
+  if @keeps_day(shift, day) { return none }
   hours = shift.hours.on(day)
-  rest = limit.shortest_rest
-  if @working_day(hours, rest, limit.minutes) is not none { return none }
+  rest = try @seeker.longest_day?.shortest_rest
   if known is some(long) and (long.hours is not some(times) or times.overlaps(hours)) {
     return long
   }
 
   known = LongDay { hours: @working_day(hours, rest, days * day_minutes), rest }
   known
+}
+
+pub fn Workload.keeps_limits(self, shift: Shift, day: Int) -> Bool {
+  claim result == @work().keeps_limits(shift, day)
+
+  @long_weeks(shift, day).is_empty() and @keeps_day(shift, day)
 }
