@@ -4,10 +4,11 @@ import ./seeker { Seeker, Sleep }
 import ./timeline { CycleDays, MinuteOfWeek }
 import ./travel { Direction, Leg, Route, Timetable }
 import ./verdict { assess }
+import ./work { AnyMinute, is_no_stricter, is_other_work }
 import ./workable {
   AnyDay, always_works, commitments_allow_sleep, gets_home, has_room_to_sleep, has_travel,
   is_away_during, is_due, is_undisturbed, keeps_commitments, leaves_home, line_up_within,
-  shift_works, spares_sleep, works_on,
+  required_work, shift_works, spares_sleep, works_on,
 }
 
 part proofs/freeing
@@ -44,8 +45,22 @@ pub proof fn a_fit_never_becomes_a_miss(
 
 pub proof fn dropping_commitments_frees_time(before: Seeker, after: Seeker) {
   require after.sleep == before.sleep, after.longest_stay == before.longest_stay
-  require identical(after.routes, before.routes)
+  require identical(after.routes, before.routes), is_no_stricter(after, before)
   require every commitment in after.commitments { before.commitments.has(commitment) }
+
+  claim is_as_free(after, before) and adds_no_cycle(after, before)
+}
+
+pub proof fn no_longer_calling_it_work_frees_time(before: Seeker, after: Seeker) {
+  require after.sleep == before.sleep, after.longest_stay == before.longest_stay
+  require identical(after.routes, before.routes), is_no_stricter(after, before)
+  require every kept in after.commitments {
+    any had in before.commitments {
+      kept.times == had.times
+        and kept.allows_sleep == had.allows_sleep
+        and (kept.work is none or kept.work == had.work)
+    }
+  }
 
   claim is_as_free(after, before) and adds_no_cycle(after, before)
 }
@@ -90,6 +105,8 @@ pub spec fn is_as_good(after: Timetable, before: Timetable) -> Bool {
 
 pub spec fn is_as_free(after: Seeker, before: Seeker) -> Bool {
   is_no_busier(after, before)
+    and works_no_more(after, before)
+    and is_no_stricter(after, before)
     and needs_no_more_sleep(after.sleep, before.sleep)
     and after.longest_stay >= before.longest_stay
     and every site, route in before.routes {
@@ -103,8 +120,6 @@ pub spec fn adds_no_cycle(after: Seeker, before: Seeker) -> Bool {
   }
 }
 
-pub spec data AnyMinute { number: Int }
-
 // Commitments may be dropped, shortened, split or made rarer, so long as they take no new minute.
 pub spec fn is_no_busier(after: Seeker, before: Seeker) -> Bool {
   every minute: AnyMinute { is_no_busier_at(after, before, minute.number) }
@@ -117,6 +132,13 @@ pub spec fn is_no_busier_at(after: Seeker, before: Seeker, minute: Int) -> Bool 
         had.times.covers(minute) and (kept.allows_sleep or not had.allows_sleep)
       }
     }
+  }
+}
+
+// No minute becomes other work that wasn't.
+pub spec fn works_no_more(after: Seeker, before: Seeker) -> Bool {
+  every minute: AnyMinute {
+    if is_other_work(after, minute.number) { is_other_work(before, minute.number) }
   }
 }
 

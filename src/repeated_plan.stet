@@ -2,8 +2,11 @@
 // number of turns, comes to no harm.
 import ./placement { Placement, Trip, are_apart }
 import ./plan { Plan }
+import ./seeker { Seeker }
 import ./timeline { week_position }
 import ./workable { gets_home, has_travel, is_due, keeps_commitments, leaves_home, repeat_together }
+
+part proofs/repeated_plan
 
 pub proof fn no_two_shifts_ever_overlap(
   plan: Plan,
@@ -99,4 +102,46 @@ pub proof fn no_shift_ever_takes_sleep(
 
   claim plan.sleeps[night].end + later <= trip.away.start
     or trip.away.end <= plan.sleeps[night].start + later
+}
+
+// The limits are measured on `plan.work`. It leaves out no minute of a counted shift, in any turn.
+pub proof fn every_counted_minute_is_measured(
+  plan: Plan,
+  seeker: Seeker,
+  trip: Trip,
+  turn: Int,
+  minute: Int,
+) {
+  spec day = trip.day + turn * plan.days
+  spec begins = trip.shift.hours.start_on(day)
+
+  require plan.trips.has(trip), begins <= minute < trip.shift.hours.end_on(day)
+
+  claim plan.work(seeker).has(:all, minute)
+  claim if minute >= begins + trip.shift.unpaid_minutes { plan.work(seeker).has(:paid, minute) }
+
+  shift = trip.as_required(plan.days)
+  prove plan.work(seeker).shifts.has(shift) and plan.work(seeker).is_due(shift, day)
+}
+
+pub proof fn no_working_day_is_ever_too_long(plan: Plan, seeker: Seeker, trip: Trip, turn: Int) {
+  require plan.keeps_limits(seeker), seeker.repeats_after(plan.days), plan.trips.has(trip)
+
+  claim plan.work(seeker).keeps_day(trip.shift, trip.day + turn * plan.days)
+
+  limits_hold_again(plan, seeker, trip, trip.day + turn * plan.days)
+}
+
+// `week` is the first minute of any Monday. Only other work alone can take it past the limit.
+pub proof fn no_week_is_ever_too_long(plan: Plan, seeker: Seeker, week: Int, limit: Int) {
+  spec end = week + 7 * 1440
+
+  require plan.keeps_limits(seeker), seeker.repeats_after(plan.days)
+  require week_position(week) == 0, seeker.longest_week is some(given) and given == limit
+
+  claim plan.work(seeker).minutes(:paid, week, end) == 0
+    or plan.work(seeker).minutes(:other, week, end) + plan.work(seeker).minutes(:paid, week, end)
+      <= limit
+
+  week_so_far_is_short(plan, seeker, week, end, limit)
 }

@@ -19,6 +19,8 @@ pub data Commitment {
 } where work is not some(hours) or (times.span.start <= hours.start and hours.end <= times.span.end)
 
 pub fn Commitment.work_times(self) -> Repeating? {
+  claim never panics
+
   Repeating { span: try @work, cycle_days: @times.cycle_days }
 }
 

@@ -82,6 +82,8 @@ fn working_day(workload: Workload, trip: Trip) -> Span? {
 
 // The paid minutes that optional shifts may add. A week that's already over its limit has none.
 fn room_in(workload: Workload, week: Span) -> Int {
+  proved require week.end == week.start + 7 * 1440
+
   limit = workload.seeker.longest_week else return week_minutes
   max(limit - workload.total(week, week.end), 0)
 }

@@ -87,6 +87,8 @@ pub fn Repeating.first_overlap(self, other: Span) -> Span? {
     found.overlaps(other) and every minute in found.start..found.end { @covers(minute) }
   }
 
+  claim if result is some(found) { @avoids(other.start, found.start) }
+
   period = @cycle_days * day_minutes
   previous = other.start - (other.start - @span.start).floor_mod(period)
   start = if other.start < previous + @span.minutes() { previous } else { previous + period }

@@ -4,6 +4,11 @@ import ./posting { Shift }
 import ./seeker { Seeker }
 import ./timeline { CycleDays, week_position }
 
+part proofs/work
+
+// Any minute at all, where an Int would stop at 64 bits.
+pub spec data AnyMinute { number: Int }
+
 // Which minutes to count: the seeker's other work, those that the job pays for, or all of both
 // with the unpaid breaks.
 pub type Kind = other | paid | all
@@ -43,6 +48,8 @@ pub spec fn counts_from(kind: Kind, shift: Shift, day: Int) -> Int {
 
 pub spec fn Work.minutes(self, kind: Kind, from: Int, to: Int) -> Int {
   decreases max(to - from, 0)
+
+  claim result >= 0
 
   if to <= from { return 0 }
   @minutes(kind, from, to - 1) + if @has(kind, to - 1) { 1 } else { 0 }
@@ -84,4 +91,14 @@ pub spec fn Work.keeps_limits(self, shift: Shift, day: Int) -> Bool {
   opaque
 
   @keeps_week(shift, day) and @keeps_day(shift, day)
+}
+
+// Each limit is dropped, or is at least as high and needs no more rest.
+pub spec fn is_no_stricter(after: Seeker, before: Seeker) -> Bool {
+  (if after.longest_week is some(now) { before.longest_week is some(then) and now >= then })
+    and if after.longest_day is some(now) {
+      before.longest_day is some(then)
+        and now.minutes >= then.minutes
+        and now.shortest_rest <= then.shortest_rest
+    }
 }

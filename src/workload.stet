@@ -2,7 +2,7 @@
 import ./posting { Shift }
 import ./seeker { Seeker }
 import ./timeline { CycleDays, Span, UpToADay, day_minutes, week_around }
-import ./work { Kind, Work }
+import ./work { Kind, Work, is_other_work }
 
 // The required ones of `shifts` come round every `cycle_days`, and their first day falls on
 // `start`.
@@ -63,6 +63,15 @@ fn Workload.first(self, kind: Kind, within: Span) -> Span? {
 }
 
 fn Workload.first_other_work(self, within: Span) -> Span? {
+  claim every minute in within.start..within.end {
+    if is_other_work(@seeker, minute) { result is some(found) and found.start <= minute }
+  }
+
+  claim if result is some(found) {
+    found.overlaps(within)
+      and every minute in found.start..found.end { is_other_work(@seeker, minute) }
+  }
+
   var first: Span? = none
   for commitment in @seeker.commitments {
     times = commitment.work_times() else continue
@@ -73,15 +82,47 @@ fn Workload.first_other_work(self, within: Span) -> Span? {
 }
 
 fn Workload.first_shift(self, kind: Kind, within: Span) -> Span? {
+  claim every minute in within.start..within.end {
+    if @work().is_on_shift(kind, minute) { result is some(found) and found.start <= minute }
+  }
+
+  claim if result is some(found) {
+    found.overlaps(within)
+      and every minute in found.start..found.end { @work().is_on_shift(kind, minute) }
+  }
+
   var first: Span? = none
-  for day in within.start.floor_div(day_minutes) - 1..within.end.floor_div(day_minutes) + 1 {
-    for shift in @by_day[(day - @start).floor_mod(@cycle_days)] {
+  first_day = within.start.floor_div(day_minutes) - 1
+  for day in first_day..within.end.floor_div(day_minutes) + 1 {
+    invariant every done in first_day..day {
+      every shift in @shifts {
+        if @work().is_due(shift, done) { is_no_later(first, kind, shift, done, within) }
+      }
+    }
+
+    due = @by_day[(day - @start).floor_mod(@cycle_days)]
+    for at, shift in due {
+      invariant every done in first_day..day {
+        every other in @shifts {
+          if @work().is_due(other, done) { is_no_later(first, kind, other, done, within) }
+        }
+      }
+
+      invariant every other in due[..at] { is_no_later(first, kind, other, day, within) }
+
       counted = if kind is :paid { shift.paid_hours(day) } else { shift.hours.on(day) }
       if counted is some(hours) and hours.overlaps(within) { first = earlier(first, hours) }
     }
   }
 
   first
+}
+
+// If the shift counts for a minute of `within`, then `first` begins no later than it does.
+spec fn is_no_later(first: Span?, kind: Kind, shift: Shift, day: Int, within: Span) -> Bool {
+  begins = work.counts_from(kind, shift, day)
+  max(begins, within.start) >= min(shift.hours.end_on(day), within.end)
+    or (first is some(found) and found.start <= begins)
 }
 
 fn earlier(one: Span?, other: Span?) -> Span? {
@@ -93,10 +134,16 @@ fn Workload.minutes(self, kind: Kind, within: Span) -> Int {
 
   var minutes = 0, from = within.start
   while from < within.end {
-    left = Span { start: from, end: within.end }
-    found = @first(kind, left) else break
-    minutes += found.shared_minutes(left)
-    from = min(found.end, within.end)
+    invariant within.start <= from <= within.end
+    invariant minutes == @work().minutes(kind, within.start, from)
+
+    found = @first(kind, Span { start: from, end: within.end })
+    begins = max(found?.start else within.end, from)
+    ends = min(found?.end else within.end, within.end)
+    proof work.minutes_of_a_run(@work(), kind, from, begins, ends)
+    proof work.minutes_add_up(@work(), kind, within.start, from, ends)
+    minutes += ends - begins
+    from = ends
   }
 
   minutes
@@ -104,6 +151,9 @@ fn Workload.minutes(self, kind: Kind, within: Span) -> Int {
 
 // All the other work of `week`, and the job's paid minutes in it up to `until`.
 pub fn Workload.total(self, week: Span, until: Int) -> Int {
+  proved require week.end == week.start + 7 * 1440
+  claim result == @work().total(week.start, until)
+
   @minutes(:other, week) + @minutes(:paid, Span { start: week.start, end: until })
 }
 
@@ -117,15 +167,30 @@ pub fn Workload.long_weeks(self, shift: Shift, day: Int) -> List<LongWeek> {
   limit = @seeker.longest_week else return []
   paid = shift.paid_hours(day) else return []
   first = week_around(paid.start)
-  var long = List<LongWeek>()
-  for week in [first, first.days_later(7)] {
-    if week.overlaps(paid) and @total(week, min(paid.end, week.end)) > limit {
-      minutes = @total(week, week.end)
-      long.push(LongWeek { week, minutes, over: minutes - limit })
-    }
+  @long_week(first, paid, limit) + @long_week(first.days_later(7), paid, limit)
+}
+
+fn Workload.long_week(self, week: Span, paid: Span, limit: Int) -> List<LongWeek> {
+  spec until = min(paid.end, week.end)
+
+  proved require week.end == week.start + 7 * 1440
+  claim result.is_empty() == every minute in max(paid.start, week.start)..until {
+    @work().total(week.start, minute + 1) <= limit
   }
 
-  long
+  if not week.overlaps(paid) { return [] }
+
+  // The total only grows, so it's enough to try the shift's last minute in the week.
+  prove every minute in week.start..until {
+    @work().total(week.start, minute + 1) <= @work().total(week.start, until)
+  } by {
+    work.minutes_add_up(@work(), :paid, week.start, minute + 1, until)
+  }
+
+  prove @work().total(week.start, until - 1 + 1) == @work().total(week.start, until)
+  if @total(week, min(paid.end, week.end)) <= limit { return [] }
+  minutes = @total(week, week.end)
+  [LongWeek { week, minutes, over: minutes - limit }]
 }
 
 // Returns the working day that `hours` are part of, or would be if they were worked. Returns none
@@ -135,11 +200,27 @@ pub fn Workload.working_day(self, hours: Span, rest: UpToADay, longest: Int) -> 
 
   var start = hours.start, end = hours.end
   while end - start <= longest {
+    // No rest is passed over.
+    invariant start <= hours.start and hours.end <= end
+    invariant every first in start + 1..=hours.start { not @work().is_rest(first - rest, first) }
+    invariant every last in hours.end..end { not @work().is_rest(last, last + rest) }
+
     if @first(:all, Span { start: start - rest, end: start }) is some(before) {
+      prove every first in before.start + 1..=start {
+        not @work().is_rest(first - rest, first)
+      } by {
+        prove @work().has(:all, min(first, before.end) - 1)
+      }
+
       start = before.start
     } else if @first(:all, Span { start: end, end: end + rest }) is some(after) {
+      prove every last in end..after.end { not @work().is_rest(last, last + rest) } by {
+        prove @work().has(:all, max(last, after.start))
+      }
+
       end = after.end
     } else {
+      proof work.rests_are_around(@work(), hours.start, hours.end, rest, longest, start, end)
       return Span { start, end }
     }
   }

@@ -4,6 +4,8 @@ spec data Change { before: Seeker, after: Seeker, old_route: Route, new_route: R
 
 spec fn Change.frees_time(self) -> Bool {
   is_no_busier(@after, @before)
+    and works_no_more(@after, @before)
+    and is_no_stricter(@after, @before)
     and needs_no_more_sleep(@after.sleep, @before.sleep)
     and @after.longest_stay >= @before.longest_stay
     and is_no_slower(@new_route, @old_route)
@@ -33,7 +35,26 @@ proof fn day_still_works(change: Change, rota: Rota, start: Int, day: Int) {
     }
   } by {
     sleep_is_still_spared(change, rota, start, shift, day)
+    limits_are_still_kept(before, after, rota, start, shift, day)
   }
+}
+
+proof fn limits_are_still_kept(
+  before: Seeker,
+  after: Seeker,
+  rota: Rota,
+  start: Int,
+  shift: Shift,
+  day: Int,
+) {
+  spec then = required_work(before, rota, start)
+  spec now = required_work(after, rota, start)
+
+  require works_no_more(after, before), is_no_stricter(after, before), then.keeps_limits(shift, day)
+
+  claim now.keeps_limits(shift, day)
+
+  work.limits_are_still_kept(now, 0, then, shift, day)
 }
 
 proof fn sleep_is_still_spared(change: Change, rota: Rota, start: Int, shift: Shift, day: Int) {

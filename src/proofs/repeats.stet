@@ -16,7 +16,7 @@ pub proof fn one_cycle_is_enough(seeker: Seeker, route: Route, rota: Rota, start
   }
 }
 
-proof fn repeats_again(seeker: Seeker, days: Int, multiple: Int) {
+pub proof fn repeats_again(seeker: Seeker, days: Int, multiple: Int) {
   require days > 0, seeker.repeats_after(days), multiple % days == 0
 
   claim seeker.repeats_after(multiple)
@@ -45,6 +45,13 @@ proof fn day_repeats(seeker: Seeker, route: Route, rota: Rota, move: Move, day: 
       gets_home(seeker, route, rota, shift, day),
     )
     spared_sleep_repeats(seeker, route, rota, move, shift, day)
+    work.limits_repeat(
+      required_work(seeker, rota, move.start),
+      move.new_start,
+      move.days,
+      shift,
+      day,
+    )
   }
 }
 
