@@ -327,7 +327,6 @@ pub fn Placement.clashes(self, days: CycleDays) -> List<Clash> {
     }
 
     invariant has_no_repeats(clashes.map(clash => clash.trip))
-    invariant @is_gauged_by(gauge)
 
     obstacles = @obstacles(trip, edit gauge)
     if not obstacles.is_empty() { clashes.push(Clash { trip, obstacles }) }

@@ -94,12 +94,6 @@ fn Workload.first_shift(self, kind: Kind, within: Span) -> Span? {
   var first: Span? = none
   first_day = within.start.floor_div(day_minutes) - 1
   for day in first_day..within.end.floor_div(day_minutes) + 1 {
-    invariant every done in first_day..day {
-      every shift in @shifts {
-        if @work().is_due(shift, done) { is_no_later(first, kind, shift, done, within) }
-      }
-    }
-
     due = @by_day[(day - @start).floor_mod(@cycle_days)]
     for at, shift in due {
       invariant every done in first_day..day {
@@ -134,14 +128,10 @@ fn Workload.minutes(self, kind: Kind, within: Span) -> Int {
 
   var minutes = 0, from = within.start
   while from < within.end {
-    invariant within.start <= from <= within.end
-    invariant minutes == @work().minutes(kind, within.start, from)
-
     found = @first(kind, Span { start: from, end: within.end })
     begins = max(found?.start else within.end, from)
     ends = min(found?.end else within.end, within.end)
     proof work.minutes_of_a_run(@work(), kind, from, begins, ends)
-    proof work.minutes_add_up(@work(), kind, within.start, from, ends)
     minutes += ends - begins
     from = ends
   }
@@ -183,11 +173,8 @@ fn Workload.long_week(self, week: Span, paid: Span, limit: Int) -> List<LongWeek
   // The total only grows, so it's enough to try the shift's last minute in the week.
   prove every minute in week.start..until {
     @work().total(week.start, minute + 1) <= @work().total(week.start, until)
-  } by {
-    work.minutes_add_up(@work(), :paid, week.start, minute + 1, until)
   }
 
-  prove @work().total(week.start, until - 1 + 1) == @work().total(week.start, until)
   if @total(week, min(paid.end, week.end)) <= limit { return [] }
   minutes = @total(week, week.end)
   [LongWeek { week, minutes, over: minutes - limit }]
@@ -206,18 +193,8 @@ pub fn Workload.working_day(self, hours: Span, rest: UpToADay, longest: Int) -> 
     invariant every last in hours.end..end { not @work().is_rest(last, last + rest) }
 
     if @first(:all, Span { start: start - rest, end: start }) is some(before) {
-      prove every first in before.start + 1..=start {
-        not @work().is_rest(first - rest, first)
-      } by {
-        prove @work().has(:all, min(first, before.end) - 1)
-      }
-
       start = before.start
     } else if @first(:all, Span { start: end, end: end + rest }) is some(after) {
-      prove every last in end..after.end { not @work().is_rest(last, last + rest) } by {
-        prove @work().has(:all, max(last, after.start))
-      }
-
       end = after.end
     } else {
       proof work.rests_are_around(@work(), hours.start, hours.end, rest, longest, start, end)

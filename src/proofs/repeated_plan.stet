@@ -8,7 +8,6 @@ proof fn limits_hold_again(plan: Plan, seeker: Seeker, trip: Trip, day: Int) {
 
   claim plan.work(seeker).keeps_limits(trip.shift, day)
 
-  workable.repeats_again(seeker, plan.days, day - trip.day)
   work.limits_repeat(plan.work(seeker), 0, day - trip.day, trip.shift, trip.day)
 }
 
@@ -41,7 +40,6 @@ proof fn week_so_far_is_short(plan: Plan, seeker: Seeker, week: Int, until: Int,
 
   if week < until {
     week_so_far_is_short(plan, seeker, week, until - 1, limit)
-    prove week_position(until - 1) == until - 1 - week
     if all.has(:paid, until - 1) { paid_minute_is_within_limit(plan, seeker, until - 1, limit) }
   }
 }

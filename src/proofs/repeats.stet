@@ -16,7 +16,7 @@ pub proof fn one_cycle_is_enough(seeker: Seeker, route: Route, rota: Rota, start
   }
 }
 
-pub proof fn repeats_again(seeker: Seeker, days: Int, multiple: Int) {
+proof fn repeats_again(seeker: Seeker, days: Int, multiple: Int) {
   require days > 0, seeker.repeats_after(days), multiple % days == 0
 
   claim seeker.repeats_after(multiple)

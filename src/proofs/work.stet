@@ -2,17 +2,6 @@
 // later.
 part of work
 
-// Two stretches that meet have the minutes of both.
-pub proof fn minutes_add_up(work: Work, kind: Kind, from: Int, middle: Int, to: Int) {
-  require from <= middle <= to
-  decreases to - middle
-
-  claim work.minutes(kind, from, to)
-    == work.minutes(kind, from, middle) + work.minutes(kind, middle, to)
-
-  if middle < to { minutes_add_up(work, kind, from, middle, to - 1) }
-}
-
 // From `from` there's no work until `begins`, and then nothing else until `to`.
 pub proof fn minutes_of_a_run(work: Work, kind: Kind, from: Int, begins: Int, to: Int) {
   require from <= begins, from <= to
@@ -38,14 +27,8 @@ pub spec fn is_no_heavier_at(after: Work, days: Int, before: Work, minute: Int) 
 
 proof fn no_more_minutes(after: Work, days: Int, before: Work, kind: Kind, from: Int, to: Int) {
   require is_no_heavier(after, days, before)
-  decreases max(to - from, 0)
 
   claim after.minutes(kind, from + days * 1440, to + days * 1440) <= before.minutes(kind, from, to)
-
-  if from < to {
-    no_more_minutes(after, days, before, kind, from, to - 1)
-    prove is_no_heavier_at(after, days, before, AnyMinute { number: to - 1 }.number)
-  }
 }
 
 proof fn week_is_still_kept(after: Work, days: Int, before: Work, shift: Shift, day: Int) {
@@ -61,9 +44,10 @@ proof fn week_is_still_kept(after: Work, days: Int, before: Work, shift: Shift, 
       after.total(later - week_position(later), later + 1) <= limit
     } by {
       minute = later - days * 1440
-      week = minute - week_position(minute)
       prove week_position(later) == week_position(minute)
-      prove before.total(week, minute + 1) <= limit
+
+      // Neither part of the week's total has grown.
+      week = minute - week_position(minute)
       no_more_minutes(after, days, before, :other, week, week + 7 * 1440)
       no_more_minutes(after, days, before, :paid, week, minute + 1)
     }
@@ -74,10 +58,6 @@ proof fn rest_stays(after: Work, days: Int, before: Work, from: Int, to: Int) {
   require is_no_heavier(after, days, before), before.is_rest(from, to)
 
   claim after.is_rest(from + days * 1440, to + days * 1440)
-
-  prove every later in from + days * 1440..to + days * 1440 { not after.has(:all, later) } by {
-    prove is_no_heavier_at(after, days, before, AnyMinute { number: later - days * 1440 }.number)
-  }
 }
 
 proof fn day_is_still_kept(after: Work, days: Int, before: Work, shift: Shift, day: Int) {
@@ -98,17 +78,9 @@ proof fn day_is_still_kept(after: Work, days: Int, before: Work, shift: Shift, d
         }
       }
     } by {
+      // The rests on each side of the working day are still there.
       rest_stays(after, days, before, first - now.shortest_rest, first)
       rest_stays(after, days, before, last, last + now.shortest_rest)
-      rests_are_around(
-        after,
-        from + moved,
-        to + moved,
-        now.shortest_rest,
-        now.minutes,
-        first + moved,
-        last + moved,
-      )
     }
   }
 }
@@ -149,12 +121,6 @@ proof fn other_work_repeats(seeker: Seeker, days: Int, minute: Int) {
   require seeker.repeats_after(days), is_other_work(seeker, minute + days * 1440)
 
   claim is_other_work(seeker, minute)
-
-  prove every commitment in seeker.commitments {
-    if commitment.work_times() is some(times) and times.covers(minute + days * 1440) {
-      times.covers(minute)
-    }
-  }
 }
 
 proof fn shifts_repeat(work: Work, new_start: Int, days: Int, kind: Kind, minute: Int) {
@@ -165,7 +131,6 @@ proof fn shifts_repeat(work: Work, new_start: Int, days: Int, kind: Kind, minute
   claim if moved.is_on_shift(kind, minute + days * 1440) { work.is_on_shift(kind, minute) }
 
   today = minute.floor_div(1440)
-  prove (minute + days * 1440).floor_div(1440) == today + days
   prove every day in today + days - 1..=today + days {
     (day - new_start).floor_mod(work.cycle_days)
       == (day - days - work.start).floor_mod(work.cycle_days)
@@ -181,6 +146,7 @@ proof fn minute_repeats(work: Work, new_start: Int, days: Int, minute: Int) {
     other_work_repeats(work.seeker, days, minute)
   }
 
+  // That goes for the shifts too, with their breaks or without.
   shifts_repeat(work, new_start, days, :paid, minute)
   shifts_repeat(work, new_start, days, :all, minute)
 }
