@@ -111,3 +111,37 @@ test "so do a crowded week and a day of split shifts" {
 
   expect seen["pays less"] >= 300
 }
+
+// This has too many shifts for the model. Journeys are long and stays are short, so the seeker may
+// leave home for one shift before they'd leave for an earlier one.
+fn draw_large_bank(seed: Int) -> (Seeker, Posting) {
+  var dice = Dice.new(seed), shifts = List<Shift>()
+  for index in 0..60 {
+    shift = Shift {
+      day: (6 + dice.below(3)) % 7,
+      hours: dice.hours(dice.one_of([60, 240])),
+      is_required: index < 3,
+    }
+
+    if not is_double_booked(7, shifts + [shift]) { shifts.push(shift) }
+  }
+
+  window = Hours { start: dice.minutes(0, 1439), minutes: dice.minutes(900, 1440) }
+  var seeker =
+    seeker_with([], walk(dice.minutes(60, 600)), Sleep { window, minutes: dice.length(480) })
+  seeker.longest_stay = dice.minutes(0, 240)
+  (seeker, job(7, shifts))
+}
+
+test "a limit that nobody could reach leaves a large bank's pay as it was" {
+  set_time_limit(120s)
+  var fits = 0
+  for seed in 0..3000 {
+    (seeker, posting) = draw_large_bank(seed)
+    unlimited = paid(assess(seeker, posting))
+    expect paid(assess(Seeker { ..seeker, longest_week: 7 * 1440 }, posting)) == unlimited
+    if unlimited is not none { fits += 1 }
+  }
+
+  expect fits >= 1000
+}
