@@ -31,6 +31,10 @@ def posting(number, cycle_days, is_optional=False, start="2027-01-04"):
     }
 
 
+def clock(minute):
+    return f"{minute // 60 % 24:02}:{minute % 60:02}"
+
+
 def run(command, person, postings, *more):
     with open("seeker", "w") as file:
         json.dump(person, file)
@@ -59,3 +63,24 @@ halves = [{"days": [1, 2], "from": "20:20", "to": "20:30"}, {"days": [1, 2], "fr
 diary = run("explain", walker, [{**longest[0], "shifts": halves}], "0")
 assert "too little sleep on 365246 nights in 365246." in diary and "kept for sleep" not in diary
 assert diary.count("staying on site") == diary.count("even without this job") == 365_246
+
+# The same board, for a seeker with limits. Their Saturday is now twelve hours of other work.
+LIMITS = {"longest_week": 2700, "longest_day": 780}
+worker = {**seeker(14, {"minutes": 20}), **LIMITS}
+worker["commitments"][0]["is_work"] = True
+ranking = run("rank", worker, board)
+assert ranking.count("paid hours a week") == 8000 and ranking.count("clashes on") == 2000
+
+# A bank with 40 shifts a day, of odd lengths, can fill each week to the minute.
+offers = [
+    {"days": list(range(1, 29)), "from": clock(37 * n), "to": clock(37 * n + 180 + n * n % 419), "optional": True}
+    for n in range(40)
+]
+assert "39.00 paid hours a week" in run("rank", worker, [{**posting(0, 28), "shifts": offers}])
+
+# Every week of the longest cycle is filled as far as it can be, and then its one working day never ends.
+walker = {**seeker(182_623, {"minutes": 20}), **LIMITS}
+assert "40.00 paid hours a week" in run("explain", walker, longest, "0")
+daily = [{**longest[1], "shifts": [{"days": [1, 2], "from": "09:00", "to": "17:00"}]}]
+ranking = run("rank", {**walker, "shortest_rest": 1440}, daily)
+assert "there's never a rest of 24 h (+365245 more)" in ranking and "56 h of work" in ranking
