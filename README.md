@@ -1,9 +1,9 @@
 # Shifts That Fit a Life
 
 A library that scores job postings by whether their rotating shifts fit around a seeker's childcare,
-other job, sleep and the last bus home, with a small command that drives it. It lines up cycles of
-different lengths, tries each starting week, ranks the fits by workable paid hours, and shows the
-clashes that rule out the rest.
+other job, sleep, limits on hours and the last bus home, with a small command that drives it. It lines
+up cycles of different lengths, tries each starting week, ranks the fits by workable paid hours, and
+shows the clashes that rule out the rest.
 
     stet build
     tmp/main rank demo/seeker.json demo/postings.json
@@ -67,11 +67,15 @@ the next day. Weekdays are `mon` to `sun`, and a cycle's days count from 1. Unkn
 | … `extra_days` (0) | It ends this many days later still |
 | … `travel_minutes` (0) | Time between it and home, each way |
 | … `allows_sleep` (false) | The seeker can sleep at any time during it, but not during its travel |
+| … `is_work` (false) | Its hours count towards the limits, even if it allows sleep. Its travel doesn't |
 | `travel`: a site's `there` and `back` | Either `{"minutes": 20}` at any hour, or `{"bus": …}` |
 | `bus`: `services`: `weekdays`, `departures`, `ride_minutes` | When buses leave. One after midnight is listed under the new day |
 | … `walk_to_stop` (0), `walk_from_stop` (0) | Minutes on foot |
 | … `longest_journey` (120) | The most minutes from door to door, counting a wait for the bus home or for the shift to begin |
 | `longest_stay` (120) | The most minutes, from 0 to 1440, that the seeker will wait on site in place of a journey |
+| `longest_week` (no limit) | The most minutes of work in a week, from 0 to 10080 |
+| `longest_day` (no limit) | The most minutes that a working day may last, from 1 to 1440 |
+| `shortest_rest` (660) | The minutes without work that end a working day, from 1 to 1440. It needs a `longest_day` |
 
 | In each of `postings` | Means |
 |-|-|
@@ -93,15 +97,57 @@ be, so it can clash with a commitment or with sleep. There are two limits:
 Where both journeys exist but leave no time to get home, the seeker stays whatever `longest_stay` is.
 Either way, `explain` says "staying on site" and "already on site".
 
+## Limits on hours
+Work is the job's shifts, and the hours of each commitment with `is_work`. A minute in two such
+commitments counts once. Journeys and stays on site are never work.
+
+**A week** runs from Monday 00:00. In every week, other work and the job's paid minutes may add up to
+`longest_week` at most. Each minute counts in the week in which it falls, and a shift's unpaid break is
+taken to be its first minutes. Other work is counted first, and then the required shifts in order of
+time. A shift clashes if it adds a minute that's over the limit:
+
+    too many hours: 21 h of work in the week of Mon 2027-01-11, 1 h over your limit
+
+**A working day** is all the work with less than `shortest_rest` between, even across midnight or turns
+of the rota. From its first minute to its last, with all breaks and gaps, it may last `longest_day` at
+most. Every required shift in a longer one clashes, with one of these:
+
+    too long a day: 24 h, Mon 14:00-Tue 14:00, with no rest of 11 h
+    too long a day: there's never a rest of 11 h
+
+Required shifts count even if they clash for another reason, and the rota is taken to have run before
+its start. Optional shifts never make a job clash. Those that are counted are the best-paid choice of
+whole shifts that keeps both limits and every other rule. Where other work alone breaks a limit, a job
+can still fit, so long as it adds nothing to that week or working day.
+
+In the library, a `Seeker` has a `longest_week`, and a `longest_day` that's a `DayLimit` with its
+`shortest_rest`. A `Commitment` that's work gives those hours as its `work`. A clash has the figures in
+a `:long_week` or a `:long_day`.
+
+**What they cost.** On a board of 10,000 with two or three shifts a day, the limits add a second or so.
+The choice of optional shifts is exact, so it's slower for a bank of many shifts of odd lengths, which
+can fill a week in thousands of ways. With both limits, and shifts that begin and end on any minute:
+
+| Optional shifts a day | Combined cycle | One posting, with no limits | With limits |
+|-|-|-|-|
+| 10 | Four weeks | 2 ms | 20 to 130 ms |
+| 40 | Four weeks | 40 ms | 0.2 to 5 s |
+| 100 | Four weeks | Under 1 s | Up to 45 s |
+| 5 | A thousand years | 2 s | About a minute |
+
+So a board of 10,000 such banks, with ten shifts a day each, takes three minutes or more.
+
 ## What's proved, and what's tested
 These are proved of `assess` and `rank`, for any seeker and postings, in every call that returns.
-src/workable.stet defines what it is for a shift to work. The proofs begin at a `Seeker` and a
-`Posting` and end at a `Verdict`, so they cover neither the JSON nor the printed report.
+src/workable.stet defines what it is for a shift to work, and src/work.stet what it is to keep the
+limits. The proofs begin at a `Seeker` and a `Posting` and end at a `Verdict`, so they cover neither the
+JSON nor the printed report.
 - Every job is called a fit or a miss, unless there's no route to its site or its cycles really don't
   line up within the limit. The combined cycle that's given is the shortest.
 - If a job is called a fit, then from its start and each other that's listed, every required shift
   works in the combined cycle and in every later one. It has a journey or a stay on each side, takes no
   minute from a commitment, and leaves enough unbroken sleep in any night's window that it reaches into.
+  It adds no minute that's over a week's limit, and its working day isn't too long.
 - A fit's plan counts every required shift. No two counted shifts share a minute, so none is counted
   twice. Their journeys and stays may overlap (see "Staying on site").
 - Every counted shift, required or optional, is on the rota. The seeker comes to it by a real journey,
@@ -117,27 +163,35 @@ src/workable.stet defines what it is for a shift to work. The proofs begin at a 
 - If a job is called a miss, no starting week that the posting allows would work. The start that's shown
   is an allowed one, and its clashes are just the required shifts that can't be worked, each listed once.
   Each has a reason, and each reason is true: that way has neither a bus nor a stay, the shift's time
-  away meets that commitment, or it reaches into that night and the night is too short.
+  away meets that commitment, it reaches into that night and the night is too short, it adds a minute
+  that's over some week's limit, or its working day is too long.
 - `rank` lists each posting once, with the verdict that it would get alone. Fits come first, by the
   exact paid hours a week of their counted shifts, then misses, then unchecked jobs. Ties are broken as
   NOTES.md says. Misses are in order by their own figures, of which the number of required shifts and
   the pay of those that don't clash are only tested.
 - Freeing up time never turns a fit into a miss. That covers dropping or shortening commitments,
   needing less sleep in the same window, trimming fixed sleep hours, shorter travel times, walks or
-  rides, more buses, and accepting a longer journey or stay. The job stays a fit, unless a commitment is
-  given a new cycle length that takes the combined cycle past the limit. It doesn't cover widening a
-  sleep window, or moving the journey to or from a commitment that allows sleep (see NOTES.md).
+  rides, more buses, accepting a longer journey or stay, raising or dropping a limit, needing less rest,
+  and no longer calling a commitment work. The job stays a fit, unless a commitment is given a new cycle
+  length that takes the combined cycle past the limit. It doesn't cover widening a sleep window, moving
+  the journey to or from a commitment that allows sleep, or turning travel into work (see NOTES.md).
+
+One rule is checked on every call, since the search for optional shifts isn't proved. A fit's plan is
+measured against the limits, and the call panics if it breaks one. It's proved that a plan which passes
+never takes a week or a working day past a limit, with other work included, in any later cycle. That the
+search's answers always pass is only tested.
 
 One part of reading the JSON is proved too. On each of its days, a commitment takes just the minutes
-from leaving home to getting back, and none of its travel counts as sleep. Finding its days is only
-tested.
+from leaving home to getting back, and none of its travel counts as sleep. If it's work, just its own
+hours count as that. Finding its days is only tested.
 
 These are only tested, on several thousand generated cases with cycles of up to four weeks:
 - Against a brute-force model that works minute by minute (src/model.tests): that a plan's optional
   shifts pay the most possible, that a fit is shown from its best-paid start and lists all the others
   that were tried and work, and that a miss is shown from the start with the fewest clashes. Also that
   no reason for a clash is left out, and its details: the nearest buses, which repeat of a commitment
-  it is, and the sleep that's left, there and on a fit's short nights.
+  it is, and the sleep that's left, there and on a fit's short nights. The same goes for seekers with
+  limits (src/drawn_limits.tests), and for which week or working day is named, and its figures.
 - From JSON to the printed report (src/end_to_end.tests): that the files are read as they're described
   above, and that every printed date, time and number agrees with the verdict, by a separate calendar.
   Also that `explain` sends the seeker home between two shifts just when there's time and no stay, and
@@ -145,6 +199,7 @@ These are only tested, on several thousand generated cases with cycles of up to 
 - That required hours fit and pay the same when each shift is posted as two in one turn of the rota
   (src/split_shifts.tests).
 
-Examples test that bad input is refused, the exit codes, a board of 10,000 and the longest cycle.
+Examples test that bad input is refused, the exit codes, a board of 10,000 and the longest cycle, with
+limits and without.
 Arithmetic, indexes and the rules on a type, such as that a rota's required shifts don't overlap, are
 checked at run time. It isn't proved that a call never panics.
