@@ -1,15 +1,21 @@
 # Notes
 
 ## Open questions about the spec
-None.
+- Should the seeker walk whenever that's quicker than the bus? The ticket has them walk only where there's
+  no bus, but then a new, slow bus could replace a walk and turn a fit into a clash, against rule 4. So
+  the ticket is followed, except for a job that would then clash from every start, and that fits if they
+  leave out the buses that are slower than the walk. That job is a fit, and all its shifts do without
+  such buses, even on days when one would do no harm.
 
 ## Rules that must always hold
 1. If a job is called a fit, I can work every required shift, however the cycles line up later on.
-2. I can get to every counted shift on time, and I can get home from it.
-3. No counted shift, with its travel and any stay on site, takes one minute from a commitment or from
-   protected sleep.
-4. Freeing up time never turns a fit into a clash. Nor do more buses, quicker travel, accepting a
-   longer stay, raising or dropping a limit, needing less rest, or no longer calling a commitment work.
+2. I can get to every counted shift on time, and I can get home from it. I'm never sent on a walk that
+   I didn't offer.
+3. No counted shift, with its travel, any walk and any stay on site, takes one minute from a commitment
+   or from protected sleep.
+4. Freeing up time never turns a fit into a clash. Nor do more buses, quicker travel, offering a walk,
+   accepting a longer stay, raising or dropping a limit, needing less rest, or no longer calling a
+   commitment work.
 5. I'm not told that a job clashes if some starting week would keep within my limits and work.
 6. The hours that a job is ranked by are hours that I could work all together, and be paid for.
 7. Hours that I'm told are kept for sleep are hours in which I can sleep.
@@ -48,8 +54,12 @@ The rest are the program's own:
 - A miss's clashes are listed by day, and within a day in the posting's order.
 - A commitment that's written twice counts once. If a shift meets one day of a commitment's cycle in
   two turns of that cycle, only the first is shown.
-- Where a shift has no bus, and no stay in its place, its other clashes are found as if that journey
-  took no time.
+- Where a shift has no bus, and no walk or stay in its place, its other clashes are found as if that
+  journey took no time.
+- A miss's clashes are those of taking each bus that there is, even if walking would avoid some of them.
+- A walk that's only made the first time, to the cycle's first shift, says "on foot" and is counted.
+- A walk that isn't made, because there's no time to get home between two shifts, still has to be clear of
+  commitments and sleep for its whole length, unless a stay within `longest_stay` replaces it.
 - A night with too little sleep counts against every required shift that reaches into its window.
 - A shift that overlaps other work adds all of its paid minutes to the week, on top of that work.
 - A shift that's over the limit in two weeks gets a line for each. One that's wholly unpaid adds nothing
