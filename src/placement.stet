@@ -83,8 +83,13 @@ fn Placement.plan_trip(self, shift: Shift, stays: Stays, day: Int) -> Trip {
   claim result.shift == shift and result.day == day and @is_timed_right(result)
 
   hours = shift.hours.on(day)
-  there = Passage(@route.there.quickest(:to_work, minute_of_week(hours.start)), stays.before)
-  back = Passage(@route.back.quickest(:home, minute_of_week(hours.end)), stays.after)
+  there = Passage(
+    @route.there.quickest(:to_work, minute_of_week(hours.start)),
+    @route.there.walk(),
+    stays.before,
+  )
+  back =
+    Passage(@route.back.quickest(:home, minute_of_week(hours.end)), @route.back.walk(), stays.after)
   away = Span { start: hours.start - there.minutes(), end: hours.end + back.minutes() }
   Trip { shift, day, there, back, away }
 }

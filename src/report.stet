@@ -3,6 +3,7 @@ import printf
 import ./placement { Obstacle, Trip }
 import ./plan { Plan }
 import ./ranking { Ranked }
+import ./stay { Passage }
 import ./timeline { Hours, Span, day_minutes }
 import ./travel { Direction, NearestBuses }
 import ./verdict { Fit, Miss, Verdict }
@@ -205,7 +206,7 @@ fn sleep_entry(minutes_left: Int?) -> Text {
 fn shift_entry(plan: Plan, stays: [Bool], index: Int) -> Text {
   trip = plan.trips[index]
   kind = if trip.shift.is_required { "required" } else { "optional" }
-  leaving = "leaving at {clock(trip.away.start)}"
+  leaving = "leaving at {clock(trip.away.start)}{on_foot(trip.there)}"
   there = if not stays[(index - 1).floor_mod(stays.size)] {
     leaving
   } else if index == 0 {
@@ -214,8 +215,17 @@ fn shift_entry(plan: Plan, stays: [Bool], index: Int) -> Text {
     "already on site"
   }
 
-  back = if stays[index] { "staying on site" } else { "home at {clock(trip.away.end)}" }
+  back = if stays[index] {
+    "staying on site"
+  } else {
+    "home at {clock(trip.away.end)}{on_foot(trip.back)}"
+  }
+
   "{kind} shift, {there} and {back}"
+}
+
+fn on_foot(way: Passage) -> Str {
+  if way is :walk(_) { " on foot" } else { "" }
 }
 
 // Says of each shift whether the seeker stays on site until the next. A stay that replaces a

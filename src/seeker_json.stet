@@ -7,7 +7,7 @@ import ./seeker {
 import ./timeline {
   CycleDays, Date, Hours, Repeating, Span, UpToADay, day_minutes, longest_cycle_days,
 }
-import ./travel { Bus, JourneyMinutes, Leg, Route, StageMinutes, Timetable }
+import ./travel { Bus, JourneyMinutes, Leg, Route, StageMinutes, Timetable, WalkMinutes }
 import ./written_time { ClockTime, Weekday }
 
 // 1970-01-05
@@ -153,8 +153,11 @@ data TimetableEntry {
   walk_to_stop: StageMinutes = 0,
   walk_from_stop: StageMinutes = 0,
   longest_journey: JourneyMinutes = 120,
+  walk_all_the_way: WalkMinutes?,
   services: List<ServiceEntry>,
 }
+
+TimetableEntry is Json { null_is_none = false }
 
 data ServiceEntry {
   weekdays: List<Weekday>,
@@ -170,6 +173,7 @@ fn LegEntry.leg(self) -> Leg {
       walk_to_stop: entry.walk_to_stop,
       walk_from_stop: entry.walk_from_stop,
       longest_journey: entry.longest_journey,
+      walk_all_the_way: entry.walk_all_the_way,
     })
   }
 }

@@ -1,7 +1,7 @@
 // When a seeker can wait on site between two shifts, in place of a journey.
 import ./posting { Rota, Shift }
 import ./seeker { StayMinutes }
-import ./travel { JourneyMinutes }
+import ./travel { JourneyMinutes, WalkMinutes }
 
 // The waits that the seeker would accept: since the last required shift before some shift, and
 // until the first one after it. Only shifts in the same turn of the rota count.
@@ -55,25 +55,35 @@ pub fn gap(first: Shift, second: Shift) -> Int {
   second.hours.on(second.day).start - first.hours.on(first.day).end
 }
 
-// How the seeker comes to a shift, or goes from it.
-pub type Passage = journey(JourneyMinutes) | stay(StayMinutes) | no_bus
+// How the seeker comes to a shift, or goes from it. A `walk` is a journey that's on foot all the
+// way, in place of a bus.
+pub type Passage = journey(JourneyMinutes) | walk(WalkMinutes) | stay(StayMinutes) | no_bus
 
-// A stay takes the place of a journey that has no bus, or that would take longer.
-pub fn Passage.new(journey: JourneyMinutes?, stay: StayMinutes?) -> Passage {
-  claim (result is :no_bus) == (journey is none and stay is none)
+// A walk takes the place of a journey that has no bus. A stay takes the place of either, if it's
+// missing or would take longer.
+pub fn Passage.new(journey: JourneyMinutes?, walk: WalkMinutes?, stay: StayMinutes?) -> Passage {
+  claim (result is :no_bus) == (journey is none and walk is none and stay is none)
   claim if result is :journey(minutes) {
     journey == minutes and if stay is some(wait) { minutes <= wait }
   }
 
-  claim if result is :stay(wait) {
-    stay == wait and if journey is some(minutes) { wait < minutes }
+  claim if result is :walk(minutes) {
+    journey is none and walk == minutes and if stay is some(wait) { minutes <= wait }
   }
 
-  match (journey, stay) {
-    (some(minutes), some(wait)) if minutes > wait => :stay(wait)
-    (some(minutes), _) => :journey(minutes)
-    (none, some(wait)) => :stay(wait)
-    (none, none) => :no_bus
+  claim if result is :stay(wait) {
+    stay == wait
+      and (if journey is some(minutes) { wait < minutes })
+      and if journey is none and walk is some(minutes) { wait < minutes }
+  }
+
+  match (journey, walk, stay) {
+    (some(minutes), _, some(wait)) if minutes > wait => :stay(wait)
+    (some(minutes), _, _) => :journey(minutes)
+    (none, some(minutes), some(wait)) if minutes > wait => :stay(wait)
+    (none, some(minutes), _) => :walk(minutes)
+    (none, none, some(wait)) => :stay(wait)
+    (none, none, none) => :no_bus
   }
 }
 
@@ -81,6 +91,7 @@ pub fn Passage.new(journey: JourneyMinutes?, stay: StayMinutes?) -> Passage {
 pub fn Passage.minutes(self) -> JourneyMinutes {
   match self {
     :journey(minutes) => minutes
+    :walk(minutes) => minutes
     :stay(minutes) => minutes
     :no_bus => 0
   }

@@ -4,6 +4,7 @@ import ./timeline { MinuteOfWeek, day_minutes, week_minutes }
 // A walk or a ride.
 pub type StageMinutes = Int where 0 <= it <= day_minutes / 4
 pub type JourneyMinutes = Int where 0 <= it <= day_minutes
+pub type WalkMinutes = Int where 1 <= it <= day_minutes / 4
 
 pub data Bus { departs: MinuteOfWeek, ride: StageMinutes }
 
@@ -16,10 +17,16 @@ pub data Timetable {
   // as a way home. A limit on the wait alone would rule a bus out when a walk or a ride got
   // shorter.
   longest_journey: JourneyMinutes,
+  // From door to door, if the seeker will walk when there's no bus. It may be over the limit above.
+  walk_all_the_way: WalkMinutes? = none,
 }
 
 pub type Leg = anytime(JourneyMinutes) | by_bus(Timetable)
 pub data Route { there: Leg, back: Leg }
+
+pub fn Leg.walk(self) -> WalkMinutes? {
+  if self is :by_bus(timetable) { timetable.walk_all_the_way } else { none }
+}
 
 // A journey to work has to end by a given time, and one home can't begin before it.
 pub type Direction = to_work | home
@@ -75,6 +82,7 @@ pub spec fn Leg.allows(self, direction: Direction, at: Int, minutes: Int) -> Boo
 }
 
 // Returns the fewest minutes, waits included, between home and a shift that starts or ends `at`.
+// It leaves out walking all the way.
 pub fn Leg.quickest(self, direction: Direction, at: MinuteOfWeek) -> JourneyMinutes? {
   claim never panics
   claim if result is some(minutes) { @allows(direction, at, minutes) }

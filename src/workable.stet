@@ -77,14 +77,22 @@ pub spec fn minutes_back(route: Route, shift: Shift, day: Int) -> JourneyMinutes
 
 // `stays_around` has claims of its own too, which tie it to the rota.
 pub spec fn way_there(seeker: Seeker, route: Route, rota: Rota, shift: Shift, day: Int) -> Passage {
-  Passage(minutes_there(route, shift, day), stays_around(shift, rota, seeker.longest_stay).before)
+  Passage(
+    minutes_there(route, shift, day),
+    route.there.walk(),
+    stays_around(shift, rota, seeker.longest_stay).before,
+  )
 }
 
 pub spec fn way_back(seeker: Seeker, route: Route, rota: Rota, shift: Shift, day: Int) -> Passage {
-  Passage(minutes_back(route, shift, day), stays_around(shift, rota, seeker.longest_stay).after)
+  Passage(
+    minutes_back(route, shift, day),
+    route.back.walk(),
+    stays_around(shift, rota, seeker.longest_stay).after,
+  )
 }
 
-// On each side of the shift there's a journey, or a stay in place of one.
+// On each side of the shift there's a journey, or a walk or a stay in place of one.
 pub spec fn has_travel(seeker: Seeker, route: Route, rota: Rota, shift: Shift, day: Int) -> Bool {
   way_there(seeker, route, rota, shift, day) is not :no_bus
     and way_back(seeker, route, rota, shift, day) is not :no_bus

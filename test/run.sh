@@ -49,6 +49,17 @@ sed 's/"name": "the cafe"/&, "is_work": "yes"/' "$seeker" > working
 expect_exit 2 "$PROGRAM" rank working "$postings"
 expect_text err is_work
 
+for walk in 0 361 12.5 null '"far"'; do
+  sed "s/\"longest_journey\":/\"walk_all_the_way\": $walk, &/" "$seeker" > walking
+  expect_exit 2 "$PROGRAM" rank walking "$postings"
+  expect_text err walk_all_the_way
+done
+
+for walk in 1 360; do
+  sed "s/\"longest_journey\":/\"walk_all_the_way\": $walk, &/" "$seeker" > walking
+  expect_exit 0 "$PROGRAM" rank walking "$postings"
+done
+
 if [ -w /dev/full ]; then
   expect_exit 3 sh -c '"$@" > /dev/full' sh "$PROGRAM" rank "$seeker" "$postings"
   expect_text err "the output is incomplete"

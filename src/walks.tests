@@ -1,0 +1,115 @@
+// Tests of walking all the way when there's no bus.
+import ./written_examples { board, explained, seeker, shift }
+
+fn buses(departures: [Text], walk: Int? = 50, longest_journey: Int = 120) -> Text {
+  offer = walk.map(minutes => "\"walk_all_the_way\": {minutes}, ") else ""
+  "\{\"bus\": \{{offer}\"longest_journey\": {longest_journey}, "
+    + `"services": [{"weekdays": ["mon", "tue", "wed", "thu", "fri", "sat", "sun"], `
+    + `"ride_minutes": 20, "departures": ["`
+    + departures.join(`", "`)
+    + `"]}]}}`
+}
+
+const to_work: List<Text> = ["08:30", "13:30"]
+const to_home: List<Text> = ["17:10", "21:50"]
+
+fn walker(
+  there: Text = buses(to_work),
+  back: Text = buses(to_home),
+  more: [Text] = [],
+  sleep: Str = `{"from": "22:00", "to": "08:00", "unbroken_minutes": 420}`,
+) -> Text {
+  seeker("\{\"there\": {there}, \"back\": {back}}", more, sleep)
+}
+
+const children: Text =
+  `"commitments": [{"name": "the children", "weekdays": ["mon"], "from": "22:45", "to": "23:30"}]`
+
+// Gives the lines of `explain` about pay, walks, shifts and clashes.
+fn outcome(seeker_json: Str, shifts: [Text]) -> List<Text> {
+  explained(seeker_json, board(shifts)).filter(
+    line => not ["Start on", "This repeats", "In the", "kept for sleep"].any(
+      words => line.contains(words)
+    )
+  )
+}
+
+test "the seeker walks home after the last bus, but only if they offer to" {
+  shifts: List<Text> = [shift("14:00", "22:00"), shift("14:00", "22:00", day: 2)]
+  expect outcome(walker(), shifts) == [
+    "Job (job): 16.00 paid hours a week",
+    "Mon 2027-01-11 14:00-22:00  required shift, leaving at 13:30 and home at 22:50 on foot",
+    "Tue 2027-01-12 14:00-22:00  required shift, leaving at 13:30 and home at 22:50 on foot",
+  ]
+
+  rider = walker(buses(to_work, none), buses(to_home, none))
+  [headline, first, second] = outcome(rider, shifts) else panic("each has one reason")
+  expect headline == "Job (job): clashes on 2 of 2 required shifts"
+  expect first.contains("no bus home") and second.contains("no bus home")
+}
+
+test "a shift that has buses needs no walk, even a quicker one" {
+  walk = each(50, 1)
+  expect outcome(walker(buses(to_work, walk), buses(to_home, walk)), [shift("09:00", "17:00")]) == [
+    "Job (job): 8.00 paid hours a week",
+    "Mon 2027-01-11 09:00-17:00  required shift, leaving at 08:30 and home at 17:30",
+  ]
+}
+
+test "both ways can be walked, whatever the longest journey is" {
+  longest = each(120, 30)
+  person = walker(buses(to_work, 50, longest), buses(to_home, 50, longest))
+  expect outcome(person, [shift("07:00", "11:00")]) == [
+    "Job (job): 4.00 paid hours a week",
+    "Mon 2027-01-11 07:00-11:00  required shift, leaving at 06:10 on foot and home at 11:50 on foot",
+  ]
+}
+
+test "a walk home is no way to get there" {
+  [_, reason] =
+    outcome(walker(buses(to_work, none)), [shift("07:00", "11:00")]) else panic("it has one reason")
+  expect reason.starts_with("Mon 2027-01-11 07:00-11:00  no bus there")
+}
+
+test "a walk can't take a minute from a commitment" {
+  expect outcome(walker(more: [children]), [shift("14:00", "22:00")]) == [
+    "Job (job): clashes on 1 of 1 required shift",
+    "Mon 2027-01-11 14:00-22:00  overlaps the children: you'd be away for 5 min of Mon 22:45-23:30",
+  ]
+  expect outcome(walker(back: buses(to_home, 45), more: [children]), [shift("14:00", "22:00")]) == [
+    "Job (job): 8.00 paid hours a week",
+    "Mon 2027-01-11 14:00-22:00  required shift, leaving at 13:30 and home at 22:45 on foot",
+  ]
+}
+
+test "a walk can't take a minute from sleep" {
+  expect outcome(walker(sleep: `{"from": "22:30", "to": "06:30"}`), [shift("14:00", "22:00")]) == [
+    "Job (job): clashes on 1 of 1 required shift",
+    "Mon 2027-01-11 14:00-22:00  too little sleep: at most 7 h 40 min unbroken in Mon 22:30-Tue 06:30",
+  ]
+}
+
+test "a stay replaces a walk that would take longer" {
+  expect outcome(walker(), [shift("09:00", "12:00"), shift("12:40", "17:00")]) == [
+    "Job (job): 7.33 paid hours a week",
+    "Mon 2027-01-11 09:00-12:00  required shift, leaving at 08:30 and staying on site",
+    "Mon 2027-01-11 12:40-17:00  required shift, already on site and home at 17:30",
+  ]
+  expect outcome(walker(), [shift("09:00", "12:00"), shift("14:00", "17:00")]) == [
+    "Job (job): 6.00 paid hours a week",
+    "Mon 2027-01-11 09:00-12:00  required shift, leaving at 08:30 and home at 12:50 on foot",
+    "Mon 2027-01-11 14:00-17:00  required shift, leaving at 13:30 and home at 17:30",
+  ]
+}
+
+test "an optional shift can have a walk, which isn't work" {
+  limit: Text = `"longest_week": 960`
+  shifts: List<Text> = [shift("09:00", "17:00"), shift("14:00", "22:00", day: 3, is_optional: true)]
+  expect outcome(walker(more: [limit]), shifts) == [
+    "Job (job): 16.00 paid hours a week, 8.00 of them optional",
+    "Mon 2027-01-11 09:00-17:00  required shift, leaving at 08:30 and home at 17:30",
+    "Wed 2027-01-13 14:00-22:00  optional shift, leaving at 13:30 and home at 22:50 on foot",
+  ]
+  expect outcome(walker(buses(to_work, none), buses(to_home, none), [limit]), shifts)[0]
+    == "Job (job): 8.00 paid hours a week"
+}
