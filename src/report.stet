@@ -21,7 +21,7 @@ pub fn summarize(jobs: [Ranked]) -> Text {
 
     lines.push("{index + 1}. {headline(job)}")
     details: List<Text> = match job.verdict {
-      :fit(fit) => [best_start(fit)] + sleep_warning(fit)
+      :fit(fit) => [best_start(fit)] + sleep_warning(fit) + walk_warning(fit.plan)
       :miss(miss) => [nearest_start(miss)] + kinds_of_clash(miss)
       :unchecked(_) => []
     }
@@ -38,7 +38,7 @@ pub fn explain(job: Ranked) -> Text {
   match job.verdict {
     :fit(fit) => {
       lines.push(best_start(fit))
-      lines += sleep_warning(fit)
+      lines += sleep_warning(fit) + walk_warning(fit.plan)
       others = fit.starts.filter(start => start != fit.plan.start).map(date).join(", ")
       if not others.is_empty() { lines.push("It also fits from {others}.") }
       lines.push("This repeats every {fit.plan.days} days:")
@@ -106,6 +106,13 @@ fn sleep_warning(fit: Fit) -> List<Text> {
   if count == 0 { return [] }
   nights = if count == 1 { "night" } else { "nights" }
   ["Your own commitments leave too little sleep on {count} {nights} in {fit.plan.days}."]
+}
+
+fn walk_warning(plan: Plan) -> List<Text> {
+  count = plan.walks().size
+  if count == 0 { return [] }
+  journeys = if count == 1 { "journey" } else { "journeys" }
+  ["You'd walk all the way on {count} {journeys} in {plan.days} days."]
 }
 
 fn nearest_start(miss: Miss) -> Text {
@@ -180,7 +187,7 @@ fn buses(direction: Direction, nearest: NearestBuses) -> Text {
 
 fn diary(fit: Fit) -> List<Text> {
   plan = fit.plan
-  stays = stays_on_site(plan)
+  stays = plan.stays_on_site()
   var entries = List.filled_by(plan.trips.size, index => {
     (plan.trips[index].hours(), shift_entry(plan, stays, index))
   })
@@ -226,37 +233,6 @@ fn shift_entry(plan: Plan, stays: [Bool], index: Int) -> Text {
 
 fn on_foot(way: Passage) -> Str {
   if way is :walk(_) { " on foot" } else { "" }
-}
-
-// Says of each shift whether the seeker stays on site until the next. A stay that replaces a
-// journey reaches to the nearest required shift, past any optional ones.
-fn stays_on_site(plan: Plan) -> List<Bool> {
-  var stays = List.filled_by(plan.trips.size, index => is_too_close_to_next(plan, index))
-  var is_staying = false
-  for index, trip in plan.trips {
-    is_staying = trip.back is :stay(_) or (is_staying and not trip.shift.is_required)
-    if is_staying { stays[index] = true }
-  }
-
-  var has_stayed = false
-  for index, trip in reverse plan.trips {
-    has_stayed = trip.there is :stay(_) or (has_stayed and not trip.shift.is_required)
-    if has_stayed { stays[index - 1] = true }
-  }
-
-  stays
-}
-
-// Returns true if there isn't time to go home before the next shift, which may be in the next
-// cycle.
-fn is_too_close_to_next(plan: Plan, index: Int) -> Bool {
-  next = if index + 1 < plan.trips.size {
-    plan.trips[index + 1].away
-  } else {
-    plan.trips[0].away.days_later(plan.days)
-  }
-
-  next.start < plan.trips[index].away.end
 }
 
 fn dated(times: Span) -> Text {

@@ -1,5 +1,8 @@
 // Tests of walking all the way when there's no bus.
-import ./written_examples { board, explained, seeker, shift }
+import ./examples { job, required, seeker_with, span }
+import ./travel { Route, Timetable }
+import ./verdict { assess }
+import ./written_examples { board, explained, ranked, seeker, shift }
 
 fn buses(departures: [Text], walk: Int? = 50, longest_journey: Int = 120) -> Text {
   offer = walk.map(minutes => "\"walk_all_the_way\": {minutes}, ") else ""
@@ -38,6 +41,7 @@ test "the seeker walks home after the last bus, but only if they offer to" {
   shifts: List<Text> = [shift("14:00", "22:00"), shift("14:00", "22:00", day: 2)]
   expect outcome(walker(), shifts) == [
     "Job (job): 16.00 paid hours a week",
+    "You'd walk all the way on 2 journeys in 7 days.",
     "Mon 2027-01-11 14:00-22:00  required shift, leaving at 13:30 and home at 22:50 on foot",
     "Tue 2027-01-12 14:00-22:00  required shift, leaving at 13:30 and home at 22:50 on foot",
   ]
@@ -61,6 +65,7 @@ test "both ways can be walked, whatever the longest journey is" {
   person = walker(buses(to_work, 50, longest), buses(to_home, 50, longest))
   expect outcome(person, [shift("07:00", "11:00")]) == [
     "Job (job): 4.00 paid hours a week",
+    "You'd walk all the way on 2 journeys in 7 days.",
     "Mon 2027-01-11 07:00-11:00  required shift, leaving at 06:10 on foot and home at 11:50 on foot",
   ]
 }
@@ -78,6 +83,7 @@ test "a walk can't take a minute from a commitment" {
   ]
   expect outcome(walker(back: buses(to_home, 45), more: [children]), [shift("14:00", "22:00")]) == [
     "Job (job): 8.00 paid hours a week",
+    "You'd walk all the way on 1 journey in 7 days.",
     "Mon 2027-01-11 14:00-22:00  required shift, leaving at 13:30 and home at 22:45 on foot",
   ]
 }
@@ -97,6 +103,7 @@ test "a stay replaces a walk that would take longer" {
   ]
   expect outcome(walker(), [shift("09:00", "12:00"), shift("14:00", "17:00")]) == [
     "Job (job): 6.00 paid hours a week",
+    "You'd walk all the way on 1 journey in 7 days.",
     "Mon 2027-01-11 09:00-12:00  required shift, leaving at 08:30 and home at 12:50 on foot",
     "Mon 2027-01-11 14:00-17:00  required shift, leaving at 13:30 and home at 17:30",
   ]
@@ -107,9 +114,53 @@ test "an optional shift can have a walk, which isn't work" {
   shifts: List<Text> = [shift("09:00", "17:00"), shift("14:00", "22:00", day: 3, is_optional: true)]
   expect outcome(walker(more: [limit]), shifts) == [
     "Job (job): 16.00 paid hours a week, 8.00 of them optional",
+    "You'd walk all the way on 1 journey in 7 days.",
     "Mon 2027-01-11 09:00-17:00  required shift, leaving at 08:30 and home at 17:30",
     "Wed 2027-01-13 14:00-22:00  optional shift, leaving at 13:30 and home at 22:50 on foot",
   ]
   expect outcome(walker(buses(to_work, none), buses(to_home, none), [limit]), shifts)[0]
     == "Job (job): 8.00 paid hours a week"
+}
+
+test "both commands count the walks of the combined cycle, after any line about sleep" {
+  closes = board([shift("14:00", "22:00"), shift("14:00", "22:00", day: 2)])
+  expect ranked(walker(), closes)[2..]
+    == ["   Start on Mon 2027-01-11.", "   You'd walk all the way on 2 journeys in 7 days."]
+
+  nights: Text = `"commitments": [{"name": "nights", "from": "23:00", "to": "05:00", `
+    + `"cycle": {"length": 14, "starts": "2027-01-11", "days": [5]}}]`
+  lines: List<Text> = [
+    "Start on Mon 2027-01-11.",
+    "Your own commitments leave too little sleep on 1 night in 14.",
+    "You'd walk all the way on 4 journeys in 14 days.",
+  ]
+  expect explained(walker(more: [nights]), closes)[1..4] == lines
+  expect ranked(walker(more: [nights]), closes)[2..] == lines.map(line => "   {line}")
+}
+
+test "walks that leave no time to get home aren't made, or counted" {
+  expect outcome(walker(), [shift("09:00", "11:00"), shift("12:39", "17:00")]) == [
+    "Job (job): 6.35 paid hours a week",
+    "Mon 2027-01-11 09:00-11:00  required shift, leaving at 08:30 and staying on site",
+    "Mon 2027-01-11 12:39-17:00  required shift, already on site and home at 17:30",
+  ]
+  expect outcome(walker(), [shift("09:00", "11:00"), shift("12:40", "17:00")])[1]
+    == "You'd walk all the way on 2 journeys in 7 days."
+}
+
+test "a walk that's only made the first time is shown and counted" {
+  person = walker(sleep: `{"from": "09:00", "to": "13:00"}`)
+  expect outcome(person, [shift("00:00", "04:00"), shift("14:00", "00:00", day: 7)])[1..] == [
+    "You'd walk all the way on 2 journeys in 7 days.",
+    "Mon 2027-01-11 00:00-04:00  required shift, already on site (the first time, leaving at 23:10 on foot) and home at 04:50 on foot",
+    "Sun 2027-01-17 14:00-00:00  required shift, leaving at 13:30 and staying on site",
+  ]
+}
+
+test "a caller can offer a walk, and tell which journeys are walks" {
+  back = Timetable { buses: [], longest_journey: 0, walk_all_the_way: 60 }
+  person = seeker_with([], Route { there: :anytime(60), back: :by_bus(back) })
+  :fit(fit) = assess(person, job(7, [required(0, 9, 17)])) else panic("it fits")
+  expect fit.plan.trips.map(trip => (trip.there, trip.back)) == [(:journey(60), :walk(60))]
+  expect fit.plan.walks() == [span(0, 17, 18)]
 }
