@@ -28,6 +28,28 @@ pub fn Leg.walk(self) -> WalkMinutes? {
   if self is :by_bus(timetable) { timetable.walk_all_the_way } else { none }
 }
 
+// Returns true if a bus journey is allowed to take longer than the walk.
+pub fn Leg.allows_slow_buses(self) -> Bool {
+  self is :by_bus(timetable) and @walk() is some(walk) and walk < timetable.longest_journey
+}
+
+pub fn Leg.without_slow_buses(self) -> Leg {
+  claim never panics
+
+  if self is :by_bus(timetable) and @walk() is some(walk) {
+    :by_bus(Timetable { ..timetable, longest_journey: min(walk, timetable.longest_journey) })
+  } else {
+    self
+  }
+}
+
+// On this route, the seeker also walks wherever that's quicker than the bus.
+pub fn Route.without_slow_buses(self) -> Route {
+  claim never panics
+
+  Route { there: @there.without_slow_buses(), back: @back.without_slow_buses() }
+}
+
 // A journey to work has to end by a given time, and one home can't begin before it.
 pub type Direction = to_work | home
 

@@ -45,7 +45,7 @@ pub fn assess(
 
   route = seeker.routes.get(posting.site) else return :unchecked(:no_route)
   if line_up(seeker, posting) is some(cycles) and cycles.days <= max_cycle_days {
-    try_each_week(seeker, route, posting, cycles)
+    try_each_route(seeker, route, posting, cycles)
   } else {
     :unchecked(:cycle_longer_than(max_cycle_days))
   }
@@ -55,9 +55,30 @@ pub fn assess(
 pub spec fn Verdict.is_right(self, seeker: Seeker, posting: Posting, max_cycle_days: Int) -> Bool {
   route = seeker.routes.get(posting.site) else return self is :unchecked(:no_route)
   if line_up_within(seeker, posting.rota, max_cycle_days) {
-    @is_right_answer(seeker, route, posting)
+    @takes_right_route(seeker, route, posting)
   } else {
     self is :unchecked(:cycle_longer_than(limit)) and limit == max_cycle_days
+  }
+}
+
+// Slow buses are left out just when the job needs that, and a miss doesn't work either way.
+pub spec fn Verdict.takes_right_route(
+  self,
+  seeker: Seeker,
+  route: Route,
+  posting: Posting,
+) -> Bool {
+  brisk = route.without_slow_buses()
+  if never_works(seeker, route, posting) and not never_works(seeker, brisk, posting) {
+    @is_right_answer(seeker, brisk, posting)
+  } else {
+    @is_right_answer(seeker, route, posting)
+  }
+}
+
+pub spec fn never_works(seeker: Seeker, route: Route, posting: Posting) -> Bool {
+  every start: Int {
+    if posting.may_start_on(start) { not always_works(seeker, route, posting.rota, start) }
   }
 }
 
@@ -93,9 +114,7 @@ pub spec fn is_right_plan(plan: Plan, seeker: Seeker, route: Route, posting: Pos
 
 // A miss has no start that would work. It shows one that's allowed, with all of that one's clashes.
 pub spec fn Miss.is_right(self, seeker: Seeker, route: Route, posting: Posting) -> Bool {
-  @shows_its_clashes(seeker, route, posting) and every start: Int {
-    if posting.may_start_on(start) { not always_works(seeker, route, posting.rota, start) }
-  }
+  @shows_its_clashes(seeker, route, posting) and never_works(seeker, route, posting)
 }
 
 pub spec fn Miss.shows_its_clashes(self, seeker: Seeker, route: Route, posting: Posting) -> Bool {
@@ -141,6 +160,21 @@ fn starts_to_try(posting: Posting, weeks: Int) -> List<Int> {
   earliest = posting.earliest_start.day_number()
   allowed = posting.latest_start.map(latest => (latest.day_number() - earliest) / 7 + 1)
   List.filled_by(min(weeks, allowed else weeks), week => earliest + 7 * week)
+}
+
+// The seeker takes any bus that there is. But one more bus mustn't turn a fit into a clash, so a
+// job isn't ruled out by buses that are slower than the walk.
+fn try_each_route(seeker: Seeker, route: Route, posting: Posting, cycles: Cycles) -> Verdict {
+  proved require cycles.suit(seeker, posting)
+  claim result.takes_right_route(seeker, route, posting)
+
+  verdict = try_each_week(seeker, route, posting, cycles)
+  if verdict is :miss(_) and (route.there.allows_slow_buses() or route.back.allows_slow_buses()) {
+    walking = try_each_week(seeker, route.without_slow_buses(), posting, cycles)
+    if walking is :fit(_) { return walking }
+  }
+
+  verdict
 }
 
 fn try_each_week(seeker: Seeker, route: Route, posting: Posting, cycles: Cycles) -> Verdict {

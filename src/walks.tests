@@ -164,3 +164,38 @@ test "a caller can offer a walk, and tell which journeys are walks" {
   expect fit.plan.trips.map(trip => (trip.there, trip.back)) == [(:journey(60), :walk(60))]
   expect fit.plan.walks() == [span(0, 17, 18)]
 }
+
+test "a later bus home, or a longer journey, doesn't take away a walk that makes the job fit" {
+  back = each(buses(to_home + ["23:00"], 45), buses(to_home, 45, 1440))
+  person = each(
+    walker(back: back, more: [children]),
+    walker(back: back, sleep: `{"from": "23:00", "to": "07:00"}`),
+  )
+  expect outcome(person, [shift("14:00", "22:00")]) == [
+    "Job (job): 8.00 paid hours a week",
+    "You'd walk all the way on 1 journey in 7 days.",
+    "Mon 2027-01-11 14:00-22:00  required shift, leaving at 13:30 and home at 22:45 on foot",
+  ]
+}
+
+test "nor does an earlier bus to work" {
+  person = walker(buses(to_work + ["05:30"]), sleep: `{"from": "22:00", "to": "06:00"}`)
+  expect outcome(person, [shift("07:00", "17:00")])[2]
+    == "Mon 2027-01-11 07:00-17:00  required shift, leaving at 06:10 on foot and home at 17:30"
+}
+
+test "a slow bus is taken if the job fits with it, or clashes either way" {
+  person = walker(back: buses(to_home + ["23:00"]), more: [children])
+  expect outcome(person, [shift("14:00", "22:00", day: 2)]) == [
+    "Job (job): 8.00 paid hours a week",
+    "Tue 2027-01-12 14:00-22:00  required shift, leaving at 13:30 and home at 23:20",
+  ]
+  expect outcome(person, [shift("14:00", "22:00")])[1]
+    .ends_with("you'd be away for 35 min of Mon 22:45-23:30")
+}
+
+test "a bus that's as quick as the walk is always taken" {
+  person = walker(buses(to_work, 30), buses(to_home + ["23:00"], 45), [children])
+  expect outcome(person, [shift("14:00", "22:00")])[2]
+    .ends_with("leaving at 13:30 and home at 22:45 on foot")
+}
