@@ -8,7 +8,7 @@ import ./timeline { Hours, Repeating, Span }
 import ./verdict { Verdict, assess }
 
 // Gives the seeker one limit or both, and makes some of their commitments work.
-fn limited(model: Model, seed: Int, most_in_a_week: Int) -> Model {
+pub fn limited(model: Model, seed: Int, most_in_a_week: Int) -> Model {
   var dice = Dice.new(seed + 4_000_000), seeker = model.seeker
   for edit commitment in seeker.commitments {
     Span { start, end } = commitment.times.span
@@ -32,7 +32,7 @@ fn limited(model: Model, seed: Int, most_in_a_week: Int) -> Model {
 
 // Shifts crowd around Sunday night, where one week and one turn of the rota meet the next. Journeys
 // may be long, and sleep may come before or after a shift.
-fn draw_bank(seed: Int) -> Model {
+pub fn draw_bank(seed: Int) -> Model {
   var dice = Dice.new(seed), shifts = List<Shift>()
   days = dice.one_of([7, 7, 14])
   first = dice.one_of([0, 0, 0, 3, 6])
@@ -64,7 +64,7 @@ fn draw_bank(seed: Int) -> Model {
   })
 }
 
-fn paid(verdict: Verdict) -> Int? {
+pub fn paid(verdict: Verdict) -> Int? {
   if verdict is :fit(fit) { fit.plan.paid_minutes() } else { none }
 }
 
@@ -114,7 +114,7 @@ test "so do a crowded week and a day of split shifts" {
 
 // This has too many shifts for the model. Journeys are long and stays are short, so the seeker may
 // leave home for one shift before they'd leave for an earlier one.
-fn draw_large_bank(seed: Int) -> (Seeker, Posting) {
+pub fn draw_large_bank(seed: Int) -> (Seeker, Posting) {
   var dice = Dice.new(seed), shifts = List<Shift>()
   for index in 0..60 {
     shift = Shift {

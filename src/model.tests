@@ -20,12 +20,21 @@ data Worked {
   back: Int,
   stays_before: Bool,
   stays_after: Bool,
+  walks_there: Bool,
+  walks_back: Bool,
   has_travel: Bool,
   paid: Int,
 }
 
 // `days` is a number of days after which everything repeats.
-pub data Model { seeker: Seeker, route: Route, posting: Posting, days: Int }
+pub data Model {
+  seeker: Seeker,
+  route: Route,
+  posting: Posting,
+  days: Int,
+  // True if the job only fits when the seeker walks in place of each slower bus.
+  must_hurry: Bool = false,
+}
 
 pub fn Model.new(seeker: Seeker, posting: Posting) -> Model {
   var days = 7
@@ -35,7 +44,15 @@ pub fn Model.new(seeker: Seeker, posting: Posting) -> Model {
   }
 
   route = seeker.routes.get(posting.site) else panic("the model needs a route")
-  Model { seeker, route, posting, days }
+  model = Model { seeker, route, posting, days }
+  if offered_walk(route.there) is none and offered_walk(route.back) is none { return model }
+  hurried = Model { ..model, must_hurry: true }
+  if not model.fits() and hurried.fits() { hurried } else { model }
+}
+
+fn Model.fits(self) -> Bool {
+  var diary = @diary()
+  @starts().any(start => diary.most_paid(@shifts(start, is_required: true), []) is not none)
 }
 
 fn paint(edit calendar: List<u8>, from: Int, to: Int) {
@@ -107,6 +124,17 @@ fn Model.back_from(self, end: Int) -> Int? {
   }
 }
 
+fn offered_walk(leg: Leg) -> Int? {
+  :by_bus(buses) = leg else return none
+  try buses.walk_all_the_way
+}
+
+// Returns the minutes on foot, if the seeker would walk rather than take `by_bus` minutes.
+fn Model.walk_instead(self, leg: Leg, by_bus: Int?) -> Int? {
+  on_foot = try offered_walk(leg)
+  if by_bus is not some(minutes) or (@must_hurry and on_foot < minutes) { on_foot } else { none }
+}
+
 // Watches the clock for as long as the seeker will stay, and returns the minutes until a required
 // shift of this turn of the rota `is_met`.
 fn Model.wait_for(self, is_met: fn(Shift, Int) -> Bool) -> Int? {
@@ -117,12 +145,17 @@ fn Model.wait_for(self, is_met: fn(Shift, Int) -> Bool) -> Int? {
   none
 }
 
-// A journey that has no bus, and no stay in its place, is left out.
+// A journey that has no bus, and no walk or stay in its place, is left out.
 fn Model.work(self, shift: Shift, day: Int) -> Worked {
   start = day * 1440 + shift.hours.start
   end = start + shift.hours.minutes
   turn = day - shift.day
   var leave = @leave_for(start), back = @back_from(end), stays_before = false, stays_after = false
+  walk_there = @walk_instead(@route.there, leave.map(minute => start - minute))
+  if walk_there is some(minutes) { leave = start - minutes }
+  walk_back = @walk_instead(@route.back, back.map(minute => minute - end))
+  if walk_back is some(minutes) { back = end + minutes }
+
   since = @wait_for((one, minutes) => begins(one, turn) + one.hours.minutes == start - minutes)
   if since is some(gap) and (leave is not some(minute) or start - minute > gap) {
     leave = start - gap
@@ -142,6 +175,8 @@ fn Model.work(self, shift: Shift, day: Int) -> Worked {
     back: back else end,
     stays_before,
     stays_after,
+    walks_there: walk_there is not none and not stays_before,
+    walks_back: walk_back is not none and not stays_after,
     has_travel: leave is not none and back is not none,
     paid: end - start - shift.unpaid_minutes,
   }
@@ -426,11 +461,17 @@ fn Model.clashes(self, edit diary: Diary, start: Int) -> List<(Worked, List<Obst
 
 fn Model.obstacles(self, diary: Diary, start: Int, shift: Worked) -> List<Obstacle> {
   var found = List<Obstacle>()
-  if @route.there is :by_bus(buses) and @leave_for(shift.start) is none and not shift.stays_before {
+  if @route.there is :by_bus(buses)
+      and @leave_for(shift.start) is none
+      and not shift.stays_before
+      and not shift.walks_there {
     found.push(:no_bus(:to_work, nearest(buses, shift.start, one => shift.start - one.end)))
   }
 
-  if @route.back is :by_bus(buses) and @back_from(shift.end) is none and not shift.stays_after {
+  if @route.back is :by_bus(buses)
+      and @back_from(shift.end) is none
+      and not shift.stays_after
+      and not shift.walks_back {
     found.push(:no_bus(:home, nearest(buses, shift.end, one => one.start - shift.end)))
   }
 
@@ -552,6 +593,7 @@ pub fn Model.check(self, verdict: Verdict) {
     expect trip.away == Span { start: shift.leave, end: shift.back }
     expect (trip.there is :stay(_), trip.back is :stay(_))
       == (shift.stays_before, shift.stays_after)
+    expect (trip.there is :walk(_), trip.back is :walk(_)) == (shift.walks_there, shift.walks_back)
     expect diary.try_add(shift)
   }
 }
