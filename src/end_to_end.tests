@@ -1,6 +1,7 @@
 // Follows generated cases from their JSON to the printed report. The model checks each verdict,
 // and is given what the JSON was meant to say, never what was read from it.
 import time
+import ./drawn_walks { walking }
 import ./model { Model, draw_split_shifts }
 import ./plan { Plan }
 import ./postings_json { read_postings }
@@ -30,8 +31,8 @@ fn follow_diary(plan: Plan, diary: Str) {
   }
 
   for index, line in lines {
-    if line.contains("leaving at") { expect plan.trips[index].there is :journey(_) }
-    if line.contains("home at") { expect plan.trips[index].back is :journey(_) }
+    if line.contains("leaving at") { expect plan.trips[index].there is :journey(_) | :walk(_) }
+    if line.contains("home at") { expect plan.trips[index].back is :journey(_) | :walk(_) }
   }
 }
 
@@ -61,8 +62,8 @@ fn check_diary(model: Model, job: Ranked) {
   model.check_sleeps(fit.plan, kept_for_sleep(diary))
 }
 
-fn check_case(seed: Int, has_limits: Bool = false) -> List<Verdict> {
-  case = draw_case(seed, has_limits)
+fn check_case(seed: Int, has_limits: Bool = false, has_walks: Bool = false) -> List<Verdict> {
+  case = draw_case(seed, has_limits, has_walks)
   postings = read_postings(case.board.json)
   expect postings == case.board.value
 
@@ -87,6 +88,7 @@ test "what's written in the JSON gets the model's verdicts, and they're printed 
   set_time_limit(120s)
   _ = check_case(seed)
   _ = check_case(seed, has_limits: true)
+  _ = check_case(seed, has_walks: true)
 }
 
 test "the written cases have plenty of each kind of verdict and obstacle" {
@@ -113,6 +115,12 @@ test "the written cases with limits have plenty of weeks and days that are too l
   expect seen["long week"] >= 100 and seen["long day"] >= 100 and seen["optional hours"] >= 50
 }
 
+test "the written cases with walks have plenty of fits that need one" {
+  set_time_limit(120s)
+  verdicts = List.filled_by(1000, seed => seed).flat_map(seed => check_case(seed, has_walks: true))
+  expect verdicts.count(verdict => verdict is :fit(fit) and fit.plan.walks().size > 0) >= 100
+}
+
 fn kinds_in(verdict: Verdict) -> List<Text> {
   match verdict {
     :fit(fit) => [
@@ -131,18 +139,35 @@ fn kinds_in(verdict: Verdict) -> List<Text> {
   }
 }
 
+fn check_split_shifts(model: Model) -> Verdict {
+  job = Ranked { posting: model.posting, verdict: assess(model.seeker, model.posting) }
+  model.check(job.verdict)
+  expect report.explain(job) == page(wording.explanation(job))
+  check_diary(model, job)
+  job.verdict
+}
+
 test "days of split shifts get the model's verdicts, and a diary that can be followed" {
   set_time_limit(120s)
   var fits_with_stays = 0
   for seed in 0..2000 {
-    model = draw_split_shifts(seed)
-    job = Ranked { posting: model.posting, verdict: assess(model.seeker, model.posting) }
-    model.check(job.verdict)
-    expect report.explain(job) == page(wording.explanation(job))
-    check_diary(model, job)
-    :fit(fit) = job.verdict else continue
+    :fit(fit) = check_split_shifts(draw_split_shifts(seed)) else continue
     if fit.plan.trips.any(trip => trip.back is :stay(_)) { fits_with_stays += 1 }
   }
 
   expect fits_with_stays >= 100
+}
+
+test "so do those with walks, and the walks that a stay saves aren't counted" {
+  set_time_limit(120s)
+  var fits_with_walks_saved = 0
+  for seed in 0..1000 {
+    drawn = draw_split_shifts(seed)
+    :fit(fit) =
+      check_split_shifts(Model.new(walking(drawn.seeker, seed), drawn.posting)) else continue
+    planned = fit.plan.trips.sum(trip => [trip.there, trip.back].count(way => way is :walk(_)))
+    if fit.plan.walks().size < planned { fits_with_walks_saved += 1 }
+  }
+
+  expect fits_with_walks_saved >= 100
 }

@@ -64,10 +64,16 @@ fn fit_start(fit: Fit) -> List<Text> {
   weeks = " It fits from {fit.starts.size} of {fit.weeks_tried} starting weeks."
   start = "Start on {date(fit.plan.start)}.{if fit.weeks_tried > 1 { weeks } else { "" }}"
   warning = "Your own commitments leave too little sleep on"
-  match fit.short_nights.size {
+  lines: List<Text> = match fit.short_nights.size {
     0 => [start]
     1 => [start, "{warning} 1 night in {fit.plan.days}."]
     count => [start, "{warning} {count} nights in {fit.plan.days}."]
+  }
+
+  match fit.plan.trips.sum(trip => travel(fit.plan, trip).count("on foot")) {
+    0 => lines
+    1 => lines + ["You'd walk all the way on 1 journey in {fit.plan.days} days."]
+    count => lines + ["You'd walk all the way on {count} journeys in {fit.plan.days} days."]
   }
 }
 
@@ -82,8 +88,13 @@ fn stays(trip: Trip) -> List<(Int, Int)> {
   found
 }
 
-// The seeker is on site for a journey that would meet some other shift's, in this cycle or the
-// next, and on each side of a shift that some stay reaches.
+fn has_shift_between(plan: Plan, from: Int, to: Int) -> Bool {
+  plan.trips.any(trip => [-1, 0, 1].any(turn => from < begins(trip) + turn * plan.days * 1440 < to))
+}
+
+// The seeker is on site for a journey that would meet a neighboring shift's, in this cycle or the
+// next, and on each side of a shift that some stay reaches. A long walk may also reach a further
+// shift's journey, but by then it's been given up.
 fn travel(plan: Plan, trip: Trip) -> Text {
   var comes_from_home = true, goes_home = true
   for other in plan.trips {
@@ -93,17 +104,24 @@ fn travel(plan: Plan, trip: Trip) -> Text {
     }
 
     for later in [-plan.days * 1440, 0, plan.days * 1440] {
-      if begins(other) + later < begins(trip) and other.away.end + later > trip.away.start {
+      at = begins(other) + later
+      if at < begins(trip)
+          and other.away.end + later > trip.away.start
+          and not has_shift_between(plan, at, begins(trip)) {
         comes_from_home = false
       }
 
-      if begins(other) + later > begins(trip) and other.away.start + later < trip.away.end {
+      if at > begins(trip)
+          and other.away.start + later < trip.away.end
+          and not has_shift_between(plan, begins(trip), at) {
         goes_home = false
       }
     }
   }
 
-  leaving = "leaving at {clock(trip.away.start)}"
+  var leaving = "leaving at {clock(trip.away.start)}", home = "home at {clock(trip.away.end)}"
+  if trip.there is :walk(_) { leaving += " on foot" }
+  if trip.back is :walk(_) { home += " on foot" }
   first_time = if plan.trips.all(other => begins(other) >= begins(trip)) {
     " (the first time, {leaving})"
   } else {
@@ -111,7 +129,7 @@ fn travel(plan: Plan, trip: Trip) -> Text {
   }
 
   there = if comes_from_home { leaving } else { "already on site{first_time}" }
-  "{there} and {if goes_home { "home at {clock(trip.away.end)}" } else { "staying on site" }}"
+  "{there} and {if goes_home { home } else { "staying on site" }}"
 }
 
 // Lists each day's shifts and sleeps in turn. There's one sleep for each day of the cycle.

@@ -13,11 +13,11 @@ pub data Written<T> { value: T, json: Text }
 pub data Case { seeker: Written<Seeker>, board: Written<List<Posting>> }
 
 // The cases lie around a new year or the end of February, in years that a calendar could get wrong.
-pub fn draw_case(seed: Int, has_limits: Bool = false) -> Case {
+pub fn draw_case(seed: Int, has_limits: Bool = false, has_walks: Bool = false) -> Case {
   var dice = Dice.new(seed)
   year = dice.one_of([1001, 1970, 2000, 2027, 2027, 2028, 2100, 6999])
   today = new_year(year) + dice.one_of([-10, 50])
-  seeker = dice.seeker(today, has_limits)
+  seeker = dice.seeker(today, has_limits, has_walks)
   var postings = List<Written<Posting>>()
   for number in 0..=dice.below(3) { postings.push(dice.posting(number, today)) }
   json = object([field("postings", array(postings.map(one => one.json)))])
@@ -54,7 +54,7 @@ fn Dice.days(edit self, cycle_days: Int, most: Int) -> List<Int> {
   days
 }
 
-fn Dice.seeker(edit self, today: Int, has_limits: Bool) -> Written<Seeker> {
+fn Dice.seeker(edit self, today: Int, has_limits: Bool, has_walks: Bool) -> Written<Seeker> {
   window = @hours(1440)
   sleep = Sleep {
     window,
@@ -69,8 +69,8 @@ fn Dice.seeker(edit self, today: Int, has_limits: Bool) -> Written<Seeker> {
 
   var routes = Map<Text, Route>(), sites = List<Text>()
   for site in ["north", "south"] {
-    there = @leg()
-    back = @leg()
+    there = @leg(has_walks)
+    back = @leg(has_walks)
     routes[site] = Route { there: there.value, back: back.value }
     sites.push(field(site, object([field("there", there.json), field("back", back.json)])))
   }
@@ -162,7 +162,7 @@ fn Dice.commitment(
   Written { value, json }
 }
 
-fn Dice.leg(edit self) -> Written<Leg> {
+fn Dice.leg(edit self, may_walk: Bool) -> Written<Leg> {
   if @below(2) == 0 {
     minutes = @travel_minutes()
     return Written { value: :anytime(minutes), json: object([field("minutes", "{minutes}")]) }
@@ -190,12 +190,14 @@ fn Dice.leg(edit self) -> Written<Leg> {
     walk_to_stop: @minutes(0, 30),
     walk_from_stop: @minutes(0, 30),
     longest_journey: @nudge(@one_of([120, 120, 210, 330])),
+    walk_all_the_way: if may_walk and @below(4) > 0 { some(@length(360)) } else { none },
   }
 
   json = object([
     @defaulted("walk_to_stop", "{timetable.walk_to_stop}", "0"),
     @defaulted("walk_from_stop", "{timetable.walk_from_stop}", "0"),
     @defaulted("longest_journey", "{timetable.longest_journey}", "120"),
+    timetable.walk_all_the_way.map(minutes => field("walk_all_the_way", "{minutes}")) else "",
     field("services", array(services)),
   ])
   Written { value: :by_bus(timetable), json: object([field("bus", json)]) }
