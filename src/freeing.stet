@@ -2,7 +2,7 @@
 import ./posting { Posting, Rota, Shift }
 import ./seeker { Seeker, Sleep }
 import ./timeline { CycleDays, MinuteOfWeek }
-import ./travel { Direction, Leg, Route, Timetable }
+import ./travel { Direction, JourneyMinutes, Leg, Route, Timetable }
 import ./verdict { assess }
 import ./work { AnyMinute, is_no_stricter, is_other_work }
 import ./workable {
@@ -33,12 +33,35 @@ pub proof fn a_fit_never_becomes_a_miss(
 
   if before.routes.get(posting.site) is some(old_route)
       and after.routes.get(posting.site) is some(new_route) {
+    no_slow_buses_takes_no_longer(new_route.there, old_route.there, :to_work)
+    no_slow_buses_takes_no_longer(new_route.back, old_route.back, :home)
     prove every start: Int {
       if always_works(before, old_route, posting.rota, start) {
-        always_works(after, new_route, posting.rota, start)
+        always_works(after, new_route.without_slow_buses(), posting.rota, start)
       }
     } by {
-      start_still_works(Change { before, after, old_route, new_route }, posting.rota, start)
+      start_still_works(
+        Change { before, after, old_route, new_route: new_route.without_slow_buses() },
+        posting.rota,
+        start,
+      )
+    }
+
+    prove every start: Int {
+      if always_works(before, old_route.without_slow_buses(), posting.rota, start) {
+        always_works(after, new_route.without_slow_buses(), posting.rota, start)
+      }
+    } by {
+      start_still_works(
+        Change {
+          before,
+          after,
+          old_route: old_route.without_slow_buses(),
+          new_route: new_route.without_slow_buses(),
+        },
+        posting.rota,
+        start,
+      )
     }
   }
 }
@@ -93,11 +116,13 @@ pub spec fn is_as_quick(after: Leg, before: Leg) -> Bool {
   }
 }
 
-// Every bus still leaves when it did, and there may be more. No walk or ride is any longer.
+// Every bus still leaves when it did, and there may be more. No walk or ride is any longer, and
+// no offer to walk is taken back.
 pub spec fn is_as_good(after: Timetable, before: Timetable) -> Bool {
   after.walk_to_stop <= before.walk_to_stop
     and after.walk_from_stop <= before.walk_from_stop
     and after.longest_journey >= before.longest_journey
+    and is_no_longer(after.walk_all_the_way, before.walk_all_the_way)
     and every had in before.buses {
       any bus in after.buses { bus.departs == had.departs and bus.ride <= had.ride }
     }
@@ -162,8 +187,17 @@ pub spec fn is_no_slower(after: Route, before: Route) -> Bool {
 
 pub spec fn is_no_slower_leg(after: Leg, before: Leg, direction: Direction) -> Bool {
   every at: MinuteOfWeek {
-    if before.quickest(direction, at) is some(took) {
-      after.quickest(direction, at) is some(takes) and takes <= took
-    }
+    is_no_longer(fewest_minutes(after, direction, at), fewest_minutes(before, direction, at))
   }
+}
+
+// By bus or on foot, whichever is quicker.
+pub spec fn fewest_minutes(leg: Leg, direction: Direction, at: MinuteOfWeek) -> JourneyMinutes? {
+  walk = leg.walk() else return leg.quickest(direction, at)
+  min(leg.quickest(direction, at) else walk, walk)
+}
+
+// None means that there's no way at all.
+pub spec fn is_no_longer(after: JourneyMinutes?, before: JourneyMinutes?) -> Bool {
+  if before is some(took) { after is some(takes) and takes <= took }
 }

@@ -35,6 +35,17 @@ pub fn Plan.optional_minutes(self) -> Int {
 // Lists the times at which the seeker walks all the way, in order. It leaves out the walks that
 // they save by staying on site, but they always have to get to the very first shift.
 pub fn Plan.walks(self) -> List<Span> {
+  claim every walk in result {
+    any trip in @trips {
+      (trip.there is :walk(_)
+          and walk.start == trip.away.start
+          and walk.end == trip.shift.hours.start_on(trip.day))
+        or (trip.back is :walk(_)
+          and walk.start == trip.shift.hours.end_on(trip.day)
+          and walk.end == trip.away.end)
+    }
+  }
+
   stays = @stays_on_site()
   var walks = List<Span>()
   for index, trip in @trips {

@@ -28,9 +28,9 @@ pub spec fn ends_before(plan: Plan, trip: Trip, turn: Int, other: Trip, other_tu
     <= other.shift.hours.start_on(other.day + other_turn * plan.days)
 }
 
-// A shift's time away begins with a real journey, or else as an earlier required shift of the same
-// cycle ends. So a run of stays always goes back to a journey, even the first time. Going home is
-// the same.
+// A shift's time away begins with a real journey, which may be a walk, or else as an earlier
+// required shift of the same cycle ends. So a run of stays always goes back to a journey, even the
+// first time. Going home is the same.
 pub proof fn nobody_is_stranded(plan: Plan, placement: Placement, trip: Trip) {
   spec begins = trip.shift.hours.start_on(trip.day)
   spec ends = trip.shift.hours.end_on(trip.day)
@@ -40,11 +40,17 @@ pub proof fn nobody_is_stranded(plan: Plan, placement: Placement, trip: Trip) {
 
   claim trip.away.start <= begins and ends <= trip.away.end
   claim placement.route.there.allows(:to_work, week_position(begins), begins - trip.away.start)
+    or (trip.there is :walk(minutes)
+      and placement.route.there.walk() == minutes
+      and trip.away.start == begins - minutes)
     or any other in plan.trips {
       other.shift.is_required and other.shift.hours.end_on(other.day) == trip.away.start
     }
 
   claim placement.route.back.allows(:home, week_position(ends), trip.away.end - ends)
+    or (trip.back is :walk(minutes)
+      and placement.route.back.walk() == minutes
+      and trip.away.end == ends + minutes)
     or any other in plan.trips {
       other.shift.is_required and other.shift.hours.start_on(other.day) == trip.away.end
     }

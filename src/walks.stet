@@ -1,0 +1,66 @@
+// Proves that a fit only sends the seeker on walks that they offered, and that those do no harm.
+import ./placement { Placement }
+import ./plan { Plan }
+import ./posting { Posting }
+import ./seeker { Seeker }
+import ./stay { Passage }
+import ./timeline { CycleDays, MinuteOfWeek, Span }
+import ./travel { Direction, JourneyMinutes, Leg, Route }
+import ./verdict { Verdict, assess, never_works }
+import ./workable { keeps_commitments, minutes_back, minutes_there }
+
+part proofs/walks
+
+pub proof fn every_walk_was_offered(seeker: Seeker, posting: Posting, max_cycle_days: CycleDays) {
+  claim if assess(seeker, posting, max_cycle_days) returns :fit(fit) {
+    seeker.routes.get(posting.site) is some(route)
+      and are_offered(fit.plan, route, never_works(seeker, route, posting))
+  }
+
+  if assess(seeker, posting, max_cycle_days) returns :fit(fit)
+      and seeker.routes.get(posting.site) is some(route) {
+    verdict_walks_were_offered(:fit(fit), seeker, route, posting)
+  }
+}
+
+pub spec fn are_offered(plan: Plan, route: Route, would_clash: Bool) -> Bool {
+  every trip in plan.trips {
+    is_offered(trip.there, route.there, minutes_there(route, trip.shift, trip.day), would_clash)
+      and is_offered(trip.back, route.back, minutes_back(route, trip.shift, trip.day), would_clash)
+  }
+}
+
+// A walk is the one that's given for its way. It only replaces a bus that's slower, and only in a
+// job that would otherwise clash.
+pub spec fn is_offered(way: Passage, leg: Leg, by_bus: JourneyMinutes?, would_clash: Bool) -> Bool {
+  :walk(on_foot) = way else return true
+  leg is :by_bus(timetable)
+    and timetable.walk_all_the_way == on_foot
+    and if by_bus is some(minutes) { would_clash and on_foot < minutes }
+}
+
+pub proof fn no_walk_takes_protected_time(
+  seeker: Seeker,
+  posting: Posting,
+  max_cycle_days: CycleDays,
+) {
+  claim if assess(seeker, posting, max_cycle_days) returns :fit(fit) {
+    are_harmless(fit.plan.walks(), fit.plan, seeker)
+  }
+
+  if assess(seeker, posting, max_cycle_days) returns :fit(fit)
+      and seeker.routes.get(posting.site) is some(route) {
+    safe_plan_has_harmless_walks(fit.plan, Placement(seeker, route, posting.rota, fit.plan.start))
+    safe_plan_has_harmless_walks(
+      fit.plan,
+      Placement(seeker, route.without_slow_buses(), posting.rota, fit.plan.start),
+    )
+  }
+}
+
+pub spec fn are_harmless(walks: [Span], plan: Plan, seeker: Seeker) -> Bool {
+  every walk in walks {
+    keeps_commitments(seeker, walk.start, walk.end)
+      and every sleep in plan.sleeps { sleep.end <= walk.start or walk.end <= sleep.start }
+  }
+}
