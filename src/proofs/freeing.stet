@@ -23,20 +23,11 @@ spec fn takes_no_longer(after: Leg, before: Leg, direction: Direction) -> Bool {
   }
 }
 
-proof fn no_slow_buses_is_quickest(leg: Leg, direction: Direction) {
-  claim every at: MinuteOfWeek {
-    minutes_taken(leg.without_slow_buses(), direction, at) == fewest_minutes(leg, direction, at)
-  }
-}
-
 proof fn no_slow_buses_takes_no_longer(after: Leg, before: Leg, direction: Direction) {
   require is_no_slower_leg(after, before, direction)
 
   claim takes_no_longer(after.without_slow_buses(), before, direction)
   claim takes_no_longer(after.without_slow_buses(), before.without_slow_buses(), direction)
-
-  no_slow_buses_is_quickest(before, direction)
-  no_slow_buses_is_quickest(after, direction)
 }
 
 proof fn start_still_works(change: Change, rota: Rota, start: Int) {
