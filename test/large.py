@@ -84,3 +84,16 @@ assert "40.00 paid hours a week" in run("explain", walker, longest, "0")
 daily = [{**longest[1], "shifts": [{"days": [1, 2], "from": "09:00", "to": "17:00"}]}]
 ranking = run("rank", {**walker, "shortest_rest": 1440}, daily)
 assert "there's never a rest of 24 h (+365245 more)" in ranking and "56 h of work" in ranking
+
+# The same board, for a seeker who walks home after the last bus. Each miss is also tried without slow buses.
+daytime = {**BUS["bus"]["services"][0], "departures": EVERY_TEN_MINUTES[:-13]}
+ranking = run("rank", seeker(14, {"bus": {"walk_all_the_way": 50, "services": [daytime]}}), board)
+assert ranking.count("You'd walk all the way") == 8000 and ranking.count("clashes on") == 2000
+
+# Every journey of the longest cycle is a walk. There's no bus there, and the one home would cost sleep.
+slow = {"weekdays": WEEK, "ride_minutes": 20, "departures": ["22:00"]}
+walker = seeker(182_623, {"bus": {"walk_all_the_way": 30, "services": [slow]}})
+walker["sleep"] = {"from": "22:00", "to": "06:00"}
+evenings = [{**longest[0], "shifts": [{"days": [1, 2], "from": "20:30", "to": "21:30"}]}]
+diary = run("explain", walker, evenings, "0")
+assert "on 730492 journeys in 365246 days." in diary and diary.count("on foot") == 730_492
