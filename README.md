@@ -72,6 +72,7 @@ the next day. Weekdays are `mon` to `sun`, and a cycle's days count from 1. Unkn
 | `bus`: `services`: `weekdays`, `departures`, `ride_minutes` | When buses leave. One after midnight is listed under the new day |
 | … `walk_to_stop` (0), `walk_from_stop` (0) | Minutes on foot |
 | … `longest_journey` (120) | The most minutes from door to door, counting a wait for the bus home or for the shift to begin |
+| … `walk_all_the_way` (no walk) | The minutes, from 1 to 360, on foot from door to door, for when there's no bus |
 | `longest_stay` (120) | The most minutes, from 0 to 1440, that the seeker will wait on site in place of a journey |
 | `longest_week` (no limit) | The most minutes of work in a week, from 0 to 10080 |
 | `longest_day` (no limit) | The most minutes that a working day may last, from 1 to 1440 |
@@ -85,12 +86,32 @@ the next day. Weekdays are `mon` to `sun`, and a cycle's days count from 1. Unkn
 | `shifts`: `days`, `from`, `to` | The rota days on which these hours begin |
 | … `unpaid_minutes` (0), `optional` (false) | Its unpaid break, and whether it can be turned down |
 
+## Walking when there's no bus
+If a way has `walk_all_the_way`, the seeker walks it for each shift that has no bus, at any hour. They set
+out just in time for the shift, or as soon as it ends, and `longest_journey` doesn't limit the walk. It's
+a journey like any other, so it can clash with a commitment or with sleep, and a stay can replace it.
+`explain` marks each walk, and both commands count them over the combined cycle, under "Start on":
+
+    required shift, leaving at 13:30 and home at 22:50 on foot
+    You'd walk all the way on 2 journeys in 7 days.
+
+A walk that's saved by staying on site isn't counted. Walking plays no other part in the ranking, or in
+the choice of a start.
+
+Where there is a bus the seeker takes it, even if walking is quicker. There's one exception, so that more
+buses never rule a job out. A job that would clash from every start is tried again without the buses
+that are slower than the walk, and if it then fits, it's shown that way. So a miss can take twice as
+long to check.
+
+In the library, a `Timetable` has a `walk_all_the_way`, and a trip's `there` or `back` is then a `:walk`.
+`Plan.walks` gives the times of those that are made.
+
 ## Staying on site
 If a required shift begins at most `longest_stay` after a shift ends, the seeker stays on site until the
-first such shift, in place of a journey home that has no bus or takes longer than that gap. Likewise,
-they stay on from the last required shift that ends at most `longest_stay` before a shift begins, in
-place of such a journey there. The gap is unpaid, and is time away from home just as the journey would
-be, so it can clash with a commitment or with sleep. There are two limits:
+first such shift, in place of a journey home that has no bus or walk, or takes longer than that gap.
+Likewise, they stay on from the last required shift that ends at most `longest_stay` before a shift
+begins, in place of such a journey there. The gap is unpaid, and is time away from home just as the
+journey would be, so it can clash with a commitment or with sleep. There are two limits:
 - Both shifts must be in the same turn of the rota, since the job's very first shift has none before it.
 - An optional shift never saves another shift a journey, though its own can be replaced.
 
@@ -158,23 +179,29 @@ JSON nor the printed report.
 - A fit's `short_nights` are just the nights of its cycle that the seeker's own commitments cut short,
   each listed once. The plan keeps out of their whole windows. On every other night its sleep is the
   full need, with no waking commitment in it.
-- A journey is the quickest that the timetable and the longest journey allow. A stay replaces it just
-  when "Staying on site" says so.
-- If a job is called a miss, no starting week that the posting allows would work. The start that's shown
-  is an allowed one, and its clashes are just the required shifts that can't be worked, each listed once.
-  Each has a reason, and each reason is true: that way has neither a bus nor a stay, the shift's time
+- A bus journey is the quickest that the timetable and the longest journey allow. A walk or a stay
+  replaces it just when the sections above say so.
+- Every walk is one that the seeker offered for that way, and takes the minutes that they gave. It only
+  replaces a bus that's slower, in a job that would otherwise clash. No walk takes a minute from a
+  commitment or from the plan's sleep. Which walks are saved by staying on site, and so their count, is
+  only tested.
+- If a job is called a miss, no starting week that the posting allows would work, even without the buses
+  that are slower than a walk. The start that's shown is an allowed one, and its clashes are just the
+  required shifts that can't be worked by someone who takes any bus that there is, each listed once.
+  Each has a reason, and each reason is true: that way has no bus, walk or stay, the shift's time
   away meets that commitment, it reaches into that night and the night is too short, it adds a minute
   that's over some week's limit, or its working day is too long.
 - `rank` lists each posting once, with the verdict that it would get alone. Fits come first, by the
   exact paid hours a week of their counted shifts, then misses, then unchecked jobs. Ties are broken as
   NOTES.md says. Misses are in order by their own figures, of which the number of required shifts and
   the pay of those that don't clash are only tested.
-- Freeing up time never turns a fit into a miss. That covers dropping or shortening commitments,
-  needing less sleep in the same window, trimming fixed sleep hours, shorter travel times, walks or
-  rides, more buses, accepting a longer journey or stay, raising or dropping a limit, needing less rest,
-  and no longer calling a commitment work. The job stays a fit, unless a commitment is given a new cycle
-  length that takes the combined cycle past the limit. It doesn't cover widening a sleep window, moving
-  the journey to or from a commitment that allows sleep, or turning travel into work (see NOTES.md).
+- Freeing up time never turns a fit into a miss. That covers dropping or shortening commitments, needing
+  less sleep in the same window, trimming fixed sleep hours, shorter travel times, walks or rides, more
+  buses, offering to walk, accepting a longer journey or stay, raising or dropping a limit, needing less
+  rest, and no longer calling a commitment work. The job stays a fit, unless a commitment is given a new
+  cycle length that takes the combined cycle past the limit. It doesn't cover widening a sleep window,
+  moving the journey to or from a commitment that allows sleep, or turning travel into work (see
+  NOTES.md).
 
 One rule is checked on every call, since the search for optional shifts isn't proved. A fit's plan is
 measured against the limits, and the call panics if it breaks one. It's proved that a plan which passes
@@ -191,7 +218,8 @@ These are only tested, on several thousand generated cases with cycles of up to 
   that were tried and work, and that a miss is shown from the start with the fewest clashes. Also that
   no reason for a clash is left out, and its details: the nearest buses, which repeat of a commitment
   it is, and the sleep that's left, there and on a fit's short nights. The same goes for seekers with
-  limits (src/drawn_limits.tests), and for which week or working day is named, and its figures.
+  walks (src/drawn_walks.tests) or limits (src/drawn_limits.tests), and for which week or working day
+  is named, and its figures.
 - From JSON to the printed report (src/end_to_end.tests): that the files are read as they're described
   above, and that every printed date, time and number agrees with the verdict, by a separate calendar.
   Also that `explain` sends the seeker home between two shifts just when there's time and no stay, and
@@ -200,6 +228,6 @@ These are only tested, on several thousand generated cases with cycles of up to 
   (src/split_shifts.tests).
 
 Examples test that bad input is refused, the exit codes, a board of 10,000 and the longest cycle, with
-limits and without.
+limits or walks and without.
 Arithmetic, indexes and the rules on a type, such as that a rota's required shifts don't overlap, are
 checked at run time. It isn't proved that a call never panics.
