@@ -159,49 +159,65 @@ can fill a week in thousands of ways. With both limits, and shifts that begin an
 So a board of 10,000 such banks, with ten shifts a day each, takes three minutes or more.
 
 ## What's proved, and what's tested
-These are proved of `assess` and `rank`, for any seeker and postings, in every call that returns.
-src/workable.stet defines what it is for a shift to work, and src/work.stet what it is to keep the
-limits. The proofs begin at a `Seeker` and a `Posting` and end at a `Verdict`, so they cover neither the
-JSON nor the printed report.
-- Every job is called a fit or a miss, unless there's no route to its site or its cycles really don't
-  line up within the limit. The combined cycle that's given is the shortest.
-- If a job is called a fit, then from its start and each other that's listed, every required shift
-  works in the combined cycle and in every later one. It has a journey or a stay on each side, takes no
-  minute from a commitment, and leaves enough unbroken sleep in any night's window that it reaches into.
-  It adds no minute that's over a week's limit, and its working day isn't too long.
-- A fit's plan counts every required shift. No two counted shifts share a minute, so none is counted
-  twice. Their journeys and stays may overlap (see "Staying on site").
-- Every counted shift, required or optional, is on the rota. The seeker comes to it by a real journey,
-  or stays on from an earlier required shift of the plan, and leaves by one, or stays for a later one.
-  So a run of stays always begins and ends with a journey, even the first time.
-- With its journeys and stays, no counted shift overlaps a commitment or any of the plan's sleep. All
-  that's said here of a plan still holds when it's repeated, cycle after cycle.
-- A fit's `short_nights` are just the nights of its cycle that the seeker's own commitments cut short,
-  each listed once. The plan keeps out of their whole windows. On every other night its sleep is the
-  full need, with no waking commitment in it.
-- A bus journey is the quickest that the timetable and the longest journey allow. A walk or a stay
-  replaces it just when the sections above say so.
-- Every walk is one that the seeker offered for that way, and takes the minutes that they gave. It only
-  replaces a bus that's slower, in a job that would otherwise clash. No walk takes a minute from a
-  commitment or from the plan's sleep. Which walks are saved by staying on site, and so their count, is
-  only tested.
-- If a job is called a miss, no starting week that the posting allows would work, even without the buses
-  that are slower than a walk. The start that's shown is an allowed one, and its clashes are just the
-  required shifts that can't be worked by someone who takes any bus that there is, each listed once.
-  Each has a reason, and each reason is true: that way has no bus, walk or stay, the shift's time
+The rules below are proved of `assess` and `rank`, for any seeker and postings, in every call that returns.
+The proofs begin at a `Seeker` and a `Posting` and end at a `Verdict`, so they cover neither the JSON nor
+the printed report. They take every day to have 24 hours, even when the clocks change.
+
+A shift **works** if all of this is true (src/workable.stet and src/work.stet):
+- It has a journey or a stay on each side. With those, its hours are its **time away**.
+- Its time away takes no minute from a commitment, and leaves enough unbroken sleep in any night's window
+  that it reaches into.
+- It adds no minute that's over a week's limit, and its working day isn't too long.
+
+The rules share one gap. Where two shifts leave no time to get home, the seeker stays on site. But unless
+a stay within `longest_stay` replaces a journey, the rules still count that whole journey as time away.
+So a job can be called a miss because of a long walk that would never be made. Which journeys are really
+made, and so the count of walks, is only tested.
+
+**Every job**
+- It's called a fit or a miss, unless there's no route to its site or its cycles really take longer than
+  `max_cycle_days` to line up. The combined cycle that's given is the shortest.
+- `rank` lists each posting once, with the verdict that it would get alone. Fits come first, by the
+  exact paid hours a week of their counted shifts, then misses, then unchecked jobs. Misses are ordered,
+  and ties are broken, as NOTES.md says. Two of the figures that order the misses are only tested: the
+  number of required shifts, and the pay of those that don't clash.
+
+**A fit**
+- From its start, and from each other that's listed, every required shift works, in every cycle.
+- Its plan counts every required shift, and only shifts that are on the rota. No two counted shifts share
+  a minute, though their journeys and stays may (see "Staying on site").
+- The seeker can get to every counted shift and home again. A stay always leads from or to a required
+  shift of the plan, so a run of stays begins and ends with a journey, even the first time.
+- A bus journey is the quickest that the timetable and `longest_journey` allow. A stay within
+  `longest_stay` replaces a journey just when "Staying on site" says so.
+- Every walk is one that the seeker offered for that way, and takes the minutes that they gave. They walk
+  only where there's no bus, or where the bus is slower and the job would otherwise clash.
+- No counted shift, with its journeys, walks and stays, takes a minute from a commitment or from the
+  plan's sleep.
+- Its `short_nights` are just the nights of its cycle that the seeker's own commitments cut short, each
+  listed once. The plan keeps out of their whole windows. On every other night its sleep is the full
+  need, with no waking commitment in it.
+- All of this still holds when the plan is repeated, cycle after cycle.
+
+**A miss**
+- From every starting week that the posting allows, some required shift doesn't work, even without the
+  buses that are slower than a walk.
+- The start that's shown is an allowed one. Its clashes are just the required shifts that don't work for
+  someone who takes any bus that there is, each listed once.
+- Each clash has a reason, and each reason is true: that way has no bus, walk or stay, the shift's time
   away meets that commitment, it reaches into that night and the night is too short, it adds a minute
   that's over some week's limit, or its working day is too long.
-- `rank` lists each posting once, with the verdict that it would get alone. Fits come first, by the
-  exact paid hours a week of their counted shifts, then misses, then unchecked jobs. Ties are broken as
-  NOTES.md says. Misses are in order by their own figures, of which the number of required shifts and
-  the pay of those that don't clash are only tested.
-- Freeing up time never turns a fit into a miss. That covers dropping or shortening commitments, needing
-  less sleep in the same window, trimming fixed sleep hours, shorter travel times, walks or rides, more
-  buses, offering to walk, accepting a longer journey or stay, raising or dropping a limit, needing less
-  rest, and no longer calling a commitment work. The job stays a fit, unless a commitment is given a new
-  cycle length that takes the combined cycle past the limit. It doesn't cover widening a sleep window,
-  moving the journey to or from a commitment that allows sleep, or turning travel into work (see
-  NOTES.md).
+
+**Freeing up time**
+- It never turns a fit into a miss. The job stays a fit, unless a commitment is given a new cycle length
+  that takes the combined cycle past `max_cycle_days`.
+- That covers dropping or shortening commitments, needing less sleep in the same window, trimming fixed
+  sleep hours, shorter travel times, walks or rides, more buses, offering to walk, accepting a longer
+  journey or stay, raising or dropping a limit, needing less rest, and no longer calling a commitment work.
+- It doesn't cover widening a sleep window, moving the journey to or from a commitment that allows sleep,
+  or turning travel into work (see NOTES.md).
+- It doesn't promise the same hours. Another bus, or one commitment fewer, can put the seeker on a bus
+  that's slower than their walk, and so lose them optional shifts.
 
 One rule is checked on every call, since the search for optional shifts isn't proved. A fit's plan is
 measured against the limits, and the call panics if it breaks one. It's proved that a plan which passes
