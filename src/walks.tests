@@ -199,3 +199,38 @@ test "a bus that's as quick as the walk is always taken" {
   expect outcome(person, [shift("14:00", "22:00")])[2]
     .ends_with("leaving at 13:30 and home at 22:45 on foot")
 }
+
+fn weekly(name: Str, weekdays: [Text], from: Str, to: Str) -> Text {
+  days = weekdays.join(`", "`)
+  "\{\"name\": \"{name}\", \"weekdays\": [\"{days}\"], \"from\": \"{from}\", \"to\": \"{to}\"}"
+}
+
+fn commitments(entries: [Text]) -> Text { "\"commitments\": [{entries.join(", ")}]" }
+
+test "a walk home that outlasts the gap to the next shift is only away for that gap" {
+  there = buses(["08:30", "14:00"], none)
+  back = buses(["15:40"], 240)
+  shifts: List<Text> = [shift("09:00", "12:15"), shift("14:30", "15:30")]
+  afterward = commitments([weekly("pickup", ["mon"], "16:00", "18:00")])
+  expect outcome(walker(there, back, [afterward]), shifts) == [
+    "Job (job): 4.25 paid hours a week",
+    "Mon 2027-01-11 09:00-12:15  required shift, leaving at 08:30 and staying on site",
+    "Mon 2027-01-11 14:30-15:30  required shift, already on site and home at 16:00",
+  ]
+
+  between = commitments([weekly("pickup", ["mon"], "13:00", "13:30")])
+  expect outcome(walker(there, back, [between]), shifts) == [
+    "Job (job): clashes on 1 of 2 required shifts",
+    "Mon 2027-01-11 09:00-12:15  overlaps pickup: you'd be away for 30 min of Mon 13:00-13:30",
+  ]
+}
+
+test "so is a walk to work that outlasts the gap since the last shift" {
+  school = commitments([weekly("school run", ["mon"], "08:00", "08:30")])
+  person = walker(buses(["08:30"], 240), buses(["10:10", "15:40"], none), [school])
+  expect outcome(person, [shift("09:00", "10:00"), shift("12:15", "15:30")]) == [
+    "Job (job): 4.25 paid hours a week",
+    "Mon 2027-01-11 09:00-10:00  required shift, leaving at 08:30 and staying on site",
+    "Mon 2027-01-11 12:15-15:30  required shift, already on site and home at 16:00",
+  ]
+}
