@@ -135,10 +135,10 @@ fn Model.walk_instead(self, leg: Leg, by_bus: Int?) -> Int? {
   if by_bus is not some(minutes) or (@must_hurry and on_foot < minutes) { on_foot } else { none }
 }
 
-// Watches the clock for as long as the seeker will stay, and returns the minutes until a required
-// shift of this turn of the rota `is_met`.
-fn Model.wait_for(self, is_met: fn(Shift, Int) -> Bool) -> Int? {
-  for minutes in 0..=@seeker.longest_stay {
+// Watches the clock until the journey would be over, or with none for as long as the seeker will
+// stay. Returns the minutes until a required shift of this turn of the rota `is_met`.
+fn Model.wait_for(self, journey: Int?, is_met: fn(Shift, Int) -> Bool) -> Int? {
+  for minutes in 0..(journey else (@seeker.longest_stay + 1)) {
     if @posting.rota.shifts.any(one => one.is_required and is_met(one, minutes)) { return minutes }
   }
 
@@ -156,14 +156,20 @@ fn Model.work(self, shift: Shift, day: Int) -> Worked {
   walk_back = @walk_instead(@route.back, back.map(minute => minute - end))
   if walk_back is some(minutes) { back = end + minutes }
 
-  since = @wait_for((one, minutes) => begins(one, turn) + one.hours.minutes == start - minutes)
-  if since is some(gap) and (leave is not some(minute) or start - minute > gap) {
+  since = @wait_for(
+    leave.map(minute => start - minute),
+    (one, minutes) => begins(one, turn) + one.hours.minutes == start - minutes,
+  )
+  if since is some(gap) {
     leave = start - gap
     stays_before = true
   }
 
-  until = @wait_for((one, minutes) => begins(one, turn) == end + minutes)
-  if until is some(gap) and (back is not some(minute) or minute - end > gap) {
+  until = @wait_for(
+    back.map(minute => minute - end),
+    (one, minutes) => begins(one, turn) == end + minutes,
+  )
+  if until is some(gap) {
     back = end + gap
     stays_after = true
   }

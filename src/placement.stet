@@ -2,7 +2,7 @@
 import ./night { Night }
 import ./posting { Rota, Shift }
 import ./seeker { Seeker }
-import ./stay { Passage, Stays, stays_around }
+import ./stay { Passage, Stays, gap, stays_around }
 import ./timeline { CycleDays, Span, minute_of_week }
 import ./travel { Direction, NearestBuses, Route }
 import ./workable {
@@ -81,6 +81,15 @@ pub spec fn Placement.is_timed_right(self, trip: Trip) -> Bool {
 fn Placement.plan_trip(self, shift: Shift, stays: Stays, day: Int) -> Trip {
   proved require stays == stays_around(shift, @rota, @seeker.longest_stay)
   claim result.shift == shift and result.day == day and @is_timed_right(result)
+
+  // Nobody is counted as on their way home, or to work, once they're at another required shift.
+  claim every other in @rota.shifts {
+    if other.is_required and gap(shift, other) >= 0 { result.back.minutes() <= gap(shift, other) }
+  }
+
+  claim every other in @rota.shifts {
+    if other.is_required and gap(other, shift) >= 0 { result.there.minutes() <= gap(other, shift) }
+  }
 
   hours = shift.hours.on(day)
   there = Passage(
