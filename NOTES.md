@@ -58,8 +58,6 @@ The rest are the program's own:
   journey took no time.
 - A miss's clashes are those of taking each bus that there is, even if walking would avoid some of them.
 - A walk that's only made the first time, to the cycle's first shift, says "on foot" and is counted.
-- A walk that isn't made, because there's no time to get home between two shifts, still has to be clear of
-  commitments and sleep for its whole length, unless a stay within `longest_stay` replaces it.
 - A night with too little sleep counts against every required shift that reaches into its window.
 - A shift that overlaps other work adds all of its paid minutes to the week, on top of that work.
 - A shift that's over the limit in two weeks gets a line for each. One that's wholly unpaid adds nothing

@@ -107,16 +107,16 @@ In the library, a `Timetable` has a `walk_all_the_way`, and a trip's `there` or 
 `Plan.walks` gives the times of those that are made.
 
 ## Staying on site
-If a required shift begins at most `longest_stay` after a shift ends, the seeker stays on site until the
-first such shift, in place of a journey home that has no bus or walk, or takes longer than that gap.
-Likewise, they stay on from the last required shift that ends at most `longest_stay` before a shift
-begins, in place of such a journey there. The gap is unpaid, and is time away from home just as the
-journey would be, so it can clash with a commitment or with sleep. There are two limits:
+If the journey home would take longer than the gap until the next required shift, the seeker stays on site
+until then, whatever `longest_stay` is. If there's no bus or walk home, they stay only if that gap is at most
+`longest_stay`. Likewise, they stay on from the last required shift, in place of such a journey there. The
+gap is unpaid. It's time away from home, so it can clash with a commitment or with sleep, and the journey
+that it replaces counts for nothing. There are two limits:
 - Both shifts must be in the same turn of the rota, since the job's very first shift has none before it.
 - An optional shift never saves another shift a journey, though its own can be replaced.
 
-Where both journeys exist but leave no time to get home, the seeker stays whatever `longest_stay` is.
-Either way, `explain` says "staying on site" and "already on site".
+Wherever else the journeys leave no time to get home, the seeker stays too, but both still count as time
+away. Either way, `explain` says "staying on site" and "already on site".
 
 ## Limits on hours
 Work is the job's shifts, and the hours of each commitment with `is_work`. A minute in two such
@@ -169,10 +169,9 @@ A shift **works** if all of this is true (src/workable.stet and src/work.stet):
   that it reaches into.
 - It adds no minute that's over a week's limit, and its working day isn't too long.
 
-The rules share one gap. Where two shifts leave no time to get home, the seeker stays on site. But unless
-a stay within `longest_stay` replaces a journey, the rules still count that whole journey as time away.
-So a job can be called a miss because of a long walk that would never be made. Which journeys are really
-made, and so the count of walks, is only tested.
+A journey never reaches into another required shift of the same turn of the rota. One that reaches into an
+optional shift, or into another turn, counts in full as time away, though the seeker would stay on site.
+Which journeys are really made, and so the count of walks, is only tested.
 
 **Every job**
 - It's called a fit or a miss, unless there's no route to its site or its cycles really take longer than
@@ -188,8 +187,8 @@ made, and so the count of walks, is only tested.
   a minute, though their journeys and stays may (see "Staying on site").
 - The seeker can get to every counted shift and home again. A stay always leads from or to a required
   shift of the plan, so a run of stays begins and ends with a journey, even the first time.
-- A bus journey is the quickest that the timetable and `longest_journey` allow. A stay within
-  `longest_stay` replaces a journey just when "Staying on site" says so.
+- A bus journey is the quickest that the timetable and `longest_journey` allow. A stay replaces a
+  journey just when "Staying on site" says so.
 - Every walk is one that the seeker offered for that way, and takes the minutes that they gave. They walk
   only where there's no bus, or where the bus is slower and the job would otherwise clash.
 - No counted shift, with its journeys, walks and stays, takes a minute from a commitment or from the

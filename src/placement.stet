@@ -21,12 +21,11 @@ pub type Placement {
   // Each shift's stays are worked out once, since that looks through the whole rota.
   stays: List<Stays>,
 }
-  claim @stays.size == @rota.shifts.size and every at, shift in @rota.shifts {
-    @stays[at] == stays_around(shift, @rota, @seeker.longest_stay)
-  }
+  claim @stays.size == @rota.shifts.size
+    and every at, shift in @rota.shifts { @stays[at] == stays_around(shift, @rota) }
 
 pub fn Placement.new(seeker: Seeker, route: Route, rota: Rota, start: Int) -> Placement {
-  stays = rota.shifts.map(shift => stays_around(shift, rota, seeker.longest_stay))
+  stays = rota.shifts.map(shift => stays_around(shift, rota))
   Placement { seeker, route, rota, start, stays }
 }
 
@@ -79,7 +78,7 @@ pub spec fn Placement.is_timed_right(self, trip: Trip) -> Bool {
 }
 
 fn Placement.plan_trip(self, shift: Shift, stays: Stays, day: Int) -> Trip {
-  proved require stays == stays_around(shift, @rota, @seeker.longest_stay)
+  proved require stays == stays_around(shift, @rota)
   claim result.shift == shift and result.day == day and @is_timed_right(result)
 
   // Nobody is counted as on their way home, or to work, once they're at another required shift.
@@ -96,9 +95,14 @@ fn Placement.plan_trip(self, shift: Shift, stays: Stays, day: Int) -> Trip {
     @route.there.quickest(:to_work, minute_of_week(hours.start)),
     @route.there.walk(),
     stays.before,
+    @seeker.longest_stay,
   )
-  back =
-    Passage(@route.back.quickest(:home, minute_of_week(hours.end)), @route.back.walk(), stays.after)
+  back = Passage(
+    @route.back.quickest(:home, minute_of_week(hours.end)),
+    @route.back.walk(),
+    stays.after,
+    @seeker.longest_stay,
+  )
   away = Span { start: hours.start - there.minutes(), end: hours.end + back.minutes() }
   Trip { shift, day, there, back, away }
 }

@@ -3,33 +3,31 @@ import ./posting { Rota, Shift }
 import ./seeker { StayMinutes }
 import ./travel { JourneyMinutes, WalkMinutes }
 
-// The waits that the seeker would accept: since the last required shift before some shift, and
-// until the first one after it. Only shifts in the same turn of the rota count.
+// The waits since the last required shift before some shift, and until the first one after it. Only
+// shifts in the same turn of the rota count. No journey or stay lasts over a day.
 pub data Stays { before: StayMinutes?, after: StayMinutes? }
 
-pub fn stays_around(shift: Shift, rota: Rota, longest_stay: StayMinutes) -> Stays {
+pub fn stays_around(shift: Shift, rota: Rota) -> Stays {
   claim never panics
 
-  // Each is the gap to a required shift, and is short enough.
+  // Each is the gap to a required shift.
   claim if result.before is some(minutes) {
-    minutes <= longest_stay
-      and any other in rota.shifts { other.is_required and gap(other, shift) == minutes }
+    any other in rota.shifts { other.is_required and gap(other, shift) == minutes }
   }
 
   claim if result.after is some(minutes) {
-    minutes <= longest_stay
-      and any other in rota.shifts { other.is_required and gap(shift, other) == minutes }
+    any other in rota.shifts { other.is_required and gap(shift, other) == minutes }
   }
 
   // No such gap is overlooked, and the shortest is given.
   claim every other in rota.shifts {
-    if other.is_required and 0 <= gap(other, shift) <= longest_stay {
+    if other.is_required and 0 <= gap(other, shift) <= 1440 {
       result.before is some(minutes) and minutes <= gap(other, shift)
     }
   }
 
   claim every other in rota.shifts {
-    if other.is_required and 0 <= gap(shift, other) <= longest_stay {
+    if other.is_required and 0 <= gap(shift, other) <= 1440 {
       result.after is some(minutes) and minutes <= gap(shift, other)
     }
   }
@@ -41,10 +39,7 @@ pub fn stays_around(shift: Shift, rota: Rota, longest_stay: StayMinutes) -> Stay
     if gap(shift, other) >= 0 { after = min(after, gap(shift, other)) }
   }
 
-  Stays {
-    before: if before <= longest_stay { before } else { none },
-    after: if after <= longest_stay { after } else { none },
-  }
+  Stays { before: StayMinutes.of(before), after: StayMinutes.of(after) }
 }
 
 // The minutes from the end of one shift to the start of another, in one turn of the rota.
@@ -59,10 +54,16 @@ pub fn gap(first: Shift, second: Shift) -> Int {
 // way, in place of a bus.
 pub type Passage = journey(JourneyMinutes) | walk(WalkMinutes) | stay(StayMinutes) | no_bus
 
-// A walk takes the place of a journey that has no bus. A stay takes the place of either, if it's
-// missing or would take longer.
-pub fn Passage.new(journey: JourneyMinutes?, walk: WalkMinutes?, stay: StayMinutes?) -> Passage {
-  claim (result is :no_bus) == (journey is none and walk is none and stay is none)
+// A walk takes the place of a journey that has no bus. A stay takes the place of either if it would
+// take longer. Only a stay where there's neither has to be within `longest_stay`.
+pub fn Passage.new(
+  journey: JourneyMinutes?,
+  walk: WalkMinutes?,
+  stay: StayMinutes?,
+  longest_stay: StayMinutes,
+) -> Passage {
+  claim (result is :no_bus)
+    == (journey is none and walk is none and if stay is some(wait) { wait > longest_stay })
   claim if result is :journey(minutes) {
     journey == minutes and if stay is some(wait) { minutes <= wait }
   }
@@ -82,8 +83,8 @@ pub fn Passage.new(journey: JourneyMinutes?, walk: WalkMinutes?, stay: StayMinut
     (some(minutes), _, _) => :journey(minutes)
     (none, some(minutes), some(wait)) if minutes > wait => :stay(wait)
     (none, some(minutes), _) => :walk(minutes)
-    (none, none, some(wait)) => :stay(wait)
-    (none, none, none) => :no_bus
+    (none, none, some(wait)) if wait <= longest_stay => :stay(wait)
+    (none, none, _) => :no_bus
   }
 }
 

@@ -80,7 +80,8 @@ pub spec fn way_there(seeker: Seeker, route: Route, rota: Rota, shift: Shift, da
   Passage(
     minutes_there(route, shift, day),
     route.there.walk(),
-    stays_around(shift, rota, seeker.longest_stay).before,
+    stays_around(shift, rota).before,
+    seeker.longest_stay,
   )
 }
 
@@ -88,7 +89,8 @@ pub spec fn way_back(seeker: Seeker, route: Route, rota: Rota, shift: Shift, day
   Passage(
     minutes_back(route, shift, day),
     route.back.walk(),
-    stays_around(shift, rota, seeker.longest_stay).after,
+    stays_around(shift, rota).after,
+    seeker.longest_stay,
   )
 }
 
