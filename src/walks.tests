@@ -234,3 +234,74 @@ test "so is a walk to work that outlasts the gap since the last shift" {
     "Mon 2027-01-11 12:15-15:30  required shift, already on site and home at 16:00",
   ]
 }
+
+const working_week: List<Text> = ["mon", "tue", "wed", "thu", "fri"]
+
+fn kids(weekdays: [Text]) -> Text { weekly("kids", weekdays, "22:45", "23:30") }
+
+// Monday's is always required.
+fn five_lates(are_optional: Bool = false) -> List<Text> {
+  List.filled_by(5, index => shift("14:00", "22:00", index + 1, are_optional and index > 0))
+}
+
+test "a slow bus home costs no optional hours, and is still taken on the day that it does no harm" {
+  person =
+    walker(buses(["13:30"], none), buses(["23:00"], 45), [commitments([kids(working_week[1..])])])
+  lines = outcome(person, five_lates(are_optional: true))
+  expect lines[..3] == [
+    "Job (job): 40.00 paid hours a week, 32.00 of them optional",
+    "You'd walk all the way on 4 journeys in 7 days.",
+    "Mon 2027-01-11 14:00-22:00  required shift, leaving at 13:30 and home at 23:20",
+  ]
+  expect lines.size == 7 and lines[3..].all(line => line.ends_with("home at 22:45 on foot"))
+}
+
+test "a miss has no clash that walking would avoid" {
+  busy = commitments([kids(working_week), weekly("dentist", ["mon"], "15:00", "16:00")])
+  expect outcome(walker(buses(["13:30"], none), buses(["23:00"], 45), [busy]), five_lates()) == [
+    "Job (job): clashes on 1 of 5 required shifts",
+    "Mon 2027-01-11 14:00-22:00  overlaps dentist: you'd be away for 1 h of Mon 15:00-16:00",
+  ]
+}
+
+test "one walk that's needed leaves the other journeys by bus" {
+  there = buses(["13:10"], 45)
+  back = buses(["22:30"], 45)
+  riding = outcome(walker(there, back), five_lates())
+  expect riding[0] == "Job (job): 40.00 paid hours a week" and riding.size == 6
+  expect riding[1..].all(line => line.ends_with("leaving at 13:10 and home at 22:50"))
+
+  lines = outcome(walker(there, back, [commitments([kids(["mon"])])]), five_lates())
+  expect lines[..3] == [
+    "Job (job): 40.00 paid hours a week",
+    "You'd walk all the way on 1 journey in 7 days.",
+    "Mon 2027-01-11 14:00-22:00  required shift, leaving at 13:10 and home at 22:45 on foot",
+  ]
+  expect lines[3..] == riding[2..]
+}
+
+test "of two buses that squeeze one night, only one is given up, and the sleep moves to suit" {
+  person = walker(buses(["06:00", "13:30"], 45), buses(["12:10", "22:50"], 45))
+  expect explained(person, board([shift("14:00", "22:00"), shift("07:00", "12:00", day: 2)]))[..7]
+    == [
+      "Job (job): 13.00 paid hours a week",
+      "Start on Mon 2027-01-11.",
+      "You'd walk all the way on 1 journey in 7 days.",
+      "This repeats every 7 days:",
+      "Mon 2027-01-11 14:00-22:00  required shift, leaving at 13:30 and home at 23:10",
+      "Mon 2027-01-11 23:10-06:10  kept for sleep",
+      "Tue 2027-01-12 07:00-12:00  required shift, leaving at 06:15 on foot and home at 12:30",
+    ]
+}
+
+test "that goes for the night between one cycle and the next too" {
+  person = walker(buses(["06:00", "13:30"], 45), buses(["12:10", "22:50"], 45))
+  lines = explained(person, board([shift("14:00", "22:00", day: 7), shift("07:00", "12:00")]))
+  expect lines[2] == "You'd walk all the way on 1 journey in 7 days."
+  expect lines[4]
+    == "Mon 2027-01-11 07:00-12:00  required shift, leaving at 06:00 and home at 12:30"
+  expect lines.last_items(2) == [
+    "Sun 2027-01-17 14:00-22:00  required shift, leaving at 13:30 and home at 22:45 on foot",
+    "Sun 2027-01-17 22:45-05:45  kept for sleep",
+  ]
+}
