@@ -34,7 +34,12 @@ fn check(drawn: Model, seed: Int) -> Text {
   verdict = assess(model.seeker, model.posting)
   model.check(verdict)
   :fit(fit) = verdict else return "clashes"
-  if model.must_hurry { return "beats a bus" }
+  short = fit.short_nights.map(night => night.window)
+  model.check_sleeps(
+    fit.plan,
+    fit.plan.sleeps[2..2 + fit.plan.days].filter(sleep => not short.has(sleep)),
+  )
+  if model.gives_up_a_bus(fit.plan) { return "beats a bus" }
   if fit.plan.walks().is_empty() { "none" } else { "has no bus" }
 }
 

@@ -4,7 +4,7 @@
 import ./dice { Dice }
 import ./examples { date, job, monday, seeker_with, walk }
 import ./night { ShortNight }
-import ./placement { Obstacle }
+import ./placement { Obstacle, Trip }
 import ./plan { Plan }
 import ./posting { Posting, Shift }
 import ./seeker { Commitment, DayLimit, Seeker, Sleep }
@@ -27,14 +27,7 @@ data Worked {
 }
 
 // `days` is a number of days after which everything repeats.
-pub data Model {
-  seeker: Seeker,
-  route: Route,
-  posting: Posting,
-  days: Int,
-  // True if the job only fits when the seeker walks in place of each slower bus.
-  must_hurry: Bool = false,
-}
+pub data Model { seeker: Seeker, route: Route, posting: Posting, days: Int }
 
 pub fn Model.new(seeker: Seeker, posting: Posting) -> Model {
   var days = 7
@@ -44,15 +37,7 @@ pub fn Model.new(seeker: Seeker, posting: Posting) -> Model {
   }
 
   route = seeker.routes.get(posting.site) else panic("the model needs a route")
-  model = Model { seeker, route, posting, days }
-  if offered_walk(route.there) is none and offered_walk(route.back) is none { return model }
-  hurried = Model { ..model, must_hurry: true }
-  if not model.fits() and hurried.fits() { hurried } else { model }
-}
-
-fn Model.fits(self) -> Bool {
-  var diary = @diary()
-  @starts().any(start => diary.most_paid(@shifts(start, is_required: true), []) is not none)
+  Model { seeker, route, posting, days }
 }
 
 fn paint(edit calendar: List<u8>, from: Int, to: Int) {
@@ -130,9 +115,9 @@ fn offered_walk(leg: Leg) -> Int? {
 }
 
 // Returns the minutes on foot, if the seeker would walk rather than take `by_bus` minutes.
-fn Model.walk_instead(self, leg: Leg, by_bus: Int?) -> Int? {
+fn walk_instead(leg: Leg, by_bus: Int?, rides: Bool) -> Int? {
   on_foot = try offered_walk(leg)
-  if by_bus is not some(minutes) or (@must_hurry and on_foot < minutes) { on_foot } else { none }
+  if by_bus is not some(minutes) or (not rides and on_foot < minutes) { on_foot } else { none }
 }
 
 // Watches the clock until the journey would be over, or with none for as long as the seeker will
@@ -145,15 +130,18 @@ fn Model.wait_for(self, journey: Int?, is_met: fn(Shift, Int) -> Bool) -> Int? {
   none
 }
 
+// The ways on which the seeker takes any bus that there is, and not the quicker of bus and walk.
+data Rides { there: Bool = false, back: Bool = false }
+
 // A journey that has no bus, and no walk or stay in its place, is left out.
-fn Model.work(self, shift: Shift, day: Int) -> Worked {
+fn Model.work(self, shift: Shift, day: Int, rides: Rides = Rides {}) -> Worked {
   start = day * 1440 + shift.hours.start
   end = start + shift.hours.minutes
   turn = day - shift.day
   var leave = @leave_for(start), back = @back_from(end), stays_before = false, stays_after = false
-  walk_there = @walk_instead(@route.there, leave.map(minute => start - minute))
+  walk_there = walk_instead(@route.there, leave.map(minute => start - minute), rides.there)
   if walk_there is some(minutes) { leave = start - minutes }
-  walk_back = @walk_instead(@route.back, back.map(minute => minute - end))
+  walk_back = walk_instead(@route.back, back.map(minute => minute - end), rides.back)
   if walk_back is some(minutes) { back = end + minutes }
 
   since = @wait_for(
@@ -186,6 +174,10 @@ fn Model.work(self, shift: Shift, day: Int) -> Worked {
     has_travel: leave is not none and back is not none,
     paid: end - start - shift.unpaid_minutes,
   }
+}
+
+fn rides_of(trip: Trip) -> Rides {
+  Rides { there: trip.there is not :walk(_), back: trip.back is not :walk(_) }
 }
 
 fn begins(shift: Shift, turn: Int) -> Int { (turn + shift.day) * 1440 + shift.hours.start }
@@ -595,19 +587,42 @@ pub fn Model.check(self, verdict: Verdict) {
   }
 
   for trip in fit.plan.trips {
-    shift = @work(trip.shift, trip.day)
+    shift = @work(trip.shift, trip.day, rides_of(trip))
     expect trip.away == Span { start: shift.leave, end: shift.back }
     expect (trip.there is :stay(_), trip.back is :stay(_))
       == (shift.stays_before, shift.stays_after)
     expect (trip.there is :walk(_), trip.back is :walk(_)) == (shift.walks_there, shift.walks_back)
     expect diary.try_add(shift)
   }
+
+  for trip in fit.plan.trips { @check_walks_are_needed(edit diary, trip) }
+}
+
+// Expects each of the trip's walks to have no bus, or one that won't go in the plan's full diary.
+fn Model.check_walks_are_needed(self, edit diary: Diary, trip: Trip) {
+  rides = rides_of(trip)
+  planned = @work(trip.shift, trip.day, rides)
+  for more in [Rides { ..rides, there: true }, Rides { ..rides, back: true }] {
+    by_bus = @work(trip.shift, trip.day, more)
+    if by_bus == planned { continue }
+    diary.remove(planned)
+    expect not diary.try_add(by_bus)
+    diary.add(planned)
+  }
+}
+
+// Returns true if the plan has a walk that would be a bus journey, or a stay, were there no clash.
+pub fn Model.gives_up_a_bus(self, plan: Plan) -> Bool {
+  plan.trips.any(trip => {
+    @work(trip.shift, trip.day, rides_of(trip))
+      != @work(trip.shift, trip.day, Rides { there: true, back: true })
+  })
 }
 
 // Expects each stretch to be a full sleep, with no minute of a waking commitment or of the job.
 pub fn Model.check_sleeps(self, plan: Plan, stretches: [Span]) {
   var diary = @diary()
-  for trip in plan.trips { diary.add(@work(trip.shift, trip.day)) }
+  for trip in plan.trips { diary.add(@work(trip.shift, trip.day, rides_of(trip))) }
   for sleep in stretches {
     expect is_blank(diary.awake, sleep.start, sleep.end)
     expect is_blank(diary.away, sleep.start, sleep.end)
