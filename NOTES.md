@@ -1,11 +1,7 @@
 # Notes
 
 ## Open questions about the spec
-- Should the seeker walk whenever that's quicker than the bus? The ticket has them walk only where there's
-  no bus, but then a new, slow bus could replace a walk and turn a fit into a clash, against rule 4. So
-  the ticket is followed, except for a job that would then clash from every start, and that fits if they
-  leave out the buses that are slower than the walk. That job is a fit, and all its shifts do without
-  such buses, even on days when one would do no harm.
+None.
 
 ## Rules that must always hold
 1. If a job is called a fit, I can work every required shift, however the cycles line up later on.
@@ -56,7 +52,10 @@ The rest are the program's own:
   two turns of that cycle, only the first is shown.
 - Where a shift has no bus, and no walk or stay in its place, its other clashes are found as if that
   journey took no time.
-- A miss's clashes are those of taking each bus that there is, even if walking would avoid some of them.
+- Where either of two walks would do, the earlier journey in the diary gets its bus. A journey that's saved
+  by staying on site gets its bus last.
+- A slow bus that outlasts the gap to a required shift means a stay, even where there's time to walk home.
+  The seeker only walks if that stay would clash.
 - A walk that's only made the first time, to the cycle's first shift, says "on foot" and is counted.
 - A night with too little sleep counts against every required shift that reaches into its window.
 - A shift that overlaps other work adds all of its paid minutes to the week, on top of that work.

@@ -72,7 +72,7 @@ the next day. Weekdays are `mon` to `sun`, and a cycle's days count from 1. Unkn
 | `bus`: `services`: `weekdays`, `departures`, `ride_minutes` | When buses leave. One after midnight is listed under the new day |
 | … `walk_to_stop` (0), `walk_from_stop` (0) | Minutes on foot |
 | … `longest_journey` (120) | The most minutes from door to door, counting a wait for the bus home or for the shift to begin |
-| … `walk_all_the_way` (no walk) | The minutes, from 1 to 360, on foot from door to door, for when there's no bus |
+| … `walk_all_the_way` (no walk) | The minutes, from 1 to 360, on foot from door to door, for when no bus will do |
 | `longest_stay` (120) | The most minutes, from 0 to 1440, that the seeker will wait on site in place of a journey |
 | `longest_week` (no limit) | The most minutes of work in a week, from 0 to 10080 |
 | `longest_day` (no limit) | The most minutes that a working day may last, from 1 to 1440 |
@@ -86,8 +86,8 @@ the next day. Weekdays are `mon` to `sun`, and a cycle's days count from 1. Unkn
 | `shifts`: `days`, `from`, `to` | The rota days on which these hours begin |
 | … `unpaid_minutes` (0), `optional` (false) | Its unpaid break, and whether it can be turned down |
 
-## Walking when there's no bus
-If a way has `walk_all_the_way`, the seeker walks it for each shift that has no bus, at any hour. They set
+## Walking all the way
+If a way has `walk_all_the_way`, the seeker can walk it in place of a bus, at any hour. They set
 out just in time for the shift, or as soon as it ends, and `longest_journey` doesn't limit the walk. It's
 a journey like any other, so it can clash with a commitment or with sleep, and a stay can replace it.
 `explain` marks each walk, and both commands count them over the combined cycle, under "Start on":
@@ -98,10 +98,9 @@ a journey like any other, so it can clash with a commitment or with sleep, and a
 A walk that's saved by staying on site isn't counted. Walking plays no other part in the ranking, or in
 the choice of a start.
 
-Where there is a bus the seeker takes it, even if walking is quicker. There's one exception, so that more
-buses never rule a job out. A job that would clash from every start is tried again without the buses
-that are slower than the walk, and if it then fits, it's shown that way. So a miss can take twice as
-long to check.
+Verdicts, clashes, hours and starts go by the quicker of bus and walk on each journey, from door to door
+with any wait. But the seeker would rather ride. So a fit has them walk only where there's no bus, or where
+taking that one bus would make a counted shift clash. Their sleep moves within its window to suit the buses.
 
 In the library, a `Timetable` has a `walk_all_the_way`, and a trip's `there` or `back` is then a `:walk`.
 `Plan.walks` gives the times of those that are made.
@@ -164,7 +163,7 @@ The proofs begin at a `Seeker` and a `Posting` and end at a `Verdict`, so they c
 the printed report. They take every day to have 24 hours, even when the clocks change.
 
 A shift **works** if all of this is true (src/workable.stet and src/work.stet):
-- It has a journey or a stay on each side. With those, its hours are its **time away**.
+- It has a journey, by the quicker of bus and walk, or a stay on each side. With those, its hours are its **time away**.
 - Its time away takes no minute from a commitment, and leaves enough unbroken sleep in any night's window
   that it reaches into.
 - It adds no minute that's over a week's limit, and its working day isn't too long.
@@ -190,7 +189,7 @@ Which journeys are really made, and so the count of walks, is only tested.
 - A bus journey is the quickest that the timetable and `longest_journey` allow. A stay replaces a
   journey just when "Staying on site" says so.
 - Every walk is one that the seeker offered for that way, and takes the minutes that they gave. They walk
-  only where there's no bus, or where the bus is slower and the job would otherwise clash.
+  only where there's no bus, or where the bus is slower. That it would also clash is only tested.
 - No counted shift, with its journeys, walks and stays, takes a minute from a commitment or from the
   plan's sleep.
 - Its `short_nights` are just the nights of its cycle that the seeker's own commitments cut short, each
@@ -199,10 +198,9 @@ Which journeys are really made, and so the count of walks, is only tested.
 - All of this still holds when the plan is repeated, cycle after cycle.
 
 **A miss**
-- From every starting week that the posting allows, some required shift doesn't work, even without the
-  buses that are slower than a walk.
-- The start that's shown is an allowed one. Its clashes are just the required shifts that don't work for
-  someone who takes any bus that there is, each listed once.
+- From every starting week that the posting allows, some required shift doesn't work.
+- The start that's shown is an allowed one. Its clashes are just the required shifts that don't work, each
+  listed once.
 - Each clash has a reason, and each reason is true: that way has no bus, walk or stay, the shift's time
   away meets that commitment, it reaches into that night and the night is too short, it adds a minute
   that's over some week's limit, or its working day is too long.
@@ -215,8 +213,6 @@ Which journeys are really made, and so the count of walks, is only tested.
   journey or stay, raising or dropping a limit, needing less rest, and no longer calling a commitment work.
 - It doesn't cover widening a sleep window, moving the journey to or from a commitment that allows sleep,
   or turning travel into work (see NOTES.md).
-- It doesn't promise the same hours. Another bus, or one commitment fewer, can put the seeker on a bus
-  that's slower than their walk, and so lose them optional shifts.
 
 One rule is checked on every call, since the search for optional shifts isn't proved. A fit's plan is
 measured against the limits, and the call panics if it breaks one. It's proved that a plan which passes

@@ -33,35 +33,12 @@ pub proof fn a_fit_never_becomes_a_miss(
 
   if before.routes.get(posting.site) is some(old_route)
       and after.routes.get(posting.site) is some(new_route) {
-    no_slow_buses_takes_no_longer(new_route.there, old_route.there, :to_work)
-    no_slow_buses_takes_no_longer(new_route.back, old_route.back, :home)
     prove every start: Int {
       if always_works(before, old_route, posting.rota, start) {
-        always_works(after, new_route.without_slow_buses(), posting.rota, start)
+        always_works(after, new_route, posting.rota, start)
       }
     } by {
-      start_still_works(
-        Change { before, after, old_route, new_route: new_route.without_slow_buses() },
-        posting.rota,
-        start,
-      )
-    }
-
-    prove every start: Int {
-      if always_works(before, old_route.without_slow_buses(), posting.rota, start) {
-        always_works(after, new_route.without_slow_buses(), posting.rota, start)
-      }
-    } by {
-      start_still_works(
-        Change {
-          before,
-          after,
-          old_route: old_route.without_slow_buses(),
-          new_route: new_route.without_slow_buses(),
-        },
-        posting.rota,
-        start,
-      )
+      start_still_works(Change { before, after, old_route, new_route }, posting.rota, start)
     }
   }
 }

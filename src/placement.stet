@@ -8,7 +8,7 @@ import ./travel { Direction, NearestBuses, Route }
 import ./workable {
   has_travel, is_due, keeps_commitments, leaves_home, gets_home, works_on, shift_works,
   spares_sleep, has_room_to_sleep, is_undisturbed, is_away_during, way_there, way_back,
-  required_work,
+  required_work, are_ways,
 }
 import ./workload { LongDay, LongWeek, Workload }
 
@@ -31,6 +31,12 @@ pub fn Placement.new(seeker: Seeker, route: Route, rota: Rota, start: Int) -> Pl
 
 // One shift on one date. `away` is its hours, with the journey or the stay on each side.
 pub data Trip { shift: Shift, day: Int, there: Passage, back: Passage, away: Span }
+
+fn Trip.new(shift: Shift, day: Int, there: Passage, back: Passage) -> Trip {
+  hours = shift.hours.on(day)
+  away = Span { start: hours.start - there.minutes(), end: hours.end + back.minutes() }
+  Trip { shift, day, there, back, away }
+}
 
 pub fn Trip.hours(self) -> Span { @shift.hours.on(@day) }
 
@@ -103,8 +109,24 @@ fn Placement.plan_trip(self, shift: Shift, stays: Stays, day: Int) -> Trip {
     stays.after,
     @seeker.longest_stay,
   )
-  away = Span { start: hours.start - there.minutes(), end: hours.end + back.minutes() }
-  Trip { shift, day, there, back, away }
+  Trip(shift, day, there, back)
+}
+
+// Returns the trip with a bus in place of its walk that way, if it has a walk and there's a bus.
+pub fn Placement.by_bus(self, trip: Trip, direction: Direction) -> Trip? {
+  Trip { shift, day, there, back, .. } = trip
+  match direction {
+    :to_work => {
+      if there is not :walk(_) { return none }
+      minutes = try @route.there.quickest(:to_work, minute_of_week(trip.hours().start))
+      Trip(shift, day, Passage.riding(minutes, stays_around(shift, @rota).before), back)
+    }
+    :home => {
+      if back is not :walk(_) { return none }
+      minutes = try @route.back.quickest(:home, minute_of_week(trip.hours().end))
+      Trip(shift, day, there, Passage.riding(minutes, stays_around(shift, @rota).after))
+    }
+  }
 }
 
 // Lists the required shifts, or else the optional ones, that begin on these days.
@@ -148,6 +170,15 @@ pub spec fn Placement.has(self, trip: Trip) -> Bool {
   @rota.shifts.has(trip.shift)
     and is_due(@rota, @start, trip.shift, trip.day)
     and @is_timed_right(trip)
+}
+
+// This is like `has`, but a slower bus may take the place of a walk.
+pub spec fn Placement.allows(self, trip: Trip) -> Bool {
+  @rota.shifts.has(trip.shift)
+    and is_due(@rota, @start, trip.shift, trip.day)
+    and are_ways(@seeker, @route, @rota, trip, trip.day)
+    and trip.away.start == trip.shift.hours.start_on(trip.day) - trip.there.minutes()
+    and trip.away.end == trip.shift.hours.end_on(trip.day) + trip.back.minutes()
 }
 
 pub fn Placement.missing_buses(self, trip: Trip) -> List<Obstacle> {

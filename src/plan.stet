@@ -13,7 +13,7 @@ import ./workable {
 import ./work { Work }
 import ./workload { Workload }
 
-part proofs/plan
+part riding, proofs/plan
 
 // One combined cycle of a job, which then repeats.
 pub data Plan {
@@ -147,7 +147,7 @@ pub spec fn sleeps_repeat(sleeps: [Span], days: Int) -> Bool {
 // The trip is on the rota, has a journey or a stay on each side, and takes no minute from a
 // commitment.
 pub spec fn is_available(placement: Placement, trip: Trip) -> Bool {
-  placement.has(trip)
+  placement.allows(trip)
     and has_travel(placement.seeker, placement.route, placement.rota, trip.shift, trip.day)
     and keeps_commitments(placement.seeker, trip.away.start, trip.away.end)
 }
@@ -258,7 +258,8 @@ fn is_clear_of_sleep(placement: Placement, trip: Trip, sleeps: [Span]) -> Bool {
 // Lists the optional shifts on these days that only sleep, or each other, could rule out.
 fn optional_trips(placement: Placement, first_day: Int, days: Int) -> List<Trip> {
   claim every trip in result {
-    is_available(placement, trip)
+    placement.has(trip)
+      and is_available(placement, trip)
       and first_day <= trip.day < first_day + days
       and trip.shift.avoids_required(placement.rota.shifts, placement.rota.cycle_days)
   }

@@ -4,7 +4,7 @@ import ./placement { Placement, Trip, are_apart }
 import ./plan { Plan }
 import ./seeker { Seeker }
 import ./timeline { week_position }
-import ./workable { gets_home, has_travel, is_due, keeps_commitments, leaves_home, repeat_together }
+import ./workable { are_ways, has_travel, is_due, keeps_commitments, repeat_together }
 
 part proofs/repeated_plan
 
@@ -81,16 +81,14 @@ pub proof fn every_shift_can_be_worked_again(
 
   claim is_due(rota, plan.start, trip.shift, day)
     and has_travel(seeker, route, rota, trip.shift, day)
-  claim leaves_home(seeker, route, rota, trip.shift, day)
-    == trip.away.start + turn * plan.days * 1440
-  claim gets_home(seeker, route, rota, trip.shift, day) == trip.away.end + turn * plan.days * 1440
+  claim are_ways(seeker, route, rota, trip, day)
   claim keeps_commitments(
     seeker,
-    leaves_home(seeker, route, rota, trip.shift, day),
-    gets_home(seeker, route, rota, trip.shift, day),
+    trip.shift.hours.start_on(day) - trip.there.minutes(),
+    trip.shift.hours.end_on(day) + trip.back.minutes(),
   )
 
-  workable.shift_repeats(seeker, route, rota, plan.start, plan.days, turn, trip.shift, trip.day)
+  workable.shift_repeats(seeker, route, rota, plan.start, plan.days, turn, trip)
 }
 
 // The sleep is that of any night of the cycle, `turns` cycles after the trip's own, or before it.

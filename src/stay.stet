@@ -54,8 +54,8 @@ pub fn gap(first: Shift, second: Shift) -> Int {
 // way, in place of a bus.
 pub type Passage = journey(JourneyMinutes) | walk(WalkMinutes) | stay(StayMinutes) | no_bus
 
-// A walk takes the place of a journey that has no bus. A stay takes the place of either if it would
-// take longer. Only a stay where there's neither has to be within `longest_stay`.
+// A walk takes the place of a bus that's missing or slower. A stay takes the place of either if it
+// would take longer. Only a stay where there's neither has to be within `longest_stay`.
 pub fn Passage.new(
   journey: JourneyMinutes?,
   walk: WalkMinutes?,
@@ -65,27 +65,38 @@ pub fn Passage.new(
   claim (result is :no_bus)
     == (journey is none and walk is none and if stay is some(wait) { wait > longest_stay })
   claim if result is :journey(minutes) {
-    journey == minutes and if stay is some(wait) { minutes <= wait }
+    journey == minutes
+      and (if walk is some(on_foot) { minutes <= on_foot })
+      and if stay is some(wait) { minutes <= wait }
   }
 
   claim if result is :walk(minutes) {
-    journey is none and walk == minutes and if stay is some(wait) { minutes <= wait }
+    walk == minutes
+      and (if journey is some(by_bus) { minutes < by_bus })
+      and if stay is some(wait) { minutes <= wait }
   }
 
   claim if result is :stay(wait) {
     stay == wait
       and (if journey is some(minutes) { wait < minutes })
-      and if journey is none and walk is some(minutes) { wait < minutes }
+      and if walk is some(minutes) { wait < minutes }
   }
 
-  match (journey, walk, stay) {
-    (some(minutes), _, some(wait)) if minutes > wait => :stay(wait)
-    (some(minutes), _, _) => :journey(minutes)
-    (none, some(minutes), some(wait)) if minutes > wait => :stay(wait)
-    (none, some(minutes), _) => :walk(minutes)
-    (none, none, some(wait)) if wait <= longest_stay => :stay(wait)
-    (none, none, _) => :no_bus
+  quickest: Passage = match (journey, walk) {
+    (some(by_bus), some(on_foot)) if on_foot < by_bus => :walk(on_foot)
+    (some(by_bus), _) => :journey(by_bus)
+    (none, some(on_foot)) => :walk(on_foot)
+    (none, none) => :no_bus
   }
+
+  wait = stay else return quickest
+  is_staying = if quickest is :no_bus { wait <= longest_stay } else { wait < quickest.minutes() }
+  if is_staying { :stay(wait) } else { quickest }
+}
+
+// Returns what the seeker does if they won't walk: takes the bus, or stays if that's too slow.
+pub fn Passage.riding(by_bus: JourneyMinutes, stay: StayMinutes?) -> Passage {
+  if stay is some(wait) and wait < by_bus { :stay(wait) } else { :journey(by_bus) }
 }
 
 // A missing bus takes no time, so that whatever else is wrong with a shift can still be found.

@@ -17,7 +17,7 @@ pub data Timetable {
   // as a way home. A limit on the wait alone would rule a bus out when a walk or a ride got
   // shorter.
   longest_journey: JourneyMinutes,
-  // From door to door, if the seeker will walk when there's no bus. It may be over the limit above.
+  // From door to door, if the seeker will walk in place of a bus. It may be over the limit above.
   walk_all_the_way: WalkMinutes? = none,
 }
 
@@ -26,28 +26,6 @@ pub data Route { there: Leg, back: Leg }
 
 pub fn Leg.walk(self) -> WalkMinutes? {
   if self is :by_bus(timetable) { timetable.walk_all_the_way } else { none }
-}
-
-// Returns true if a bus journey is allowed to take longer than the walk.
-pub fn Leg.allows_slow_buses(self) -> Bool {
-  self is :by_bus(timetable) and @walk() is some(walk) and walk < timetable.longest_journey
-}
-
-pub fn Leg.without_slow_buses(self) -> Leg {
-  claim never panics
-
-  if self is :by_bus(timetable) and @walk() is some(walk) {
-    :by_bus(Timetable { ..timetable, longest_journey: min(walk, timetable.longest_journey) })
-  } else {
-    self
-  }
-}
-
-// On this route, the seeker also walks wherever that's quicker than the bus.
-pub fn Route.without_slow_buses(self) -> Route {
-  claim never panics
-
-  Route { there: @there.without_slow_buses(), back: @back.without_slow_buses() }
 }
 
 // A journey to work has to end by a given time, and one home can't begin before it.

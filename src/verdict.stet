@@ -45,7 +45,7 @@ pub fn assess(
 
   route = seeker.routes.get(posting.site) else return :unchecked(:no_route)
   if line_up(seeker, posting) is some(cycles) and cycles.days <= max_cycle_days {
-    try_each_route(seeker, route, posting, cycles)
+    try_each_week(seeker, route, posting, cycles)
   } else {
     :unchecked(:cycle_longer_than(max_cycle_days))
   }
@@ -55,24 +55,9 @@ pub fn assess(
 pub spec fn Verdict.is_right(self, seeker: Seeker, posting: Posting, max_cycle_days: Int) -> Bool {
   route = seeker.routes.get(posting.site) else return self is :unchecked(:no_route)
   if line_up_within(seeker, posting.rota, max_cycle_days) {
-    @takes_right_route(seeker, route, posting)
+    @is_right_answer(seeker, route, posting)
   } else {
     self is :unchecked(:cycle_longer_than(limit)) and limit == max_cycle_days
-  }
-}
-
-// Slow buses are left out just when the job needs that, and a miss doesn't work either way.
-pub spec fn Verdict.takes_right_route(
-  self,
-  seeker: Seeker,
-  route: Route,
-  posting: Posting,
-) -> Bool {
-  brisk = route.without_slow_buses()
-  if never_works(seeker, route, posting) and not never_works(seeker, brisk, posting) {
-    @is_right_answer(seeker, brisk, posting)
-  } else {
-    @is_right_answer(seeker, route, posting)
   }
 }
 
@@ -162,21 +147,6 @@ fn starts_to_try(posting: Posting, weeks: Int) -> List<Int> {
   List.filled_by(min(weeks, allowed else weeks), week => earliest + 7 * week)
 }
 
-// The seeker takes any bus that there is. But one more bus mustn't turn a fit into a clash, so a
-// job isn't ruled out by buses that are slower than the walk.
-fn try_each_route(seeker: Seeker, route: Route, posting: Posting, cycles: Cycles) -> Verdict {
-  proved require cycles.suit(seeker, posting)
-  claim result.takes_right_route(seeker, route, posting)
-
-  verdict = try_each_week(seeker, route, posting, cycles)
-  if verdict is :miss(_) and (route.there.allows_slow_buses() or route.back.allows_slow_buses()) {
-    walking = try_each_week(seeker, route.without_slow_buses(), posting, cycles)
-    if walking is :fit(_) { return walking }
-  }
-
-  verdict
-}
-
 fn try_each_week(seeker: Seeker, route: Route, posting: Posting, cycles: Cycles) -> Verdict {
   proved require cycles.suit(seeker, posting)
   claim result.is_right_answer(seeker, route, posting)
@@ -207,7 +177,9 @@ fn try_each_week(seeker: Seeker, route: Route, posting: Posting, cycles: Cycles)
     }
   }
 
-  if take best is some(plan) {
+  if take best is some(quickest) {
+    var plan = quickest
+    plan.take_harmless_buses(Placement(seeker, route, rota, plan.start))
     if not plan.is_within_limits(seeker) { panic("the counted shifts keep within the limits") }
     short_nights = find_short_nights(seeker, plan.start, plan.days)
     return :fit(Fit { plan, starts: fitting, weeks_tried: starts.size, short_nights })

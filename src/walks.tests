@@ -184,14 +184,14 @@ test "nor does an earlier bus to work" {
     == "Mon 2027-01-11 07:00-17:00  required shift, leaving at 06:10 on foot and home at 17:30"
 }
 
-test "a slow bus is taken if the job fits with it, or clashes either way" {
+test "a slow bus is taken if the job fits with it, but a clash goes by the quicker walk" {
   person = walker(back: buses(to_home + ["23:00"]), more: [children])
   expect outcome(person, [shift("14:00", "22:00", day: 2)]) == [
     "Job (job): 8.00 paid hours a week",
     "Tue 2027-01-12 14:00-22:00  required shift, leaving at 13:30 and home at 23:20",
   ]
   expect outcome(person, [shift("14:00", "22:00")])[1]
-    .ends_with("you'd be away for 35 min of Mon 22:45-23:30")
+    .ends_with("you'd be away for 5 min of Mon 22:45-23:30")
 }
 
 test "a bus that's as quick as the walk is always taken" {
@@ -304,4 +304,24 @@ test "that goes for the night between one cycle and the next too" {
     "Sun 2027-01-17 14:00-22:00  required shift, leaving at 13:30 and home at 22:45 on foot",
     "Sun 2027-01-17 22:45-05:45  kept for sleep",
   ]
+}
+
+test "a bus home that's never caught doesn't cost the seeker the next morning's" {
+  person = walker(buses(["05:15", "17:40"], 5), buses(["12:00", "22:00"], 5))
+  overtime = shift("22:00", "22:05", is_optional: true)
+  expect outcome(person, [shift("18:00", "22:00"), overtime, shift("05:40", "12:00", day: 2)])[2..]
+    == [
+      "Mon 2027-01-11 18:00-22:00  required shift, leaving at 17:40 and staying on site",
+      "Mon 2027-01-11 22:00-22:05  optional shift, already on site and home at 22:10 on foot",
+      "Tue 2027-01-12 05:40-12:00  required shift, leaving at 05:15 and home at 12:20",
+    ]
+}
+
+test "a stay replaces a bus that outlasts the gap, unless the seeker has to walk home for something" {
+  shifts: List<Text> = [shift("09:00", "12:00"), shift("14:00", "17:00")]
+  back = buses(to_home, 50, 400)
+  expect outcome(walker(back: back), shifts)[1].ends_with("leaving at 08:30 and staying on site")
+
+  lunch = commitments([weekly("lunch", ["mon"], "13:00", "13:30")])
+  expect outcome(walker(back: back, more: [lunch]), shifts)[2].ends_with("home at 12:50 on foot")
 }

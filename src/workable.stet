@@ -2,8 +2,9 @@
 part proofs/repeats, proofs/starts
 
 import ./proofs/multiples
+import ./placement { Trip }
 import ./posting { Rota, Shift }
-import ./seeker { Seeker }
+import ./seeker { Seeker, StayMinutes }
 import ./stay { Passage, stays_around }
 import ./timeline { CycleDays, Hours, Repeating, week_position }
 import ./travel { JourneyMinutes, Route }
@@ -75,7 +76,8 @@ pub spec fn minutes_back(route: Route, shift: Shift, day: Int) -> JourneyMinutes
   route.back.quickest(:home, week_position(shift.hours.end_on(day)))
 }
 
-// `stays_around` has claims of its own too, which tie it to the rota.
+// These go by the quicker of bus and walk. `stays_around` has claims of its own too, which tie it
+// to the rota.
 pub spec fn way_there(seeker: Seeker, route: Route, rota: Rota, shift: Shift, day: Int) -> Passage {
   Passage(
     minutes_there(route, shift, day),
@@ -92,6 +94,34 @@ pub spec fn way_back(seeker: Seeker, route: Route, rota: Rota, shift: Shift, day
     stays_around(shift, rota).after,
     seeker.longest_stay,
   )
+}
+
+// A plan may have the quickest way, or else the bus in place of a walk.
+pub spec fn is_way(
+  way: Passage,
+  quickest: Passage,
+  by_bus: JourneyMinutes?,
+  stay: StayMinutes?,
+) -> Bool {
+  way == quickest
+    or (quickest is :walk(_) and by_bus is some(minutes) and way == Passage.riding(minutes, stay))
+}
+
+pub spec fn are_ways(seeker: Seeker, route: Route, rota: Rota, trip: Trip, day: Int) -> Bool {
+  shift = trip.shift
+  stays = stays_around(shift, rota)
+  is_way(
+    trip.there,
+    way_there(seeker, route, rota, shift, day),
+    minutes_there(route, shift, day),
+    stays.before,
+  )
+    and is_way(
+      trip.back,
+      way_back(seeker, route, rota, shift, day),
+      minutes_back(route, shift, day),
+      stays.after,
+    )
 }
 
 // On each side of the shift there's a journey, or a walk or a stay in place of one.

@@ -85,7 +85,7 @@ daily = [{**longest[1], "shifts": [{"days": [1, 2], "from": "09:00", "to": "17:0
 ranking = run("rank", {**walker, "shortest_rest": 1440}, daily)
 assert "there's never a rest of 24 h (+365245 more)" in ranking and "56 h of work" in ranking
 
-# The same board, for a seeker who walks home after the last bus. Each miss is also tried without slow buses.
+# The same board, for a seeker who walks home after the last bus.
 daytime = {**BUS["bus"]["services"][0], "departures": EVERY_TEN_MINUTES[:-13]}
 ranking = run("rank", seeker(14, {"bus": {"walk_all_the_way": 50, "services": [daytime]}}), board)
 assert ranking.count("You'd walk all the way") == 8000 and ranking.count("clashes on") == 2000

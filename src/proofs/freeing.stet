@@ -8,26 +8,7 @@ spec fn Change.frees_time(self) -> Bool {
     and is_no_stricter(@after, @before)
     and needs_no_more_sleep(@after.sleep, @before.sleep)
     and @after.longest_stay >= @before.longest_stay
-    and takes_no_longer(@new_route.there, @old_route.there, :to_work)
-    and takes_no_longer(@new_route.back, @old_route.back, :home)
-}
-
-// By bus if there is one, and otherwise on foot.
-spec fn minutes_taken(leg: Leg, direction: Direction, at: MinuteOfWeek) -> JourneyMinutes? {
-  leg.quickest(direction, at) else leg.walk()
-}
-
-spec fn takes_no_longer(after: Leg, before: Leg, direction: Direction) -> Bool {
-  every at: MinuteOfWeek {
-    is_no_longer(minutes_taken(after, direction, at), minutes_taken(before, direction, at))
-  }
-}
-
-proof fn no_slow_buses_takes_no_longer(after: Leg, before: Leg, direction: Direction) {
-  require is_no_slower_leg(after, before, direction)
-
-  claim takes_no_longer(after.without_slow_buses(), before, direction)
-  claim takes_no_longer(after.without_slow_buses(), before.without_slow_buses(), direction)
+    and is_no_slower(@new_route, @old_route)
 }
 
 proof fn start_still_works(change: Change, rota: Rota, start: Int) {

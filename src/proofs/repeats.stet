@@ -244,35 +244,21 @@ pub proof fn shift_repeats(
   start: Int,
   days: Int,
   turns: Int,
-  shift: Shift,
-  day: Int,
+  trip: Trip,
 ) {
+  spec shift = trip.shift
+  spec day = trip.day
   spec later = day + turns * days
+  spec minutes = turns * days * 1440
 
   require days > 0, repeat_together(seeker, rota, days)
 
   claim is_due(rota, start, shift, later) == is_due(rota, start, shift, day)
   claim has_travel(seeker, route, rota, shift, later) == has_travel(seeker, route, rota, shift, day)
-  claim leaves_home(seeker, route, rota, shift, later)
-    == leaves_home(seeker, route, rota, shift, day) + turns * days * 1440
-  claim gets_home(seeker, route, rota, shift, later)
-    == gets_home(seeker, route, rota, shift, day) + turns * days * 1440
-  claim if keeps_commitments(
-    seeker,
-    leaves_home(seeker, route, rota, shift, day),
-    gets_home(seeker, route, rota, shift, day),
-  ) {
-    keeps_commitments(
-      seeker,
-      leaves_home(seeker, route, rota, shift, later),
-      gets_home(seeker, route, rota, shift, later),
-    )
+  claim are_ways(seeker, route, rota, trip, later) == are_ways(seeker, route, rota, trip, day)
+  claim if keeps_commitments(seeker, trip.away.start, trip.away.end) {
+    keeps_commitments(seeker, trip.away.start + minutes, trip.away.end + minutes)
   }
 
-  commitments_repeat(
-    seeker,
-    turns * days,
-    leaves_home(seeker, route, rota, shift, day),
-    gets_home(seeker, route, rota, shift, day),
-  )
+  commitments_repeat(seeker, turns * days, trip.away.start, trip.away.end)
 }
