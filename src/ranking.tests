@@ -1,3 +1,6 @@
+import ./drawn_limits { limited }
+import ./drawn_walks { walking }
+import ./model { draw_model }
 import ./examples { busy, job, optional, required, seeker_with, span }
 import ./posting { Shift }
 import ./timeline { Hours }
@@ -37,4 +40,17 @@ test "misses follow the fits, nearest first, and unchecked jobs come last" {
     job(7, [saturday, required(0, 9, 17)], "half and long"),
     job(7, [optional(5, 9, 17)], "no hours"),
   ]) == "no hours, half and long, half and short, all, no route"
+}
+
+// The length of a value's text stands in for the memory that it takes.
+test "what's kept for each job on a board doesn't grow with the combined cycle" {
+  set_time_limit(120s)
+  for seed in 0..100 {
+    model = limited(draw_model(seed), seed, 3000)
+    var seeker = walking(model.seeker, seed)
+    seeker.commitments.push(busy("birthday", span(0, 18, 20), 365))
+    postings = [model.posting]
+    kinds_of_clash = model.posting.rota.shifts.size * (seeker.commitments.size + 5)
+    expect "{rank(seeker, postings)[0].verdict}".size <= 500 * kinds_of_clash
+  }
 }
