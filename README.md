@@ -43,7 +43,9 @@ fn fitting_ids(seeker_json: [u8], postings_json: [u8]) -> List<Text> {
 }
 ```
 
-You can also build a `Seeker` and a `Posting` directly, and check one job with `verdict.assess`. A
+`rank` keeps each verdict only as a `Brief`, with the figures that the command prints for it. For a job's
+whole verdict, call `verdict.assess(seeker, job.posting)`, with any `max_cycle_days` that you gave `rank`.
+You can also build a `Seeker` and a `Posting` directly. A whole
 verdict is a fit with its `plan` and its `short_nights`, a miss with its `clashes`, or unchecked. A job
 is unchecked if the seeker has no route to its site, or if the cycles take over a thousand years to
 line up.
@@ -175,7 +177,7 @@ Which journeys are really made, and so the count of walks, is only tested.
 **Every job**
 - It's called a fit or a miss, unless there's no route to its site or its cycles really take longer than
   `max_cycle_days` to line up. The combined cycle that's given is the shortest.
-- `rank` lists each posting once, with the verdict that it would get alone. Fits come first, by the
+- `rank` lists each posting once, with a brief of the verdict that it would get alone. Fits come first, by the
   exact paid hours a week of their counted shifts, then misses, then unchecked jobs. Misses are ordered,
   and ties are broken, as NOTES.md says. Two of the figures that order the misses are only tested: the
   number of required shifts, and the pay of those that don't clash.

@@ -5,12 +5,12 @@ import ./drawn_walks { walking }
 import ./model { Model, draw_split_shifts }
 import ./plan { Plan }
 import ./postings_json { read_postings }
-import ./ranking { Ranked, rank }
+import ./ranking { rank }
 import ./report
 import ./seeker_json { read_seeker }
 import ./timeline { Hours, Span }
 import ./verdict { Verdict, assess }
-import ./wording
+import ./wording { Assessed }
 import ./written_case { draw_case }
 
 fn page(lines: [Text]) -> Text { lines.join("\n") + "\n" }
@@ -55,9 +55,9 @@ fn kept_for_sleep(diary: Str) -> List<Span> {
   })
 }
 
-fn check_diary(model: Model, job: Ranked) {
+fn check_diary(model: Model, job: Assessed) {
   :fit(fit) = job.verdict else return
-  diary = report.explain(job)
+  diary = report.explain(job.posting, job.verdict)
   follow_diary(fit.plan, diary)
   model.check_sleeps(fit.plan, kept_for_sleep(diary))
 }
@@ -67,7 +67,9 @@ fn check_case(seed: Int, has_limits: Bool = false, has_walks: Bool = false) -> L
   postings = read_postings(case.board.json)
   expect postings == case.board.value
 
-  jobs = rank(read_seeker(case.seeker.json), postings)
+  seeker = read_seeker(case.seeker.json)
+  ranking = rank(seeker, postings)
+  jobs = ranking.map(job => Assessed { posting: job.posting, verdict: assess(seeker, job.posting) })
   for job in jobs {
     if case.seeker.value.routes.has(job.posting.site) {
       model = Model.new(case.seeker.value, job.posting)
@@ -77,10 +79,10 @@ fn check_case(seed: Int, has_limits: Bool = false, has_walks: Bool = false) -> L
       expect job.verdict == :unchecked(:no_route)
     }
 
-    expect report.explain(job) == page(wording.explanation(job))
+    expect report.explain(job.posting, job.verdict) == page(wording.explanation(job))
   }
 
-  expect report.summarize(jobs) == page(wording.summary(jobs))
+  expect report.summarize(ranking) == page(wording.summary(jobs))
   jobs.map(job => job.verdict)
 }
 
@@ -140,9 +142,9 @@ fn kinds_in(verdict: Verdict) -> List<Text> {
 }
 
 fn check_split_shifts(model: Model) -> Verdict {
-  job = Ranked { posting: model.posting, verdict: assess(model.seeker, model.posting) }
+  job = Assessed { posting: model.posting, verdict: assess(model.seeker, model.posting) }
   model.check(job.verdict)
-  expect report.explain(job) == page(wording.explanation(job))
+  expect report.explain(job.posting, job.verdict) == page(wording.explanation(job))
   check_diary(model, job)
   job.verdict
 }

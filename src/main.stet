@@ -4,7 +4,7 @@ import io
 import json
 import system
 import ./postings_json { read_postings }
-import ./ranking { Ranked, rank }
+import ./ranking { rank }
 import ./report
 import ./seeker_json { read_seeker }
 import ./verdict { assess }
@@ -31,7 +31,7 @@ fn run(command: Command) -> Text {
       postings = load(postings_file, read_postings)
       posting = postings.first_where(one => one.id == id)
         else fail BadInput { message: "no posting has the id {id}" }
-      report.explain(Ranked { posting, verdict: assess(seeker, posting) })
+      report.explain(posting, assess(seeker, posting))
     }
   }
 }

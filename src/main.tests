@@ -55,5 +55,7 @@ test "any input that's accepted can be ranked and explained" (
   postings = read_postings(with_digits(demo_postings, [first, second])) catch _ { return }
   jobs = rank(seeker, postings)
   summary = report.summarize(jobs)
-  for job in jobs { expect summary.contains(report.explain(job).lines()[0]) }
+  for job in jobs {
+    expect summary.contains(report.explain(job.posting, assess(seeker, job.posting)).lines()[0])
+  }
 }

@@ -265,6 +265,7 @@ fn optional_trips(placement: Placement, first_day: Int, days: Int) -> List<Trip>
   }
 
   rota = placement.rota
+  if rota.shifts.all(shift => shift.is_required) { return [] }
   placement.trips(first_day, days, is_required: false).filter(trip => {
     placement.broken_commitments(trip).is_empty()
       and placement.missing_buses(trip).is_empty()

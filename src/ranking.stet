@@ -1,13 +1,14 @@
 // Puts a job board's postings in order for one seeker. This is where a caller starts.
-import ./plan { Plan }
+import ./brief { Brief }
 import ./posting { Posting }
 import ./seeker { Seeker }
 import ./timeline { CycleDays, longest_cycle_days }
-import ./verdict { Verdict, assess }
+import ./verdict { assess }
 
 part proofs/ranking
 
-pub data Ranked { posting: read Posting, verdict: Verdict }
+// For the whole verdict, pass the posting to `assess`.
+pub data Ranked { posting: read Posting, verdict: Brief }
 
 // The fits come first, by paid hours a week, and then by how many of those are required hours,
 // which the seeker can count on. The misses follow, by the share of their required shifts that
@@ -19,9 +20,12 @@ pub fn rank(
 ) -> List<Ranked> {
   // Each posting appears once, with the verdict that it would get alone.
   claim is_permutation(postings_of(result), postings)
-  claim every job in result { job.verdict.is_right(seeker, job.posting, max_cycle_days) }
   claim every job in result {
-    identical(job.verdict, assess(seeker, job.posting, max_cycle_days))
+    job.verdict.is_of(assess(seeker, job.posting, max_cycle_days))
+  }
+
+  claim every job in result {
+    identical(job.verdict, Brief(assess(seeker, job.posting, max_cycle_days)))
   }
 
   claim is_best_first(result)
@@ -37,7 +41,7 @@ pub fn rank(
   for index, posting in postings {
     invariant identical(postings_of(jobs), postings[..index])
 
-    jobs.push(Ranked { posting, verdict: assess(seeker, posting, max_cycle_days) })
+    jobs.push(Ranked { posting, verdict: Brief(assess(seeker, posting, max_cycle_days)) })
   }
 
   best_first(jobs)
@@ -79,15 +83,16 @@ pub spec fn is_best_first(jobs: [Ranked]) -> Bool {
 }
 
 // The cycles differ in length, so each side of a comparison is scaled by the other's.
-pub spec fn outranks(verdict: Verdict, other: Verdict) -> Bool {
+pub spec fn outranks(verdict: Brief, other: Brief) -> Bool {
   match (verdict, other) {
     (:fit(a), :fit(b)) => {
-      lead = all_pay(a.plan) * b.plan.days - all_pay(b.plan) * a.plan.days
-      lead > 0
-        or (lead == 0 and required_pay(a.plan) * b.plan.days > required_pay(b.plan) * a.plan.days)
+      lead = a.paid_minutes * b.days - b.paid_minutes * a.days
+      required_lead = (a.paid_minutes - a.optional_minutes) * b.days
+        - (b.paid_minutes - b.optional_minutes) * a.days
+      lead > 0 or (lead == 0 and required_lead > 0)
     }
     (:miss(a), :miss(b)) => {
-      lead = b.clashes.size * a.required_shifts - a.clashes.size * b.required_shifts
+      lead = b.clashing_shifts * a.required_shifts - a.clashing_shifts * b.required_shifts
       lead > 0 or (lead == 0 and a.workable_minutes * b.days > b.workable_minutes * a.days)
     }
     (:fit(_), _) | (:miss(_), :unchecked(_)) => true
@@ -95,35 +100,25 @@ pub spec fn outranks(verdict: Verdict, other: Verdict) -> Bool {
   }
 }
 
-pub spec fn all_pay(plan: Plan) -> Int {
-  plan.trips.sum(trip => trip.shift.hours.minutes - trip.shift.unpaid_minutes)
-}
-
-pub spec fn required_pay(plan: Plan) -> Int {
-  plan.trips
-    .filter(trip => trip.shift.is_required)
-    .sum(trip => trip.shift.hours.minutes - trip.shift.unpaid_minutes)
-}
-
-// A standing is worked out once, since that adds up a whole cycle's shifts.
+// A standing is worked out once, and not for each comparison.
 type Entry { standing: Standing, job: Ranked }
   claim @standing.is_of(@job.verdict)
 
 // Each field breaks ties in the one before it, and higher is better.
 data Standing { tier: Int, score: Ratio, tiebreak: Ratio }
 
-fn standing(verdict: Verdict) -> Standing {
+fn standing(verdict: Brief) -> Standing {
   claim result.is_of(verdict)
 
   match verdict {
     :fit(fit) => Standing {
       tier: 2,
-      score: Ratio { part: fit.plan.paid_minutes(), whole: fit.plan.days },
-      tiebreak: Ratio { part: -fit.plan.optional_minutes(), whole: fit.plan.days },
+      score: Ratio { part: fit.paid_minutes, whole: fit.days },
+      tiebreak: Ratio { part: -fit.optional_minutes, whole: fit.days },
     }
     :miss(miss) => Standing {
       tier: 1,
-      score: Ratio { part: -miss.clashes.size, whole: miss.required_shifts },
+      score: Ratio { part: -miss.clashing_shifts, whole: miss.required_shifts },
       tiebreak: Ratio { part: miss.workable_minutes, whole: miss.days },
     }
     :unchecked(_) => Standing { tier: 0, score: zero, tiebreak: zero }

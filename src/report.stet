@@ -1,12 +1,14 @@
 // Words the verdicts for the seeker.
 import printf
+import ./brief { Brief, BriefFit, BriefMiss, KindOfClash }
 import ./placement { Obstacle, Trip }
 import ./plan { Plan }
+import ./posting { Posting }
 import ./ranking { Ranked }
 import ./stay { Passage }
-import ./timeline { Hours, Span, day_minutes }
+import ./timeline { Span, day_minutes }
 import ./travel { Direction, NearestBuses }
-import ./verdict { Fit, Miss, Verdict }
+import ./verdict { Fit, Verdict }
 import ./written_time { clock, date, duration, span, weekly }
 
 // Gives a few lines to each job, with the first of each kind of clash. The jobs are in rank order.
@@ -20,12 +22,8 @@ pub fn summarize(jobs: [Ranked]) -> Text {
     }
 
     lines.push("{index + 1}. {headline(job)}")
-    details: List<Text> = match job.verdict {
-      :fit(fit) => [best_start(fit)] + sleep_warning(fit) + walk_warning(fit.plan)
-      :miss(miss) => [nearest_start(miss)] + kinds_of_clash(miss)
-      :unchecked(_) => []
-    }
-
+    var details = start_lines(job.verdict)
+    if job.verdict is :miss(miss) { details += miss.kinds_of_clash.map(kind_line) }
     for detail in details { lines.push("   {detail}") }
   }
 
@@ -33,19 +31,17 @@ pub fn summarize(jobs: [Ranked]) -> Text {
 }
 
 // Lists every counted shift and sleep of a fit, or every clash of a miss.
-pub fn explain(job: Ranked) -> Text {
-  var lines: List<Text> = [headline(job)]
-  match job.verdict {
+pub fn explain(posting: Posting, verdict: Verdict) -> Text {
+  job = Ranked { posting, verdict: Brief(verdict) }
+  var lines = [headline(job)] + start_lines(job.verdict)
+  match verdict {
     :fit(fit) => {
-      lines.push(best_start(fit))
-      lines += sleep_warning(fit) + walk_warning(fit.plan)
       others = fit.starts.filter(start => start != fit.plan.start).map(date).join(", ")
       if not others.is_empty() { lines.push("It also fits from {others}.") }
       lines.push("This repeats every {fit.plan.days} days:")
       lines += diary(fit)
     }
     :miss(miss) => {
-      lines.push(nearest_start(miss))
       for clash in miss.clashes {
         for obstacle in clash.obstacles { lines.push(clash_line(clash.trip, obstacle)) }
       }
@@ -61,7 +57,7 @@ fn page(lines: [Text]) -> Text {
   lines.map(line => printf.replace_control_chars(line) + "\n").join("")
 }
 
-table section(verdict: Verdict) -> Str {
+table section(verdict: Brief) -> Str {
   :fit(_)       => "FITS"
   :miss(_)      => "MISSES, NEAREST FIRST"
   :unchecked(_) => "NOT CHECKED"
@@ -69,8 +65,8 @@ table section(verdict: Verdict) -> Str {
 
 fn headline(job: Ranked) -> Text {
   outcome = match job.verdict {
-    :fit(fit) => pay(fit.plan)
-    :miss(miss) => "clashes on {miss.clashes.size} of {miss.required_shifts.with_noun("required shift", "required shifts")}"
+    :fit(fit) => pay(fit)
+    :miss(miss) => "clashes on {miss.clashing_shifts} of {miss.required_shifts.with_noun("required shift", "required shifts")}"
     :unchecked(:no_route) => "no travel is given for the site {job.posting.site}"
     :unchecked(:cycle_longer_than(days)) =>
       "the cycles take over {days.with_commas()} days to line up"
@@ -79,13 +75,12 @@ fn headline(job: Ranked) -> Text {
   "{job.posting.title} ({job.posting.id}): {outcome}"
 }
 
-fn pay(plan: Plan) -> Text {
-  total = "{hours_a_week(plan.paid_minutes(), plan.days)} paid hours a week"
-  optional = plan.optional_minutes()
-  if optional == 0 {
+fn pay(fit: BriefFit) -> Text {
+  total = "{hours_a_week(fit.paid_minutes, fit.days)} paid hours a week"
+  if fit.optional_minutes == 0 {
     total
   } else {
-    "{total}, {hours_a_week(optional, plan.days)} of them optional"
+    "{total}, {hours_a_week(fit.optional_minutes, fit.days)} of them optional"
   }
 }
 
@@ -95,50 +90,42 @@ fn hours_a_week(minutes: Int, days: Int) -> Text {
   "{hundredths / 100}.{(hundredths % 100).zero_pad(2)}"
 }
 
-fn best_start(fit: Fit) -> Text {
-  start = "Start on {date(fit.plan.start)}."
-  if fit.weeks_tried == 1 { return start }
-  "{start} It fits from {fit.starts.size} of {fit.weeks_tried} starting weeks."
+fn start_lines(verdict: Brief) -> List<Text> {
+  match verdict {
+    :fit(fit) => [best_start(fit)] + sleep_warning(fit) + walk_warning(fit)
+    :miss(miss) => [nearest_start(miss)]
+    :unchecked(_) => []
+  }
 }
 
-fn sleep_warning(fit: Fit) -> List<Text> {
-  count = fit.short_nights.size
+fn best_start(fit: BriefFit) -> Text {
+  start = "Start on {date(fit.start)}."
+  if fit.weeks_tried == 1 { return start }
+  "{start} It fits from {fit.weeks_that_fit} of {fit.weeks_tried} starting weeks."
+}
+
+fn sleep_warning(fit: BriefFit) -> List<Text> {
+  count = fit.short_nights
   if count == 0 { return [] }
   nights = if count == 1 { "night" } else { "nights" }
-  ["Your own commitments leave too little sleep on {count} {nights} in {fit.plan.days}."]
+  ["Your own commitments leave too little sleep on {count} {nights} in {fit.days}."]
 }
 
-fn walk_warning(plan: Plan) -> List<Text> {
-  count = plan.walks().size
+fn walk_warning(fit: BriefFit) -> List<Text> {
+  count = fit.walks
   if count == 0 { return [] }
   journeys = if count == 1 { "journey" } else { "journeys" }
-  ["You'd walk all the way on {count} {journeys} in {plan.days} days."]
+  ["You'd walk all the way on {count} {journeys} in {fit.days} days."]
 }
 
-fn nearest_start(miss: Miss) -> Text {
+fn nearest_start(miss: BriefMiss) -> Text {
   "In the {miss.days} days from its best start, {date(miss.start)}:"
 }
 
-// Clashes are of one kind if the shifts have the same hours, and the same thing is in their way.
-fn kinds_of_clash(miss: Miss) -> List<Text> {
-  var kinds = Map<(Hours, Text), KindOfClash>()
-  for clash in miss.clashes {
-    for obstacle in clash.obstacles {
-      key = (clash.trip.shift.hours, cause(obstacle))
-      kinds.get_or_insert_by(key, () => KindOfClash {
-        first: clash_line(clash.trip, obstacle),
-      }).count += 1
-    }
-  }
-
-  kinds.map((_, kind) => if kind.count == 1 {
-    kind.first
-  } else {
-    "{kind.first} (+{kind.count - 1} more)"
-  })
+fn kind_line(kind: KindOfClash) -> Text {
+  first = clash_line(kind.trip, kind.obstacle)
+  if kind.count == 1 { first } else { "{first} (+{kind.count - 1} more)" }
 }
-
-data KindOfClash { first: Text, count: Int = 0 }
 
 fn cause(obstacle: Obstacle) -> Text {
   match obstacle {

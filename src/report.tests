@@ -2,6 +2,7 @@ import ./examples { busy, job, optional, required, seeker_with, sleeps, walk }
 import ./posting { Shift }
 import ./ranking { rank }
 import ./travel { Bus, Leg, Route, Timetable }
+import ./verdict { assess }
 
 expect summarize([]) == "There are no postings.\n"
 
@@ -13,7 +14,7 @@ test "a miss names each kind of obstacle, and by how much it's in the way" {
     sleeps(23, 7, 8),
   )
   postings = [job(7, [required(0, 6, 14)])]
-  expect explain(rank(seeker, postings)[0]).lines() == [
+  expect explain(postings[0], assess(seeker, postings[0])).lines() == [
     "job (job): clashes on 1 of 1 required shift",
     "In the 7 days from its best start, Mon 2027-01-04:",
     "Mon 2027-01-04 06:00-14:00  no bus there: you'd be 20 min late by the Mon 06:00, or 167 h 40 min early by the Mon 06:00, too long a journey at 168 h",
@@ -34,7 +35,7 @@ test "a summary counts the clashes of one kind" {
 test "a fit is explained by a diary" {
   seeker = seeker_with([], walk(15), sleeps(23, 7, 8))
   postings = [job(7, [required(0, 9, 17), optional(1, 9, 12)])]
-  lines = explain(rank(seeker, postings)[0]).lines()
+  lines = explain(postings[0], assess(seeker, postings[0])).lines()
   expect lines.size == 3 + 2 + 7
   expect lines[..6] == [
     "job (job): 11.00 paid hours a week, 3.00 of them optional",
@@ -48,7 +49,7 @@ test "a fit is explained by a diary" {
 
 fn shifts_in_diary(shifts: [Shift]) -> List<Text> {
   postings = [job(7, shifts)]
-  page = explain(rank(seeker_with([], walk(45), sleeps(12, 22, 3)), postings)[0])
+  page = explain(postings[0], assess(seeker_with([], walk(45), sleeps(12, 22, 3)), postings[0]))
   page.lines().filter(line => line.contains(" shift, ")).map(line => "{line}")
 }
 

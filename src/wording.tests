@@ -4,9 +4,12 @@ import ./almanac { clock, weekday }
 import ./examples { monday }
 import ./placement { Obstacle, Trip }
 import ./plan { Plan }
-import ./ranking { Ranked }
+import ./posting { Posting }
 import ./timeline { Span }
-import ./verdict { Fit, Miss }
+import ./verdict { Fit, Miss, Verdict }
+
+// A job with its whole verdict, which `rank` doesn't keep.
+pub data Assessed { posting: Posting, verdict: Verdict }
 
 fn date(day: Int) -> Text { "{weekday(day)} {almanac.date(day)}" }
 fn moment(minute: Int) -> Text { "{weekday(minute.floor_div(1440))} {clock(minute)}" }
@@ -37,7 +40,7 @@ fn weekly_hours(trips: [Trip], days: Int) -> Text {
   "{hundredths / 100}.{(hundredths % 100).zero_pad(2)}"
 }
 
-fn headline(job: Ranked) -> Text {
+fn headline(job: Assessed) -> Text {
   outcome = match job.verdict {
     :fit(fit) => {
       extra = fit.plan.trips.filter(
@@ -201,7 +204,7 @@ fn clash_lines(miss: Miss) -> List<ClashLine> {
   }))
 }
 
-pub fn explanation(job: Ranked) -> List<Text> {
+pub fn explanation(job: Assessed) -> List<Text> {
   var lines: List<Text> = [headline(job)]
   match job.verdict {
     :fit(fit) => {
@@ -232,7 +235,7 @@ fn first_of_each_kind(all: [ClashLine]) -> List<Text> {
   lines
 }
 
-pub fn summary(jobs: [Ranked]) -> List<Text> {
+pub fn summary(jobs: [Assessed]) -> List<Text> {
   var fits = List<Text>(), misses = List<Text>(), others = List<Text>()
   for index, job in jobs {
     first = "{index + 1}. {headline(job)}"

@@ -3,6 +3,7 @@ import ./postings_json { read_postings }
 import ./ranking { rank }
 import ./report
 import ./seeker_json { read_seeker }
+import ./verdict { assess }
 
 // `more` has any other fields.
 pub fn seeker(
@@ -41,8 +42,8 @@ pub fn board(shifts: [Text], cycle_days: Int = 7) -> Text {
 }
 
 pub fn explained(seeker_json: Str, board_json: Str) -> List<Text> {
-  postings = read_postings(board_json)
-  report.explain(rank(read_seeker(seeker_json), postings)[0]).lines().map(line => "{line}")
+  posting = read_postings(board_json)[0]
+  report.explain(posting, assess(read_seeker(seeker_json), posting)).lines().map(line => "{line}")
 }
 
 pub fn ranked(seeker_json: Str, board_json: Str) -> List<Text> {

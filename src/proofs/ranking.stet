@@ -1,12 +1,12 @@
 part of ranking
 
-spec fn Standing.is_of(self, verdict: Verdict) -> Bool {
+spec fn Standing.is_of(self, verdict: Brief) -> Bool {
   match verdict {
     :fit(fit) => @tier == 2
-      and @score.equals(all_pay(fit.plan), fit.plan.days)
-      and @tiebreak.equals(required_pay(fit.plan) - all_pay(fit.plan), fit.plan.days)
+      and @score.equals(fit.paid_minutes, fit.days)
+      and @tiebreak.equals(-fit.optional_minutes, fit.days)
     :miss(miss) => @tier == 1
-      and @score.equals(-miss.clashes.size, miss.required_shifts)
+      and @score.equals(-miss.clashing_shifts, miss.required_shifts)
       and @tiebreak.equals(miss.workable_minutes, miss.days)
     :unchecked(_) => @tier == 0 and @score == zero and @tiebreak == zero
   }
