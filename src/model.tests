@@ -10,7 +10,7 @@ import ./posting { Posting, Shift }
 import ./seeker { Commitment, DayLimit, Seeker, Sleep }
 import ./timeline { Hours, Repeating, Span }
 import ./travel { Bus, Direction, Leg, NearestBuses, Route, Timetable }
-import ./verdict { Miss, Verdict, assess }
+import ./verdict { Fit, Miss, Verdict, assess }
 import ./workload { LongDay, LongWeek }
 
 data Worked {
@@ -575,10 +575,20 @@ pub fn Model.check(self, verdict: Verdict) {
   }
 
   :fit(fit) = verdict else panic("the model finds a fit")
-  expect fit.plan.days == @days
-  expect fit.short_nights == diary.short_nights(fit.plan.start, @days)
-  expect fit.plan.paid_minutes() == most
-  expect paid.find(most).map(week => starts[week]) == fit.plan.start
+  cycles = fit.plan.days / @days
+  expect fit.plan.days == cycles * @days
+  if cycles == 1 {
+    expect fit.plan.paid_minutes() == most
+    expect paid.find(most).map(week => starts[week]) == fit.plan.start
+  } else {
+    // There are too many sets to try them all, so drawn_cycles.tests checks that this is the best.
+    expect fit.plan.paid_minutes() >= most * cycles
+    for week, minutes in paid {
+      if starts[week] <= fit.plan.start { expect fit.plan.paid_minutes() > (minutes else 0) * cycles }
+    }
+  }
+
+  expect fit.starts.has(fit.plan.start)
   expect fit.weeks_tried == min(@distinct_weeks(), starts.size)
   expect fit.starts
     == starts[..fit.weeks_tried].filter(start => paid[(start - starts[0]) / 7] is not none)
@@ -586,6 +596,22 @@ pub fn Model.check(self, verdict: Verdict) {
     expect fit.starts.has(starts[week % fit.weeks_tried]) == (minutes is not none)
   }
 
+  @over(cycles).check_plan(fit)
+}
+
+// The same case, on a calendar that only wraps around after several combined cycles.
+pub fn Model.over(self, cycles: Int) -> Model { Model { ..self, days: cycles * @days } }
+
+// Returns the most that the whole calendar can pay from this start, or none if the job clashes.
+pub fn Model.most_paid(self, start: Int) -> Int? {
+  var diary = @diary()
+  diary.most_paid(@shifts(start, is_required: true), @shifts(start, is_required: false))
+}
+
+// Expects the plan to go in a diary as long as itself, with no walk that isn't needed.
+pub fn Model.check_plan(self, fit: Fit) {
+  var diary = @diary()
+  expect fit.short_nights == diary.short_nights(fit.plan.start, @days)
   for trip in fit.plan.trips {
     shift = @work(trip.shift, trip.day, rides_of(trip))
     expect trip.away == Span { start: shift.leave, end: shift.back }
@@ -621,7 +647,7 @@ pub fn Model.gives_up_a_bus(self, plan: Plan) -> Bool {
 
 // Expects each stretch to be a full sleep, with no minute of a waking commitment or of the job.
 pub fn Model.check_sleeps(self, plan: Plan, stretches: [Span]) {
-  var diary = @diary()
+  var diary = @over(plan.days / @days).diary()
   for trip in plan.trips { diary.add(@work(trip.shift, trip.day, rides_of(trip))) }
   for sleep in stretches {
     expect is_blank(diary.awake, sleep.start, sleep.end)
