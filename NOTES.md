@@ -13,7 +13,8 @@ None.
    accepting a longer stay, raising or dropping a limit, needing less rest, or no longer calling a
    commitment work.
 5. I'm not told that a job clashes if some starting week would keep within my limits and work.
-6. The hours that a job is ranked by are hours that I could work all together, and be paid for.
+6. The hours that a job is ranked by are hours that I could work all together, within my limits, for ever,
+   and be paid for.
 7. Hours that I'm told are kept for sleep are hours in which I can sleep.
 8. The shifts that are counted for me never take a week or a working day past my limits, with my other
    work included, however the cycles line up later on.
@@ -45,7 +46,9 @@ The rest are the program's own:
 - Fits with equal hours are ranked by their required hours. Misses are ranked by the share of required
   shifts that clash, and then by what the others would pay. Remaining ties keep the board's order.
 - A fit is shown from its best-paid start, and a miss from the start with the fewest clashing shifts. A
-  tie goes to the earlier week. Today's date plays no part.
+  tie goes to the earlier week, even if a later one's shifts would repeat sooner. Today's date plays no part.
+- Each starting week is held to the limit on a cycle's length by itself. So one whose best choice of shifts
+  is too long to show competes with what a single combined cycle pays.
 - Hours a week are printed to the nearest hundredth, and a half goes up. Jobs are ranked by exact hours.
 - A miss's clashes are listed by day, and within a day in the posting's order.
 - A commitment that's written twice counts once. If a shift meets one day of a commitment's cycle in

@@ -88,11 +88,21 @@ the next day. Weekdays are `mon` to `sun`, and a cycle's days count from 1. Unkn
 | `shifts`: `days`, `from`, `to` | The rota days on which these hours begin |
 | … `unpaid_minutes` (0), `optional` (false) | Its unpaid break, and whether it can be turned down |
 
+## Optional shifts
+A fit's hours are the most a week that the seeker could keep up for ever. The best choice of optional shifts
+may take several combined cycles to repeat, as when a weekly rota can only be worked every other day. The
+fit is then shown over the fewest cycles that pay that much, and its walks and short nights are counted
+over those days.
+
+If those days would pass the limit on a cycle's length, which is a thousand years or a caller's
+`max_cycle_days`, one combined cycle is used. The hours are then the most that the same choice in every
+cycle can pay, which is less.
+
 ## Walking all the way
 If a way has `walk_all_the_way`, the seeker can walk it in place of a bus, at any hour. They set
 out just in time for the shift, or as soon as it ends, and `longest_journey` doesn't limit the walk. It's
 a journey like any other, so it can clash with a commitment or with sleep, and a stay can replace it.
-`explain` marks each walk, and both commands count them over the combined cycle, under "Start on":
+`explain` marks each walk, and both commands count them over the days that the fit is shown for, under "Start on":
 
     required shift, leaving at 13:30 and home at 22:50 on foot
     You'd walk all the way on 2 journeys in 7 days.
@@ -176,7 +186,8 @@ Which journeys are really made, and so the count of walks, is only tested.
 
 **Every job**
 - It's called a fit or a miss, unless there's no route to its site or its cycles really take longer than
-  `max_cycle_days` to line up. The combined cycle that's given is the shortest.
+  `max_cycle_days` to line up. A miss is shown over the shortest combined cycle. A fit is shown over whole
+  combined cycles, within `max_cycle_days`.
 - `rank` lists each posting once, with a brief of the verdict that it would get alone. Fits come first, by the
   exact paid hours a week of their counted shifts, then misses, then unchecked jobs. Misses are ordered,
   and ties are broken, as NOTES.md says. Two of the figures that order the misses are only tested: the

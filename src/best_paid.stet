@@ -1,5 +1,6 @@
 // Chooses optional shifts, and the times to sleep between them, for the most paid minutes.
 import ./placement { Trip }
+import ./rounds { CyclePay, Lap, best_round, round_pay }
 import ./timeline { Span, day_minutes }
 
 pub fn paid_minutes(trips: [Trip]) -> Int { trips.sum(trip => trip.shift.paid_minutes()) }
@@ -61,9 +62,10 @@ pub data Waking { trips: List<Trip>, sleeps: List<Span> } where sleeps.size > 0
 // The most that can be earned up to some sleep, and which of the last night's sleeps that takes.
 data Step { paid: Int, previous: Int }
 
-// Returns the index of the sleep to take on each night of a cycle. The last night comes before the
-// first, so each of its sleeps is tried as the one that the cycle both begins and ends with.
-pub fn choose_sleeps(cycle: [Waking]) -> List<Int> {
+// Returns the index of the sleep to take on each night of the fewest cycles that pay best, or of
+// one cycle if that's over `max_cycles`. The last night comes before the first, so each of its
+// sleeps is a state that a cycle may begin or end in.
+pub fn choose_sleeps(cycle: [Waking], max_cycles: Int) -> List<Int> {
   require cycle.size > 0
 
   last = cycle.size - 1
@@ -74,11 +76,19 @@ pub fn choose_sleeps(cycle: [Waking]) -> List<Int> {
     pay_table(if night == 0 { before_first } else { cycle[night - 1].sleeps }, cycle[night])
   })
 
-  totals =
-    List.filled_by(cycle[last].sleeps.size, sleep => steps_from(sleep, pay)[last][sleep].paid)
-  var sleep = totals.find_max_by(total => total) else panic("each night has a sleep")
-  var chosen = List<Int>()
-  for steps in reverse steps_from(sleep, pay) {
+  totals: CyclePay = List.filled_by(before_first.size, sleep => {
+    steps_from(sleep, pay)[last].map(step => some(step.paid))
+  })
+
+  round = best_round(totals)
+  if round.size <= max_cycles { return round.flat_map(lap => sleeps_of(lap, pay)) }
+  laps = List.filled_by(totals.size, sleep => Lap { from: sleep, to: sleep })
+  sleeps_of(laps.max_by(lap => round_pay([lap], totals)) else panic("each night has a sleep"), pay)
+}
+
+fn sleeps_of(lap: Lap, pay: [PayTable]) -> List<Int> {
+  var chosen = List<Int>(), sleep = lap.to
+  for steps in reverse steps_from(lap.from, pay) {
     chosen.push(sleep)
     sleep = steps[sleep].previous
   }

@@ -6,7 +6,7 @@ import ./examples { busy, job, monday, seeker_with, walk }
 import ./model { Model }
 import ./plan { Plan }
 import ./posting { Posting, Rota, Shift }
-import ./seeker { Sleep }
+import ./seeker { DayLimit, Sleep }
 import ./timeline { Hours, Span }
 import ./verdict { Verdict, assess }
 
@@ -14,10 +14,13 @@ import ./verdict { Verdict, assess }
 // shift is in mid-week, where no stay could reach another turn of the rota.
 fn draw_daily_bank(seed: Int, days: Int, shifts_a_day: Int) -> Model {
   var dice = Dice.new(seed), shifts = List<Shift>()
+  has_gaps = dice.below(4) == 0
   for _ in 0..shifts_a_day {
-    hours = Hours { start: dice.minutes(0, 1439), minutes: dice.minutes(300, 1140) }
+    hours = Hours { start: dice.minutes(0, 1439), minutes: dice.minutes(780 / shifts_a_day, 1140) }
     for day in 0..days {
-      if dice.below(40) > 0 { shifts.push(Shift { day, hours, is_required: false }) }
+      if not has_gaps or dice.below(20) > 0 {
+        shifts.push(Shift { day, hours, is_required: false })
+      }
     }
   }
 
@@ -31,8 +34,14 @@ fn draw_daily_bank(seed: Int, days: Int, shifts_a_day: Int) -> Model {
   }
 
   if dice.below(4) == 0 { seeker = walking(seeker, seed) }
+  limits = dice.below(3)
+  if limits == 1 {
+    // A long rest makes the shifts drift round the clock, which can take many weeks.
+    seeker.longest_day = DayLimit { minutes: 1140, shortest_rest: dice.minutes(840, 1440) }
+  }
+
   model = Model.new(seeker, job(days, shifts))
-  if dice.below(3) == 0 { model } else { limited(model, seed, 7 * 1440) }
+  if limits == 2 { limited(model, seed, 7 * 1440) } else { model }
 }
 
 fn written_out(posting: Posting, times: Int) -> Posting {

@@ -584,7 +584,9 @@ pub fn Model.check(self, verdict: Verdict) {
     // There are too many sets to try them all, so drawn_cycles.tests checks that this is the best.
     expect fit.plan.paid_minutes() >= most * cycles
     for week, minutes in paid {
-      if starts[week] <= fit.plan.start { expect fit.plan.paid_minutes() > (minutes else 0) * cycles }
+      if starts[week] <= fit.plan.start {
+        expect fit.plan.paid_minutes() > (minutes else 0) * cycles
+      }
     }
   }
 

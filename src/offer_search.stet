@@ -4,6 +4,7 @@
 // It goes through the offers in order of time, and takes or leaves each. Two ways of choosing that
 // leave the same later offers open have the same `Outlook`, and differ only in their pay and in the
 // room that they leave in the week. So it keeps just those that no other beats on both.
+import ./rounds { CyclePay, Lap, best_round, round_pay }
 import ./seeker { DayLimit }
 import ./timeline { Span, day_minutes, week_minutes }
 
@@ -44,30 +45,65 @@ fn Offer.squeezes(self, later: Offer) -> Bool {
   later.night < @night or (later.night > @night and later.leaves_home < @wakes)
 }
 
-// Returns the indexes of the offers to take. They're one cycle's, in order of their starts. `rooms`
+// Returns the indexes of the offers to take in each of the fewest cycles that pay best, or in one
+// cycle if that's over `max_cycles`. The offers are one cycle's, in order of their starts. `rooms`
 // has the paid minutes that they may add to each week of it.
-pub fn best_offers(offers: [Offer], rooms: [Int], longest_day: DayLimit?) -> List<Int> {
+pub fn best_offers(
+  offers: [Offer],
+  rooms: [Int],
+  longest_day: DayLimit?,
+  max_cycles: Int,
+) -> List<List<Int>> {
   search = Search(offers, rooms, longest_day)
 
-  // A cycle has to end with the outlook that it began with. Beginning with every offer open finds
-  // each outlook that it can end with, and no less than the most that it could then pay.
+  // A lone cycle has to end with the outlook that it began with. Beginning with every offer open
+  // finds each outlook that it can end with, and no less than the most that it could then pay.
   open = Outlook { next: 0 }
   ends = search.cycle_from(open)
   var best = ends.get(open) else panic("taking no offer leaves them all open")
-  for outlook in ends.keys().sorted_by(outlook => -ends[outlook].paid) {
+  outlooks = ends.keys().sorted_by(outlook => (outlook != open, -ends[outlook].paid))
+  var known: CyclePay = [pay_to_each(outlooks, ends)]
+  for outlook in outlooks[1..] {
     if min(ends[outlook].paid, rooms.sum()) <= best.paid { break }
-    if search.cycle_from(outlook).get(outlook) is some(tally) and tally.paid > best.paid {
-      best = tally
+    reached = search.cycle_from(outlook)
+    known.push(pay_to_each(outlooks, reached))
+    if reached.get(outlook) is some(tally) and tally.paid > best.paid { best = tally }
+  }
+
+  if max_cycles > 1 and best.paid < rooms.sum() {
+    round = search.best_round(outlooks, known)
+    if 1 < round.size <= max_cycles {
+      return round.map(lap => search.cycle_from(outlooks[lap.from])[outlooks[lap.to]].taken())
     }
   }
 
-  var taken = List<Int>(), last = best.last
-  while last is some(pick) {
-    taken.push(pick.offer)
-    last = pick.before
-  }
+  [best.taken()]
+}
 
-  taken
+fn pay_to_each(outlooks: [Outlook], ends: Map<Outlook, Tally>) -> List<Int?> {
+  outlooks.map(outlook => ends.get(outlook)?.paid)
+}
+
+// `known` has the rows of the first few outlooks, from the open one. Each row takes a search, so
+// this only adds more while the other outlooks might make a better round, or a shorter one.
+fn Search.best_round(self, outlooks: [Outlook], take known: CyclePay) -> List<Lap> {
+  loop {
+    pay = known.map(row => copy row[..known.size])
+    round = best_round(pay)
+    if known.size == outlooks.size { return round }
+
+    // One more state stands for all the others, and none of those pays more than the open one.
+    var hopes =
+      known.map(row => row[..known.size] + [row[known.size..].filter_map(paid => paid).max()])
+    hopes.push(hopes[0])
+    hope = best_round(hopes)
+    if hope.size == round.size and round_pay(hope, hopes) == round_pay(round, pay) { return round }
+
+    // Finding a round among many outlooks is slow too, so their number grows by a quarter.
+    for outlook in outlooks[known.size..].first_items(known.size.ceil_div(4)) {
+      known.push(pay_to_each(outlooks, @cycle_from(outlook)))
+    }
+  }
 }
 
 // What the choices so far mean for the later offers.
@@ -85,6 +121,16 @@ data Outlook {
 // One way of choosing. Those with one outlook are listed by falling room and rising pay.
 data Tally { room: Int, paid: Int, last: Frozen<Pick>? }
 data Pick { offer: Int, before: Frozen<Pick>? }
+
+fn Tally.taken(self) -> List<Int> {
+  var taken = List<Int>(), last = @last
+  while last is some(pick) {
+    taken.push(pick.offer)
+    last = pick.before
+  }
+
+  taken
+}
 
 type Search {
   // The cycle's own `count` offers, and then those of the next cycle's first week.

@@ -15,7 +15,7 @@ import ./workload { Workload }
 
 part riding, proofs/plan
 
-// One combined cycle of a job, which then repeats.
+// One combined cycle of a job, or a few, which then repeat.
 pub data Plan {
   start: Int,
   days: CycleDays,
@@ -179,21 +179,24 @@ pub spec fn is_full_sleep(seeker: Seeker, night: Int, sleep: Span) -> Bool {
     and commitments_allow_sleep(seeker, sleep.start, sleep.end)
 }
 
-// Counts the required shifts, and the best-paid choice of optional ones. The plan is only safe
+// Counts the required shifts, and the best-paid choice of optional ones. That may take several
+// cycles to repeat, but if they'd last over `max_days`, it makes do with one. The plan is only safe
 // if the placement has no clashes.
-pub fn best_plan(placement: Placement, days: CycleDays) -> Plan {
-  proved require repeat_together(placement.seeker, placement.rota, days)
+pub fn best_plan(placement: Placement, cycle_days: CycleDays, max_days: CycleDays) -> Plan {
+  proved require repeat_together(placement.seeker, placement.rota, cycle_days)
+  proved require cycle_days <= max_days
 
-  claim result.start == placement.start and result.days == days
+  claim result.start == placement.start and result.days <= max_days
+  claim repeat_together(placement.seeker, placement.rota, result.days)
   claim if always_works(placement.seeker, placement.route, placement.rota, placement.start) {
     result.is_safe(placement)
   }
 
   claim result.is_complete(placement)
-  claim are_apart(result.trips, days)
+  claim are_apart(result.trips, result.days)
 
   start = placement.start
-  (sleeps, shortlist) = best_sleeps(placement, days)
+  (days, sleeps, shortlist) = best_sleeps(placement, cycle_days, max_days)
   prove every night in start - 2..start + days + 2 {
     if always_works(placement.seeker, placement.route, placement.rota, start) {
       workable.has_room_to_sleep(placement.seeker, placement.route, placement.rota, start, night)
@@ -273,22 +276,35 @@ fn optional_trips(placement: Placement, first_day: Int, days: Int) -> List<Trip>
   })
 }
 
-// If the seeker has limits, the sleeps come with the only optional shifts that may be counted.
-fn best_sleeps(placement: Placement, days: CycleDays) -> (List<Span>, Shortlist?) {
-  proved require repeat_together(placement.seeker, placement.rota, days)
+// Returns the days after which the plan will repeat, and its sleeps. If the seeker has limits, they
+// come with the only optional shifts that may be counted.
+fn best_sleeps(
+  placement: Placement,
+  cycle_days: CycleDays,
+  max_days: CycleDays,
+) -> (CycleDays, List<Span>, Shortlist?) {
+  proved require repeat_together(placement.seeker, placement.rota, cycle_days)
+  proved require cycle_days <= max_days
 
-  claim result.0.size == days + 4 and sleeps_repeat(result.0, days)
-  claim are_sleep_choices(placement, result.0)
+  claim result.0 <= max_days and repeat_together(placement.seeker, placement.rota, result.0)
+  claim result.1.size == result.0 + 4 and sleeps_repeat(result.1, result.0)
+  claim are_sleep_choices(placement, result.1)
 
-  nights = List.filled_by(days, index => waking_before(placement, placement.start - 2 + index))
+  nights =
+    List.filled_by(cycle_days, index => waking_before(placement, placement.start - 2 + index))
+  max_cycles = max_days / cycle_days
   shortlist = if placement.seeker.has_limits() {
-    some(Shortlist(placement.workload(), nights, placement.start - 2))
+    some(Shortlist(placement.workload(), nights, placement.start - 2, max_cycles))
   } else {
     none
   }
 
-  chosen = shortlist?.sleeps else best_paid.choose_sleeps(nights)
-  cycle = List.filled_by(days, index => nights[index].sleeps[chosen[index]])
+  chosen = shortlist?.sleeps else best_paid.choose_sleeps(nights, max_cycles)
+  days: CycleDays = chosen.size
+  cycle = List.filled_by(days, index => {
+    nights[index % cycle_days].sleeps[chosen[index]].days_later(index - index % cycle_days)
+  })
+
   next = List.filled_by(4, index => cycle[index].days_later(days))
   prove every index, sleep in next {
     is_sleep_choice(placement, placement.start - 2 + days + index, sleep)
@@ -296,7 +312,7 @@ fn best_sleeps(placement: Placement, days: CycleDays) -> (List<Span>, Shortlist?
     sleep_choice_repeats(placement, days, placement.start - 2 + index, cycle[index], sleep)
   }
 
-  (cycle + next, shortlist)
+  (days, cycle + next, shortlist)
 }
 
 // Sleeping later than need be only helps if it makes room for a shift beforehand. So the times

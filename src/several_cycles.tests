@@ -1,5 +1,8 @@
 // Tests of optional shifts whose best choice takes several combined cycles to repeat.
-import ./written_examples { board, explained, on_foot, seeker, shift }
+import ./postings_json { read_postings }
+import ./seeker_json { read_seeker }
+import ./verdict { assess }
+import ./written_examples { board, explained, on_foot, ranked, seeker, shift }
 
 const sleep = `{"from": "22:00", "to": "08:00", "unbroken_minutes": 420}`
 
@@ -34,4 +37,32 @@ test "so do an early and a late that can be worked on two days in three" {
   shifts = every_day(days, "06:00", "12:00") + every_day(days, "14:00", "20:00")
   expect outcome([`"longest_day": 360, "shortest_rest": 1440`], shifts, days)
     == "28.00 every {repeat}"
+}
+
+test "one cycle is used if the best choice would pass the limit on a cycle's length" {
+  person = read_seeker(seeker(on_foot(20), each([], [`"longest_week": 10080`]), sleep))
+  posting = read_postings(board(every_day(7, "06:00", "00:00")))[0]
+  (max_cycle_days, days, shifts) = each((7, 7, 3), (13, 7, 3), (14, 14, 7))
+  :fit(fit) = assess(person, posting, max_cycle_days) else panic("it fits")
+  expect fit.plan.days == days and fit.plan.trips.size == shifts
+}
+
+test "that's so even if the limit has room for two cycles, where three are needed" {
+  person = read_seeker(seeker(on_foot(20), [`"longest_day": 360, "shortest_rest": 1440`], sleep))
+  posting = read_postings(board(every_day(7, "06:00", "12:00") + every_day(7, "14:00", "20:00")))[0]
+  :fit(fit) = assess(person, posting, max_cycle_days: 20) else panic("it fits")
+  expect fit.plan.days == 7 and fit.plan.paid_minutes() == 24 * 60
+}
+
+test "walks and short nights are counted over all the days that are shown" {
+  route = `{"there": {"minutes": 20}, "back": {"bus": {"walk_all_the_way": 20, "services": []}}}`
+  feed: Text =
+    `"commitments": [{"name": "feed", "weekdays": ["wed"], "from": "02:00", "to": "02:15"}]`
+  person = seeker(route, [`"longest_day": 840`, feed], sleep)
+  expect ranked(person, board(every_day(7, "08:30", "21:40")))[1..] == [
+    "1. Job (job): 46.08 paid hours a week, 46.08 of them optional",
+    "   Start on Mon 2027-01-11.",
+    "   Your own commitments leave too little sleep on 2 nights in 14.",
+    "   You'd walk all the way on 7 journeys in 14 days.",
+  ]
 }

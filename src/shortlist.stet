@@ -7,10 +7,10 @@ import ./timeline { Span, day_minutes, week_around, week_minutes }
 import ./workload { Workload }
 
 pub type Shortlist {
-  // The index of the sleep to take on each night of the cycle, so that all the shifts can be
-  // worked.
+  // The index of the sleep to take on each night of one cycle or a few, so that all the shifts
+  // can be worked.
   pub readonly sleeps: List<Int>,
-  // Each shift has the remainder of its day, divided by the length of the cycle.
+  // Each shift has the remainder of its day, divided by the number of those nights.
   shifts: Set<(Int, Shift)>,
 }
 
@@ -18,8 +18,14 @@ pub fn Shortlist.has(self, trip: Trip) -> Bool {
   @shifts.has((trip.day.floor_mod(@sleeps.size), trip.shift))
 }
 
-// `cycle` has each night of a combined cycle, from `first_night`.
-pub fn Shortlist.new(workload: Workload, cycle: [Waking], first_night: Int) -> Shortlist {
+// `cycle` has each night of a combined cycle, from `first_night`. The shortlist covers at most
+// `max_cycles` of them.
+pub fn Shortlist.new(
+  workload: Workload,
+  cycle: [Waking],
+  first_night: Int,
+  max_cycles: Int,
+) -> Shortlist {
   days = cycle.size
   first_week = week_around(first_night * day_minutes)
   monday = first_week.start / day_minutes
@@ -45,8 +51,7 @@ pub fn Shortlist.new(workload: Workload, cycle: [Waking], first_night: Int) -> S
 
       options.push(Option {
         offer: offer.days_later((trip.day - monday).floor_mod(days) - trip.day),
-        shift: (trip.day.floor_mod(days), trip.shift),
-        night: index,
+        shift: trip.shift,
         sleep,
       })
     }
@@ -54,19 +59,25 @@ pub fn Shortlist.new(workload: Workload, cycle: [Waking], first_night: Int) -> S
 
   options.sort_by_int(option => option.offer.hours.start)
   rooms = List.filled_by(days / 7, week => room_in(workload, first_week.days_later(7 * week)))
-  var sleeps = List.filled(days, 0), shifts = Set<(Int, Shift)>()
-  for at in best_offers(options.map(option => option.offer), rooms, workload.seeker.longest_day) {
-    Option { shift, night, sleep, .. } = options[at]
-    shifts.add(shift)
-    times = cycle[night].sleeps
-    if times[sleep].start > times[sleeps[night]].start { sleeps[night] = sleep }
+  offers = options.map(option => option.offer)
+  taken = best_offers(offers, rooms, workload.seeker.longest_day, max_cycles)
+  var sleeps = List.filled(taken.size * days, 0), shifts = Set<(Int, Shift)>()
+  for turn, indexes in taken {
+    for at in indexes {
+      Option { offer, shift, sleep } = options[at]
+      day = monday + offer.hours.start / day_minutes + turn * days
+      shifts.add((day.floor_mod(sleeps.size), shift))
+      night = (monday + offer.night + turn * days - first_night).floor_mod(sleeps.size)
+      times = cycle[night % days].sleeps
+      if times[sleep].start > times[sleeps[night]].start { sleeps[night] = sleep }
+    }
   }
 
   Shortlist { sleeps, shifts }
 }
 
 // An offer, and what taking it means for the shortlist.
-data Option { offer: Offer, shift: (Int, Shift), night: Int, sleep: Int }
+data Option { offer: Offer, shift: Shift, sleep: Int }
 
 fn first_sleep_after(waking: Waking, trip: Trip) -> Int? {
   earliest =

@@ -7,7 +7,7 @@ import ./posting { Posting }
 import ./seeker { Seeker }
 import ./timeline { CycleDays, combine_cycles, longest_cycle_days }
 import ./travel { Route }
-import ./workable { always_works, is_combined_cycle, line_up_within }
+import ./workable { always_works, is_combined_cycle, line_up_within, repeat_together }
 
 pub type Verdict = fit(Fit) | miss(Miss) | unchecked(Unchecked)
 
@@ -35,17 +35,18 @@ pub data Miss {
 pub type Unchecked = no_route | cycle_longer_than(CycleDays)
 
 // Time and memory grow with the combined cycle, so a caller can lower `max_cycle_days` to bound
-// them.
+// them. That also limits the days over which a fit's choice of optional shifts may repeat.
 pub fn assess(
   seeker: Seeker,
   posting: Posting,
   max_cycle_days: CycleDays = longest_cycle_days,
 ) -> Verdict {
   claim result.is_right(seeker, posting, max_cycle_days)
+  claim if result is :fit(fit) { fit.plan.days <= max_cycle_days }
 
   route = seeker.routes.get(posting.site) else return :unchecked(:no_route)
   if line_up(seeker, posting) is some(cycles) and cycles.days <= max_cycle_days {
-    try_each_week(seeker, route, posting, cycles)
+    try_each_week(seeker, route, posting, cycles, max_cycle_days)
   } else {
     :unchecked(:cycle_longer_than(max_cycle_days))
   }
@@ -91,7 +92,7 @@ pub spec fn is_right_plan(plan: Plan, seeker: Seeker, route: Route, posting: Pos
   placement = Placement(seeker, route, rota, plan.start)
   posting.may_start_on(plan.start)
     and always_works(seeker, route, rota, plan.start)
-    and is_combined_cycle(seeker, rota, plan.days)
+    and repeat_together(seeker, rota, plan.days)
     and plan.is_safe(placement)
     and plan.is_complete(placement)
     and are_apart(plan.trips, plan.days)
@@ -147,15 +148,25 @@ fn starts_to_try(posting: Posting, weeks: Int) -> List<Int> {
   List.filled_by(min(weeks, allowed else weeks), week => earliest + 7 * week)
 }
 
-fn try_each_week(seeker: Seeker, route: Route, posting: Posting, cycles: Cycles) -> Verdict {
-  proved require cycles.suit(seeker, posting)
+fn try_each_week(
+  seeker: Seeker,
+  route: Route,
+  posting: Posting,
+  cycles: Cycles,
+  max_cycle_days: CycleDays,
+) -> Verdict {
+  proved require cycles.suit(seeker, posting), cycles.days <= max_cycle_days
   claim result.is_right_answer(seeker, route, posting)
+  claim if result is :fit(fit) { fit.plan.days <= max_cycle_days }
 
   rota = posting.rota
   starts = starts_to_try(posting, cycles.weeks)
   var best: Plan? = none, fitting = List<Int>(), nearest: Miss? = none
   for index, start in starts {
-    invariant if best is some(plan) { is_right_plan(plan, seeker, route, posting) }
+    invariant if best is some(plan) {
+      is_right_plan(plan, seeker, route, posting) and plan.days <= max_cycle_days
+    }
+
     invariant every other in fitting {
       posting.may_start_on(other) and always_works(seeker, route, rota, other)
     }
@@ -170,8 +181,11 @@ fn try_each_week(seeker: Seeker, route: Route, posting: Posting, cycles: Cycles)
     proof workable.one_cycle_is_enough(seeker, route, rota, start, cycles.days)
     if clashes.is_empty() {
       fitting.push(start)
-      plan = best_plan(placement, cycles.days)
-      if best is not some(other) or plan.paid_minutes() > other.paid_minutes() { best = plan }
+      plan = best_plan(placement, cycles.days, max_cycle_days)
+      if best is not some(other)
+          or plan.paid_minutes() * other.days > other.paid_minutes() * plan.days {
+        best = plan
+      }
     } else if nearest is not some(miss) or clashes.size < miss.clashes.size {
       nearest = Miss.new(placement, cycles.days, clashes)
     }
