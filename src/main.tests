@@ -34,6 +34,39 @@ test "bad input exits with 2, and says what's wrong" with scenarios {
   })
 }
 
+fn refusal(seeker_json: Str, board_json: Str) -> Text {
+  var message = ""
+  files = [("seeker", seeker_json.bytes), ("postings", board_json.bytes)]
+  scenarios.run(main, autostart: false, files: files, () => {
+    result = run_command("rank seeker postings")
+    expect result.exit_code == 2 and result.stdout == ""
+    message = result.stderr
+  })
+
+  message
+}
+
+fn board_of(ids: [Text]) -> Text {
+  rest =
+    `"title": "Job", "site": "site", "cycle_days": 7, "earliest_start": "2027-01-11", "shifts": []`
+  entries = ids.map(id => "\{\"id\": {json.quote(id)}, {rest}}")
+  "\{\"postings\": [{entries.join(", ")}]}"
+}
+
+test "a refusal names the first id that repeats" with scenarios {
+  message =
+    refusal(demo_seeker.utf8_lossy(), board_of(["bakery", "depot", "clinic", "depot", "bakery"]))
+  expect message.contains("depot") and not message.contains("bakery")
+}
+
+test "a refusal names the site of a bad route" with scenarios {
+  person = `{"sleep": {"from": "22:00", "to": "08:00"}, "travel": {`
+    + `"high-street": {"there": {"minutes": 20}, "back": {"minutes": 20}}, `
+    + `"retail-park": {"there": {"minutes": 20}, "back": {"minutes": -1}}}}`
+  message = refusal(person, board_of([]))
+  expect message.contains("retail-park") and message.contains("minutes")
+}
+
 type Digit = u8 where '0' <= it <= '9'
 
 // Only digits are changed, so that the result often still reads, with odd times, days and dates.
