@@ -67,6 +67,46 @@ test "a refusal names the site of a bad route" with scenarios {
   expect message.contains("retail-park") and message.contains("minutes")
 }
 
+const odd_names: List<Text> = ["a", "Retail Park, gate 2", "café", "*"]
+
+test "whatever is wrong with a route, the refusal names its site and the field" with scenarios {
+  site = each(odd_names)
+  (right, wrong, field) = each(
+    (`"minutes": 20`, `"minutes": 1441`, "minutes"),
+    (`"minutes"`, `"mintues"`, "mintues"),
+    (`"there"`, `"their"`, "their"),
+    (`"there": {"minutes": 20}, `, "", "there"),
+    ("50", "0", "walk_all_the_way"),
+    (`"mon"`, `"monday"`, "weekdays"),
+    ("17:10", "25:00", "departures"),
+    (`"ride_minutes": 30, `, "", "ride_minutes"),
+  )
+  route = `{"there": {"minutes": 20}, "back": {"bus": {"walk_all_the_way": 50, "services": [`
+    + `{"weekdays": ["mon"], "ride_minutes": 30, "departures": ["17:10"]}]}}}`
+  travel = "\"sound\": {route}, {json.quote(site)}: {route.replace(right, wrong)}"
+  message =
+    refusal(`{"sleep": {"from": "22:00", "to": "08:00"}, "travel": {` + travel + "}}", board_of([]))
+  expect message.contains("travel.{site}")
+    and message.contains(field)
+    and not message.contains("sound")
+}
+
+test "whichever ids repeat, the refusal names the first to come again" (picks: List<u8>)
+    with scenarios {
+  ids = (picks + [0, 0]).map(pick => "<{odd_names[pick % 4]}>")
+  again = List.filled_by(ids.size, at => at).first_where(at => ids[..at].has(ids[at]))
+    else panic("one repeats")
+  message = refusal(demo_seeker.utf8_lossy(), board_of(ids))
+  for id in ids { expect message.contains(id) == (id == ids[again]) }
+}
+
+test "a name in a refusal can't add a line, or control the terminal" with scenarios {
+  name = "a\nb\u{1b}[2J"
+  travel = `{"sleep": {"from": "22:00", "to": "08:00"}, "travel": {` + json.quote(name) + ": 1}}"
+  message = refusal(each(travel, demo_seeker.utf8_lossy()), board_of([name, name]))
+  expect message.lines().size == 1 and not message.contains("\u{1b}")
+}
+
 type Digit = u8 where '0' <= it <= '9'
 
 // Only digits are changed, so that the result often still reads, with odd times, days and dates.
