@@ -59,6 +59,8 @@ to leave long cycles unchecked.
 ## The input
 demo/ has an example of each file. Times are HH:MM, and a `to` that isn't later than its `from` is on
 the next day. Weekdays are `mon` to `sun`, and a cycle's days count from 1. Unknown fields are refused.
+A refusal says where the mistake is, and names the site of a bad route, or the first id to come a second time.
+A caller of the library gets those words from the `json.Error`'s `public_message()`.
 
 | In a seeker | Means |
 |-|-|

@@ -38,7 +38,9 @@ fn run(command: Command) -> Text {
 
 fn load<T: Owned>(file: cli.File, parse: fn([u8]) -> T fails json.Error) -> T {
   source = io.reader(file.path()).read_all() catch e { fail BadInput { message: "{e.unquoted()}" } }
-  parse(source) catch e { fail BadInput { message: "{file}: {e}" } }
+
+  // Plain "{e}" is meant for a log, so it hides the names that only the input has, such as sites.
+  parse(source) catch e { fail BadInput { message: "{file}: {e.public_message()}" } }
 }
 
 fn main() -> u8 {

@@ -6,12 +6,20 @@ import ./written_time { ClockTime }
 
 // An unknown field is refused, or a misspelled `latest_start` would allow any start at all.
 pub fn read_postings(source: [u8]) -> List<Posting> {
-  json.decode_strict<Board>(source).postings.map(entry => entry.posting())
+  entries = json.decode_strict<Board>(source).postings
+  var ids = Set<Text>()
+  for entry in entries {
+    if ids.has(entry.id) {
+      fail json.Error { path: "", reason: "two postings have the same id, {entry.id}" }
+    }
+
+    ids.add(entry.id)
+  }
+
+  entries.map(entry => entry.posting())
 }
 
 data Board is Json { postings: List<PostingEntry> }
-  where Set.of(postings.map(entry => entry.id)).size == postings.size,
-    "two postings have the same id"
 
 data PostingEntry {
   id: Text,
