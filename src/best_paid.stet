@@ -68,6 +68,8 @@ data Step { paid: Int, previous: Int }
 pub fn choose_sleeps(cycle: [Waking], max_cycles: Int) -> List<Int> {
   require cycle.size > 0
 
+  claim result.size % cycle.size == 0 and result.size <= max(max_cycles, 1) * cycle.size
+
   last = cycle.size - 1
   period = cycle.size * day_minutes
   before_first =
@@ -80,13 +82,25 @@ pub fn choose_sleeps(cycle: [Waking], max_cycles: Int) -> List<Int> {
     steps_from(sleep, pay)[last].map(step => some(step.paid))
   })
 
-  round = best_round(totals)
-  if round.size <= max_cycles { return round.flat_map(lap => sleeps_of(lap, pay)) }
-  laps = List.filled_by(totals.size, sleep => Lap { from: sleep, to: sleep })
-  sleeps_of(laps.max_by(lap => round_pay([lap], totals)) else panic("each night has a sleep"), pay)
+  var round = best_round(totals)
+  if round.size > max_cycles {
+    laps = List.filled_by(totals.size, sleep => Lap { from: sleep, to: sleep })
+    round = [laps.max_by(lap => round_pay([lap], totals)) else panic("each night has a sleep")]
+  }
+
+  var chosen = List<Int>()
+  for index, lap in round {
+    invariant chosen.size == index * cycle.size
+
+    chosen += sleeps_of(lap, pay)
+  }
+
+  chosen
 }
 
 fn sleeps_of(lap: Lap, pay: [PayTable]) -> List<Int> {
+  claim result.size == pay.size
+
   var chosen = List<Int>(), sleep = lap.to
   for steps in reverse steps_from(lap.from, pay) {
     chosen.push(sleep)

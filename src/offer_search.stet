@@ -54,6 +54,8 @@ pub fn best_offers(
   longest_day: DayLimit?,
   max_cycles: Int,
 ) -> List<List<Int>> {
+  claim result.size <= max(max_cycles, 1)
+
   search = Search(offers, rooms, longest_day)
 
   // A lone cycle has to end with the outlook that it began with. Beginning with every offer open

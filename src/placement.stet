@@ -8,7 +8,7 @@ import ./travel { Direction, NearestBuses, Route }
 import ./workable {
   has_travel, is_due, keeps_commitments, leaves_home, gets_home, works_on, shift_works,
   spares_sleep, has_room_to_sleep, is_undisturbed, is_away_during, way_there, way_back,
-  required_work, are_ways,
+  required_work, are_ways, minutes_there, minutes_back,
 }
 import ./workload { LongDay, LongWeek, Workload }
 
@@ -112,8 +112,34 @@ fn Placement.plan_trip(self, shift: Shift, stays: Stays, day: Int) -> Trip {
   Trip(shift, day, there, back)
 }
 
+// If the trip has a walk that way, and there's a bus, this is what the seeker would do instead.
+pub spec fn Placement.slower_way(self, trip: Trip, direction: Direction) -> Passage? {
+  stays = stays_around(trip.shift, @rota)
+  match (direction, trip.there, trip.back) {
+    (:to_work, :walk(_), _) =>
+      Passage.riding(try minutes_there(@route, trip.shift, trip.day), stays.before)
+    (:home, _, :walk(_)) =>
+      Passage.riding(try minutes_back(@route, trip.shift, trip.day), stays.after)
+    else => none
+  }
+}
+
 // Returns the trip with a bus in place of its walk that way, if it has a walk and there's a bus.
 pub fn Placement.by_bus(self, trip: Trip, direction: Direction) -> Trip? {
+  proved require @allows(trip)
+  claim (result is not none) == (@slower_way(trip, direction) is not none)
+  claim if result is some(riding) {
+    @allows(riding)
+      and riding.shift == trip.shift
+      and riding.day == trip.day
+      and riding.there
+        == (if direction is :to_work { @slower_way(trip, direction) } else { some(trip.there) })
+      and riding.back
+        == (if direction is :home { @slower_way(trip, direction) } else { some(trip.back) })
+      and riding.away.start <= trip.away.start
+      and trip.away.end <= riding.away.end
+  }
+
   Trip { shift, day, there, back, .. } = trip
   match direction {
     :to_work => {

@@ -13,7 +13,7 @@ import ./workable {
 import ./work { Work }
 import ./workload { Workload }
 
-part riding, proofs/plan
+part riding, proofs/plan, proofs/riding
 
 // One combined cycle of a job, or a few, which then repeat.
 pub data Plan {
@@ -106,6 +106,12 @@ pub spec fn Plan.is_safe(self, placement: Placement) -> Bool {
     }
 }
 
+pub spec fn Plan.is_in_order(self) -> Bool {
+  every index, trip in @trips {
+    every before in 0..index { @trips[before].day <= trip.day }
+  }
+}
+
 // The seeker's other work, and every counted shift, cycle after cycle.
 pub spec fn Plan.work(self, seeker: Seeker) -> Work {
   Work { seeker, shifts: @trips.map(trip => trip.as_required(@days)), cycle_days: @days, start: 0 }
@@ -193,7 +199,7 @@ pub fn best_plan(placement: Placement, cycle_days: CycleDays, max_days: CycleDay
   }
 
   claim result.is_complete(placement)
-  claim are_apart(result.trips, result.days)
+  claim are_apart(result.trips, result.days) and result.is_in_order()
 
   start = placement.start
   (days, sleeps, shortlist) = best_sleeps(placement, cycle_days, max_days)
@@ -304,6 +310,24 @@ fn best_sleeps(
   cycle = List.filled_by(days, index => {
     nights[index % cycle_days].sleeps[chosen[index]].days_later(index - index % cycle_days)
   })
+
+  prove repeat_together(placement.seeker, placement.rota, days) by {
+    workable.repeat_together_again(placement.seeker, placement.rota, cycle_days, days)
+  }
+
+  prove every index, sleep in cycle {
+    is_sleep_choice(placement, placement.start - 2 + index, sleep)
+  } by {
+    first = index % cycle_days
+    workable.repeat_together_again(placement.seeker, placement.rota, cycle_days, index - first)
+    sleep_choice_repeats(
+      placement,
+      index - first,
+      placement.start - 2 + first,
+      nights[first].sleeps[chosen[index]],
+      sleep,
+    )
+  }
 
   next = List.filled_by(4, index => cycle[index].days_later(days))
   prove every index, sleep in next {

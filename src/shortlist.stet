@@ -26,6 +26,11 @@ pub fn Shortlist.new(
   first_night: Int,
   max_cycles: Int,
 ) -> Shortlist {
+  require cycle.size > 0
+
+  claim result.sleeps.size % cycle.size == 0
+    and result.sleeps.size <= max(max_cycles, 1) * cycle.size
+
   days = cycle.size
   first_week = week_around(first_night * day_minutes)
   monday = first_week.start / day_minutes

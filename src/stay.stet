@@ -96,7 +96,7 @@ pub fn Passage.new(
 
 // Returns what the seeker does if they won't walk: takes the bus, or stays if that's too slow.
 pub fn Passage.riding(by_bus: JourneyMinutes, stay: StayMinutes?) -> Passage {
-  if stay is some(wait) and wait < by_bus { :stay(wait) } else { :journey(by_bus) }
+  Passage(by_bus, walk: none, stay: stay, longest_stay: 0)
 }
 
 // A missing bus takes no time, so that whatever else is wrong with a shift can still be found.

@@ -78,6 +78,7 @@ pub spec fn Verdict.is_right_answer(self, seeker: Seeker, route: Route, posting:
 
 pub spec fn Fit.is_right(self, seeker: Seeker, route: Route, posting: Posting) -> Bool {
   is_right_plan(@plan, seeker, route, posting)
+    and @plan.needs_every_walk(Placement(seeker, route, posting.rota, @plan.start))
     and @plan.keeps_limits(seeker)
     and are_short_nights(@short_nights, seeker, @plan.start, @plan.days)
     and every other in @starts {
@@ -164,7 +165,9 @@ fn try_each_week(
   var best: Plan? = none, fitting = List<Int>(), nearest: Miss? = none
   for index, start in starts {
     invariant if best is some(plan) {
-      is_right_plan(plan, seeker, route, posting) and plan.days <= max_cycle_days
+      is_right_plan(plan, seeker, route, posting)
+        and plan.is_in_order()
+        and plan.days <= max_cycle_days
     }
 
     invariant every other in fitting {

@@ -22,6 +22,14 @@ proof fn repeats_again(seeker: Seeker, days: Int, multiple: Int) {
   claim seeker.repeats_after(multiple)
 }
 
+pub proof fn repeat_together_again(seeker: Seeker, rota: Rota, days: Int, multiple: Int) {
+  require days > 0, repeat_together(seeker, rota, days), multiple % days == 0
+
+  claim repeat_together(seeker, rota, multiple)
+
+  repeats_again(seeker, days, multiple)
+}
+
 // Compares a rota that began on `start` with how it is `days` later, had it begun on `new_start`.
 spec data Move { start: Int, new_start: Int, days: Int }
 
@@ -85,7 +93,7 @@ proof fn gap_repeats(times: Repeating, days: Int, from: Int, to: Int) {
   }
 }
 
-proof fn commitments_repeat(seeker: Seeker, days: Int, from: Int, to: Int) {
+pub proof fn commitments_repeat(seeker: Seeker, days: Int, from: Int, to: Int) {
   spec minutes = days * 1440
 
   require seeker.repeats_after(days)
