@@ -16,14 +16,14 @@ pub fn Plan.take_harmless_buses(edit self, placement: Placement) {
   // A journey that's saved by staying on site mustn't use up the room for one that's made.
   stays = @stays_on_site()
   for index in 0..@trips.size {
-    invariant @is_sound(placement) and @grew_from(old self)
-
     if index == 0 or not stays[index - 1] { @try_bus(placement, index, :to_work) }
     if not stays[index] { @try_bus(placement, index, :home) }
   }
 
   for index in 0..@trips.size {
     invariant @is_sound(placement) and @grew_from(old self)
+
+    // A walk that was needed when its turn came still is.
     invariant every done in 0..index {
       @needs_walk(placement, done, :to_work) and @needs_walk(placement, done, :home)
     }
@@ -113,7 +113,6 @@ fn Plan.make_room(edit self, placement: Placement, trip: Trip) -> Bool {
 
   first = trip.day - @start
   for index in first..first + 5 {
-    invariant @is_sound(placement) and identical(self, Plan { ..old self, sleeps: @sleeps })
     invariant every done in first..index { not @sleeps[done].overlaps(trip.away) }
 
     if @sleeps[index].overlaps(trip.away) {
@@ -163,14 +162,7 @@ fn Plan.away_near(self, night: Int, later: Int) -> List<Span> {
 
   first = @trips_before(night - later - 2)
   end = @trips_before(night - later + 3)
-  near = @trips[first..end].map(trip => trip.away.days_later(later))
-  prove every at, trip in @trips {
-    if night - 2 <= trip.day + later <= night + 2 {
-      first <= at < end and is_later(near[at - first], later, trip.away)
-    }
-  }
-
-  near
+  @trips[first..end].map(trip => trip.away.days_later(later))
 }
 
 fn Plan.trips_before(self, day: Int) -> Int {

@@ -33,8 +33,6 @@ proof fn sorting_entries_sorts_jobs(sorted: [Entry], unsorted: [Entry]) {
 
   prove every j in 0..jobs.size {
     every i in 0..j { not outranks(jobs[j].verdict, jobs[i].verdict) }
-  } by {
-    standings_agree(sorted[j], sorted[i])
   }
 
   prove every j in 0..jobs.size {

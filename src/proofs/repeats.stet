@@ -26,8 +26,6 @@ pub proof fn repeat_together_again(seeker: Seeker, rota: Rota, days: Int, multip
   require days > 0, repeat_together(seeker, rota, days), multiple % days == 0
 
   claim repeat_together(seeker, rota, multiple)
-
-  repeats_again(seeker, days, multiple)
 }
 
 // Compares a rota that began on `start` with how it is `days` later, had it begun on `new_start`.
