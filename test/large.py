@@ -97,3 +97,26 @@ walker["sleep"] = {"from": "22:00", "to": "06:00"}
 evenings = [{**longest[0], "shifts": [{"days": [1, 2], "from": "20:30", "to": "21:30"}]}]
 diary = run("explain", walker, evenings, "0")
 assert "on 730492 journeys in 365246 days." in diary and diary.count("on foot") == 730_492
+
+# Each of those journeys home now has a slower bus that does no harm, once the night's sleep is moved.
+walker["sleep"] = {"from": "22:00", "to": "08:00", "unbroken_minutes": 420}
+diary = run("explain", walker, evenings, "0")
+assert "on 365246 journeys in 365246 days." in diary
+assert diary.count("home at 22:20") == diary.count("22:20-05:20  kept for sleep") == 365_246
+
+# Every other day can be worked. Two cycles of 182,623 days just keep within a thousand years, and two of
+# 182,637 don't. The commitment is at an hour that none of the shifts reach.
+alternate = [{**posting(0, 1), "shifts": [{"days": [1], "from": "06:00", "to": "00:00", "optional": True}]}]
+for cycle_days, shown, shifts in [(182_623, 365_246, 182_623), (182_637, 182_637, 91_318)]:
+    for limits in [{}, {"longest_day": 1080}]:
+        sleeper = {**seeker(cycle_days, {"minutes": 20}), "sleep": walker["sleep"], **limits}
+        sleeper["commitments"][0].update({"from": "02:00", "to": "03:00", "allows_sleep": True})
+        diary = run("explain", sleeper, alternate, "0")
+        assert f"This repeats every {shown} days" in diary and diary.count("optional shift") == shifts
+
+# A shift is offered every quarter of an hour, and one can be worked every 29 h 15 min, which takes 39 weeks.
+drifter = {**seeker(7, {"minutes": 20}), "commitments": [], "longest_day": 360, "shortest_rest": 1385}
+drifter["sleep"] = {"from": "12:00", "to": "12:00", "unbroken_minutes": 300}
+offers = [{"days": [1], "from": clock(n), "to": clock(n + 360), "optional": True} for n in range(0, 1440, 15)]
+diary = run("explain", drifter, [{**posting(0, 1), "shifts": offers}], "0")
+assert "34.46 paid hours a week" in diary and "This repeats every 273 days" in diary
