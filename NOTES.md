@@ -1,7 +1,9 @@
 # Notes
 
 ## Open questions about the spec
-None.
+- Between two required shifts, the bus home may outlast the gap while the walk doesn't. Should the seeker
+  then stay on site, or walk home? A stay replaces such a bus whatever `longest_stay` is, and they'd rather
+  not walk. So they stay, even for hours, and only walk if the stay would clash.
 
 ## Rules that must always hold
 1. If a job is called a fit, I can work every required shift, however the cycles line up later on.
@@ -48,7 +50,7 @@ The rest are the program's own:
 - A fit is shown from its best-paid start, and a miss from the start with the fewest clashing shifts. A
   tie goes to the earlier week, even if a later one's shifts would repeat sooner. Today's date plays no part.
 - Each starting week is held to the limit on a cycle's length by itself. So one whose best choice of shifts
-  is too long to show competes with what a single combined cycle pays.
+  is too long to show is judged by what it pays in a single combined cycle.
 - Hours a week are printed to the nearest hundredth, and a half goes up. Jobs are ranked by exact hours.
 - A miss's clashes are listed by day, and within a day in the posting's order.
 - A commitment that's written twice counts once. If a shift meets one day of a commitment's cycle in
@@ -57,8 +59,6 @@ The rest are the program's own:
   journey took no time.
 - Where either of two walks would do, the earlier journey in the diary gets its bus. A journey that's saved
   by staying on site gets its bus last.
-- A slow bus that outlasts the gap to a required shift means a stay, even where there's time to walk home.
-  The seeker only walks if that stay would clash.
 - A walk that's only made the first time, to the cycle's first shift, says "on foot" and is counted.
 - A night with too little sleep counts against every required shift that reaches into its window.
 - A shift that overlaps other work adds all of its paid minutes to the week, on top of that work.

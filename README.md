@@ -45,22 +45,33 @@ fn fitting_ids(seeker_json: [u8], postings_json: [u8]) -> List<Text> {
 
 `rank` keeps each verdict only as a `Brief`, with the figures that the command prints for it. For a job's
 whole verdict, call `verdict.assess(seeker, job.posting)`, with any `max_cycle_days` that you gave `rank`.
-You can also build a `Seeker` and a `Posting` directly. A whole
-verdict is a fit with its `plan` and its `short_nights`, a miss with its `clashes`, or unchecked. A job
-is unchecked if the seeker has no route to its site, or if the cycles take over a thousand years to
-line up.
+You can also build a `Seeker` and a `Posting` directly. A whole verdict is a fit with its `plan` and its
+`short_nights`, a miss with its `clashes`, or unchecked. A job is unchecked if the seeker has no route to
+its site, or if the cycles take over a thousand years to line up.
 
-10,000 postings with cycles of up to four weeks take about 10 seconds against a bus every ten
-minutes. Time grows with the combined cycle, the starting weeks, the shifts and the buses. With a
-364-day commitment, such as school terms, such a board takes several minutes, and one 365-day rota
-against a 365-day commitment takes nearly a minute. A caller of the library can pass `max_cycle_days`
-to leave long cycles unchecked.
+## Time and memory
+10,000 postings with cycles of up to four weeks take under a second and about 25 MB, or about 10 seconds
+against a bus every ten minutes. Time grows with the combined cycle, the starting weeks, the shifts, the
+commitments and the buses, and limits on hours can triple it. Only one job's whole verdict is held at a
+time, so memory grows with the board and with the longest combined cycle, but not with both together.
+
+These were measured for `rank`, with one shift on most days and 20 minutes' travel:
+
+| Postings | The seeker's commitments | Combined cycle | With no limits | With both limits |
+|-|-|-|-|-|
+| 1,000 of 28 days | Work on each weekday | Four weeks | 0.05 s, 14 MB | 0.1 s, 14 MB |
+| 1,000 of 28 days | School terms: work on 200 days in 364 | A year | 11 s, 14 MB | 29 s, 14 MB |
+| 5,000 of 28 days | A birthday, every 365 days | 28 years | 30 s, 18 MB | 46 s, 18 MB |
+| One of 2 days | One day in 500 years | A thousand years | 0.5 s, 145 MB | 0.9 s, 160 MB |
+
+One 365-day rota against a 365-day commitment can take nearly a minute. A caller of the library can pass
+`max_cycle_days` to leave long cycles unchecked.
 
 ## The input
 demo/ has an example of each file. Times are HH:MM, and a `to` that isn't later than its `from` is on
 the next day. Weekdays are `mon` to `sun`, and a cycle's days count from 1. Unknown fields are refused.
-A refusal says where the mistake is, and names the site of a bad route, or the first id to come a second time.
-A caller of the library gets those words from the `json.Error`'s `public_message()`.
+A refusal says where the mistake is. It names the site of a bad route, or the first id to come a second
+time. A caller of the library gets those words from the `json.Error`'s `public_message()`.
 
 | In a seeker | Means |
 |-|-|
@@ -101,10 +112,10 @@ If those days would pass the limit on a cycle's length, which is a thousand year
 cycle can pay, which is less.
 
 ## Walking all the way
-If a way has `walk_all_the_way`, the seeker can walk it in place of a bus, at any hour. They set
-out just in time for the shift, or as soon as it ends, and `longest_journey` doesn't limit the walk. It's
-a journey like any other, so it can clash with a commitment or with sleep, and a stay can replace it.
-`explain` marks each walk, and both commands count them over the days that the fit is shown for, under "Start on":
+If a way has `walk_all_the_way`, the seeker can walk it in place of a bus, at any hour. They set out just
+in time for the shift, or as soon as it ends, and `longest_journey` doesn't limit the walk. It's a journey
+like any other, so it can clash with a commitment or with sleep, and a stay can replace it. `explain` marks
+each walk, and both commands count them over the days of the diary, under "Start on":
 
     required shift, leaving at 13:30 and home at 22:50 on foot
     You'd walk all the way on 2 journeys in 7 days.
@@ -158,7 +169,7 @@ In the library, a `Seeker` has a `longest_week`, and a `longest_day` that's a `D
 `shortest_rest`. A `Commitment` that's work gives those hours as its `work`. A clash has the figures in
 a `:long_week` or a `:long_day`.
 
-**What they cost.** On a board of 10,000 with two or three shifts a day, the limits add a second or so.
+**What they cost.** That depends on the combined cycle and the other work, as "Time and memory" shows.
 The choice of optional shifts is exact, so it's slower for a bank of many shifts of odd lengths, which
 can fill a week in thousands of ways. With both limits, and shifts that begin and end on any minute:
 
@@ -173,11 +184,12 @@ So a board of 10,000 such banks, with ten shifts a day each, takes three minutes
 
 ## What's proved, and what's tested
 The rules below are proved of `assess` and `rank`, for any seeker and postings, in every call that returns.
-The proofs begin at a `Seeker` and a `Posting` and end at a `Verdict`, so they cover neither the JSON nor
-the printed report. They take every day to have 24 hours, even when the clocks change.
+The proofs begin at a `Seeker` and a `Posting` and end at a `Verdict` or a `Brief`, so they cover neither
+the JSON nor the printed report. They take every day to have 24 hours, even when the clocks change.
 
 A shift **works** if all of this is true (src/workable.stet and src/work.stet):
-- It has a journey, by the quicker of bus and walk, or a stay on each side. With those, its hours are its **time away**.
+- On each side it has a journey, by the quicker of bus and walk, or a stay. With those, its hours are its
+  **time away**.
 - Its time away takes no minute from a commitment, and leaves enough unbroken sleep in any night's window
   that it reaches into.
 - It adds no minute that's over a week's limit, and its working day isn't too long.
@@ -188,12 +200,13 @@ Which journeys are really made, and so the count of walks, is only tested.
 
 **Every job**
 - It's called a fit or a miss, unless there's no route to its site or its cycles really take longer than
-  `max_cycle_days` to line up. A miss is shown over the shortest combined cycle. A fit is shown over whole
-  combined cycles, within `max_cycle_days`.
-- `rank` lists each posting once, with a brief of the verdict that it would get alone. Fits come first, by the
-  exact paid hours a week of their counted shifts, then misses, then unchecked jobs. Misses are ordered,
-  and ties are broken, as NOTES.md says. Two of the figures that order the misses are only tested: the
-  number of required shifts, and the pay of those that don't clash.
+  `max_cycle_days` to line up. A miss is shown over the shortest combined cycle. A fit is shown over
+  whole combined cycles, within `max_cycle_days`.
+- `rank` lists each posting once, with the outcome, start and ranking figures of the verdict that it would
+  get alone. Fits come first, by the exact paid hours a week of their counted shifts, then misses, then
+  unchecked jobs. Misses are ordered, and ties are broken, as NOTES.md says. Two of the figures that order
+  the misses are only tested: the number of required shifts, and the pay of those that don't clash. So are a
+  brief's counts of starting weeks, short nights and walks, and its kinds of clash.
 
 **A fit**
 - From its start, and from each other that's listed, every required shift works, in every cycle.
@@ -204,10 +217,11 @@ Which journeys are really made, and so the count of walks, is only tested.
 - A bus journey is the quickest that the timetable and `longest_journey` allow. A stay replaces a
   journey just when "Staying on site" says so.
 - Every walk is one that the seeker offered for that way, and takes the minutes that they gave. They walk
-  only where there's no bus, or where the bus is slower. That it would also clash is only tested.
+  only where there's no bus, or where the bus is slower and taking that one bus would clash. That is, it
+  would take a minute from a commitment, or leave too little sleep in a night that it reaches into.
 - No counted shift, with its journeys, walks and stays, takes a minute from a commitment or from the
   plan's sleep.
-- Its `short_nights` are just the nights of its cycle that the seeker's own commitments cut short, each
+- Its `short_nights` are just the nights of its plan that the seeker's own commitments cut short, each
   listed once. The plan keeps out of their whole windows. On every other night its sleep is the full
   need, with no waking commitment in it.
 - All of this still holds when the plan is repeated, cycle after cycle.
@@ -240,12 +254,15 @@ hours count as that. Finding its days is only tested.
 
 These are only tested, on several thousand generated cases with cycles of up to four weeks:
 - Against a brute-force model that works minute by minute (src/model.tests): that a plan's optional
-  shifts pay the most possible, that a fit is shown from its best-paid start and lists all the others
+  shifts pay the most that one cycle can, that a fit is shown from its best-paid start and lists all the others
   that were tried and work, and that a miss is shown from the start with the fewest clashes. Also that
   no reason for a clash is left out, and its details: the nearest buses, which repeat of a commitment
   it is, and the sleep that's left, there and on a fit's short nights. The same goes for seekers with
   walks (src/drawn_walks.tests) or limits (src/drawn_limits.tests), and for which week or working day
   is named, and its figures.
+- That no choice of optional shifts which repeats within six combined cycles pays more than a fit, and that
+  none pays as much in fewer cycles (src/drawn_cycles.tests). That compares the search with itself, on the
+  rota written out several times. The model only confirms it for two cycles, with one shift a day.
 - From JSON to the printed report (src/end_to_end.tests): that the files are read as they're described
   above, and that every printed date, time and number agrees with the verdict, by a separate calendar.
   Also that `explain` sends the seeker home between two shifts just when there's time and no stay, and
@@ -254,6 +271,6 @@ These are only tested, on several thousand generated cases with cycles of up to 
   (src/split_shifts.tests).
 
 Examples test that bad input is refused, the exit codes, a board of 10,000 and the longest cycle, with
-limits or walks and without.
+limits or walks and without. slow/memory.py measures the memory of a board of 5,000, and is run by hand.
 Arithmetic, indexes and the rules on a type, such as that a rota's required shifts don't overlap, are
 checked at run time. It isn't proved that a call never panics.
