@@ -1,10 +1,5 @@
 # Notes
 
-## Open questions about the spec
-- Between two required shifts, the bus home may outlast the gap while the walk doesn't. Should the seeker
-  then stay on site, or walk home? A stay replaces such a bus whatever `longest_stay` is, and they'd rather
-  not walk. So they stay, even for hours, and only walk if the stay would clash.
-
 ## Rules that must always hold
 1. If a job is called a fit, I can work every required shift, however the cycles line up later on.
 2. I can get to every counted shift on time, and I can get home from it. I'm never sent on a walk that
@@ -15,11 +10,9 @@
    accepting a longer stay, raising or dropping a limit, needing less rest, or no longer calling a
    commitment work.
 5. I'm not told that a job clashes if some starting week would keep within my limits and work.
-6. The hours that a job is ranked by are hours that I could work all together, within my limits, for ever,
-   and be paid for.
+6. The hours that a job is ranked by are hours that I could work all together, for ever, and be paid for.
+   They never take a week or a working day past my limits, with my other work included.
 7. Hours that I'm told are kept for sleep are hours in which I can sleep.
-8. The shifts that are counted for me never take a week or a working day past my limits, with my other
-   work included, however the cycles line up later on.
 
 ## Other rules
 The owner has settled these readings of the spec:
@@ -32,6 +25,8 @@ The owner has settled these readings of the spec:
 - Nobody sleeps on the way to or from a sleep-in shift. Moving that journey into the night takes new
   waking minutes, so it isn't freeing up time, even if the sleep-in gets shorter.
 - `longest_journey` limits a bus journey from door to door, so a short ride may come with a long wait.
+- Where the bus outlasts the gap to a required shift and the walk doesn't, the seeker stays on site, and
+  walks only if the stay would clash. That wait is always shorter than a bus journey that they've accepted.
 - Clock changes are ignored. Every day has 24 hours, so on the night that the clocks go forward, sleep
   or a journey can be an hour short.
 - A near miss has no threshold. Every job that clashes is shown, nearest first.
