@@ -1,6 +1,6 @@
 // Tests of the limits on a week and on a working day, from JSON to the printed report.
 import ./seeker_json { read_seeker }
-import ./written_examples { board, explained, on_foot, ranked, seeker, shift }
+import ./written_examples { board, explained, on_days, on_foot, ranked, seeker, shift }
 
 fn person(fields: [Text]) -> Text {
   seeker(on_foot(15), fields, `{"from": "22:00", "to": "07:00", "unbroken_minutes": 420}`)
@@ -11,14 +11,6 @@ fn day(minutes: Int) -> Text { "\"longest_day\": {minutes}" }
 fn rest(minutes: Int) -> Text { "\"shortest_rest\": {minutes}" }
 fn commitments(entries: [Text]) -> Text { "\"commitments\": [{entries.join(", ")}]" }
 
-fn on_days(days: [Int], from: Str, to: Str, is_optional: Bool = false) -> List<Text> {
-  days.map(number => shift(from, to, number, is_optional))
-}
-
-fn with_break(entry: Str, minutes: Int) -> Text {
-  entry.replace(`"optional"`, "\"unpaid_minutes\": {minutes}, \"optional\"")
-}
-
 // Gives the headline of `explain` without the job's name, and then any clashes.
 fn outcome(seeker_json: Str, board_json: Str) -> List<Text> {
   lines = explained(seeker_json, board_json)
@@ -26,14 +18,16 @@ fn outcome(seeker_json: Str, board_json: Str) -> List<Text> {
   if headline.starts_with("clashes") { [headline] + lines[2..] } else { [headline] }
 }
 
-fn three_days() -> List<Text> { on_days([1, 3, 5], "09:00", "16:00") }
+fn three_days(unpaid_minutes: Int = 0) -> List<Text> {
+  on_days([1, 3, 5], "09:00", "16:00", unpaid_minutes: unpaid_minutes)
+}
 
 test "the shift that takes a week over its limit clashes, and breaks don't count" {
   expect outcome(person([week(1200)]), board(three_days())) == [
     "clashes on 1 of 3 required shifts",
     "Fri 2027-01-15 09:00-16:00  too many hours: 21 h of work in the week of Mon 2027-01-11, 1 h over your limit",
   ]
-  expect outcome(person([week(1200)]), board(three_days().map(entry => with_break(entry, 20))))
+  expect outcome(person([week(1200)]), board(three_days(unpaid_minutes: 20)))
     == ["20.00 paid hours a week"]
 }
 
@@ -83,7 +77,7 @@ fn day_sleeper(fields: [Text]) -> Text {
 }
 
 test "each minute counts in the week in which it falls, and a break is a shift's first minutes" {
-  rota = board([with_break(shift("22:00", "06:00", 7), 60), shift("22:00", "06:00", 9)], 14)
+  rota = board([shift("22:00", "06:00", 7, unpaid_minutes: 60), shift("22:00", "06:00", 9)], 14)
   expect outcome(day_sleeper([week(840)]), rota) == ["7.50 paid hours a week"]
   expect outcome(day_sleeper([week(839)]), rota) == [
     "clashes on 1 of 2 required shifts",
@@ -114,7 +108,7 @@ test "a sleep-in is work, and a job fits if it adds nothing to the week that thi
   expect outcome(carer, board([shift("09:00", "10:00")]))[1..] == [
     "Mon 2027-01-11 09:00-10:00  too many hours: 13 h of work in the week of Mon 2027-01-11, 3 h over your limit",
   ]
-  expect outcome(carer, board([with_break(shift("09:00", "10:00"), 60)]))
+  expect outcome(carer, board([shift("09:00", "10:00", unpaid_minutes: 60)]))
     == ["0.00 paid hours a week"]
 }
 

@@ -1,5 +1,6 @@
 // These tests run the real main on a simulated machine.
 import server/scenarios { CommandResult, run_command }
+import ./written_examples { board_of, movable_sleep, on_foot, posting, shift }
 
 const demo_seeker: [u8] = embed "../demo/seeker.json"
 const demo_postings: [u8] = embed "../demo/postings.json"
@@ -34,29 +35,45 @@ test "bad input exits with 2, and says what's wrong" with scenarios {
   })
 }
 
-fn refusal(seeker_json: Str, board_json: Str) -> Text {
-  var message = ""
+// Runs a command on these two files, which it knows as "seeker" and "postings".
+fn run_on(arguments: Str, seeker_json: Str, board_json: Str) -> CommandResult {
+  var result = CommandResult {}
   files = [("seeker", seeker_json.bytes), ("postings", board_json.bytes)]
-  scenarios.run(main, autostart: false, files: files, () => {
-    result = run_command("rank seeker postings")
-    expect result.exit_code == 2 and result.stdout == ""
-    message = result.stderr
-  })
-
-  message
+  scenarios.run(main, autostart: false, files: files, () => { result = run_command(arguments) })
+  result
 }
 
-fn board_of(ids: [Text]) -> Text {
-  rest =
-    `"title": "Job", "site": "site", "cycle_days": 7, "earliest_start": "2027-01-11", "shifts": []`
-  entries = ids.map(id => "\{\"id\": {json.quote(id)}, {rest}}")
-  "\{\"postings\": [{entries.join(", ")}]}"
+test "jobs that can't be checked are listed in the board's order, and are no error" with scenarios {
+  person = written_examples.seeker(on_foot(20), sleep: movable_sleep)
+  shifts: List<Text> = [shift("09:00", "17:00")]
+  jobs = board_of([posting("long", shifts, 365_249), posting("far", shifts, site: "airport")])
+  long = "Job (long): the cycles take over 365,250 days to line up\n"
+  far = "Job (far): no travel is given for the site airport\n"
+  (arguments, stdout) = each(
+    ("rank seeker postings", "NOT CHECKED\n1. {long}2. {far}"),
+    ("explain seeker postings long", long),
+  )
+  expect run_on(arguments, person, jobs) == CommandResult { stdout }
 }
+
+fn refusal(seeker_json: Str, board_json: Str, arguments: Str = "rank seeker postings") -> Text {
+  result = run_on(arguments, seeker_json, board_json)
+  expect result.exit_code == 2 and result.stdout == ""
+  result.stderr
+}
+
+fn board_with_ids(ids: [Text]) -> Text { board_of(ids.map(id => posting(id, []))) }
 
 test "a refusal names the first id that repeats" with scenarios {
-  message =
-    refusal(demo_seeker.utf8_lossy(), board_of(["bakery", "depot", "clinic", "depot", "bakery"]))
+  jobs = board_with_ids(["bakery", "depot", "clinic", "depot", "bakery"])
+  message = refusal(demo_seeker.utf8_lossy(), jobs)
   expect message.contains("depot") and not message.contains("bakery")
+}
+
+test "a repeated id refuses the board, even to explain another job" with scenarios {
+  jobs = board_with_ids(["depot", "clinic", "depot"])
+  expect refusal(demo_seeker.utf8_lossy(), jobs, "explain seeker postings clinic")
+    .contains("two postings have the same id, depot")
 }
 
 test "a refusal names the site of a bad route" with scenarios {
@@ -96,14 +113,14 @@ test "whichever ids repeat, the refusal names the first to come again" (picks: L
   ids = (picks + [0, 0]).map(pick => "<{odd_names[pick % 4]}>")
   again = List.filled_by(ids.size, at => at).first_where(at => ids[..at].has(ids[at]))
     else panic("one repeats")
-  message = refusal(demo_seeker.utf8_lossy(), board_of(ids))
+  message = refusal(demo_seeker.utf8_lossy(), board_with_ids(ids))
   for id in ids { expect message.contains(id) == (id == ids[again]) }
 }
 
 test "a name in a refusal can't add a line, or control the terminal" with scenarios {
   name = "a\nb\u{1b}[2J"
   travel = `{"sleep": {"from": "22:00", "to": "08:00"}, "travel": {` + json.quote(name) + ": 1}}"
-  message = refusal(each(travel, demo_seeker.utf8_lossy()), board_of([name, name]))
+  message = refusal(each(travel, demo_seeker.utf8_lossy()), board_with_ids([name, name]))
   expect message.lines().size == 1 and not message.contains("\u{1b}")
 }
 

@@ -2,15 +2,12 @@
 import ./postings_json { read_postings }
 import ./seeker_json { read_seeker }
 import ./verdict { assess }
-import ./written_examples { board, explained, on_foot, ranked, seeker, shift }
+import ./written_examples { board, days_up_to, explained, on_days, on_foot, ranked, seeker }
 
 const sleep = `{"from": "22:00", "to": "08:00", "unbroken_minutes": 420}`
 
-fn every_day(days: Int, from: Str, to: Str, unpaid_minutes: Int = 0) -> List<Text> {
-  List.filled_by(days, index => {
-    shift(from, to, index + 1, is_optional: true)
-      .replace(`"optional"`, "\"unpaid_minutes\": {unpaid_minutes}, \"optional\"")
-  })
+fn offered_daily(days: Int, from: Str, to: Str, unpaid_minutes: Int = 0) -> List<Text> {
+  on_days(days_up_to(days), from, to, is_optional: true, unpaid_minutes: unpaid_minutes)
 }
 
 // Gives the hours a week, and the days after which the diary repeats.
@@ -22,26 +19,26 @@ fn outcome(limits: [Text], shifts: [Text], days: Int) -> Text {
 
 test "a long day that can be worked every other day pays the same in any rota" {
   (days, repeat) = each((7, 14), (14, 14), (21, 42))
-  shifts = every_day(days, "07:30", "21:00", 60)
+  shifts = offered_daily(days, "07:30", "21:00", 60)
   expect outcome([`"longest_day": 840`], shifts, days) == "43.75 every {repeat}"
   expect outcome([`"longest_day": 840, "longest_week": 2400`], shifts, days) == "37.50 every {days}"
 }
 
 test "so does one that leaves too little sleep before the next, with no limits" {
   (days, repeat) = each((7, 14), (14, 14), (21, 42))
-  expect outcome([], every_day(days, "06:00", "00:00"), days) == "63.00 every {repeat}"
+  expect outcome([], offered_daily(days, "06:00", "00:00"), days) == "63.00 every {repeat}"
 }
 
 test "so do an early and a late that can be worked on two days in three" {
   (days, repeat) = each((7, 21), (14, 42), (21, 21))
-  shifts = every_day(days, "06:00", "12:00") + every_day(days, "14:00", "20:00")
+  shifts = offered_daily(days, "06:00", "12:00") + offered_daily(days, "14:00", "20:00")
   expect outcome([`"longest_day": 360, "shortest_rest": 1440`], shifts, days)
     == "28.00 every {repeat}"
 }
 
 test "one cycle is used if the best choice would pass the limit on a cycle's length" {
   person = read_seeker(seeker(on_foot(20), each([], [`"longest_week": 10080`]), sleep))
-  posting = read_postings(board(every_day(7, "06:00", "00:00")))[0]
+  posting = read_postings(board(offered_daily(7, "06:00", "00:00")))[0]
   (max_cycle_days, days, shifts) = each((7, 7, 3), (13, 7, 3), (14, 14, 7))
   :fit(fit) = assess(person, posting, max_cycle_days) else panic("it fits")
   expect fit.plan.days == days and fit.plan.trips.size == shifts
@@ -49,7 +46,8 @@ test "one cycle is used if the best choice would pass the limit on a cycle's len
 
 test "that's so even if the limit has room for two cycles, where three are needed" {
   person = read_seeker(seeker(on_foot(20), [`"longest_day": 360, "shortest_rest": 1440`], sleep))
-  posting = read_postings(board(every_day(7, "06:00", "12:00") + every_day(7, "14:00", "20:00")))[0]
+  posting =
+    read_postings(board(offered_daily(7, "06:00", "12:00") + offered_daily(7, "14:00", "20:00")))[0]
   :fit(fit) = assess(person, posting, max_cycle_days: 20) else panic("it fits")
   expect fit.plan.days == 7 and fit.plan.paid_minutes() == 24 * 60
 }
@@ -59,7 +57,7 @@ test "walks and short nights are counted over all the days that are shown" {
   feed: Text =
     `"commitments": [{"name": "feed", "weekdays": ["wed"], "from": "02:00", "to": "02:15"}]`
   person = seeker(route, [`"longest_day": 840`, feed], sleep)
-  expect ranked(person, board(every_day(7, "08:30", "21:40")))[1..] == [
+  expect ranked(person, board(offered_daily(7, "08:30", "21:40")))[1..] == [
     "1. Job (job): 46.08 paid hours a week, 46.08 of them optional",
     "   Start on Mon 2027-01-11.",
     "   Your own commitments leave too little sleep on 2 nights in 14.",
