@@ -1,9 +1,7 @@
 // Chooses optional shifts, and the times to sleep between them, for the most paid minutes.
-import ./placement { Trip }
+import ./placement { Trip, paid_minutes }
 import ./rounds { CyclePay, Lap, best_round, round_pay }
 import ./timeline { Span, day_minutes }
-
-pub fn paid_minutes(trips: [Trip]) -> Int { trips.sum(trip => trip.shift.paid_minutes()) }
 
 // Returns the best-paid trips whose hours don't overlap, latest first. Their travel may, since the
 // seeker can stay on site between two shifts. `start_of` says when a trip's hours begin.

@@ -40,6 +40,8 @@ fn Trip.new(shift: Shift, day: Int, there: Passage, back: Passage) -> Trip {
 
 pub fn Trip.hours(self) -> Span { @shift.hours.on(@day) }
 
+pub fn paid_minutes(trips: [Trip]) -> Int { trips.sum(trip => trip.shift.paid_minutes()) }
+
 // The trip as a required shift of a rota that lasts `days`, and began on day 0.
 pub fn Trip.as_required(self, days: CycleDays) -> Shift {
   claim never panics

@@ -1,8 +1,8 @@
 // Tries each starting week of one job, and says whether it fits.
-import ./best_paid
 import ./night { ShortNight, are_short_nights, find_short_nights }
-import ./placement { Clash, Placement, are_apart }
-import ./plan { Plan, best_plan }
+import ./placement { Clash, Placement, are_apart, paid_minutes }
+import ./plan { Plan }
+import ./planning { best_plan }
 import ./posting { Posting }
 import ./seeker { Seeker }
 import ./timeline { CycleDays, combine_cycles, longest_cycle_days }
@@ -222,6 +222,6 @@ fn Miss.new(placement: Placement, days: CycleDays, take clashes: List<Clash>) ->
     days,
     clashes,
     required_shifts: required.size,
-    workable_minutes: best_paid.paid_minutes(required) - lost_minutes,
+    workable_minutes: paid_minutes(required) - lost_minutes,
   }
 }

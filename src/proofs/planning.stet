@@ -1,4 +1,4 @@
-part of plan
+part of planning
 
 proof fn required_trip_is_safe(placement: Placement, trip: Trip, sleeps: [Span]) {
   require always_works(placement.seeker, placement.route, placement.rota, placement.start)

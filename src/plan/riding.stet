@@ -2,9 +2,10 @@
 // ride. This puts them on each slower bus that does no harm.
 part of plan
 
-import ./night { Night }
-import ./seeker { Sleep }
-import ./travel { Direction }
+import ../night { Night }
+import ../seeker { Sleep }
+import ../travel { Direction }
+import ../workable { repeat_together }
 
 // Taking one bus only leaves less room for the others, so a walk that's kept is needed in the end.
 pub fn Plan.take_harmless_buses(edit self, placement: Placement) {

@@ -1,0 +1,201 @@
+// Decides which shifts count for a job that fits, and which hours are kept for sleep.
+import ./best_paid { Waking }
+import ./placement { Placement, Trip, are_apart, has_no_repeats }
+import ./plan { Plan, is_available, is_full_sleep, is_whole_window, keeps_clear, sleeps_repeat }
+import ./posting
+import ./proofs/multiples
+import ./shortlist { Shortlist }
+import ./timeline { CycleDays, Span, day_minutes }
+import ./workable { always_works, is_cut_short, repeat_together }
+
+part proofs/planning
+
+// Counts the required shifts, and the best-paid choice of optional ones. That may take several
+// cycles to repeat, but if they'd last over `max_days`, it makes do with one. The plan is only safe
+// if the placement has no clashes.
+pub fn best_plan(placement: Placement, cycle_days: CycleDays, max_days: CycleDays) -> Plan {
+  proved require repeat_together(placement.seeker, placement.rota, cycle_days)
+  proved require cycle_days <= max_days
+
+  claim result.start == placement.start and result.days <= max_days
+  claim repeat_together(placement.seeker, placement.rota, result.days)
+  claim if always_works(placement.seeker, placement.route, placement.rota, placement.start) {
+    result.is_safe(placement)
+  }
+
+  claim result.is_complete(placement)
+  claim are_apart(result.trips, result.days) and result.is_in_order()
+
+  start = placement.start
+  (days, sleeps, shortlist) = best_sleeps(placement, cycle_days, max_days)
+  prove every night in start - 2..start + days + 2 {
+    if always_works(placement.seeker, placement.route, placement.rota, start) {
+      workable.has_room_to_sleep(placement.seeker, placement.route, placement.rota, start, night)
+        == not is_cut_short(placement.seeker, night)
+    }
+  } by {
+    job_cuts_no_night_short(placement, night)
+  }
+
+  offered = optional_trips(placement, start, days).filter(
+    trip => is_clear_of_sleep(placement, trip, sleeps)
+      and (shortlist is not some(list) or list.has(trip))
+  )
+
+  // The cycle's last shift may overlap its first, so it's cut open at a sleep, which none crosses.
+  chosen = best_paid.choose_trips(
+    offered,
+    trip => (trip.hours().start - sleeps[0].end).floor_mod(days * day_minutes),
+  )
+  required = placement.trips(start, days, is_required: true)
+  prove every trip in required {
+    if always_works(placement.seeker, placement.route, placement.rota, start) {
+      is_available(placement, trip) and keeps_clear(trip, sleeps)
+    }
+  } by {
+    required_trip_is_safe(placement, trip, sleeps)
+  }
+
+  prove are_apart(required, days) by { required_trips_are_apart(placement, required, days) }
+  prove every trip in chosen {
+    every other in required {
+      trip.is_apart_from(other, days) and other.is_apart_from(trip, days)
+    }
+  } by {
+    rota_keeps_apart(placement, trip, other, days)
+  }
+
+  prove every index, trip in chosen {
+    every before in 0..index {
+      trip.is_apart_from(chosen[before], days) and chosen[before].is_apart_from(trip, days)
+    }
+  } by {
+    cut_keeps_apart(placement, sleeps, trip, chosen[before], days)
+  }
+
+  var trips = required + chosen
+  prove are_apart(trips, days)
+  trips.sort_by(trip => trip.hours().start)
+  Plan { start, days, trips, sleeps }
+}
+
+// `sleeps` begins two nights before the start. Only five of them are near enough to matter.
+fn is_clear_of_sleep(placement: Placement, trip: Trip, sleeps: [Span]) -> Bool {
+  claim if result and placement.has(trip) and are_sleep_choices(placement, sleeps) {
+    keeps_clear(trip, sleeps)
+  }
+
+  first = trip.day - placement.start
+  sleeps[first..first + 5].all(sleep => not sleep.overlaps(trip.away))
+}
+
+// Lists the optional shifts on these days that only sleep, or each other, could rule out.
+fn optional_trips(placement: Placement, first_day: Int, days: Int) -> List<Trip> {
+  claim every trip in result {
+    placement.has(trip)
+      and is_available(placement, trip)
+      and first_day <= trip.day < first_day + days
+      and trip.shift.avoids_required(placement.rota.shifts, placement.rota.cycle_days)
+  }
+
+  rota = placement.rota
+  if rota.shifts.all(shift => shift.is_required) { return [] }
+  placement.trips(first_day, days, is_required: false).filter(trip => {
+    placement.broken_commitments(trip).is_empty()
+      and placement.missing_buses(trip).is_empty()
+      and not trip.shift.overlaps_required(rota.shifts, rota.cycle_days)
+  })
+}
+
+// Returns the days after which the plan will repeat, and its sleeps. If the seeker has limits, they
+// come with the only optional shifts that may be counted.
+fn best_sleeps(
+  placement: Placement,
+  cycle_days: CycleDays,
+  max_days: CycleDays,
+) -> (CycleDays, List<Span>, Shortlist?) {
+  proved require repeat_together(placement.seeker, placement.rota, cycle_days)
+  proved require cycle_days <= max_days
+
+  claim result.0 <= max_days and repeat_together(placement.seeker, placement.rota, result.0)
+  claim result.1.size == result.0 + 4 and sleeps_repeat(result.1, result.0)
+  claim are_sleep_choices(placement, result.1)
+
+  nights =
+    List.filled_by(cycle_days, index => waking_before(placement, placement.start - 2 + index))
+  max_cycles = max_days / cycle_days
+  shortlist = if placement.seeker.has_limits() {
+    some(Shortlist(placement.workload(), nights, placement.start - 2, max_cycles))
+  } else {
+    none
+  }
+
+  chosen = shortlist?.sleeps else best_paid.choose_sleeps(nights, max_cycles)
+  days: CycleDays = chosen.size
+  cycle = List.filled_by(days, index => {
+    nights[index % cycle_days].sleeps[chosen[index]].days_later(index - index % cycle_days)
+  })
+
+  prove repeat_together(placement.seeker, placement.rota, days) by {
+    workable.repeat_together_again(placement.seeker, placement.rota, cycle_days, days)
+  }
+
+  prove every index, sleep in cycle {
+    is_sleep_choice(placement, placement.start - 2 + index, sleep)
+  } by {
+    first = index % cycle_days
+    workable.repeat_together_again(placement.seeker, placement.rota, cycle_days, index - first)
+    sleep_choice_repeats(
+      placement,
+      index - first,
+      placement.start - 2 + first,
+      nights[first].sleeps[chosen[index]],
+      sleep,
+    )
+  }
+
+  next = List.filled_by(4, index => cycle[index].days_later(days))
+  prove every index, sleep in next {
+    is_sleep_choice(placement, placement.start - 2 + days + index, sleep)
+  } by {
+    sleep_choice_repeats(placement, days, placement.start - 2 + index, cycle[index], sleep)
+  }
+
+  (days, cycle + next, shortlist)
+}
+
+// Sleeping later than need be only helps if it makes room for a shift beforehand. So the times
+// worth trying are the earliest, and the earliest after each optional shift.
+fn waking_before(placement: Placement, day: Int) -> Waking {
+  claim every sleep in result.sleeps { is_sleep_choice(placement, day, sleep) }
+
+  trips = optional_trips(placement, day - 1, 3)
+  night = placement.night(day)
+  needed = placement.seeker.sleep.minutes
+
+  // If the seeker's own commitments leave too little, the job may take none of what's left.
+  earliest = night.first_free(night.window.start, needed)
+    else return Waking { trips, sleeps: [night.window] }
+  var sleeps: List<Span> = [earliest]
+  for trip in trips {
+    if night.first_free(trip.away.end, needed) is some(sleep) { sleeps.push_unique(sleep) }
+  }
+
+  Waking { trips, sleeps }
+}
+
+spec fn is_sleep_choice(placement: Placement, night: Int, sleep: Span) -> Bool {
+  Placement { seeker, route, rota, start, .. } = placement
+  if workable.has_room_to_sleep(seeker, route, rota, start, night) {
+    is_full_sleep(seeker, night, sleep)
+      and workable.is_off_work(seeker, route, rota, start, night, sleep.start, sleep.end)
+  } else {
+    is_whole_window(seeker, night, sleep)
+  }
+}
+
+spec fn are_sleep_choices(placement: Placement, sleeps: [Span]) -> Bool {
+  every index, sleep in sleeps {
+    is_sleep_choice(placement, placement.start - 2 + index, sleep)
+  }
+}
