@@ -1,23 +1,23 @@
 // Decides which shifts count for a job that fits, and which hours are kept for sleep.
-import ./best_paid { Waking }
+import ./best_paid { choose_trips }
 import ./placement { Placement, Trip, are_apart, has_no_repeats }
 import ./plan { Plan, is_available, is_full_sleep, is_whole_window, keeps_clear, sleeps_repeat }
 import ./posting
 import ./proofs/multiples
-import ./shortlist { Shortlist }
+import ./search { Proposal, Waking, propose }
 import ./timeline { CycleDays, Span, day_minutes }
 import ./workable { always_works, is_cut_short, repeat_together }
 
 part proofs/planning
 
 // Counts the required shifts, and the best-paid choice of optional ones. That may take several
-// cycles to repeat, but if they'd last over `max_days`, it makes do with one. The plan is only safe
-// if the placement has no clashes.
-pub fn best_plan(placement: Placement, cycle_days: CycleDays, max_days: CycleDays) -> Plan {
+// cycles to repeat, but if they'd last over `max_cycle_days`, it makes do with one. The plan is
+// only safe if the placement has no clashes.
+pub fn best_plan(placement: Placement, cycle_days: CycleDays, max_cycle_days: CycleDays) -> Plan {
   proved require repeat_together(placement.seeker, placement.rota, cycle_days)
-  proved require cycle_days <= max_days
+  proved require cycle_days <= max_cycle_days
 
-  claim result.start == placement.start and result.days <= max_days
+  claim result.start == placement.start and result.days <= max_cycle_days
   claim repeat_together(placement.seeker, placement.rota, result.days)
   claim if always_works(placement.seeker, placement.route, placement.rota, placement.start) {
     result.is_safe(placement)
@@ -27,7 +27,14 @@ pub fn best_plan(placement: Placement, cycle_days: CycleDays, max_days: CycleDay
   claim are_apart(result.trips, result.days) and result.is_in_order()
 
   start = placement.start
-  (days, sleeps, shortlist) = best_sleeps(placement, cycle_days, max_days)
+  nights = List.filled_by(cycle_days, index => waking_before(placement, start - 2 + index))
+  proposal = propose(placement, nights, start - 2, max_cycle_days / cycle_days)
+  days: CycleDays = proposal.sleeps.size
+  prove repeat_together(placement.seeker, placement.rota, days) by {
+    workable.repeat_together_again(placement.seeker, placement.rota, cycle_days, days)
+  }
+
+  sleeps = lay_out_sleeps(placement, nights, proposal.sleeps)
   prove every night in start - 2..start + days + 2 {
     if always_works(placement.seeker, placement.route, placement.rota, start) {
       workable.has_room_to_sleep(placement.seeker, placement.route, placement.rota, start, night)
@@ -37,16 +44,7 @@ pub fn best_plan(placement: Placement, cycle_days: CycleDays, max_days: CycleDay
     job_cuts_no_night_short(placement, night)
   }
 
-  offered = optional_trips(placement, start, days).filter(
-    trip => is_clear_of_sleep(placement, trip, sleeps)
-      and (shortlist is not some(list) or list.has(trip))
-  )
-
-  // The cycle's last shift may overlap its first, so it's cut open at a sleep, which none crosses.
-  chosen = best_paid.choose_trips(
-    offered,
-    trip => (trip.hours().start - sleeps[0].end).floor_mod(days * day_minutes),
-  )
+  chosen = choose_between_sleeps(placement, proposal, sleeps, days)
   required = placement.trips(start, days, is_required: true)
   prove every trip in required {
     if always_works(placement.seeker, placement.route, placement.rota, start) {
@@ -65,6 +63,41 @@ pub fn best_plan(placement: Placement, cycle_days: CycleDays, max_days: CycleDay
     rota_keeps_apart(placement, trip, other, days)
   }
 
+  var trips = required + chosen
+  prove are_apart(trips, days)
+  trips.sort_by(trip => trip.hours().start)
+  Plan { start, days, trips, sleeps }
+}
+
+// Chooses the optional shifts that count, once the sleeps are fixed. A search with limits has
+// chosen them already, but nothing is proved of its shortlist. So that goes through the same proved
+// steps, which also drop the second copy of a shift that's on the rota twice.
+fn choose_between_sleeps(
+  placement: Placement,
+  proposal: Proposal,
+  sleeps: [Span],
+  days: CycleDays,
+) -> List<Trip> {
+  proved require repeat_together(placement.seeker, placement.rota, days)
+  proved require sleeps.size == days + 4, sleeps_repeat(sleeps, days)
+  proved require are_sleep_choices(placement, sleeps)
+
+  claim every trip in result {
+    is_open(placement, trip)
+      and keeps_clear(trip, sleeps)
+      and placement.start <= trip.day < placement.start + days
+  }
+
+  claim are_apart(result, days)
+
+  offered = optional_trips(placement, placement.start, days)
+    .filter(trip => is_clear_of_sleep(placement, trip, sleeps) and proposal.allows(trip))
+
+  // The cycle's last shift may overlap its first, so it's cut open at a sleep, which none crosses.
+  chosen = choose_trips(
+    offered,
+    trip => (trip.hours().start - sleeps[0].end).floor_mod(days * day_minutes),
+  )
   prove every index, trip in chosen {
     every before in 0..index {
       trip.is_apart_from(chosen[before], days) and chosen[before].is_apart_from(trip, days)
@@ -73,10 +106,7 @@ pub fn best_plan(placement: Placement, cycle_days: CycleDays, max_days: CycleDay
     cut_keeps_apart(placement, sleeps, trip, chosen[before], days)
   }
 
-  var trips = required + chosen
-  prove are_apart(trips, days)
-  trips.sort_by(trip => trip.hours().start)
-  Plan { start, days, trips, sleeps }
+  chosen
 }
 
 // `sleeps` begins two nights before the start. Only five of them are near enough to matter.
@@ -92,10 +122,7 @@ fn is_clear_of_sleep(placement: Placement, trip: Trip, sleeps: [Span]) -> Bool {
 // Lists the optional shifts on these days that only sleep, or each other, could rule out.
 fn optional_trips(placement: Placement, first_day: Int, days: Int) -> List<Trip> {
   claim every trip in result {
-    placement.has(trip)
-      and is_available(placement, trip)
-      and first_day <= trip.day < first_day + days
-      and trip.shift.avoids_required(placement.rota.shifts, placement.rota.cycle_days)
+    is_open(placement, trip) and first_day <= trip.day < first_day + days
   }
 
   rota = placement.rota
@@ -107,38 +134,25 @@ fn optional_trips(placement: Placement, first_day: Int, days: Int) -> List<Trip>
   })
 }
 
-// Returns the days after which the plan will repeat, and its sleeps. If the seeker has limits, they
-// come with the only optional shifts that may be counted.
-fn best_sleeps(
-  placement: Placement,
-  cycle_days: CycleDays,
-  max_days: CycleDays,
-) -> (CycleDays, List<Span>, Shortlist?) {
-  proved require repeat_together(placement.seeker, placement.rota, cycle_days)
-  proved require cycle_days <= max_days
-
-  claim result.0 <= max_days and repeat_together(placement.seeker, placement.rota, result.0)
-  claim result.1.size == result.0 + 4 and sleeps_repeat(result.1, result.0)
-  claim are_sleep_choices(placement, result.1)
-
-  nights =
-    List.filled_by(cycle_days, index => waking_before(placement, placement.start - 2 + index))
-  max_cycles = max_days / cycle_days
-  shortlist = if placement.seeker.has_limits() {
-    some(Shortlist(placement.workload(), nights, placement.start - 2, max_cycles))
-  } else {
-    none
+// Gives a plan's `sleeps`, from the index of the one that's `chosen` for each of its nights. It
+// takes `nights` so as to free them, since a long cycle's are large.
+fn lay_out_sleeps(placement: Placement, take nights: List<Waking>, chosen: [Int]) -> List<Span> {
+  proved require repeat_together(placement.seeker, placement.rota, nights.size)
+  proved require repeat_together(placement.seeker, placement.rota, chosen.size)
+  proved require every index, night in nights {
+    every sleep in night.sleeps {
+      is_sleep_choice(placement, placement.start - 2 + index, sleep)
+    }
   }
 
-  chosen = shortlist?.sleeps else best_paid.choose_sleeps(nights, max_cycles)
+  claim result.size == chosen.size + 4 and sleeps_repeat(result, chosen.size)
+  claim are_sleep_choices(placement, result)
+
+  cycle_days: CycleDays = nights.size
   days: CycleDays = chosen.size
   cycle = List.filled_by(days, index => {
     nights[index % cycle_days].sleeps[chosen[index]].days_later(index - index % cycle_days)
   })
-
-  prove repeat_together(placement.seeker, placement.rota, days) by {
-    workable.repeat_together_again(placement.seeker, placement.rota, cycle_days, days)
-  }
 
   prove every index, sleep in cycle {
     is_sleep_choice(placement, placement.start - 2 + index, sleep)
@@ -161,7 +175,7 @@ fn best_sleeps(
     sleep_choice_repeats(placement, days, placement.start - 2 + index, cycle[index], sleep)
   }
 
-  (days, cycle + next, shortlist)
+  cycle + next
 }
 
 // Sleeping later than need be only helps if it makes room for a shift beforehand. So the times
@@ -182,6 +196,13 @@ fn waking_before(placement: Placement, day: Int) -> Waking {
   }
 
   Waking { trips, sleeps }
+}
+
+// Only sleep, or another optional shift, could rule the trip out.
+spec fn is_open(placement: Placement, trip: Trip) -> Bool {
+  placement.has(trip)
+    and is_available(placement, trip)
+    and trip.shift.avoids_required(placement.rota.shifts, placement.rota.cycle_days)
 }
 
 spec fn is_sleep_choice(placement: Placement, night: Int, sleep: Span) -> Bool {

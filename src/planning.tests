@@ -5,7 +5,7 @@ import ./seeker { DayLimit, Seeker }
 fn plan_of(seeker: Seeker, cycle_days: CycleDays, shifts: [Shift]) -> Plan {
   rota = Rota { cycle_days, shifts }
   route = seeker.routes.get("site") else panic("each example has a route")
-  best_plan(Placement(seeker, route, rota, monday), 7, max_days: 7)
+  best_plan(Placement(seeker, route, rota, monday), 7, max_cycle_days: 7)
 }
 
 fn hours_of(seeker: Seeker, shifts: [Shift]) -> List<Span> {

@@ -1,32 +1,35 @@
-// Finds the best-paid optional shifts that keep the limits, and leave room to sleep, cycle after
-// cycle.
+// The heart of with_limits.stet. It finds the best-paid offers that keep the limits, and leave room
+// to sleep, cycle after cycle.
 //
 // It goes through the offers in order of time, and takes or leaves each. Two ways of choosing that
 // leave the same later offers open have the same `Outlook`, and differ only in their pay and in the
 // room that they leave in the week. So it keeps just those that no other beats on both.
+import ../posting { Shift }
+import ../seeker { DayLimit }
+import ../timeline { Span, day_minutes, week_minutes }
 import ./rounds { CyclePay, Lap, best_round, round_pay }
-import ./seeker { DayLimit }
-import ./timeline { Span, day_minutes, week_minutes }
 
 // An optional shift that could be worked if no other was. Times count from the cycle's first
 // Monday.
 pub data Offer {
+  shift: Shift,
   hours: Span,
   // These are the last of its hours.
   paid: Int,
   // With the required shifts and other work that it would join.
   working_day: Span,
   leaves_home: Int,
-  // The seeker sleeps next on this night, and can be up again by `wakes`. A shift that could come
-  // before or after some night's sleep is offered twice.
+  // The seeker sleeps next on this night, and can be up again by `wakes` if they take the sleep
+  // with this index. A shift that could come before or after some night's sleep is offered twice.
   night: Int,
+  sleep: Int,
   wakes: Int,
 }
 
 pub fn Offer.days_later(self, days: Int) -> Offer {
   Offer {
+    ..self,
     hours: @hours.days_later(days),
-    paid: @paid,
     working_day: @working_day.days_later(days),
     leaves_home: @leaves_home + days * day_minutes,
     night: @night + days,

@@ -1,4 +1,4 @@
-import ./dice { Dice }
+import ../dice { Dice }
 
 expect best_round([[0]]) == [Lap { from: 0, to: 0 }]
 
