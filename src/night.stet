@@ -3,6 +3,13 @@ import ./seeker { Seeker }
 import ./timeline { CycleDays, Span, UpToADay }
 import ./workable { commitments_allow_sleep, is_cut_short }
 
+// A night is numbered by the day on which its window opens. A shift's time away can meet the nights
+// up to this many days before and after its own day, as `workable.reaches_two_days` proves.
+pub const reach = 2
+
+// So many nights are within reach of one day, and so many days of one night.
+pub const within_reach = 2 * reach + 1
+
 // `at_work` has the times that required shifts keep the seeker from home, around this night.
 pub data Night { seeker: read Seeker, window: Span, at_work: List<Span> }
 

@@ -1,5 +1,5 @@
 // Lays a rota over a seeker's life from one starting day, and finds what clashes.
-import ./night { Night }
+import ./night { Night, reach, within_reach }
 import ./posting { Rota, Shift }
 import ./seeker { Seeker }
 import ./stay { Passage, Stays, gap, stays_around }
@@ -248,7 +248,7 @@ pub fn Placement.night(self, day: Int) -> Night {
     }
   }
 
-  nearby = @trips(day - 2, 5, is_required: true)
+  nearby = @trips(day - reach, within_reach, is_required: true)
   Night {
     seeker: @seeker,
     window: @seeker.sleep.window.on(day),
@@ -275,7 +275,7 @@ fn Placement.short_sleeps(self, trip: Trip) -> List<Obstacle> {
   claim @are_real(result, trip)
 
   var short = List<Obstacle>()
-  for day in trip.day - 2..trip.day + 3 {
+  for day in trip.day - reach..trip.day + reach + 1 {
     if @seeker.sleep.window.on(day).overlaps(trip.away) and @short_sleep(day) is some(obstacle) {
       short.push(obstacle)
     }

@@ -1,5 +1,6 @@
 // The shifts that count for a job that fits, and the hours that are kept for sleep. planning.stet
 // makes a plan.
+import ./night { reach }
 import ./placement { Trip, paid_minutes }
 import ./timeline { CycleDays, Span }
 
@@ -11,10 +12,16 @@ pub data Plan {
   days: CycleDays,
   // The shifts that count, in order.
   trips: List<Trip>,
-  // The protected sleep of every night that those could reach, from two before `start` to two after
-  // the last day. On a night that's too short without the job, it's the whole window.
+  // The protected sleep of every night that those could reach, from `first_night(start)`. On a
+  // night that's too short without the job, it's the whole window.
   sleeps: List<Span>,
 }
+
+// `sleeps` has `reach` nights more at each end than the plan has days. They repeat nights from its
+// other end.
+pub const extra_nights = 2 * reach
+
+pub fn first_night(start: Int) -> Int { start - reach }
 
 pub fn Plan.paid_minutes(self) -> Int { paid_minutes(@trips) }
 

@@ -1,7 +1,11 @@
 // Decides which shifts count for a job that fits, and which hours are kept for sleep.
 import ./best_paid { choose_trips }
+import ./night { reach, within_reach }
 import ./placement { Placement, Trip, are_apart, has_no_repeats }
-import ./plan { Plan, is_available, is_full_sleep, is_whole_window, keeps_clear, sleeps_repeat }
+import ./plan {
+  Plan, extra_nights, first_night, is_available, is_full_sleep, is_whole_window, keeps_clear,
+  night_at, night_count, sleeps_repeat,
+}
 import ./posting
 import ./proofs/multiples
 import ./search { Proposal, Waking, propose }
@@ -27,15 +31,15 @@ pub fn best_plan(placement: Placement, cycle_days: CycleDays, max_cycle_days: Cy
   claim are_apart(result.trips, result.days) and result.is_in_order()
 
   start = placement.start
-  nights = List.filled_by(cycle_days, index => waking_before(placement, start - 2 + index))
-  proposal = propose(placement, nights, start - 2, max_cycle_days / cycle_days)
+  nights = List.filled_by(cycle_days, index => waking_before(placement, first_night(start) + index))
+  proposal = propose(placement, nights, first_night(start), max_cycle_days / cycle_days)
   days: CycleDays = proposal.sleeps.size
   prove repeat_together(placement.seeker, placement.rota, days) by {
     workable.repeat_together_again(placement.seeker, placement.rota, cycle_days, days)
   }
 
   sleeps = lay_out_sleeps(placement, nights, proposal.sleeps)
-  prove every night in start - 2..start + days + 2 {
+  prove every night in night_at(start, 0)..night_at(start, night_count(days)) {
     if always_works(placement.seeker, placement.route, placement.rota, start) {
       workable.has_room_to_sleep(placement.seeker, placement.route, placement.rota, start, night)
         == not is_cut_short(placement.seeker, night)
@@ -79,7 +83,7 @@ fn choose_between_sleeps(
   days: CycleDays,
 ) -> List<Trip> {
   proved require repeat_together(placement.seeker, placement.rota, days)
-  proved require sleeps.size == days + 4, sleeps_repeat(sleeps, days)
+  proved require sleeps.size == night_count(days), sleeps_repeat(sleeps, days)
   proved require are_sleep_choices(placement, sleeps)
 
   claim every trip in result {
@@ -109,14 +113,14 @@ fn choose_between_sleeps(
   chosen
 }
 
-// `sleeps` begins two nights before the start. Only five of them are near enough to matter.
+// Only the sleeps within reach of the trip's day can matter.
 fn is_clear_of_sleep(placement: Placement, trip: Trip, sleeps: [Span]) -> Bool {
   claim if result and placement.has(trip) and are_sleep_choices(placement, sleeps) {
     keeps_clear(trip, sleeps)
   }
 
-  first = trip.day - placement.start
-  sleeps[first..first + 5].all(sleep => not sleep.overlaps(trip.away))
+  first = trip.day - reach - first_night(placement.start)
+  sleeps[first..first + within_reach].all(sleep => not sleep.overlaps(trip.away))
 }
 
 // Lists the optional shifts on these days that only sleep, or each other, could rule out.
@@ -141,11 +145,11 @@ fn lay_out_sleeps(placement: Placement, take nights: List<Waking>, chosen: [Int]
   proved require repeat_together(placement.seeker, placement.rota, chosen.size)
   proved require every index, night in nights {
     every sleep in night.sleeps {
-      is_sleep_choice(placement, placement.start - 2 + index, sleep)
+      is_sleep_choice(placement, night_at(placement.start, index), sleep)
     }
   }
 
-  claim result.size == chosen.size + 4 and sleeps_repeat(result, chosen.size)
+  claim result.size == night_count(chosen.size) and sleeps_repeat(result, chosen.size)
   claim are_sleep_choices(placement, result)
 
   cycle_days: CycleDays = nights.size
@@ -155,24 +159,24 @@ fn lay_out_sleeps(placement: Placement, take nights: List<Waking>, chosen: [Int]
   })
 
   prove every index, sleep in cycle {
-    is_sleep_choice(placement, placement.start - 2 + index, sleep)
+    is_sleep_choice(placement, night_at(placement.start, index), sleep)
   } by {
     first = index % cycle_days
     workable.repeat_together_again(placement.seeker, placement.rota, cycle_days, index - first)
     sleep_choice_repeats(
       placement,
       index - first,
-      placement.start - 2 + first,
+      night_at(placement.start, first),
       nights[first].sleeps[chosen[index]],
       sleep,
     )
   }
 
-  next = List.filled_by(4, index => cycle[index].days_later(days))
+  next = List.filled_by(extra_nights, index => cycle[index].days_later(days))
   prove every index, sleep in next {
-    is_sleep_choice(placement, placement.start - 2 + days + index, sleep)
+    is_sleep_choice(placement, night_at(placement.start, days + index), sleep)
   } by {
-    sleep_choice_repeats(placement, days, placement.start - 2 + index, cycle[index], sleep)
+    sleep_choice_repeats(placement, days, night_at(placement.start, index), cycle[index], sleep)
   }
 
   cycle + next
@@ -183,6 +187,7 @@ fn lay_out_sleeps(placement: Placement, take nights: List<Waking>, chosen: [Int]
 fn waking_before(placement: Placement, day: Int) -> Waking {
   claim every sleep in result.sleeps { is_sleep_choice(placement, day, sleep) }
 
+  // A shift between last night's sleep and this one begins on this day, or on one next to it.
   trips = optional_trips(placement, day - 1, 3)
   night = placement.night(day)
   needed = placement.seeker.sleep.minutes
@@ -217,6 +222,6 @@ spec fn is_sleep_choice(placement: Placement, night: Int, sleep: Span) -> Bool {
 
 spec fn are_sleep_choices(placement: Placement, sleeps: [Span]) -> Bool {
   every index, sleep in sleeps {
-    is_sleep_choice(placement, placement.start - 2 + index, sleep)
+    is_sleep_choice(placement, night_at(placement.start, index), sleep)
   }
 }

@@ -2,7 +2,7 @@
 // ride. This puts them on each slower bus that does no harm.
 part of plan
 
-import ../night { Night }
+import ../night { Night, within_reach }
 import ../seeker { Sleep }
 import ../travel { Direction }
 import ../workable { repeat_together }
@@ -58,7 +58,9 @@ pub spec fn Plan.needs_walk(self, placement: Placement, index: Int, direction: D
 // Being away for this time too would take a minute from a commitment, or leave too little sleep.
 pub spec fn Plan.rules_out(self, seeker: Seeker, leave: Int, back: Int) -> Bool {
   not keeps_commitments(seeker, leave, back)
-    or any night in @start - 2..@start + @days + 2 { @leaves_no_sleep(seeker, night, leave, back) }
+    or any night in night_at(@start, 0)..night_at(@start, night_count(@days)) {
+      @leaves_no_sleep(seeker, night, leave, back)
+    }
 }
 
 pub spec fn Plan.leaves_no_sleep(self, seeker: Seeker, night: Int, leave: Int, back: Int) -> Bool {
@@ -112,12 +114,12 @@ fn Plan.make_room(edit self, placement: Placement, trip: Trip) -> Bool {
     @rules_out(placement.seeker, trip.away.start, trip.away.end)
   }
 
-  first = trip.day - @start
-  for index in first..first + 5 {
+  first = trip.day - reach - first_night(@start)
+  for index in first..first + within_reach {
     invariant every done in first..index { not @sleeps[done].overlaps(trip.away) }
 
     if @sleeps[index].overlaps(trip.away) {
-      sleep = @sleep_around(placement, @start - 2 + index, trip.away) else return false
+      sleep = @sleep_around(placement, first_night(@start) + index, trip.away) else return false
       @move_sleep(placement, index, sleep)
     }
   }
@@ -156,13 +158,13 @@ fn Plan.away_near(self, night: Int, later: Int) -> List<Span> {
   }
 
   claim every trip in @trips {
-    if night - 2 <= trip.day + later <= night + 2 {
+    if night - reach <= trip.day + later <= night + reach {
       any away in result { is_later(away, later, trip.away) }
     }
   }
 
-  first = @trips_before(night - later - 2)
-  end = @trips_before(night - later + 3)
+  first = @trips_before(night - later - reach)
+  end = @trips_before(night - later + reach + 1)
   @trips[first..end].map(trip => trip.away.days_later(later))
 }
 
@@ -174,10 +176,10 @@ fn Plan.trips_before(self, day: Int) -> Int {
   @trips.partition_point(trip => trip.day < day)
 }
 
-// The nights at each end of the cycle are listed twice.
+// The nights at each end of the cycle are listed twice. The two are at least a week apart.
 fn Plan.move_sleep(edit self, placement: Placement, index: Int, sleep: Span) {
   proved require @is_sound(placement), 0 <= index < @sleeps.size
-  proved require is_full_sleep(placement.seeker, @start - 2 + index, sleep)
+  proved require is_full_sleep(placement.seeker, night_at(@start, index), sleep)
   proved require @allows_sleep(placement.seeker, sleep.start, sleep.end)
   claim @is_sound(placement) and identical(self, Plan { ..old self, sleeps: @sleeps })
   claim @sleeps[index] == sleep and every other in 0..@sleeps.size {

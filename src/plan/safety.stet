@@ -8,12 +8,17 @@ import ../work { Work }
 import ../workable { commitments_allow_sleep, has_travel, is_cut_short, is_due, keeps_commitments }
 import ../workload { Workload }
 
+// A plan has to protect the two nights before its days and the two after, since its shifts can
+// reach those. The claims say so here, and don't go by the code's `reach`.
+pub spec fn night_at(start: Int, index: Int) -> Int { start - 2 + index }
+pub spec fn night_count(days: Int) -> Int { days + 4 }
+
 pub spec fn Plan.is_safe(self, placement: Placement) -> Bool {
   @start == placement.start
-    and @sleeps.size == @days + 4
+    and @sleeps.size == night_count(@days)
     and sleeps_repeat(@sleeps, @days)
     and (every index, sleep in @sleeps {
-      is_protected_sleep(placement.seeker, @start - 2 + index, sleep)
+      is_protected_sleep(placement.seeker, night_at(@start, index), sleep)
     })
     and every trip in @trips {
       @start <= trip.day < @start + @days

@@ -93,7 +93,7 @@ proof fn cut_keeps_apart(
   days: CycleDays,
 ) {
   require days >= 7,
-    sleeps.size == days + 4,
+    sleeps.size == night_count(days),
     sleeps_repeat(sleeps, days),
     are_sleep_choices(placement, sleeps)
   require placement.has(later),
