@@ -2,7 +2,7 @@
 import printf
 import ./brief { Brief, BriefFit, BriefMiss, KindOfClash }
 import ./placement { Obstacle, Trip }
-import ./plan { Plan }
+import ./plan { Journeys }
 import ./posting { Posting }
 import ./ranking { Ranked }
 import ./stay { Passage }
@@ -174,9 +174,9 @@ fn buses(direction: Direction, nearest: NearestBuses) -> Text {
 
 fn diary(fit: Fit) -> List<Text> {
   plan = fit.plan
-  stays = plan.stays_on_site()
+  journeys = plan.journeys()
   var entries = List.filled_by(plan.trips.size, index => {
-    (plan.trips[index].hours(), shift_entry(plan, stays, index))
+    (plan.trips[index].hours(), shift_entry(plan.trips[index], journeys[index]))
   })
 
   minutes_left = Map.of(fit.short_nights, night => (night.window, night.minutes_left))
@@ -197,22 +197,19 @@ fn sleep_entry(minutes_left: Int?) -> Text {
   "too little sleep even without this job: at most {duration(left)} unbroken"
 }
 
-fn shift_entry(plan: Plan, stays: [Bool], index: Int) -> Text {
-  trip = plan.trips[index]
+fn shift_entry(trip: Trip, journeys: Journeys) -> Text {
   kind = if trip.shift.is_required { "required" } else { "optional" }
   leaving = "leaving at {clock(trip.away.start)}{on_foot(trip.there)}"
-  there = if not stays[(index - 1).floor_mod(stays.size)] {
-    leaving
-  } else if index == 0 {
-    "already on site (the first time, {leaving})"
-  } else {
-    "already on site"
+  there = match journeys.arrival {
+    :from_home => leaving
+    :from_home_the_first_time => "already on site (the first time, {leaving})"
+    :already_on_site => "already on site"
   }
 
-  back = if stays[index] {
-    "staying on site"
-  } else {
+  back = if journeys.goes_home {
     "home at {clock(trip.away.end)}{on_foot(trip.back)}"
+  } else {
+    "staying on site"
   }
 
   "{kind} shift, {there} and {back}"

@@ -15,10 +15,10 @@ pub fn Plan.take_harmless_buses(edit self, placement: Placement) {
   if placement.route.there.walk() is none and placement.route.back.walk() is none { return }
 
   // A journey that's saved by staying on site mustn't use up the room for one that's made.
-  stays = @stays_on_site()
+  journeys = @journeys()
   for index in 0..@trips.size {
-    if index == 0 or not stays[index - 1] { @try_bus(placement, index, :to_work) }
-    if not stays[index] { @try_bus(placement, index, :home) }
+    if journeys[index].is_made(:to_work) { @try_bus(placement, index, :to_work) }
+    if journeys[index].is_made(:home) { @try_bus(placement, index, :home) }
   }
 
   for index in 0..@trips.size {
