@@ -78,16 +78,36 @@ pub type Obstacle =
 // A required shift that can't be worked, and why.
 pub data Clash { trip: Trip, obstacles: List<Obstacle> }
 
-pub spec fn Placement.is_timed_right(self, trip: Trip) -> Bool {
+// The rota has this shift on this day. That says nothing of its travel.
+pub spec fn Placement.is_on_rota(self, trip: Trip) -> Bool {
+  @rota.shifts.has(trip.shift) and is_due(@rota, @start, trip.shift, trip.day)
+}
+
+// Each side has the quicker of bus and walk, or the stay that replaces it. That says nothing of
+// whether the shift is due.
+pub spec fn Placement.goes_by_quickest_ways(self, trip: Trip) -> Bool {
   trip.there == way_there(@seeker, @route, @rota, trip.shift, trip.day)
     and trip.back == way_back(@seeker, @route, @rota, trip.shift, trip.day)
     and trip.away.start == leaves_home(@seeker, @route, @rota, trip.shift, trip.day)
     and trip.away.end == gets_home(@seeker, @route, @rota, trip.shift, trip.day)
 }
 
+// Verdicts go by trips like this, and a plan begins with them.
+pub spec fn Placement.is_due_by_quickest_ways(self, trip: Trip) -> Bool {
+  @is_on_rota(trip) and @goes_by_quickest_ways(trip)
+}
+
+// A finished plan has trips like this, where a slower bus may have taken the place of a walk.
+pub spec fn Placement.is_due_by_allowed_ways(self, trip: Trip) -> Bool {
+  @is_on_rota(trip)
+    and are_ways(@seeker, @route, @rota, trip, trip.day)
+    and trip.away.start == trip.shift.hours.start_on(trip.day) - trip.there.minutes()
+    and trip.away.end == trip.shift.hours.end_on(trip.day) + trip.back.minutes()
+}
+
 fn Placement.plan_trip(self, shift: Shift, stays: Stays, day: Int) -> Trip {
   proved require stays == stays_around(shift, @rota)
-  claim result.shift == shift and result.day == day and @is_timed_right(result)
+  claim result.shift == shift and result.day == day and @goes_by_quickest_ways(result)
 
   // Nobody is counted as on their way home, or to work, once they're at another required shift.
   claim every other in @rota.shifts {
@@ -128,10 +148,10 @@ pub spec fn Placement.slower_way(self, trip: Trip, direction: Direction) -> Pass
 
 // Returns the trip with a bus in place of its walk that way, if it has a walk and there's a bus.
 pub fn Placement.by_bus(self, trip: Trip, direction: Direction) -> Trip? {
-  proved require @allows(trip)
+  proved require @is_due_by_allowed_ways(trip)
   claim (result is not none) == (@slower_way(trip, direction) is not none)
   claim if result is some(riding) {
-    @allows(riding)
+    @is_due_by_allowed_ways(riding)
       and riding.shift == trip.shift
       and riding.day == trip.day
       and riding.there
@@ -160,7 +180,7 @@ pub fn Placement.by_bus(self, trip: Trip, direction: Direction) -> Trip? {
 // Lists the required shifts, or else the optional ones, that begin on these days.
 pub fn Placement.trips(self, first_day: Int, days: Int, is_required: Bool) -> List<Trip> {
   claim every trip in result {
-    @has(trip)
+    @is_due_by_quickest_ways(trip)
       and trip.shift.is_required == is_required
       and first_day <= trip.day < first_day + days
   }
@@ -194,23 +214,8 @@ pub fn Placement.trips(self, first_day: Int, days: Int, is_required: Bool) -> Li
   trips
 }
 
-pub spec fn Placement.has(self, trip: Trip) -> Bool {
-  @rota.shifts.has(trip.shift)
-    and is_due(@rota, @start, trip.shift, trip.day)
-    and @is_timed_right(trip)
-}
-
-// This is like `has`, but a slower bus may take the place of a walk.
-pub spec fn Placement.allows(self, trip: Trip) -> Bool {
-  @rota.shifts.has(trip.shift)
-    and is_due(@rota, @start, trip.shift, trip.day)
-    and are_ways(@seeker, @route, @rota, trip, trip.day)
-    and trip.away.start == trip.shift.hours.start_on(trip.day) - trip.there.minutes()
-    and trip.away.end == trip.shift.hours.end_on(trip.day) + trip.back.minutes()
-}
-
 pub fn Placement.missing_buses(self, trip: Trip) -> List<Obstacle> {
-  proved require @is_timed_right(trip)
+  proved require @goes_by_quickest_ways(trip)
   claim result.is_empty() == has_travel(@seeker, @route, @rota, trip.shift, trip.day)
   claim @are_real(result, trip)
 
@@ -270,7 +275,7 @@ fn Placement.short_sleep(self, day: Int) -> Obstacle? {
 }
 
 fn Placement.short_sleeps(self, trip: Trip) -> List<Obstacle> {
-  proved require @is_timed_right(trip)
+  proved require @goes_by_quickest_ways(trip)
   claim result.is_empty() == spares_sleep(@seeker, @route, @rota, @start, trip.shift, trip.day)
   claim @are_real(result, trip)
 
@@ -322,7 +327,7 @@ fn Placement.broken_limits(self, trip: Trip, edit gauge: Gauge?) -> List<Obstacl
 }
 
 fn Placement.obstacles(self, trip: Trip, edit gauge: Gauge?) -> List<Obstacle> {
-  proved require @is_timed_right(trip), @is_gauged_by(gauge)
+  proved require @goes_by_quickest_ways(trip), @is_gauged_by(gauge)
   claim @is_gauged_by(gauge)
   claim result.is_empty() == @can_work(trip)
   claim @are_real(result, trip)
@@ -381,7 +386,7 @@ pub spec fn Placement.has_clashes(self, clashes: [Clash], days: Int) -> Bool {
 }
 
 pub spec fn Placement.is_clash(self, clash: Clash) -> Bool {
-  @has(clash.trip)
+  @is_due_by_quickest_ways(clash.trip)
     and clash.trip.shift.is_required
     and not @can_work(clash.trip)
     and clash.obstacles.size > 0

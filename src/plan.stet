@@ -4,7 +4,7 @@ import ./night { reach }
 import ./placement { Trip, paid_minutes }
 import ./timeline { CycleDays, Span }
 
-part plan/safety, plan/journeys, plan/riding, proofs/riding
+part plan/safety, plan/journeys, plan/bus_or_walk, proofs/bus_or_walk
 
 // One combined cycle of a job, or a few, which then repeat.
 pub data Plan {

@@ -115,7 +115,9 @@ fn choose_between_sleeps(
 
 // Only the sleeps within reach of the trip's day can matter.
 fn is_clear_of_sleep(placement: Placement, trip: Trip, sleeps: [Span]) -> Bool {
-  claim if result and placement.has(trip) and are_sleep_choices(placement, sleeps) {
+  claim if result
+      and placement.is_due_by_quickest_ways(trip)
+      and are_sleep_choices(placement, sleeps) {
     keeps_clear(trip, sleeps)
   }
 
@@ -205,7 +207,7 @@ fn waking_before(placement: Placement, day: Int) -> Waking {
 
 // Only sleep, or another optional shift, could rule the trip out.
 spec fn is_open(placement: Placement, trip: Trip) -> Bool {
-  placement.has(trip)
+  placement.is_due_by_quickest_ways(trip)
     and is_available(placement, trip)
     and trip.shift.avoids_required(placement.rota.shifts, placement.rota.cycle_days)
 }

@@ -96,7 +96,10 @@ pub fn Passage.new(
 
 // Returns what the seeker does if they won't walk: takes the bus, or stays if that's too slow.
 pub fn Passage.riding(by_bus: JourneyMinutes, stay: StayMinutes?) -> Passage {
-  Passage(by_bus, walk: none, stay: stay, longest_stay: 0)
+  // There's a bus, so `longest_stay` plays no part.
+  claim every longest_stay: StayMinutes { result == Passage(by_bus, none, stay, longest_stay) }
+
+  if stay is some(wait) and wait < by_bus { :stay(wait) } else { :journey(by_bus) }
 }
 
 // A missing bus takes no time, so that whatever else is wrong with a shift can still be found.

@@ -13,6 +13,8 @@ import ../workload { Workload }
 pub spec fn night_at(start: Int, index: Int) -> Int { start - 2 + index }
 pub spec fn night_count(days: Int) -> Int { days + 4 }
 
+// Each night's sleep is protected, and each trip can be made without taking a minute from that or
+// from a commitment. The limits on hours are left to `keeps_limits`.
 pub spec fn Plan.is_safe(self, placement: Placement) -> Bool {
   @start == placement.start
     and @sleeps.size == night_count(@days)
@@ -74,7 +76,7 @@ pub spec fn sleeps_repeat(sleeps: [Span], days: Int) -> Bool {
 // The trip is on the rota, has a journey or a stay on each side, and takes no minute from a
 // commitment.
 pub spec fn is_available(placement: Placement, trip: Trip) -> Bool {
-  placement.allows(trip)
+  placement.is_due_by_allowed_ways(trip)
     and has_travel(placement.seeker, placement.route, placement.rota, trip.shift, trip.day)
     and keeps_commitments(placement.seeker, trip.away.start, trip.away.end)
 }

@@ -2,7 +2,9 @@ part of planning
 
 proof fn required_trip_is_safe(placement: Placement, trip: Trip, sleeps: [Span]) {
   require always_works(placement.seeker, placement.route, placement.rota, placement.start)
-  require placement.has(trip), trip.shift.is_required, are_sleep_choices(placement, sleeps)
+  require placement.is_due_by_quickest_ways(trip),
+    trip.shift.is_required,
+    are_sleep_choices(placement, sleeps)
 
   claim is_available(placement, trip) and keeps_clear(trip, sleeps)
 }
@@ -37,7 +39,9 @@ proof fn sleep_choice_repeats(
 proof fn rota_keeps_apart(placement: Placement, trip: Trip, other: Trip, days: CycleDays) {
   spec cycle_days = placement.rota.cycle_days
 
-  require days % cycle_days == 0, placement.has(trip), placement.has(other)
+  require days % cycle_days == 0,
+    placement.is_due_by_quickest_ways(trip),
+    placement.is_due_by_quickest_ways(other)
   require trip.shift.is_apart_from(trip.shift.day, other.shift, other.shift.day, cycle_days)
 
   claim trip.is_apart_from(other, days) and other.is_apart_from(trip, days)
@@ -58,7 +62,7 @@ proof fn rota_keeps_apart(placement: Placement, trip: Trip, other: Trip, days: C
 proof fn required_trips_are_apart(placement: Placement, trips: [Trip], days: CycleDays) {
   require days % placement.rota.cycle_days == 0
   require every trip in trips {
-    placement.has(trip)
+    placement.is_due_by_quickest_ways(trip)
       and trip.shift.is_required
       and placement.start <= trip.day < placement.start + days
   }
@@ -96,7 +100,7 @@ proof fn cut_keeps_apart(
     sleeps.size == night_count(days),
     sleeps_repeat(sleeps, days),
     are_sleep_choices(placement, sleeps)
-  require placement.has(later),
+  require placement.is_due_by_quickest_ways(later),
     keeps_clear(later, sleeps),
     placement.start <= later.day < placement.start + days
   require minutes_after(sleeps[0], trip, days) + trip.shift.hours.minutes

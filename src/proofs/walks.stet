@@ -1,13 +1,14 @@
 // Proves that a fit only sends the seeker on walks that they offered, and that those do no harm.
-import ./placement { Placement }
-import ./plan { Plan }
-import ./posting { Posting }
-import ./seeker { Seeker }
-import ./stay { Passage }
-import ./timeline { CycleDays, MinuteOfWeek, Span }
-import ./travel { Direction, JourneyMinutes, Leg, Route }
-import ./verdict { assess }
-import ./workable { keeps_commitments, minutes_back, minutes_there }
+// plan/bus_or_walk.stet chooses them.
+import ../placement { Placement }
+import ../plan { Plan }
+import ../posting { Posting }
+import ../seeker { Seeker }
+import ../stay { Passage }
+import ../timeline { CycleDays, MinuteOfWeek, Span }
+import ../travel { Direction, JourneyMinutes, Leg, Route }
+import ../verdict { assess }
+import ../workable { keeps_commitments, minutes_back, minutes_there }
 
 pub proof fn every_walk_was_offered(seeker: Seeker, posting: Posting, max_cycle_days: CycleDays) {
   claim if assess(seeker, posting, max_cycle_days) returns :fit(fit) {

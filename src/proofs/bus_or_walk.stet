@@ -1,6 +1,8 @@
 part of plan
 
-pub spec fn Plan.is_sound(self, placement: Placement) -> Bool {
+// Taking buses needs more of a plan than `is_safe`. It finds trips by their order, and it moves a
+// sleep for every cycle at once, so the plan has to last for whole combined cycles.
+pub spec fn Plan.is_ready_for_buses(self, placement: Placement) -> Bool {
   @is_safe(placement)
     and @is_in_order()
     and repeat_together(placement.seeker, placement.rota, @days)

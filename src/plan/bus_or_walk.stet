@@ -9,8 +9,8 @@ import ../workable { repeat_together }
 
 // Taking one bus only leaves less room for the others, so a walk that's kept is needed in the end.
 pub fn Plan.take_harmless_buses(edit self, placement: Placement) {
-  proved require @is_sound(placement)
-  claim @is_sound(placement) and @grew_from(old self) and @needs_every_walk(placement)
+  proved require @is_ready_for_buses(placement)
+  claim @is_ready_for_buses(placement) and @grew_from(old self) and @needs_every_walk(placement)
 
   if placement.route.there.walk() is none and placement.route.back.walk() is none { return }
 
@@ -22,7 +22,7 @@ pub fn Plan.take_harmless_buses(edit self, placement: Placement) {
   }
 
   for index in 0..@trips.size {
-    invariant @is_sound(placement) and @grew_from(old self)
+    invariant @is_ready_for_buses(placement) and @grew_from(old self)
 
     // A walk that was needed when its turn came still is.
     invariant every done in 0..index {
@@ -88,8 +88,10 @@ pub spec fn Plan.is_at_home(self, later: Int, from: Int, to: Int) -> Bool {
 }
 
 fn Plan.try_bus(edit self, placement: Placement, index: Int, direction: Direction) {
-  proved require @is_sound(placement)
-  claim @is_sound(placement) and @grew_from(old self) and @needs_walk(placement, index, direction)
+  proved require @is_ready_for_buses(placement)
+  claim @is_ready_for_buses(placement)
+    and @grew_from(old self)
+    and @needs_walk(placement, index, direction)
   claim every at in 0..@trips.size {
     every way: Direction {
       if (old self).needs_walk(placement, at, way) { @needs_walk(placement, at, way) }
@@ -106,8 +108,10 @@ fn Plan.try_bus(edit self, placement: Placement, index: Int, direction: Directio
 
 // Moves each sleep that's in the trip's way. Returns false if one has nowhere to go.
 fn Plan.make_room(edit self, placement: Placement, trip: Trip) -> Bool {
-  proved require @is_sound(placement), placement.allows(trip), @start <= trip.day < @start + @days
-  claim @is_sound(placement) and identical(self, Plan { ..old self, sleeps: @sleeps })
+  proved require @is_ready_for_buses(placement),
+    placement.is_due_by_allowed_ways(trip),
+    @start <= trip.day < @start + @days
+  claim @is_ready_for_buses(placement) and identical(self, Plan { ..old self, sleeps: @sleeps })
   claim if result {
     keeps_clear(trip, @sleeps)
   } else {
@@ -131,7 +135,7 @@ fn Plan.make_room(edit self, placement: Placement, trip: Trip) -> Bool {
 fn Plan.sleep_around(self, placement: Placement, night: Int, away: Span) -> Span? {
   spec need = placement.seeker.sleep
 
-  proved require @is_sound(placement)
+  proved require @is_ready_for_buses(placement)
   claim if result is some(sleep) {
     is_full_sleep(placement.seeker, night, sleep)
       and @allows_sleep(placement.seeker, sleep.start, sleep.end)
@@ -178,10 +182,10 @@ fn Plan.trips_before(self, day: Int) -> Int {
 
 // The nights at each end of the cycle are listed twice. The two are at least a week apart.
 fn Plan.move_sleep(edit self, placement: Placement, index: Int, sleep: Span) {
-  proved require @is_sound(placement), 0 <= index < @sleeps.size
+  proved require @is_ready_for_buses(placement), 0 <= index < @sleeps.size
   proved require is_full_sleep(placement.seeker, night_at(@start, index), sleep)
   proved require @allows_sleep(placement.seeker, sleep.start, sleep.end)
-  claim @is_sound(placement) and identical(self, Plan { ..old self, sleeps: @sleeps })
+  claim @is_ready_for_buses(placement) and identical(self, Plan { ..old self, sleeps: @sleeps })
   claim @sleeps[index] == sleep and every other in 0..@sleeps.size {
     if 0 < (other - index).abs() < 7 { @sleeps[other] == (old @sleeps)[other] }
   }
