@@ -9,6 +9,8 @@ import ./timeline { CycleDays, combine_cycles, longest_cycle_days }
 import ./travel { Route }
 import ./workable { always_works, is_combined_cycle, line_up_within, repeat_together }
 
+part proofs/verdict
+
 pub type Verdict = fit(Fit) | miss(Miss) | unchecked(Unchecked)
 
 pub data Fit {
@@ -133,22 +135,28 @@ fn line_up(seeker: Seeker, posting: Posting) -> Cycles? {
   Cycles { days: try combine_cycles(own_days, posting.rota.cycle_days), weeks }
 }
 
+// `starts` begins with each of the first few weeks that the posting allows, in order.
+spec fn has_first_weeks(starts: [Int], posting: Posting, weeks: Int) -> Bool {
+  first = posting.earliest_start.day_number()
+  every week in 0..weeks {
+    if posting.may_start_on(first + 7 * week) {
+      week < starts.size and starts[week] == first + 7 * week
+    }
+  }
+}
+
 fn starts_to_try(posting: Posting, weeks: Int) -> List<Int> {
-  spec first = posting.earliest_start.day_number()
   require weeks >= 1
 
   claim result.size > 0 and every start in result { posting.may_start_on(start) }
-  claim every week in 0..weeks {
-    if posting.may_start_on(first + 7 * week) {
-      week < result.size and result[week] == first + 7 * week
-    }
-  }
+  claim has_first_weeks(result, posting, weeks)
 
   earliest = posting.earliest_start.day_number()
   allowed = posting.latest_start.map(latest => (latest.day_number() - earliest) / 7 + 1)
   List.filled_by(min(weeks, allowed else weeks), week => earliest + 7 * week)
 }
 
+// Compares the starts, and gives the best-paid that works, or else the nearest miss.
 fn try_each_week(
   seeker: Seeker,
   route: Route,
@@ -194,24 +202,33 @@ fn try_each_week(
     }
   }
 
-  if take best is some(quickest) {
-    var plan = quickest
-    plan.take_harmless_buses(Placement(seeker, route, rota, plan.start))
-    if not plan.is_within_limits(seeker) { panic("the counted shifts keep within the limits") }
-    short_nights = find_short_nights(seeker, plan.start, plan.days)
-    return :fit(Fit { plan, starts: fitting, weeks_tried: starts.size, short_nights })
+  if take best is some(plan) {
+    return :fit(Fit.new(Placement(seeker, route, rota, plan.start), plan, fitting, starts.size))
   }
 
-  spec first = posting.earliest_start.day_number()
-  prove every start: Int {
-    if posting.may_start_on(start) { not always_works(seeker, route, rota, start) }
-  } by {
-    week = (start - first) / 7
-    workable.weeks_repeat(seeker, route, rota, first, week, cycles.weeks)
-    prove starts[week % cycles.weeks] == first + 7 * (week % cycles.weeks)
-  }
-
+  proof no_later_week_works(seeker, route, posting, cycles, starts)
   :miss(nearest else panic("at least one start was tried"))
+}
+
+// Finishes the plan of the best start. Buses change no pay, so the other starts are spared them.
+fn Fit.new(placement: Placement, take plan: Plan, take starts: List<Int>, weeks_tried: Int) -> Fit {
+  proved require plan.is_ready_for_buses(placement), plan.is_complete(placement)
+  proved require are_apart(plan.trips, plan.days)
+
+  claim result.plan.grew_from(old plan) and result.starts == old starts
+  claim result.plan.is_safe(placement)
+    and result.plan.is_complete(placement)
+    and are_apart(result.plan.trips, result.plan.days)
+  claim result.plan.needs_every_walk(placement) and result.plan.keeps_limits(placement.seeker)
+  claim are_short_nights(result.short_nights, placement.seeker, result.plan.start, result.plan.days)
+
+  plan.take_harmless_buses(placement)
+  if not plan.is_within_limits(placement.seeker) {
+    panic("the counted shifts keep within the limits")
+  }
+
+  short_nights = find_short_nights(placement.seeker, plan.start, plan.days)
+  Fit { plan, starts, weeks_tried, short_nights }
 }
 
 fn Miss.new(placement: Placement, days: CycleDays, take clashes: List<Clash>) -> Miss {
