@@ -6,8 +6,7 @@ import ./travel { Direction, JourneyMinutes, Leg, Route, Timetable }
 import ./verdict { assess }
 import ./work { AnyMinute, is_no_stricter, is_other_work }
 import ./workable {
-  AnyDay, always_works, commitments_allow_sleep, gets_home, has_room_to_sleep, has_travel,
-  is_away_during, is_due, is_undisturbed, keeps_commitments, leaves_home, line_up_within,
+  AnyDay, always_works, has_room_to_sleep, is_away_during, is_due, is_undisturbed, line_up_within,
   required_work, shift_works, spares_sleep, works_on,
 }
 

@@ -9,7 +9,7 @@ import ./plan { Plan }
 import ./posting { Posting, Shift }
 import ./seeker { Commitment, DayLimit, Seeker, Sleep }
 import ./timeline { Hours, Repeating, Span }
-import ./travel { Bus, Direction, Leg, NearestBuses, Route, Timetable }
+import ./travel { Bus, Leg, NearestBuses, Route, Timetable }
 import ./verdict { Fit, Miss, Verdict, assess }
 import ./workload { LongDay, LongWeek }
 

@@ -10,7 +10,8 @@ pub const reach = 2
 // So many nights are within reach of one day, and so many days of one night.
 pub const within_reach = 2 * reach + 1
 
-// `at_work` has the times that required shifts keep the seeker from home, around this night.
+// `at_work` has the times that the job keeps the seeker from home, around this night. The caller
+// chooses which shifts count: the required ones for a verdict, or all of a plan's to move a sleep.
 pub data Night { seeker: read Seeker, window: Span, at_work: List<Span> }
 
 pub spec fn Night.is_free(self, from: Int, to: Int) -> Bool {

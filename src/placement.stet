@@ -7,8 +7,8 @@ import ./timeline { CycleDays, Span, minute_of_week }
 import ./travel { Direction, NearestBuses, Route }
 import ./workable {
   has_travel, is_due, keeps_commitments, leaves_home, gets_home, works_on, shift_works,
-  spares_sleep, has_room_to_sleep, is_undisturbed, is_away_during, way_there, way_back,
-  required_work, are_ways, minutes_there, minutes_back,
+  spares_sleep, has_room_to_sleep, is_undisturbed, way_there, way_back, required_work, are_ways,
+  minutes_there, minutes_back,
 }
 import ./workload { LongDay, LongWeek, Workload }
 

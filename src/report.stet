@@ -21,7 +21,7 @@ pub fn summarize(jobs: [Ranked]) -> Text {
       lines.push(section(job.verdict))
     }
 
-    lines.push("{index + 1}. {headline(job)}")
+    lines.push("{index + 1}. {headline(job.posting, job.verdict)}")
     var details = start_lines(job.verdict)
     if job.verdict is :miss(miss) { details += miss.kinds_of_clash.map(kind_line) }
     for detail in details { lines.push("   {detail}") }
@@ -32,8 +32,8 @@ pub fn summarize(jobs: [Ranked]) -> Text {
 
 // Lists every counted shift and sleep of a fit, or every clash of a miss.
 pub fn explain(posting: Posting, verdict: Verdict) -> Text {
-  job = Ranked { posting, verdict: Brief(verdict) }
-  var lines = [headline(job)] + start_lines(job.verdict)
+  brief = Brief(verdict)
+  var lines = [headline(posting, brief)] + start_lines(brief)
   match verdict {
     :fit(fit) => {
       others = fit.starts.filter(start => start != fit.plan.start).map(date).join(", ")
@@ -63,16 +63,16 @@ table section(verdict: Brief) -> Str {
   :unchecked(_) => "NOT CHECKED"
 }
 
-fn headline(job: Ranked) -> Text {
-  outcome = match job.verdict {
+fn headline(posting: Posting, verdict: Brief) -> Text {
+  outcome = match verdict {
     :fit(fit) => pay(fit)
     :miss(miss) => "clashes on {miss.clashing_shifts} of {miss.required_shifts.with_noun("required shift", "required shifts")}"
-    :unchecked(:no_route) => "no travel is given for the site {job.posting.site}"
+    :unchecked(:no_route) => "no travel is given for the site {posting.site}"
     :unchecked(:cycle_longer_than(days)) =>
       "the cycles take over {days.with_commas()} days to line up"
   }
 
-  "{job.posting.title} ({job.posting.id}): {outcome}"
+  "{posting.title} ({posting.id}): {outcome}"
 }
 
 fn pay(fit: BriefFit) -> Text {

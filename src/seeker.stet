@@ -1,5 +1,4 @@
 // What a job has to fit around.
-import ./proofs/multiples
 import ./timeline {
   CycleDays, Hours, Repeating, Span, UpToADay, combine_cycles, day_minutes, longest_cycle_days,
   week_minutes,
@@ -44,7 +43,8 @@ pub data Seeker {
   commitments: List<Commitment>,
   // From home to each site, by the site's name.
   routes: Map<Text, Route>,
-  // The most that the seeker will wait on site between two shifts, in place of a journey.
+  // The most that the seeker will wait on site between two shifts where there's no bus or walk. It
+  // doesn't limit a stay that replaces a longer journey.
   longest_stay: StayMinutes = default_longest_stay,
   // The most that other work and the job's paid minutes may add up to, from Monday to Sunday.
   longest_week: UpToAWeek? = none,

@@ -5,7 +5,6 @@ part of plan
 import ../night { Night, within_reach }
 import ../seeker { Sleep }
 import ../travel { Direction }
-import ../workable { repeat_together }
 
 // Taking one bus only leaves less room for the others, so a walk that's kept is needed in the end.
 pub fn Plan.take_harmless_buses(edit self, placement: Placement) {

@@ -1,5 +1,7 @@
 part of plan
 
+import ../workable { repeat_together }
+
 // Taking buses needs more of a plan than `is_safe`. It finds trips by their order, and it moves a
 // sleep for every cycle at once, so the plan has to last for whole combined cycles.
 pub spec fn Plan.is_ready_for_buses(self, placement: Placement) -> Bool {

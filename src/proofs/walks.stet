@@ -5,8 +5,8 @@ import ../plan { Plan }
 import ../posting { Posting }
 import ../seeker { Seeker }
 import ../stay { Passage }
-import ../timeline { CycleDays, MinuteOfWeek, Span }
-import ../travel { Direction, JourneyMinutes, Leg, Route }
+import ../timeline { CycleDays, Span }
+import ../travel { JourneyMinutes, Leg, Route }
 import ../verdict { assess }
 import ../workable { keeps_commitments, minutes_back, minutes_there }
 
