@@ -2,7 +2,7 @@
 import ./dice { Dice }
 import ./drawn_limits { limited }
 import ./drawn_walks { walking }
-import ./examples { busy, job, monday, seeker_with, walk }
+import ./examples { busy, job, monday, seeker_with, fixed_route }
 import ./model { Model }
 import ./plan { Plan }
 import ./posting { Posting, Rota, Shift }
@@ -27,7 +27,7 @@ fn draw_daily_bank(seed: Int, days: Int, shifts_a_day: Int) -> Model {
   if dice.below(6) == 0 { shifts.push(Shift { day: 3, hours: dice.hours(120) }) }
   window = Hours { start: dice.minutes(0, 1439), minutes: dice.minutes(600, 1440) }
   sleep = Sleep { window, minutes: dice.minutes(360, 600) }
-  var seeker = seeker_with([], walk(dice.minutes(0, 90)), sleep)
+  var seeker = seeker_with([], fixed_route(dice.minutes(0, 90)), sleep)
   if dice.below(4) == 0 {
     start = monday * 1440 + dice.minutes(0, 14 * 1440)
     seeker.commitments.push(busy("busy", Span { start, end: start + dice.length(120) }, days))

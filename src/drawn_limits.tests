@@ -1,6 +1,6 @@
 // Compares `assess` with the slow model, for seekers who have limits.
 import ./dice { Dice }
-import ./examples { date, job, monday, seeker_with, walk }
+import ./examples { date, job, monday, seeker_with, fixed_route }
 import ./model { Model, draw_crowded_week, draw_model, draw_split_shifts }
 import ./posting { Posting, Shift, is_double_booked }
 import ./seeker { Commitment, DayLimit, Seeker, Sleep }
@@ -53,7 +53,7 @@ pub fn draw_bank(seed: Int) -> Model {
   times = Repeating { span: Span { start, end: start + dice.length(480) }, cycle_days: 7 }
   var seeker = seeker_with(
     [Commitment { name: "other", times }],
-    walk(dice.minutes(0, dice.one_of([30, 300]))),
+    fixed_route(dice.minutes(0, dice.one_of([30, 300]))),
     Sleep { window, minutes: dice.length(480) },
   )
   seeker.longest_stay = dice.stay_minutes()
@@ -101,7 +101,7 @@ test "a bank around the turn of the week pays what the model finds" {
   expect seen["pays less"] >= 500
 }
 
-test "so do a crowded week and a day of split shifts" {
+test "with limits, a crowded week and a day of split shifts pay what the model finds" {
   set_time_limit(120s)
   var seen = Map<Text, Int>()
   for seed in 0..1000 {
@@ -128,7 +128,7 @@ pub fn draw_large_bank(seed: Int) -> (Seeker, Posting) {
 
   window = Hours { start: dice.minutes(0, 1439), minutes: dice.minutes(900, 1440) }
   var seeker =
-    seeker_with([], walk(dice.minutes(60, 600)), Sleep { window, minutes: dice.length(480) })
+    seeker_with([], fixed_route(dice.minutes(60, 600)), Sleep { window, minutes: dice.length(480) })
   seeker.longest_stay = dice.minutes(0, 240)
   (seeker, job(7, shifts))
 }

@@ -160,7 +160,7 @@ test "days of split shifts get the model's verdicts, and a diary that can be fol
   expect fits_with_stays >= 100
 }
 
-test "so do those with walks, and the walks that a stay saves aren't counted" {
+test "split shifts with walks get the model's verdicts, and a walk that a stay saves isn't counted" {
   set_time_limit(120s)
   var fits_with_walks_saved = 0
   for seed in 0..1000 {

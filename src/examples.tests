@@ -22,7 +22,8 @@ pub fn busy(name: Str, first: Span, cycle_days: CycleDays) -> Commitment {
   Commitment { name, times: Repeating { span: first, cycle_days } }
 }
 
-pub fn walk(minutes: JourneyMinutes) -> Route {
+// Each way takes this long at any hour.
+pub fn fixed_route(minutes: JourneyMinutes) -> Route {
   Route { there: :anytime(minutes), back: :anytime(minutes) }
 }
 
@@ -32,7 +33,7 @@ pub fn sleeps(from: Int, to: Int, needed_hours: Int) -> Sleep {
 
 pub fn seeker_with(
   commitments: [Commitment],
-  route: Route = walk(0),
+  route: Route = fixed_route(0),
   sleep: Sleep = sleeps(20, 20, 7),
 ) -> Seeker {
   Seeker { sleep, commitments, routes: Map.of_pairs([("site", route)]) }

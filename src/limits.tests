@@ -1,9 +1,9 @@
 // Tests of the limits on a week and on a working day, from JSON to the printed report.
 import ./seeker_json { read_seeker }
-import ./written_examples { board, explained, on_days, on_foot, ranked, seeker, shift }
+import ./written_examples { board, explained, on_days, fixed_travel, ranked, seeker, shift }
 
 fn person(fields: [Text]) -> Text {
-  seeker(on_foot(15), fields, `{"from": "22:00", "to": "07:00", "unbroken_minutes": 420}`)
+  seeker(fixed_travel(15), fields, `{"from": "22:00", "to": "07:00", "unbroken_minutes": 420}`)
 }
 
 fn week(minutes: Int) -> Text { "\"longest_week\": {minutes}" }
@@ -73,7 +73,7 @@ test "other work counts first, each minute once and without its travel, from eve
 }
 
 fn day_sleeper(fields: [Text]) -> Text {
-  seeker(on_foot(15), fields, `{"from": "09:00", "to": "16:00"}`)
+  seeker(fixed_travel(15), fields, `{"from": "09:00", "to": "16:00"}`)
 }
 
 test "each minute counts in the week in which it falls, and a break is a shift's first minutes" {

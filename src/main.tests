@@ -1,6 +1,6 @@
 // These tests run the real main on a simulated machine.
 import server/scenarios { CommandResult, run_command }
-import ./written_examples { board_of, movable_sleep, on_foot, posting, shift }
+import ./written_examples { board_of, movable_sleep, fixed_travel, posting, shift }
 
 const demo_seeker: [u8] = embed "../demo/seeker.json"
 const demo_postings: [u8] = embed "../demo/postings.json"
@@ -44,7 +44,7 @@ fn run_on(arguments: Str, seeker_json: Str, board_json: Str) -> CommandResult {
 }
 
 test "jobs that can't be checked are listed in the board's order, and are no error" with scenarios {
-  person = written_examples.seeker(on_foot(20), sleep: movable_sleep)
+  person = written_examples.seeker(fixed_travel(20), sleep: movable_sleep)
   shifts: List<Text> = [shift("09:00", "17:00")]
   jobs = board_of([posting("long", shifts, 365_249), posting("far", shifts, site: "airport")])
   long = "Job (long): the cycles take over 365,250 days to line up\n"

@@ -2,7 +2,7 @@
 // and tries every starting week and every set of optional shifts. It calls none of the library's
 // logic.
 import ./dice { Dice }
-import ./examples { date, job, monday, seeker_with, walk }
+import ./examples { date, job, monday, seeker_with, fixed_route }
 import ./night { ShortNight }
 import ./placement { Obstacle, Trip }
 import ./plan { Plan }
@@ -694,7 +694,7 @@ pub fn draw_crowded_week(seed: Int) -> Model {
     is_required: index == 0,
   })
 
-  seeker = seeker_with([], walk(dice.minutes(0, 90)), sleep)
+  seeker = seeker_with([], fixed_route(dice.minutes(0, 90)), sleep)
   posting = Posting { ..job(7, shifts), latest_start: date(0) }
   Model.new(seeker, posting)
 }

@@ -1,4 +1,4 @@
-import ./examples { busy, monday, optional, required, seeker_with, sleeps, span, walk }
+import ./examples { busy, monday, optional, required, seeker_with, sleeps, span, fixed_route }
 import ./travel { Bus, Timetable }
 
 // Gives the day and the obstacles of each clash in eight weeks.
@@ -16,8 +16,8 @@ fn clashes_of(
 test "one minute of travel is enough to clash, on either side of a shift" {
   time = each(span(0, 7, 8), span(0, 15, 16))
   school = [busy("school", time, 56)]
-  expect clashes_of(seeker_with(school, walk(60)), 7, [required(0, 9, 14)]) == []
-  expect clashes_of(seeker_with(school, walk(61)), 7, [required(0, 9, 14)])
+  expect clashes_of(seeker_with(school, fixed_route(60)), 7, [required(0, 9, 14)]) == []
+  expect clashes_of(seeker_with(school, fixed_route(61)), 7, [required(0, 9, 14)])
     == [(0, [:commitment("school", time)])]
 }
 
@@ -39,7 +39,7 @@ test "an optional shift never clashes" {
 
 test "a shift with no bus still shows its other clashes" {
   bus = Bus { departs: 16 * 60, ride: 20 }
-  route = Route { ..walk(0), back: :by_bus(Timetable { buses: [bus], longest_journey: 80 }) }
+  route = Route { ..fixed_route(0), back: :by_bus(Timetable { buses: [bus], longest_journey: 80 }) }
   nearest = NearestBuses {
     missed: bus,
     missed_by: 60,
@@ -55,8 +55,8 @@ test "a shift with no bus still shows its other clashes" {
 
 test "fixed sleep is protected to the minute" {
   early = [required(0, 8, 16)]
-  expect clashes_of(seeker_with([], walk(60), sleeps(23, 7, 8)), 56, early) == []
-  expect clashes_of(seeker_with([], walk(61), sleeps(23, 7, 8)), 56, early)
+  expect clashes_of(seeker_with([], fixed_route(60), sleeps(23, 7, 8)), 56, early) == []
+  expect clashes_of(seeker_with([], fixed_route(61), sleeps(23, 7, 8)), 56, early)
     == [(0, [:short_sleep(span(-1, 23, 7), 479)])]
 }
 
@@ -76,7 +76,7 @@ test "sleep moves to after a night shift, unless a commitment breaks it up" {
 }
 
 test "a late and then an early leave too little sleep, though each is fine alone" {
-  seeker = seeker_with([], walk(30), sleeps(21, 9, 7))
+  seeker = seeker_with([], fixed_route(30), sleeps(21, 9, 7))
   late = required(55, 15, 23)
   early = required(0, 6, 14)
   expect clashes_of(seeker, 56, [late]) == [] and clashes_of(seeker, 56, [early]) == []

@@ -1,4 +1,4 @@
-import ./examples { busy, monday, optional, required, seeker_with, sleeps, span, walk }
+import ./examples { busy, monday, optional, required, seeker_with, sleeps, span, fixed_route }
 import ./posting { Rota, Shift }
 import ./seeker { DayLimit, Seeker }
 
@@ -28,7 +28,7 @@ test "an optional shift counts unless a commitment, sleep or a required shift is
 
 test "two short shifts, with no trip home between them, beat the long one that overlaps both" {
   shifts = [optional(0, 9, 17), optional(0, 8, 13), optional(0, 13, 18)]
-  expect hours_of(seeker_with([], walk(30)), shifts) == [span(0, 8, 13), span(0, 13, 18)]
+  expect hours_of(seeker_with([], fixed_route(30)), shifts) == [span(0, 8, 13), span(0, 13, 18)]
 }
 
 test "the last shift of a cycle competes with the first" {

@@ -1,4 +1,4 @@
-import ./examples { busy, job, optional, required, seeker_with, sleeps, walk }
+import ./examples { busy, job, optional, required, seeker_with, sleeps, fixed_route }
 import ./posting { Shift }
 import ./ranking { rank }
 import ./travel { Bus, Leg, Route, Timetable }
@@ -33,7 +33,7 @@ test "a summary counts the clashes of one kind" {
 }
 
 test "a fit is explained by a diary" {
-  seeker = seeker_with([], walk(15), sleeps(23, 7, 8))
+  seeker = seeker_with([], fixed_route(15), sleeps(23, 7, 8))
   postings = [job(7, [required(0, 9, 17), optional(1, 9, 12)])]
   lines = explain(postings[0], assess(seeker, postings[0])).lines()
   expect lines.size == 3 + 2 + 7
@@ -49,7 +49,8 @@ test "a fit is explained by a diary" {
 
 fn shifts_in_diary(shifts: [Shift]) -> List<Text> {
   postings = [job(7, shifts)]
-  page = explain(postings[0], assess(seeker_with([], walk(45), sleeps(12, 22, 3)), postings[0]))
+  page =
+    explain(postings[0], assess(seeker_with([], fixed_route(45), sleeps(12, 22, 3)), postings[0]))
   page.lines().filter(line => line.contains(" shift, ")).map(line => "{line}")
 }
 

@@ -2,7 +2,7 @@
 import ./postings_json { read_postings }
 import ./seeker_json { read_seeker }
 import ./verdict { assess }
-import ./written_examples { board, days_up_to, explained, on_days, on_foot, ranked, seeker }
+import ./written_examples { board, days_up_to, explained, on_days, fixed_travel, ranked, seeker }
 
 const sleep = `{"from": "22:00", "to": "08:00", "unbroken_minutes": 420}`
 
@@ -12,7 +12,7 @@ fn offered_daily(days: Int, from: Str, to: Str, unpaid_minutes: Int = 0) -> List
 
 // Gives the hours a week, and the days after which the diary repeats.
 fn outcome(limits: [Text], shifts: [Text], days: Int) -> Text {
-  lines = explained(seeker(on_foot(20), limits, sleep), board(shifts, days))
+  lines = explained(seeker(fixed_travel(20), limits, sleep), board(shifts, days))
   hours = lines[0].trim_prefix("Job (job): ").cut(' ').0
   "{hours} {lines[2].trim_prefix("This repeats ").trim_suffix(" days:")}"
 }
@@ -24,12 +24,12 @@ test "a long day that can be worked every other day pays the same in any rota" {
   expect outcome([`"longest_day": 840, "longest_week": 2400`], shifts, days) == "37.50 every {days}"
 }
 
-test "so does one that leaves too little sleep before the next, with no limits" {
+test "with no limits, a day that leaves too little sleep before the next pays the same in any rota" {
   (days, repeat) = each((7, 14), (14, 14), (21, 42))
   expect outcome([], offered_daily(days, "06:00", "00:00"), days) == "63.00 every {repeat}"
 }
 
-test "so do an early and a late that can be worked on two days in three" {
+test "an early and a late that can be worked on two days in three pay the same in any rota" {
   (days, repeat) = each((7, 21), (14, 42), (21, 21))
   shifts = offered_daily(days, "06:00", "12:00") + offered_daily(days, "14:00", "20:00")
   expect outcome([`"longest_day": 360, "shortest_rest": 1440`], shifts, days)
@@ -37,15 +37,16 @@ test "so do an early and a late that can be worked on two days in three" {
 }
 
 test "one cycle is used if the best choice would pass the limit on a cycle's length" {
-  person = read_seeker(seeker(on_foot(20), each([], [`"longest_week": 10080`]), sleep))
+  person = read_seeker(seeker(fixed_travel(20), each([], [`"longest_week": 10080`]), sleep))
   posting = read_postings(board(offered_daily(7, "06:00", "00:00")))[0]
   (max_cycle_days, days, shifts) = each((7, 7, 3), (13, 7, 3), (14, 14, 7))
   :fit(fit) = assess(person, posting, max_cycle_days) else panic("it fits")
   expect fit.plan.days == days and fit.plan.trips.size == shifts
 }
 
-test "that's so even if the limit has room for two cycles, where three are needed" {
-  person = read_seeker(seeker(on_foot(20), [`"longest_day": 360, "shortest_rest": 1440`], sleep))
+test "one cycle is used if the best choice takes three, and the limit only has room for two" {
+  person =
+    read_seeker(seeker(fixed_travel(20), [`"longest_day": 360, "shortest_rest": 1440`], sleep))
   posting =
     read_postings(board(offered_daily(7, "06:00", "12:00") + offered_daily(7, "14:00", "20:00")))[0]
   :fit(fit) = assess(person, posting, max_cycle_days: 20) else panic("it fits")

@@ -1,9 +1,9 @@
 // Tests of nights on which the seeker's own commitments leave too little sleep.
-import ./written_examples { board, explained, on_foot, ranked, seeker, shift }
+import ./written_examples { board, explained, fixed_travel, ranked, seeker, shift }
 
 fn night_worker() -> Text {
   seeker(
-    on_foot(30),
+    fixed_travel(30),
     [`"commitments": [{"name": "work", "weekdays": ["mon"], "from": "22:00", "to": "06:00"}]`],
     `{"from": "22:00", "to": "08:00", "unbroken_minutes": 420}`,
   )
@@ -39,7 +39,7 @@ test "the ranking warns of a short night too" {
 
 fn at_the_pub(ending: Str) -> Text {
   pub_nights = `{"name": "the pub", "weekdays": ["fri", "sat"], "from": "19:00", ` + ending + "}"
-  seeker(on_foot(30), [`"commitments": [` + pub_nights + "]"])
+  seeker(fixed_travel(30), [`"commitments": [` + pub_nights + "]"])
 }
 
 test "ten minutes off fixed sleep make a night short, each time in the combined cycle" {

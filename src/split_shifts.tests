@@ -4,7 +4,7 @@ import ./posting { Posting, Rota, Shift }
 import ./timeline { Hours }
 import ./verdict { Verdict, assess }
 import ./written_case { draw_case }
-import ./written_examples { board, by_bus, explained, on_foot, seeker, shift }
+import ./written_examples { board, by_bus, explained, fixed_travel, seeker, shift }
 
 fn one_bus_each_way(more: [Text] = []) -> Text { seeker(by_bus("08:20", ["17:10"]), more) }
 
@@ -56,7 +56,7 @@ test "a stay can't take time from a commitment that the seeker could go home for
     "Mon 2027-01-11 09:00-13:00  overlaps the school run: you'd be away for 30 min of Mon 13:15-13:45",
     "Mon 2027-01-11 14:00-17:00  overlaps the school run: you'd be away for 30 min of Mon 13:15-13:45",
   ]
-  expect outcome(seeker(on_foot(15), [school]), shifts) == [
+  expect outcome(seeker(fixed_travel(15), [school]), shifts) == [
     "Job (job): 7.00 paid hours a week",
     "Mon 2027-01-11 09:00-13:00  required shift, leaving at 08:45 and home at 13:15",
     "Mon 2027-01-11 14:00-17:00  required shift, leaving at 13:45 and home at 17:15",

@@ -178,7 +178,7 @@ test "a later bus home, or a longer journey, doesn't take away a walk that makes
   ]
 }
 
-test "nor does an earlier bus to work" {
+test "an earlier bus to work doesn't take away a walk that makes the job fit" {
   person = walker(buses(to_work + ["05:30"]), sleep: `{"from": "22:00", "to": "06:00"}`)
   expect outcome(person, [shift("07:00", "17:00")])[2]
     == "Mon 2027-01-11 07:00-17:00  required shift, leaving at 06:10 on foot and home at 17:30"
@@ -225,7 +225,7 @@ test "a walk home that outlasts the gap to the next shift is only away for that 
   ]
 }
 
-test "so is a walk to work that outlasts the gap since the last shift" {
+test "a walk to work that outlasts the gap since the last shift is only away for that gap" {
   school = commitments([weekly("school run", ["mon"], "08:00", "08:30")])
   person = walker(buses(["08:30"], 240), buses(["10:10", "15:40"], none), [school])
   expect outcome(person, [shift("09:00", "10:00"), shift("12:15", "15:30")]) == [
@@ -294,7 +294,7 @@ test "of two buses that squeeze one night, only one is given up, and the sleep m
     ]
 }
 
-test "that goes for the night between one cycle and the next too" {
+test "of two buses that squeeze the night between two cycles, only one is given up" {
   person = walker(buses(["06:00", "13:30"], 45), buses(["12:10", "22:50"], 45))
   lines = explained(person, board([shift("14:00", "22:00", day: 7), shift("07:00", "12:00")]))
   expect lines[2] == "You'd walk all the way on 1 journey in 7 days."

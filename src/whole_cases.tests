@@ -3,13 +3,13 @@ import ./postings_json { read_postings }
 import ./ranking { rank }
 import ./seeker_json { read_seeker }
 import ./written_examples {
-  board, board_of, commitments, daily_buses, days_up_to, explained, movable_sleep, on_days, on_foot,
-  outcome, posting, ranked, route, seeker, shift, weekly,
+  board, board_of, commitments, daily_buses, days_up_to, explained, movable_sleep, on_days,
+  fixed_travel, outcome, posting, ranked, route, seeker, shift, weekly,
 }
 
 const day_limit: Text = `"longest_day": 840`
 
-fn person(fields: [Text]) -> Text { seeker(on_foot(20), fields, movable_sleep) }
+fn person(fields: [Text]) -> Text { seeker(fixed_travel(20), fields, movable_sleep) }
 
 fn bank() -> List<Text> {
   on_days(days_up_to(7), "07:30", "21:00", is_optional: true, unpaid_minutes: 60)

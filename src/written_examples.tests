@@ -45,7 +45,8 @@ pub fn daily_buses(
     + "}}"
 }
 
-pub fn on_foot(minutes: Int) -> Text {
+// Each way takes this long at any hour.
+pub fn fixed_travel(minutes: Int) -> Text {
   leg = "\{\"minutes\": {minutes}}"
   route(leg, leg)
 }
