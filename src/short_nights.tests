@@ -1,12 +1,11 @@
 // Tests of nights on which the seeker's own commitments leave too little sleep.
-import ./written_examples { board, explained, fixed_travel, ranked, seeker, shift }
+import ./written_examples {
+  board, commitments, explained, fixed_travel, movable_sleep, ranked, seeker, shift, weekly,
+}
 
 fn night_worker() -> Text {
-  seeker(
-    fixed_travel(30),
-    [`"commitments": [{"name": "work", "weekdays": ["mon"], "from": "22:00", "to": "06:00"}]`],
-    `{"from": "22:00", "to": "08:00", "unbroken_minutes": 420}`,
-  )
+  work = commitments([weekly("work", ["mon"], "22:00", "06:00")])
+  seeker(fixed_travel(30), [work], movable_sleep)
 }
 
 fn tuesdays(cycle_days: Int) -> Text { board([shift("09:00", "17:00", day: 2)], cycle_days) }
@@ -39,7 +38,7 @@ test "the ranking warns of a short night too" {
 
 fn at_the_pub(ending: Str) -> Text {
   pub_nights = `{"name": "the pub", "weekdays": ["fri", "sat"], "from": "19:00", ` + ending + "}"
-  seeker(fixed_travel(30), [`"commitments": [` + pub_nights + "]"])
+  seeker(fixed_travel(30), [commitments([pub_nights])])
 }
 
 test "ten minutes off fixed sleep make a night short, each time in the combined cycle" {

@@ -4,23 +4,21 @@ import ./posting { Posting, Rota, Shift }
 import ./timeline { Hours }
 import ./verdict { Verdict, assess }
 import ./written_case { draw_case }
-import ./written_examples { board, by_bus, explained, fixed_travel, seeker, shift }
+import ./written_examples {
+  board, commitments, daily_buses, fixed_travel, outcome, route, seeker, shift, weekly,
+}
+
+fn by_bus(there: Str, back: [Text]) -> Text {
+  route(daily_buses([there], ride_minutes: 30), daily_buses(back, ride_minutes: 30))
+}
 
 fn one_bus_each_way(more: [Text] = []) -> Text { seeker(by_bus("08:20", ["17:10"]), more) }
 
 fn staying(minutes: Int) -> Text { "\"longest_stay\": {minutes}" }
 
-// Gives the headline of `explain`, and its lines about shifts.
-fn outcome(seeker_json: Str, shifts: [Text]) -> List<Text> {
-  explained(seeker_json, board(shifts)).filter(
-    line => line.starts_with("Job")
-      or (line.contains("  ") and not line.ends_with("kept for sleep"))
-  )
-}
-
 test "a double shift needs no bus between its halves" {
   person = each(one_bus_each_way(), one_bus_each_way([staying(0)]))
-  expect outcome(person, [shift("09:00", "13:00"), shift("13:00", "17:00")]) == [
+  expect outcome(person, board([shift("09:00", "13:00"), shift("13:00", "17:00")])) == [
     "Job (job): 8.00 paid hours a week",
     "Mon 2027-01-11 09:00-13:00  required shift, leaving at 08:20 and staying on site",
     "Mon 2027-01-11 13:00-17:00  required shift, already on site and home at 17:40",
@@ -29,7 +27,7 @@ test "a double shift needs no bus between its halves" {
 
 test "overtime straight after a shift needs no bus there" {
   shifts: List<Text> = [shift("09:00", "17:00"), shift("17:00", "19:00", is_optional: true)]
-  expect outcome(seeker(by_bus("08:20", ["17:10", "19:10"])), shifts) == [
+  expect outcome(seeker(by_bus("08:20", ["17:10", "19:10"])), board(shifts)) == [
     "Job (job): 10.00 paid hours a week, 2.00 of them optional",
     "Mon 2027-01-11 09:00-17:00  required shift, leaving at 08:20 and staying on site",
     "Mon 2027-01-11 17:00-19:00  optional shift, already on site and home at 19:40",
@@ -37,26 +35,28 @@ test "overtime straight after a shift needs no bus there" {
 }
 
 test "the seeker waits two hours between shifts, unless they say otherwise" {
-  expect outcome(one_bus_each_way(), [shift("09:00", "13:00"), shift("15:00", "17:00")])[0]
+  expect outcome(one_bus_each_way(), board([shift("09:00", "13:00"), shift("15:00", "17:00")]))[0]
     == "Job (job): 6.00 paid hours a week"
 
   shifts: List<Text> = [shift("09:00", "13:00"), shift("15:01", "17:00")]
-  [headline, first, second] = outcome(one_bus_each_way(), shifts) else panic("each has one reason")
+  [headline, first, second] =
+    outcome(one_bus_each_way(), board(shifts)) else panic("each has one reason")
   expect headline == "Job (job): clashes on 2 of 2 required shifts"
   expect first.starts_with("Mon 2027-01-11 09:00-13:00  no bus home")
   expect second.starts_with("Mon 2027-01-11 15:01-17:00  no bus there")
-  expect outcome(one_bus_each_way([staying(121)]), shifts)[0] == "Job (job): 5.98 paid hours a week"
+  expect outcome(one_bus_each_way([staying(121)]), board(shifts))[0]
+    == "Job (job): 5.98 paid hours a week"
 }
 
 test "a stay can't take time from a commitment that the seeker could go home for" {
-  school: Text = `"commitments": [{"name": "the school run", "weekdays": ["mon"], "from": "13:15", "to": "13:45"}]`
+  school = commitments([weekly("the school run", ["mon"], "13:15", "13:45")])
   shifts: List<Text> = [shift("09:00", "13:00"), shift("14:00", "17:00")]
-  expect outcome(one_bus_each_way([school]), shifts) == [
+  expect outcome(one_bus_each_way([school]), board(shifts)) == [
     "Job (job): clashes on 2 of 2 required shifts",
     "Mon 2027-01-11 09:00-13:00  overlaps the school run: you'd be away for 30 min of Mon 13:15-13:45",
     "Mon 2027-01-11 14:00-17:00  overlaps the school run: you'd be away for 30 min of Mon 13:15-13:45",
   ]
-  expect outcome(seeker(fixed_travel(15), [school]), shifts) == [
+  expect outcome(seeker(fixed_travel(15), [school]), board(shifts)) == [
     "Job (job): 7.00 paid hours a week",
     "Mon 2027-01-11 09:00-13:00  required shift, leaving at 08:45 and home at 13:15",
     "Mon 2027-01-11 14:00-17:00  required shift, leaving at 13:45 and home at 17:15",
@@ -65,7 +65,7 @@ test "a stay can't take time from a commitment that the seeker could go home for
 
 test "a stay can't take time from sleep" {
   shifts: List<Text> = [shift("15:00", "22:00"), shift("08:00", "12:00", day: 2)]
-  expect outcome(seeker(by_bus("14:20", ["12:10"]), [staying(600)]), shifts) == [
+  expect outcome(seeker(by_bus("14:20", ["12:10"]), [staying(600)]), board(shifts)) == [
     "Job (job): clashes on 2 of 2 required shifts",
     "Mon 2027-01-11 15:00-22:00  too little sleep: at most 0 min unbroken in Mon 23:00-Tue 07:00",
     "Tue 2027-01-12 08:00-12:00  too little sleep: at most 0 min unbroken in Mon 23:00-Tue 07:00",
@@ -75,18 +75,18 @@ test "a stay can't take time from sleep" {
 test "an optional shift saves no other shift a journey" {
   overtime = shift("17:00", "19:00", is_optional: true)
   both: List<Text> = [shift("09:00", "17:00", is_optional: true), overtime]
-  expect outcome(seeker(by_bus("08:20", ["17:10", "19:10"])), both)[0]
+  expect outcome(seeker(by_bus("08:20", ["17:10", "19:10"])), board(both))[0]
     == "Job (job): 8.00 paid hours a week, 8.00 of them optional"
-  expect outcome(seeker(by_bus("08:20", ["19:10"])), [shift("09:00", "17:00"), overtime])[1]
+  expect outcome(seeker(by_bus("08:20", ["19:10"])), board([shift("09:00", "17:00"), overtime]))[1]
     .contains("no bus home")
 }
 
 test "a stay can cross midnight, but not into the rota's next turn" {
   person = seeker(by_bus("19:20", ["04:10"]), sleep: `{"from": "08:00", "to": "16:00"}`)
-  expect outcome(person, [shift("20:00", "00:00"), shift("00:00", "04:00", day: 2)])[0]
+  expect outcome(person, board([shift("20:00", "00:00"), shift("00:00", "04:00", day: 2)]))[0]
     == "Job (job): 8.00 paid hours a week"
 
-  lines = outcome(person, [shift("20:00", "00:00", day: 7), shift("00:00", "04:00")])
+  lines = outcome(person, board([shift("20:00", "00:00", day: 7), shift("00:00", "04:00")]))
   [headline, first, last] = lines else panic("each has one reason")
   expect headline == "Job (job): clashes on 2 of 2 required shifts"
   expect first.starts_with("Mon 2027-01-11 00:00-04:00  no bus there")
@@ -94,23 +94,23 @@ test "a stay can cross midnight, but not into the rota's next turn" {
 }
 
 test "both shifts show a stay that replaces only one's journey" {
-  route = each(
+  travel = each(
     `{"there": {"minutes": 90}, "back": {"minutes": 0}}`,
     `{"there": {"minutes": 0}, "back": {"minutes": 90}}`,
   )
-  lines = outcome(seeker(route), [shift("09:00", "13:00"), shift("14:00", "17:00")])
+  lines = outcome(seeker(travel), board([shift("09:00", "13:00"), shift("14:00", "17:00")]))
   expect lines[1].ends_with("staying on site") and lines[2].contains("already on site")
 }
 
 test "a stay lasts until the required shift, past an optional one that has a bus home" {
-  route = `{"there": {"minutes": 10}, "back": {"bus": {"longest_journey": 15, "services": [`
+  travel = `{"there": {"minutes": 10}, "back": {"bus": {"longest_journey": 15, "services": [`
     + `{"weekdays": ["mon"], "ride_minutes": 10, "departures": ["14:00", "17:00"]}]}}}`
   shifts: List<Text> = [
     shift("15:00", "17:00"),
     shift("13:30", "14:00", is_optional: true),
     shift("09:00", "13:00"),
   ]
-  expect outcome(seeker(route), shifts)[1..] == [
+  expect outcome(seeker(travel), board(shifts))[1..] == [
     "Mon 2027-01-11 09:00-13:00  required shift, leaving at 08:50 and staying on site",
     "Mon 2027-01-11 13:30-14:00  optional shift, already on site and staying on site",
     "Mon 2027-01-11 15:00-17:00  required shift, already on site and home at 17:10",

@@ -2,59 +2,44 @@
 import ./examples { job, required, seeker_with, span }
 import ./travel { Route, Timetable }
 import ./verdict { assess }
-import ./written_examples { board, explained, ranked, seeker, shift }
-
-fn buses(departures: [Text], walk: Int? = 50, longest_journey: Int = 120) -> Text {
-  offer = walk.map(minutes => "\"walk_all_the_way\": {minutes}, ") else ""
-  "\{\"bus\": \{{offer}\"longest_journey\": {longest_journey}, "
-    + `"services": [{"weekdays": ["mon", "tue", "wed", "thu", "fri", "sat", "sun"], `
-    + `"ride_minutes": 20, "departures": ["`
-    + departures.join(`", "`)
-    + `"]}]}}`
+import ./written_examples {
+  board, commitments, daily_buses, explained, movable_sleep, outcome, ranked, route, seeker, shift,
+  weekly,
 }
 
 const to_work: List<Text> = ["08:30", "13:30"]
 const to_home: List<Text> = ["17:10", "21:50"]
 
 fn walker(
-  there: Text = buses(to_work),
-  back: Text = buses(to_home),
+  there: Text = daily_buses(to_work, walk: 50),
+  back: Text = daily_buses(to_home, walk: 50),
   more: [Text] = [],
-  sleep: Str = `{"from": "22:00", "to": "08:00", "unbroken_minutes": 420}`,
+  sleep: Str = movable_sleep,
 ) -> Text {
-  seeker("\{\"there\": {there}, \"back\": {back}}", more, sleep)
+  seeker(route(there, back), more, sleep)
 }
 
-const children: Text =
-  `"commitments": [{"name": "the children", "weekdays": ["mon"], "from": "22:45", "to": "23:30"}]`
-
-// Gives the lines of `explain` about pay, walks, shifts and clashes.
-fn outcome(seeker_json: Str, shifts: [Text]) -> List<Text> {
-  explained(seeker_json, board(shifts)).filter(
-    line => not ["Start on", "This repeats", "In the", "kept for sleep"].any(
-      words => line.contains(words)
-    )
-  )
-}
+const children: Text = commitments([weekly("the children", ["mon"], "22:45", "23:30")])
 
 test "the seeker walks home after the last bus, but only if they offer to" {
   shifts: List<Text> = [shift("14:00", "22:00"), shift("14:00", "22:00", day: 2)]
-  expect outcome(walker(), shifts) == [
+  expect outcome(walker(), board(shifts)) == [
     "Job (job): 16.00 paid hours a week",
     "You'd walk all the way on 2 journeys in 7 days.",
     "Mon 2027-01-11 14:00-22:00  required shift, leaving at 13:30 and home at 22:50 on foot",
     "Tue 2027-01-12 14:00-22:00  required shift, leaving at 13:30 and home at 22:50 on foot",
   ]
 
-  rider = walker(buses(to_work, none), buses(to_home, none))
-  [headline, first, second] = outcome(rider, shifts) else panic("each has one reason")
+  rider = walker(daily_buses(to_work), daily_buses(to_home))
+  [headline, first, second] = outcome(rider, board(shifts)) else panic("each has one reason")
   expect headline == "Job (job): clashes on 2 of 2 required shifts"
   expect first.contains("no bus home") and second.contains("no bus home")
 }
 
 test "a shift that has buses needs no walk, even a quicker one" {
   walk = each(50, 1)
-  expect outcome(walker(buses(to_work, walk), buses(to_home, walk)), [shift("09:00", "17:00")]) == [
+  person = walker(daily_buses(to_work, walk), daily_buses(to_home, walk))
+  expect outcome(person, board([shift("09:00", "17:00")])) == [
     "Job (job): 8.00 paid hours a week",
     "Mon 2027-01-11 09:00-17:00  required shift, leaving at 08:30 and home at 17:30",
   ]
@@ -62,8 +47,11 @@ test "a shift that has buses needs no walk, even a quicker one" {
 
 test "both ways can be walked, whatever the longest journey is" {
   longest = each(120, 30)
-  person = walker(buses(to_work, 50, longest), buses(to_home, 50, longest))
-  expect outcome(person, [shift("07:00", "11:00")]) == [
+  person = walker(
+    daily_buses(to_work, walk: 50, longest_journey: longest),
+    daily_buses(to_home, walk: 50, longest_journey: longest),
+  )
+  expect outcome(person, board([shift("07:00", "11:00")])) == [
     "Job (job): 4.00 paid hours a week",
     "You'd walk all the way on 2 journeys in 7 days.",
     "Mon 2027-01-11 07:00-11:00  required shift, leaving at 06:10 on foot and home at 11:50 on foot",
@@ -71,17 +59,18 @@ test "both ways can be walked, whatever the longest journey is" {
 }
 
 test "a walk home is no way to get there" {
-  [_, reason] =
-    outcome(walker(buses(to_work, none)), [shift("07:00", "11:00")]) else panic("it has one reason")
+  [_, reason] = outcome(walker(daily_buses(to_work)), board([shift("07:00", "11:00")]))
+    else panic("it has one reason")
   expect reason.starts_with("Mon 2027-01-11 07:00-11:00  no bus there")
 }
 
 test "a walk can't take a minute from a commitment" {
-  expect outcome(walker(more: [children]), [shift("14:00", "22:00")]) == [
+  expect outcome(walker(more: [children]), board([shift("14:00", "22:00")])) == [
     "Job (job): clashes on 1 of 1 required shift",
     "Mon 2027-01-11 14:00-22:00  overlaps the children: you'd be away for 5 min of Mon 22:45-23:30",
   ]
-  expect outcome(walker(back: buses(to_home, 45), more: [children]), [shift("14:00", "22:00")]) == [
+  person = walker(back: daily_buses(to_home, walk: 45), more: [children])
+  expect outcome(person, board([shift("14:00", "22:00")])) == [
     "Job (job): 8.00 paid hours a week",
     "You'd walk all the way on 1 journey in 7 days.",
     "Mon 2027-01-11 14:00-22:00  required shift, leaving at 13:30 and home at 22:45 on foot",
@@ -89,19 +78,20 @@ test "a walk can't take a minute from a commitment" {
 }
 
 test "a walk can't take a minute from sleep" {
-  expect outcome(walker(sleep: `{"from": "22:30", "to": "06:30"}`), [shift("14:00", "22:00")]) == [
+  person = walker(sleep: `{"from": "22:30", "to": "06:30"}`)
+  expect outcome(person, board([shift("14:00", "22:00")])) == [
     "Job (job): clashes on 1 of 1 required shift",
     "Mon 2027-01-11 14:00-22:00  too little sleep: at most 7 h 40 min unbroken in Mon 22:30-Tue 06:30",
   ]
 }
 
 test "a stay replaces a walk that would take longer" {
-  expect outcome(walker(), [shift("09:00", "12:00"), shift("12:40", "17:00")]) == [
+  expect outcome(walker(), board([shift("09:00", "12:00"), shift("12:40", "17:00")])) == [
     "Job (job): 7.33 paid hours a week",
     "Mon 2027-01-11 09:00-12:00  required shift, leaving at 08:30 and staying on site",
     "Mon 2027-01-11 12:40-17:00  required shift, already on site and home at 17:30",
   ]
-  expect outcome(walker(), [shift("09:00", "12:00"), shift("14:00", "17:00")]) == [
+  expect outcome(walker(), board([shift("09:00", "12:00"), shift("14:00", "17:00")])) == [
     "Job (job): 6.00 paid hours a week",
     "You'd walk all the way on 1 journey in 7 days.",
     "Mon 2027-01-11 09:00-12:00  required shift, leaving at 08:30 and home at 12:50 on foot",
@@ -112,13 +102,13 @@ test "a stay replaces a walk that would take longer" {
 test "an optional shift can have a walk, which isn't work" {
   limit: Text = `"longest_week": 960`
   shifts: List<Text> = [shift("09:00", "17:00"), shift("14:00", "22:00", day: 3, is_optional: true)]
-  expect outcome(walker(more: [limit]), shifts) == [
+  expect outcome(walker(more: [limit]), board(shifts)) == [
     "Job (job): 16.00 paid hours a week, 8.00 of them optional",
     "You'd walk all the way on 1 journey in 7 days.",
     "Mon 2027-01-11 09:00-17:00  required shift, leaving at 08:30 and home at 17:30",
     "Wed 2027-01-13 14:00-22:00  optional shift, leaving at 13:30 and home at 22:50 on foot",
   ]
-  expect outcome(walker(buses(to_work, none), buses(to_home, none), [limit]), shifts)[0]
+  expect outcome(walker(daily_buses(to_work), daily_buses(to_home), [limit]), board(shifts))[0]
     == "Job (job): 8.00 paid hours a week"
 }
 
@@ -139,18 +129,19 @@ test "both commands count the walks of the combined cycle, after any line about 
 }
 
 test "walks that leave no time to get home aren't made, or counted" {
-  expect outcome(walker(), [shift("09:00", "11:00"), shift("12:39", "17:00")]) == [
+  expect outcome(walker(), board([shift("09:00", "11:00"), shift("12:39", "17:00")])) == [
     "Job (job): 6.35 paid hours a week",
     "Mon 2027-01-11 09:00-11:00  required shift, leaving at 08:30 and staying on site",
     "Mon 2027-01-11 12:39-17:00  required shift, already on site and home at 17:30",
   ]
-  expect outcome(walker(), [shift("09:00", "11:00"), shift("12:40", "17:00")])[1]
+  expect outcome(walker(), board([shift("09:00", "11:00"), shift("12:40", "17:00")]))[1]
     == "You'd walk all the way on 2 journeys in 7 days."
 }
 
 test "a walk that's only made the first time is shown and counted" {
   person = walker(sleep: `{"from": "09:00", "to": "13:00"}`)
-  expect outcome(person, [shift("00:00", "04:00"), shift("14:00", "00:00", day: 7)])[1..] == [
+  rota = board([shift("00:00", "04:00"), shift("14:00", "00:00", day: 7)])
+  expect outcome(person, rota)[1..] == [
     "You'd walk all the way on 2 journeys in 7 days.",
     "Mon 2027-01-11 00:00-04:00  required shift, already on site (the first time, leaving at 23:10 on foot) and home at 04:50 on foot",
     "Sun 2027-01-17 14:00-00:00  required shift, leaving at 13:30 and staying on site",
@@ -166,12 +157,15 @@ test "a caller can offer a walk, and tell which journeys are walks" {
 }
 
 test "a later bus home, or a longer journey, doesn't take away a walk that makes the job fit" {
-  back = each(buses(to_home + ["23:00"], 45), buses(to_home, 45, 1440))
+  back = each(
+    daily_buses(to_home + ["23:00"], walk: 45),
+    daily_buses(to_home, walk: 45, longest_journey: 1440),
+  )
   person = each(
     walker(back: back, more: [children]),
     walker(back: back, sleep: `{"from": "23:00", "to": "07:00"}`),
   )
-  expect outcome(person, [shift("14:00", "22:00")]) == [
+  expect outcome(person, board([shift("14:00", "22:00")])) == [
     "Job (job): 8.00 paid hours a week",
     "You'd walk all the way on 1 journey in 7 days.",
     "Mon 2027-01-11 14:00-22:00  required shift, leaving at 13:30 and home at 22:45 on foot",
@@ -179,47 +173,42 @@ test "a later bus home, or a longer journey, doesn't take away a walk that makes
 }
 
 test "an earlier bus to work doesn't take away a walk that makes the job fit" {
-  person = walker(buses(to_work + ["05:30"]), sleep: `{"from": "22:00", "to": "06:00"}`)
-  expect outcome(person, [shift("07:00", "17:00")])[2]
+  person =
+    walker(daily_buses(to_work + ["05:30"], walk: 50), sleep: `{"from": "22:00", "to": "06:00"}`)
+  expect outcome(person, board([shift("07:00", "17:00")]))[2]
     == "Mon 2027-01-11 07:00-17:00  required shift, leaving at 06:10 on foot and home at 17:30"
 }
 
 test "a slow bus is taken if the job fits with it, but a clash goes by the quicker walk" {
-  person = walker(back: buses(to_home + ["23:00"]), more: [children])
-  expect outcome(person, [shift("14:00", "22:00", day: 2)]) == [
+  person = walker(back: daily_buses(to_home + ["23:00"], walk: 50), more: [children])
+  expect outcome(person, board([shift("14:00", "22:00", day: 2)])) == [
     "Job (job): 8.00 paid hours a week",
     "Tue 2027-01-12 14:00-22:00  required shift, leaving at 13:30 and home at 23:20",
   ]
-  expect outcome(person, [shift("14:00", "22:00")])[1]
+  expect outcome(person, board([shift("14:00", "22:00")]))[1]
     .ends_with("you'd be away for 5 min of Mon 22:45-23:30")
 }
 
 test "a bus that's as quick as the walk is always taken" {
-  person = walker(buses(to_work, 30), buses(to_home + ["23:00"], 45), [children])
-  expect outcome(person, [shift("14:00", "22:00")])[2]
+  person =
+    walker(daily_buses(to_work, walk: 30), daily_buses(to_home + ["23:00"], walk: 45), [children])
+  expect outcome(person, board([shift("14:00", "22:00")]))[2]
     .ends_with("leaving at 13:30 and home at 22:45 on foot")
 }
 
-fn weekly(name: Str, weekdays: [Text], from: Str, to: Str) -> Text {
-  days = weekdays.join(`", "`)
-  "\{\"name\": \"{name}\", \"weekdays\": [\"{days}\"], \"from\": \"{from}\", \"to\": \"{to}\"}"
-}
-
-fn commitments(entries: [Text]) -> Text { "\"commitments\": [{entries.join(", ")}]" }
-
 test "a walk home that outlasts the gap to the next shift is only away for that gap" {
-  there = buses(["08:30", "14:00"], none)
-  back = buses(["15:40"], 240)
+  there = daily_buses(["08:30", "14:00"])
+  back = daily_buses(["15:40"], walk: 240)
   shifts: List<Text> = [shift("09:00", "12:15"), shift("14:30", "15:30")]
   afterward = commitments([weekly("pickup", ["mon"], "16:00", "18:00")])
-  expect outcome(walker(there, back, [afterward]), shifts) == [
+  expect outcome(walker(there, back, [afterward]), board(shifts)) == [
     "Job (job): 4.25 paid hours a week",
     "Mon 2027-01-11 09:00-12:15  required shift, leaving at 08:30 and staying on site",
     "Mon 2027-01-11 14:30-15:30  required shift, already on site and home at 16:00",
   ]
 
   between = commitments([weekly("pickup", ["mon"], "13:00", "13:30")])
-  expect outcome(walker(there, back, [between]), shifts) == [
+  expect outcome(walker(there, back, [between]), board(shifts)) == [
     "Job (job): clashes on 1 of 2 required shifts",
     "Mon 2027-01-11 09:00-12:15  overlaps pickup: you'd be away for 30 min of Mon 13:00-13:30",
   ]
@@ -227,8 +216,8 @@ test "a walk home that outlasts the gap to the next shift is only away for that 
 
 test "a walk to work that outlasts the gap since the last shift is only away for that gap" {
   school = commitments([weekly("school run", ["mon"], "08:00", "08:30")])
-  person = walker(buses(["08:30"], 240), buses(["10:10", "15:40"], none), [school])
-  expect outcome(person, [shift("09:00", "10:00"), shift("12:15", "15:30")]) == [
+  person = walker(daily_buses(["08:30"], walk: 240), daily_buses(["10:10", "15:40"]), [school])
+  expect outcome(person, board([shift("09:00", "10:00"), shift("12:15", "15:30")])) == [
     "Job (job): 4.25 paid hours a week",
     "Mon 2027-01-11 09:00-10:00  required shift, leaving at 08:30 and staying on site",
     "Mon 2027-01-11 12:15-15:30  required shift, already on site and home at 16:00",
@@ -245,9 +234,9 @@ fn five_lates(are_optional: Bool = false) -> List<Text> {
 }
 
 test "a slow bus home costs no optional hours, and is still taken on the day that it does no harm" {
-  person =
-    walker(buses(["13:30"], none), buses(["23:00"], 45), [commitments([kids(working_week[1..])])])
-  lines = outcome(person, five_lates(are_optional: true))
+  busy = commitments([kids(working_week[1..])])
+  person = walker(daily_buses(["13:30"]), daily_buses(["23:00"], walk: 45), [busy])
+  lines = outcome(person, board(five_lates(are_optional: true)))
   expect lines[..3] == [
     "Job (job): 40.00 paid hours a week, 32.00 of them optional",
     "You'd walk all the way on 4 journeys in 7 days.",
@@ -258,20 +247,21 @@ test "a slow bus home costs no optional hours, and is still taken on the day tha
 
 test "a miss has no clash that walking would avoid" {
   busy = commitments([kids(working_week), weekly("dentist", ["mon"], "15:00", "16:00")])
-  expect outcome(walker(buses(["13:30"], none), buses(["23:00"], 45), [busy]), five_lates()) == [
+  person = walker(daily_buses(["13:30"]), daily_buses(["23:00"], walk: 45), [busy])
+  expect outcome(person, board(five_lates())) == [
     "Job (job): clashes on 1 of 5 required shifts",
     "Mon 2027-01-11 14:00-22:00  overlaps dentist: you'd be away for 1 h of Mon 15:00-16:00",
   ]
 }
 
 test "one walk that's needed leaves the other journeys by bus" {
-  there = buses(["13:10"], 45)
-  back = buses(["22:30"], 45)
-  riding = outcome(walker(there, back), five_lates())
+  there = daily_buses(["13:10"], walk: 45)
+  back = daily_buses(["22:30"], walk: 45)
+  riding = outcome(walker(there, back), board(five_lates()))
   expect riding[0] == "Job (job): 40.00 paid hours a week" and riding.size == 6
   expect riding[1..].all(line => line.ends_with("leaving at 13:10 and home at 22:50"))
 
-  lines = outcome(walker(there, back, [commitments([kids(["mon"])])]), five_lates())
+  lines = outcome(walker(there, back, [commitments([kids(["mon"])])]), board(five_lates()))
   expect lines[..3] == [
     "Job (job): 40.00 paid hours a week",
     "You'd walk all the way on 1 journey in 7 days.",
@@ -281,7 +271,8 @@ test "one walk that's needed leaves the other journeys by bus" {
 }
 
 test "of two buses that squeeze one night, only one is given up, and the sleep moves to suit" {
-  person = walker(buses(["06:00", "13:30"], 45), buses(["12:10", "22:50"], 45))
+  person =
+    walker(daily_buses(["06:00", "13:30"], walk: 45), daily_buses(["12:10", "22:50"], walk: 45))
   expect explained(person, board([shift("14:00", "22:00"), shift("07:00", "12:00", day: 2)]))[..7]
     == [
       "Job (job): 13.00 paid hours a week",
@@ -295,7 +286,8 @@ test "of two buses that squeeze one night, only one is given up, and the sleep m
 }
 
 test "of two buses that squeeze the night between two cycles, only one is given up" {
-  person = walker(buses(["06:00", "13:30"], 45), buses(["12:10", "22:50"], 45))
+  person =
+    walker(daily_buses(["06:00", "13:30"], walk: 45), daily_buses(["12:10", "22:50"], walk: 45))
   lines = explained(person, board([shift("14:00", "22:00", day: 7), shift("07:00", "12:00")]))
   expect lines[2] == "You'd walk all the way on 1 journey in 7 days."
   expect lines[4]
@@ -307,21 +299,24 @@ test "of two buses that squeeze the night between two cycles, only one is given 
 }
 
 test "a bus home that's never caught doesn't cost the seeker the next morning's" {
-  person = walker(buses(["05:15", "17:40"], 5), buses(["12:00", "22:00"], 5))
+  person =
+    walker(daily_buses(["05:15", "17:40"], walk: 5), daily_buses(["12:00", "22:00"], walk: 5))
   overtime = shift("22:00", "22:05", is_optional: true)
-  expect outcome(person, [shift("18:00", "22:00"), overtime, shift("05:40", "12:00", day: 2)])[2..]
-    == [
-      "Mon 2027-01-11 18:00-22:00  required shift, leaving at 17:40 and staying on site",
-      "Mon 2027-01-11 22:00-22:05  optional shift, already on site and home at 22:10 on foot",
-      "Tue 2027-01-12 05:40-12:00  required shift, leaving at 05:15 and home at 12:20",
-    ]
+  rota = board([shift("18:00", "22:00"), overtime, shift("05:40", "12:00", day: 2)])
+  expect outcome(person, rota)[2..] == [
+    "Mon 2027-01-11 18:00-22:00  required shift, leaving at 17:40 and staying on site",
+    "Mon 2027-01-11 22:00-22:05  optional shift, already on site and home at 22:10 on foot",
+    "Tue 2027-01-12 05:40-12:00  required shift, leaving at 05:15 and home at 12:20",
+  ]
 }
 
 test "a stay replaces a bus that outlasts the gap, unless the seeker has to walk home for something" {
   shifts: List<Text> = [shift("09:00", "12:00"), shift("14:00", "17:00")]
-  back = buses(to_home, 50, 400)
-  expect outcome(walker(back: back), shifts)[1].ends_with("leaving at 08:30 and staying on site")
+  back = daily_buses(to_home, walk: 50, longest_journey: 400)
+  expect outcome(walker(back: back), board(shifts))[1]
+    .ends_with("leaving at 08:30 and staying on site")
 
   lunch = commitments([weekly("lunch", ["mon"], "13:00", "13:30")])
-  expect outcome(walker(back: back, more: [lunch]), shifts)[2].ends_with("home at 12:50 on foot")
+  expect outcome(walker(back: back, more: [lunch]), board(shifts))[2]
+    .ends_with("home at 12:50 on foot")
 }

@@ -27,10 +27,6 @@ pub fn weekly(name: Str, weekdays: [Text], from: Str, to: Str, is_work: Bool = f
 
 pub fn route(there: Str, back: Str) -> Text { "\{\"there\": {there}, \"back\": {back}}" }
 
-pub fn by_bus(there: Str, back: [Text]) -> Text {
-  route(daily_buses([there], ride_minutes: 30), daily_buses(back, ride_minutes: 30))
-}
-
 // One way of a route. `walk` is the minutes that it takes to walk all the way, if that's offered.
 pub fn daily_buses(
   departures: [Text],
@@ -110,4 +106,9 @@ pub fn ranked(seeker_json: Str, board_json: Str) -> List<Text> {
 pub fn outcome(seeker_json: Str, board_json: Str) -> List<Text> {
   left_out = ["Start on", "This repeats", "In the", "kept for sleep"]
   explained(seeker_json, board_json).filter(line => not left_out.any(words => line.contains(words)))
+}
+
+// Gives the first line of `explain`, without the job's name.
+pub fn headline(seeker_json: Str, board_json: Str) -> Text {
+  explained(seeker_json, board_json)[0].trim_prefix("Job (job): ")
 }
