@@ -1,48 +1,10 @@
 // Checks that a fit pays the most that could be kept up for ever, over the fewest cycles that do.
-import ./dice { Dice }
-import ./drawn_limits { limited }
-import ./drawn_walks { walking }
-import ./examples { busy, job, monday, seeker_with, fixed_route }
+import ./draw { draw_daily_bank }
+import ./examples { monday }
 import ./model { Model }
 import ./plan { Plan }
 import ./posting { Posting, Rota, Shift }
-import ./seeker { DayLimit, Sleep }
-import ./timeline { Hours, Span }
 import ./verdict { Verdict, assess }
-
-// The same shifts are on offer nearly every day, so that each choice bears on the next. A required
-// shift is in mid-week, where no stay could reach another turn of the rota.
-fn draw_daily_bank(seed: Int, days: Int, shifts_a_day: Int) -> Model {
-  var dice = Dice.new(seed), shifts = List<Shift>()
-  has_gaps = dice.below(4) == 0
-  for _ in 0..shifts_a_day {
-    hours = Hours { start: dice.minutes(0, 1439), minutes: dice.minutes(780 / shifts_a_day, 1140) }
-    for day in 0..days {
-      if not has_gaps or dice.below(20) > 0 {
-        shifts.push(Shift { day, hours, is_required: false })
-      }
-    }
-  }
-
-  if dice.below(6) == 0 { shifts.push(Shift { day: 3, hours: dice.hours(120) }) }
-  window = Hours { start: dice.minutes(0, 1439), minutes: dice.minutes(600, 1440) }
-  sleep = Sleep { window, minutes: dice.minutes(360, 600) }
-  var seeker = seeker_with([], fixed_route(dice.minutes(0, 90)), sleep)
-  if dice.below(4) == 0 {
-    start = monday * 1440 + dice.minutes(0, 14 * 1440)
-    seeker.commitments.push(busy("busy", Span { start, end: start + dice.length(120) }, days))
-  }
-
-  if dice.below(4) == 0 { seeker = walking(seeker, seed) }
-  limits = dice.below(3)
-  if limits == 1 {
-    // A long rest makes the shifts drift round the clock, which can take many weeks.
-    seeker.longest_day = DayLimit { minutes: 1140, shortest_rest: dice.minutes(840, 1440) }
-  }
-
-  model = Model.new(seeker, job(days, shifts))
-  if limits == 2 { limited(model, seed, 7 * 1440) } else { model }
-}
 
 fn written_out(posting: Posting, times: Int) -> Posting {
   Rota { cycle_days, shifts } = posting.rota

@@ -1,8 +1,8 @@
 // Follows generated cases from their JSON to the printed report. The model checks each verdict,
 // and is given what the JSON was meant to say, never what was read from it.
 import time
-import ./drawn_walks { walking }
-import ./model { Model, draw_split_shifts }
+import ./draw { draw_split_shifts, walking }
+import ./model { Model }
 import ./plan { Plan }
 import ./postings_json { read_postings }
 import ./ranking { rank }

@@ -1,16 +1,15 @@
 // Compares `assess` with a slow model, which paints each minute on a calendar that wraps around,
 // and tries every starting week and every set of optional shifts. It calls none of the library's
 // logic.
-import ./dice { Dice }
-import ./examples { date, job, monday, seeker_with, fixed_route }
+import ./examples { monday }
 import ./night { ShortNight }
 import ./placement { Obstacle, Trip }
 import ./plan { Plan }
 import ./posting { Posting, Shift }
 import ./seeker { Commitment, DayLimit, Seeker, Sleep }
-import ./timeline { Hours, Repeating, Span }
+import ./timeline { Repeating, Span }
 import ./travel { Bus, Leg, NearestBuses, Route, Timetable }
-import ./verdict { Fit, Miss, Verdict, assess }
+import ./verdict { Fit, Miss, Verdict }
 import ./workload { LongDay, LongWeek }
 
 data Worked {
@@ -40,7 +39,7 @@ pub fn Model.new(seeker: Seeker, posting: Posting) -> Model {
   Model { seeker, route, posting, days }
 }
 
-fn paint(edit calendar: List<u8>, from: Int, to: Int) {
+pub fn paint(edit calendar: List<u8>, from: Int, to: Int) {
   for at in from..to { calendar[at.floor_mod(calendar.size)] += 1 }
 }
 
@@ -48,7 +47,7 @@ fn erase(edit calendar: List<u8>, from: Int, to: Int) {
   for at in from..to { calendar[at.floor_mod(calendar.size)] -= 1 }
 }
 
-fn is_blank(calendar: [u8], from: Int, to: Int) -> Bool {
+pub fn is_blank(calendar: [u8], from: Int, to: Int) -> Bool {
   for at in from..to {
     if calendar[at.floor_mod(calendar.size)] > 0 { return false }
   }
@@ -384,69 +383,6 @@ fn Model.distinct_weeks(self) -> Int {
   }
 }
 
-fn Dice.leg(edit self) -> Leg {
-  if @below(2) == 0 { return :anytime(@travel_minutes()) }
-  var buses = List<Bus>()
-  for _ in 0..@one_of([0, 1, 20, 150, 150, 150, 150, 150, 150, 150]) {
-    buses.push(Bus { departs: @minutes(0, 7 * 1440 - 1), ride: @minutes(30, 90) })
-  }
-
-  :by_bus(Timetable {
-    buses,
-    walk_to_stop: @minutes(0, 30),
-    walk_from_stop: @minutes(0, 30),
-    longest_journey: @minutes(90, 390),
-  })
-}
-
-fn Dice.seeker(edit self) -> Seeker {
-  var commitments = List<Commitment>()
-  for number in 0..@below(5) {
-    start = monday * 1440 + @minutes(0, 28 * 1440)
-    span = Span { start, end: start + @nudge(@one_of([30, 120, 480, 3000])) }
-    times = Repeating { span, cycle_days: @one_of([2, 4, 7, 14, 14, 28]) }
-    commitments.push(Commitment { name: "busy {number}", times, allows_sleep: @below(4) == 0 })
-  }
-
-  window = @hours(1440)
-  route = Route { there: @leg(), back: @leg() }
-  Seeker {
-    sleep: Sleep { window, minutes: @length(window.minutes) },
-    commitments,
-    routes: Map.of_pairs([("site", route)]),
-    longest_stay: @stay_minutes(),
-  }
-}
-
-// The shifts are bunched on two days, so that they often compete.
-fn Dice.posting(edit self) -> Posting {
-  days = @one_of([4, 7, 8, 14, 14, 21, 28, 28])
-  first_day = if @below(4) == 0 { days - 1 } else { @below(days) }
-  var shifts = List<Shift>(), required = List.filled(days * 1440, u8(0))
-  for _ in 0..=@below(if days % 14 == 0 { 5 } else if days % 7 == 0 { 2 } else { 1 }) {
-    day = (first_day + @below(2)) % days
-    hours = @hours(@one_of([480, 480, 1440]))
-    start = day * 1440 + hours.start
-    is_required = @below(3) == 0 and is_blank(required, start, start + hours.minutes)
-    if is_required { paint(edit required, start, start + hours.minutes) }
-    shifts.push(Shift {
-      day,
-      hours,
-      unpaid_minutes: @minutes(0, min(30, hours.minutes)),
-      is_required,
-    })
-  }
-
-  earliest = @below(14)
-  latest_start = if @below(3) == 0 {
-    some(date(earliest + @one_of([0, 6, 7, 8, 13, 14, 20, 21])))
-  } else {
-    none
-  }
-
-  Posting { ..job(days, shifts), earliest_start: date(earliest), latest_start }
-}
-
 // Lists each required shift that can't be worked, with what's in its way. Those of one day stay in
 // the posting's order.
 fn Model.clashes(self, edit diary: Diary, start: Int) -> List<(Worked, List<Obstacle>)> {
@@ -656,70 +592,4 @@ pub fn Model.check_sleeps(self, plan: Plan, stretches: [Span]) {
     expect is_blank(diary.away, sleep.start, sleep.end)
     expect sleep.end - sleep.start == @seeker.sleep.minutes
   }
-}
-
-pub fn draw_model(seed: Int) -> Model {
-  var dice = Dice.new(seed)
-  Model.new(dice.seeker(), dice.posting())
-}
-
-// Returns true if the job fits.
-fn check_against_model(seed: Int) -> Bool {
-  model = draw_model(seed)
-  verdict = assess(model.seeker, model.posting)
-  model.check(verdict)
-  verdict is :fit(_)
-}
-
-test "verdicts, starts, paid hours and clashes are the model's" (seed: u32) {
-  set_time_limit(120s)
-  _ = check_against_model(seed)
-}
-
-test "the model's cases have plenty of both fits and misses" {
-  set_time_limit(120s)
-  fits = List.filled_by(6000, seed => check_against_model(seed)).count(is_fit => is_fit)
-  expect 1200 <= fits <= 4800
-}
-
-// Each shift here can move a sleep that then squeezes the next, so one choice runs through many
-// nights.
-pub fn draw_crowded_week(seed: Int) -> Model {
-  var dice = Dice.new(seed)
-  window = Hours { start: dice.minutes(0, 1439), minutes: dice.minutes(900, 1440) }
-  sleep = Sleep { window, minutes: dice.minutes(420, 660) }
-  shifts = List.filled_by(10, index => Shift {
-    day: index % 7,
-    hours: Hours { start: dice.minutes(0, 1439), minutes: dice.minutes(360, 780) },
-    is_required: index == 0,
-  })
-
-  seeker = seeker_with([], fixed_route(dice.minutes(0, 90)), sleep)
-  posting = Posting { ..job(7, shifts), latest_start: date(0) }
-  Model.new(seeker, posting)
-}
-
-test "a week that's full of optional shifts pays what the model finds" {
-  set_time_limit(120s)
-  for seed in 0..1000 {
-    model = draw_crowded_week(seed)
-    model.check(assess(model.seeker, model.posting))
-  }
-}
-
-// Draws a run of shifts with short gaps between them, which often crosses the end of the rota.
-pub fn draw_split_shifts(seed: Int) -> Model {
-  var dice = Dice.new(seed), shifts = List<Shift>()
-  var start = dice.minutes(5 * 1440, 7 * 1440)
-  for _ in 0..2 + dice.below(4) {
-    hours = Hours { start: start % 1440, minutes: dice.length(180) }
-    shift = Shift { day: start / 1440 % 7, hours, is_required: dice.below(2) == 0 }
-    shifts.insert(dice.below(shifts.size + 1), shift)
-    start += hours.minutes + dice.minutes(0, 150)
-  }
-
-  // The model tries every set of optional shifts, so the combined cycle is kept to a week.
-  var seeker = dice.seeker()
-  seeker.commitments.retain(one => one.times.cycle_days == 7)
-  Model.new(seeker, Posting { ..job(7, shifts), latest_start: date(0) })
 }

@@ -1,6 +1,4 @@
-import ./drawn_limits { limited }
-import ./drawn_walks { walking }
-import ./model { draw_model }
+import ./draw { draw_mixed_case, limited, walking }
 import ./examples { busy, job, optional, required, seeker_with, span }
 import ./posting { Shift }
 import ./timeline { Hours }
@@ -46,7 +44,7 @@ test "misses follow the fits, nearest first, and unchecked jobs come last" {
 test "what's kept for each job on a board doesn't grow with the combined cycle" {
   set_time_limit(120s)
   for seed in 0..100 {
-    model = limited(draw_model(seed), seed, 3000)
+    model = limited(draw_mixed_case(seed), seed, 3000)
     var seeker = walking(model.seeker, seed)
     seeker.commitments.push(busy("birthday", span(0, 18, 20), 365))
     postings = [model.posting]
