@@ -2,6 +2,7 @@
 import ./draw { draw_daily_bank }
 import ./examples { monday }
 import ./model { Model }
+import ./model_checks { check_plan, check_verdict }
 import ./plan { Plan }
 import ./posting { Posting, Rota, Shift }
 import ./verdict { Verdict, assess }
@@ -29,7 +30,7 @@ fn lead(plan: Plan, other: Plan) -> Int {
 // Returns the cycles that the fit is shown over, or 0 for a miss.
 fn check(model: Model) -> Int {
   :fit(fit) = assess(model.seeker, model.posting) else return 0
-  model.over(fit.plan.days / model.days).check_plan(fit)
+  check_plan(model.over(fit.plan.days / model.days), fit)
   for times in 1..=6 {
     longer = written_out(model.posting, times)
     plan = plan_of(assess(model.seeker, longer))
@@ -67,7 +68,7 @@ test "one shift a day pays what the model finds, when it tries every set in a fo
   for seed in 0..150 {
     model = draw_daily_bank(seed, 7, 1)
     verdict = assess(model.seeker, model.posting)
-    model.check(verdict)
+    check_verdict(model, verdict)
     :fit(fit) = verdict else continue
     most = model.over(2).most_paid(monday) else panic("it fits")
     expect fit.plan.paid_minutes() * 14 >= most * fit.plan.days

@@ -4,6 +4,7 @@ import ./draw {
   walking,
 }
 import ./model { Model }
+import ./model_checks { check_verdict }
 import ./seeker { Seeker }
 import ./verdict { Verdict, assess }
 
@@ -15,7 +16,7 @@ fn paid(verdict: Verdict) -> Int? {
 fn check(unlimited: Model, seed: Int, most_in_a_week: Int) -> Text {
   model = limited(unlimited, seed, most_in_a_week)
   verdict = assess(model.seeker, model.posting)
-  model.check(verdict)
+  check_verdict(model, verdict)
   match (paid(assess(unlimited.seeker, model.posting)), paid(verdict)) {
     (some(before), some(after)) => if after < before { "pays less" } else { "none" }
     (some(_), none) => "clashes"

@@ -1,12 +1,13 @@
 // Compares `assess` with the slow model, for seekers with no limits and no walks.
 import ./draw { draw_crowded_week, draw_mixed_case }
+import ./model_checks { check_verdict }
 import ./verdict { assess }
 
 // Returns true if the job fits.
 fn check_against_model(seed: Int) -> Bool {
   model = draw_mixed_case(seed)
   verdict = assess(model.seeker, model.posting)
-  model.check(verdict)
+  check_verdict(model, verdict)
   verdict is :fit(_)
 }
 
@@ -25,6 +26,6 @@ test "a week that's full of optional shifts pays what the model finds" {
   set_time_limit(120s)
   for seed in 0..1000 {
     model = draw_crowded_week(seed)
-    model.check(assess(model.seeker, model.posting))
+    check_verdict(model, assess(model.seeker, model.posting))
   }
 }

@@ -1,6 +1,7 @@
 // Compares `assess` with the slow model, for seekers who'll walk when there's no bus.
 import ./draw { draw_bank, draw_crowded_week, draw_mixed_case, draw_split_shifts, limited, walking }
 import ./model { Model }
+import ./model_checks { check_sleeps, check_verdict, gives_up_a_bus }
 import ./verdict { assess }
 
 // Half of the seekers also get limits. Returns what part walking played.
@@ -8,14 +9,15 @@ fn check(drawn: Model, seed: Int) -> Text {
   var model = Model.new(walking(drawn.seeker, seed), drawn.posting)
   if seed / 4 % 2 == 0 { model = limited(model, seed, 3000) }
   verdict = assess(model.seeker, model.posting)
-  model.check(verdict)
+  check_verdict(model, verdict)
   :fit(fit) = verdict else return "clashes"
   short = fit.short_nights.map(night => night.window)
-  model.check_sleeps(
+  check_sleeps(
+    model,
     fit.plan,
     fit.plan.sleeps[2..2 + fit.plan.days].filter(sleep => not short.has(sleep)),
   )
-  if model.gives_up_a_bus(fit.plan) { return "beats a bus" }
+  if gives_up_a_bus(model, fit.plan) { return "beats a bus" }
   if fit.plan.walks().is_empty() { "none" } else { "has no bus" }
 }
 

@@ -3,6 +3,7 @@
 import time
 import ./draw { draw_split_shifts, walking }
 import ./model { Model }
+import ./model_checks { check_sleeps, check_verdict }
 import ./plan { Plan }
 import ./postings_json { read_postings }
 import ./ranking { rank }
@@ -59,7 +60,7 @@ fn check_diary(model: Model, job: Assessed) {
   :fit(fit) = job.verdict else return
   diary = report.explain(job.posting, job.verdict)
   follow_diary(fit.plan, diary)
-  model.check_sleeps(fit.plan, kept_for_sleep(diary))
+  check_sleeps(model, fit.plan, kept_for_sleep(diary))
 }
 
 fn check_case(seed: Int, has_limits: Bool = false, has_walks: Bool = false) -> List<Verdict> {
@@ -73,7 +74,7 @@ fn check_case(seed: Int, has_limits: Bool = false, has_walks: Bool = false) -> L
   for job in jobs {
     if case.seeker.value.routes.has(job.posting.site) {
       model = Model.new(case.seeker.value, job.posting)
-      model.check(job.verdict)
+      check_verdict(model, job.verdict)
       check_diary(model, job)
     } else {
       expect job.verdict == :unchecked(:no_route)
@@ -143,7 +144,7 @@ fn kinds_in(verdict: Verdict) -> List<Text> {
 
 fn check_split_shifts(model: Model) -> Verdict {
   job = Assessed { posting: model.posting, verdict: assess(model.seeker, model.posting) }
-  model.check(job.verdict)
+  check_verdict(model, job.verdict)
   expect report.explain(job.posting, job.verdict) == page(wording.explanation(job))
   check_diary(model, job)
   job.verdict

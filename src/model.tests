@@ -1,29 +1,16 @@
-// Compares `assess` with a slow model, which paints each minute on a calendar that wraps around,
-// and tries every starting week and every set of optional shifts. It calls none of the library's
-// logic.
+// A slow model of the rules. It paints each minute on a calendar that wraps around, and tries every
+// set of optional shifts. It calls none of the library's logic.
+//
+// `Model.work` finds how a shift is got to and from, a `Diary` says whether shifts can be worked
+// together, and `Model.clashes` says why not. model_checks.tests holds a verdict up to all that.
 import ./examples { monday }
 import ./night { ShortNight }
-import ./placement { Obstacle, Trip }
-import ./plan { Plan }
+import ./placement { Obstacle }
 import ./posting { Posting, Shift }
 import ./seeker { Commitment, DayLimit, Seeker, Sleep }
 import ./timeline { Repeating, Span }
 import ./travel { Bus, Leg, NearestBuses, Route, Timetable }
-import ./verdict { Fit, Miss, Verdict }
 import ./workload { LongDay, LongWeek }
-
-data Worked {
-  start: Int,
-  end: Int,
-  leave: Int,
-  back: Int,
-  stays_before: Bool,
-  stays_after: Bool,
-  walks_there: Bool,
-  walks_back: Bool,
-  has_travel: Bool,
-  paid: Int,
-}
 
 // `days` is a number of days after which everything repeats.
 pub data Model { seeker: Seeker, route: Route, posting: Posting, days: Int }
@@ -38,6 +25,9 @@ pub fn Model.new(seeker: Seeker, posting: Posting) -> Model {
   route = seeker.routes.get(posting.site) else panic("the model needs a route")
   Model { seeker, route, posting, days }
 }
+
+// The same case, on a calendar that only wraps around after several combined cycles.
+pub fn Model.over(self, cycles: Int) -> Model { Model { ..self, days: cycles * @days } }
 
 pub fn paint(edit calendar: List<u8>, from: Int, to: Int) {
   for at in from..to { calendar[at.floor_mod(calendar.size)] += 1 }
@@ -129,11 +119,25 @@ fn Model.wait_for(self, journey: Int?, is_met: fn(Shift, Int) -> Bool) -> Int? {
   none
 }
 
+// One shift on one date. The seeker is away from `leave` until `back`.
+pub data Worked {
+  start: Int,
+  end: Int,
+  leave: Int,
+  back: Int,
+  stays_before: Bool,
+  stays_after: Bool,
+  walks_there: Bool,
+  walks_back: Bool,
+  has_travel: Bool,
+  paid: Int,
+}
+
 // The ways on which the seeker takes any bus that there is, and not the quicker of bus and walk.
-data Rides { there: Bool = false, back: Bool = false }
+pub data Rides { there: Bool = false, back: Bool = false }
 
 // A journey that has no bus, and no walk or stay in its place, is left out.
-fn Model.work(self, shift: Shift, day: Int, rides: Rides = Rides {}) -> Worked {
+pub fn Model.work(self, shift: Shift, day: Int, rides: Rides = Rides {}) -> Worked {
   start = day * 1440 + shift.hours.start
   end = start + shift.hours.minutes
   turn = day - shift.day
@@ -175,14 +179,10 @@ fn Model.work(self, shift: Shift, day: Int, rides: Rides = Rides {}) -> Worked {
   }
 }
 
-fn rides_of(trip: Trip) -> Rides {
-  Rides { there: trip.there is not :walk(_), back: trip.back is not :walk(_) }
-}
-
 fn begins(shift: Shift, turn: Int) -> Int { (turn + shift.day) * 1440 + shift.hours.start }
 
 // Lists the required shifts of a combined cycle, or else the optional ones.
-fn Model.shifts(self, start: Int, is_required: Bool) -> List<Worked> {
+pub fn Model.shifts(self, start: Int, is_required: Bool) -> List<Worked> {
   var all = List<Worked>()
   for turn in start..start + @days by @posting.rota.cycle_days {
     for shift in @posting.rota.shifts {
@@ -194,7 +194,7 @@ fn Model.shifts(self, start: Int, is_required: Bool) -> List<Worked> {
 }
 
 // Each calendar counts the things that take each minute, so that a shift can be taken off again.
-data Diary {
+pub data Diary {
   sleep: Sleep,
   longest_week: Int?,
   longest_day: DayLimit?,
@@ -207,7 +207,7 @@ data Diary {
   weeks: List<Int>,
 }
 
-fn Model.diary(self) -> Diary {
+pub fn Model.diary(self) -> Diary {
   other_work = @calendar(one => one.work)
   var weeks = List.filled(@days / 7, 0)
   if @seeker.longest_week is not none {
@@ -231,13 +231,13 @@ fn Model.diary(self) -> Diary {
 
 fn week_of(minute: Int) -> Int { (minute - monday * 1440).floor_div(7 * 1440) }
 
-fn Diary.add(edit self, shift: Worked) {
+pub fn Diary.add(edit self, shift: Worked) {
   paint(edit @working, shift.start, shift.end)
   paint(edit @away, shift.leave, shift.back)
   @count_pay(shift, 1)
 }
 
-fn Diary.remove(edit self, shift: Worked) {
+pub fn Diary.remove(edit self, shift: Worked) {
   erase(edit @working, shift.start, shift.end)
   erase(edit @away, shift.leave, shift.back)
   @count_pay(shift, -1)
@@ -317,7 +317,7 @@ fn Diary.longest_sleep(self, window: Span) -> Int {
   longest
 }
 
-fn Diary.short_nights(self, start: Int, days: Int) -> List<ShortNight> {
+pub fn Diary.short_nights(self, start: Int, days: Int) -> List<ShortNight> {
   var short = List<ShortNight>()
   for day in start..start + days {
     opens = day * 1440 + @sleep.window.start
@@ -330,7 +330,7 @@ fn Diary.short_nights(self, start: Int, days: Int) -> List<ShortNight> {
 }
 
 // Adds the shift if it can be worked along with those that are there already.
-fn Diary.try_add(edit self, shift: Worked) -> Bool {
+pub fn Diary.try_add(edit self, shift: Worked) -> Bool {
   if not shift.has_travel or not is_blank(@committed, shift.leave, shift.back) { return false }
   if not is_blank(@working, shift.start, shift.end) { return false }
   @add(shift)
@@ -346,7 +346,7 @@ fn Diary.try_add(edit self, shift: Worked) -> Bool {
 
 // Returns the most that's paid for all of `required` and any of `optional`, or none if the required
 // shifts can't be worked together. It leaves the diary as it was.
-fn Diary.most_paid(edit self, required: [Worked], optional: [Worked]) -> Int? {
+pub fn Diary.most_paid(edit self, required: [Worked], optional: [Worked]) -> Int? {
   if required.first() is some(shift) {
     if not @try_add(shift) { return none }
     rest = @most_paid(required[1..], optional)
@@ -362,15 +362,21 @@ fn Diary.most_paid(edit self, required: [Worked], optional: [Worked]) -> Int? {
   most
 }
 
+// Returns the most that the whole calendar can pay from this start, or none if the job clashes.
+pub fn Model.most_paid(self, start: Int) -> Int? {
+  var diary = @diary()
+  diary.most_paid(@shifts(start, is_required: true), @shifts(start, is_required: false))
+}
+
 // Lists the starts that the posting allows in eight weeks, which is longer than any rota drawn.
-fn Model.starts(self) -> List<Int> {
+pub fn Model.starts(self) -> List<Int> {
   List
     .filled_by(8, week => @posting.earliest_start.day_number() + 7 * week)
     .filter(start => @posting.latest_start is not some(latest) or start <= latest.day_number())
 }
 
 // Counts the weeks until the rota meets the seeker's own cycle in a way that it has before.
-fn Model.distinct_weeks(self) -> Int {
+pub fn Model.distinct_weeks(self) -> Int {
   var weeks = 1
   loop {
     for day in 7 * weeks..7 * weeks + @days by @posting.rota.cycle_days {
@@ -385,7 +391,7 @@ fn Model.distinct_weeks(self) -> Int {
 
 // Lists each required shift that can't be worked, with what's in its way. Those of one day stay in
 // the posting's order.
-fn Model.clashes(self, edit diary: Diary, start: Int) -> List<(Worked, List<Obstacle>)> {
+pub fn Model.clashes(self, edit diary: Diary, start: Int) -> List<(Worked, List<Obstacle>)> {
   required = @shifts(start, is_required: true).sorted_by(shift => shift.start.floor_div(1440))
   for shift in required { diary.add(shift) }
   clashes = required.map(shift => (shift, @obstacles(diary, start, shift)))
@@ -477,119 +483,4 @@ fn first_repeat_met(times: Repeating, shift: Worked) -> Span? {
     })
     .filter(one => max(one.start, shift.leave) < min(one.end, shift.back))
   met.last_where(one => one.start <= shift.leave) else met.first()
-}
-
-fn Model.check_miss(self, edit diary: Diary, miss: Miss) {
-  starts = @starts()
-  counts = starts.map(start => @clashes(edit diary, start).size)
-  expect counts.min().map(fewest => starts[counts.find(fewest) else 0]) == miss.start
-  expect miss.days == @days
-
-  clashes = @clashes(edit diary, miss.start)
-  shown = miss.clashes.map(clash => (@work(clash.trip.shift, clash.trip.day), clash.obstacles))
-  expect shown == clashes
-  expect miss.clashes.map(clash => clash.trip.away)
-    == clashes.map(((shift, _)) => Span { start: shift.leave, end: shift.back })
-
-  required = @shifts(miss.start, is_required: true)
-  workable = required.filter(shift => clashes.all(((clashing, _)) => clashing != shift))
-  expect miss.required_shifts == required.size
-  expect miss.workable_minutes == workable.sum(shift => shift.paid)
-}
-
-// Expects the verdict to be the model's.
-pub fn Model.check(self, verdict: Verdict) {
-  var diary = @diary()
-  starts = @starts()
-  paid = starts.map(
-    start => diary.most_paid(@shifts(start, is_required: true), @shifts(start, is_required: false))
-  )
-  most = paid.filter_map(minutes => minutes).max() else {
-    :miss(miss) = verdict else panic("the model finds a miss")
-    @check_miss(edit diary, miss)
-    return
-  }
-
-  :fit(fit) = verdict else panic("the model finds a fit")
-  cycles = fit.plan.days / @days
-  expect fit.plan.days == cycles * @days
-  if cycles == 1 {
-    expect fit.plan.paid_minutes() == most
-    expect paid.find(most).map(week => starts[week]) == fit.plan.start
-  } else {
-    // There are too many sets to try them all, so drawn_cycles.tests checks that this is the best.
-    expect fit.plan.paid_minutes() >= most * cycles
-    for week, minutes in paid {
-      if starts[week] <= fit.plan.start {
-        expect fit.plan.paid_minutes() > (minutes else 0) * cycles
-      }
-    }
-  }
-
-  expect fit.starts.has(fit.plan.start)
-  expect fit.weeks_tried == min(@distinct_weeks(), starts.size)
-  expect fit.starts
-    == starts[..fit.weeks_tried].filter(start => paid[(start - starts[0]) / 7] is not none)
-  for week, minutes in paid {
-    expect fit.starts.has(starts[week % fit.weeks_tried]) == (minutes is not none)
-  }
-
-  @over(cycles).check_plan(fit)
-}
-
-// The same case, on a calendar that only wraps around after several combined cycles.
-pub fn Model.over(self, cycles: Int) -> Model { Model { ..self, days: cycles * @days } }
-
-// Returns the most that the whole calendar can pay from this start, or none if the job clashes.
-pub fn Model.most_paid(self, start: Int) -> Int? {
-  var diary = @diary()
-  diary.most_paid(@shifts(start, is_required: true), @shifts(start, is_required: false))
-}
-
-// Expects the plan to go in a diary as long as itself, with no walk that isn't needed.
-pub fn Model.check_plan(self, fit: Fit) {
-  var diary = @diary()
-  expect fit.short_nights == diary.short_nights(fit.plan.start, @days)
-  for trip in fit.plan.trips {
-    shift = @work(trip.shift, trip.day, rides_of(trip))
-    expect trip.away == Span { start: shift.leave, end: shift.back }
-    expect (trip.there is :stay(_), trip.back is :stay(_))
-      == (shift.stays_before, shift.stays_after)
-    expect (trip.there is :walk(_), trip.back is :walk(_)) == (shift.walks_there, shift.walks_back)
-    expect diary.try_add(shift)
-  }
-
-  for trip in fit.plan.trips { @check_walks_are_needed(edit diary, trip) }
-}
-
-// Expects each of the trip's walks to have no bus, or one that won't go in the plan's full diary.
-fn Model.check_walks_are_needed(self, edit diary: Diary, trip: Trip) {
-  rides = rides_of(trip)
-  planned = @work(trip.shift, trip.day, rides)
-  for more in [Rides { ..rides, there: true }, Rides { ..rides, back: true }] {
-    by_bus = @work(trip.shift, trip.day, more)
-    if by_bus == planned { continue }
-    diary.remove(planned)
-    expect not diary.try_add(by_bus)
-    diary.add(planned)
-  }
-}
-
-// Returns true if the plan has a walk that would be a bus journey, or a stay, were there no clash.
-pub fn Model.gives_up_a_bus(self, plan: Plan) -> Bool {
-  plan.trips.any(trip => {
-    @work(trip.shift, trip.day, rides_of(trip))
-      != @work(trip.shift, trip.day, Rides { there: true, back: true })
-  })
-}
-
-// Expects each stretch to be a full sleep, with no minute of a waking commitment or of the job.
-pub fn Model.check_sleeps(self, plan: Plan, stretches: [Span]) {
-  var diary = @over(plan.days / @days).diary()
-  for trip in plan.trips { diary.add(@work(trip.shift, trip.day, rides_of(trip))) }
-  for sleep in stretches {
-    expect is_blank(diary.awake, sleep.start, sleep.end)
-    expect is_blank(diary.away, sleep.start, sleep.end)
-    expect sleep.end - sleep.start == @seeker.sleep.minutes
-  }
 }
