@@ -48,15 +48,15 @@ fn Offer.squeezes(self, later: Offer) -> Bool {
   later.night < @night or (later.night > @night and later.leaves_home < @wakes)
 }
 
-// Returns the indexes of the offers to take in each of the fewest cycles that pay best, or in one
+// Returns the offers to take in each of the fewest cycles that pay best, or in one
 // cycle if that's over `max_cycles`. The offers are one cycle's, in order of their starts. `rooms`
 // has the paid minutes that they may add to each week of it.
 pub fn best_offers(
-  offers: [Offer],
+  take offers: List<Offer>,
   rooms: [Int],
   longest_day: DayLimit?,
   max_cycles: Int,
-) -> List<List<Int>> {
+) -> List<List<Offer>> {
   claim result.size <= max(max_cycles, 1)
 
   search = Search(offers, rooms, longest_day)
@@ -78,11 +78,11 @@ pub fn best_offers(
   if max_cycles > 1 and best.paid < rooms.sum() {
     round = search.best_round(outlooks, known)
     if 1 < round.size <= max_cycles {
-      return round.map(lap => search.cycle_from(outlooks[lap.from])[outlooks[lap.to]].taken())
+      return round.map(lap => search.taken(search.cycle_from(outlooks[lap.from])[outlooks[lap.to]]))
     }
   }
 
-  [best.taken()]
+  [search.taken(best)]
 }
 
 fn pay_to_each(outlooks: [Outlook], ends: Map<Outlook, Tally>) -> List<Int?> {
@@ -127,16 +127,6 @@ data Outlook {
 data Tally { room: Int, paid: Int, last: Frozen<Pick>? }
 data Pick { offer: Int, before: Frozen<Pick>? }
 
-fn Tally.taken(self) -> List<Int> {
-  var taken = List<Int>(), last = @last
-  while last is some(pick) {
-    taken.push(pick.offer)
-    last = pick.before
-  }
-
-  taken
-}
-
 type Search {
   // The cycle's own `count` offers, and then those of the next cycle's first week.
   offers: List<Offer>,
@@ -145,9 +135,21 @@ type Search {
   longest_day: DayLimit?,
 }
 
-fn Search.new(offers: [Offer], rooms: [Int], longest_day: DayLimit?) -> Search {
+fn Search.new(take offers: List<Offer>, rooms: [Int], longest_day: DayLimit?) -> Search {
   next = offers.filter(offer => offer.week() == 0).map(offer => offer.days_later(7 * rooms.size))
-  Search { offers: offers + next, count: offers.size, rooms, longest_day }
+  count = offers.size
+  offers += next
+  Search { offers, count, rooms, longest_day }
+}
+
+fn Search.taken(self, tally: Tally) -> List<Offer> {
+  var taken = List<Offer>(), last = tally.last
+  while last is some(pick) {
+    taken.push(@offers[pick.offer])
+    last = pick.before
+  }
+
+  taken
 }
 
 fn Search.first_from(self, minute: Int) -> Int {

@@ -25,9 +25,8 @@ pub fn choose_shifts(
   rooms = List.filled_by(days / 7, week => room_in(workload, first_week.days_later(7 * week)))
   taken = best_offers(offers, rooms, workload.seeker.longest_day, max_cycles)
   var sleeps = List.filled(taken.size * days, 0), shortlist = Set<(Int, Shift)>()
-  for turn, indexes in taken {
-    for at in indexes {
-      offer = offers[at]
+  for turn, in_turn in taken {
+    for offer in in_turn {
       day = monday + offer.hours.start / day_minutes + turn * days
       shortlist.add((day.floor_mod(sleeps.size), offer.shift))
       night = (monday + offer.night + turn * days - first_night).floor_mod(sleeps.size)
