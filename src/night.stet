@@ -57,12 +57,6 @@ fn Night.interruption(self, stretch: Span) -> Span? {
 
   for commitment in @seeker.commitments {
     if not commitment.allows_sleep and commitment.times.first_overlap(stretch) is some(busy) {
-      prove every start in stretch.start..busy.end {
-        not commitment.times.avoids(start, start + stretch.end - stretch.start)
-      } by {
-        prove commitment.times.covers(max(start, busy.start))
-      }
-
       return busy
     }
   }

@@ -34,10 +34,6 @@ pub fn best_plan(placement: Placement, cycle_days: CycleDays, max_cycle_days: Cy
   nights = List.filled_by(cycle_days, index => waking_before(placement, first_night(start) + index))
   proposal = propose(placement, nights, first_night(start), max_cycle_days / cycle_days)
   days: CycleDays = proposal.sleeps.size
-  prove repeat_together(placement.seeker, placement.rota, days) by {
-    workable.repeat_together_again(placement.seeker, placement.rota, cycle_days, days)
-  }
-
   sleeps = lay_out_sleeps(placement, nights, proposal.sleeps)
   prove every night in night_at(start, 0)..night_at(start, night_count(days)) {
     if always_works(placement.seeker, placement.route, placement.rota, start) {
@@ -164,7 +160,6 @@ fn lay_out_sleeps(placement: Placement, take nights: List<Waking>, chosen: [Int]
     is_sleep_choice(placement, night_at(placement.start, index), sleep)
   } by {
     first = index % cycle_days
-    workable.repeat_together_again(placement.seeker, placement.rota, cycle_days, index - first)
     sleep_choice_repeats(
       placement,
       index - first,

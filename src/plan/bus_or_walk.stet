@@ -21,8 +21,6 @@ pub fn Plan.take_harmless_buses(edit self, placement: Placement) {
   }
 
   for index in 0..@trips.size {
-    invariant @is_ready_for_buses(placement) and @grew_from(old self)
-
     // A walk that was needed when its turn came still is.
     invariant every done in 0..index {
       @needs_walk(placement, done, :to_work) and @needs_walk(placement, done, :home)

@@ -109,4 +109,9 @@ proof fn cut_keeps_apart(
   claim trip.is_apart_from(later, days) and later.is_apart_from(trip, days)
 
   prove minutes_after(sleeps[0], later, days) + later.shift.hours.minutes <= days * 1440
+
+  // The gap between the two is the same wherever the cycle is cut.
+  gap = later.shift.hours.start_on(later.day) - trip.shift.hours.start_on(trip.day)
+  prove gap.floor_mod(days * 1440)
+    == minutes_after(sleeps[0], later, days) - minutes_after(sleeps[0], trip, days)
 }
